@@ -1,0 +1,33 @@
+fn piece_sizes(text: Str) -> List<Int> {
+  Drawing.parse(text).layout.pieces.map(piece => piece.squares.size)
+}
+
+test "a piece is a joined group of one letter" {
+  expect piece_sizes("AAB\nA.B") == [3, 2]
+  expect piece_sizes("AA.A") == [2, 1]
+  expect piece_sizes("A.\n.A") == [1, 1]
+  expect Drawing.parse("b7\néb").labels == ['b', '7', 'é', 'b']
+}
+
+test "a space, a # and the end of a short line are all wall" {
+  tray = Drawing.parse(" .#\r\nA\r\n").layout.tray
+  expect tray.floor() == [Square { row: 0, column: 1 }, Square { row: 1, column: 0 }]
+}
+
+test "a bad drawing is refused" {
+  expect Drawing.parse("") fails :no_floor
+  expect Drawing.parse("##\n") fails :no_floor
+  expect Drawing.parse("..\n.\t") fails :unknown_symbol(Square { row: 1, column: 1 })
+}
+
+table Symbol | text: Str {
+  floor      | "."
+  wall       | "#"
+  a          | "A"
+  b          | "B"
+}
+
+test "a drawing is written as it was read" (rows: List<List<Symbol>>) {
+  text = ".\n" + rows.map(row => row.map(symbol => symbol.text).join("") + "\n").join("")
+  expect Drawing.parse(text).plain() == text
+}

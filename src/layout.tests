@@ -1,0 +1,11 @@
+fn piece(places: [(Size, Size)]) -> Piece {
+  Piece { squares: places.map(((row, column)) => Square { row, column }) }
+}
+
+test "pieces can't overlap each other or a wall" {
+  tray = Tray { rows: [[true, true, true], [true, false]] }
+  expect Layout.of(tray, [piece([(0, 0), (1, 0)]), piece([(0, 1), (0, 2)])]) is not none
+  expect Layout.of(tray, [piece([(0, 0), (0, 1)]), piece([(0, 1), (0, 2)])]) is none
+  expect Layout.of(tray, [piece([(1, 1)])]) is none
+  expect Layout.of(tray, [piece([(1, 2)])]) is none
+}
