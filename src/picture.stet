@@ -1,0 +1,46 @@
+// Draws a layout for people to look at, with a line around each piece.
+import ./layout { Layout }
+
+type Content = wall | empty | piece(Size)
+
+fn content_at(layout: Layout, row: Int, column: Int) -> Content {
+  if layout.owner(row, column) is some(i) { return :piece(i) }
+  if layout.tray.is_floor(row, column) { :empty } else { :wall }
+}
+
+// The lines that meet at a corner, where 1 is up, 2 is down, 4 is left and 8 is right.
+const corners: List<Char> = " ╵╷│╴┘┐┤╶└┌├─┴┬┼".char_list()
+
+// Each square of piece i shows marks[i].
+pub fn draw(layout: Layout, marks: [Char]) -> Text {
+  require marks.size == layout.pieces.size
+
+  width = layout.tray.width()
+  var lines = List<Text>()
+  for row in 0..=layout.tray.height() {
+    var edges = "", middles = ""
+    for column in 0..=width {
+      here = content_at(layout, row, column)
+      above = content_at(layout, row - 1, column)
+      left = content_at(layout, row, column - 1)
+      diagonal = content_at(layout, row - 1, column - 1)
+      corner = Int(diagonal != above)
+        + 2 * Int(left != here)
+        + 4 * Int(diagonal != left)
+        + 8 * Int(above != here)
+      edges.push_char(corners[corner])
+      edges.add(if above != here { "───" } else { "   " })
+      middles.add(if left != here { "│" } else { " " })
+      middles.add(match here {
+        :piece(i) => " {marks[i]} "
+        :empty => " · "
+        :wall => "   "
+      })
+    }
+
+    lines.push(edges.trim_end())
+    lines.push(middles.trim_end())
+  }
+
+  lines.join("\n").trim_end() + "\n"
+}
