@@ -5,17 +5,21 @@ import system
 import ./drawing { Drawing }
 import ./referee
 import ./report { Style }
+import ./shape { Turning }
+import ./stock { Stock }
 
 // Finds sparse packings of pieces in which nothing can slide.
 data Options {
-  plain: Bool,  // draw one character for each square, as check reads them
+  plain: Bool,               // draw one character for each square, as check reads them
+  turning: Turning = :flip,  // whether pieces may be flipped and rotated, only rotated, or neither
   command: Command,
 }
 
 type Command =
-  | check(layout: cli.FileOrDash)  // say whether a drawn layout is jammed, or else what slides
+  // say whether a drawn layout is jammed, or else what slides
+  | check(layout: cli.FileOrDash, shapes: List<Text>)
 
-Options is cli.Cli { command as "COMMAND" }
+Options is cli.Cli { turning as "--turning", command as "COMMAND" }
 
 data Outcome { text: Text, is_jammed: Bool }
 
@@ -27,7 +31,21 @@ fn read_drawing(file: cli.FileOrDash) -> Drawing {
   Drawing.parse(bytes.utf8_lossy()) catch e { fail BadInput { message: "{e}" } }
 }
 
-fn check(drawing: Drawing, style: Style) -> Outcome {
+fn read_stock(shapes: [Text], turning: Turning) -> Stock {
+  var stock = Stock.new(turning)
+  for text in shapes {
+    stock.add(text) catch e { fail BadInput { message: "{text}: {e.message}" } }
+  }
+
+  stock
+}
+
+// With no shapes in the stock, the layout may have any pieces.
+fn check(drawing: Drawing, stock: Stock, style: Style) -> Outcome {
+  if not stock.kinds.is_empty() and stock.shortage(drawing.layout.pieces) is some(problem) {
+    fail BadInput { message: report.shortage(drawing, problem) }
+  }
+
   match referee.judge(drawing.layout) {
     :jammed => Outcome { text: report.jammed(drawing, style), is_jammed: true }
     :loose(direction, group) => Outcome {
@@ -41,7 +59,7 @@ fn check(drawing: Drawing, style: Style) -> Outcome {
 fn run(options: Options) -> Outcome {
   style: Style = if options.plain { :plain } else { :outlined }
   match options.command {
-    :check(file) => check(read_drawing(file), style)
+    :check(file, shapes) => check(read_drawing(file), read_stock(shapes, options.turning), style)
   }
 }
 

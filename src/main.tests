@@ -50,3 +50,14 @@ test "check refuses what isn't a layout" with scenarios {
       == refusal("row 1, column 2 should be a period, a #, a space, a letter or a digit")
   })
 }
+
+test "check compares the pieces with a stock, if it's given one" with scenarios {
+  with_tool(() => {
+    expect run_command("check pinwheel xx:4").exit_code == 0
+    expect run_command("check pinwheel xx:3") == refusal("there aren't enough pieces shaped like C")
+    expect run_command("check pinwheel xx --turning fixed")
+      == refusal("piece B isn't one of the shapes")
+    expect run_command("check pinwheel xx:lots")
+      == refusal("xx:lots: expected a count of 0 or more after the colon")
+  })
+}

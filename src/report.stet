@@ -3,6 +3,7 @@ import ./drawing { Drawing, describe_square }
 import ./grid { Direction }
 import ./picture
 import ./referee { Group }
+import ./stock { Shortage }
 
 pub type Style = outlined | plain
 
@@ -26,18 +27,35 @@ pub fn jammed(drawing: Drawing, style: Style) -> Text {
 pub fn loose(drawing: Drawing, direction: Direction, group: Group, style: Style) -> Text {
   proved require referee.can_slide(drawing.layout, group, direction)
 
-  var names = List<Text>(), marks = copy drawing.labels, uses = Map<Char, Int>()
-  for label in drawing.labels { uses.increment(label) }
-  for i, label in drawing.labels {
+  var names = List<Text>(), marks = copy drawing.labels
+  for i, name in piece_names(drawing) {
     if not group[i] { continue }
     marks[i] = arrow(direction)
-    place = describe_square(drawing.layout.pieces[i].squares[0])
-    names.push(if uses.get(label) == 1 { "{label}" } else { "{label} ({place})" })
+    names.push(name)
   }
 
   together = if names.size > 1 { " together" } else { "" }
   "It rattles: {list_in_words(names)} can slide {direction.name}{together}.\n"
     + render(drawing, marks, style)
+}
+
+pub fn shortage(drawing: Drawing, problem: Shortage) -> Text {
+  names = piece_names(drawing)
+  match problem {
+    :unknown_shape(i) => "piece {names[i]} isn't one of the shapes"
+    :too_many(i) => "there aren't enough pieces shaped like {names[i]}"
+  }
+}
+
+// A piece is called by its label, and by its place too if another has the same label.
+fn piece_names(drawing: Drawing) -> List<Text> {
+  var counts = Map<Char, Int>()
+  for label in drawing.labels { counts.increment(label) }
+  List.filled_by(drawing.labels.size, i => {
+    label = drawing.labels[i]
+    place = describe_square(drawing.layout.pieces[i].squares[0])
+    if counts.get(label) == 1 { "{label}" } else { "{label} ({place})" }
+  })
 }
 
 fn render(drawing: Drawing, marks: [Char], style: Style) -> Text {

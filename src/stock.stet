@@ -1,0 +1,62 @@
+// The shapes that the user has, and how many of each.
+import ./layout { Piece }
+import ./shape { Pose, ShapeError, Turning }
+
+// A kind with no limit never runs out.
+pub data Kind { poses: List<Pose>, limit: Int? }
+
+pub fn Kind.matches(self, piece: Piece) -> Bool { @poses.has(Pose.of(piece.squares)) }
+
+// No two kinds share a pose, so a piece is of at most one kind.
+pub type Stock { pub readonly turning: Turning, pub readonly kinds: List<Kind> }
+
+pub fn Stock.new(turning: Turning) -> Stock { Stock { turning, kinds: [] } }
+
+// Reads SHAPE or SHAPE:COUNT. The counts of a shape that's given twice are added together.
+pub fn Stock.add(edit self, text: Str) {
+  (name, count) = text.cut(':')
+  limit = if count is some(digits) { some(parse_count(digits)) } else { none }
+  for pose in shape.parse_shapes(name) {
+    if edit @kinds.first_where(kind => kind.poses.has(pose)) is some(kind) {
+      kind.limit = add_limits(kind.limit, limit)
+    } else {
+      @kinds.push(Kind { poses: pose.all_turned(@turning), limit })
+    }
+  }
+}
+
+fn parse_count(digits: Str) -> Int {
+  if digits.to_int() is some(count) and count >= 0 { count } else { fail ShapeError.bad_count }
+}
+
+// A total that's too large for an Int can't be used up either.
+fn add_limits(a: Int?, b: Int?) -> Int? { (try a).checked_add(try b) }
+
+pub spec fn Stock.supplies(self, pieces: [Piece]) -> Bool {
+  (every piece in pieces {
+    any kind in @kinds { kind.matches(piece) }
+  })
+    and every kind in @kinds {
+      if kind.limit is some(limit) { pieces.count(piece => kind.matches(piece)) <= limit }
+    }
+}
+
+// A piece, by its position, that has none of the shapes, or whose shape is used too often.
+pub type Shortage = unknown_shape(Size) | too_many(Size)
+
+pub fn Stock.shortage(self, pieces: [Piece]) -> Shortage? {
+  claim (result is none) == @supplies(pieces)
+
+  if pieces.find_where(piece => not @kinds.any(kind => kind.matches(piece))) is some(i) {
+    return :unknown_shape(i)
+  }
+
+  for kind in @kinds {
+    if kind.limit is some(limit) and pieces.count(piece => kind.matches(piece)) > limit {
+      last = pieces.find_last_where(piece => kind.matches(piece)) else panic("a negative limit")
+      return :too_many(last)
+    }
+  }
+
+  none
+}
