@@ -1,10 +1,5 @@
 import ./drawing { Drawing }
-
-fn stock_of(shapes: Str, turning: Turning = :flip) -> Stock {
-  var stock = Stock.new(turning)
-  for word in shapes.words() { stock.add(word) }
-  stock
-}
+import ./samples { stock_of }
 
 fn limits(stock: Stock) -> List<Int?> { stock.kinds.map(kind => kind.limit) }
 

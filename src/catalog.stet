@@ -1,0 +1,206 @@
+// Every way to put one piece in the tray, with the masks that the search needs for it.
+//
+// The tray is one long row of bits. Each of its rows is followed by a bit of wall, so a slide in
+// any direction is a shift. A placement is a pose and an origin, which is the bit for the top left
+// corner of the box around the pose. Its number is `origin << pose_bits | pose`, so moving a piece
+// just shifts the set of placements that overlap it or block it. That lets a few stencils for each
+// pose serve a tray of any size.
+import ./bits { Bits, Mask, Stencil }
+import ./grid { Direction, Square, Tray }
+import ./layout { Piece }
+import ./shape { Pose }
+import ./stock { Stock }
+
+pub type Placement = Int
+
+pub data Pattern {
+  pose: Pose,
+  kind: Size,
+  body: Mask,
+  fronts: List<Mask>,  // for each direction, the squares that the piece would slide onto
+}
+
+// The placements that overlap a piece, and for each direction, those that would block it.
+pub data Neighbors { overlapping: Stencil, blocking: List<Stencil> }
+
+// A kind of piece, with every placement of it. The count is no more than the tray has room for.
+pub data Supply { count: Size, placements: Stencil }
+
+type ShiftCount = Int where 0 <= it < 63
+
+pub type Catalog {
+  pub readonly tray: Tray,
+  stride: Size,
+  margin: Size,  // rows of wall above and below the tray, which keep every stencil in range
+  pose_bits: ShiftCount,
+  pub readonly walls: Bits,
+  patterns: List<Pattern>,
+  neighbors: List<Neighbors>,  // indexed by a placement's low bits
+  pub readonly placements: Bits,
+  pub readonly supplies: List<Supply>,
+}
+
+pub fn Catalog.new(tray: Tray, stock: Stock) -> Catalog {
+  (width, height) = (tray.width(), tray.height())
+  stride = width + 1
+  var patterns = List<Pattern>()
+  for kind, shapes in stock.kinds {
+    if shapes.limit == 0 { continue }
+    for pose in shapes.poses {
+      if pose.width() > width or pose.height() > height { continue }
+      fronts = Direction.all.map(direction => Mask.of(front_offsets(pose, direction, stride)))
+      patterns.push(Pattern { pose, kind, body: Mask.of(offsets(pose, stride)), fronts })
+    }
+  }
+
+  margin = (patterns.map(pattern => pattern.pose.height()).max() else 0) + 1
+  bit_count = (height + 2 * margin) * stride + 128
+  pose_bits = u64(max(patterns.size - 1, 0)).bit_width()
+  var catalog = Catalog {
+    tray,
+    stride,
+    margin,
+    pose_bits,
+    walls: Bits { words: List.filled(bit_count.ceil_div(64), u64.max_value()) },
+    neighbors: list_neighbors(patterns.map(pattern => pattern.pose), stride, pose_bits),
+    patterns,
+    placements: Bits.new(bit_count << pose_bits),
+    supplies: [],
+  }
+
+  for square in tray.floor() { catalog.walls.remove(catalog.bit_of(square)) }
+  catalog.list_placements(stock)
+  catalog
+}
+
+// A pose that would wrap around to the next row has to cross the wall between them, so it's left
+// out like any other that meets a wall.
+fn Catalog.list_placements(edit self, stock: Stock) {
+  var by_kind = stock.kinds.map(_ => List<Placement>())
+  for origin in @margin * @stride..(@margin + @tray.height()) * @stride {
+    for pose, pattern in @patterns {
+      if @walls.meets(pattern.body, origin) { continue }
+      placement = (origin << @pose_bits) | pose
+      @placements.add(placement)
+      by_kind[pattern.kind].push(placement)
+    }
+  }
+
+  floor_size = @tray.floor().size
+  for i, kind in stock.kinds {
+    room = floor_size / kind.poses[0].squares.size
+    @supplies.push(Supply {
+      count: min(kind.limit else room, room),
+      placements: Stencil.of(by_kind[i]),
+    })
+  }
+}
+
+fn offsets(pose: Pose, stride: Size) -> List<Int> {
+  pose.squares.map(square => square.row * stride + square.column)
+}
+
+fn front_offsets(pose: Pose, direction: Direction, stride: Size) -> List<Int> {
+  body = Set.of(offsets(pose, stride))
+  step = direction.down_by * stride + direction.right_by
+  body.keys().map(offset => offset + step).filter(offset => not body.has(offset))
+}
+
+// Stencils move by whole words. If several origins share a word, each needs stencils of its own.
+fn list_neighbors(poses: [Pose], stride: Size, pose_bits: ShiftCount) -> List<Neighbors> {
+  bodies = poses.map(pose => offsets(pose, stride))
+  var neighbors =
+    List.filled(max(1 << pose_bits, 64), Neighbors { overlapping: Stencil.of([]), blocking: [] })
+
+  for i, pose in poses {
+    overlapping = covering(bodies[i], bodies, pose_bits)
+    blocking = Direction.all.map(direction => {
+      covering(front_offsets(pose, direction, stride), bodies, pose_bits).difference(overlapping)
+    })
+
+    for start in 0..neighbors.size by 1 << pose_bits {
+      neighbors[start + i] = Neighbors {
+        overlapping: Stencil.of(overlapping.map(offset => start + offset)),
+        blocking: blocking.map(set => Stencil.of(set.map(offset => start + offset))),
+      }
+    }
+  }
+
+  neighbors
+}
+
+// Returns the placements that cover any of the target bits, where both are relative to one origin.
+fn covering(targets: [Int], bodies: [List<Int>], pose_bits: ShiftCount) -> Set<Int> {
+  var found = Set<Int>()
+  for pose, body in bodies {
+    for offset in body {
+      for target in targets { found.add((target - offset) * (1 << pose_bits) + pose) }
+    }
+  }
+
+  found
+}
+
+fn Catalog.bit_of(self, square: Square) -> Int { (square.row + @margin) * @stride + square.column }
+
+pub inline fn Catalog.origin(self, placement: Placement) -> Int { placement >> @pose_bits }
+
+pub inline fn Catalog.pattern(self, placement: Placement) -> read Pattern {
+  @patterns[placement & ((1 << @pose_bits) - 1)]
+}
+
+pub inline fn Catalog.neighbors_of(self, placement: Placement) -> read Neighbors {
+  @neighbors[placement & (@neighbors.size - 1)]
+}
+
+// Returns the word that the indexes in a placement's stencils count from.
+pub inline fn Catalog.base(self, placement: Placement) -> Int {
+  (placement & ~(@neighbors.size - 1)) >> 6
+}
+
+// Would the piece hit anything on the board if it slid one step?
+pub inline fn Catalog.is_blocked(
+  self,
+  placement: Placement,
+  direction: Direction,
+  board: Bits,
+) -> Bool {
+  board.meets(@pattern(placement).fronts[Int(direction)], @origin(placement))
+}
+
+// Puts the piece on the board, or takes it off.
+pub inline fn Catalog.toggle(self, placement: Placement, edit board: Bits) {
+  board.toggle(@pattern(placement).body, @origin(placement))
+}
+
+// Visits the members of a set that would block the piece without overlapping it.
+pub inline fn Catalog.each_blocker(
+  self,
+  placement: Placement,
+  direction: Direction,
+  among: Bits,
+  visit: fn(Placement),
+) {
+  base = @base(placement)
+  for word in @neighbors_of(placement).blocking[Int(direction)].words {
+    bits.each_bit(base + word.index, word.bits & among.words[base + word.index], visit)
+  }
+}
+
+pub fn Catalog.piece(self, placement: Placement) -> Piece {
+  origin = @origin(placement)
+  (top, left) = (origin / @stride - @margin, origin % @stride)
+  squares = @pattern(placement).pose.squares
+  Piece {
+    squares: squares.map(square => Square { row: top + square.row, column: left + square.column }),
+  }
+}
+
+// Returns the placement that covers exactly these squares of the floor, if there is one.
+pub fn Catalog.placement_of(self, piece: Piece) -> Placement? {
+  pose = Pose.of(piece.squares)
+  index = try @patterns.find_where(pattern => pattern.pose == pose)
+  row = try piece.squares.map(square => square.row).min()
+  column = try piece.squares.map(square => square.column).min()
+  (@bit_of(Square { row, column }) << @pose_bits) | index
+}

@@ -1,0 +1,65 @@
+import ./samples { Puzzle, stock_of }
+
+fn plain_pieces(puzzle: Puzzle) -> List<Piece> {
+  var pieces = List<Piece>()
+  for pose in puzzle.stock.kinds.filter(kind => kind.limit != 0).flat_map(kind => kind.poses) {
+    for top in 0..puzzle.tray.height() {
+      for left in 0..puzzle.tray.width() {
+        squares = pose.squares.map(it => Square { row: top + it.row, column: left + it.column })
+        if squares.all(it => puzzle.tray.is_floor(it.row, it.column)) {
+          pieces.push(Piece { squares })
+        }
+      }
+    }
+  }
+
+  pieces
+}
+
+fn touches(piece: Piece, other: Piece, down_by: Int, right_by: Int) -> Bool {
+  piece.squares.any(a => {
+    other.squares.any(b => b.row == a.row + down_by and b.column == a.column + right_by)
+  })
+}
+
+fn check_catalog(puzzle: Puzzle) {
+  catalog = Catalog.new(puzzle.tray, puzzle.stock)
+  all = catalog.placements.members()
+  pieces = all.map(placement => catalog.piece(placement))
+  expected = plain_pieces(puzzle)
+  expect pieces.size == expected.size and expected.all(piece => pieces.has(piece))
+
+  for i in 0..all.size by all.size / 7 + 1 {
+    (placement, piece) = (all[i], pieces[i])
+    expect catalog.placement_of(piece) == placement
+
+    var overlapping = List<Placement>()
+    for word in catalog.neighbors_of(placement).overlapping.words {
+      index = catalog.base(placement) + word.index
+      bits.each_bit(index, word.bits & catalog.placements.words[index], it => overlapping.push(it))
+    }
+
+    expect overlapping == all.filter(other => touches(piece, catalog.piece(other), 0, 0))
+    for direction in Direction.all {
+      (down_by, right_by) = (direction.down_by, direction.right_by)
+      var blockers = List<Placement>()
+      catalog.each_blocker(placement, direction, catalog.placements, it => blockers.push(it))
+      expect blockers == all.filter(other => {
+        not overlapping.has(other) and touches(piece, catalog.piece(other), down_by, right_by)
+      })
+
+      expect catalog.is_blocked(placement, direction, catalog.walls)
+        == piece.squares.any(it => not puzzle.tray.is_floor(it.row + down_by, it.column + right_by))
+    }
+  }
+}
+
+test "the masks agree with comparing squares" (seed: u32) {
+  check_catalog(Puzzle.sample(seed, 6, 5))
+}
+
+test "they do in a tray that's wider than a word, and with more poses than a word has bits" {
+  check_catalog(Puzzle { tray: Tray.rectangle(70, 3), stock: stock_of("L3 {"x".repeat(66)}") })
+  check_catalog(Puzzle { tray: Tray.rectangle(5, 5), stock: stock_of("pentominoes tetrominoes") })
+  check_catalog(Puzzle { tray: Tray.rectangle(1, 1), stock: stock_of(each("O1", "T4")) })
+}
