@@ -18,6 +18,7 @@ pub data Pattern {
   kind: Size,
   body: Mask,
   fronts: List<Mask>,  // for each direction, the squares that the piece would slide onto
+  reach: Size,         // no piece whose origin is more than this many bits later can touch it
 }
 
 // The placements that overlap a piece, and for each direction, those that would block it.
@@ -49,7 +50,8 @@ pub fn Catalog.new(tray: Tray, stock: Stock) -> Catalog {
     for pose in shapes.poses {
       if pose.width() > width or pose.height() > height { continue }
       fronts = Direction.all.map(direction => Mask.of(front_offsets(pose, direction, stride)))
-      patterns.push(Pattern { pose, kind, body: Mask.of(offsets(pose, stride)), fronts })
+      reach = pose.height() * stride + pose.width()
+      patterns.push(Pattern { pose, kind, body: Mask.of(offsets(pose, stride)), fronts, reach })
     }
   }
 

@@ -1,0 +1,120 @@
+// The graph of which piece blocks which in each direction, and the groups that it leaves free.
+import ./bits { Bits }
+import ./catalog { Catalog, Placement }
+import ./grid { Direction }
+
+// Pieces that can slide together.
+pub data FreeGroup { direction: Direction, members: List<Placement> }
+
+// An edge is in a linked list of those that leave one piece.
+data Edge { to: Int, next: Int }
+
+const no_edge = -1
+
+// This keeps its lists between calls, so that building a graph doesn't allocate.
+pub type Graph {
+  pieces: List<Placement> = [],
+  first_edges: List<[Int; 4]> = [],  // for each piece and direction, the pieces that block it
+  edges: List<Edge> = [],
+  board: Bits,  // empty between calls
+  is_marked: List<Bool> = [],
+  marked: List<Int> = [],
+  pub readonly test_count: Int = 0,
+}
+
+pub fn Graph.new(catalog: Catalog) -> Graph {
+  Graph { board: Bits.new(64 * catalog.walls.words.size) }
+}
+
+// Returns a group that can slide and has no smaller one inside it, or none if nothing can slide.
+pub fn Graph.free_group(edit self, catalog: Catalog, pieces: [Placement]) -> FreeGroup? {
+  @build(catalog, pieces)
+  for direction in Direction.all {
+    // A piece is held if a chain of blocks leads from it to a wall.
+    @clear_marks()
+    for i, piece in @pieces {
+      if catalog.is_blocked(piece, direction, catalog.walls) {
+        @is_marked[i] = true
+        @marked.push(i)
+      }
+    }
+
+    @test_count += @pieces.size
+    @spread_marks(direction.opposite())
+    if @marked.size < @pieces.size { return @smallest_group(direction) }
+  }
+
+  none
+}
+
+fn Graph.build(edit self, catalog: Catalog, pieces: [Placement]) {
+  @pieces.clear()
+  @pieces.extend(pieces)
+  @pieces.sort()
+  @edges.clear()
+  @first_edges.clear()
+  @first_edges.grow_to(pieces.size, [no_edge; 4])
+
+  // The pieces are in order of their origins, so only those just after a piece can touch it.
+  for i in 0..@pieces.size {
+    piece = @pieces[i]
+    catalog.toggle(piece, edit @board)
+    for j in i + 1..@pieces.size {
+      if catalog.origin(@pieces[j]) > catalog.origin(piece) + catalog.pattern(piece).reach { break }
+      @test_count += 4
+      for direction in Direction.all {
+        if not catalog.is_blocked(@pieces[j], direction, @board) { continue }
+        @add_edge(j, direction, i)
+        @add_edge(i, direction.opposite(), j)
+      }
+    }
+
+    catalog.toggle(piece, edit @board)
+  }
+}
+
+fn Graph.add_edge(edit self, from: Int, direction: Direction, to: Int) {
+  @edges.push(Edge { to, next: @first_edges[from][Int(direction)] })
+  @first_edges[from][Int(direction)] = @edges.size - 1
+}
+
+// The marked pieces are the held ones. Any other piece can slide with all those that it pushes.
+fn Graph.smallest_group(edit self, direction: Direction) -> FreeGroup {
+  is_held = copy @is_marked
+  var members = List<Placement>()
+  for start in 0..@pieces.size {
+    if is_held[start] { continue }
+    @clear_marks()
+    @is_marked[start] = true
+    @marked.push(start)
+    @spread_marks(direction)
+    if members.is_empty() or @marked.size < members.size { members = @marked.map(i => @pieces[i]) }
+  }
+
+  FreeGroup { direction, members }
+}
+
+fn Graph.clear_marks(edit self) {
+  @marked.clear()
+  @is_marked.clear()
+  @is_marked.grow_to(@pieces.size, false)
+}
+
+// Marks every piece that the marked ones would push.
+fn Graph.spread_marks(edit self, direction: Direction) {
+  var done = 0
+  while done < @marked.size {
+    var at = @first_edges[@marked[done]][Int(direction)]
+    while at != no_edge {
+      edge = @edges[at]
+      if not @is_marked[edge.to] {
+        @is_marked[edge.to] = true
+        @marked.push(edge.to)
+      }
+
+      at = edge.next
+    }
+
+    done += 1
+  }
+}

@@ -1,0 +1,41 @@
+import random
+import ./drawing { Drawing }
+import ./layout { Layout }
+import ./referee
+import ./samples { Puzzle, stock_of }
+
+// Returns the direction and the labels of the free group.
+fn free_in(text: Str, shapes: Str) -> Text? {
+  drawing = Drawing.parse(text)
+  catalog = Catalog.new(drawing.layout.tray, stock_of(shapes))
+  pieces =
+    drawing.layout.pieces.map(piece => catalog.placement_of(piece) else panic("no such shape"))
+  var graph = Graph.new(catalog)
+  group = try graph.free_group(catalog, pieces)
+  labels = group.members.filter_map(member => "{drawing.labels[try pieces.find(member)]}")
+  "{group.direction.name} {labels.sorted().join("")}"
+}
+
+test "the free group is as small as it can be" {
+  expect free_in("AAB\nD.B\nDCC", "I2") is none
+  expect free_in("AB.\nAB.", "I2") == "right B"
+  expect free_in("CAAA..\nCABAB.\nC.BBB.", "I3 U5") == "right AB"
+}
+
+test "it agrees with the referee as pieces are added at random" (seed: u32) {
+  puzzle = Puzzle.sample(seed, 7, 5)
+  catalog = Catalog.new(puzzle.tray, puzzle.stock)
+  var order = catalog.placements.members(), rng = random.new(seed)
+  rng.shuffle(edit order)
+
+  var graph = Graph.new(catalog), placed = List<Placement>()
+  for next in order {
+    layout = Layout.of(puzzle.tray, (placed + [next]).map(it => catalog.piece(it))) else continue
+    placed.push(next)
+    if graph.free_group(catalog, placed) is some(group) {
+      claim referee.can_slide(layout, placed.map(it => group.members.has(it)), group.direction)
+    } else {
+      expect referee.judge(layout) == :jammed
+    }
+  }
+}
