@@ -202,7 +202,5 @@ pub fn Catalog.piece(self, placement: Placement) -> Piece {
 pub fn Catalog.placement_of(self, piece: Piece) -> Placement? {
   pose = Pose.of(piece.squares)
   index = try @patterns.find_where(pattern => pattern.pose == pose)
-  row = try piece.squares.map(square => square.row).min()
-  column = try piece.squares.map(square => square.column).min()
-  (@bit_of(Square { row, column }) << @pose_bits) | index
+  (@bit_of(grid.corner(piece.squares)) << @pose_bits) | index
 }

@@ -48,6 +48,14 @@ pub fn Tray.floor(self) -> List<Square> {
   squares
 }
 
+// Returns the top left corner of the box around some squares.
+pub fn corner(squares: [Square]) -> Square {
+  Square {
+    row: squares.map(square => square.row).min() else 0,
+    column: squares.map(square => square.column).min() else 0,
+  }
+}
+
 // Splits squares into groups that are joined edge to edge. Each group starts with the one of its
 // squares that was listed first.
 pub fn joined_groups(squares: [Square]) -> List<List<Square>> {

@@ -8,8 +8,7 @@ pub type Pose { pub readonly squares: List<Square> }
 pub Pose is Equal
 
 pub fn Pose.of(squares: [Square]) -> Pose {
-  top = squares.map(square => square.row).min() else 0
-  left = squares.map(square => square.column).min() else 0
+  Square { row: top, column: left } = grid.corner(squares)
   moved = squares.map(square => Square { row: square.row - top, column: square.column - left })
   Pose { squares: moved.sorted_by(square => (square.row, square.column)) }
 }

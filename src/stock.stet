@@ -8,7 +8,7 @@ pub data Kind { poses: List<Pose>, limit: Int? }
 pub fn Kind.matches(self, piece: Piece) -> Bool { @poses.has(Pose.of(piece.squares)) }
 
 // No two kinds share a pose, so a piece is of at most one kind.
-pub type Stock { pub readonly turning: Turning, pub readonly kinds: List<Kind> }
+pub type Stock { turning: Turning, pub readonly kinds: List<Kind> }
 
 pub fn Stock.new(turning: Turning) -> Stock { Stock { turning, kinds: [] } }
 

@@ -1,0 +1,47 @@
+// The emptiest jammed trays that have been found.
+import ./catalog { Catalog, Placement }
+import ./symmetry { Symmetry }
+
+// Less is better, and pieces count before squares.
+pub data Score { pieces: Int, squares: Int }
+
+pub Score is Ordered
+
+pub type Capacity = Int where it >= 1
+
+// Its jams all tie for the best score, and none is a turn of another.
+pub type Gallery {
+  capacity: Capacity,
+  pub readonly best: Score? = none,
+  pub readonly jams: Set<List<Placement>> = Set(),
+}
+
+pub fn Gallery.new(capacity: Capacity) -> Gallery { Gallery { capacity } }
+
+// Would it keep a new jam with this score?
+pub fn Gallery.wants(self, score: Score) -> Bool {
+  best = @best else return true
+  score < best or (score == best and @jams.size < @capacity)
+}
+
+pub fn Gallery.offer(edit self, catalog: Catalog, symmetry: Symmetry, pieces: [Placement]) {
+  score = Score {
+    pieces: pieces.size,
+    squares: pieces.sum(piece => catalog.pattern(piece).pose.squares.size),
+  }
+
+  if @wants(score) { @keep(score, symmetry.canonical(catalog, pieces)) }
+}
+
+pub fn Gallery.merge(edit self, other: Gallery) {
+  score = other.best else return
+  for jam in other.jams {
+    if @wants(score) { @keep(score, jam) }
+  }
+}
+
+fn Gallery.keep(edit self, score: Score, take jam: List<Placement>) {
+  if @best != score { @jams.clear() }
+  @best = score
+  @jams.add(jam)
+}
