@@ -39,6 +39,7 @@ pub type Catalog {
   neighbors: List<Neighbors>,  // indexed by a placement's low bits
   pub readonly placements: Bits,
   pub readonly supplies: List<Supply>,
+  pub readonly smallest_size: Size,  // the fewest squares in a piece
 }
 
 pub fn Catalog.new(tray: Tray, stock: Stock) -> Catalog {
@@ -64,6 +65,7 @@ pub fn Catalog.new(tray: Tray, stock: Stock) -> Catalog {
     margin,
     pose_bits,
     walls: Bits { words: List.filled(bit_count.ceil_div(64), u64.max_value()) },
+    smallest_size: patterns.map(pattern => pattern.pose.squares.size).min() else 0,
     neighbors: list_neighbors(patterns.map(pattern => pattern.pose), stride, pose_bits),
     patterns,
     placements: Bits.new(bit_count << pose_bits),
@@ -187,6 +189,14 @@ pub inline fn Catalog.each_blocker(
   for word in @neighbors_of(placement).blocking[Int(direction)].words {
     bits.each_bit(base + word.index, word.bits & among.words[base + word.index], visit)
   }
+}
+
+// Returns placements of which every jam has one. Unless some piece rests against a wall, they can
+// all slide together, and that goes for each direction.
+pub fn Catalog.openings(self) -> List<Placement> {
+  all = @placements.members()
+  choices = Direction.all.map(direction => all.filter(it => @is_blocked(it, direction, @walls)))
+  choices.min_by(choice => choice.size) else panic("there are four directions")
 }
 
 pub fn Catalog.piece(self, placement: Placement) -> Piece {

@@ -1,0 +1,96 @@
+// Tries every way to jam the tray with a given number of pieces, depth first.
+import ./catalog { Catalog, Placement }
+import ./gallery { Gallery, Score }
+import ./position { Position }
+import ./symmetry { Symmetry }
+
+// The ways on from one position are ways[start..], and those in next..end are still to be tried.
+data Frame { start: Size, next: Size, end: Size }
+
+// It keeps its own stack, so that it can stop at any point and go on later. There's a frame for the
+// empty tray, and one for each piece in the position.
+pub type Explorer {
+  piece_limit: Int,
+  position: Position,
+  ways: List<Placement>,
+  frames: List<Frame>,
+  pub readonly reached_limit: Bool = false,  // if not, more pieces wouldn't help
+}
+
+// The tray mustn't have a jam with fewer pieces than the limit.
+pub fn Explorer.new(catalog: Catalog, piece_limit: Int) -> Explorer {
+  ways = catalog.openings()
+  Explorer {
+    piece_limit,
+    position: Position.new(catalog),
+    frames: [Frame { start: 0, next: 0, end: ways.size }],
+    ways,
+  }
+}
+
+pub fn Explorer.is_done(self) -> Bool { @frames.is_empty() }
+
+pub fn Explorer.test_count(self) -> Int { @position.test_count() }
+
+// Goes on until it's done, or has made about this many more shift-and-intersect tests.
+pub fn Explorer.run(
+  edit self,
+  catalog: Catalog,
+  symmetry: Symmetry,
+  edit gallery: Gallery,
+  tests: Int,
+) {
+  stop_at = @position.test_count() + tests
+  while not @frames.is_empty() and @position.test_count() < stop_at {
+    edit frame = @frames[@frames.size - 1]
+    if frame.next == frame.end {
+      @ways.truncate(frame.start)
+      @frames.truncate(@frames.size - 1)
+      if not @frames.is_empty() { @retreat(catalog, symmetry) }
+      continue
+    }
+
+    way = @ways[frame.next]
+    frame.next += 1
+    if not @position.allows(way) { continue }
+
+    @position.push(catalog, way)
+    spare = @piece_limit - @position.pieces.size
+    best_case = Score {
+      pieces: @piece_limit,
+      squares: @position.covered + spare * catalog.smallest_size,
+    }
+
+    if gallery.wants(best_case) {
+      start = @ways.size
+      match @position.branch(catalog, spare, edit @ways) {
+        :open => {
+          @frames.push(Frame { start, next: start, end: @ways.size })
+          continue
+        }
+        :jammed => gallery.offer(catalog, symmetry, @position.pieces)
+        :too_far => @reached_limit = true
+        :dead_end => {}
+      }
+    }
+
+    @retreat(catalog, symmetry)
+  }
+}
+
+// Takes back the last piece, once every jam that has it has been tried.
+fn Explorer.retreat(edit self, catalog: Catalog, symmetry: Symmetry) {
+  way = @position.pieces[@position.pieces.size - 1]
+  @position.pop(catalog)
+  @rule_out(catalog, symmetry, way)
+}
+
+// Later branches leave out the ways before them, so no layout is reached twice. In the empty tray,
+// every turn of a way can go too.
+fn Explorer.rule_out(edit self, catalog: Catalog, symmetry: Symmetry, way: Placement) {
+  if @position.pieces.is_empty() {
+    for image in symmetry.images(catalog, way) { @position.forbid(image) }
+  } else {
+    @position.forbid(way)
+  }
+}

@@ -1,0 +1,102 @@
+import ./drawing { Drawing }
+import ./grid { Square }
+import ./layout { Layout }
+import ./referee
+import ./samples { Puzzle, stock_of }
+import ./shape { Turn }
+
+fn solve(tray: Tray, stock: Stock, capacity: Capacity) -> List<List<Piece>> {
+  var search = Search.new(tray, stock, capacity)
+  while not search.is_complete { search.run_round() }
+  search.jams()
+}
+
+fn fewest(width: Size, height: Size, shapes: Str) -> Int? {
+  solve(Tray.rectangle(width, height), stock_of(shapes), 1).first()?.size
+}
+
+fn score(pieces: [Piece]) -> (Int, Int) { (pieces.size, pieces.sum(piece => piece.squares.size)) }
+
+// The plain version lists every packing, by leaving each square empty or starting a piece on it,
+// and asks the referee about each one.
+fn plain_jams(
+  puzzle: Puzzle,
+  floor: [Square],
+  edit pieces: List<Piece>,
+  edit best: List<List<Piece>>,
+) {
+  layout = Layout.of(puzzle.tray, pieces) else return
+  if puzzle.stock.shortage(pieces) is not none { return }
+  if referee.judge(layout) == :jammed {
+    if best.first() is some(first) and score(pieces) < score(first) { best.clear() }
+    if best.all(other => score(other) == score(pieces)) { best.push(pieces) }
+  }
+
+  if best.first() is some(first) and pieces.size >= first.size { return }
+  for i, start in floor {
+    if layout.owner(start.row, start.column) is not none { continue }
+    for kind in puzzle.stock.kinds {
+      for pose in kind.poses {
+        left = Size.of(start.column - pose.squares[0].column) else continue
+        squares =
+          pose.squares.map(it => Square { row: start.row + it.row, column: left + it.column })
+        if not squares.all(it => puzzle.tray.is_floor(it.row, it.column)) { continue }
+        if squares.any(it => layout.owner(it.row, it.column) is not none) { continue }
+        pieces.push(Piece { squares })
+        plain_jams(puzzle, floor[i + 1..], edit pieces, edit best)
+        pieces.truncate(pieces.size - 1)
+      }
+    }
+  }
+}
+
+// Returns a value that's the same for all eight turns of a layout and its tray.
+fn outline(tray: Tray, pieces: [Piece]) -> List<List<(Int, Int)>> {
+  parts = [tray.floor()] + pieces.map(piece => piece.squares)
+  turned = Turn.all.map(turn => {
+    moved = parts.map(part => part.map(it => turn.apply(it, tray.width(), tray.height())))
+    corner = grid.corner(moved[0])
+    moved
+      .map(part => part.map(it => (it.row - corner.row, it.column - corner.column)).sorted())
+      .sorted()
+  })
+
+  turned.min() else panic("there are eight turns")
+}
+
+fn check_against_plain_version(puzzle: Puzzle) {
+  var pieces = List<Piece>(), expected = List<List<Piece>>()
+  plain_jams(puzzle, puzzle.tray.floor(), edit pieces, edit expected)
+  found = solve(puzzle.tray, puzzle.stock, 1_000_000)
+  expect Set.of(found.map(jam => outline(puzzle.tray, jam)))
+    == Set.of(expected.map(jam => outline(puzzle.tray, jam)))
+  expect solve(puzzle.tray, puzzle.stock, 1).map(jam => score(jam))
+    == expected.first_items(1).map(jam => score(jam))
+}
+
+test "it finds the same emptiest jams as trying every packing" (seed: u32) {
+  set_time_limit(120s)
+  check_against_plain_version(Puzzle.sample(seed, 4, 3))
+}
+
+test "it does in larger trays, with pieces that hook or enclose each other" {
+  set_time_limit(120s)
+  shapes = each("T4", "S4", "U5", "U5 O1:2", "xxx/x.x/xxx O1:1 I2:3", "X5 L3:3", "L4:2 O4")
+  check_against_plain_version(Puzzle {
+    tray: Tray.rectangle(5, each(4, 5)),
+    stock: stock_of(shapes),
+  })
+}
+
+test "small cases that can be worked out by hand" {
+  expect fewest(1, 1, "O1") == 1 and fewest(3, 2, "O1") == 6
+  expect fewest(3, 3, "I2") == 4 and fewest(3, 3, "I2:3") is none
+  expect fewest(3, 3, "X5 O1") == 1
+  expect fewest(5, 5, "O4") is none
+  expect fewest(2, 2, "T4") is none
+}
+
+test "one piece in a niche is enough, however large the tray is" {
+  tray = Drawing.parse("..#.....\n.#......\n........\n........").layout.tray
+  expect solve(tray, stock_of("L3"), 9).map(jam => jam.size) == [1]
+}
