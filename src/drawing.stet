@@ -1,7 +1,7 @@
 // Trays and layouts as text, with one character for each square. A period is empty floor, a # or a
 // space is wall, and joined squares with the same letter or digit are one piece.
 import unicode
-import ./grid { Square, Tray }
+import ./grid { Direction, Square, Tray }
 import ./layout { Layout, Piece }
 
 // labels[i] is the character that piece i is drawn with. Pieces that don't touch may share one.
@@ -53,6 +53,43 @@ pub fn Drawing.parse(text: Str) -> Drawing {
 }
 
 fn is_label(symbol: Char) -> Bool { symbol.is_digit() or unicode.is_letter(symbol) }
+
+const alphabet: List<Char> = "ABCDEFGHIJKLMNOPQRSTUVWXYZabcdefghijklmnopqrstuvwxyz".char_list()
+
+// Labels the pieces in turn. Letters are used again when they run out, but never on pieces that
+// touch.
+pub fn Drawing.of(take layout: Layout) -> Drawing {
+  claim identical(result.layout, old layout)
+
+  var labels = List<Char>()
+  for i, piece in layout.pieces {
+    var taken = Set<Char>()
+    for square in piece.squares {
+      for direction in Direction.all {
+        neighbor = layout.owner(square.row + direction.down_by, square.column + direction.right_by)
+        if neighbor is some(j) and j < i { taken.add(labels[j]) }
+      }
+    }
+
+    labels.push(free_label(i, taken))
+  }
+
+  Drawing { layout, labels }
+}
+
+fn free_label(position: Size, taken: Set<Char>) -> Char {
+  for skipped in 0..alphabet.size {
+    label = alphabet[(position + skipped) % alphabet.size]
+    if not taken.has(label) { return label }
+  }
+
+  // Only a very long piece touches the whole alphabet, and then other alphabets are used.
+  var code: u32 = 0xc0
+  loop {
+    if Char.of(code) is some(label) and is_label(label) and not taken.has(label) { return label }
+    code += 1
+  }
+}
 
 // Returns the text that `parse` reads.
 pub fn Drawing.plain(self) -> Text {

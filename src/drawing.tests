@@ -31,3 +31,11 @@ test "a drawing is written as it was read" (rows: List<List<Symbol>>) {
   text = ".\n" + rows.map(row => row.map(symbol => symbol.text).join("") + "\n").join("")
   expect Drawing.parse(text).plain() == text
 }
+
+test "labeled pieces are read back as the same pieces, however many touch" {
+  // The last piece runs under 60 others.
+  layout = Drawing.parse("{"AB".repeat(30)}\n{"C".repeat(60)}").layout
+  drawing = Drawing.of(layout)
+  expect drawing.plain().starts_with("ABCDEF")
+  expect Drawing.parse(drawing.plain()).layout.pieces == layout.pieces
+}

@@ -2,9 +2,13 @@
 import cli
 import io
 import system
+import ./answer
 import ./drawing { Drawing }
+import ./gallery { Capacity }
+import ./grid { Tray }
 import ./referee
 import ./report { Style }
+import ./search { Search }
 import ./shape { Turning }
 import ./stock { Stock }
 
@@ -16,12 +20,29 @@ data Options {
 }
 
 type Command =
+  // jam a tray, such as 8x6 or a drawing's file, with shapes such as T4, pentominoes:1 or xxx/x.x:2
+  | find(tray: cli.FileOrDash, shapes: Shapes, FindOptions)
   // say whether a drawn layout is jammed, or else what slides
   | check(layout: cli.FileOrDash, shapes: List<Text>)
 
+type Shapes = List<Text> where it.size > 0
+
+data FindOptions {
+  show: Capacity = 1,    // draw up to this many trays that tie for the emptiest
+  time: Duration = 10s,  // stop searching after this long
+  stats: Bool,           // say how fast the search ran, on standard error
+}
+
+FindOptions is cli.Cli { show as "-n --show N", time as "-t --time" }
 Options is cli.Cli { turning as "--turning", command as "COMMAND" }
 
-data Outcome { text: Text, is_jammed: Bool }
+table Status | exit_code: u8 {
+  jammed     | 0
+  not_jammed | 1
+  undecided  | 4
+}
+
+data Outcome { text: Text, status: Status }
 
 // Something is wrong with what the user gave us.
 data BadInput { message: Text }
@@ -29,6 +50,29 @@ data BadInput { message: Text }
 fn read_drawing(file: cli.FileOrDash) -> Drawing {
   bytes = io.reader_or_stdin(file.path()).read_all() catch e { fail BadInput { message: "{e}" } }
   Drawing.parse(bytes.utf8_lossy()) catch e { fail BadInput { message: "{e}" } }
+}
+
+// Reads WIDTHxHEIGHT, or else the drawing in the file of that name.
+fn read_tray(argument: cli.FileOrDash) -> Tray {
+  if argument.text().cut('x') is (across, some(down)) and is_number(across) and is_number(down) {
+    return Tray.rectangle(parse_side(across), parse_side(down))
+  }
+
+  layout = read_drawing(argument).layout
+  if not layout.pieces.is_empty() {
+    fail BadInput { message: "the tray already has pieces in it" }
+  }
+
+  layout.tray
+}
+
+fn is_number(text: Str) -> Bool {
+  not text.is_empty() and text.bytes.all(byte => byte.is_digit())
+}
+
+fn parse_side(digits: Str) -> Size {
+  if digits.to_int() is some(number) and Size.of(number) is some(side) and side > 0 { return side }
+  fail BadInput { message: "a tray's side can't be {digits} squares long" }
 }
 
 fn read_stock(shapes: [Text], turning: Turning) -> Stock {
@@ -47,18 +91,46 @@ fn check(drawing: Drawing, stock: Stock, style: Style) -> Outcome {
   }
 
   match referee.judge(drawing.layout) {
-    :jammed => Outcome { text: report.jammed(drawing, style), is_jammed: true }
+    :jammed => Outcome { text: report.jammed(drawing, style), status: :jammed }
     :loose(direction, group) => Outcome {
       text: report.loose(drawing, direction, group, style),
-      is_jammed: false,
+      status: :not_jammed,
     }
     :no_pieces => fail BadInput { message: "the layout has no pieces" }
   }
 }
 
+fn find(tray: Tray, stock: Stock, options: FindOptions, style: Style) -> Outcome {
+  start = Clock.monotonic()
+  var search = Search.new(tray, stock, options.show)
+  while not search.is_complete and Clock.monotonic() - start < options.time { search.run_round() }
+  if options.stats {
+    io.print_error(report.speed(search.test_count, Clock.monotonic() - start))
+  }
+
+  jams = search.jams()
+  var text = ""
+  for pieces in jams {
+    text.add(report.found(answer.certify(tray, stock, pieces), proof_only(stock), style) + "\n")
+  }
+
+  text.add(report.conclusion(jams.first()?.size, search.fewest_possible, search.is_complete) + "\n")
+  status: Status = if not jams.is_empty() {
+    :jammed
+  } else if search.is_complete {
+    :not_jammed
+  } else {
+    :undecided
+  }
+
+  Outcome { text, status }
+}
+
 fn run(options: Options) -> Outcome {
   style: Style = if options.plain { :plain } else { :outlined }
   match options.command {
+    :find(tray, shapes, how) =>
+      find(read_tray(tray), read_stock(shapes, options.turning), how, style)
     :check(file, shapes) => check(read_drawing(file), read_stock(shapes, options.turning), style)
   }
 }
@@ -73,5 +145,5 @@ fn main() -> u8 {
     return io.report(3, "rattle: the output is incomplete: {e}")
   }
 
-  if outcome.is_jammed { 0 } else { 1 }
+  outcome.status.exit_code
 }

@@ -1,9 +1,10 @@
 // Words the program's results.
 import ./drawing { Drawing, describe_square }
 import ./grid { Direction }
+import ./layout { Layout }
 import ./picture
 import ./referee { Group }
-import ./stock { Shortage }
+import ./stock { Shortage, Stock }
 
 pub type Style = outlined | plain
 
@@ -22,6 +23,33 @@ pub fn jammed(drawing: Drawing, style: Style) -> Text {
   floor = layout.tray.floor().size.with_noun("square", "squares")
   "Jammed by {pieces}, covering {layout.covered_count().with_commas()} of {floor}:\n"
     + render(drawing, drawing.labels, style)
+}
+
+// Draws one of the search's jams.
+pub fn found(layout: Layout, stock: ProofOnly<Stock>, style: Style) -> Text {
+  proved require referee.is_jammed(layout) and stock.supplies(layout.pieces)
+
+  jammed(Drawing.of(layout), style)
+}
+
+// Says how much the search has settled. `best` is the number of pieces in its jams, if it has any.
+pub fn conclusion(best: Int?, fewest_possible: Int, is_complete: Bool) -> Text {
+  at_least = "at least {fewest_possible.with_noun("piece", "pieces")}"
+  match (best, is_complete) {
+    (none, true) => "These pieces can't jam this tray."
+    (none, false) => "Time ran out before a jam was found. One would take {at_least}."
+    (some(_), true) => "No jam is emptier."
+    (some(count), false) if count == fewest_possible =>
+      "No jam has fewer pieces, but time ran out before all those with as few were tried."
+    (some(_), false) => "Time ran out, so there may be an emptier jam. It would take {at_least}."
+  }
+}
+
+pub fn speed(test_count: Int, elapsed: Duration) -> Text {
+  seconds = elapsed.float_seconds()
+  total = "{test_count.with_commas()} shift-and-intersect tests in {seconds.to_fixed(2)} s"
+  if seconds == 0.0 { return total }
+  "{total}, or {(F64(test_count) / seconds / 1e6).to_fixed(1)} million a second"
 }
 
 pub fn loose(drawing: Drawing, direction: Direction, group: Group, style: Style) -> Text {
