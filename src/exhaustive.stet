@@ -63,14 +63,15 @@ pub fn Explorer.run(
 
     if gallery.wants(best_case) {
       start = @ways.size
-      match @position.branch(catalog, spare, edit @ways) {
-        :open => {
+      outlook = @position.branch(catalog, spare, edit @ways)
+      if outlook is :tight | :too_far { @reached_limit = true }
+      match outlook {
+        :open | :tight => {
           @frames.push(Frame { start, next: start, end: @ways.size })
           continue
         }
         :jammed => gallery.offer(catalog, symmetry, @position.pieces)
-        :too_far => @reached_limit = true
-        :dead_end => {}
+        :dead_end | :too_far => {}
       }
     }
 

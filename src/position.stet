@@ -10,12 +10,15 @@ import ./grid { Direction }
 
 data Need { piece: Placement, direction: Direction }
 
+data Ranked { need: Need, count: Int }
+
 // Where the lists ended before a piece was added.
 data Checkpoint { needs_start: Size, trail_size: Size }
 
 pub type Outlook =
   | jammed
   | open      // there are ways to go on
+  | tight     // there are, but placements that would take too many pieces are now forbidden
   | dead_end  // some group can never be stopped
   | too_far   // it would take more pieces than were allowed
 
@@ -30,6 +33,9 @@ pub type Position {
   needs_start: Size = 0,
   checkpoints: List<Checkpoint> = [],
   graph: Graph,
+  ranked: List<Ranked> = [],
+  separate: List<Need> = [],
+  claimed: Bits,  // empty between calls
   front_tests: Int = 0,
 }
 
@@ -39,6 +45,7 @@ pub fn Position.new(catalog: Catalog) -> Position {
     allowed: catalog.placements,
     remaining: catalog.supplies.map(supply => supply.count),
     graph: Graph.new(catalog),
+    claimed: Bits.new(64 * catalog.placements.words.size),
   }
 }
 
@@ -48,7 +55,7 @@ pub fn Position.test_count(self) -> Int { @front_tests + @graph.test_count }
 pub fn Position.allows(self, placement: Placement) -> Bool { @allowed.has(placement) }
 
 // Adds a piece, which has to be allowed.
-pub fn Position.push(edit self, catalog: Catalog, piece: Placement) {
+pub simd fn Position.push(edit self, catalog: Catalog, piece: Placement) {
   require @allowed.has(piece)
 
   pattern = catalog.pattern(piece)
@@ -104,9 +111,9 @@ inline fn Position.forbid_all(edit self, stencil: Stencil, base: Int) {
   }
 }
 
-// Looks for a way to jam the tray with at most `spare` more pieces. If the outlook is open, this
-// appends to `ways`, and every such jam has one of the placements that it appends.
-pub fn Position.branch(
+// Looks for a way to jam the tray with at most `spare` more pieces. If the outlook is open or
+// tight, this appends to `ways`, and every such jam has one of the placements that it appends.
+pub simd fn Position.branch(
   edit self,
   catalog: Catalog,
   spare: Int,
@@ -117,25 +124,129 @@ pub fn Position.branch(
   if @needs_start == @needs.size { return @branch_on_group(catalog, spare, edit ways) }
   if spare == 0 { return :too_far }
 
-  var tightest = @needs[@needs_start], fewest = Int.max_value()
-  for need in @needs[@needs_start..] {
-    count = @count_ways(catalog, need)
-    if count == 0 { return :dead_end }
-    if count < fewest { (tightest, fewest) = (need, count) }
-  }
+  if not @rank_needs(catalog) { return :dead_end }
 
+  separate = @claim_separate_needs(catalog, spare)
+  if separate == spare { return @branch_with_none_to_spare(catalog, edit ways) }
+  @clear_claims(catalog)
+  if separate > spare { return :too_far }
+
+  tightest = @ranked[0].need
   catalog.each_blocker(tightest.piece, tightest.direction, @allowed, way => ways.push(way))
   :open
 }
 
-inline fn Position.count_ways(self, catalog: Catalog, need: Need) -> Int {
-  base = catalog.base(need.piece)
-  var count = 0
-  for word in catalog.neighbors_of(need.piece).blocking[Int(need.direction)].words {
-    count += (word.bits & @allowed.words[base + word.index]).count_ones()
+// There are just enough pieces for the separate needs, so each of those gets exactly one, and no
+// piece goes anywhere else. Most of a search's positions are like this, and most of their ways
+// would have a need that none of the other pieces could meet. Those are dropped without being
+// added.
+inline fn Position.branch_with_none_to_spare(
+  edit self,
+  catalog: Catalog,
+  edit ways: List<Placement>,
+) -> Outlook {
+  start = ways.size
+  tightest = @separate[0]
+  each_word(catalog, tightest, (index, mask) => @claimed.words[index] &= ~mask)
+  catalog.each_blocker(tightest.piece, tightest.direction, @allowed, way => ways.push(way))
+  var end = start
+  for i in start..ways.size {
+    ways[end] = ways[i]
+    end += Int(@could_be_held(catalog, ways[i]))
   }
 
-  count
+  ways.truncate(end)
+
+  if ways.size > start {
+    for way in ways[start..] { @claimed.add(way) }
+    @forbid_unclaimed()
+  }
+
+  @clear_claims(catalog)
+  if ways.size > start { :tight } else { :too_far }
+}
+
+// Is the piece blocked in each direction already, or could a claimed placement block it?
+inline fn Position.could_be_held(edit self, catalog: Catalog, piece: Placement) -> Bool {
+  for direction in Direction.all {
+    @front_tests += 1
+    if catalog.is_blocked(piece, direction, @board) { continue }
+    if @separate.size == 1 { return false }
+
+    var found: u64 = 0
+    each_word(
+      catalog,
+      Need { piece, direction },
+      (index, mask) => found |= mask & @claimed.words[index],
+    )
+    if found == 0 { return false }
+  }
+
+  true
+}
+
+// Sorts the needs into `ranked`, with the fewest ways first. Returns false if one has none.
+inline fn Position.rank_needs(edit self, catalog: Catalog) -> Bool {
+  @ranked.clear()
+  for need in @needs[@needs_start..] {
+    var count = 0
+    each_word(catalog, need, (index, mask) => count += (mask & @allowed.words[index]).count_ones())
+    if count == 0 { return false }
+
+    var at = @ranked.size
+    @ranked.push(Ranked { need, count })
+    while at > 0 and @ranked[at - 1].count > count {
+      @ranked[at] = @ranked[at - 1]
+      at -= 1
+    }
+
+    @ranked[at] = Ranked { need, count }
+  }
+
+  true
+}
+
+// Needs that share no way take a piece each. This picks such needs greedily, marks their ways in
+// `claimed`, and returns how many it picked. It stops once that's over the limit.
+inline fn Position.claim_separate_needs(edit self, catalog: Catalog, limit: Int) -> Int {
+  @separate.clear()
+  for ranked in @ranked {
+    var shared: u64 = 0
+    each_word(catalog, ranked.need, (index, mask) => shared |= mask & @claimed.words[index])
+    if shared != 0 { continue }
+    if @separate.size == limit { return limit + 1 }
+
+    each_word(
+      catalog,
+      ranked.need,
+      (index, mask) => @claimed.words[index] |= mask & @allowed.words[index],
+    )
+    @separate.push(ranked.need)
+  }
+
+  @separate.size
+}
+
+inline fn Position.clear_claims(edit self, catalog: Catalog) {
+  for need in @separate {
+    each_word(catalog, need, (index, _) => @claimed.words[index] = 0)
+  }
+}
+
+fn Position.forbid_unclaimed(edit self) {
+  for index, edit word in @allowed.words {
+    if word == @claimed.words[index] { continue }
+    @trail.push(Word { index, bits: word })
+    word = @claimed.words[index]
+  }
+}
+
+// Visits the words of the set of placements that would meet a need.
+inline fn each_word(catalog: Catalog, need: Need, visit: fn(Int, u64)) {
+  base = catalog.base(need.piece)
+  for word in catalog.neighbors_of(need.piece).blocking[Int(need.direction)].words {
+    visit(base + word.index, word.bits)
+  }
 }
 
 // A new piece stops a group if it blocks any member.

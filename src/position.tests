@@ -23,6 +23,17 @@ test "it branches on the need with the fewest ways" {
   expect outlook_of("AAB\nD.B\nDCC", "I2", 0) == (:jammed, 0)
 }
 
+test "needs that no one piece can meet take a piece each" {
+  // A needs a piece on each of its four sides.
+  text = ".....\n.....\n..A..\n.....\n....."
+  expect outlook_of(text, "O1", 3) == (:too_far, 0)
+  expect outlook_of(text, "O1", 5) == (:open, 1)
+
+  // With only four, nothing would be left to hold those.
+  expect outlook_of(text, "O1", 4) == (:too_far, 0)
+  expect outlook_of("A.\n.#", "O1", 2) == (:tight, 1)
+}
+
 test "a group that's hooked together has to be stopped too" {
   expect outlook_of("AAA..\nABAB.\n.BBB.", "U5", 9) == (:dead_end, 0)
   expect outlook_of("AAA..\nABAB.\n.BBB.", "U5 O1", 9) == (:open, 3)
