@@ -30,18 +30,17 @@ pub fn Explorer.new(catalog: Catalog, piece_limit: Int) -> Explorer {
 
 pub fn Explorer.is_done(self) -> Bool { @frames.is_empty() }
 
-pub fn Explorer.test_count(self) -> Int { @position.test_count() }
-
-// Goes on until it's done, or has made about this many more shift-and-intersect tests.
+// Goes on until it's done, or has made about this many more shift-and-intersect tests. Returns how
+// many it made.
 pub fn Explorer.run(
   edit self,
   catalog: Catalog,
   symmetry: Symmetry,
   edit gallery: Gallery,
   tests: Int,
-) {
-  stop_at = @position.test_count() + tests
-  while not @frames.is_empty() and @position.test_count() < stop_at {
+) -> Int {
+  before = @position.test_count()
+  while not @frames.is_empty() and @position.test_count() - before < tests {
     edit frame = @frames[@frames.size - 1]
     if frame.next == frame.end {
       @ways.truncate(frame.start)
@@ -77,6 +76,27 @@ pub fn Explorer.run(
 
     @retreat(catalog, symmetry)
   }
+
+  @position.test_count() - before
+}
+
+// Hands over half of the untried ways that are nearest the empty tray, since those are likely to be
+// the most work. Returns none if that would leave it nothing to do.
+pub fn Explorer.split(edit self, catalog: Catalog, symmetry: Symmetry) -> Explorer? {
+  depth = try @frames.find_where(frame => frame.next < frame.end)
+  if depth == @frames.size - 1 and @frames[depth].end - @frames[depth].next == 1 { return none }
+
+  Frame { start, next, end } = @frames[depth]
+  middle = (next + end) / 2
+  var other = copy self
+  @frames[depth].end = middle
+
+  while other.position.pieces.size > depth { other.position.pop(catalog) }
+  other.frames.truncate(depth + 1)
+  other.ways.truncate(@frames.get(depth + 1)?.start else @ways.size)
+  other.frames[depth].next = middle
+  for way in @ways[start..middle] { other.rule_out(catalog, symmetry, way) }
+  other
 }
 
 // Takes back the last piece, once every jam that has it has been tried.

@@ -1,5 +1,8 @@
 // The whole search, which runs in short rounds so that its caller can stop it at any time. It tries
 // every layout of one piece, then of two and so on, until it meets a jam.
+//
+// In a round, each of a fixed number of workers does a fixed amount of work, on any core. They only
+// share what they've found between rounds, so the results don't depend on the number of cores.
 import ./catalog { Catalog }
 import ./exhaustive { Explorer }
 import ./gallery { Capacity, Gallery }
@@ -8,14 +11,21 @@ import ./layout { Piece }
 import ./stock { Stock }
 import ./symmetry { Symmetry }
 
-// About a millisecond's work.
-const tests_per_round = 50_000
+const explorer_count = 32
+
+// How many shift-and-intersect tests each worker makes in a round. This is about a millisecond's
+// work.
+const default_round_size = 20_000
+
+// A worker's part of a round.
+data Job<T> { worker: T, gallery: Gallery, test_count: Int = 0 }
 
 pub type Search {
   catalog: Catalog,
   symmetry: Symmetry,
   gallery: Gallery,
-  explorer: Explorer,
+  explorers: List<Explorer>,
+  reached_limit: Bool = false,             // by any explorer, at this number of pieces
   pub readonly fewest_possible: Int = 1,   // no jam has fewer pieces
   pub readonly is_complete: Bool = false,  // no jam is emptier than those that were found
   pub readonly test_count: Int = 0,
@@ -25,7 +35,7 @@ pub type Search {
 pub fn Search.new(tray: Tray, stock: Stock, capacity: Capacity) -> Search {
   catalog = Catalog.new(tray, stock)
   Search {
-    explorer: Explorer.new(catalog, 1),
+    explorers: [Explorer.new(catalog, 1)],
     catalog,
     symmetry: Symmetry.of(tray, stock),
     gallery: Gallery.new(capacity),
@@ -37,22 +47,42 @@ pub fn Search.jams(self) -> List<List<Piece>> {
   @gallery.jams.keys().sorted().map(jam => jam.map(placement => @catalog.piece(placement)))
 }
 
-pub fn Search.run_round(edit self) {
-  require not @is_complete
+pub fn Search.run_round(edit self, round_size: Int = default_round_size) {
+  require not @is_complete and round_size > 0
 
-  before = @explorer.test_count()
-  @explorer.run(@catalog, @symmetry, edit @gallery, tests_per_round)
-  @test_count += @explorer.test_count() - before
-  if @explorer.is_done() { @finish_level() }
+  var jobs = List<Job<Explorer>>()
+  for worker in replace(edit @explorers, []) { jobs.push(Job { worker, gallery: @gallery }) }
+  jobs.parallel_each((_, edit job) => {
+    job.test_count = job.worker.run(@catalog, @symmetry, edit job.gallery, round_size)
+  })
+
+  for job in take jobs {
+    @gallery.merge(job.gallery)
+    @test_count += job.test_count
+    @reached_limit = @reached_limit or job.worker.reached_limit
+    if not job.worker.is_done() { @explorers.push(take job.worker) }
+  }
+
+  if @explorers.is_empty() { @finish_level() } else { @share_work() }
+}
+
+// The oldest explorers tend to have the most left to do, so they're split first.
+fn Search.share_work(edit self) {
+  var i = 0
+  while i < @explorers.size < explorer_count {
+    if @explorers[i].split(@catalog, @symmetry) is some(other) { @explorers.push(other) }
+    i += 1
+  }
 }
 
 fn Search.finish_level(edit self) {
   has_jam = @gallery.best is some(best) and best.pieces == @fewest_possible
   has_more_pieces = @fewest_possible < @catalog.supplies.sum(supply => supply.count)
-  if has_jam or not has_more_pieces or not @explorer.reached_limit {
+  if has_jam or not has_more_pieces or not @reached_limit {
     @is_complete = true
   } else {
     @fewest_possible += 1
-    @explorer = Explorer.new(@catalog, @fewest_possible)
+    @reached_limit = false
+    @explorers.push(Explorer.new(@catalog, @fewest_possible))
   }
 }

@@ -5,9 +5,10 @@ import ./referee
 import ./samples { Puzzle, stock_of }
 import ./shape { Turn }
 
-fn solve(tray: Tray, stock: Stock, capacity: Capacity) -> List<List<Piece>> {
+// The rounds are very short by default, so that even a small search is split among many workers.
+fn solve(tray: Tray, stock: Stock, capacity: Capacity, round_size: Int = 20) -> List<List<Piece>> {
   var search = Search.new(tray, stock, capacity)
-  while not search.is_complete { search.run_round() }
+  while not search.is_complete { search.run_round(round_size) }
   search.jams()
 }
 
@@ -99,4 +100,12 @@ test "small cases that can be worked out by hand" {
 test "one piece in a niche is enough, however large the tray is" {
   tray = Drawing.parse("..#.....\n.#......\n........\n........").layout.tray
   expect solve(tray, stock_of("L3"), 9).map(jam => jam.size) == [1]
+}
+
+test "splitting the work more finely loses no jam" {
+  (width, shapes) = each((5, "I2"), (6, "L3"), (6, "T4"), (6, "L4"))
+  tray = Tray.rectangle(width, 5)
+  whole = solve(tray, stock_of(shapes), 1_000_000, round_size: 1_000_000_000)
+  expect not whole.is_empty()
+  expect solve(tray, stock_of(shapes), 1_000_000, round_size: each(1, 300)) == whole
 }
