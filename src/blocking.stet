@@ -55,21 +55,31 @@ fn Graph.build(edit self, catalog: Catalog, pieces: [Placement]) {
   @first_edges.clear()
   @first_edges.grow_to(pieces.size, [no_edge; 4])
 
-  // The pieces are in order of their origins, so only those just after a piece can touch it.
+  // Each piece is tested against the later ones that are near enough to touch it.
   for i in 0..@pieces.size {
     piece = @pieces[i]
     catalog.toggle(piece, edit @board)
-    for j in i + 1..@pieces.size {
-      if catalog.origin(@pieces[j]) > catalog.origin(piece) + catalog.pattern(piece).reach { break }
-      @test_count += 4
-      for direction in Direction.all {
-        if not catalog.is_blocked(@pieces[j], direction, @board) { continue }
-        @add_edge(j, direction, i)
-        @add_edge(i, direction.opposite(), j)
+    var j = i + 1
+    for rows_down in 0..=catalog.pattern(piece).height {
+      (first, last) = catalog.origins_near(piece, rows_down)
+      j += @pieces[j..].partition_point(other => catalog.origin(other) < first)
+      while j < @pieces.size and catalog.origin(@pieces[j]) <= last {
+        @link(catalog, j, i)
+        j += 1
       }
     }
 
     catalog.toggle(piece, edit @board)
+  }
+}
+
+// Adds the edges between a piece and the one that's on the board.
+fn Graph.link(edit self, catalog: Catalog, piece: Int, on_board: Int) {
+  @test_count += 4
+  for direction in Direction.all {
+    if not catalog.is_blocked(@pieces[piece], direction, @board) { continue }
+    @add_edge(piece, direction, on_board)
+    @add_edge(on_board, direction.opposite(), piece)
   }
 }
 

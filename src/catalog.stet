@@ -16,9 +16,10 @@ pub type Placement = Int
 pub data Pattern {
   pose: Pose,
   kind: Size,
+  width: Size,
+  height: Size,
   body: Mask,
   fronts: List<Mask>,  // for each direction, the squares that the piece would slide onto
-  reach: Size,         // no piece whose origin is more than this many bits later can touch it
 }
 
 // The placements that overlap a piece, and for each direction, those that would block it.
@@ -34,12 +35,15 @@ pub type Catalog {
   stride: Size,
   margin: Size,  // rows of wall above and below the tray, which keep every stencil in range
   pose_bits: ShiftCount,
+  widest: Size,  // of the poses
   pub readonly walls: Bits,
   patterns: List<Pattern>,
   neighbors: List<Neighbors>,  // indexed by a placement's low bits
   pub readonly placements: Bits,
   pub readonly supplies: List<Supply>,
-  pub readonly smallest_size: Size,  // the fewest squares in a piece
+  pub readonly openings: List<Placement> = [],  // every jam has one of these
+  pub readonly most_pieces: Int = 0,            // of all kinds together
+  pub readonly smallest_size: Size,             // the fewest squares in a piece
 }
 
 pub fn Catalog.new(tray: Tray, stock: Stock) -> Catalog {
@@ -51,8 +55,14 @@ pub fn Catalog.new(tray: Tray, stock: Stock) -> Catalog {
     for pose in shapes.poses {
       if pose.width() > width or pose.height() > height { continue }
       fronts = Direction.all.map(direction => Mask.of(front_offsets(pose, direction, stride)))
-      reach = pose.height() * stride + pose.width()
-      patterns.push(Pattern { pose, kind, body: Mask.of(offsets(pose, stride)), fronts, reach })
+      patterns.push(Pattern {
+        pose,
+        kind,
+        body: Mask.of(offsets(pose, stride)),
+        fronts,
+        width: pose.width(),
+        height: pose.height(),
+      })
     }
   }
 
@@ -65,6 +75,7 @@ pub fn Catalog.new(tray: Tray, stock: Stock) -> Catalog {
     margin,
     pose_bits,
     walls: Bits { words: List.filled(bit_count.ceil_div(64), u64.max_value()) },
+    widest: patterns.map(pattern => pattern.width).max() else 0,
     smallest_size: patterns.map(pattern => pattern.pose.squares.size).min() else 0,
     neighbors: list_neighbors(patterns.map(pattern => pattern.pose), stride, pose_bits),
     patterns,
@@ -74,6 +85,7 @@ pub fn Catalog.new(tray: Tray, stock: Stock) -> Catalog {
 
   for square in tray.floor() { catalog.walls.remove(catalog.bit_of(square)) }
   catalog.list_placements(stock)
+  catalog.openings = catalog.fewest_against_a_wall()
   catalog
 }
 
@@ -98,6 +110,16 @@ fn Catalog.list_placements(edit self, stock: Stock) {
       placements: Stencil.of(by_kind[i]),
     })
   }
+
+  @most_pieces = @supplies.sum(supply => supply.count)
+}
+
+// In a jam, some piece rests against a wall, or they could all slide together. That goes for each
+// direction, so this chooses the one with the fewest such placements.
+fn Catalog.fewest_against_a_wall(self) -> List<Placement> {
+  all = @placements.members()
+  choices = Direction.all.map(direction => all.filter(it => @is_blocked(it, direction, @walls)))
+  choices.min_by(choice => choice.size) else panic("there are four directions")
 }
 
 fn offsets(pose: Pose, stride: Size) -> List<Int> {
@@ -157,6 +179,12 @@ pub inline fn Catalog.neighbors_of(self, placement: Placement) -> read Neighbors
   @neighbors[placement & (@neighbors.size - 1)]
 }
 
+// Returns the first and last origins, some rows below a piece's own, of pieces that might touch it.
+pub inline fn Catalog.origins_near(self, placement: Placement, rows_down: Int) -> (Int, Int) {
+  below = @origin(placement) + rows_down * @stride
+  (below - @widest, below + @pattern(placement).width)
+}
+
 // Returns the word that the indexes in a placement's stencils count from.
 pub inline fn Catalog.base(self, placement: Placement) -> Int {
   (placement & ~(@neighbors.size - 1)) >> 6
@@ -191,17 +219,14 @@ pub inline fn Catalog.each_blocker(
   }
 }
 
-// Returns placements of which every jam has one. Unless some piece rests against a wall, they can
-// all slide together, and that goes for each direction.
-pub fn Catalog.openings(self) -> List<Placement> {
-  all = @placements.members()
-  choices = Direction.all.map(direction => all.filter(it => @is_blocked(it, direction, @walls)))
-  choices.min_by(choice => choice.size) else panic("there are four directions")
+// Returns the top left corner of the box around a piece.
+pub fn Catalog.corner(self, placement: Placement) -> Square {
+  origin = @origin(placement)
+  Square { row: origin / @stride - @margin, column: origin % @stride }
 }
 
 pub fn Catalog.piece(self, placement: Placement) -> Piece {
-  origin = @origin(placement)
-  (top, left) = (origin / @stride - @margin, origin % @stride)
+  Square { row: top, column: left } = @corner(placement)
   squares = @pattern(placement).pose.squares
   Piece {
     squares: squares.map(square => Square { row: top + square.row, column: left + square.column }),

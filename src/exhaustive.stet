@@ -19,12 +19,11 @@ pub type Explorer {
 
 // The tray mustn't have a jam with fewer pieces than the limit.
 pub fn Explorer.new(catalog: Catalog, piece_limit: Int) -> Explorer {
-  ways = catalog.openings()
   Explorer {
     piece_limit,
     position: Position.new(catalog),
-    frames: [Frame { start: 0, next: 0, end: ways.size }],
-    ways,
+    frames: [Frame { start: 0, next: 0, end: catalog.openings.size }],
+    ways: catalog.openings,
   }
 }
 

@@ -37,6 +37,8 @@ pub type Position {
   separate: List<Need> = [],
   claimed: Bits,  // empty between calls
   front_tests: Int = 0,
+  // a piece that couldn't be stopped, at the last dead end
+  pub readonly culprit: Placement? = none,
 }
 
 pub fn Position.new(catalog: Catalog) -> Position {
@@ -51,6 +53,13 @@ pub fn Position.new(catalog: Catalog) -> Position {
 
 // Returns how many shift-and-intersect tests have been made.
 pub fn Position.test_count(self) -> Int { @front_tests + @graph.test_count }
+
+pub fn Position.need_count(self) -> Int { @needs.size - @needs_start }
+
+// Returns how many more pieces the last `branch` found that a jam would take, at the least.
+pub fn Position.separate_count(self) -> Int {
+  if @need_count() == 0 { 1 } else { @separate.size }
+}
 
 pub fn Position.allows(self, placement: Placement) -> Bool { @allowed.has(placement) }
 
@@ -191,7 +200,10 @@ inline fn Position.rank_needs(edit self, catalog: Catalog) -> Bool {
   for need in @needs[@needs_start..] {
     var count = 0
     each_word(catalog, need, (index, mask) => count += (mask & @allowed.words[index]).count_ones())
-    if count == 0 { return false }
+    if count == 0 {
+      @culprit = need.piece
+      return false
+    }
 
     var at = @ranked.size
     @ranked.push(Ranked { need, count })
@@ -264,8 +276,13 @@ fn Position.branch_on_group(
     catalog.each_blocker(member, group.direction, @allowed, way => found.push(way))
   }
 
+  if found.is_empty() {
+    @culprit = group.members[0]
+    return :dead_end
+  }
+
   found.sort()
   found.dedup()
   ways.extend(found)
-  if found.is_empty() { :dead_end } else { :open }
+  :open
 }

@@ -1,5 +1,7 @@
-// The whole search, which runs in short rounds so that its caller can stop it at any time. It tries
-// every layout of one piece, then of two and so on, until it meets a jam.
+// The whole search, which runs in short rounds so that its caller can stop it at any time.
+// Explorers try every layout of one piece, then of two and so on, which settles how few will do.
+// Regrowers meanwhile look for the best jam that they can, in case the explorers don't get that
+// far.
 //
 // In a round, each of a fixed number of workers does a fixed amount of work, on any core. They only
 // share what they've found between rounds, so the results don't depend on the number of cores.
@@ -8,23 +10,27 @@ import ./exhaustive { Explorer }
 import ./gallery { Capacity, Gallery }
 import ./grid { Tray }
 import ./layout { Piece }
+import ./regrow { Regrower }
 import ./stock { Stock }
 import ./symmetry { Symmetry }
 
-const explorer_count = 32
+const explorer_count = 12
 
 // How many shift-and-intersect tests each worker makes in a round. This is about a millisecond's
 // work.
-const default_round_size = 20_000
+const default_round_size = 30_000
+
+type Worker = regrower(Regrower) | explorer(Explorer)
 
 // A worker's part of a round.
-data Job<T> { worker: T, gallery: Gallery, test_count: Int = 0 }
+data Job { worker: Worker, gallery: Gallery, test_count: Int = 0 }
 
 pub type Search {
   catalog: Catalog,
   symmetry: Symmetry,
   gallery: Gallery,
   explorers: List<Explorer>,
+  regrowers: List<Regrower>,
   reached_limit: Bool = false,             // by any explorer, at this number of pieces
   pub readonly fewest_possible: Int = 1,   // no jam has fewer pieces
   pub readonly is_complete: Bool = false,  // no jam is emptier than those that were found
@@ -32,10 +38,16 @@ pub type Search {
 }
 
 // It keeps up to `capacity` jams that tie for the emptiest.
-pub fn Search.new(tray: Tray, stock: Stock, capacity: Capacity) -> Search {
+pub fn Search.new(
+  tray: Tray,
+  stock: Stock,
+  capacity: Capacity,
+  regrower_count: Size = 8,
+) -> Search {
   catalog = Catalog.new(tray, stock)
   Search {
     explorers: [Explorer.new(catalog, 1)],
+    regrowers: List.filled_by(regrower_count, seed => Regrower.new(catalog, seed)),
     catalog,
     symmetry: Symmetry.of(tray, stock),
     gallery: Gallery.new(capacity),
@@ -50,17 +62,32 @@ pub fn Search.jams(self) -> List<List<Piece>> {
 pub fn Search.run_round(edit self, round_size: Int = default_round_size) {
   require not @is_complete and round_size > 0
 
-  var jobs = List<Job<Explorer>>()
-  for worker in replace(edit @explorers, []) { jobs.push(Job { worker, gallery: @gallery }) }
+  var jobs = List<Job>()
+  for regrower in replace(edit @regrowers, []) {
+    jobs.push(Job { worker: :regrower(regrower), gallery: @gallery })
+  }
+
+  for explorer in replace(edit @explorers, []) {
+    jobs.push(Job { worker: :explorer(explorer), gallery: @gallery })
+  }
+
   jobs.parallel_each((_, edit job) => {
-    job.test_count = job.worker.run(@catalog, @symmetry, edit job.gallery, round_size)
+    job.test_count = match edit job.worker {
+      :regrower(regrower) => regrower.run(@catalog, @symmetry, edit job.gallery, round_size)
+      :explorer(explorer) => explorer.run(@catalog, @symmetry, edit job.gallery, round_size)
+    }
   })
 
   for job in take jobs {
     @gallery.merge(job.gallery)
     @test_count += job.test_count
-    @reached_limit = @reached_limit or job.worker.reached_limit
-    if not job.worker.is_done() { @explorers.push(take job.worker) }
+    match take job.worker {
+      :regrower(regrower) => @regrowers.push(regrower)
+      :explorer(explorer) => {
+        @reached_limit = @reached_limit or explorer.reached_limit
+        if not explorer.is_done() { @explorers.push(explorer) }
+      }
+    }
   }
 
   if @explorers.is_empty() { @finish_level() } else { @share_work() }
@@ -77,7 +104,7 @@ fn Search.share_work(edit self) {
 
 fn Search.finish_level(edit self) {
   has_jam = @gallery.best is some(best) and best.pieces == @fewest_possible
-  has_more_pieces = @fewest_possible < @catalog.supplies.sum(supply => supply.count)
+  has_more_pieces = @fewest_possible < @catalog.most_pieces
   if has_jam or not has_more_pieces or not @reached_limit {
     @is_complete = true
   } else {

@@ -6,8 +6,15 @@ import ./samples { Puzzle, stock_of }
 import ./shape { Turn }
 
 // The rounds are very short by default, so that even a small search is split among many workers.
-fn solve(tray: Tray, stock: Stock, capacity: Capacity, round_size: Int = 20) -> List<List<Piece>> {
-  var search = Search.new(tray, stock, capacity)
+// There are no regrowers by default, since they could find a jam that the explorers had missed.
+fn solve(
+  tray: Tray,
+  stock: Stock,
+  capacity: Capacity,
+  round_size: Int = 20,
+  regrower_count: Size = 0,
+) -> List<List<Piece>> {
+  var search = Search.new(tray, stock, capacity, regrower_count)
   while not search.is_complete { search.run_round(round_size) }
   search.jams()
 }
@@ -69,9 +76,10 @@ fn check_against_plain_version(puzzle: Puzzle) {
   var pieces = List<Piece>(), expected = List<List<Piece>>()
   plain_jams(puzzle, puzzle.tray.floor(), edit pieces, edit expected)
   found = solve(puzzle.tray, puzzle.stock, 1_000_000)
+  expect solve(puzzle.tray, puzzle.stock, 1_000_000, regrower_count: 2) == found
   expect Set.of(found.map(jam => outline(puzzle.tray, jam)))
     == Set.of(expected.map(jam => outline(puzzle.tray, jam)))
-  expect solve(puzzle.tray, puzzle.stock, 1).map(jam => score(jam))
+  expect solve(puzzle.tray, puzzle.stock, 1, regrower_count: 2).map(jam => score(jam))
     == expected.first_items(1).map(jam => score(jam))
 }
 

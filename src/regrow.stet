@@ -1,0 +1,115 @@
+// Looks for good jams in trays that are too large to search in full.
+//
+// Each attempt tears some neighboring pieces out of the current layout, or starts from an empty
+// tray, and grows it back by a beam search.
+import random
+import ./beam { Beam, Taste }
+import ./catalog { Catalog, Placement }
+import ./gallery { Gallery, Score }
+import ./position { Position }
+import ./symmetry { Symmetry }
+
+pub type Regrower {
+  rng: random.Rng,
+  position: Position,
+  current: List<Placement> = [],  // a jam, or until there is one, where the last attempt got stuck
+  score: Score? = none,           // of the current layout, if it's a jam
+  culprit: Placement? = none,     // where it got stuck, if it isn't
+  attempt: Beam? = none,
+  is_fresh: Bool = false,  // the attempt started from an empty tray
+  fresh_count: Int = 0,
+  fresh_tests: Int = 0,  // the work that has gone into such attempts
+}
+
+pub fn Regrower.new(catalog: Catalog, seed: Int) -> Regrower {
+  Regrower { rng: random.new(seed), position: Position.new(catalog) }
+}
+
+// Makes about this many shift-and-intersect tests, and returns how many it made.
+pub fn Regrower.run(
+  edit self,
+  catalog: Catalog,
+  symmetry: Symmetry,
+  edit gallery: Gallery,
+  tests: Int,
+) -> Int {
+  before = @position.test_count()
+  var steps = 0  // These count too, since a step may have nothing to test.
+  while @position.test_count() - before + steps < tests {
+    step_start = @position.test_count()
+    @step(catalog, symmetry, edit gallery)
+    if @is_fresh { @fresh_tests += @position.test_count() - step_start }
+    steps += 1
+  }
+
+  @position.test_count() - before
+}
+
+fn Regrower.step(edit self, catalog: Catalog, symmetry: Symmetry, edit gallery: Gallery) {
+  if edit @attempt is some(beam) {
+    match beam.step(catalog, edit @position, edit @rng) {
+      :growing => return
+      :jammed => {
+        @current = @position.pieces
+        @score = Score { pieces: @current.size, squares: @position.covered }
+        @culprit = none
+        gallery.offer(catalog, symmetry, @current)
+      }
+      :stuck => {
+        is_setback = @is_fresh and @position.pieces.size < @current.size
+        if @score is none and not is_setback {
+          @current = @position.pieces
+          @culprit = @position.culprit
+        }
+      }
+    }
+  }
+
+  @start_attempt(catalog, gallery)
+}
+
+// No one taste suits every stock, so each attempt has its own. Half of the work goes into fresh
+// starts, with ever wider beams.
+fn Regrower.start_attempt(edit self, catalog: Catalog, gallery: Gallery) {
+  if gallery.best is some(best) and not (@score is some(own) and own <= best) {
+    @current = gallery.jams.keys()[0]
+    @score = best
+    @culprit = none
+  }
+
+  while not @position.pieces.is_empty() { @position.pop(catalog) }
+  @is_fresh = @current.size < 2 or 2 * @fresh_tests < @position.test_count()
+  if @is_fresh { @fresh_count += 1 } else { @tear_out(catalog) }
+
+  need_weight = @rng.between(4, 16)
+  taste = Taste {
+    width: if @is_fresh { 1 + @rng.below(8 * @fresh_count) } else { 2 << @rng.below(5) },
+    need_weight,
+    separate_weight: 16 - need_weight,
+    span_weight: if @rng.chance(0.4) {
+      0
+    } else {
+      1 << @rng.below(if @is_fresh { 5 } else { 3 })
+    },
+    noise: 4 << @rng.below(4),
+  }
+
+  @attempt = Beam.new(@position, taste, @score)
+}
+
+// Puts the current layout in the position, without the pieces in an oval around one of them. If the
+// layout got stuck, that's the one that couldn't be stopped.
+fn Regrower.tear_out(edit self, catalog: Catalog) {
+  center = @culprit else @current[@rng.below(@current.size)]
+  torn_count = 1 + @rng.below(min(@current.size - 1, 2 << @rng.below(6)))
+  (row_weight, column_weight) = (1 << @rng.below(4), 1 << @rng.below(4))
+  middle = catalog.corner(center)
+  by_distance = @current.filter(piece => piece != center).sorted_by(piece => {
+    corner = catalog.corner(piece)
+    row_weight * (corner.row - middle.row).pow(2)
+      + column_weight * (corner.column - middle.column).pow(2)
+  })
+
+  for piece in by_distance[torn_count - 1..].sorted() { @position.push(catalog, piece) }
+  @position.forbid(center)  // Otherwise the same layout would usually grow back.
+}
