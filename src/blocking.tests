@@ -33,7 +33,8 @@ test "it agrees with the referee as pieces are added at random" (seed: u32) {
     layout = Layout.of(puzzle.tray, (placed + [next]).map(it => catalog.piece(it))) else continue
     placed.push(next)
     if graph.free_group(catalog, placed) is some(group) {
-      claim referee.can_slide(layout, placed.map(it => group.members.has(it)), group.direction)
+      members = placed.map(it => group.members.has(it))
+      claim referee.can_slide(layout, members, group.direction)
     } else {
       expect referee.judge(layout) == :jammed
     }

@@ -1,6 +1,7 @@
 import ./drawing { Drawing }
 import ./grid { Square }
 import ./layout { Layout }
+import ./position { Position }
 import ./referee
 import ./samples { Puzzle, stock_of }
 import ./shape { Turn }
@@ -95,6 +96,41 @@ test "it does in larger trays, with pieces that hook or enclose each other" {
     tray: Tray.rectangle(5, each(4, 5)),
     stock: stock_of(shapes),
   })
+}
+
+// Branches with no bound, no symmetry and no splitting, which is quick enough for larger trays than
+// the plain version is.
+fn unpruned(
+  search: Search,
+  edit position: Position,
+  ways: [Int],
+  limit: Int,
+  edit gallery: Gallery,
+) {
+  for way in ways {
+    position.push(search.catalog, way)
+    var next = List<Int>()
+    if position.branch(search.catalog, 1000, edit next) is :jammed {
+      gallery.offer(search.catalog, search.symmetry, position.pieces)
+    } else if position.pieces.size < limit {
+      unpruned(search, edit position, next, limit, edit gallery)
+    }
+
+    position.pop(search.catalog)
+    position.forbid(way)
+  }
+}
+
+test "pruning loses no jam" (seed: u32) {
+  set_time_limit(120s)
+  puzzle = Puzzle.sample(seed, 6, 5)
+  var search = Search.new(puzzle.tray, puzzle.stock, 1_000_000, 0)
+  while not search.is_complete { search.run_round(200) }
+
+  var position = Position.new(search.catalog), expected = Gallery.new(1_000_000)
+  limit = search.gallery.best?.pieces else 1000
+  unpruned(search, edit position, search.catalog.openings, limit, edit expected)
+  expect search.gallery.jams == expected.jams
 }
 
 test "small cases that can be worked out by hand" {

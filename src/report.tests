@@ -1,0 +1,7 @@
+test conclusion {
+  4, 4, true     => "No jam is emptier."
+  4, 4, false    => "No jam has fewer pieces, but time ran out before all those with as few were tried."
+  9, 4, false    => "Time ran out, so there may be an emptier jam. It would take at least 4 pieces."
+  none, 4, true  => "These pieces can't jam this tray."
+  none, 4, false => "Time ran out before a jam was found. One would take at least 4 pieces."
+}
