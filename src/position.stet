@@ -10,6 +10,7 @@ import ./grid { Direction }
 
 data Need { piece: Placement, direction: Direction }
 
+// A need, and the number of ways to meet it.
 data Ranked { need: Need, count: Int }
 
 // Where the lists ended before a piece was added.
@@ -33,12 +34,13 @@ pub type Position {
   needs_start: Size = 0,
   checkpoints: List<Checkpoint> = [],
   graph: Graph,
+  front_tests: Int = 0,
+  pub readonly culprit: Placement? = none,  // what couldn't be stopped at the last dead end
+
+  // These are scratch space for `branch`, which leaves `claimed` empty.
   ranked: List<Ranked> = [],
   separate: List<Need> = [],
-  claimed: Bits,  // empty between calls
-  front_tests: Int = 0,
-  // a piece that couldn't be stopped, at the last dead end
-  pub readonly culprit: Placement? = none,
+  claimed: Bits,
 }
 
 pub fn Position.new(catalog: Catalog) -> Position {
