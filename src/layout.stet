@@ -43,11 +43,8 @@ pub fn Layout.of(tray: Tray, pieces: [Piece]) -> Layout? {
   var owners = Owners()
   for i, piece in pieces {
     invariant are_covered(owners, pieces)
-    invariant every j in 0..i { are_listed(owners, j, pieces[j].squares) }
-    invariant every place, _ in owners { tray.is_floor(place.0, place.1) }
 
     for done, square in piece.squares {
-      invariant are_covered(owners, pieces)
       invariant every j in 0..i { are_listed(owners, j, pieces[j].squares) }
       invariant are_listed(owners, i, piece.squares[..done])
       invariant every place, _ in owners { tray.is_floor(place.0, place.1) }
