@@ -15,3 +15,18 @@
 3. An answer uses only my shapes, and no more of each than I have.
 4. If my layout is rejected, the group that's named really moves in the direction that's named.
 5. If I'm told that no emptier tray exists, or that the tray can't be jammed, that's true.
+
+## Other rules
+- Pieces only slide. Twisting a piece in the tray or lifting it out doesn't count as a move.
+- Trays that are rotations or reflections of each other count once, if that turn leaves both the tray
+  and the stock as they were.
+- A search that finishes gives the same answer on every run, on any number of cores.
+- The time limit is looked at between rounds of the search, so setting up a huge tray can overrun it.
+- In a drawing, squares with the same letter are one piece only if they're joined edge to edge. `find`
+  uses letters again after 52 pieces, but never on pieces that touch.
+- The group that `check` names is everything that would slide if the tray were tilted, in the first of
+  up, down, left and right in which anything does.
+- A layout with no pieces, or one that the given stock can't supply, is bad input and not a rejection,
+  since there may be no group to name.
+- The counts of a shape that's given twice are added together. A shape that can't fit is ignored.
+- A tray's argument that looks like 8x6 is a size. For a file of that name, write ./8x6.
