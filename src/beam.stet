@@ -3,6 +3,7 @@
 import random
 import ./catalog { Catalog, Placement }
 import ./gallery { Score }
+import ./grid { Extent }
 import ./position { Position }
 
 // How many layouts to keep, and how to choose them. A layout's cost rises with its needs and with
@@ -11,16 +12,13 @@ pub data Taste { width: Size, need_weight: Int, separate_weight: Int, span_weigh
 
 pub type Progress = growing | jammed | stuck
 
-// The box around some pieces.
-data Extent { top: Int, left: Int, bottom: Int, right: Int }
-
 // The layouts form a tree, whose root is the position that the search started from.
 data Node { parent: Size, piece: Placement }
 
 const root = 0
 
 // A layout in the beam. Its hash ignores the order of its pieces.
-data Sprout { node: Size, hash: u64, extent: Extent? }
+data Sprout { node: Size, hash: u64, extent: Extent }
 
 // A sprout with one more piece.
 data Shoot { parent: Size, piece: Placement, hash: u64, cost: Int }
@@ -32,7 +30,7 @@ pub type Beam {
   nodes: List<Node> = [Node { parent: root, piece: 0 }],
   path: List<Size> = [root],  // the nodes that lead to the position as it is now
   depth: Size = 0,            // of the sprouts
-  sprouts: List<Sprout> = [Sprout { node: root, hash: 0, extent: none }],
+  sprouts: List<Sprout> = [Sprout { node: root, hash: 0, extent: Extent.nowhere() }],
   expanded: Size = 0,  // how many of them have had their shoots listed
   shoots: List<Shoot> = [],
   ways: List<Placement> = [],
@@ -71,7 +69,7 @@ pub fn Beam.step(
         parent: @expanded,
         piece,
         hash: sprout.hash +% scramble(piece),
-        cost: @cost(position, widen(catalog, sprout.extent, piece)) + rng.below(@taste.noise),
+        cost: @cost(position, sprout.extent.join(catalog.extent(piece))) + rng.below(@taste.noise),
       })
       :dead_end | :too_far => {}
     }
@@ -91,10 +89,9 @@ fn Beam.accepts(self, position: Position) -> Bool {
 }
 
 fn Beam.cost(self, position: Position, extent: Extent) -> Int {
-  span = extent.bottom - extent.top + extent.right - extent.left
   @taste.need_weight * position.need_count()
     + @taste.separate_weight * position.separate_count()
-    - @taste.span_weight * span
+    - @taste.span_weight * extent.inner_lines()
 }
 
 // Neighbors in the beam tend to share most of their pieces, which stay where they are.
@@ -127,7 +124,7 @@ fn Beam.advance(edit self, catalog: Catalog) {
   parents = replace(edit @sprouts, [])
   for shoot in chosen {
     parent = parents[shoot.parent]
-    extent = widen(catalog, parent.extent, shoot.piece)
+    extent = parent.extent.join(catalog.extent(shoot.piece))
     @sprouts.push(Sprout { node: @nodes.size, hash: shoot.hash, extent })
     @nodes.push(Node { parent: parent.node, piece: shoot.piece })
   }
@@ -135,18 +132,6 @@ fn Beam.advance(edit self, catalog: Catalog) {
   @depth += 1
   @expanded = 0
   @shoots.clear()
-}
-
-fn widen(catalog: Catalog, extent: Extent?, piece: Placement) -> Extent {
-  (corner, pattern) = (catalog.corner(piece), catalog.pattern(piece))
-  (bottom, right) = (corner.row + pattern.height, corner.column + pattern.width)
-  box = extent else return Extent { top: corner.row, left: corner.column, bottom, right }
-  Extent {
-    top: min(box.top, corner.row),
-    left: min(box.left, corner.column),
-    bottom: max(box.bottom, bottom),
-    right: max(box.right, right),
-  }
 }
 
 // The factor is 2^64 over the golden ratio.

@@ -6,7 +6,7 @@
 // just shifts the set of placements that overlap it or block it. That lets a few stencils for each
 // pose serve a tray of any size.
 import ./bits { Bits, Mask, Stencil }
-import ./grid { Direction, Square, Tray }
+import ./grid { Direction, Extent, Square, Tray }
 import ./layout { Piece }
 import ./shape { Pose }
 import ./stock { Stock }
@@ -26,7 +26,11 @@ pub data Pattern {
 pub data Neighbors { overlapping: Stencil, blocking: List<Stencil> }
 
 // A kind of piece, with every placement of it. The count is no more than the tray has room for.
-pub data Supply { count: Size, placements: Stencil }
+pub data Supply {
+  count: Size,
+  lines: Int,  // the grid lines that each piece crosses
+  placements: Stencil,
+}
 
 type ShiftCount = Int where 0 <= it < 63
 
@@ -106,7 +110,8 @@ fn Catalog.list_placements(edit self, stock: Stock) {
   for i, kind in stock.kinds {
     room = floor_size / kind.poses[0].squares.size
     @supplies.push(Supply {
-      count: min(kind.limit else room, room),
+      count: if by_kind[i].is_empty() { 0 } else { min(kind.limit else room, room) },
+      lines: kind.poses[0].width() + kind.poses[0].height() - 2,
       placements: Stencil.of(by_kind[i]),
     })
   }
@@ -223,6 +228,11 @@ pub inline fn Catalog.each_blocker(
 pub fn Catalog.corner(self, placement: Placement) -> Square {
   origin = @origin(placement)
   Square { row: origin / @stride - @margin, column: origin % @stride }
+}
+
+pub inline fn Catalog.extent(self, placement: Placement) -> Extent {
+  (Square { row, column }, pattern) = (@corner(placement), @pattern(placement))
+  Extent { top: row, left: column, bottom: row + pattern.height, right: column + pattern.width }
 }
 
 pub fn Catalog.piece(self, placement: Placement) -> Piece {

@@ -2,6 +2,7 @@
 import ./catalog { Catalog, Placement }
 import ./gallery { Gallery, Score }
 import ./position { Position }
+import ./span { Crossings, Quota }
 import ./symmetry { Symmetry }
 
 // The ways on from one position are ways[start..], and those in next..end are still to be tried.
@@ -11,17 +12,21 @@ data Frame { start: Size, next: Size, end: Size }
 // empty tray, and one for each piece in the position.
 pub type Explorer {
   piece_limit: Int,
+  quota: Quota,
   position: Position,
+  crossings: Crossings,
   ways: List<Placement>,
   frames: List<Frame>,
   pub readonly reached_limit: Bool = false,  // if not, more pieces wouldn't help
 }
 
 // The tray mustn't have a jam with fewer pieces than the limit.
-pub fn Explorer.new(catalog: Catalog, piece_limit: Int) -> Explorer {
+pub fn Explorer.new(catalog: Catalog, piece_limit: Int, take quota: Quota) -> Explorer {
   Explorer {
     piece_limit,
+    quota,
     position: Position.new(catalog),
+    crossings: Crossings.new(catalog.tray),
     frames: [Frame { start: 0, next: 0, end: catalog.openings.size }],
     ways: catalog.openings,
   }
@@ -52,8 +57,16 @@ pub fn Explorer.run(
     frame.next += 1
     if not @position.allows(way) { continue }
 
+    spare = @piece_limit - @position.pieces.size - 1
+    box = catalog.extent(way)
+    if not @quota.allows(@crossings.reach_with(box), spare) {
+      @reached_limit = true
+      @rule_out(catalog, symmetry, way)
+      continue
+    }
+
     @position.push(catalog, way)
-    spare = @piece_limit - @position.pieces.size
+    @crossings.push(box)
     best_case = Score {
       pieces: @piece_limit,
       squares: @position.covered + spare * catalog.smallest_size,
@@ -90,7 +103,7 @@ pub fn Explorer.split(edit self, catalog: Catalog, symmetry: Symmetry) -> Explor
   var other = copy self
   @frames[depth].end = middle
 
-  while other.position.pieces.size > depth { other.position.pop(catalog) }
+  while other.position.pieces.size > depth { _ = other.pop(catalog) }
   other.frames.truncate(depth + 1)
   other.ways.truncate(@frames.get(depth + 1)?.start else @ways.size)
   other.frames[depth].next = middle
@@ -100,9 +113,15 @@ pub fn Explorer.split(edit self, catalog: Catalog, symmetry: Symmetry) -> Explor
 
 // Takes back the last piece, once every jam that has it has been tried.
 fn Explorer.retreat(edit self, catalog: Catalog, symmetry: Symmetry) {
+  way = @pop(catalog)
+  @rule_out(catalog, symmetry, way)
+}
+
+fn Explorer.pop(edit self, catalog: Catalog) -> Placement {
   way = @position.pieces[@position.pieces.size - 1]
   @position.pop(catalog)
-  @rule_out(catalog, symmetry, way)
+  @crossings.pop(catalog.extent(way))
+  way
 }
 
 // Later branches leave out the ways before them, so no layout is reached twice. In the empty tray,

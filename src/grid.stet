@@ -20,6 +20,32 @@ pub table Direction.opposite(self) -> Direction {
   :right => :left
 }
 
+// The box around some squares. Its bottom and right are just outside it.
+pub data Extent { top: Int, left: Int, bottom: Int, right: Int }
+
+// The extent of no squares, which changes nothing that it's joined to.
+pub fn Extent.nowhere() -> Extent {
+  Extent { top: Int.max_value(), left: Int.max_value(), bottom: 0, right: 0 }
+}
+
+pub inline fn Extent.join(self, other: Extent) -> Extent {
+  Extent {
+    top: min(@top, other.top),
+    left: min(@left, other.left),
+    bottom: max(@bottom, other.bottom),
+    right: max(@right, other.right),
+  }
+}
+
+pub fn Extent.around(boxes: [Extent]) -> Extent {
+  var extent = Extent.nowhere()
+  for box in boxes { extent = extent.join(box) }
+  extent
+}
+
+// Counts the lines between its rows, and those between its columns.
+pub inline fn Extent.inner_lines(self) -> Int { @bottom - @top + @right - @left - 2 }
+
 // A square is true if it's floor. The others are wall, and so is everything outside the rows, which
 // needn't all be the same length.
 pub data Tray { rows: List<List<Bool>> }

@@ -11,6 +11,7 @@ import ./gallery { Capacity, Gallery }
 import ./grid { Tray }
 import ./layout { Piece }
 import ./regrow { Regrower }
+import ./span { Span }
 import ./stock { Stock }
 import ./symmetry { Symmetry }
 
@@ -28,8 +29,9 @@ data Job { worker: Worker, gallery: Gallery, test_count: Int = 0 }
 pub type Search {
   catalog: Catalog,
   symmetry: Symmetry,
+  span: Span,
   gallery: Gallery,
-  explorers: List<Explorer>,
+  explorers: List<Explorer> = [],
   regrowers: List<Regrower>,
   reached_limit: Bool = false,             // by any explorer, at this number of pieces
   pub readonly fewest_possible: Int = 1,   // no jam has fewer pieces
@@ -46,7 +48,7 @@ pub fn Search.new(
 ) -> Search {
   catalog = Catalog.new(tray, stock)
   Search {
-    explorers: [Explorer.new(catalog, 1)],
+    span: Span.new(catalog),
     regrowers: List.filled_by(regrower_count, seed => Regrower.new(catalog, seed)),
     catalog,
     symmetry: Symmetry.of(tray, stock),
@@ -61,6 +63,9 @@ pub fn Search.jams(self) -> List<List<Piece>> {
 
 pub fn Search.run_round(edit self, round_size: Int = default_round_size) {
   require not @is_complete and round_size > 0
+
+  if @explorers.is_empty() { @start_level() }
+  if @is_complete { return }
 
   var jobs = List<Job>()
   for regrower in replace(edit @regrowers, []) {
@@ -110,6 +115,19 @@ fn Search.finish_level(edit self) {
   } else {
     @fewest_possible += 1
     @reached_limit = false
-    @explorers.push(Explorer.new(@catalog, @fewest_possible))
   }
+}
+
+// Skips any numbers of pieces that are too few to stretch across the tray.
+fn Search.start_level(edit self) {
+  while @fewest_possible <= @catalog.most_pieces {
+    if @span.quota(@fewest_possible) is some(quota) {
+      @explorers.push(Explorer.new(@catalog, @fewest_possible, quota))
+      return
+    }
+
+    @fewest_possible += 1
+  }
+
+  @is_complete = true
 }

@@ -1,0 +1,181 @@
+// How many pieces it takes just to stretch across the tray.
+//
+// A jam with the fewest pieces is all joined together, and rests against a wall in each direction,
+// so its extent has to reach certain goals. The grid lines inside that extent then have to be
+// crossed by pieces, and a piece of w by h squares crosses only w + h - 2 of them. A line that no
+// piece crosses is a *fault*. Those are costly: the parts on either side of an upright fault can't
+// hold each other up, so each has to run from a wall above it to a wall below.
+import ./catalog { Catalog }
+import ./grid { Direction, Extent, Tray }
+
+// The places where a piece can rest against a wall are merged into this many boxes for each
+// direction. That can only make the goals easier.
+const max_stops = 4
+
+// So many pieces of one kind, and the lines that each of them crosses.
+data Stretch { lines: Int, count: Int }
+
+pub type Span {
+  goals: List<Extent>,  // a jam reaches all four edges of one of these, which may be inside out
+  least_width: Int,     // from a wall on the left to a wall on the right
+  least_height: Int,
+  stretches: List<Stretch>,  // longest first
+}
+
+pub fn Span.new(catalog: Catalog) -> Span {
+  stops = Direction.all.map(direction => stops_of(catalog.tray, direction))
+  var goals: List<Extent> = [Extent.nowhere()]
+  for boxes in stops {
+    merged = boxes.chunks(max(boxes.size.ceil_div(max_stops), 1)).map(chunk => Extent.around(chunk))
+    goals = easiest(goals.flat_map(goal => merged.map(box => reaching(goal, box))))
+  }
+
+  stretches = catalog.supplies.map(supply => Stretch { lines: supply.lines, count: supply.count })
+  Span {
+    goals,
+    least_height: 1 + least_gap(stops[0].map(box => box.top), stops[1].map(box => box.top)),
+    least_width: 1 + least_gap(stops[2].map(box => box.left), stops[3].map(box => box.left)),
+    stretches: stretches.filter(it => it.count > 0).sorted_by(it => -it.lines),
+  }
+}
+
+// Lists the straight runs of floor that have a wall next to them in this direction.
+fn stops_of(tray: Tray, direction: Direction) -> List<Extent> {
+  var runs = List<Extent>()
+  (width, height) = (tray.width(), tray.height())
+  is_upright = direction.down_by == 0
+  for line in 0..if is_upright { width } else { height } {
+    var is_in_run = false
+    for along in 0..if is_upright { height } else { width } {
+      (row, column) = if is_upright { (along, line) } else { (line, along) }
+      is_stop = tray.is_floor(row, column)
+        and not tray.is_floor(row + direction.down_by, column + direction.right_by)
+      if is_stop {
+        square = Extent { top: row, left: column, bottom: row + 1, right: column + 1 }
+        if is_in_run and edit runs.last() is some(run) {
+          run = run.join(square)
+        } else {
+          runs.push(square)
+        }
+      }
+
+      is_in_run = is_stop
+    }
+  }
+
+  runs
+}
+
+// Stretches a goal until any extent that reaches it has a square of the box.
+fn reaching(goal: Extent, box: Extent) -> Extent {
+  goal.join(Extent {
+    top: box.bottom - 1,
+    left: box.right - 1,
+    bottom: box.top + 1,
+    right: box.left + 1,
+  })
+}
+
+// Leaves out each goal that can't be reached without reaching another.
+fn easiest(goals: [Extent]) -> List<Extent> {
+  distinct = Set.of(goals).keys()
+  distinct.filter(goal => not distinct.any(other => other != goal and goal.join(other) == goal))
+}
+
+// Returns the least difference between a number of one sorted list and a number of the other.
+fn least_gap(firsts: [Int], seconds: [Int]) -> Int {
+  gaps = firsts.filter_map(first => {
+    at = seconds.partition_point(second => second < first)
+    seconds[max(at - 1, 0)..min(at + 1, seconds.size)].map(second => (second - first).abs()).min()
+  })
+
+  gaps.min() else 0
+}
+
+data Goal { extent: Extent, faults: Int }
+
+// What a jam with no more than some number of pieces has to cross, and what it's able to.
+pub type Quota {
+  goals: List<Goal>,
+  total_lines: Int,  // that the longest pieces in stock cross between them
+  longest: Int,      // the most that one piece crosses
+}
+
+// Returns none if so few pieces can't stretch across the tray.
+pub fn Span.quota(self, piece_limit: Int) -> Quota? {
+  var total_lines = 0, unchosen = piece_limit
+  for stretch in @stretches {
+    count = min(stretch.count, unchosen)
+    total_lines += count * stretch.lines
+    unchosen -= count
+  }
+
+  var goals = List<Goal>()
+  for extent in @goals {
+    width = max(extent.right - extent.left, @least_width)
+    height = max(extent.bottom - extent.top, @least_height)
+    length = total_lines + piece_limit
+    faults = most_faults(length, width, @least_height) + most_faults(length, height, @least_width)
+    if width + height - 2 - faults <= total_lines { goals.push(Goal { extent, faults }) }
+  }
+
+  if goals.is_empty() { return none }
+  Quota { goals, total_lines, longest: @stretches.first()?.lines else 0 }
+}
+
+// With f upright faults, the pieces' heights add up to f + 1 times the least height, and they cross
+// all but f of the upright lines. `length` is the most that those two can come to together. The
+// same goes for level faults, with width and height exchanged.
+fn most_faults(length: Int, width: Int, least_height: Int) -> Int {
+  by_height = length / least_height - 1
+  if least_height == 1 { return by_height }
+  max(min(by_height, (length - least_height - width + 1) / (least_height - 1)), 0)
+}
+
+// How far some pieces have got.
+pub data Reach {
+  extent: Extent = Extent.nowhere(),
+  crossed: Int = 0,  // lines
+  spent: Int = 0,    // the same, but counting a line for each piece that crosses it
+}
+
+// Could this many more pieces cross the rest of the lines?
+pub inline fn Quota.allows(self, reach: Reach, spare: Int) -> Bool {
+  possible = reach.crossed + min(spare * @longest, @total_lines - reach.spent)
+  @goals.any(goal => goal.extent.join(reach.extent).inner_lines() - goal.faults <= possible)
+}
+
+// Follows the reach of a search's pieces as they're added and taken back.
+pub type Crossings {
+  rows: List<u32>,  // how many pieces cross the line above each row
+  columns: List<u32>,
+  reaches: List<Reach> = [Reach {}],  // with no pieces, with one, and so on
+}
+
+pub fn Crossings.new(tray: Tray) -> Crossings {
+  Crossings { rows: List.filled(tray.height(), 0), columns: List.filled(tray.width(), 0) }
+}
+
+// Returns what the reach would be with one more piece.
+pub inline fn Crossings.reach_with(self, box: Extent) -> Reach {
+  before = @reaches[@reaches.size - 1]
+  Reach {
+    extent: before.extent.join(box),
+    crossed: before.crossed
+      + @rows[box.top + 1..box.bottom].count(count => count == 0)
+      + @columns[box.left + 1..box.right].count(count => count == 0),
+    spent: before.spent + box.inner_lines(),
+  }
+}
+
+pub fn Crossings.push(edit self, box: Extent) {
+  @reaches.push(@reach_with(box))
+  for edit count in @rows[box.top + 1..box.bottom] { count += 1 }
+  for edit count in @columns[box.left + 1..box.right] { count += 1 }
+}
+
+pub fn Crossings.pop(edit self, box: Extent) {
+  @reaches.truncate(@reaches.size - 1)
+  for edit count in @rows[box.top + 1..box.bottom] { count -= 1 }
+  for edit count in @columns[box.left + 1..box.right] { count -= 1 }
+}
