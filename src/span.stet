@@ -92,11 +92,16 @@ fn least_gap(firsts: [Int], seconds: [Int]) -> Int {
   gaps.min() else 0
 }
 
-data Goal { extent: Extent, faults: Int }
+// Counts of upright lines, which lie between columns, and of level ones.
+pub data Lines { upright: Int = 0, level: Int = 0 }
+
+// One way to get across. The pieces reach the extent and leave some faults, and to do that they
+// have to spend so many lines.
+data Plan { extent: Extent, faults: Lines, spent: Lines }
 
 // What a jam with no more than some number of pieces has to cross, and what it's able to.
 pub type Quota {
-  goals: List<Goal>,
+  plans: List<Plan>,
   total_lines: Int,  // that the longest pieces in stock cross between them
   longest: Int,      // the most that one piece crosses
 }
@@ -110,39 +115,75 @@ pub fn Span.quota(self, piece_limit: Int) -> Quota? {
     unchosen -= count
   }
 
-  var goals = List<Goal>()
-  for extent in @goals {
-    width = max(extent.right - extent.left, @least_width)
-    height = max(extent.bottom - extent.top, @least_height)
-    length = total_lines + piece_limit
-    faults = most_faults(length, width, @least_height) + most_faults(length, height, @least_width)
-    if width + height - 2 - faults <= total_lines { goals.push(Goal { extent, faults }) }
+  var plans = List<Plan>()
+  for goal in @goals {
+    for upright in 0..=many_faults {
+      for level in 0..=many_faults {
+        plan = @plan(goal, Lines { upright, level }, piece_limit, total_lines)
+        if plan.cost(Reach {}) <= total_lines { plans.push(plan) }
+      }
+    }
   }
 
-  if goals.is_empty() { return none }
-  Quota { goals, total_lines, longest: @stretches.first()?.lines else 0 }
+  if plans.is_empty() { return none }
+  Quota { plans, total_lines, longest: @stretches.first()?.lines else 0 }
 }
 
-// With f upright faults, the pieces' heights add up to f + 1 times the least height, and they cross
-// all but f of the upright lines. `length` is the most that those two can come to together. The
-// same goes for level faults, with width and height exchanged.
+// The plan for this many faults also stands for any more.
+const many_faults = 2
+
+// With f upright faults, the pieces' heights add up to f + 1 times the least height, and each piece
+// crosses one line fewer than its height. The same goes for level faults and widths.
+fn Span.plan(self, extent: Extent, faults: Lines, piece_limit: Int, total_lines: Int) -> Plan {
+  length = total_lines + piece_limit
+  Plan {
+    extent,
+    faults: Lines {
+      upright: if faults.upright < many_faults {
+        faults.upright
+      } else {
+        most_faults(length, max(extent.right - extent.left, @least_width), @least_height)
+      },
+      level: if faults.level < many_faults {
+        faults.level
+      } else {
+        most_faults(length, max(extent.bottom - extent.top, @least_height), @least_width)
+      },
+    },
+    spent: Lines {
+      upright: (faults.level + 1) * @least_width - piece_limit,
+      level: (faults.upright + 1) * @least_height - piece_limit,
+    },
+  }
+}
+
+// The pieces' heights, and the upright lines that they cross, come to no more than `length`.
 fn most_faults(length: Int, width: Int, least_height: Int) -> Int {
   by_height = length / least_height - 1
   if least_height == 1 { return by_height }
-  max(min(by_height, (length - least_height - width + 1) / (least_height - 1)), 0)
+  min(by_height, (length - least_height - width + 1) / (least_height - 1))
 }
 
 // How far some pieces have got.
 pub data Reach {
   extent: Extent = Extent.nowhere(),
-  crossed: Int = 0,  // lines
-  spent: Int = 0,    // the same, but counting a line for each piece that crosses it
+  crossed: Lines = Lines {},
+  spent: Lines = Lines {},  // the same, but counting a line for each piece that crosses it
+}
+
+// Returns how many more lines the plan would take.
+inline fn Plan.cost(self, reach: Reach) -> Int {
+  whole = @extent.join(reach.extent)
+  upright = whole.right - whole.left - 1 - @faults.upright - reach.crossed.upright
+  level = whole.bottom - whole.top - 1 - @faults.level - reach.crossed.level
+  max(max(upright, @spent.upright - reach.spent.upright), 0)
+    + max(max(level, @spent.level - reach.spent.level), 0)
 }
 
 // Could this many more pieces cross the rest of the lines?
 pub inline fn Quota.allows(self, reach: Reach, spare: Int) -> Bool {
-  possible = reach.crossed + min(spare * @longest, @total_lines - reach.spent)
-  @goals.any(goal => goal.extent.join(reach.extent).inner_lines() - goal.faults <= possible)
+  possible = min(spare * @longest, @total_lines - reach.spent.upright - reach.spent.level)
+  @plans.any(plan => plan.cost(reach) <= possible)
 }
 
 // Follows the reach of a search's pieces as they're added and taken back.
@@ -161,10 +202,14 @@ pub inline fn Crossings.reach_with(self, box: Extent) -> Reach {
   before = @reaches[@reaches.size - 1]
   Reach {
     extent: before.extent.join(box),
-    crossed: before.crossed
-      + @rows[box.top + 1..box.bottom].count(count => count == 0)
-      + @columns[box.left + 1..box.right].count(count => count == 0),
-    spent: before.spent + box.inner_lines(),
+    crossed: Lines {
+      upright: before.crossed.upright + @columns[box.left + 1..box.right].count(it => it == 0),
+      level: before.crossed.level + @rows[box.top + 1..box.bottom].count(it => it == 0),
+    },
+    spent: Lines {
+      upright: before.spent.upright + box.right - box.left - 1,
+      level: before.spent.level + box.bottom - box.top - 1,
+    },
   }
 }
 
