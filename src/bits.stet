@@ -81,15 +81,26 @@ pub data Word { index: Int, bits: u64 }
 // that have a bit set, and an index may be negative.
 pub data Stencil { words: List<Word> }
 
-pub fn Stencil.of(offsets: [Int]) -> Stencil {
-  var words = List<Word>()
-  for offset in offsets.sorted() {
-    bit = u64(1) << (offset & 63)
-    if edit words.last() is some(word) and word.index == offset >> 6 {
-      word.bits |= bit
-    } else {
-      words.push(Word { index: offset >> 6, bits: bit })
+// Adds an offset, which has to be past all the others.
+pub inline fn Stencil.push(edit self, offset: Int) {
+  bit = u64(1) << (offset & 63)
+  if edit @words.last() is some(word) and word.index == offset >> 6 {
+    word.bits |= bit
+  } else {
+    @words.push(Word { index: offset >> 6, bits: bit })
+  }
+}
+
+// Returns a stencil of the set's members, with `shift` added to each.
+pub fn Bits.stencil(self, shift: Int) -> Stencil {
+  var words = List<Word>(), carried: u64 = 0
+  for i in 0..=@words.size {
+    (low, high) = shift_across(@words.get(i) else 0, shift & 63)
+    if low | carried != 0 {
+      words.push(Word { index: i + (shift >> 6), bits: low | carried })
     }
+
+    carried = high
   }
 
   Stencil { words }

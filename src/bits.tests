@@ -17,10 +17,9 @@ test "a shifted mask meets and flips just its own bits" (offsets: List<u8>, orig
 }
 
 test "a stencil has its offsets, even negative ones" (offsets: List<u8>) {
-  var found = List<Int>()
-  for word in Stencil.of(offsets.map(n => Int(n) - 100)).words {
-    each_bit(word.index, word.bits, i => found.push(i))
-  }
+  var set = Bits.new(256), found = List<Int>()
+  for offset in offsets { set.add(offset) }
+  for word in set.stencil(-100).words { each_bit(word.index, word.bits, i => found.push(i)) }
 
   expect found == distinct_ints(offsets, -100)
 }

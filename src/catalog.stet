@@ -41,13 +41,14 @@ pub type Catalog {
   pose_bits: ShiftCount,
   widest: Size,  // of the poses
   pub readonly walls: Bits,
-  patterns: List<Pattern>,
+  pub readonly patterns: List<Pattern>,
   neighbors: List<Neighbors>,  // indexed by a placement's low bits
   pub readonly placements: Bits,
   pub readonly supplies: List<Supply>,
-  pub readonly openings: List<Placement> = [],  // every jam has one of these
-  pub readonly most_pieces: Int = 0,            // of all kinds together
-  pub readonly smallest_size: Size,             // the fewest squares in a piece
+  pub readonly openings: List<Placement> = [],      // every jam has one of these
+  pub readonly opening_direction: Direction = :up,  // in which they rest against a wall
+  pub readonly most_pieces: Int = 0,                // of all kinds together
+  pub readonly smallest_size: Size,                 // the fewest squares in a piece
 }
 
 pub fn Catalog.new(tray: Tray, stock: Stock) -> Catalog {
@@ -87,16 +88,16 @@ pub fn Catalog.new(tray: Tray, stock: Stock) -> Catalog {
     supplies: [],
   }
 
-  for square in tray.floor() { catalog.walls.remove(catalog.bit_of(square)) }
+  tray.each_floor(square => catalog.walls.remove(catalog.bit_of(square)))
   catalog.list_placements(stock)
-  catalog.openings = catalog.fewest_against_a_wall()
+  catalog.choose_openings()
   catalog
 }
 
 // A pose that would wrap around to the next row has to cross the wall between them, so it's left
 // out like any other that meets a wall.
 fn Catalog.list_placements(edit self, stock: Stock) {
-  var by_kind = stock.kinds.map(_ => List<Placement>())
+  var by_kind = stock.kinds.map(_ => Stencil { words: [] })
   for origin in @margin * @stride..(@margin + @tray.height()) * @stride {
     for pose, pattern in @patterns {
       if @walls.meets(pattern.body, origin) { continue }
@@ -106,13 +107,13 @@ fn Catalog.list_placements(edit self, stock: Stock) {
     }
   }
 
-  floor_size = @tray.floor().size
+  floor_size = @tray.floor_size()
   for i, kind in stock.kinds {
     room = floor_size / kind.poses[0].squares.size
     @supplies.push(Supply {
-      count: if by_kind[i].is_empty() { 0 } else { min(kind.limit else room, room) },
+      count: if by_kind[i].words.is_empty() { 0 } else { min(kind.limit else room, room) },
       lines: kind.poses[0].width() + kind.poses[0].height() - 2,
-      placements: Stencil.of(by_kind[i]),
+      placements: by_kind[i],
     })
   }
 
@@ -121,10 +122,19 @@ fn Catalog.list_placements(edit self, stock: Stock) {
 
 // In a jam, some piece rests against a wall, or they could all slide together. That goes for each
 // direction, so this chooses the one with the fewest such placements.
-fn Catalog.fewest_against_a_wall(self) -> List<Placement> {
-  all = @placements.members()
-  choices = Direction.all.map(direction => all.filter(it => @is_blocked(it, direction, @walls)))
-  choices.min_by(choice => choice.size) else panic("there are four directions")
+fn Catalog.choose_openings(edit self) {
+  var choices = Direction.all.map(_ => List<Placement>())
+  for index, word in @placements.words {
+    bits.each_bit(index, word, placement => {
+      for direction in Direction.all {
+        if @is_blocked(placement, direction, @walls) { choices[Int(direction)].push(placement) }
+      }
+    })
+  }
+
+  fewest = choices.find_min_by(choice => choice.size) else panic("there are four directions")
+  @opening_direction = Direction.all[fewest]
+  @openings = choices[fewest]
 }
 
 fn offsets(pose: Pose, stride: Size) -> List<Int> {
@@ -140,19 +150,26 @@ fn front_offsets(pose: Pose, direction: Direction, stride: Size) -> List<Int> {
 // Stencils move by whole words. If several origins share a word, each needs stencils of its own.
 fn list_neighbors(poses: [Pose], stride: Size, pose_bits: ShiftCount) -> List<Neighbors> {
   bodies = poses.map(pose => offsets(pose, stride))
-  var neighbors =
-    List.filled(max(1 << pose_bits, 64), Neighbors { overlapping: Stencil.of([]), blocking: [] })
+  var neighbors = List.filled(max(1 << pose_bits, 64), Neighbors {
+    overlapping: Stencil { words: [] },
+    blocking: [],
+  })
 
+  // A piece's neighbors have origins within this many bits of its own.
+  reach = (bodies.flat_map(body => body).max() else 0) + stride
+  middle = reach << pose_bits
   for i, pose in poses {
-    overlapping = covering(bodies[i], bodies, pose_bits)
+    overlapping = covering(bodies[i], bodies, pose_bits, reach)
     blocking = Direction.all.map(direction => {
-      covering(front_offsets(pose, direction, stride), bodies, pose_bits).difference(overlapping)
+      var set = covering(front_offsets(pose, direction, stride), bodies, pose_bits, reach)
+      for k, edit word in set.words { word &= ~overlapping.words[k] }
+      set
     })
 
     for start in 0..neighbors.size by 1 << pose_bits {
       neighbors[start + i] = Neighbors {
-        overlapping: Stencil.of(overlapping.map(offset => start + offset)),
-        blocking: blocking.map(set => Stencil.of(set.map(offset => start + offset))),
+        overlapping: overlapping.stencil(start - middle),
+        blocking: blocking.map(set => set.stencil(start - middle)),
       }
     }
   }
@@ -160,12 +177,12 @@ fn list_neighbors(poses: [Pose], stride: Size, pose_bits: ShiftCount) -> List<Ne
   neighbors
 }
 
-// Returns the placements that cover any of the target bits, where both are relative to one origin.
-fn covering(targets: [Int], bodies: [List<Int>], pose_bits: ShiftCount) -> Set<Int> {
-  var found = Set<Int>()
+// Returns the placements that cover any of the target bits, where the targets' origin is `reach`.
+fn covering(targets: [Int], bodies: [List<Int>], pose_bits: ShiftCount, reach: Int) -> Bits {
+  var found = Bits.new((2 * reach + 1) << pose_bits)
   for pose, body in bodies {
     for offset in body {
-      for target in targets { found.add((target - offset) * (1 << pose_bits) + pose) }
+      for target in targets { found.add(((reach + target - offset) << pose_bits) + pose) }
     }
   }
 
@@ -176,8 +193,12 @@ fn Catalog.bit_of(self, square: Square) -> Int { (square.row + @margin) * @strid
 
 pub inline fn Catalog.origin(self, placement: Placement) -> Int { placement >> @pose_bits }
 
+pub inline fn Catalog.pattern_index(self, placement: Placement) -> Int {
+  placement & ((1 << @pose_bits) - 1)
+}
+
 pub inline fn Catalog.pattern(self, placement: Placement) -> read Pattern {
-  @patterns[placement & ((1 << @pose_bits) - 1)]
+  @patterns[@pattern_index(placement)]
 }
 
 pub inline fn Catalog.neighbors_of(self, placement: Placement) -> read Neighbors {
@@ -247,5 +268,9 @@ pub fn Catalog.piece(self, placement: Placement) -> Piece {
 pub fn Catalog.placement_of(self, piece: Piece) -> Placement? {
   pose = Pose.of(piece.squares)
   index = try @patterns.find_where(pattern => pattern.pose == pose)
-  (@bit_of(grid.corner(piece.squares)) << @pose_bits) | index
+  @placement_at(grid.corner(piece.squares), index)
+}
+
+pub fn Catalog.placement_at(self, corner: Square, pattern_index: Int) -> Placement {
+  (@bit_of(corner) << @pose_bits) | pattern_index
 }

@@ -6,7 +6,8 @@ import ./shape { Turning }
 fn kept(capacity: Capacity, shapes: Str, turning: Turning, texts: [Str]) -> (Score?, Int) {
   stock = stock_of(shapes, turning)
   tray = Drawing.parse(texts[0]).layout.tray
-  (catalog, symmetry) = (Catalog.new(tray, stock), Symmetry.of(tray, stock))
+  catalog = Catalog.new(tray, stock)
+  symmetry = Symmetry.of(catalog, stock)
   var gallery = Gallery.new(capacity)
   for text in texts {
     pieces = Drawing.parse(text).layout.pieces

@@ -37,6 +37,10 @@ pub inline fn Extent.join(self, other: Extent) -> Extent {
   }
 }
 
+pub fn Square.extent(self) -> Extent {
+  Extent { top: @row, left: @column, bottom: @row + 1, right: @column + 1 }
+}
+
 pub fn Extent.around(boxes: [Extent]) -> Extent {
   var extent = Extent.nowhere()
   for box in boxes { extent = extent.join(box) }
@@ -62,17 +66,22 @@ pub fn Tray.height(self) -> Size { @rows.size }
 
 pub fn Tray.width(self) -> Size { @rows.map(row => row.size).max() else 0 }
 
-// Lists the floor's squares in reading order.
-pub fn Tray.floor(self) -> List<Square> {
-  var squares = List<Square>()
+// Visits the floor's squares in reading order.
+pub inline fn Tray.each_floor(self, visit: fn(Square)) {
   for row, line in @rows {
     for column, is_floor in line {
-      if is_floor { squares.push(Square { row, column }) }
+      if is_floor { visit(Square { row, column }) }
     }
   }
+}
 
+pub fn Tray.floor(self) -> List<Square> {
+  var squares = List<Square>()
+  @each_floor(square => squares.push(square))
   squares
 }
+
+pub fn Tray.floor_size(self) -> Int { @rows.sum(row => row.count(is_floor => is_floor)) }
 
 // Returns the top left corner of the box around some squares.
 pub fn corner(squares: [Square]) -> Square {

@@ -5,7 +5,7 @@ import ./samples { Puzzle, stock_of }
 // Returns the number of pieces in the best jam that it finds. Each one on the way has to be sound.
 fn regrown(puzzle: Puzzle, seed: Int, rounds: Int) -> Int? {
   catalog = Catalog.new(puzzle.tray, puzzle.stock)
-  symmetry = Symmetry.of(puzzle.tray, puzzle.stock)
+  symmetry = Symmetry.of(catalog, puzzle.stock)
   var regrower = Regrower.new(catalog, seed), gallery = Gallery.new(3)
   for _ in 0..rounds {
     before = gallery.best

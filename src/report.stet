@@ -20,7 +20,7 @@ pub fn jammed(drawing: Drawing, style: Style) -> Text {
 
   layout = drawing.layout
   pieces = layout.pieces.size.with_noun("piece", "pieces")
-  floor = layout.tray.floor().size.with_noun("square", "squares")
+  floor = layout.tray.floor_size().with_noun("square", "squares")
   "Jammed by {pieces}, covering {layout.covered_count().with_commas()} of {floor}:\n"
     + render(drawing, drawing.labels, style)
 }

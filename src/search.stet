@@ -50,8 +50,8 @@ pub fn Search.new(
   Search {
     span: Span.new(catalog),
     regrowers: List.filled_by(regrower_count, seed => Regrower.new(catalog, seed)),
+    symmetry: Symmetry.of(catalog, stock),
     catalog,
-    symmetry: Symmetry.of(tray, stock),
     gallery: Gallery.new(capacity),
   }
 }

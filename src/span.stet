@@ -6,7 +6,7 @@
 // piece crosses is a *fault*. Those are costly: the parts on either side of an upright fault can't
 // hold each other up, so each has to run from a wall above it to a wall below.
 import ./catalog { Catalog }
-import ./grid { Direction, Extent, Tray }
+import ./grid { Direction, Extent, Square, Tray }
 
 // The places where a piece can rest against a wall are merged into this many boxes for each
 // direction. That can only make the goals easier.
@@ -51,7 +51,7 @@ fn stops_of(tray: Tray, direction: Direction) -> List<Extent> {
       is_stop = tray.is_floor(row, column)
         and not tray.is_floor(row + direction.down_by, column + direction.right_by)
       if is_stop {
-        square = Extent { top: row, left: column, bottom: row + 1, right: column + 1 }
+        square = Square { row, column }.extent()
         if is_in_run and edit runs.last() is some(run) {
           run = run.join(square)
         } else {

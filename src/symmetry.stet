@@ -1,42 +1,69 @@
 // The turns that change neither the tray nor the stock. They map each jam to one that's just as
 // good, so only one of those needs to be found or shown.
 import ./catalog { Catalog, Placement }
-import ./grid { Square, Tray }
-import ./layout { Piece }
-import ./shape { Pose, Turn }
+import ./grid { Extent, Square, Tray }
+import ./shape { Turn }
 import ./stock { Stock }
 
-// The corner, width and height are those of the box around the floor.
-pub type Symmetry { turns: List<Turn>, corner: Square, width: Size, height: Size }
+// A turn, and the pattern that it turns each of the catalog's into.
+data Image { turn: Turn, patterns: List<Int> }
 
-pub fn Symmetry.of(tray: Tray, stock: Stock) -> Symmetry {
-  squares = tray.floor()
-  floor = Pose.of(squares)
-  turns = Turn.all.filter(turn => {
-    floor.turned(turn) == floor
-      and stock.kinds.all(kind => kind.poses.all(pose => kind.poses.has(pose.turned(turn))))
+pub type Symmetry { by_turn: List<Image>, floor: Extent }
+
+pub fn Symmetry.of(catalog: Catalog, stock: Stock) -> Symmetry {
+  var floor = Extent.nowhere()
+  catalog.tray.each_floor(square => floor = floor.join(square.extent()))
+
+  var images = List<Image>()
+  for turn in Turn.all {
+    keeps_stock = stock.kinds.all(kind => kind.poses.all(pose => kind.poses.has(pose.turned(turn))))
+    if not keeps_stock or not keeps_tray(catalog.tray, floor, turn) { continue }
+
+    // A pattern that's too large for the floor may have no image, but it has no placements either.
+    patterns = catalog.patterns.map(pattern => {
+      pose = pattern.pose.turned(turn)
+      catalog.patterns.find_where(other => other.pose == pose) else -1
+    })
+
+    images.push(Image { turn, patterns })
+  }
+
+  Symmetry { by_turn: images, floor }
+}
+
+fn keeps_tray(tray: Tray, floor: Extent, turn: Turn) -> Bool {
+  if turn.transposes and floor.right - floor.left != floor.bottom - floor.top { return false }
+
+  var is_kept = true
+  tray.each_floor(square => {
+    moved = turned_square(floor, square, turn)
+    if not tray.is_floor(moved.row, moved.column) { is_kept = false }
   })
 
-  Symmetry { turns, corner: grid.corner(squares), width: floor.width(), height: floor.height() }
+  is_kept
+}
+
+inline fn turned_square(floor: Extent, square: Square, turn: Turn) -> Square {
+  inside = Square { row: square.row - floor.top, column: square.column - floor.left }
+  moved = turn.apply(inside, floor.right - floor.left, floor.bottom - floor.top)
+  Square { row: moved.row + floor.top, column: moved.column + floor.left }
 }
 
 // Returns where each turn puts a piece, including the turn that leaves it alone.
 pub fn Symmetry.images(self, catalog: Catalog, placement: Placement) -> List<Placement> {
-  @turns.map(turn => @turned(catalog, placement, turn))
+  @by_turn.map(image => @turned(catalog, placement, image))
 }
 
 // Returns the same list for any two layouts that are turns of each other.
 pub fn Symmetry.canonical(self, catalog: Catalog, pieces: [Placement]) -> List<Placement> {
-  images = @turns.map(turn => pieces.map(piece => @turned(catalog, piece, turn)).sorted())
-  images.min() else panic("leaving a tray alone is always a symmetry")
+  layouts = @by_turn.map(image => pieces.map(piece => @turned(catalog, piece, image)).sorted())
+  layouts.min() else panic("leaving a tray alone is always a symmetry")
 }
 
-fn Symmetry.turned(self, catalog: Catalog, placement: Placement, turn: Turn) -> Placement {
-  squares = catalog.piece(placement).squares.map(square => {
-    inside = Square { row: square.row - @corner.row, column: square.column - @corner.column }
-    moved = turn.apply(inside, @width, @height)
-    Square { row: moved.row + @corner.row, column: moved.column + @corner.column }
-  })
-
-  catalog.placement_of(Piece { squares }) else panic("a symmetry turns each pose into another")
+fn Symmetry.turned(self, catalog: Catalog, placement: Placement, image: Image) -> Placement {
+  box = catalog.extent(placement)
+  a = turned_square(@floor, Square { row: box.top, column: box.left }, image.turn)
+  b = turned_square(@floor, Square { row: box.bottom - 1, column: box.right - 1 }, image.turn)
+  corner = Square { row: min(a.row, b.row), column: min(a.column, b.column) }
+  catalog.placement_at(corner, image.patterns[catalog.pattern_index(placement)])
 }
