@@ -137,11 +137,11 @@ fn Catalog.choose_openings(edit self) {
   @openings = choices[fewest]
 }
 
-fn offsets(pose: Pose, stride: Size) -> List<Int> {
+pub fn offsets(pose: Pose, stride: Size) -> List<Int> {
   pose.squares.map(square => square.row * stride + square.column)
 }
 
-fn front_offsets(pose: Pose, direction: Direction, stride: Size) -> List<Int> {
+pub fn front_offsets(pose: Pose, direction: Direction, stride: Size) -> List<Int> {
   body = Set.of(offsets(pose, stride))
   step = direction.down_by * stride + direction.right_by
   body.keys().map(offset => offset + step).filter(offset => not body.has(offset))

@@ -1,0 +1,42 @@
+import ./grid { Tray }
+import ./samples { Puzzle, stock_of }
+
+fn check_atlas(puzzle: Puzzle) {
+  catalog = Catalog.new(puzzle.tray, puzzle.stock)
+  atlas = Atlas.of(catalog) else panic("the tray is small")
+  width = atlas.width
+  expect atlas.spots.map(spot => Int(spot.placement)).sorted() == catalog.placements.members()
+
+  var sets = Sets { slabs: copy atlas.sets.slabs[..width] }
+  (clear, blockers) = (sets.grow(width), sets.grow(width))
+  for i in 0..atlas.spots.size by atlas.spots.size / 7 + 1 {
+    spot = atlas.spots[i]
+    expect extent_of(spot.covers) == catalog.extent(spot.placement)
+    expect spot.lines.count_ones() == catalog.extent(spot.placement).inner_lines()
+
+    atlas.list_clear_of(i, edit sets, clear, every_spot, width)
+    for direction in Direction.all {
+      atlas.list_blockers(i, Int(direction), edit sets, blockers, width)
+      var found = List<Placement>(), expected = List<Placement>()
+      sets.each_common(clear, blockers, width, it => found.push(atlas.spots[it].placement))
+      catalog.each_blocker(spot.placement, direction, catalog.placements, it => expected.push(it))
+      expect found.sorted() == expected
+      expect atlas.sets.has(against_wall(Int(direction), width), i)
+        == catalog.is_blocked(spot.placement, direction, catalog.walls)
+    }
+  }
+}
+
+test "its sets agree with the catalog's stencils" (seed: u32) {
+  check_atlas(Puzzle.sample(seed, 6, 5))
+}
+
+test "they do when they're too wide for a table, and in the widest tray" {
+  check_atlas(Puzzle { tray: Tray.rectangle(7, 8), stock: stock_of("pentominoes") })
+  check_atlas(Puzzle { tray: Tray.rectangle(32, 3), stock: stock_of("L3 {"x".repeat(32)}") })
+  check_atlas(Puzzle { tray: Tray.rectangle(3, 32), stock: stock_of("tetrominoes") })
+}
+
+test "a large tray has no atlas" {
+  expect Atlas.of(Catalog.new(Tray.rectangle(33, 2), stock_of("I2"))) is none
+}

@@ -1,0 +1,25 @@
+fn members(sets: Sets, a: Int, b: Int) -> List<Int> {
+  var found = List<Int>()
+  sets.each_common(a, b, 2, i => found.push(i))
+  found
+}
+
+test "the operations agree with those of a Set" (firsts: List<u16>, seconds: List<u16>) {
+  (xs, ys) = (Set.of(firsts.map(n => Int(n) % 1024)), Set.of(seconds.map(n => Int(n) % 1024)))
+  var sets = Sets {}
+  (a, b, c) = (sets.grow(2), sets.grow(2), sets.grow(2))
+  for x in xs { sets.add(a, x) }
+  for y in ys { sets.add(b, y) }
+
+  common = xs.intersection(ys).keys().sorted()
+  expect members(sets, a, b) == common and sets.count_common(a, b, 2) == common.size
+  expect sets.first_common(a, b, 2) == common.min()
+  expect sets.meets(a, sets, b, 2) == (common.size > 0)
+
+  sets.assign(c, a, 2)
+  sets.add_all(c, b, 2)
+  expect members(sets, c, c) == xs.union(ys).keys().sorted()
+  expect sets.sift(c, a, 2, (_, i) => i % 3 == 0) == xs.any(x => x % 3 != 0)
+  expect members(sets, c, a) == xs.filter(x => x % 3 == 0).keys().sorted()
+  expect ys.all(y => xs.has(y) or sets.has(c, y))
+}
