@@ -34,6 +34,8 @@ data Strip { start: Size, first_slab: Size, size: Size }
 pub type Atlas {
   pub readonly width: Size,  // of a set, in slabs
   pub readonly spots: List<Spot>,
+  pub readonly smallest_size: Size,
+  pub readonly scarce_counts: List<Int?>,  // for each kind that can run out
   pub readonly sets: Sets = Sets {},
   strips: List<Strip> = [],        // for each square, with a border of wall all around
   offsets: List<List<Int>>,        // in `strips`, from a corner, for each pattern's five lists
@@ -63,6 +65,8 @@ pub fn Atlas.of(catalog: Catalog) -> Atlas? {
   var atlas = Atlas {
     width: max(count.ceil_div(slab_bits), 1),
     spots,
+    smallest_size: catalog.smallest_size,
+    scarce_counts: catalog.supplies.map(it => if it.is_scarce { some(it.count) } else { none }),
     offsets: catalog.patterns.flat_map(pattern => {
       fronts = Direction.all.map(it => front_offsets(pattern.pose, it, stride))
       fronts + [offsets(pattern.pose, stride)]

@@ -28,7 +28,8 @@ pub data Neighbors { overlapping: Stencil, blocking: List<Stencil> }
 // A kind of piece, with every placement of it. The count is no more than the tray has room for.
 pub data Supply {
   count: Size,
-  lines: Int,  // the grid lines that each piece crosses
+  is_scarce: Bool,  // the tray has room for more
+  lines: Int,       // the grid lines that each piece crosses
   placements: Stencil,
 }
 
@@ -112,6 +113,7 @@ fn Catalog.list_placements(edit self, stock: Stock) {
     room = floor_size / kind.poses[0].squares.size
     @supplies.push(Supply {
       count: if by_kind[i].words.is_empty() { 0 } else { min(kind.limit else room, room) },
+      is_scarce: kind.limit is some(limit) and limit < room,
       lines: kind.poses[0].width() + kind.poses[0].height() - 2,
       placements: by_kind[i],
     })

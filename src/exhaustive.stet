@@ -1,8 +1,9 @@
-// Tries every way to jam the tray with a given number of pieces, depth first.
+// The exhaustive search of a tray of any size. A team of explorers tries every way to jam it with
+// one piece, then with two and so on, depth first.
 import ./catalog { Catalog, Placement }
 import ./gallery { Gallery, Score }
 import ./position { Position }
-import ./span { Crossings, Quota }
+import ./span { Crossings, Quota, Span }
 import ./symmetry { Symmetry }
 
 // The ways on from one position are ways[start..], and those in next..end are still to be tried.
@@ -10,18 +11,18 @@ data Frame { start: Size, next: Size, end: Size }
 
 // It keeps its own stack, so that it can stop at any point and go on later. There's a frame for the
 // empty tray, and one for each piece in the position.
-pub type Explorer {
+type Explorer {
   piece_limit: Int,
   quota: Quota,
   position: Position,
   crossings: Crossings,
   ways: List<Placement>,
   frames: List<Frame>,
-  pub readonly reached_limit: Bool = false,  // if not, more pieces wouldn't help
+  reached_limit: Bool = false,  // if not, more pieces wouldn't help
 }
 
 // The tray mustn't have a jam with fewer pieces than the limit.
-pub fn Explorer.new(catalog: Catalog, piece_limit: Int, take quota: Quota) -> Explorer {
+fn Explorer.new(catalog: Catalog, piece_limit: Int, take quota: Quota) -> Explorer {
   Explorer {
     piece_limit,
     quota,
@@ -32,11 +33,11 @@ pub fn Explorer.new(catalog: Catalog, piece_limit: Int, take quota: Quota) -> Ex
   }
 }
 
-pub fn Explorer.is_done(self) -> Bool { @frames.is_empty() }
+fn Explorer.is_done(self) -> Bool { @frames.is_empty() }
 
 // Goes on until it's done, or has made about this many more shift-and-intersect tests. Returns how
 // many it made.
-pub fn Explorer.run(
+fn Explorer.run(
   edit self,
   catalog: Catalog,
   symmetry: Symmetry,
@@ -94,7 +95,7 @@ pub fn Explorer.run(
 
 // Hands over half of the untried ways that are nearest the empty tray, since those are likely to be
 // the most work. Returns none if that would leave it nothing to do.
-pub fn Explorer.split(edit self, catalog: Catalog, symmetry: Symmetry) -> Explorer? {
+fn Explorer.split(edit self, catalog: Catalog, symmetry: Symmetry) -> Explorer? {
   depth = try @frames.find_where(frame => frame.next < frame.end)
   if depth == @frames.size - 1 and @frames[depth].end - @frames[depth].next == 1 { return none }
 
@@ -131,5 +132,72 @@ fn Explorer.rule_out(edit self, catalog: Catalog, symmetry: Symmetry, way: Place
     for image in symmetry.images(catalog, way) { @position.forbid(image) }
   } else {
     @position.forbid(way)
+  }
+}
+
+const explorer_count = 12
+
+pub type Team {
+  span: Span,
+  explorers: List<Explorer> = [],
+  reached_limit: Bool = false,            // by any explorer, at this number of pieces
+  pub readonly fewest_possible: Int = 1,  // no jam has fewer pieces
+  pub readonly is_complete: Bool = false,
+  pub readonly test_count: Int = 0,
+  pub readonly round_count: Int = 0,
+}
+
+pub fn Team.new(catalog: Catalog) -> Team { Team { span: Span.new(catalog) } }
+
+// Each explorer makes about this many tests.
+pub fn Team.run_round(
+  edit self,
+  catalog: Catalog,
+  symmetry: Symmetry,
+  edit gallery: Gallery,
+  round_size: Int,
+) {
+  if @explorers.is_empty() { @start_level(catalog) }
+  if @is_complete { return }
+
+  @round_count += 1
+  @test_count += gallery.fill_in_parallel(edit @explorers, (edit explorer, edit own) => {
+    explorer.run(catalog, symmetry, edit own, round_size)
+  })
+
+  @reached_limit = @reached_limit or @explorers.any(explorer => explorer.reached_limit)
+  @explorers.retain(explorer => not explorer.is_done())
+  if @explorers.is_empty() { @finish_level(gallery) } else { @share_work(catalog, symmetry) }
+}
+
+// Skips any numbers of pieces that are too few to stretch across the tray.
+fn Team.start_level(edit self, catalog: Catalog) {
+  while @fewest_possible <= catalog.most_pieces {
+    if @span.quota(@fewest_possible) is some(quota) {
+      @explorers.push(Explorer.new(catalog, @fewest_possible, quota))
+      return
+    }
+
+    @fewest_possible += 1
+  }
+
+  @is_complete = true
+}
+
+// The oldest explorers tend to have the most left to do, so they're split first.
+fn Team.share_work(edit self, catalog: Catalog, symmetry: Symmetry) {
+  var i = 0
+  while i < @explorers.size < explorer_count {
+    if @explorers[i].split(catalog, symmetry) is some(other) { @explorers.push(other) }
+    i += 1
+  }
+}
+
+fn Team.finish_level(edit self, gallery: Gallery) {
+  if gallery.best?.pieces == @fewest_possible or not @reached_limit {
+    @is_complete = true
+  } else {
+    @fewest_possible += 1
+    @reached_limit = false
   }
 }

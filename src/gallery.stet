@@ -11,7 +11,7 @@ pub type Capacity = Int where it >= 1
 
 // Its jams all tie for the best score, and none is a turn of another.
 pub type Gallery {
-  capacity: Capacity,
+  pub readonly capacity: Capacity,
   pub readonly best: Score? = none,
   pub readonly jams: Set<List<Placement>> = Set(),
 }
@@ -38,6 +38,28 @@ pub fn Gallery.merge(edit self, other: Gallery) {
   for jam in other.jams {
     if @wants(score) { @keep(score, jam) }
   }
+}
+
+// A worker's part of a round.
+data Job<W> { worker: W, gallery: Gallery, test_count: Int = 0 }
+
+// Has each worker fill a copy of the gallery, on any core, and merges those. `run` returns how many
+// tests it made, and this returns their sum.
+pub fn Gallery.fill_in_parallel<W: Owned>(
+  edit self,
+  edit workers: List<W>,
+  run: pure fn(edit W, edit Gallery) -> Int,
+) -> Int {
+  var jobs = List<Job<W>>(), test_count = 0
+  for worker in take replace(edit workers, []) { jobs.push(Job { worker, gallery: self }) }
+  jobs.parallel_each((_, edit job) => job.test_count = run(edit job.worker, edit job.gallery))
+  for job in take jobs {
+    @merge(job.gallery)
+    test_count += job.test_count
+    workers.push(take job.worker)
+  }
+
+  test_count
 }
 
 fn Gallery.keep(edit self, score: Score, take jam: List<Placement>) {

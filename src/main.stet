@@ -103,9 +103,9 @@ fn check(drawing: Drawing, stock: Stock, style: Style) -> Outcome {
 fn find(tray: Tray, stock: Stock, options: FindOptions, style: Style) -> Outcome {
   start = Clock.monotonic()
   var search = Search.new(tray, stock, options.show)
-  while not search.is_complete and Clock.monotonic() - start < options.time { search.run_round() }
+  while not search.is_complete() and Clock.monotonic() - start < options.time { search.run_round() }
   if options.stats {
-    io.print_error(report.speed(search.test_count, Clock.monotonic() - start))
+    io.print_error(report.speed(search.test_count(), Clock.monotonic() - start))
   }
 
   jams = search.jams()
@@ -114,10 +114,12 @@ fn find(tray: Tray, stock: Stock, options: FindOptions, style: Style) -> Outcome
     text.add(report.found(answer.certify(tray, stock, pieces), proof_only(stock), style) + "\n")
   }
 
-  text.add(report.conclusion(jams.first()?.size, search.fewest_possible, search.is_complete) + "\n")
+  text.add(
+    report.conclusion(jams.first()?.size, search.fewest_possible(), search.is_complete()) + "\n"
+  )
   status: Status = if not jams.is_empty() {
     :jammed
-  } else if search.is_complete {
+  } else if search.is_complete() {
     :not_jammed
   } else {
     :undecided

@@ -14,9 +14,10 @@ fn solve(
   capacity: Capacity,
   round_size: Int = 20,
   regrower_count: Size = 0,
+  may_dive: Bool = true,
 ) -> List<List<Piece>> {
-  var search = Search.new(tray, stock, capacity, regrower_count)
-  while not search.is_complete { search.run_round(round_size) }
+  var search = Search.new(tray, stock, capacity, regrower_count, may_dive)
+  while not search.is_complete() { search.run_round(round_size) }
   search.jams()
 }
 
@@ -76,12 +77,15 @@ fn outline(tray: Tray, pieces: [Piece]) -> List<List<(Int, Int)>> {
 fn check_against_plain_version(puzzle: Puzzle) {
   var pieces = List<Piece>(), expected = List<List<Piece>>()
   plain_jams(puzzle, puzzle.tray.floor(), edit pieces, edit expected)
-  found = solve(puzzle.tray, puzzle.stock, 1_000_000)
-  expect solve(puzzle.tray, puzzle.stock, 1_000_000, regrower_count: 2) == found
-  expect Set.of(found.map(jam => outline(puzzle.tray, jam)))
-    == Set.of(expected.map(jam => outline(puzzle.tray, jam)))
-  expect solve(puzzle.tray, puzzle.stock, 1, regrower_count: 2).map(jam => score(jam))
-    == expected.first_items(1).map(jam => score(jam))
+  Puzzle { tray, stock } = puzzle
+  for may_dive in [true, false] {
+    found = solve(tray, stock, 1_000_000, may_dive: may_dive)
+    expect solve(tray, stock, 1_000_000, regrower_count: 2, may_dive: may_dive) == found
+    expect Set.of(found.map(jam => outline(tray, jam)))
+      == Set.of(expected.map(jam => outline(tray, jam)))
+    expect solve(tray, stock, 1, regrower_count: 2, may_dive: may_dive).map(jam => score(jam))
+      == expected.first_items(1).map(jam => score(jam))
+  }
 }
 
 test "it finds the same emptiest jams as trying every packing" (seed: u32) {
@@ -125,12 +129,34 @@ test "pruning loses no jam" (seed: u32) {
   set_time_limit(120s)
   puzzle = Puzzle.sample(seed, 6, 5)
   var search = Search.new(puzzle.tray, puzzle.stock, 1_000_000, 0)
-  while not search.is_complete { search.run_round(200) }
+  while not search.is_complete() { search.run_round(200) }
 
   var position = Position.new(search.catalog), expected = Gallery.new(1_000_000)
   limit = search.gallery.best?.pieces else 1000
   unpruned(search, edit position, search.catalog.openings, limit, edit expected)
   expect search.gallery.jams == expected.jams
+  expect solve(puzzle.tray, puzzle.stock, 1_000_000, 200, may_dive: false) == search.jams()
+}
+
+fn check_against_explorers(puzzle: Puzzle) {
+  Puzzle { tray, stock } = puzzle
+  expected = solve(tray, stock, 1_000_000, 5000, may_dive: false)
+  expect solve(tray, stock, 1_000_000, 500) == expected
+  for capacity in [1, 2] {
+    found = solve(tray, stock, capacity, 500)
+    expect found.size == min(capacity, expected.size) and found.all(jam => expected.has(jam))
+  }
+}
+
+test "divers find the same jams as explorers" (seed: u32) {
+  set_time_limit(120s)
+  check_against_explorers(Puzzle.sample(seed, 6, 6))
+}
+
+test "they do with sets of every width" {
+  set_time_limit(120s)
+  shapes = each("U5", "tetrominoes:1 L3:1", "pentominoes:1")
+  check_against_explorers(Puzzle { tray: Tray.rectangle(7, 7), stock: stock_of(shapes) })
 }
 
 test "small cases that can be worked out by hand" {
@@ -151,5 +177,11 @@ test "splitting the work more finely loses no jam" {
   tray = Tray.rectangle(width, 5)
   whole = solve(tray, stock_of(shapes), 1_000_000, round_size: 1_000_000_000)
   expect not whole.is_empty()
-  expect solve(tray, stock_of(shapes), 1_000_000, round_size: each(1, 300)) == whole
+  expect solve(
+    tray,
+    stock_of(shapes),
+    1_000_000,
+    round_size: each(1, 300),
+    may_dive: each(true, false),
+  ) == whole
 }

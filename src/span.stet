@@ -120,7 +120,7 @@ pub fn Span.quota(self, piece_limit: Int) -> Quota? {
     for upright in 0..=many_faults {
       for level in 0..=many_faults {
         plan = @plan(goal, Lines { upright, level }, piece_limit, total_lines)
-        if plan.cost(Reach {}) <= total_lines { plans.push(plan) }
+        if plan.remainder(Reach {}, total_lines) is not none { plans.push(plan) }
       }
     }
   }
@@ -171,19 +171,56 @@ pub data Reach {
   spent: Lines = Lines {},  // the same, but counting a line for each piece that crosses it
 }
 
-// Returns how many more lines the plan would take.
-inline fn Plan.cost(self, reach: Reach) -> Int {
+// Returns the lines that are left to cross, if the plan can be finished with so many more.
+inline fn Plan.remainder(self, reach: Reach, possible: Int) -> Int? {
   whole = @extent.join(reach.extent)
-  upright = whole.right - whole.left - 1 - @faults.upright - reach.crossed.upright
-  level = whole.bottom - whole.top - 1 - @faults.level - reach.crossed.level
-  max(max(upright, @spent.upright - reach.spent.upright), 0)
-    + max(max(level, @spent.level - reach.spent.level), 0)
+  upright = max(whole.right - whole.left - 1 - @faults.upright - reach.crossed.upright, 0)
+  level = max(whole.bottom - whole.top - 1 - @faults.level - reach.crossed.level, 0)
+  cost = max(upright, @spent.upright - reach.spent.upright)
+    + max(level, @spent.level - reach.spent.level)
+  if cost <= possible { upright + level } else { none }
 }
 
-// Could this many more pieces cross the rest of the lines?
+// What the next piece has to do, if the rest are to get across.
+pub data Leeway {
+  least_new: Int = 0,               // the lines that it has to be the first to cross
+  most_old: Int = Int.max_value(),  // those that it may cross again
+  longest: Int = 0,
+}
+
+pub inline fn Leeway.admits(self, new_lines: Int, old_lines: Int) -> Bool {
+  (new_lines >= @least_new) & (old_lines <= @most_old)
+}
+
+// Is there any piece that it wouldn't admit?
+pub inline fn Leeway.is_tight(self) -> Bool { @least_new > 0 or @most_old < @longest }
+
+// Returns none if `spare` more pieces can't cross the rest of the lines. If all of those are used,
+// they may have no more than `squares` squares.
+pub inline fn Quota.leeway(self, reach: Reach, spare: Int, squares: Int) -> Leeway? {
+  // A piece crosses fewer lines than it has squares.
+  by_size = max(min(spare * @longest, squares - spare), (spare - 1) * @longest)
+  possible = min(by_size, @total_lines - reach.spent.upright - reach.spent.level)
+  var needed = Int.max_value()
+  for plan in @plans {
+    if plan.remainder(reach, possible) is some(lines) { needed = min(needed, lines) }
+  }
+
+  if needed > possible { return none }
+  Leeway {
+    least_new: needed - (spare - 1) * @longest,
+    most_old: possible - needed,
+    longest: @longest,
+  }
+}
+
 pub inline fn Quota.allows(self, reach: Reach, spare: Int) -> Bool {
-  possible = min(spare * @longest, @total_lines - reach.spent.upright - reach.spent.level)
-  @plans.any(plan => plan.cost(reach) <= possible)
+  @leeway(reach, spare, Int.max_value()) is not none
+}
+
+// Could the pieces cross half as many lines again as they have to?
+pub fn Quota.is_generous(self) -> Bool {
+  @plans.any(plan => plan.remainder(Reach {}, @total_lines * 2 / 3) is not none)
 }
 
 // Follows the reach of a search's pieces as they're added and taken back.

@@ -1,0 +1,150 @@
+// The exhaustive search of a small tray. A crew of divers makes passes with ever higher limits on
+// the number of pieces, until one finds a jam.
+import ./atlas { Atlas }
+import ./blocking { Graph }
+import ./catalog { Catalog, Placement }
+import ./diver { Cost, Diver, Rules, cost_limit, cost_of }
+import ./gallery { Gallery, Score }
+import ./span { Span }
+import ./symmetry { Symmetry }
+
+const worker_count = 12
+
+// A diver, with the jams that it has found in this round.
+data Worker { diver: Diver = Diver.new(), graph: Graph, jams: List<List<Placement>> = [] }
+
+pub type Crew {
+  atlas: Atlas,
+  span: Span,
+  rules: Rules,
+  workers: List<Worker>,
+  pub readonly piece_limit: Int = 0,      // of the current pass
+  pub readonly fewest_possible: Int = 1,  // no jam has fewer pieces
+  pub readonly is_complete: Bool = false,
+}
+
+pub fn Crew.new(catalog: Catalog, symmetry: Symmetry, take atlas: Atlas) -> Crew {
+  wall = Int(catalog.opening_direction)
+  var against_walls = Map<Placement, Int>(), opening_images = List<List<Int>>()
+  for i, spot in atlas.spots {
+    if spot.walls != 0 { against_walls[spot.placement] = i }
+  }
+
+  for i, spot in atlas.spots {
+    if (spot.walls >> wall) & 1 == 0 { continue }
+    opening_images.grow_to(i, [])
+    opening_images.push(symmetry.images(catalog, spot.placement).map(image => {
+      against_walls.get(image) else panic("a turn keeps a piece against a wall")
+    }))
+  }
+
+  Crew {
+    atlas,
+    span: Span.new(catalog),
+    rules: Rules { quota: none, opening_images },
+    workers: List.filled(worker_count, Worker { graph: Graph.new(catalog) }),
+  }
+}
+
+pub fn Crew.test_count(self) -> Int { @workers.sum(worker => worker.diver.test_count) }
+
+// Each worker makes up to about this many tests.
+pub fn Crew.run_round(
+  edit self,
+  catalog: Catalog,
+  symmetry: Symmetry,
+  edit gallery: Gallery,
+  round_size: Int,
+) {
+  if @is_idle() { @start_pass(catalog) }
+  if @is_complete { return }
+
+  // Rounds start short, so that a small search is shared out soon and stops soon after a find.
+  tests = min(round_size, 2000 + @test_count() / 200)
+  bound = @bound(gallery)
+  if @workers.count(worker => not worker.diver.is_done()) == 1 {
+    for edit worker in @workers { worker.run(catalog, @atlas, @rules, gallery, bound, tests) }
+  } else {
+    @workers.parallel_each((_, edit worker) => {
+      worker.run(catalog, @atlas, @rules, gallery, bound, tests)
+    })
+  }
+
+  for edit worker in @workers {
+    for jam in worker.jams { gallery.offer(catalog, symmetry, jam) }
+    worker.jams.clear()
+  }
+
+  if @is_idle() {
+    @fewest_possible = min(@piece_limit + 1, gallery.best?.pieces else Int.max_value())
+  }
+
+  least = Score { pieces: @fewest_possible, squares: @fewest_possible * catalog.smallest_size }
+  @is_complete = not gallery.wants(least) or (@is_idle() and @fewest_possible <= @piece_limit)
+  if not @is_complete { @share_work() }
+}
+
+fn Crew.is_idle(self) -> Bool { @workers.all(worker => worker.diver.is_done()) }
+
+// Returns the most that a jam may cost, to be wanted in this pass.
+fn Crew.bound(self, gallery: Gallery) -> Cost {
+  best = gallery.best else return cost_limit(@piece_limit)
+  min(cost_limit(@piece_limit), cost_of(best) - Int(not gallery.wants(best)))
+}
+
+fn Worker.run(
+  edit self,
+  catalog: Catalog,
+  atlas: Atlas,
+  rules: Rules,
+  gallery: Gallery,
+  bound: Cost,
+  tests: Int,
+) {
+  test_limit = @diver.test_count + tests
+  @diver.bound = bound
+  while @diver.run(atlas, rules, test_limit) {
+    spots = @diver.spots()
+    pieces = spots.map(spot => Int(atlas.spots[spot].placement))
+    if @graph.free_group(catalog, pieces) is some(group) {
+      members = spots.filter(spot => group.members.has(atlas.spots[spot].placement))
+      @diver.branch_on(atlas, members, Int(group.direction))
+    } else {
+      @diver.bound = @diver.cost() - Int(gallery.capacity == 1)
+      @jams.push(pieces)
+    }
+  }
+}
+
+// Skips any numbers of pieces that are too few to stretch across the tray.
+fn Crew.start_pass(edit self, catalog: Catalog) {
+  while @fewest_possible <= catalog.most_pieces {
+    if @span.quota(@fewest_possible) is some(quota) {
+      @piece_limit = @fewest_possible
+      @rules.quota = if quota.is_generous() { none } else { quota }
+      @workers[0].diver.start(@atlas, Int(catalog.opening_direction))
+      return
+    }
+
+    @fewest_possible += 1
+  }
+
+  @is_complete = true
+}
+
+// The busy workers take turns to give some work to an idle one.
+fn Crew.share_work(edit self) {
+  var giver = 0
+  for taker in 0..worker_count {
+    if not @workers[taker].diver.is_done() { continue }
+    for _ in 0..worker_count {
+      giver = (giver + 1) % worker_count
+      if giver == taker { continue }
+      is_shared = @workers.edit_two(giver, taker, (busy, idle) => {
+        busy.diver.share_with(edit idle.diver, @atlas, @rules)
+      })
+
+      if is_shared { break }
+    }
+  }
+}
