@@ -7,7 +7,7 @@ import ./slabs { Sets, Slab, slab_bits }
 
 // Beyond these sizes, the catalog's stencils are quicker than whole sets.
 const max_side = 32
-const max_slabs = 48
+pub const max_slabs = 48
 
 // Up to this many slabs, it's worth keeping each spot's neighbors ready as sets.
 pub const max_tabled_width = 2
@@ -35,6 +35,7 @@ pub type Atlas {
   pub readonly width: Size,  // of a set, in slabs
   pub readonly spots: List<Spot>,
   pub readonly smallest_size: Size,
+  pub readonly largest_size: Size,
   pub readonly scarce_counts: List<Int?>,  // for each kind that can run out
   pub readonly sets: Sets = Sets {},
   strips: List<Strip> = [],        // for each square, with a border of wall all around
@@ -66,6 +67,7 @@ pub fn Atlas.of(catalog: Catalog) -> Atlas? {
     width: max(count.ceil_div(slab_bits), 1),
     spots,
     smallest_size: catalog.smallest_size,
+    largest_size: catalog.patterns.map(pattern => pattern.pose.squares.size).max() else 0,
     scarce_counts: catalog.supplies.map(it => if it.is_scarce { some(it.count) } else { none }),
     offsets: catalog.patterns.flat_map(pattern => {
       fronts = Direction.all.map(it => front_offsets(pattern.pose, it, stride))

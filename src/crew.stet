@@ -5,6 +5,8 @@ import ./blocking { Graph }
 import ./catalog { Catalog, Placement }
 import ./diver { Cost, Diver, Rules, cost_limit, cost_of }
 import ./gallery { Gallery, Score }
+import ./ladder { Ladder }
+import ./memo { Memo }
 import ./span { Span }
 import ./symmetry { Symmetry }
 
@@ -18,8 +20,10 @@ pub type Crew {
   span: Span,
   rules: Rules,
   workers: List<Worker>,
-  pub readonly piece_limit: Int = 0,      // of the current pass
-  pub readonly fewest_possible: Int = 1,  // no jam has fewer pieces
+  memo: Memo = Memo.new(),
+  ladder: Ladder = Ladder.from(1),
+  tests_before_pass: Int = 0,
+  pub readonly piece_limit: Int = 0,  // of the current pass
   pub readonly is_complete: Bool = false,
 }
 
@@ -46,6 +50,9 @@ pub fn Crew.new(catalog: Catalog, symmetry: Symmetry, take atlas: Atlas) -> Crew
   }
 }
 
+// No jam has fewer pieces than this.
+pub fn Crew.fewest_possible(self) -> Int { @ladder.fewest_possible }
+
 pub fn Crew.test_count(self) -> Int { @workers.sum(worker => worker.diver.test_count) }
 
 // Each worker makes up to about this many tests.
@@ -56,31 +63,36 @@ pub fn Crew.run_round(
   edit gallery: Gallery,
   round_size: Int,
 ) {
-  if @is_idle() { @start_pass(catalog) }
+  if @is_idle() { @start_pass(catalog, gallery) }
   if @is_complete { return }
 
   // Rounds start short, so that a small search is shared out soon and stops soon after a find.
   tests = min(round_size, 2000 + @test_count() / 200)
   bound = @bound(gallery)
   if @workers.count(worker => not worker.diver.is_done()) == 1 {
-    for edit worker in @workers { worker.run(catalog, @atlas, @rules, gallery, bound, tests) }
+    for edit worker in @workers {
+      worker.run(catalog, @atlas, @rules, @memo, gallery, bound, tests)
+    }
   } else {
     @workers.parallel_each((_, edit worker) => {
-      worker.run(catalog, @atlas, @rules, gallery, bound, tests)
+      worker.run(catalog, @atlas, @rules, @memo, gallery, bound, tests)
     })
   }
 
   for edit worker in @workers {
     for jam in worker.jams { gallery.offer(catalog, symmetry, jam) }
     worker.jams.clear()
+    @memo.drain(edit worker.diver.recent)
   }
 
   if @is_idle() {
-    @fewest_possible = min(@piece_limit + 1, gallery.best?.pieces else Int.max_value())
+    @ladder.raise(min(@piece_limit + 1, gallery.best?.pieces else Int.max_value()))
+    @ladder.note_work(@test_count() - @tests_before_pass)
   }
 
-  least = Score { pieces: @fewest_possible, squares: @fewest_possible * catalog.smallest_size }
-  @is_complete = not gallery.wants(least) or (@is_idle() and @fewest_possible <= @piece_limit)
+  fewest = @fewest_possible()
+  least = Score { pieces: fewest, squares: fewest * catalog.smallest_size }
+  @is_complete = not gallery.wants(least) or (@is_idle() and fewest <= @piece_limit)
   if not @is_complete { @share_work() }
 }
 
@@ -97,13 +109,14 @@ fn Worker.run(
   catalog: Catalog,
   atlas: Atlas,
   rules: Rules,
+  memo: Memo,
   gallery: Gallery,
   bound: Cost,
   tests: Int,
 ) {
   test_limit = @diver.test_count + tests
   @diver.bound = bound
-  while @diver.run(atlas, rules, test_limit) {
+  while @diver.run(atlas, rules, memo, test_limit) {
     spots = @diver.spots()
     pieces = spots.map(spot => Int(atlas.spots[spot].placement))
     if @graph.free_group(catalog, pieces) is some(group) {
@@ -117,16 +130,18 @@ fn Worker.run(
 }
 
 // Skips any numbers of pieces that are too few to stretch across the tray.
-fn Crew.start_pass(edit self, catalog: Catalog) {
-  while @fewest_possible <= catalog.most_pieces {
-    if @span.quota(@fewest_possible) is some(quota) {
-      @piece_limit = @fewest_possible
+fn Crew.start_pass(edit self, catalog: Catalog, gallery: Gallery) {
+  most = gallery.best?.pieces else catalog.most_pieces
+  while @fewest_possible() <= most {
+    @piece_limit = min(@ladder.next_limit(), most)
+    if @span.quota(@piece_limit) is some(quota) {
       @rules.quota = if quota.is_generous() { none } else { quota }
+      @tests_before_pass = @test_count()
       @workers[0].diver.start(@atlas, Int(catalog.opening_direction))
       return
     }
 
-    @fewest_possible += 1
+    @ladder.raise(@piece_limit + 1)
   }
 
   @is_complete = true

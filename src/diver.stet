@@ -7,10 +7,12 @@
 // block is *safe*, since meeting the needs will stop that piece too. The one exception is a long
 // loop of pieces that lean on each other, so a layout with no needs is only *settled*, and the
 // caller has to look for such a loop in the whole graph.
+import arrays
 import cpu/simd512
-import ./atlas { Atlas, Spot, against_wall, every_spot, max_tabled_width, of_kind }
+import ./atlas { Atlas, Spot, against_wall, every_spot, max_slabs, max_tabled_width, of_kind }
 import ./gallery { Score }
-import ./slabs { Sets }
+import ./memo { Digest, Fingerprint, Memo }
+import ./slabs { Sets, Slab }
 import ./span { Leeway, Lines, Quota, Reach }
 
 // A score as one number. A piece costs more than all the squares of a small tray.
@@ -22,6 +24,22 @@ pub fn cost_of(score: Score) -> Cost { (score.pieces << piece_shift) + score.squ
 
 // The most that this many pieces can cost.
 pub fn cost_limit(pieces: Int) -> Cost { ((pieces + 1) << piece_shift) - 1 }
+
+// Returns how many more pieces a budget allows.
+inline fn spare_in(atlas: Atlas, budget: Cost) -> Int {
+  pieces = budget >> piece_shift
+  pieces - Int(pieces * atlas.smallest_size > budget - (pieces << piece_shift))
+}
+
+// Returns one number for all the budgets that allow any choice of their spare pieces.
+inline fn rounded(atlas: Atlas, budget: Cost) -> Cost {
+  spare = spare_in(atlas, budget)
+  if budget >= spare * ((1 << piece_shift) + atlas.largest_size) {
+    cost_limit(spare)
+  } else {
+    budget
+  }
+}
 
 // What a dive has to find, apart from its cost.
 pub data Rules {
@@ -59,13 +77,14 @@ data Tally {
   covers: u64 = 0,
   spent: Lines = Lines {},
   walls: u8 = 0,
+  scarce: u64 = 0,  // a salt for each piece of a kind that can run out
 }
 
 inline fn lines_in(mask: u64) -> Lines {
   Lines { upright: (mask >> 32).count_ones(), level: u32.wrap(mask).count_ones() }
 }
 
-inline fn Tally.plus(self, spot: Spot) -> Tally {
+inline fn Tally.plus(self, atlas: Atlas, spot: Spot) -> Tally {
   lines = lines_in(spot.lines)
   Tally {
     cost: @cost + (1 << piece_shift) + Int(spot.size),
@@ -73,6 +92,7 @@ inline fn Tally.plus(self, spot: Spot) -> Tally {
     covers: @covers | spot.covers,
     spent: Lines { upright: @spent.upright + lines.upright, level: @spent.level + lines.level },
     walls: @walls | spot.walls,
+    scarce: @scarce +% if atlas.scarce_counts[spot.kind] is none { 0 } else { salt_of(spot.kind) },
   }
 }
 
@@ -90,6 +110,8 @@ data Frame {
   start: Int,
   next: Int,
   end: Int,
+  key: Fingerprint? = none,          // if the memo is to be told when all of its ways have failed
+  cheapest: Cost = Int.max_value(),  // of the settled layouts that have been reached from it
 }
 
 type Outcome = pruned | opened | settled
@@ -99,6 +121,7 @@ type Outcome = pruned | opened | settled
 pub type Diver {
   pub bound: Cost = 0,  // the most that a jam may cost
   pub readonly test_count: Int = 0,
+  pub recent: Memo = Memo.new(),  // what it has learned, until that's moved to the shared memo
   frames: List<Frame> = [],
   needs: List<Need> = [],
   ways: List<Int> = [],
@@ -143,38 +166,56 @@ pub fn Diver.cost(self) -> Cost { @frames[@frames.size - 1].tally.cost }
 
 // Goes on until it's done, or its count of tests reaches the limit, or it has a settled layout.
 // Returns whether it has. That layout is left as a dead end, unless the caller finds a free group.
-pub fn Diver.run(edit self, atlas: Atlas, rules: Rules, test_limit: Int) -> Bool {
+pub fn Diver.run(edit self, atlas: Atlas, rules: Rules, memo: Memo, test_limit: Int) -> Bool {
   match atlas.width {
-    1 => @run_narrow(atlas, rules, test_limit)
-    2 => @run_double(atlas, rules, test_limit)
-    else => @run_wide(atlas, rules, test_limit)
+    1 => @run_narrow(atlas, rules, memo, test_limit)
+    2 => @run_double(atlas, rules, memo, test_limit)
+    else => @run_wide(atlas, rules, memo, test_limit)
   }
 }
 
-simd fn Diver.run_narrow(edit self, atlas: Atlas, rules: Rules, test_limit: Int) -> Bool {
+simd fn Diver.run_narrow(
+  edit self,
+  atlas: Atlas,
+  rules: Rules,
+  memo: Memo,
+  test_limit: Int,
+) -> Bool {
   simd512.enable()
-  @dive(atlas, rules, test_limit, 1)
+  @dive(atlas, rules, memo, test_limit, 1)
 }
 
-simd fn Diver.run_double(edit self, atlas: Atlas, rules: Rules, test_limit: Int) -> Bool {
+simd fn Diver.run_double(
+  edit self,
+  atlas: Atlas,
+  rules: Rules,
+  memo: Memo,
+  test_limit: Int,
+) -> Bool {
   simd512.enable()
-  @dive(atlas, rules, test_limit, 2)
+  @dive(atlas, rules, memo, test_limit, 2)
 }
 
-simd fn Diver.run_wide(edit self, atlas: Atlas, rules: Rules, test_limit: Int) -> Bool {
+simd fn Diver.run_wide(edit self, atlas: Atlas, rules: Rules, memo: Memo, test_limit: Int) -> Bool {
   require atlas.width > max_tabled_width
 
   simd512.enable()
-  @dive(atlas, rules, test_limit, atlas.width)
+  @dive(atlas, rules, memo, test_limit, atlas.width)
 }
 
-inline fn Diver.dive(edit self, atlas: Atlas, rules: Rules, test_limit: Int, width: Int) -> Bool {
+inline fn Diver.dive(
+  edit self,
+  atlas: Atlas,
+  rules: Rules,
+  memo: Memo,
+  test_limit: Int,
+  width: Int,
+) -> Bool {
   while not @frames.is_empty() and @test_count < test_limit {
     depth = @frames.size - 1
     edit frame = @frames[depth]
     if frame.next == frame.end {
-      @ways.truncate(frame.start)
-      @frames.truncate(depth)
+      @close_frame(atlas)
       continue
     }
 
@@ -182,12 +223,21 @@ inline fn Diver.dive(edit self, atlas: Atlas, rules: Rules, test_limit: Int, wid
     frame.next += 1
     if not @sets.has(allowed_at(depth, width), way) { continue }
 
-    outcome = @try_way(atlas, rules, depth, way, width)
+    outcome = @try_way(atlas, rules, memo, depth, way, width)
     @rule_out(rules, depth, way, width)
     if outcome is :settled { return true }
   }
 
   false
+}
+
+inline fn Diver.close_frame(edit self, atlas: Atlas) {
+  frame = @frames.pop() else panic("there's no frame to close")
+  @ways.truncate(frame.start)
+  if edit @frames.last() is some(parent) { parent.cheapest = min(parent.cheapest, frame.cheapest) }
+
+  budget = min(@bound, frame.cheapest - 1) - frame.tally.cost
+  if frame.key is some(key) and budget > 0 { @recent.record(key, u32(rounded(atlas, budget))) }
 }
 
 // Later branches leave out the ways before them, so no layout is reached twice. In the empty tray,
@@ -204,21 +254,20 @@ inline fn Diver.try_way(
   edit self,
   atlas: Atlas,
   rules: Rules,
+  memo: Memo,
   depth: Int,
   way: Int,
   width: Int,
 ) -> Outcome {
   @test_count += 1
-  tally = @frames[depth].tally.plus(atlas.spots[way])
+  tally = @frames[depth].tally.plus(atlas, atlas.spots[way])
   budget = @bound - tally.cost
-  (pieces, squares) = (budget >> piece_shift, budget & ((1 << piece_shift) - 1))
-  spare = pieces - Int(pieces * atlas.smallest_size > squares)
+  spare = spare_in(atlas, budget)
   if spare < 0 { return :pruned }
 
   var leeway = Leeway {}
   if rules.quota is some(quota) {
-    leeway = quota.leeway(tally.reach(), spare, if spare == pieces { squares } else { budget })
-      else return :pruned
+    leeway = quota.leeway(tally.reach(), spare, budget - (spare << piece_shift)) else return :pruned
   }
 
   @make_room(depth + 1, width)
@@ -238,10 +287,20 @@ inline fn Diver.try_way(
 
   @carry_safe_sets(atlas, depth, way, unheld, width)
   first_way = @ways.size
+  var key: Fingerprint? = none
   if not is_settled {
     if width <= max_tabled_width and @drop_loose_ways(atlas, start, allowed, width) {
       if not @recount(start, allowed, width) { return :pruned }
       if not @narrow_to_spare(tally, spare, start, allowed, width) { return :pruned }
+    }
+
+    if spare > 1 {
+      found = @fingerprint(rules, tally, start, allowed, width)
+      if max(@recent.failed_budget(found), memo.failed_budget(found)) >= rounded(atlas, budget) {
+        return :pruned
+      }
+
+      key = found
     }
 
     @list_ways(atlas, @choose_need(atlas, start, allowed, width), allowed, tally.lines, width)
@@ -255,6 +314,8 @@ inline fn Diver.try_way(
     start: first_way,
     next: first_way,
     end: @ways.size,
+    key,
+    cheapest: if is_settled { tally.cost } else { Int.max_value() },
   })
 
   if is_settled { :settled } else { :opened }
@@ -468,6 +529,70 @@ inline fn sort_by_count(edit needs: [Need]) {
   }
 }
 
+// There's a salt for each word of the allowed and safe sets, and of a need's two.
+const salts: List<Slab> = random_slabs(7 * max_slabs)
+
+fn random_slabs(count: Size) -> List<Slab> {
+  List.filled_by(count, i => arrays.map([0, 1, 2, 3, 4, 5, 6, 7], k => salt_of(-1 - 8 * i - k)))
+}
+
+// This is SplitMix64.
+inline fn salt_of(number: Int) -> u64 {
+  var mixed = (u64.wrap(number) +% 0x1234_5678) *% 0x9e37_79b9_7f4a_7c15
+  mixed = (mixed ^ (mixed >> 30)) *% 0xbf58_476d_1ce4_e5b9
+  mixed = (mixed ^ (mixed >> 27)) *% 0x94d0_49bb_1331_11eb
+  mixed ^ (mixed >> 31)
+}
+
+inline fn digest_slab(edit digest: Digest, slab: Slab, salt: Slab) {
+  for k in 0..4 {
+    digest.add(slab[2 * k] +% salt[2 * k], slab[2 * k + 1] +% salt[2 * k + 1])
+  }
+}
+
+// Sums up all that the search from a layout depends on. That's its effect on the spots that are
+// still allowed, so layouts that differ only behind their outline have the same fingerprint.
+inline fn Diver.fingerprint(
+  self,
+  rules: Rules,
+  tally: Tally,
+  start: Int,
+  allowed: Int,
+  width: Int,
+) -> Fingerprint {
+  var whole = Digest {}
+  whole.add(u64(tally.walls) +% salt_of(-1 << 20), tally.scarce +% salt_of(-2 << 20))
+  if rules.quota is not none {
+    spent = (((tally.cost >> piece_shift) << 40) + (tally.spent.upright << 20)) + tally.spent.level
+    whole.add(tally.lines +% salt_of(-3 << 20), tally.covers +% salt_of(-4 << 20))
+    whole.add(u64(spent) +% salt_of(-5 << 20), salt_of(-6 << 20))
+  }
+
+  for i in 0..width {
+    open = @sets.slabs[allowed + i]
+    digest_slab(edit whole, open, salts[7 * i])
+    for direction in 0..4 {
+      safe = @sets.slabs[allowed + (safe_sets + direction) * width + i]
+      digest_slab(edit whole, slabs.both(safe, open), salts[7 * i + 1 + direction])
+    }
+  }
+
+  for need in @needs[start..] {
+    var part = Digest { low: u64(need.direction) }
+    for i in 0..width {
+      open = @sets.slabs[allowed + i]
+      safe = @sets.slabs[allowed + (safe_sets + need.direction) * width + i]
+      leaning = slabs.without(@sets.slabs[need.dependents(width) + i], safe)
+      digest_slab(edit part, slabs.both(@sets.slabs[need.ways + i], open), salts[7 * i + 5])
+      digest_slab(edit part, slabs.both(leaning, open), salts[7 * i + 6])
+    }
+
+    whole.absorb(part)
+  }
+
+  whole.fingerprint()
+}
+
 // Twice as many ways are worth it for a need that's nearer the first wall by this part of the tray.
 // Sweeping across the tray leaves a short edge of needs, which fails sooner.
 const sweep_parts = 12
@@ -535,6 +660,8 @@ pub fn Diver.share_with(edit self, edit other: Diver, atlas: Atlas, rules: Rules
   Frame { needs_end, next, end, .. } = @frames[depth]
   if depth == @frames.size - 1 and end - next == 1 { return false }
 
+  // From now on, neither of them sees all the ways from these layouts.
+  for edit frame in @frames[..depth + 1] { frame.key = none }
   other.frames = @frames[..depth + 1]
   other.needs = @needs[..needs_end]
   other.ways = @ways[..end]

@@ -63,7 +63,7 @@ pub fn Search.jams(self) -> List<List<Piece>> {
 // No jam has fewer pieces than this.
 pub fn Search.fewest_possible(self) -> Int {
   match @exhaustive {
-    :divers(crew) => crew.fewest_possible
+    :divers(crew) => crew.fewest_possible()
     :explorers(team) => team.fewest_possible
   }
 }
