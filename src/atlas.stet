@@ -6,7 +6,7 @@ import ./grid { Direction, Extent }
 import ./slabs { Sets, Slab, slab_bits }
 
 // Beyond these sizes, the catalog's stencils are quicker than whole sets.
-const max_side = 32
+pub const max_side = 32
 pub const max_slabs = 48
 
 // Up to this many slabs, it's worth keeping each spot's neighbors ready as sets.
@@ -24,6 +24,8 @@ pub data Spot {
   size: u16,
   walls: u8,  // a bit for each direction in which it rests against one
 }
+
+pub inline fn Spot.rests(self, direction: Int) -> Bool { (@walls >> direction) & 1 == 1 }
 
 // A pattern's squares are in five lists: those in front of it in each direction, and its body.
 const body = 4
@@ -49,6 +51,9 @@ pub const every_spot = 0
 pub inline fn against_wall(direction: Int, width: Int) -> Int { (1 + direction) * width }
 
 pub inline fn of_kind(kind: Int, width: Int) -> Int { (5 + kind) * width }
+
+// Returns the first five of those sets.
+pub fn Atlas.empty_tray(self) -> [Slab] { @sets.slabs[..of_kind(0, @width)] }
 
 // Returns none if the tray is too large, or has too many placements.
 pub fn Atlas.of(catalog: Catalog) -> Atlas? {
@@ -80,9 +85,7 @@ pub fn Atlas.of(catalog: Catalog) -> Atlas? {
     atlas.sets.add(every_spot, i)
     atlas.sets.add(of_kind(spot.kind, atlas.width), i)
     for direction in 0..4 {
-      if (spot.walls >> direction) & 1 == 1 {
-        atlas.sets.add(against_wall(direction, atlas.width), i)
-      }
+      if spot.rests(direction) { atlas.sets.add(against_wall(direction, atlas.width), i) }
     }
   }
 

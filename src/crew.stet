@@ -1,5 +1,6 @@
 // The exhaustive search of a small tray. A crew of divers makes passes with ever higher limits on
 // the number of pieces, until one finds a jam.
+import parallel
 import ./atlas { Atlas }
 import ./blocking { Graph }
 import ./catalog { Catalog, Placement }
@@ -8,6 +9,7 @@ import ./gallery { Gallery, Score }
 import ./ladder { Ladder }
 import ./memo { Memo }
 import ./span { Span }
+import ./survey { Survey }
 import ./symmetry { Symmetry }
 
 const worker_count = 12
@@ -18,6 +20,7 @@ data Worker { diver: Diver = Diver.new(), graph: Graph, jams: List<List<Placemen
 pub type Crew {
   atlas: Atlas,
   span: Span,
+  survey: Survey,
   rules: Rules,
   workers: List<Worker>,
   memo: Memo = Memo.new(),
@@ -35,7 +38,7 @@ pub fn Crew.new(catalog: Catalog, symmetry: Symmetry, take atlas: Atlas) -> Crew
   }
 
   for i, spot in atlas.spots {
-    if (spot.walls >> wall) & 1 == 0 { continue }
+    if not spot.rests(wall) { continue }
     opening_images.grow_to(i, [])
     opening_images.push(symmetry.images(catalog, spot.placement).map(image => {
       against_walls.get(image) else panic("a turn keeps a piece against a wall")
@@ -45,6 +48,7 @@ pub fn Crew.new(catalog: Catalog, symmetry: Symmetry, take atlas: Atlas) -> Crew
   Crew {
     atlas,
     span: Span.new(catalog),
+    survey: Survey.new(catalog, symmetry),
     rules: Rules { quota: none, opening_images },
     workers: List.filled(worker_count, Worker { graph: Graph.new(catalog) }),
   }
@@ -74,11 +78,15 @@ pub fn Crew.run_round(
       worker.run(catalog, @atlas, @rules, @memo, gallery, bound, tests)
     }
   } else {
-    @workers.parallel_each((_, edit worker) => {
-      worker.run(catalog, @atlas, @rules, @memo, gallery, bound, tests)
-    })
+    _ = parallel.both_complete(
+      () => @workers.parallel_each((_, edit worker) => {
+        worker.run(catalog, @atlas, @rules, @memo, gallery, bound, tests)
+      }),
+      () => @survey.run(catalog, @atlas, tests),
+    )
   }
 
+  @survey.report(catalog, @atlas, edit @rules)
   for edit worker in @workers {
     for jam in worker.jams { gallery.offer(catalog, symmetry, jam) }
     worker.jams.clear()
@@ -137,7 +145,12 @@ fn Crew.start_pass(edit self, catalog: Catalog, gallery: Gallery) {
     if @span.quota(@piece_limit) is some(quota) {
       @rules.quota = if quota.is_generous() { none } else { quota }
       @tests_before_pass = @test_count()
-      @workers[0].diver.start(@atlas, Int(catalog.opening_direction))
+      @workers[0].diver.start(
+        @atlas,
+        @atlas.empty_tray(),
+        Int(catalog.opening_direction),
+        other_walls_count: true,
+      )
       return
     }
 

@@ -9,7 +9,7 @@
 // caller has to look for such a loop in the whole graph.
 import arrays
 import cpu/simd512
-import ./atlas { Atlas, Spot, against_wall, every_spot, max_slabs, max_tabled_width, of_kind }
+import ./atlas { Atlas, Spot, against_wall, gap_to_edge, max_slabs, max_tabled_width, of_kind }
 import ./gallery { Score }
 import ./memo { Digest, Fingerprint, Memo }
 import ./slabs { Sets, Slab }
@@ -41,10 +41,16 @@ inline fn rounded(atlas: Atlas, budget: Cost) -> Cost {
   }
 }
 
+// A set of spots along a wall, which holds at least `count` of any jam's pieces. It has those that
+// rest against the wall, and those whose `gap_to_edge` is less than `gap`.
+pub data Band { set: Int, gap: Int, count: Int }
+
 // What a dive has to find, apart from its cost.
 pub data Rules {
-  quota: Quota?,                         // none if it's too generous to be worth following
-  opening_images: List<List<Int>> = [],  // by spot, the turns of each opening
+  quota: Quota?,                               // none if it's too generous to be worth following
+  opening_images: List<List<Int>> = [],        // by spot, the turns of each opening
+  bands: List<List<Band>> = [[], [], [], []],  // for each direction, from the thinnest
+  band_sets: Sets = Sets {},
 }
 
 // Each depth has these sets: what's allowed, then for each direction what's safe, and the ways and
@@ -133,19 +139,26 @@ pub fn Diver.new() -> Diver { Diver {} }
 
 pub fn Diver.is_done(self) -> Bool { @frames.is_empty() }
 
-// Begins with an empty tray, whose ways are the spots against one wall.
-pub fn Diver.start(edit self, atlas: Atlas, wall: Int) {
+pub fn Diver.stop(edit self) { @frames.clear() }
+
+// Begins with no pieces, and tries the spots against one wall. `empty` has the set of those that
+// are allowed, and then those that are safe in each direction. If the other walls count, a layout
+// has to reach them too.
+pub fn Diver.start(edit self, atlas: Atlas, empty: [Slab], wall: Int, other_walls_count: Bool) {
   width = atlas.width
   @needs.clear()
   @ways.clear()
   @frames.clear()
   @make_room(0, width)
   root = allowed_at(0, width)
-  @sets.slabs[root..root + 5 * width].copy_from(atlas.sets.slabs[every_spot..5 * width])
-  @sets.each_common(root, root + against_wall(wall, width), width, way => @ways.push(way))
+  @sets.slabs[root..root + 5 * width].copy_from(empty)
+  @sets.each_common(root, root, width, way => {
+    if atlas.spots[way].rests(wall) { @ways.push(way) }
+  })
+
   @frames.push(Frame {
     spot: -1,
-    tally: Tally {},
+    tally: Tally { walls: if other_walls_count { 0 } else { 15 } },
     needs_start: 0,
     needs_end: 0,
     start: 0,
@@ -282,7 +295,7 @@ inline fn Diver.try_way(
       return :pruned
     }
 
-    if not @narrow_to_spare(tally, spare, start, allowed, width) { return :pruned }
+    if not @narrow_to_spare(rules, tally, spare, start, allowed, width) { return :pruned }
   }
 
   @carry_safe_sets(atlas, depth, way, unheld, width)
@@ -291,7 +304,7 @@ inline fn Diver.try_way(
   if not is_settled {
     if width <= max_tabled_width and @drop_loose_ways(atlas, start, allowed, width) {
       if not @recount(start, allowed, width) { return :pruned }
-      if not @narrow_to_spare(tally, spare, start, allowed, width) { return :pruned }
+      if not @narrow_to_spare(rules, tally, spare, start, allowed, width) { return :pruned }
     }
 
     if spare > 1 {
@@ -480,6 +493,7 @@ inline fn Diver.drop_loose_ways(
 // every other spot.
 inline fn Diver.narrow_to_spare(
   edit self,
+  rules: Rules,
   tally: Tally,
   spare: Int,
   start: Int,
@@ -499,20 +513,58 @@ inline fn Diver.narrow_to_spare(
   var count = @separate.size
   if count > spare { return false }
 
-  var unreached = ~tally.walls & 15
+  var unreached = ~tally.walls & 15, is_narrowed = false
   while unreached != 0 {
-    wall = allowed_at(0, width) + against_wall(unreached.trailing_zeros(), width)
+    direction = unreached.trailing_zeros()
     unreached &= unreached - 1
-    if @sets.meets(claimed, @sets, wall, width) { continue }
+    wall = allowed_at(0, width) + against_wall(direction, width)
     if not @sets.meets(allowed, @sets, wall, width) { return false }
-    @sets.add_common(claimed, wall, allowed, width)
-    count += 1
+    if not @sets.meets(claimed, @sets, wall, width) {
+      @sets.add_common(claimed, wall, allowed, width)
+      count += 1
+    }
+
+    gap = gap_to_edge(tally.covers, direction)
+    for band in reverse rules.bands[direction] {
+      if band.count + @separate.size < spare { break }
+      if band.gap > gap { continue }
+      total = band.count + @claim_beside(rules.band_sets, band.set, allowed, width)
+      if total > spare { return false }
+      if total == spare {
+        @sets.keep_only(allowed, claimed + width, width)
+        is_narrowed = true
+      }
+    }
   }
 
   if count > spare { return false }
-  if count < spare { return true }
-  @sets.assign(allowed, claimed, width)
-  @recount(start, allowed, width)
+  if count == spare { @sets.keep_only(allowed, claimed, width) }
+  (count < spare and not is_narrowed) or @recount(start, allowed, width)
+}
+
+// Counts the separate needs that have no way in a band. The second scratch set gets the band's
+// allowed spots and those needs' ways.
+inline fn Diver.claim_beside(
+  edit self,
+  band_sets: Sets,
+  band: Int,
+  allowed: Int,
+  width: Int,
+) -> Int {
+  @test_count += @separate.size
+  taken = claimed + width
+  for i in 0..width {
+    @sets.slabs[taken + i] = slabs.both(band_sets.slabs[band + i], @sets.slabs[allowed + i])
+  }
+
+  var count = 0
+  for ways in @separate {
+    if @sets.meets(taken, @sets, ways, width) { continue }
+    @sets.add_common(taken, ways, allowed, width)
+    count += 1
+  }
+
+  count
 }
 
 // There are only a few, and they're mostly in order already.
@@ -561,7 +613,13 @@ inline fn Diver.fingerprint(
   width: Int,
 ) -> Fingerprint {
   var whole = Digest {}
-  whole.add(u64(tally.walls) +% salt_of(-1 << 20), tally.scarce +% salt_of(-2 << 20))
+  var gaps = 0
+  for direction in 0..4 {
+    is_reached = (tally.walls >> direction) & 1 == 1
+    gaps = 64 * gaps + if is_reached { 0 } else { 1 + gap_to_edge(tally.covers, direction) }
+  }
+
+  whole.add(u64(gaps) +% salt_of(-1 << 20), tally.scarce +% salt_of(-2 << 20))
   if rules.quota is not none {
     spent = (((tally.cost >> piece_shift) << 40) + (tally.spent.upright << 20)) + tally.spent.level
     whole.add(tally.lines +% salt_of(-3 << 20), tally.covers +% salt_of(-4 << 20))

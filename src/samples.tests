@@ -1,6 +1,8 @@
 // Trays and stocks for other modules' tests.
 import random
+import ./catalog { Catalog, Placement }
 import ./grid { Tray }
+import ./position { Position }
 import ./shape { Turning }
 import ./stock { Stock }
 
@@ -29,4 +31,14 @@ pub fn Puzzle.sample(seed: u32, max_width: Size, max_height: Size) -> Puzzle {
   }
 
   Puzzle { tray: Tray { rows }, stock }
+}
+
+// Grows a jam whose pieces are all joined together, by meeting needs in a random way.
+pub fn random_jam(catalog: Catalog, edit rng: random.Rng) -> List<Placement>? {
+  var position = Position.new(catalog), ways = copy catalog.openings
+  loop {
+    position.push(catalog, try rng.choice(ways))
+    ways.clear()
+    if position.branch(catalog, 1000, edit ways) is :jammed { return position.pieces }
+  }
 }

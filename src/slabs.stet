@@ -75,6 +75,10 @@ pub inline fn Sets.add_all(edit self, set: Int, other: Int, width: Int) {
   for i in 0..width { @slabs[set + i] = either(@slabs[set + i], @slabs[other + i]) }
 }
 
+pub inline fn Sets.keep_only(edit self, set: Int, other: Int, width: Int) {
+  for i in 0..width { @slabs[set + i] = both(@slabs[set + i], @slabs[other + i]) }
+}
+
 pub inline fn Sets.remove_all(edit self, set: Int, others: Sets, other: Int, width: Int) {
   for i in 0..width {
     @slabs[set + i] = without(@slabs[set + i], others.slabs[other + i])

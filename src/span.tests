@@ -1,8 +1,6 @@
 import random
-import ./catalog { Placement }
 import ./drawing { Drawing }
-import ./position { Position }
-import ./samples { Puzzle, stock_of }
+import ./samples { Puzzle, random_jam, stock_of }
 
 fn fewest(tray: Tray, shapes: Str) -> Int? {
   catalog = Catalog.new(tray, stock_of(shapes))
@@ -23,16 +21,6 @@ test "a rectangle has to be crossed from corner to corner" {
 
 test "walls inside the tray make it easier" {
   expect fewest(Drawing.parse("..#.....\n.#......\n........\n........").layout.tray, "L3") == 1
-}
-
-// Grows a jam whose pieces are all joined together, by meeting needs in a random way.
-fn random_jam(catalog: Catalog, edit rng: random.Rng) -> List<Placement>? {
-  var position = Position.new(catalog), ways = copy catalog.openings
-  loop {
-    position.push(catalog, try rng.choice(ways))
-    ways.clear()
-    if position.branch(catalog, 1000, edit ways) is :jammed { return position.pieces }
-  }
 }
 
 test "no part of a real jam is ruled out" (seed: u32) {

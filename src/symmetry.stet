@@ -1,14 +1,14 @@
 // The turns that change neither the tray nor the stock. They map each jam to one that's just as
 // good, so only one of those needs to be found or shown.
 import ./catalog { Catalog, Placement }
-import ./grid { Extent, Square, Tray }
+import ./grid { Direction, Extent, Square, Tray }
 import ./shape { Turn }
 import ./stock { Stock }
 
 // A turn, and the pattern that it turns each of the catalog's into.
 data Image { turn: Turn, patterns: List<Int> }
 
-pub type Symmetry { by_turn: List<Image>, floor: Extent }
+pub type Symmetry { by_turn: List<Image>, pub readonly floor: Extent }
 
 pub fn Symmetry.of(catalog: Catalog, stock: Stock) -> Symmetry {
   var floor = Extent.nowhere()
@@ -47,6 +47,14 @@ inline fn turned_square(floor: Extent, square: Square, turn: Turn) -> Square {
   inside = Square { row: square.row - floor.top, column: square.column - floor.left }
   moved = turn.apply(inside, floor.right - floor.left, floor.bottom - floor.top)
   Square { row: moved.row + floor.top, column: moved.column + floor.left }
+}
+
+// Does one of the turns point the first direction the way of the second?
+pub fn Symmetry.can_turn(self, from: Direction, to: Direction) -> Bool {
+  beside_middle = Square { row: 1 + from.down_by, column: 1 + from.right_by }
+  @by_turn.any(image => {
+    image.turn.apply(beside_middle, 3, 3) == Square { row: 1 + to.down_by, column: 1 + to.right_by }
+  })
 }
 
 // Returns where each turn puts a piece, including the turn that leaves it alone.

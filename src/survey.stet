@@ -1,0 +1,159 @@
+// Finds how many pieces a jam needs near each wall, by searching just a band along it.
+//
+// A band has the spots that rest against a wall in some direction, and those that come within some
+// depth of that edge of the tray. A piece there is taken to be held wherever one outside the band
+// might block it, so the band's part of any jam is a layout that the search would find, or has one
+// in it. A thin band takes very little work, and each count holds for every pass of the real
+// search.
+import ./atlas { Atlas, gap_to_edge, max_side }
+import ./catalog { Catalog }
+import ./diver { Band, Diver, Rules, cost_limit }
+import ./grid { Direction, Extent }
+import ./ladder { Ladder }
+import ./memo { Memo }
+import ./slabs { Sets }
+import ./symmetry { Symmetry }
+
+// A band of this depth has at least so many of a jam's pieces.
+data Finding { depth: Int, count: Int }
+
+// The search of ever deeper bands along one wall.
+data Side {
+  wall: Direction,
+  alike: List<Direction>,  // the walls that the findings are needed for
+  depth: Int = 1,
+  empty_band: Sets = Sets {},  // what's allowed and safe there, once it has been worked out
+  ladder: Ladder = Ladder.from(1),
+  piece_limit: Int = 0,
+  fewest_found: Int? = none,
+  tests_before_pass: Int = 0,
+  diver: Diver = Diver.new(),
+  news: List<Finding> = [],
+}
+
+pub type Survey { sides: List<Side>, floor: Extent, pub readonly test_count: Int = 0 }
+
+// The real search begins against one wall, so it needs no bands there.
+pub fn Survey.new(catalog: Catalog, symmetry: Symmetry) -> Survey {
+  first = catalog.opening_direction
+  var sides = List<Side>()
+  for wall in [first, first.opposite(), :up, :down, :left, :right] {
+    if sides.any(side => symmetry.can_turn(side.wall, wall)) { continue }
+    alike = Direction.all.filter(other => other != first and symmetry.can_turn(wall, other))
+    sides.push(Side { wall, alike })
+  }
+
+  Survey { sides: sides.filter(side => not side.alike.is_empty()), floor: symmetry.floor }
+}
+
+// Makes about this many tests, along the wall that has had the fewest.
+pub fn Survey.run(edit self, catalog: Catalog, atlas: Atlas, tests: Int) {
+  edit side = @sides.min_by(side => side.diver.test_count) else return
+  (before, rules, memo) = (side.diver.test_count, Rules { quota: none }, Memo.new())
+  while side.diver.test_count < before + tests and not side.is_finished(catalog, @floor) {
+    if side.diver.is_done() { side.start_pass(atlas, @floor) }
+    if side.diver.run(atlas, rules, memo, before + tests) {
+      count = side.diver.spots().size
+      side.fewest_found = count
+      side.diver.bound = cost_limit(count - 1)
+      if count == side.ladder.fewest_possible { side.diver.stop() }
+    }
+
+    if side.diver.is_done() { side.finish_pass() }
+  }
+
+  @test_count += side.diver.test_count - before
+}
+
+// Adds the bands that it has found since the last call to the real search's rules.
+pub fn Survey.report(edit self, catalog: Catalog, atlas: Atlas, edit rules: Rules) {
+  for edit side in @sides {
+    for finding in side.news {
+      for wall in side.alike {
+        gap = gap_beyond(@floor, wall, finding.depth)
+        edit bands = rules.bands[Int(wall)]
+        if edit bands.last() is some(band) and band.gap == gap {
+          band.count = finding.count
+        } else {
+          set = add_band(edit rules.band_sets, atlas, wall, gap)
+          bands.push(Band { set, gap, count: finding.count })
+        }
+      }
+    }
+
+    side.news.clear()
+  }
+
+  @sides.retain(side => not side.is_finished(catalog, @floor))
+}
+
+// A band as deep as the tray would be the real search.
+fn Side.is_finished(self, catalog: Catalog, floor: Extent) -> Bool {
+  tray_depth = if @wall.down_by == 0 { floor.right - floor.left } else { floor.bottom - floor.top }
+  @depth >= tray_depth - 1 or @ladder.fewest_possible > catalog.most_pieces
+}
+
+// Returns the `gap_to_edge` of a spot that's just too far from the edge to be in a band.
+fn gap_beyond(floor: Extent, wall: Direction, depth: Int) -> Int {
+  match wall {
+    :up => floor.top + depth
+    :down => max_side - floor.bottom + depth
+    :left => floor.left + depth
+    :right => max_side - floor.right + depth
+  }
+}
+
+fn add_band(edit sets: Sets, atlas: Atlas, wall: Direction, gap: Int) -> Int {
+  set = sets.grow(atlas.width)
+  for i, spot in atlas.spots {
+    if spot.rests(Int(wall)) or gap_to_edge(spot.covers, Int(wall)) < gap { sets.add(set, i) }
+  }
+
+  set
+}
+
+// Returns the set of the band's spots, and those that are safe in each direction.
+simd fn empty_band(atlas: Atlas, wall: Direction, gap: Int) -> Sets {
+  width = atlas.width
+  var sets = Sets {}
+  band = add_band(edit sets, atlas, wall, gap)
+  sets.slabs.extend(atlas.empty_tray()[width..])
+  blockers = sets.grow(width)
+  for i in 0..atlas.spots.size {
+    if sets.has(band, i) { continue }
+    for direction in 0..4 {
+      atlas.list_blockers(i, direction ^ 1, edit sets, blockers, width)
+      atlas.list_clear_of(i, edit sets, blockers, blockers, width)
+      sets.add_all((1 + direction) * width, blockers, width)
+    }
+  }
+
+  sets.slabs.truncate(blockers)
+  sets
+}
+
+fn Side.start_pass(edit self, atlas: Atlas, floor: Extent) {
+  if @empty_band.slabs.is_empty() {
+    @empty_band = empty_band(atlas, @wall, gap_beyond(floor, @wall, @depth))
+  }
+
+  @piece_limit = @ladder.next_limit()
+  @tests_before_pass = @diver.test_count
+  @diver.bound = cost_limit(@piece_limit)
+  @diver.start(atlas, @empty_band.slabs, Int(@wall), other_walls_count: false)
+}
+
+// A deeper band takes no fewer pieces.
+fn Side.finish_pass(edit self) {
+  count = @fewest_found else (@piece_limit + 1)
+  if count > @ladder.fewest_possible { @news.push(Finding { depth: @depth, count }) }
+  if @fewest_found.take() is none {
+    @ladder.raise(count)
+    @ladder.note_work(@diver.test_count - @tests_before_pass)
+  } else {
+    @ladder = Ladder.from(count)
+    @depth += 1
+    @empty_band.slabs.clear()
+    @diver.recent = Memo.new()
+  }
+}

@@ -1,0 +1,36 @@
+import random
+import ./grid { Tray }
+import ./samples { Puzzle, random_jam, stock_of }
+
+data Surveyed { catalog: Catalog, atlas: Atlas, rules: Rules }
+
+fn surveyed(puzzle: Puzzle, rounds: Int) -> Surveyed {
+  catalog = Catalog.new(puzzle.tray, puzzle.stock)
+  atlas = Atlas.of(catalog) else panic("the tray is small")
+  var survey = Survey.new(catalog, Symmetry.of(catalog, puzzle.stock))
+  var rules = Rules { quota: none }
+  for _ in 0..rounds {
+    survey.run(catalog, atlas, 2000)
+    survey.report(catalog, atlas, edit rules)
+  }
+
+  Surveyed { catalog, atlas, rules }
+}
+
+test "deeper bands take more pieces, along each wall but the first" {
+  bands = surveyed(Puzzle { tray: Tray.rectangle(11, 11), stock: stock_of("U5") }, 30).rules.bands
+  expect bands[0].is_empty()
+  expect bands[each(1, 2, 3)].first_items(4).map(band => band.count) == [2, 3, 4, 5]
+}
+
+test "every jam has as many pieces in a band as was found" (seed: u32) {
+  Surveyed { catalog, atlas, rules } = surveyed(Puzzle.sample(seed, 7, 6), 10)
+  var rng = random.new(seed)
+  for _ in 0..20 {
+    jam = random_jam(catalog, edit rng) else continue
+    spots = jam.filter_map(piece => atlas.spots.find_where(spot => Int(spot.placement) == piece))
+    for band in rules.bands.flatten() {
+      expect spots.count(spot => rules.band_sets.has(band.set, spot)) >= band.count
+    }
+  }
+}
