@@ -1,9 +1,11 @@
 // The placements of a small tray, numbered without gaps so that any set of them fits in a few
 // vectors. A placement with such a number is a *spot*. The numbers rise with the distance from the
 // wall that the catalog's openings rest against.
+import ./bits
 import ./catalog { Catalog, Placement, front_offsets, offsets }
 import ./grid { Direction, Extent }
 import ./slabs { Sets, Slab, slab_bits }
+import ./span { Leeway }
 
 // Beyond these sizes, the catalog's stencils are quicker than whole sets.
 pub const max_side = 32
@@ -33,6 +35,9 @@ const body = 4
 // The part of the set of spots that cover one square that isn't all zeros.
 data Strip { start: Size, first_slab: Size, size: Size }
 
+// The set of the spots that cross so many lines each.
+data Stretch { line_count: Int, set: Int }
+
 pub type Atlas {
   pub readonly width: Size,  // of a set, in slabs
   pub readonly spots: List<Spot>,
@@ -40,9 +45,11 @@ pub type Atlas {
   pub readonly largest_size: Size,
   pub readonly scarce_counts: List<Int?>,  // for each kind that can run out
   pub readonly sets: Sets = Sets {},
-  strips: List<Strip> = [],        // for each square, with a border of wall all around
-  offsets: List<List<Int>>,        // in `strips`, from a corner, for each pattern's five lists
-  neighbor_table: Sets = Sets {},  // five sets for each spot, if the sets are narrow enough
+  strips: List<Strip> = [],  // for each square, with a border of wall all around
+  offsets: List<List<Int>>,  // in `strips`, from a corner, for each pattern's five lists
+  stretches: List<Stretch> = [],
+  crossers: List<[Slab; 64]> = [],  // each slab of the spots that cross each line
+  neighbor_table: Sets = Sets {},   // five sets for each spot, if the sets are narrow enough
 }
 
 // The sets begin with every spot, those against a wall in each direction, and those of each kind.
@@ -89,6 +96,7 @@ pub fn Atlas.of(catalog: Catalog) -> Atlas? {
     }
   }
 
+  atlas.list_crossers()
   atlas.list_strips((rows + 2) * stride + 1)
   if atlas.width <= max_tabled_width { atlas.list_neighbors() }
   atlas
@@ -130,6 +138,64 @@ pub inline fn extent_of(covers: u64) -> Extent {
 pub inline fn gap_to_edge(covers: u64, direction: Int) -> Int {
   half = u32.wrap(if direction < 2 { covers } else { covers >> 32 })
   if direction & 1 == 0 { half.trailing_zeros() } else { half.leading_zeros() }
+}
+
+fn Atlas.list_crossers(edit self) {
+  @crossers = List.filled(@width, [[u64(0); 8]; 64])
+  for i, spot in @spots {
+    bits.each_bit(0, spot.lines, line => {
+      @crossers[i / slab_bits][line][(i >> 6) & 7] |= u64(1) << (i & 63)
+    })
+
+    line_count = spot.lines.count_ones()
+    set = @stretches.first_where(it => it.line_count == line_count)?.set else {
+      @stretches.push(Stretch { line_count, set: @sets.grow(@width) })
+      @stretches[@stretches.size - 1].set
+    }
+
+    @sets.add(set, i)
+  }
+}
+
+// Removes the spots that cross too many of the lines in a mask, or too few of the others. It only
+// counts as far as four of the mask's lines, so it may leave in a long piece that crosses more.
+pub inline fn Atlas.remove_wasteful(
+  self,
+  edit sets: Sets,
+  set: Int,
+  crossed: u64,
+  leeway: Leeway,
+  width: Int,
+) {
+  for i in 0..width {
+    var kept = sets.slabs[set + i]
+    if slabs.is_empty(kept) { continue }
+
+    // These are the spots that cross at least one of the lines, at least two, and so on.
+    var one = [u64(0); 8], two = [u64(0); 8], three = [u64(0); 8], four = [u64(0); 8]
+    var left = crossed
+    while left != 0 {
+      crossers = @crossers[i][left.trailing_zeros() & 63]
+      left &= left - 1
+      four = slabs.either(four, slabs.both(three, crossers))
+      three = slabs.either(three, slabs.both(two, crossers))
+      two = slabs.either(two, slabs.both(one, crossers))
+      one = slabs.either(one, crossers)
+    }
+
+    for stretch in @stretches {
+      spots = @sets.slabs[stretch.set + i]
+      match leeway.most_old_lines(stretch.line_count) {
+        0 => kept = slabs.without(kept, slabs.both(spots, one))
+        1 => kept = slabs.without(kept, slabs.both(spots, two))
+        2 => kept = slabs.without(kept, slabs.both(spots, three))
+        3 => kept = slabs.without(kept, slabs.both(spots, four))
+        most => if most < 0 { kept = slabs.without(kept, spots) }
+      }
+    }
+
+    sets.slabs[set + i] = kept
+  }
 }
 
 fn Atlas.list_strips(edit self, square_count: Size) {

@@ -290,9 +290,10 @@ inline fn Diver.try_way(
   is_settled = @needs.size == start
   if not is_settled {
     if spare == 0 { return :pruned }
-    if leeway.is_tight()
-        and not @drop_short_ways(atlas, tally.lines, leeway, start, allowed, width) {
-      return :pruned
+    if leeway.is_tight() {
+      @test_count += tally.lines.count_ones()
+      atlas.remove_wasteful(edit @sets, allowed, tally.lines, leeway, width)
+      if not @recount(start, allowed, width) { return :pruned }
     }
 
     if not @narrow_to_spare(rules, tally, spare, start, allowed, width) { return :pruned }
@@ -429,29 +430,6 @@ inline fn Diver.recount(edit self, start: Int, allowed: Int, width: Int) -> Bool
   }
 
   true
-}
-
-// Forbids the ways that cross too few new lines. Returns false if that leaves a need with none.
-inline fn Diver.drop_short_ways(
-  edit self,
-  atlas: Atlas,
-  crossed: u64,
-  leeway: Leeway,
-  start: Int,
-  allowed: Int,
-  width: Int,
-) -> Bool {
-  for need in @needs[start..] {
-    @test_count += need.count
-    _ = @sets.sift(allowed, need.ways, width, (_, way) => {
-      lines = atlas.spots[way].lines
-      leeway.admits((lines & ~crossed).count_ones(), (lines & crossed).count_ones())
-    })
-
-    if not @sets.meets(allowed, @sets, need.ways, width) { return false }
-  }
-
-  @recount(start, allowed, width)
 }
 
 // Forbids the ways that nothing could block in some direction. Returns whether there were any.

@@ -181,15 +181,16 @@ inline fn Plan.remainder(self, reach: Reach, possible: Int) -> Int? {
   if cost <= possible { upright + level } else { none }
 }
 
-// What the next piece has to do, if the rest are to get across.
+// What each further piece has to do, if the rest are to get across.
 pub data Leeway {
   least_new: Int = 0,               // the lines that it has to be the first to cross
   most_old: Int = Int.max_value(),  // those that it may cross again
   longest: Int = 0,
 }
 
-pub inline fn Leeway.admits(self, new_lines: Int, old_lines: Int) -> Bool {
-  (new_lines >= @least_new) & (old_lines <= @most_old)
+// Returns how many of a piece's lines may have been crossed already.
+pub inline fn Leeway.most_old_lines(self, line_count: Int) -> Int {
+  min(@most_old, line_count - @least_new)
 }
 
 // Is there any piece that it wouldn't admit?
