@@ -1,7 +1,7 @@
 // The exhaustive search of a small tray. A crew of divers makes passes with ever higher limits on
 // the number of pieces, until one finds a jam.
 import parallel
-import ./atlas { Atlas }
+import ./atlas { Atlas, max_tabled_width }
 import ./blocking { Graph }
 import ./catalog { Catalog, Placement }
 import ./diver { Cost, Diver, Rules, cost_limit, cost_of }
@@ -13,6 +13,7 @@ import ./survey { Survey }
 import ./symmetry { Symmetry }
 
 const worker_count = 12
+const first_round_size = 500
 
 // A diver, with the jams that it has found in this round.
 data Worker { diver: Diver = Diver.new(), graph: Graph, jams: List<List<Placement>> = [] }
@@ -59,7 +60,15 @@ pub fn Crew.fewest_possible(self) -> Int { @ladder.fewest_possible }
 
 pub fn Crew.test_count(self) -> Int { @workers.sum(worker => worker.diver.test_count) }
 
-// Each worker makes up to about this many tests.
+// Returns how many tests a diver makes in the time that a regrower makes one, roughly.
+fn Crew.speed(self) -> Int {
+  if @atlas.width <= max_tabled_width { 4 } else { 1 }
+}
+
+// Returns how many tests a regrower would have made in the time that the divers have had.
+pub fn Crew.work(self) -> Int { @test_count() / @speed() }
+
+// Each worker does up to about this much work.
 pub fn Crew.run_round(
   edit self,
   catalog: Catalog,
@@ -71,18 +80,20 @@ pub fn Crew.run_round(
   if @is_complete { return }
 
   // Rounds start short, so that a small search is shared out soon and stops soon after a find.
-  tests = min(round_size, 2000 + @test_count() / 200)
+  tests = @speed() * min(round_size, first_round_size + @work() / 200)
   bound = @bound(gallery)
   if @workers.count(worker => not worker.diver.is_done()) == 1 {
     for edit worker in @workers {
       worker.run(catalog, @atlas, @rules, @memo, gallery, bound, tests)
     }
   } else {
+    // Shapes that jam densely gain the most from deep bands.
+    survey_tests = if @ladder.is_gentle() { 4 * tests } else { tests }
     _ = parallel.both_complete(
       () => @workers.parallel_each((_, edit worker) => {
         worker.run(catalog, @atlas, @rules, @memo, gallery, bound, tests)
       }),
-      () => @survey.run(catalog, @atlas, tests),
+      () => @survey.run(catalog, @atlas, survey_tests),
     )
   }
 

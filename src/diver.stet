@@ -60,9 +60,9 @@ const ways_sets = 5
 const dependents_sets = 9
 const sets_per_depth = 13
 
-// Two sets of scratch space come before those.
+// Four sets of scratch space come before those.
 const claimed = 0
-const first_depth = 2
+const first_depth = 4
 
 inline fn allowed_at(depth: Int, width: Int) -> Int {
   (first_depth + depth * sets_per_depth) * width
@@ -440,24 +440,31 @@ inline fn Diver.drop_loose_ways(
   allowed: Int,
   width: Int,
 ) -> Bool {
-  var has_dropped = false
-  for direction in 0..4 {
-    for i in 0..width {
-      var ways = [u64(0); 8], held = @sets.slabs[allowed + (safe_sets + direction) * width + i]
-      for need in @needs[start..] {
-        ways = slabs.either(ways, @sets.slabs[need.ways + i])
-        if need.direction == direction {
-          held = slabs.either(held, @sets.slabs[need.dependents(width) + i])
-        }
-      }
-
-      @sets.slabs[claimed + i] = slabs.without(ways, held)
+  // The scratch sets get the ways that aren't held yet in each direction.
+  for i in 0..width {
+    var ways = [u64(0); 8]
+    for direction in 0..4 {
+      @sets.slabs[direction * width + i] =
+        @sets.slabs[allowed + (safe_sets + direction) * width + i]
     }
 
-    @test_count += @sets.count_common(allowed, claimed, width)
+    for need in @needs[start..] {
+      ways = slabs.either(ways, @sets.slabs[need.ways + i])
+      held = need.direction * width + i
+      @sets.slabs[held] = slabs.either(@sets.slabs[held], @sets.slabs[need.dependents(width) + i])
+    }
+
+    for direction in 0..4 {
+      @sets.slabs[direction * width + i] = slabs.without(ways, @sets.slabs[direction * width + i])
+    }
+  }
+
+  var has_dropped = false
+  for direction in 0..4 {
+    @test_count += @sets.count_common(allowed, direction * width, width)
     has_dropped |= @sets.sift(
       allowed,
-      claimed,
+      direction * width,
       width,
       (sets, way) => atlas.has_blocker(way, direction, sets, allowed, width),
     )
@@ -606,6 +613,7 @@ inline fn Diver.fingerprint(
 
   for i in 0..width {
     open = @sets.slabs[allowed + i]
+    if width > max_tabled_width and slabs.is_empty(open) { continue }
     digest_slab(edit whole, open, salts[7 * i])
     for direction in 0..4 {
       safe = @sets.slabs[allowed + (safe_sets + direction) * width + i]
@@ -619,7 +627,9 @@ inline fn Diver.fingerprint(
       open = @sets.slabs[allowed + i]
       safe = @sets.slabs[allowed + (safe_sets + need.direction) * width + i]
       leaning = slabs.without(@sets.slabs[need.dependents(width) + i], safe)
-      digest_slab(edit part, slabs.both(@sets.slabs[need.ways + i], open), salts[7 * i + 5])
+      ways = @sets.slabs[need.ways + i]
+      if width > 1 and slabs.is_empty(slabs.both(slabs.either(ways, leaning), open)) { continue }
+      digest_slab(edit part, slabs.both(ways, open), salts[7 * i + 5])
       digest_slab(edit part, slabs.both(leaning, open), salts[7 * i + 6])
     }
 

@@ -12,6 +12,9 @@ pub fn Ladder.from(fewest_possible: Int) -> Ladder { Ladder { fewest_possible } 
 
 pub fn Ladder.next_limit(self) -> Int { @fewest_possible + @step - 1 }
 
+// Has the work been growing slowly?
+pub fn Ladder.is_gentle(self) -> Bool { @step > 1 }
+
 // Records that no jam has fewer pieces than this.
 pub fn Ladder.raise(edit self, fewest_possible: Int) {
   @fewest_possible = max(@fewest_possible, fewest_possible)

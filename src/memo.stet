@@ -79,7 +79,7 @@ inline fn Memo.put(edit self, entry: Entry) {
 }
 
 inline fn Memo.reserve(edit self, extra: Int) {
-  while @count + extra > 2 * @buckets.size and @buckets.size < @max_buckets { @double() }
+  while @count + extra > 3 * @buckets.size and @buckets.size < @max_buckets { @double() }
 }
 
 // Each bucket's entries go to two that are side by side, so working backward moves them in place.

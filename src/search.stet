@@ -19,8 +19,13 @@ import ./symmetry { Symmetry }
 // work.
 const default_round_size = 30_000
 
-// A diver makes about this many tests in the time that a regrower makes one.
-const diver_speed = 4
+// Divers have this many rounds' work before any regrowers start, which is enough for most small
+// trays.
+const head_start = 10
+
+// While a known jam has nearly as few pieces as the divers have got to, the regrowers' share grows
+// slowly. It's half of the usual one after this many rounds' work, which takes a few seconds.
+const patient_rounds = 1000
 
 // Divers are far quicker than explorers, but only in a tray that has an atlas.
 type Exhaustive = divers(Crew) | explorers(Team)
@@ -92,7 +97,7 @@ pub fn Search.run_round(edit self, round_size: Int = default_round_size) {
   }
 
   match edit @exhaustive {
-    :divers(crew) => crew.run_round(@catalog, @symmetry, edit @gallery, diver_speed * round_size)
+    :divers(crew) => crew.run_round(@catalog, @symmetry, edit @gallery, round_size)
     :explorers(team) => team.run_round(@catalog, @symmetry, edit @gallery, round_size)
   }
 }
@@ -103,9 +108,9 @@ fn Search.rounds_to_regrow(self, round_size: Int) -> Int {
   match @exhaustive {
     :explorers(team) => team.round_count
     :divers(crew) => {
-      rounds = crew.test_count() / (diver_speed * round_size * @regrower_count)
+      rounds = crew.work() / (round_size * @regrower_count)
       is_near = @gallery.best is some(best) and best.pieces - crew.piece_limit < 5
-      if is_near { rounds * rounds / (rounds + 4000) } else { rounds - 30 }
+      if is_near { rounds * rounds / (rounds + patient_rounds) } else { rounds - head_start }
     }
   }
 }

@@ -219,9 +219,9 @@ pub inline fn Quota.allows(self, reach: Reach, spare: Int) -> Bool {
   @leeway(reach, spare, Int.max_value()) is not none
 }
 
-// Could the pieces cross half as many lines again as they have to?
+// Could the pieces cross a third more lines than they have to?
 pub fn Quota.is_generous(self) -> Bool {
-  @plans.any(plan => plan.remainder(Reach {}, @total_lines * 2 / 3) is not none)
+  @plans.any(plan => plan.remainder(Reach {}, @total_lines * 3 / 4) is not none)
 }
 
 // Follows the reach of a search's pieces as they're added and taken back.

@@ -27,11 +27,13 @@ data Side {
   piece_limit: Int = 0,
   fewest_found: Int? = none,
   tests_before_pass: Int = 0,
+  test_limit: Int = 0,  // for its diver, from all of its turns so far
+  turn_count: Int = 0,
   diver: Diver = Diver.new(),
   news: List<Finding> = [],
 }
 
-pub type Survey { sides: List<Side>, floor: Extent, pub readonly test_count: Int = 0 }
+pub type Survey { sides: List<Side>, floor: Extent }
 
 // The real search begins against one wall, so it needs no bands there.
 pub fn Survey.new(catalog: Catalog, symmetry: Symmetry) -> Survey {
@@ -46,13 +48,22 @@ pub fn Survey.new(catalog: Catalog, symmetry: Symmetry) -> Survey {
   Survey { sides: sides.filter(side => not side.alike.is_empty()), floor: symmetry.floor }
 }
 
-// Makes about this many tests, along the wall that has had the fewest.
+// Makes about this many tests, along each wall in turn.
 pub fn Survey.run(edit self, catalog: Catalog, atlas: Atlas, tests: Int) {
-  edit side = @sides.min_by(side => side.diver.test_count) else return
-  (before, rules, memo) = (side.diver.test_count, Rules { quota: none }, Memo.new())
-  while side.diver.test_count < before + tests and not side.is_finished(catalog, @floor) {
-    if side.diver.is_done() { side.start_pass(atlas, @floor) }
-    if side.diver.run(atlas, rules, memo, before + tests) {
+  edit side = @sides.min_by(side => side.turn_count) else return
+  side.turn_count += 1
+  side.test_limit += tests
+  (rules, memo) = (Rules { quota: none }, Memo.new())
+  while side.diver.test_count < side.test_limit and not side.is_finished(catalog, @floor) {
+    if side.empty_band.slabs.is_empty() {
+      // With many spots this takes several turns' time, which it has to save up first.
+      if side.test_limit - side.diver.test_count < 2 * atlas.spots.size { return }
+      side.test_limit -= 2 * atlas.spots.size
+      side.empty_band = empty_band(atlas, side.wall, gap_beyond(@floor, side.wall, side.depth))
+    }
+
+    if side.diver.is_done() { side.start_pass(atlas) }
+    if side.diver.run(atlas, rules, memo, side.test_limit) {
       count = side.diver.spots().size
       side.fewest_found = count
       side.diver.bound = cost_limit(count - 1)
@@ -61,8 +72,6 @@ pub fn Survey.run(edit self, catalog: Catalog, atlas: Atlas, tests: Int) {
 
     if side.diver.is_done() { side.finish_pass() }
   }
-
-  @test_count += side.diver.test_count - before
 }
 
 // Adds the bands that it has found since the last call to the real search's rules.
@@ -119,8 +128,14 @@ simd fn empty_band(atlas: Atlas, wall: Direction, gap: Int) -> Sets {
   band = add_band(edit sets, atlas, wall, gap)
   sets.slabs.extend(atlas.empty_tray()[width..])
   blockers = sets.grow(width)
-  for i in 0..atlas.spots.size {
-    if sets.has(band, i) { continue }
+
+  // Only a spot in the rows and columns next to the band's can touch one of them.
+  var covers: u64 = 0
+  sets.each_common(band, band, width, i => covers |= atlas.spots[i].covers)
+  near = covers | (covers <<% 1) | (covers >> 1)
+  for i, spot in atlas.spots {
+    shared = spot.covers & near
+    if sets.has(band, i) or u32.wrap(shared) == 0 or shared >> 32 == 0 { continue }
     for direction in 0..4 {
       atlas.list_blockers(i, direction ^ 1, edit sets, blockers, width)
       atlas.list_clear_of(i, edit sets, blockers, blockers, width)
@@ -132,11 +147,7 @@ simd fn empty_band(atlas: Atlas, wall: Direction, gap: Int) -> Sets {
   sets
 }
 
-fn Side.start_pass(edit self, atlas: Atlas, floor: Extent) {
-  if @empty_band.slabs.is_empty() {
-    @empty_band = empty_band(atlas, @wall, gap_beyond(floor, @wall, @depth))
-  }
-
+fn Side.start_pass(edit self, atlas: Atlas) {
   @piece_limit = @ladder.next_limit()
   @tests_before_pass = @diver.test_count
   @diver.bound = cost_limit(@piece_limit)
