@@ -62,7 +62,7 @@ pub fn Crew.test_count(self) -> Int { @workers.sum(worker => worker.diver.test_c
 
 // Returns how many tests a diver makes in the time that a regrower makes one, roughly.
 fn Crew.speed(self) -> Int {
-  if @atlas.width <= max_tabled_width { 4 } else { 1 }
+  if @atlas.width <= max_tabled_width { 4 } else { 2 }
 }
 
 // Returns how many tests a regrower would have made in the time that the divers have had.
