@@ -297,16 +297,28 @@ pub inline fn Atlas.list_clear_of(
   }
 }
 
-// Could a member of the set block this spot, without overlapping it?
-pub inline fn Atlas.has_blocker(
+// Of the spots in one word of a set, returns those that no member of `among` could block in each
+// direction, without overlapping them.
+pub inline fn Atlas.unblocked(
   self,
-  spot: Int,
-  direction: Int,
+  index: Int,
+  word: u64,
   sets: Sets,
-  set: Int,
+  among: Int,
   width: Int,
-) -> Bool {
+) -> [u64; 4] {
   require width <= max_tabled_width
 
-  sets.meets(set, @neighbor_table, (5 * spot + direction) * width, width)
+  var up: u64 = 0, down: u64 = 0, left: u64 = 0, right: u64 = 0, rest = word
+  while rest != 0 {
+    bit = rest & (0 -% rest)
+    row = 5 * (64 * index + rest.trailing_zeros()) * width
+    rest ^= bit
+    up |= if sets.meets(among, @neighbor_table, row, width) { 0 } else { bit }
+    down |= if sets.meets(among, @neighbor_table, row + width, width) { 0 } else { bit }
+    left |= if sets.meets(among, @neighbor_table, row + 2 * width, width) { 0 } else { bit }
+    right |= if sets.meets(among, @neighbor_table, row + 3 * width, width) { 0 } else { bit }
+  }
+
+  [up, down, left, right]
 }

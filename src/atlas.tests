@@ -21,6 +21,11 @@ fn check_atlas(puzzle: Puzzle) {
       sets.each_common(clear, blockers, width, it => found.push(atlas.spots[it].placement))
       catalog.each_blocker(spot.placement, direction, catalog.placements, it => expected.push(it))
       expect found.sorted() == expected
+      if width <= max_tabled_width {
+        unblocked = atlas.unblocked(i >> 6, u64(1) << (i & 63), sets, every_spot, width)
+        expect (unblocked[Int(direction)] != 0) == expected.is_empty()
+      }
+
       expect atlas.sets.has(against_wall(Int(direction), width), i)
         == catalog.is_blocked(spot.placement, direction, catalog.walls)
     }

@@ -459,18 +459,31 @@ inline fn Diver.drop_loose_ways(
     }
   }
 
-  var has_dropped = false
-  for direction in 0..4 {
-    @test_count += @sets.count_common(allowed, direction * width, width)
-    has_dropped |= @sets.sift(
-      allowed,
-      direction * width,
-      width,
-      (sets, way) => atlas.has_blocker(way, direction, sets, allowed, width),
-    )
+  var dropped: u64 = 0
+  for i in 0..width {
+    var suspects = @sets.slabs[i]
+    for direction in 1..4 {
+      suspects = slabs.either(suspects, @sets.slabs[direction * width + i])
+    }
+
+    suspects = slabs.both(suspects, @sets.slabs[allowed + i])
+    var used = slabs.used_words(suspects)
+    while used != 0 {
+      k = used.trailing_zeros() & 7
+      used &= used - 1
+      @test_count += 2 * suspects[k].count_ones()
+      unblocked = atlas.unblocked(8 * i + k, suspects[k], @sets, allowed, width)
+      var loose: u64 = 0
+      for direction in 0..4 {
+        loose |= unblocked[direction] & @sets.slabs[direction * width + i][k]
+      }
+
+      @sets.slabs[allowed + i][k] &= ~loose
+      dropped |= loose
+    }
   }
 
-  has_dropped
+  dropped != 0
 }
 
 // Needs that share no way take a piece each, and so does a wall that none of their ways would

@@ -34,7 +34,7 @@ pub inline fn is_empty(slab: Slab) -> Bool {
 }
 
 // Returns a bit for each word that isn't zero.
-inline fn used_words(slab: Slab) -> u32 {
+pub inline fn used_words(slab: Slab) -> u32 {
   var found: u32 = 0
   for k in 0..8 {
     found |= if slab[k] != 0 { u32(1) << k } else { 0 }
@@ -135,34 +135,4 @@ pub inline fn Sets.each_common(self, a: Int, b: Int, width: Int, visit: fn(Int))
       bits.each_bit(8 * i + k, @slabs[a + i][k] & @slabs[b + i][k], visit)
     }
   }
-}
-
-// Tests the members of `set` that are also in `among`, and removes those that fail. Returns whether
-// any did. The test is given these sets to look at.
-pub inline fn Sets.sift(
-  edit self,
-  set: Int,
-  among: Int,
-  width: Int,
-  passes: fn(Sets, Int) -> Bool,
-) -> Bool {
-  var all_failed: u64 = 0
-  for i in 0..width {
-    var used = used_words(both(@slabs[set + i], @slabs[among + i]))
-    while used != 0 {
-      k = used.trailing_zeros() & 7
-      used &= used - 1
-      var left = @slabs[set + i][k] & @slabs[among + i][k], failed: u64 = 0
-      while left != 0 {
-        bit = left.trailing_zeros() & 63
-        left &= left - 1
-        failed |= u64(Int(not passes(self, slab_bits * i + 64 * k + bit))) <<% bit
-      }
-
-      @slabs[set + i][k] &= ~failed
-      all_failed |= failed
-    }
-  }
-
-  all_failed != 0
 }

@@ -19,7 +19,9 @@ test "the operations agree with those of a Set" (firsts: List<u16>, seconds: Lis
   sets.assign(c, a, 2)
   sets.add_all(c, b, 2)
   expect members(sets, c, c) == xs.union(ys).keys().sorted()
-  expect sets.sift(c, a, 2, (_, i) => i % 3 == 0) == xs.any(x => x % 3 != 0)
-  expect members(sets, c, a) == xs.filter(x => x % 3 == 0).keys().sorted()
-  expect ys.all(y => xs.has(y) or sets.has(c, y))
+  sets.keep_only(c, a, 2)
+  sets.remove_all(c, copy sets, b, 2)
+  expect members(sets, c, c) == xs.difference(ys).keys().sorted()
+  for x in xs { sets.remove(a, x) }
+  expect members(sets, a, a).is_empty() and ys.all(y => sets.has(b, y))
 }
