@@ -119,7 +119,7 @@ fn Catalog.list_placements(edit self, stock: Stock) {
     })
   }
 
-  @most_pieces = @supplies.sum(supply => supply.count)
+  @most_pieces = min(@supplies.sum(supply => supply.count), floor_size / max(@smallest_size, 1))
 }
 
 // In a jam, some piece rests against a wall, or they could all slide together. That goes for each

@@ -27,6 +27,7 @@ pub type Crew {
   memo: Memo = Memo.new(),
   ladder: Ladder = Ladder.from(1),
   tests_before_pass: Int = 0,
+  cutoffs_before_pass: Int = 0,
   pub readonly piece_limit: Int = 0,  // of the current pass
   pub readonly is_complete: Bool = false,
 }
@@ -109,11 +110,15 @@ pub fn Crew.run_round(
     @ladder.note_work(@test_count() - @tests_before_pass)
   }
 
+  // A higher limit is no use if this pass has found a jam, or was never held back by its own.
   fewest = @fewest_possible()
   least = Score { pieces: fewest, squares: fewest * catalog.smallest_size }
-  @is_complete = not gallery.wants(least) or (@is_idle() and fewest <= @piece_limit)
+  is_last_pass = fewest <= @piece_limit or @cutoff_count() == @cutoffs_before_pass
+  @is_complete = not gallery.wants(least) or (@is_idle() and is_last_pass)
   if not @is_complete { @share_work() }
 }
+
+fn Crew.cutoff_count(self) -> Int { @workers.sum(worker => worker.diver.cutoff_count) }
 
 fn Crew.is_idle(self) -> Bool { @workers.all(worker => worker.diver.is_done()) }
 
@@ -156,6 +161,7 @@ fn Crew.start_pass(edit self, catalog: Catalog, gallery: Gallery) {
     if @span.quota(@piece_limit) is some(quota) {
       @rules.quota = if quota.is_generous() { none } else { quota }
       @tests_before_pass = @test_count()
+      @cutoffs_before_pass = @cutoff_count()
       @workers[0].diver.start(
         @atlas,
         @atlas.empty_tray(),

@@ -116,9 +116,13 @@ data Frame {
   start: Int,
   next: Int,
   end: Int,
-  key: Fingerprint? = none,          // if the memo is to be told when all of its ways have failed
+  key: Fingerprint? = none,  // if the memo is to be told when all of its ways have failed
+  earlier_cutoffs: Int = 0,
   cheapest: Cost = Int.max_value(),  // of the settled layouts that have been reached from it
 }
+
+// What the memo is told about a dead end.
+const any_budget = u32.max_value()
 
 type Outcome = pruned | opened | settled
 
@@ -127,7 +131,8 @@ type Outcome = pruned | opened | settled
 pub type Diver {
   pub bound: Cost = 0,  // the most that a jam may cost
   pub readonly test_count: Int = 0,
-  pub recent: Memo = Memo.new(),  // what it has learned, until that's moved to the shared memo
+  pub readonly cutoff_count: Int = 0,  // how often the bound has kept it from trying something
+  pub recent: Memo = Memo.new(),       // what it has learned, until that's moved to the shared memo
   frames: List<Frame> = [],
   needs: List<Need> = [],
   ways: List<Int> = [],
@@ -249,8 +254,18 @@ inline fn Diver.close_frame(edit self, atlas: Atlas) {
   @ways.truncate(frame.start)
   if edit @frames.last() is some(parent) { parent.cheapest = min(parent.cheapest, frame.cheapest) }
 
+  key = frame.key else return
   budget = min(@bound, frame.cheapest - 1) - frame.tally.cost
-  if frame.key is some(key) and budget > 0 { @recent.record(key, u32(rounded(atlas, budget))) }
+  if @cutoff_count == frame.earlier_cutoffs and frame.cheapest == Int.max_value() {
+    @recent.record(key, any_budget)
+  } else if budget > 0 {
+    @recent.record(key, u32(rounded(atlas, budget)))
+  }
+}
+
+inline fn Diver.cut_off(edit self) -> Outcome {
+  @cutoff_count += 1
+  :pruned
 }
 
 // Later branches leave out the ways before them, so no layout is reached twice. In the empty tray,
@@ -276,11 +291,12 @@ inline fn Diver.try_way(
   tally = @frames[depth].tally.plus(atlas, atlas.spots[way])
   budget = @bound - tally.cost
   spare = spare_in(atlas, budget)
-  if spare < 0 { return :pruned }
+  if spare < 0 { return @cut_off() }
 
   var leeway = Leeway {}
   if rules.quota is some(quota) {
-    leeway = quota.leeway(tally.reach(), spare, budget - (spare << piece_shift)) else return :pruned
+    leeway =
+      quota.leeway(tally.reach(), spare, budget - (spare << piece_shift)) else return @cut_off()
   }
 
   @make_room(depth + 1, width)
@@ -289,8 +305,9 @@ inline fn Diver.try_way(
   unheld = @carry_needs(atlas, depth, way, width) else return :pruned
   is_settled = @needs.size == start
   if not is_settled {
-    if spare == 0 { return :pruned }
+    if spare == 0 { return @cut_off() }
     if leeway.is_tight() {
+      @cutoff_count += 1
       @test_count += tally.lines.count_ones()
       atlas.remove_wasteful(edit @sets, allowed, tally.lines, leeway, width)
       if not @recount(start, allowed, width) { return :pruned }
@@ -310,10 +327,9 @@ inline fn Diver.try_way(
 
     if spare > 1 {
       found = @fingerprint(rules, tally, start, allowed, width)
-      if max(@recent.failed_budget(found), memo.failed_budget(found)) >= rounded(atlas, budget) {
-        return :pruned
-      }
-
+      failed = max(@recent.failed_budget(found), memo.failed_budget(found))
+      if failed == any_budget { return :pruned }
+      if failed >= rounded(atlas, budget) { return @cut_off() }
       key = found
     }
 
@@ -329,6 +345,7 @@ inline fn Diver.try_way(
     next: first_way,
     end: @ways.size,
     key,
+    earlier_cutoffs: @cutoff_count,
     cheapest: if is_settled { tally.cost } else { Int.max_value() },
   })
 
@@ -509,6 +526,7 @@ inline fn Diver.narrow_to_spare(
   }
 
   var count = @separate.size
+  @cutoff_count += Int(count > spare)
   if count > spare { return false }
 
   var unreached = ~tally.walls & 15, is_narrowed = false
@@ -527,6 +545,7 @@ inline fn Diver.narrow_to_spare(
       if band.count + @separate.size < spare { break }
       if band.gap > gap { continue }
       total = band.count + @claim_beside(rules.band_sets, band.set, allowed, width)
+      @cutoff_count += Int(total >= spare)
       if total > spare { return false }
       if total == spare {
         @sets.keep_only(allowed, claimed + width, width)
@@ -535,6 +554,7 @@ inline fn Diver.narrow_to_spare(
     }
   }
 
+  @cutoff_count += Int(count >= spare)
   if count > spare { return false }
   if count == spare { @sets.keep_only(allowed, claimed, width) }
   (count < spare and not is_narrowed) or @recount(start, allowed, width)

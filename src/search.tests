@@ -167,6 +167,12 @@ test "small cases that can be worked out by hand" {
   expect fewest(2, 2, "T4") is none
 }
 
+test "it stops raising the limit once every branch is a dead end" {
+  var search = Search.new(Tray.rectangle(21, 21), stock_of("O4"), 1, 0, may_dive: each(true, false))
+  while not search.is_complete() { search.run_round() }
+  expect search.jams().is_empty() and search.fewest_possible() < search.catalog.most_pieces
+}
+
 test "one piece in a niche is enough, however large the tray is" {
   tray = Drawing.parse("..#.....\n.#......\n........\n........").layout.tray
   expect solve(tray, stock_of("L3"), 9).map(jam => jam.size) == [1]
