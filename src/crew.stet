@@ -4,7 +4,8 @@ import parallel
 import ./atlas { Atlas, max_tabled_width }
 import ./blocking { Graph }
 import ./catalog { Catalog, Placement }
-import ./diver { Cost, Diver, Rules, cost_limit, cost_of }
+import ./cost { Cost, cost_limit, cost_of }
+import ./diver { Diver, Rules }
 import ./gallery { Gallery, Score }
 import ./ladder { Ladder }
 import ./memo { Memo }

@@ -7,39 +7,14 @@
 // block is *safe*, since meeting the needs will stop that piece too. The one exception is a long
 // loop of pieces that lean on each other, so a layout with no needs is only *settled*, and the
 // caller has to look for such a loop in the whole graph.
-import arrays
 import cpu/simd512
 import ./atlas { Atlas, Spot, against_wall, gap_to_edge, max_slabs, max_tabled_width, of_kind }
-import ./gallery { Score }
+import ./cost { Cost, piece_shift, rounded, spare_in }
 import ./memo { Digest, Fingerprint, Memo }
 import ./slabs { Sets, Slab }
 import ./span { Leeway, Lines, Quota, Reach }
 
-// A score as one number. A piece costs more than all the squares of a small tray.
-pub type Cost = Int
-
-const piece_shift = 16
-
-pub fn cost_of(score: Score) -> Cost { (score.pieces << piece_shift) + score.squares }
-
-// The most that this many pieces can cost.
-pub fn cost_limit(pieces: Int) -> Cost { ((pieces + 1) << piece_shift) - 1 }
-
-// Returns how many more pieces a budget allows.
-inline fn spare_in(atlas: Atlas, budget: Cost) -> Int {
-  pieces = budget >> piece_shift
-  pieces - Int(pieces * atlas.smallest_size > budget - (pieces << piece_shift))
-}
-
-// Returns one number for all the budgets that allow any choice of their spare pieces.
-inline fn rounded(atlas: Atlas, budget: Cost) -> Cost {
-  spare = spare_in(atlas, budget)
-  if budget >= spare * ((1 << piece_shift) + atlas.largest_size) {
-    cost_limit(spare)
-  } else {
-    budget
-  }
-}
+part diver_fingerprint, diver_needs, diver_pruning
 
 // A set of spots along a wall, which holds at least `count` of any jam's pieces. It has those that
 // rest against the wall, and those whose `gap_to_edge` is less than `gap`.
@@ -116,8 +91,8 @@ data Frame {
   start: Int,
   next: Int,
   end: Int,
-  key: Fingerprint? = none,  // if the memo is to be told when all of its ways have failed
-  earlier_cutoffs: Int = 0,
+  key: Fingerprint? = none,          // if the memo is to be told when all of its ways have failed
+  earlier_cutoffs: Int = 0,          // the count when it was opened
   cheapest: Cost = Int.max_value(),  // of the settled layouts that have been reached from it
 }
 
@@ -192,6 +167,7 @@ pub fn Diver.run(edit self, atlas: Atlas, rules: Rules, memo: Memo, test_limit: 
   }
 }
 
+// The usual widths have copies of the search, in which a set is one or two vectors.
 simd fn Diver.run_narrow(
   edit self,
   atlas: Atlas,
@@ -249,6 +225,8 @@ inline fn Diver.dive(
   false
 }
 
+// Tells the memo the largest budget that's now known to be too small. A settled layout counts as a
+// jam for that, since another layout with the same fingerprint might have no loop.
 inline fn Diver.close_frame(edit self, atlas: Atlas) {
   frame = @frames.pop() else panic("there's no frame to close")
   @ways.truncate(frame.start)
@@ -350,326 +328,6 @@ inline fn Diver.try_way(
   })
 
   if is_settled { :settled } else { :opened }
-}
-
-// Works out what's allowed and needed after a piece is added. Returns a bit for each direction in
-// which that piece has a need, or none if some need has no ways left.
-inline fn Diver.carry_needs(edit self, atlas: Atlas, depth: Int, way: Int, width: Int) -> Int? {
-  Frame { needs_start, needs_end, .. } = @frames[depth]
-  (before, allowed) = (allowed_at(depth, width), allowed_at(depth + 1, width))
-  atlas.list_clear_of(way, edit @sets, allowed, before, width)
-  kind = atlas.spots[way].kind
-  if atlas.scarce_counts[kind] is some(count) {
-    if @frames[1..].count(frame => atlas.spots[frame.spot].kind == kind) + 1 == count {
-      @sets.remove_all(allowed, atlas.sets, of_kind(kind, width), width)
-    }
-  }
-
-  var held = 0, hooked = 0
-  for direction in 0..4 {
-    held |= Int(@sets.has(before + (safe_sets + direction) * width, way)) << direction
-  }
-
-  @test_count += 4 + 2 * (needs_end - needs_start)
-  @needs.truncate(needs_end)
-  for i in needs_start..needs_end {
-    need = @needs[i]
-    leans = Int(@sets.has(need.dependents(width), way)) << (need.direction & 3)
-    if @sets.has(need.ways, way) {
-      hooked |= leans
-      continue
-    }
-
-    held |= leans
-    count = @sets.count_common(need.ways, allowed, width)
-    if count == 0 { return none }
-    @needs.push(Need { ..need, count })
-  }
-
-  unheld = ~held & 15
-  var left = unheld
-  while left != 0 {
-    direction = u64(left).trailing_zeros() & 3
-    left &= left - 1
-    ways = allowed + (ways_sets + direction) * width
-    atlas.list_blockers(way, direction, edit @sets, ways, width)
-
-    // The piece joins each group that it both stops and leans on.
-    if (hooked >> direction) & 1 == 1 {
-      for need in @needs[needs_start..needs_end] {
-        if need.direction == direction and @sets.has(need.dependents(width), way) {
-          @sets.add_all(ways, need.ways, width)
-        }
-      }
-    }
-
-    count = @sets.count_common(ways, allowed, width)
-    if count == 0 { return none }
-    @needs.push(Need { ways, direction, count })
-  }
-
-  unheld
-}
-
-// Finishes the job of `carry_needs`, with the sets that most layouts are pruned without.
-inline fn Diver.carry_safe_sets(
-  edit self,
-  atlas: Atlas,
-  depth: Int,
-  way: Int,
-  unheld: Int,
-  width: Int,
-) {
-  (before, allowed) = (allowed_at(depth, width), allowed_at(depth + 1, width))
-  for direction in 0..4 {
-    safe = allowed + (safe_sets + direction) * width
-    dependents = allowed + (dependents_sets + direction) * width
-    atlas.list_blockers(way, direction ^ 1, edit @sets, dependents, width)
-    @sets.assign(safe, before + (safe_sets + direction) * width, width)
-    if (unheld >> direction) & 1 == 0 { @sets.add_all(safe, dependents, width) }
-  }
-
-  Frame { needs_start, needs_end, .. } = @frames[depth]
-  for need in @needs[needs_start..needs_end] {
-    if not @sets.has(need.ways, way) { continue }
-    is_joined = (unheld >> (need.direction & 3)) & 1 == 1 and @sets.has(need.dependents(width), way)
-    target = if is_joined { dependents_sets } else { safe_sets }
-    @sets.add_all(allowed + (target + need.direction) * width, need.dependents(width), width)
-  }
-}
-
-// Returns false if a need has no ways.
-inline fn Diver.recount(edit self, start: Int, allowed: Int, width: Int) -> Bool {
-  @test_count += @needs.size - start
-  for edit need in @needs[start..] {
-    need.count = @sets.count_common(need.ways, allowed, width)
-    if need.count == 0 { return false }
-  }
-
-  true
-}
-
-// Forbids the ways that nothing could block in some direction. Returns whether there were any.
-inline fn Diver.drop_loose_ways(
-  edit self,
-  atlas: Atlas,
-  start: Int,
-  allowed: Int,
-  width: Int,
-) -> Bool {
-  // The scratch sets get the ways that aren't held yet in each direction.
-  for i in 0..width {
-    var ways = [u64(0); 8]
-    for direction in 0..4 {
-      @sets.slabs[direction * width + i] =
-        @sets.slabs[allowed + (safe_sets + direction) * width + i]
-    }
-
-    for need in @needs[start..] {
-      ways = slabs.either(ways, @sets.slabs[need.ways + i])
-      held = need.direction * width + i
-      @sets.slabs[held] = slabs.either(@sets.slabs[held], @sets.slabs[need.dependents(width) + i])
-    }
-
-    for direction in 0..4 {
-      @sets.slabs[direction * width + i] = slabs.without(ways, @sets.slabs[direction * width + i])
-    }
-  }
-
-  var dropped: u64 = 0
-  for i in 0..width {
-    var suspects = @sets.slabs[i]
-    for direction in 1..4 {
-      suspects = slabs.either(suspects, @sets.slabs[direction * width + i])
-    }
-
-    suspects = slabs.both(suspects, @sets.slabs[allowed + i])
-    var used = slabs.used_words(suspects)
-    while used != 0 {
-      k = used.trailing_zeros() & 7
-      used &= used - 1
-      @test_count += 2 * suspects[k].count_ones()
-      unblocked = atlas.unblocked(8 * i + k, suspects[k], @sets, allowed, width)
-      var loose: u64 = 0
-      for direction in 0..4 {
-        loose |= unblocked[direction] & @sets.slabs[direction * width + i][k]
-      }
-
-      @sets.slabs[allowed + i][k] &= ~loose
-      dropped |= loose
-    }
-  }
-
-  dropped != 0
-}
-
-// Needs that share no way take a piece each, and so does a wall that none of their ways would
-// reach. Returns false if that's more than the spare pieces. If it's all of them, this forbids
-// every other spot.
-inline fn Diver.narrow_to_spare(
-  edit self,
-  rules: Rules,
-  tally: Tally,
-  spare: Int,
-  start: Int,
-  allowed: Int,
-  width: Int,
-) -> Bool {
-  @test_count += 2 * (@needs.size - start)
-  sort_by_count(edit @needs[start..])
-  @separate.clear()
-  @sets.clear(claimed, width)
-  for need in @needs[start..] {
-    if @sets.meets(claimed, @sets, need.ways, width) { continue }
-    @sets.add_common(claimed, need.ways, allowed, width)
-    @separate.push(need.ways)
-  }
-
-  var count = @separate.size
-  @cutoff_count += Int(count > spare)
-  if count > spare { return false }
-
-  var unreached = ~tally.walls & 15, is_narrowed = false
-  while unreached != 0 {
-    direction = unreached.trailing_zeros()
-    unreached &= unreached - 1
-    wall = allowed_at(0, width) + against_wall(direction, width)
-    if not @sets.meets(allowed, @sets, wall, width) { return false }
-    if not @sets.meets(claimed, @sets, wall, width) {
-      @sets.add_common(claimed, wall, allowed, width)
-      count += 1
-    }
-
-    gap = gap_to_edge(tally.covers, direction)
-    for band in reverse rules.bands[direction] {
-      if band.count + @separate.size < spare { break }
-      if band.gap > gap { continue }
-      total = band.count + @claim_beside(rules.band_sets, band.set, allowed, width)
-      @cutoff_count += Int(total >= spare)
-      if total > spare { return false }
-      if total == spare {
-        @sets.keep_only(allowed, claimed + width, width)
-        is_narrowed = true
-      }
-    }
-  }
-
-  @cutoff_count += Int(count >= spare)
-  if count > spare { return false }
-  if count == spare { @sets.keep_only(allowed, claimed, width) }
-  (count < spare and not is_narrowed) or @recount(start, allowed, width)
-}
-
-// Counts the separate needs that have no way in a band. The second scratch set gets the band's
-// allowed spots and those needs' ways.
-inline fn Diver.claim_beside(
-  edit self,
-  band_sets: Sets,
-  band: Int,
-  allowed: Int,
-  width: Int,
-) -> Int {
-  @test_count += @separate.size
-  taken = claimed + width
-  for i in 0..width {
-    @sets.slabs[taken + i] = slabs.both(band_sets.slabs[band + i], @sets.slabs[allowed + i])
-  }
-
-  var count = 0
-  for ways in @separate {
-    if @sets.meets(taken, @sets, ways, width) { continue }
-    @sets.add_common(taken, ways, allowed, width)
-    count += 1
-  }
-
-  count
-}
-
-// There are only a few, and they're mostly in order already.
-inline fn sort_by_count(edit needs: [Need]) {
-  for i in 1..needs.size {
-    need = needs[i]
-    var at = i
-    while at > 0 and needs[at - 1].count > need.count {
-      needs[at] = needs[at - 1]
-      at -= 1
-    }
-
-    needs[at] = need
-  }
-}
-
-// There's a salt for each word of the allowed and safe sets, and of a need's two.
-const salts: List<Slab> = random_slabs(7 * max_slabs)
-
-fn random_slabs(count: Size) -> List<Slab> {
-  List.filled_by(count, i => arrays.map([0, 1, 2, 3, 4, 5, 6, 7], k => salt_of(-1 - 8 * i - k)))
-}
-
-// This is SplitMix64.
-inline fn salt_of(number: Int) -> u64 {
-  var mixed = (u64.wrap(number) +% 0x1234_5678) *% 0x9e37_79b9_7f4a_7c15
-  mixed = (mixed ^ (mixed >> 30)) *% 0xbf58_476d_1ce4_e5b9
-  mixed = (mixed ^ (mixed >> 27)) *% 0x94d0_49bb_1331_11eb
-  mixed ^ (mixed >> 31)
-}
-
-inline fn digest_slab(edit digest: Digest, slab: Slab, salt: Slab) {
-  for k in 0..4 {
-    digest.add(slab[2 * k] +% salt[2 * k], slab[2 * k + 1] +% salt[2 * k + 1])
-  }
-}
-
-// Sums up all that the search from a layout depends on. That's its effect on the spots that are
-// still allowed, so layouts that differ only behind their outline have the same fingerprint.
-inline fn Diver.fingerprint(
-  self,
-  rules: Rules,
-  tally: Tally,
-  start: Int,
-  allowed: Int,
-  width: Int,
-) -> Fingerprint {
-  var whole = Digest {}
-  var gaps = 0
-  for direction in 0..4 {
-    is_reached = (tally.walls >> direction) & 1 == 1
-    gaps = 64 * gaps + if is_reached { 0 } else { 1 + gap_to_edge(tally.covers, direction) }
-  }
-
-  whole.add(u64(gaps) +% salt_of(-1 << 20), tally.scarce +% salt_of(-2 << 20))
-  if rules.quota is not none {
-    spent = (((tally.cost >> piece_shift) << 40) + (tally.spent.upright << 20)) + tally.spent.level
-    whole.add(tally.lines +% salt_of(-3 << 20), tally.covers +% salt_of(-4 << 20))
-    whole.add(u64(spent) +% salt_of(-5 << 20), salt_of(-6 << 20))
-  }
-
-  for i in 0..width {
-    open = @sets.slabs[allowed + i]
-    if width > max_tabled_width and slabs.is_empty(open) { continue }
-    digest_slab(edit whole, open, salts[7 * i])
-    for direction in 0..4 {
-      safe = @sets.slabs[allowed + (safe_sets + direction) * width + i]
-      digest_slab(edit whole, slabs.both(safe, open), salts[7 * i + 1 + direction])
-    }
-  }
-
-  for need in @needs[start..] {
-    var part = Digest { low: u64(need.direction) }
-    for i in 0..width {
-      open = @sets.slabs[allowed + i]
-      safe = @sets.slabs[allowed + (safe_sets + need.direction) * width + i]
-      leaning = slabs.without(@sets.slabs[need.dependents(width) + i], safe)
-      ways = @sets.slabs[need.ways + i]
-      if width > 1 and slabs.is_empty(slabs.both(slabs.either(ways, leaning), open)) { continue }
-      digest_slab(edit part, slabs.both(ways, open), salts[7 * i + 5])
-      digest_slab(edit part, slabs.both(leaning, open), salts[7 * i + 6])
-    }
-
-    whole.absorb(part)
-  }
-
-  whole.fingerprint()
 }
 
 // Twice as many ways are worth it for a need that's nearer the first wall by this part of the tray.

@@ -7,7 +7,8 @@
 // search.
 import ./atlas { Atlas, gap_to_edge, max_side }
 import ./catalog { Catalog }
-import ./diver { Band, Diver, Rules, cost_limit }
+import ./cost { cost_limit }
+import ./diver { Band, Diver, Rules }
 import ./grid { Direction, Extent }
 import ./ladder { Ladder }
 import ./memo { Memo }
