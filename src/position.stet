@@ -13,8 +13,11 @@ data Need { piece: Placement, direction: Direction }
 // A need, and the number of ways to meet it.
 data Ranked { need: Need, count: Int }
 
-// Where the lists ended before a piece was added.
-data Checkpoint { needs_start: Size, trail_size: Size }
+// A need that a piece has met, and where it was in the list.
+data Met { need: Need, index: Size }
+
+// Where the lists ended before a piece's own items were added.
+data Checkpoint { needs_size: Size, met_size: Size, trail_size: Size }
 
 pub type Outlook =
   | jammed
@@ -30,8 +33,8 @@ pub type Position {
   allowed: Bits,                  // the placements that may still be added
   remaining: List<Int>,           // of each kind
   trail: List<Word> = [],         // earlier values of the words of `allowed`
-  needs: List<Need> = [],         // each earlier position's, and then this one's
-  needs_start: Size = 0,
+  needs: List<Need> = [],
+  met: List<Met> = [],
   checkpoints: List<Checkpoint> = [],
   graph: Graph,
   front_tests: Int = 0,
@@ -56,7 +59,7 @@ pub fn Position.new(catalog: Catalog) -> Position {
 // Returns how many shift-and-intersect tests have been made.
 pub fn Position.test_count(self) -> Int { @front_tests + @graph.test_count }
 
-pub fn Position.need_count(self) -> Int { @needs.size - @needs_start }
+pub fn Position.need_count(self) -> Int { @needs.size }
 
 // Returns how many more pieces the last `branch` found that a jam would take, at the least.
 pub fn Position.separate_count(self) -> Int {
@@ -70,23 +73,28 @@ pub simd fn Position.push(edit self, catalog: Catalog, piece: Placement) {
   require @allowed.has(piece)
 
   pattern = catalog.pattern(piece)
-  @checkpoints.push(Checkpoint { needs_start: @needs_start, trail_size: @trail.size })
   @pieces.push(piece)
   @covered += pattern.pose.squares.size
   catalog.toggle(piece, edit @board)
 
-  inherited_end = @needs.size
-  for i in @needs_start..inherited_end {
-    need = @needs[i]
-    if not catalog.is_blocked(need.piece, need.direction, @board) { @needs.push(need) }
+  @front_tests += @needs.size + 4
+  met_size = @met.size
+  var kept = 0
+  for index in 0..@needs.size {
+    need = @needs[index]
+    if catalog.is_blocked(need.piece, need.direction, @board) {
+      @met.push(Met { need, index })
+    } else {
+      @needs[kept] = need
+      kept += 1
+    }
   }
 
+  @needs.truncate(kept)
+  @checkpoints.push(Checkpoint { needs_size: kept, met_size, trail_size: @trail.size })
   for direction in Direction.all {
     if not catalog.is_blocked(piece, direction, @board) { @needs.push(Need { piece, direction }) }
   }
-
-  @front_tests += inherited_end - @needs_start + 4
-  @needs_start = inherited_end
 
   @forbid_all(catalog.neighbors_of(piece).overlapping, catalog.base(piece))
   @remaining[pattern.kind] -= 1
@@ -101,8 +109,9 @@ pub fn Position.pop(edit self, catalog: Catalog) {
   @covered -= pattern.pose.squares.size
   @remaining[pattern.kind] += 1
   catalog.toggle(piece, edit @board)
-  @needs.truncate(@needs_start)
-  @needs_start = checkpoint.needs_start
+  @needs.truncate(checkpoint.needs_size)
+  for met in @met[checkpoint.met_size..] { @needs.insert(met.index, met.need) }
+  @met.truncate(checkpoint.met_size)
   for word in reverse @trail[checkpoint.trail_size..] { @allowed.words[word.index] = word.bits }
   @trail.truncate(checkpoint.trail_size)
 }
@@ -132,7 +141,7 @@ pub simd fn Position.branch(
 ) -> Outlook {
   require not @pieces.is_empty()
 
-  if @needs_start == @needs.size { return @branch_on_group(catalog, spare, edit ways) }
+  if @needs.is_empty() { return @branch_on_group(catalog, spare, edit ways) }
   if spare == 0 { return :too_far }
 
   if not @rank_needs(catalog) { return :dead_end }
@@ -199,7 +208,7 @@ inline fn Position.could_be_held(edit self, catalog: Catalog, piece: Placement) 
 // Sorts the needs into `ranked`, with the fewest ways first. Returns false if one has none.
 inline fn Position.rank_needs(edit self, catalog: Catalog) -> Bool {
   @ranked.clear()
-  for need in @needs[@needs_start..] {
+  for need in @needs {
     var count = 0
     each_word(catalog, need, (index, mask) => count += (mask & @allowed.words[index]).count_ones())
     if count == 0 {
