@@ -159,6 +159,11 @@ test "they do with sets of every width" {
   check_against_explorers(Puzzle { tray: Tray.rectangle(7, 7), stock: stock_of(shapes) })
 }
 
+test "they do where three pieces lean on each other in a loop, which a diver has to be told of" {
+  stock = stock_of("xxxx/x..x:1 O1:2 I2")
+  check_against_explorers(Puzzle { tray: Tray.rectangle(each(5, 6), each(3, 4)), stock })
+}
+
 test "small cases that can be worked out by hand" {
   expect fewest(1, 1, "O1") == 1 and fewest(3, 2, "O1") == 6
   expect fewest(3, 3, "I2") == 4 and fewest(3, 3, "I2:3") is none

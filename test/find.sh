@@ -30,15 +30,40 @@ cp out first
 expect_fewest 10x10 pentominoes:1 5
 cmp first out
 
-# These are too large to search in full.
+# A puzzle maker's batch. These answers are from a search with no memo and no bound on reach.
+awk 'BEGIN {
+  for (row = 0; row < 14; row++) print (row < 2 || row > 11 ? "##..........##" : "..............")
+}' > corners
+expect_fewest 12x12 pentominoes:1 6
+expect_fewest 12x12 tetrominoes 8
+expect_fewest corners tetrominoes:2 8
+expect_fewest 12x12 T4 11
+expect_fewest 8x8 I2 28
+expect_fewest 11x11 U5 14
+
+# The answer doesn't depend on the number of cores either.
+STET_CORES=1 "$PROGRAM" find 11x11 U5 --time 5m --plain | cmp - out
+
+# Arguments: the tray, the shapes, how many jams tie for the emptiest.
+expect_ties() {
+  "$PROGRAM" find "$1" $2 --time 5m --plain --show 1000000 > out 2> err
+  [ "$(grep -c '^Jammed' out)" = "$3" ] || fail "$1 $2 should have $3 emptiest jams"
+}
+
+expect_ties 8x8 I2 1
+expect_ties 12x12 T4 5
+expect_ties 11x11 U5 5
+
+# This is too large for an atlas, but its diagonal chain is as short as could cross it.
+expect_fewest 50x50 T4 33
+
+# This is too large to search in full.
 find_and_check 30x30 I2 3s
 grep -q '^Time ran out' out || fail "it should admit that it didn't finish"
-find_and_check 50x50 T4 5s
-grep -q '^Jammed by 33 pieces' out || fail "the beam search missed the diagonal chain"
 millions=$(sed -n 's/.* or \([0-9]*\)\.[0-9] million a second$/\1/p' err)
 [ "$millions" -ge 2 ] || fail "expected millions of tests a second"
 
 # A long, thin tray once took a minute to build each graph.
 find_and_check 100000x1 I2 10s
 grep -q '^Jammed by 50,000 pieces' out || fail "only a full row is jammed"
-grep -q ' in 1[0-9]\.[0-9]* s' err || fail "a thin tray overran its time limit"
+grep -q ' in 1\{0,1\}[0-9]\.[0-9]* s' err || fail "a thin tray overran its time limit"
