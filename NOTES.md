@@ -20,8 +20,9 @@
 - Pieces only slide. Twisting a piece in the tray or lifting it out doesn't count as a move.
 - Trays that are rotations or reflections of each other count once, if that turn leaves both the tray
   and the stock as they were.
-- A search that finishes gives the same answer on every run, on any number of cores.
-- The time limit is looked at between rounds of the search, so setting up a huge tray can overrun it.
+- A search that finishes gives the same answer on every run, on any number of cores. If more trays
+  tie than were asked for, it draws the first that it finds, so another version may draw others.
+- The time limit is looked at between rounds of the search, so a huge tray can overrun it.
 - In a drawing, squares with the same letter are one piece only if they're joined edge to edge. `find`
   uses letters again after 52 pieces, but never on pieces that touch.
 - The group that `check` names is everything that would slide if the tray were tilted, in the first of
