@@ -19,7 +19,8 @@
 ## Other rules
 - Pieces only slide. Twisting a piece in the tray or lifting it out doesn't count as a move.
 - Trays that are rotations or reflections of each other count once, if that turn leaves both the tray
-  and the stock as they were.
+  and the stock as they were. It may swap two shapes of which there are equally many, and shapes that
+  can't fit or have a count of 0 make no difference.
 - A search that finishes gives the same answer on every run, on any number of cores. If more trays
   tie than were asked for, it draws the first that it finds, so another version may draw others.
 - The time limit is looked at between rounds of the search, so a huge tray can overrun it.

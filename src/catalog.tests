@@ -1,20 +1,5 @@
+import ./plain
 import ./samples { Puzzle, stock_of }
-
-fn plain_pieces(puzzle: Puzzle) -> List<Piece> {
-  var pieces = List<Piece>()
-  for pose in puzzle.stock.kinds.filter(kind => kind.limit != 0).flat_map(kind => kind.poses) {
-    for top in 0..puzzle.tray.height() {
-      for left in 0..puzzle.tray.width() {
-        squares = pose.squares.map(it => Square { row: top + it.row, column: left + it.column })
-        if squares.all(it => puzzle.tray.is_floor(it.row, it.column)) {
-          pieces.push(Piece { squares })
-        }
-      }
-    }
-  }
-
-  pieces
-}
 
 fn touches(piece: Piece, other: Piece, down_by: Int, right_by: Int) -> Bool {
   piece.squares.any(a => {
@@ -26,7 +11,8 @@ fn check_catalog(puzzle: Puzzle) {
   catalog = Catalog.new(puzzle.tray, puzzle.stock)
   all = catalog.placements.members()
   pieces = all.map(placement => catalog.piece(placement))
-  expected = plain_pieces(puzzle)
+  poses = puzzle.stock.kinds.filter(kind => kind.limit != 0).flat_map(kind => kind.poses)
+  expected = plain.placings(puzzle.tray, poses)
   expect pieces.size == expected.size and expected.all(piece => pieces.has(piece))
 
   for i in 0..all.size by all.size / 7 + 1 {

@@ -38,5 +38,6 @@ test "a turn isn't a symmetry if it would change the stock" {
   layouts: List<Str> = ["A..\n...", "..A\n...", "...\n..A"]
   expect kept(9, "O1 S4", :flip, layouts).1 == 1
   expect kept(9, "O1 S4", :rotate, layouts).1 == 2
-  expect kept(9, "O1 L4", :fixed, layouts).1 == 3
+  expect kept(9, "O1 xxx/x..", :fixed, layouts).1 == 3
+  expect kept(9, "O1 L4", :fixed, layouts).1 == 1  // This L is too tall to fit, so it's ignored.
 }

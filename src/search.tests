@@ -1,10 +1,8 @@
 import ./drawing { Drawing }
-import ./grid { Square }
-import ./layout { Layout }
+import ./plain { score }
 import ./position { Position }
-import ./referee
 import ./samples { Puzzle, stock_of }
-import ./shape { Turn }
+import ./shape { Turning }
 
 // The rounds are very short by default, so that even a small search is split among many workers.
 // There are no regrowers by default, since they could find a jam that the explorers had missed.
@@ -25,64 +23,13 @@ fn fewest(width: Size, height: Size, shapes: Str) -> Int? {
   solve(Tray.rectangle(width, height), stock_of(shapes), 1).first()?.size
 }
 
-fn score(pieces: [Piece]) -> (Int, Int) { (pieces.size, pieces.sum(piece => piece.squares.size)) }
-
-// The plain version lists every packing, by leaving each square empty or starting a piece on it,
-// and asks the referee about each one.
-fn plain_jams(
-  puzzle: Puzzle,
-  floor: [Square],
-  edit pieces: List<Piece>,
-  edit best: List<List<Piece>>,
-) {
-  layout = Layout.of(puzzle.tray, pieces) else return
-  if puzzle.stock.shortage(pieces) is not none { return }
-  if referee.judge(layout) == :jammed {
-    if best.first() is some(first) and score(pieces) < score(first) { best.clear() }
-    if best.all(other => score(other) == score(pieces)) { best.push(pieces) }
-  }
-
-  if best.first() is some(first) and pieces.size >= first.size { return }
-  for i, start in floor {
-    if layout.owner(start.row, start.column) is not none { continue }
-    for kind in puzzle.stock.kinds {
-      for pose in kind.poses {
-        left = Size.of(start.column - pose.squares[0].column) else continue
-        squares =
-          pose.squares.map(it => Square { row: start.row + it.row, column: left + it.column })
-        if not squares.all(it => puzzle.tray.is_floor(it.row, it.column)) { continue }
-        if squares.any(it => layout.owner(it.row, it.column) is not none) { continue }
-        pieces.push(Piece { squares })
-        plain_jams(puzzle, floor[i + 1..], edit pieces, edit best)
-        pieces.truncate(pieces.size - 1)
-      }
-    }
-  }
-}
-
-// Returns a value that's the same for all eight turns of a layout and its tray.
-fn outline(tray: Tray, pieces: [Piece]) -> List<List<(Int, Int)>> {
-  parts = [tray.floor()] + pieces.map(piece => piece.squares)
-  turned = Turn.all.map(turn => {
-    moved = parts.map(part => part.map(it => turn.apply(it, tray.width(), tray.height())))
-    corner = grid.corner(moved[0])
-    moved
-      .map(part => part.map(it => (it.row - corner.row, it.column - corner.column)).sorted())
-      .sorted()
-  })
-
-  turned.min() else panic("there are eight turns")
-}
-
 fn check_against_plain_version(puzzle: Puzzle) {
-  var pieces = List<Piece>(), expected = List<List<Piece>>()
-  plain_jams(puzzle, puzzle.tray.floor(), edit pieces, edit expected)
+  expected = plain.by_every_packing(puzzle)
   Puzzle { tray, stock } = puzzle
   for may_dive in [true, false] {
     found = solve(tray, stock, 1_000_000, may_dive: may_dive)
     expect solve(tray, stock, 1_000_000, regrower_count: 2, may_dive: may_dive) == found
-    expect Set.of(found.map(jam => outline(tray, jam)))
-      == Set.of(expected.map(jam => outline(tray, jam)))
+    plain.expect_each_once(puzzle, found, expected)
     expect solve(tray, stock, 1, regrower_count: 2, may_dive: may_dive).map(jam => score(jam))
       == expected.first_items(1).map(jam => score(jam))
   }
@@ -100,6 +47,25 @@ test "it does in larger trays, with pieces that hook or enclose each other" {
     tray: Tray.rectangle(5, each(4, 5)),
     stock: stock_of(shapes),
   })
+}
+
+test "a jam isn't listed beside a turn that only swaps two shapes of the stock" {
+  (shapes, turning) = each(
+    ("L4 .x/.x/xx", Turning.rotate),
+    ("L4:2 .x/.x/xx:2", Turning.rotate),
+    ("L4:1 .x/.x/xx:2", Turning.rotate),
+    ("xx x/x xxx x/x/x", Turning.fixed),
+    ("x./xx .x/xx xx/x. xx/.x", Turning.fixed),
+  )
+  check_against_plain_version(Puzzle {
+    tray: Tray.rectangle(4, 4),
+    stock: stock_of(shapes, turning),
+  })
+}
+
+test "nor beside one that only changes a shape that can't be used" {
+  stock = stock_of(each("I2 L4:0", "I2 L5"), :rotate)
+  expect solve(Tray.rectangle(3, 3), stock, 9).size == 1
 }
 
 // Branches with no bound, no symmetry and no splitting, which is quick enough for larger trays than

@@ -3,7 +3,7 @@
 import ./catalog { Catalog, Placement }
 import ./grid { Direction, Extent, Square, Tray }
 import ./shape { Turn }
-import ./stock { Stock }
+import ./stock { Kind, Stock }
 
 // A turn, and the pattern that it turns each of the catalog's into.
 data Image { turn: Turn, patterns: List<Int> }
@@ -14,12 +14,15 @@ pub fn Symmetry.of(catalog: Catalog, stock: Stock) -> Symmetry {
   var floor = Extent.nowhere()
   catalog.tray.each_floor(square => floor = floor.join(square.extent()))
 
-  var images = List<Image>()
-  for turn in Turn.all {
-    keeps_stock = stock.kinds.all(kind => kind.poses.all(pose => kind.poses.has(pose.turned(turn))))
-    if not keeps_stock or not keeps_tray(catalog.tray, floor, turn) { continue }
+  var usable = List<Kind>(), images = List<Image>()
+  for i, kind in stock.kinds {
+    if catalog.supplies[i].count > 0 { usable.push(kind) }
+  }
 
-    // A pattern that's too large for the floor may have no image, but it has no placements either.
+  for turn in Turn.all {
+    if not keeps_stock(usable, turn) or not keeps_tray(catalog.tray, floor, turn) { continue }
+
+    // A pattern that fits nowhere may have no image, but it has no placements either.
     patterns = catalog.patterns.map(pattern => {
       pose = pattern.pose.turned(turn)
       catalog.patterns.find_where(other => other.pose == pose) else -1
@@ -29,6 +32,14 @@ pub fn Symmetry.of(catalog: Catalog, stock: Stock) -> Symmetry {
   }
 
   Symmetry { by_turn: images, floor }
+}
+
+// A turn may swap two kinds, such as a shape and its mirror image, if there are as many of each.
+fn keeps_stock(kinds: [Kind], turn: Turn) -> Bool {
+  kinds.all(kind => {
+    turned = kind.poses.map(pose => pose.turned(turn))
+    kinds.any(other => other.limit == kind.limit and turned.all(pose => other.poses.has(pose)))
+  })
 }
 
 fn keeps_tray(tray: Tray, floor: Extent, turn: Turn) -> Bool {

@@ -1,0 +1,95 @@
+// Slow, obvious answers for the search's tests to compare with. They share no code with the search.
+import ./grid { Square, Tray }
+import ./layout { Layout, Piece }
+import ./referee
+import ./samples { Puzzle }
+import ./shape { Pose, Turn }
+
+pub type Jam = List<Piece>
+
+// Less is emptier.
+pub fn score(jam: [Piece]) -> (Int, Int) { (jam.size, jam.sum(piece => piece.squares.size)) }
+
+// Adds a jam to those that tie for the emptiest, unless it's fuller than they are.
+fn keep_if_emptiest(edit best: List<Jam>, jam: [Piece]) {
+  if best.first() is some(first) and score(jam) < score(first) { best.clear() }
+  if best.first_items(1).all(first => score(first) == score(jam)) { best.push(jam) }
+}
+
+// Lists the ways to put one of these poses on the floor.
+pub fn placings(tray: Tray, poses: [Pose]) -> List<Piece> {
+  var pieces = List<Piece>()
+  for pose in poses {
+    for top in 0..tray.height() {
+      for left in 0..tray.width() {
+        squares = pose.squares.map(it => Square { row: top + it.row, column: left + it.column })
+        if squares.all(it => tray.is_floor(it.row, it.column)) { pieces.push(Piece { squares }) }
+      }
+    }
+  }
+
+  pieces
+}
+
+// Returns all the emptiest jams, by asking the referee about every packing.
+pub fn by_every_packing(puzzle: Puzzle) -> List<Jam> {
+  var pieces = List<Piece>(), best = List<Jam>()
+  choices = puzzle.stock.kinds.flat_map(kind => placings(puzzle.tray, kind.poses))
+  pack(puzzle, choices, edit pieces, edit best)
+  best
+}
+
+fn pack(puzzle: Puzzle, choices: [Piece], edit pieces: List<Piece>, edit best: List<Jam>) {
+  layout = Layout.of(puzzle.tray, pieces) else panic("each choice is on empty floor")
+  if puzzle.stock.shortage(pieces) is not none { return }
+  if referee.judge(layout) == :jammed { keep_if_emptiest(edit best, pieces) }
+
+  for i, piece in choices {
+    if best.first() is some(first) and pieces.size >= first.size { return }
+    if piece.squares.any(it => layout.owner(it.row, it.column) is not none) { continue }
+    pieces.push(piece)
+    pack(puzzle, choices[i + 1..], edit pieces, edit best)
+    pieces.truncate(pieces.size - 1)
+  }
+}
+
+// The rows and columns of each of some pieces, in an order that doesn't depend on how they're
+// listed.
+pub type Outline = List<List<(Int, Int)>>
+
+// Turns the tray with the pieces in it, and moves its floor to the top left corner.
+pub fn outline(tray: Tray, pieces: [Piece], turn: Turn = :unturned) -> Outline {
+  (width, height) = (tray.width(), tray.height())
+  corner = grid.corner(tray.floor().map(it => turn.apply(it, width, height)))
+  turned = pieces.map(piece => piece.squares.map(it => turn.apply(it, width, height)))
+  turned
+    .map(squares => squares.map(it => (it.row - corner.row, it.column - corner.column)).sorted())
+    .sorted()
+}
+
+// Lists the turns that leave both the tray and the stock as they were.
+pub fn symmetries(puzzle: Puzzle) -> List<Turn> {
+  unturned = turned_puzzle(puzzle, :unturned)
+  Turn.all.filter(turn => turned_puzzle(puzzle, turn) == unturned)
+}
+
+// Returns the floor, and every way to put in one piece, with how many there are of its shape.
+fn turned_puzzle(puzzle: Puzzle, turn: Turn) -> (Outline, Set<(Outline, Int?)>) {
+  Puzzle { tray, stock } = puzzle
+  var supplies = Set<(Outline, Int?)>()
+  for kind in stock.kinds {
+    pieces = placings(tray, kind.poses)
+    if kind.limit != 0 and not pieces.is_empty() {
+      supplies.add((outline(tray, pieces, turn), kind.limit))
+    }
+  }
+
+  (outline(tray, [Piece { squares: tray.floor() }], turn), supplies)
+}
+
+// Expects each of the emptiest jams to be a turn of exactly one of those that were found.
+pub fn expect_each_once(puzzle: Puzzle, found: [Jam], emptiest: [Jam]) {
+  turns = symmetries(puzzle)
+  covered = found.flat_map(jam => Set.of(turns.map(it => outline(puzzle.tray, jam, it))).keys())
+  expect covered.sorted() == emptiest.map(jam => outline(puzzle.tray, jam)).sorted()
+}
