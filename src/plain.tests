@@ -11,7 +11,7 @@ pub type Jam = List<Piece>
 pub fn score(jam: [Piece]) -> (Int, Int) { (jam.size, jam.sum(piece => piece.squares.size)) }
 
 // Adds a jam to those that tie for the emptiest, unless it's fuller than they are.
-fn keep_if_emptiest(edit best: List<Jam>, jam: [Piece]) {
+pub fn keep_if_emptiest(edit best: List<Jam>, jam: [Piece]) {
   if best.first() is some(first) and score(jam) < score(first) { best.clear() }
   if best.first_items(1).all(first => score(first) == score(jam)) { best.push(jam) }
 }

@@ -1,9 +1,9 @@
 // Trays and stocks for other modules' tests.
 import random
 import ./catalog { Catalog, Placement }
-import ./grid { Tray }
+import ./grid { Direction, Square, Tray }
 import ./position { Position }
-import ./shape { Turning }
+import ./shape { Pose, Turn, Turning }
 import ./stock { Stock }
 
 pub fn stock_of(shapes: Str, turning: Turning = :flip) -> Stock {
@@ -31,6 +31,85 @@ pub fn Puzzle.sample(seed: u32, max_width: Size, max_height: Size) -> Puzzle {
   }
 
   Puzzle { tray: Tray { rows }, stock }
+}
+
+// Makes up a puzzle whose shapes are grown at random, to between half of `shape_size` and all of
+// it.
+pub fn Puzzle.invent(edit rng: random.Rng, width: Size, height: Size, shape_size: Size) -> Puzzle {
+  var stock = Stock.new(if rng.chance(0.6) { :flip } else { Turning.all[rng.below(3)] })
+  for _ in 0..=rng.below(3) {
+    pose = random_pose(edit rng, shape_size - rng.below(shape_size / 2 + 1))
+    count = if rng.chance(0.6) { "" } else { ":{1 + rng.below(4)}" }
+    stock.add(rows_of(pose) + count)
+    if rng.chance(0.2) {
+      stock.add(rows_of(pose.turned(Turn.all[rng.below(8)])) + count)
+    }
+  }
+
+  Puzzle { tray: random_tray(edit rng, width, height), stock }
+}
+
+// Most squares are added to the last one, which makes long arms and hooks.
+fn random_pose(edit rng: random.Rng, size: Size) -> Pose {
+  var squares: List<Square> = [Square { row: size, column: size }]
+  while squares.size < size {
+    from = squares[if rng.chance(0.8) { squares.size - 1 } else { rng.below(squares.size) }]
+    direction = Direction.all[rng.below(4)]
+    squares.push_unique(Square {
+      row: from.row + direction.down_by,
+      column: from.column + direction.right_by,
+    })
+  }
+
+  Pose.of(squares)
+}
+
+// Writes a shape as the user would.
+pub fn rows_of(pose: Pose) -> Text {
+  List
+    .filled_by(pose.height(), row => {
+      List
+        .filled_by(pose.width(), column => {
+          if pose.squares.has(Square { row, column }) { "x" } else { "." }
+        })
+        .join("")
+    })
+    .join("/")
+}
+
+type Outline = rectangle | cut_corners | diamond | pillars | mirrored_pillars | ragged
+
+// Some of the trays have a margin of wall above them and to their left.
+fn random_tray(edit rng: random.Rng, width: Size, height: Size) -> Tray {
+  outline = if rng.chance(0.3) { :rectangle } else { Outline.all[rng.below(Outline.all.size)] }
+  cut = 1 + rng.below(max(min(width, height) / 3, 1))
+  pillars = List.filled_by(1 + rng.below(3), _ => (rng.below(height), rng.below(width)))
+  var rows = List.filled_by(height, row => List.filled_by(width, column => {
+    (down, across) = (min(row, height - 1 - row), min(column, width - 1 - column))
+    match outline {
+      :rectangle | :ragged => true
+      :cut_corners => max(down, across) >= cut
+      :diamond => down + across >= cut
+      :pillars => not pillars.has((row, column))
+      :mirrored_pillars => not pillars.any(it => (it.0 / 2, it.1 / 2) == (down, across))
+    }
+  }))
+
+  if outline == :ragged {
+    for edit row in rows { row.truncate(width - rng.below(cut + 1)) }
+  }
+
+  if rng.chance(0.2) {
+    with_margin(Tray { rows }, rng.below(3), rng.below(3))
+  } else {
+    Tray { rows }
+  }
+}
+
+pub fn with_margin(tray: Tray, top: Size, left: Size) -> Tray {
+  Tray {
+    rows: List.filled(top, List<Bool>()) + tray.rows.map(row => List.filled(left, false) + row),
+  }
 }
 
 // Grows a jam whose pieces are all joined together, by meeting needs in a random way.

@@ -1,0 +1,63 @@
+// Tests that no jam is emptier than the search says, on puzzles with invented shapes and trays.
+import random
+import ./gallery { Capacity }
+import ./plain { Jam }
+import ./reference
+import ./samples { Puzzle }
+import ./search { Search }
+
+// The shapes grow with the tray, so that a jam has few enough pieces for a slow search to find it.
+table Scale | width: Size | height: Size | shape_size: Size {
+  small     | 6           | 6            | 3
+  medium    | 8           | 7            | 5
+  large     | 11          | 11           | 8
+  huge      | 18          | 17           | 16
+  wide      | 13          | 4            | 4
+  tall      | 5           | 16           | 7
+  long      | 36          | 3            | 9
+}
+
+fn Scale.invent(self, edit rng: random.Rng) -> Puzzle {
+  Puzzle.invent(edit rng, @width - rng.below(2), @height, @shape_size)
+}
+
+const no_limit = 1_000_000
+
+// Returns none if the search takes more than so many tests.
+fn all_ties(puzzle: Puzzle, test_limit: Int) -> List<Jam>? {
+  var search = Search.new(puzzle.tray, puzzle.stock, no_limit, regrower_count: 0)
+  while not search.is_complete() {
+    if search.test_count() > test_limit { return none }
+    search.run_round(500)
+  }
+
+  search.jams()
+}
+
+// Expects a search to list as many of these ties as it has room for.
+fn check_search(puzzle: Puzzle, ties: [Jam], capacity: Capacity, may_dive: Bool) {
+  var search = Search.new(puzzle.tray, puzzle.stock, capacity, 0, may_dive)
+  while not search.is_complete() { search.run_round(100) }
+  found = search.jams()
+  expect found.size == min(capacity, ties.size) and found.all(jam => ties.has(jam))
+}
+
+// A puzzle that would take too long is replaced by another, so each run compares one.
+fn check_against_reference(scale: Scale, edit rng: random.Rng) {
+  loop {
+    puzzle = scale.invent(edit rng)
+    ties = all_ties(puzzle, 100_000) else continue
+    expected = reference.emptiest(puzzle, ties.first()?.size else no_limit, 5_000_000) else continue
+    plain.expect_each_once(puzzle, ties, expected)
+    check_search(puzzle, ties, no_limit, may_dive: false)
+    for capacity in [1, 2] { check_search(puzzle, ties, capacity, may_dive: true) }
+    check_search(puzzle, ties, 1, may_dive: false)
+    return
+  }
+}
+
+test "both searches find the same jams as one that shares no code with them" (seed: u32) {
+  set_time_limit(300s)
+  var rng = random.new(seed)
+  for scale in Scale.all { check_against_reference(scale, edit rng) }
+}
