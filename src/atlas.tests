@@ -1,3 +1,4 @@
+import random
 import ./grid { Tray }
 import ./samples { Puzzle, stock_of }
 
@@ -40,6 +41,22 @@ test "they do when they're too wide for a table, and in the widest tray" {
   check_atlas(Puzzle { tray: Tray.rectangle(7, 8), stock: stock_of("pentominoes") })
   check_atlas(Puzzle { tray: Tray.rectangle(32, 3), stock: stock_of("L3 {"x".repeat(32)}") })
   check_atlas(Puzzle { tray: Tray.rectangle(3, 32), stock: stock_of("tetrominoes") })
+}
+
+test "a spot is only removed as wasteful if the leeway doesn't admit it" (seed: u32) {
+  var rng = random.new(seed)
+  puzzle = Puzzle.invent(edit rng, 12, 12, 12)
+  atlas = Atlas.of(Catalog.new(puzzle.tray, puzzle.stock)) else panic("the tray is small")
+  var crossed: u64 = 0
+  for line in 0..64 { crossed |= u64(Int(rng.chance(0.5))) << line }
+  leeway = Leeway { least_new: rng.below(6), most_old: rng.below(7) }
+
+  var sets = Sets { slabs: copy atlas.sets.slabs[..atlas.width] }
+  atlas.remove_wasteful(edit sets, every_spot, crossed, leeway, atlas.width)
+  for i, spot in atlas.spots {
+    most = leeway.most_old_lines(spot.lines.count_ones())
+    expect sets.has(every_spot, i) == (most >= 4 or (spot.lines & crossed).count_ones() <= most)
+  }
 }
 
 test "a large tray has no atlas" {

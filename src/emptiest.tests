@@ -1,9 +1,11 @@
 // Tests that no jam is emptier than the search says, on puzzles with invented shapes and trays.
 import random
 import ./gallery { Capacity }
-import ./plain { Jam }
+import ./grid { Tray }
+import ./plain { Jam, score }
 import ./reference
-import ./samples { Puzzle }
+import ./report
+import ./samples { Puzzle, stock_of }
 import ./search { Search }
 
 // The shapes grow with the tray, so that a jam has few enough pieces for a slow search to find it.
@@ -34,10 +36,24 @@ fn all_ties(puzzle: Puzzle, test_limit: Int) -> List<Jam>? {
   search.jams()
 }
 
-// Expects a search to list as many of these ties as it has room for.
-fn check_search(puzzle: Puzzle, ties: [Jam], capacity: Capacity, may_dive: Bool) {
-  var search = Search.new(puzzle.tray, puzzle.stock, capacity, 0, may_dive)
-  while not search.is_complete() { search.run_round(100) }
+// Expects a search to list as many of these ties as it has room for. Time may run out after any
+// round, so what it would say then has to be true too.
+fn check_search(
+  puzzle: Puzzle,
+  ties: [Jam],
+  capacity: Capacity,
+  may_dive: Bool,
+  regrower_count: Size = 0,
+) {
+  var search = Search.new(puzzle.tray, puzzle.stock, capacity, regrower_count, may_dive)
+  loop {
+    drawn = search.jams().first().map(jam => score(jam))
+    conclusion = report.conclusion(drawn?.0, search.fewest_possible(), search.is_complete())
+    plain.expect_true(conclusion, drawn, ties.first().map(jam => score(jam)))
+    if search.is_complete() { break }
+    search.run_round(100)
+  }
+
   found = search.jams()
   expect found.size == min(capacity, ties.size) and found.all(jam => ties.has(jam))
 }
@@ -52,6 +68,7 @@ fn check_against_reference(scale: Scale, edit rng: random.Rng) {
     check_search(puzzle, ties, no_limit, may_dive: false)
     for capacity in [1, 2] { check_search(puzzle, ties, capacity, may_dive: true) }
     check_search(puzzle, ties, 1, may_dive: false)
+    check_search(puzzle, ties, 1 + rng.below(2), may_dive: rng.chance(0.5), regrower_count: 2)
     return
   }
 }
@@ -60,4 +77,13 @@ test "both searches find the same jams as one that shares no code with them" (se
   set_time_limit(300s)
   var rng = random.new(seed)
   for scale in Scale.all { check_against_reference(scale, edit rng) }
+}
+
+// With dominoes the limit on pieces rises in long steps, and so it may pass the answer.
+test "the least that a jam would take is never more than the search ends up finding" {
+  set_time_limit(120s)
+  (width, height) = each((8, 8), (10, 6), (14, 4), (20, 3))
+  puzzle = Puzzle { tray: Tray.rectangle(width, height), stock: stock_of("I2") }
+  ties = all_ties(puzzle, Int.max_value()) else panic("there's no limit on its tests")
+  check_search(puzzle, ties, 1, may_dive: true)
 }

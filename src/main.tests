@@ -1,5 +1,9 @@
 // These tests run the real main on a simulated machine.
+import clock { FakeClock }
 import server/scenarios { CommandResult, run_command }
+import ./plain
+import ./reference
+import ./samples { Puzzle, stock_of, with_margin }
 
 fn with_tool(scene: fn()) {
   scenarios.run(main, autostart: false, files: [("pinwheel", "AAB\nD.B\nDCC\n")], scene)
@@ -112,4 +116,43 @@ test "find refuses a bad tray" with scenarios {
     expect run_command("find 3by3 xx") == refusal("\"3by3\": no such file or folder")
     expect run_command("find 3x3").exit_code == 2
   })
+}
+
+// Returns the pieces and the squares of the first jam that's drawn.
+fn drawn_score(text: Str) -> (Int, Int)? {
+  words = (try text.strip_prefix("Jammed by ")).words().list()
+  (try words[0].to_int(), try words[3].to_int())
+}
+
+// Gives a tray more and more time until it's settled, and returns each conclusion.
+fn conclusions(tray: Tray, shapes: Str, emptiest: (Int, Int)) -> List<Text> {
+  var time = 0ms, seen = List<Text>()
+  while not seen.has("No jam is emptier.") {
+    options = FindOptions { time, show: 9, stats: false }
+    Outcome { text, status } = find(tray, stock_of(shapes), options, :plain)
+    conclusion = text.lines().last() else panic("it printed nothing")
+    plain.expect_true(conclusion, drawn_score(text), emptiest)
+    expect status == if drawn_score(text) is none { Status.undecided } else { :jammed }
+    seen.push(conclusion)
+    time += 1ms + time / 4
+  }
+
+  seen
+}
+
+// The clock moves a millisecond each time that it's read, so a time limit is a number of rounds.
+test "what find says is true whenever time runs out" with Clock = FakeClock { step: 1 } {
+  set_time_limit(120s)
+
+  // The margin makes this tray too wide for divers.
+  wide = Puzzle { tray: with_margin(Tray.rectangle(5, 5), 0, 30), stock: stock_of("I2") }
+  best = reference.emptiest(wide, 99)?.first() else panic("dominoes jam this tray")
+
+  // The other answers are in test/find.sh.
+  seen = conclusions(wide.tray, "I2", plain.score(best))
+    + conclusions(Tray.rectangle(7, 7), "I2", (22, 44))
+    + conclusions(Tray.rectangle(10, 10), "U5", (12, 60))
+  expect seen.any(it => it.starts_with("Time ran out before"))
+  expect seen.any(it => it.starts_with("Time ran out, so"))
+  expect seen.any(it => it.starts_with("No jam has fewer"))
 }

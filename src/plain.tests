@@ -93,3 +93,20 @@ pub fn expect_each_once(puzzle: Puzzle, found: [Jam], emptiest: [Jam]) {
   covered = found.flat_map(jam => Set.of(turns.map(it => outline(puzzle.tray, jam, it))).keys())
   expect covered.sorted() == emptiest.map(jam => outline(puzzle.tray, jam)).sorted()
 }
+
+// Reads the last line that `find` prints as a user would, and expects it to be true. The scores are
+// those of the jam that's drawn above it and of the emptiest that there is.
+pub fn expect_true(conclusion: Str, drawn: (Int, Int)?, emptiest: (Int, Int)?) {
+  if conclusion == "No jam is emptier." {
+    expect drawn is not none and drawn == emptiest
+  } else if conclusion == "These pieces can't jam this tray." {
+    expect emptiest is none
+  } else if conclusion.starts_with("No jam has fewer pieces,") {
+    expect drawn is not none and drawn?.0 == emptiest?.0
+  } else {
+    (_, some(count)) = conclusion.cut_text("at least ") else panic("an unknown conclusion")
+    least = count.cut(' ').0.to_int() else panic("a bad count")
+    expect least <= (emptiest?.0 else Int.max_value())
+    expect conclusion.contains("before a jam was found") == (drawn is none)
+  }
+}

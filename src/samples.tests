@@ -1,10 +1,14 @@
 // Trays and stocks for other modules' tests.
 import random
 import ./catalog { Catalog, Placement }
+import ./gallery { Gallery }
 import ./grid { Direction, Square, Tray }
+import ./layout { Piece }
 import ./position { Position }
+import ./regrow { Regrower }
 import ./shape { Pose, Turn, Turning }
 import ./stock { Stock }
+import ./symmetry { Symmetry }
 
 pub fn stock_of(shapes: Str, turning: Turning = :flip) -> Stock {
   var stock = Stock.new(turning)
@@ -120,4 +124,20 @@ pub fn random_jam(catalog: Catalog, edit rng: random.Rng) -> List<Placement>? {
     ways.clear()
     if position.branch(catalog, 1000, edit ways) is :jammed { return position.pieces }
   }
+}
+
+// Returns a sparse jam whose pieces are all joined together. Regrowers know nothing of the bounds,
+// the bands or the memo, so this is a witness against all of them.
+pub fn sparse_jam(puzzle: Puzzle, seed: Int, tests: Int) -> List<Piece>? {
+  catalog = Catalog.new(puzzle.tray, puzzle.stock)
+  var regrower = Regrower.new(catalog, seed), gallery = Gallery.new(1)
+  _ = regrower.run(catalog, Symmetry.of(catalog, puzzle.stock), edit gallery, tests)
+  pieces = (try gallery.jams.keys().first()).map(placement => catalog.piece(placement))
+  joined = Set.of(grid.joined_groups(pieces.flat_map(piece => piece.squares))[0])
+  pieces.filter(piece => joined.has(piece.squares[0]))
+}
+
+// Returns a stock of just these pieces, which leaves the bounds as little slack as they can have.
+pub fn exact_stock(pieces: [Piece]) -> Stock {
+  stock_of(pieces.map(piece => "{rows_of(Pose.of(piece.squares))}:1").join(" "), :fixed)
 }

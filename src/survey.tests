@@ -1,6 +1,6 @@
 import random
 import ./grid { Tray }
-import ./samples { Puzzle, random_jam, stock_of }
+import ./samples { Puzzle, random_jam, sparse_jam, stock_of }
 
 data Surveyed { catalog: Catalog, atlas: Atlas, rules: Rules }
 
@@ -31,6 +31,24 @@ test "every jam has as many pieces in a band as was found" (seed: u32) {
     spots = jam.filter_map(piece => atlas.spots.find_where(spot => Int(spot.placement) == piece))
     for band in rules.bands.flatten() {
       expect spots.count(spot => rules.band_sets.has(band.set, spot)) >= band.count
+    }
+  }
+}
+
+test "so does a sparse jam in a larger tray, with deeper bands" (seed: u32) {
+  set_time_limit(120s)
+  var rng = random.new(seed)
+  puzzle = Puzzle.invent(edit rng, 8 + rng.below(13), 8 + rng.below(7), 3 + rng.below(5))
+  Surveyed { catalog, atlas, rules } = surveyed(puzzle, 100)
+  for attempt in 0..3 {
+    jam = sparse_jam(puzzle, attempt, 50_000) else continue
+    placements = jam.filter_map(piece => catalog.placement_of(piece))
+    spots = atlas.spots.filter(spot => placements.has(spot.placement))
+    for wall, bands in rules.bands {
+      for band in bands {
+        near = spots.count(spot => spot.rests(wall) or gap_to_edge(spot.covers, wall) < band.gap)
+        expect near >= band.count
+      }
     }
   }
 }
