@@ -14,7 +14,8 @@
 2. Pieces never overlap each other or a wall.
 3. An answer uses only my shapes, and no more of each than I have.
 4. If my layout is rejected, the group that's named really moves in the direction that's named.
-5. If I'm told that no emptier tray exists, or that the tray can't be jammed, that's true.
+5. If I'm told that no emptier tray exists, or that the tray can't be jammed, that's true. So is
+   whatever I'm told of the fewest pieces when time runs out.
 
 ## Other rules
 - Pieces only slide. Twisting a piece in the tray or lifting it out doesn't count as a move.

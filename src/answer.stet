@@ -1,5 +1,6 @@
 // The gate between the search and the user. The search is fast and only tested, so each of its jams
 // has to pass the proved checks here.
+import ./gallery { Score }
 import ./grid { Tray }
 import ./layout { Layout, Piece }
 import ./referee
@@ -14,4 +15,46 @@ pub fn certify(tray: Tray, stock: Stock, pieces: [Piece]) -> Layout {
   if stock.shortage(pieces) is not none { panic("the search used a piece that isn't in stock") }
   if referee.judge(layout) is not :jammed { panic("the search left a group that can slide") }
   layout
+}
+
+// What the search says of the jams that it hasn't drawn.
+pub data Standing {
+  best: Score?,          // of the jams that are drawn
+  fewest_possible: Int,  // no jam has fewer pieces
+  is_complete: Bool,     // no jam is emptier than the best, or there's none at all
+}
+
+// A jam with this score would show that the standing is false.
+pub fn Standing.is_refuted_by(self, jam: Score) -> Bool {
+  jam.pieces < @fewest_possible or (@is_complete and not (@best is some(best) and best <= jam))
+}
+
+// Panics if the drawn jams don't tie, or if they or a rival show that the search was wrong.
+pub fn confirm(
+  jams: [List<Piece>],
+  rival: Score?,
+  fewest_possible: Int,
+  is_complete: Bool,
+) -> Standing {
+  claim result.fewest_possible == fewest_possible and result.is_complete == is_complete
+  claim (result.best is none) == jams.is_empty()
+  claim every jam in jams {
+    result.best == score_of(jam) and not result.is_refuted_by(score_of(jam))
+  }
+
+  claim if rival is some(score) { not result.is_refuted_by(score) }
+
+  standing = Standing { best: jams.first().map(jam => score_of(jam)), fewest_possible, is_complete }
+  for jam in jams {
+    score = score_of(jam)
+    if standing.best != score { panic("the search's jams don't tie") }
+    if standing.is_refuted_by(score) { panic("the search ruled out its own jam") }
+  }
+
+  if rival is some(score) and standing.is_refuted_by(score) { panic("the search missed a jam") }
+  standing
+}
+
+fn score_of(jam: [Piece]) -> Score {
+  Score { pieces: jam.size, squares: jam.sum(piece => piece.squares.size) }
 }

@@ -1,5 +1,6 @@
 // Tests that no jam is emptier than the search says, on puzzles with invented shapes and trays.
 import random
+import ./answer
 import ./gallery { Capacity }
 import ./grid { Tray }
 import ./plain { Jam, score }
@@ -36,6 +37,8 @@ fn all_ties(puzzle: Puzzle, test_limit: Int) -> List<Jam>? {
   search.jams()
 }
 
+fn first_score(jams: [Jam]) -> (Int, Int)? { jams.first().map(jam => score(jam)) }
+
 // Expects a search to list as many of these ties as it has room for. Time may run out after any
 // round, so what it would say then has to be true too.
 fn check_search(
@@ -47,9 +50,9 @@ fn check_search(
 ) {
   var search = Search.new(puzzle.tray, puzzle.stock, capacity, regrower_count, may_dive)
   loop {
-    drawn = search.jams().first().map(jam => score(jam))
-    conclusion = report.conclusion(drawn?.0, search.fewest_possible(), search.is_complete())
-    plain.expect_true(conclusion, drawn, ties.first().map(jam => score(jam)))
+    (jams, rival) = (search.jams(), search.second_opinion())
+    standing = answer.confirm(jams, rival, search.fewest_possible(), search.is_complete())
+    plain.expect_true(report.conclusion(standing), first_score(jams), first_score(ties))
     if search.is_complete() { break }
     search.run_round(100)
   }

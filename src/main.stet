@@ -114,12 +114,12 @@ fn find(tray: Tray, stock: Stock, options: FindOptions, style: Style) -> Outcome
     text.add(report.found(answer.certify(tray, stock, pieces), proof_only(stock), style) + "\n")
   }
 
-  text.add(
-    report.conclusion(jams.first()?.size, search.fewest_possible(), search.is_complete()) + "\n"
-  )
+  rival = search.second_opinion()
+  standing = answer.confirm(jams, rival, search.fewest_possible(), search.is_complete())
+  text.add(report.conclusion(standing) + "\n")
   status: Status = if not jams.is_empty() {
     :jammed
-  } else if search.is_complete() {
+  } else if standing.is_complete {
     :not_jammed
   } else {
     :undecided

@@ -1,4 +1,5 @@
 // Words the program's results.
+import ./answer { Standing }
 import ./drawing { Drawing, describe_square }
 import ./grid { Direction }
 import ./layout { Layout }
@@ -32,10 +33,11 @@ pub fn found(layout: Layout, stock: ProofOnly<Stock>, style: Style) -> Text {
   jammed(Drawing.of(layout), style)
 }
 
-// Says how much the search has settled. `best` is the number of pieces in its jams, if it has any.
-pub fn conclusion(best: Int?, fewest_possible: Int, is_complete: Bool) -> Text {
+// Says how much the search has settled.
+pub fn conclusion(standing: Standing) -> Text {
+  Standing { best, fewest_possible, is_complete } = standing
   at_least = "at least {fewest_possible.with_noun("piece", "pieces")}"
-  match (best, is_complete) {
+  match (best?.pieces, is_complete) {
     (none, true) => "These pieces can't jam this tray."
     (none, false) => "Time ran out before a jam was found. One would take {at_least}."
     (some(_), true) => "No jam is emptier."

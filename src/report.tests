@@ -1,4 +1,11 @@
-test conclusion {
+import ./gallery { Score }
+
+fn conclusion_of(pieces: Int?, fewest_possible: Int, is_complete: Bool) -> Text {
+  best = pieces.map(count => Score { pieces: count, squares: count })
+  conclusion(Standing { best, fewest_possible, is_complete })
+}
+
+test conclusion_of {
   4, 4, true     => "No jam is emptier."
   4, 4, false    => "No jam has fewer pieces, but time ran out before all those with as few were tried."
   9, 4, false    => "Time ran out, so there may be an emptier jam. It would take at least 4 pieces."

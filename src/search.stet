@@ -8,7 +8,7 @@ import ./atlas { Atlas }
 import ./catalog { Catalog }
 import ./crew { Crew }
 import ./exhaustive { Team }
-import ./gallery { Capacity, Gallery }
+import ./gallery { Capacity, Gallery, Score }
 import ./grid { Tray }
 import ./layout { Piece }
 import ./regrow { Regrower }
@@ -26,6 +26,9 @@ const head_start = 10
 // While a known jam has nearly as few pieces as the divers have got to, the regrowers' share grows
 // slowly. It's half of the usual one after this many rounds' work, which takes a few seconds.
 const patient_rounds = 1000
+
+// This many tests are usually enough to beat a wrong answer in a small tray.
+const second_opinion_tests = 5000
 
 // Divers are far quicker than explorers, but only in a tray that has an atlas.
 type Exhaustive = divers(Crew) | explorers(Team)
@@ -79,6 +82,20 @@ pub fn Search.is_complete(self) -> Bool {
     :divers(crew) => crew.is_complete
     :explorers(team) => team.is_complete
   }
+}
+
+// Returns the best score of any jam that it knows of or can quickly grow, to check its own claims
+// against. Regrowers use none of the exhaustive search's bounds, bands or memo, so one of them gets
+// a short turn if the divers finished before any had run.
+pub fn Search.second_opinion(self) -> Score? {
+  if @exhaustive is not :divers(_) or not @is_complete() or @regrown_rounds > 0 {
+    return @gallery.best
+  }
+
+  var gallery = Gallery.new(1), regrower = Regrower.new(@catalog, seed: 0)
+  gallery.merge(@gallery)
+  _ = regrower.run(@catalog, @symmetry, edit gallery, second_opinion_tests)
+  gallery.best
 }
 
 pub fn Search.test_count(self) -> Int {

@@ -162,3 +162,13 @@ test "splitting the work more finely loses no jam" {
     may_dive: each(true, false),
   ) == whole
 }
+
+test "a second opinion notices that a quick search has lost its jams" {
+  (side, shapes) = each((3, "I2"), (5, "T4"), (6, "L3"))
+  var search = Search.new(Tray.rectangle(side, side), stock_of(shapes), 1)
+  while not search.is_complete() { search.run_round() }
+  expect search.second_opinion() == search.gallery.best
+
+  search.gallery = Gallery.new(1)
+  expect search.second_opinion() is not none
+}
