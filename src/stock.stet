@@ -5,7 +5,15 @@ import ./shape { Pose, ShapeError, Turning }
 // A kind with no limit never runs out.
 pub data Kind { poses: List<Pose>, limit: Int? }
 
-pub fn Kind.matches(self, piece: Piece) -> Bool { @poses.has(Pose.of(piece.squares)) }
+pub spec fn Kind.has_shape_of(self, piece: Piece) -> Bool {
+  any pose in @poses { pose.is_shape_of(piece.squares) }
+}
+
+pub fn Kind.matches(self, piece: Piece) -> Bool {
+  claim result == @has_shape_of(piece)
+
+  @poses.has(Pose.of(piece.squares))
+}
 
 // No two kinds share a pose, so a piece is of at most one kind.
 pub type Stock { turning: Turning, pub readonly kinds: List<Kind> }
@@ -34,10 +42,10 @@ fn add_limits(a: Int?, b: Int?) -> Int? { (try a).checked_add(try b) }
 
 pub spec fn Stock.supplies(self, pieces: [Piece]) -> Bool {
   (every piece in pieces {
-    any kind in @kinds { kind.matches(piece) }
+    any kind in @kinds { kind.has_shape_of(piece) }
   })
     and every kind in @kinds {
-      if kind.limit is some(limit) { pieces.count(piece => kind.matches(piece)) <= limit }
+      if kind.limit is some(limit) { pieces.count(piece => kind.has_shape_of(piece)) <= limit }
     }
 }
 
