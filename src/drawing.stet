@@ -60,24 +60,65 @@ const alphabet: List<Char> = "ABCDEFGHIJKLMNOPQRSTUVWXYZabcdefghijklmnopqrstuvwx
 // touch.
 pub fn Drawing.of(take layout: Layout) -> Drawing {
   claim identical(result.layout, old layout)
+  claim tell_apart(result.layout.pieces, result.labels)
 
   var labels = List<Char>()
-  for i, piece in layout.pieces {
-    var taken = Set<Char>()
-    for square in piece.squares {
-      for direction in Direction.all {
-        neighbor = layout.owner(square.row + direction.down_by, square.column + direction.right_by)
-        if neighbor is some(j) and j < i { taken.add(labels[j]) }
-      }
-    }
+  for i in 0..layout.pieces.size {
+    invariant labels.size == i and tell_apart(layout.pieces, labels)
 
-    labels.push(free_label(i, taken))
+    labels.push(free_label(i, labels_beside(layout, labels)))
   }
 
   Drawing { layout, labels }
 }
 
+// None of the labels could be mistaken for floor, for wall, or for that of a piece that it touches.
+pub spec fn tell_apart(pieces: [Piece], labels: [Char]) -> Bool {
+  labels.size <= pieces.size and every i, label in labels {
+    label is not '.' | '#' | ' ' and every j in 0..i {
+      labels[j] != label or not pieces[j].touches(pieces[i].squares)
+    }
+  }
+}
+
+// Returns the labels of the pieces that touch the first one that has no label yet.
+fn labels_beside(layout: Layout, labels: [Char]) -> Set<Char> {
+  require labels.size < layout.pieces.size
+  claim every j, label in labels {
+    if layout.pieces[j].touches(layout.pieces[labels.size].squares) { result.has(label) }
+  }
+
+  var taken = Set<Char>()
+  squares = layout.pieces[labels.size].squares
+  for done, square in squares {
+    invariant every j, label in labels {
+      if layout.pieces[j].touches(squares[..done]) { taken.has(label) }
+    }
+
+    for k, direction in Direction.all {
+      invariant every j, label in labels {
+        if layout.pieces[j].touches(squares[..done]) { taken.has(label) }
+      }
+
+      invariant every j, label in labels {
+        every tried in Direction.all[..k] {
+          if layout.pieces[j].covers(square.row + tried.down_by, square.column + tried.right_by) {
+            taken.has(label)
+          }
+        }
+      }
+
+      neighbor = layout.owner(square.row + direction.down_by, square.column + direction.right_by)
+      if neighbor is some(j) and j < labels.size { taken.add(labels[j]) }
+    }
+  }
+
+  taken
+}
+
 fn free_label(position: Size, taken: Set<Char>) -> Char {
+  claim not taken.has(result) and result is not '.' | '#' | ' '
+
   for skipped in 0..alphabet.size {
     label = alphabet[(position + skipped) % alphabet.size]
     if not taken.has(label) { return label }
@@ -91,11 +132,33 @@ fn free_label(position: Size, taken: Set<Char>) -> Char {
   }
 }
 
+// What a square is drawn as.
+pub spec fn Drawing.symbol(self, row: Int, column: Int) -> Char {
+  if @layout.pieces.find_where(piece => piece.covers(row, column)) is some(i) { return @labels[i] }
+  if @layout.tray.rows.get(row)?.get(column) == true { '.' } else { '#' }
+}
+
+spec fn Drawing.symbols(self, row: Int, count: Int) -> List<u8> {
+  range_list(0, count).flat_map(column => "{@symbol(row, column)}".bytes)
+}
+
+// The first rows, with one symbol for each square.
+pub spec fn Drawing.plain_rows(self, count: Int) -> List<u8> {
+  range_list(0, count)
+    .flat_map(row => @symbols(row, @layout.tray.rows.get(row)?.size else 0) + ['\n'])
+}
+
 // Returns the text that `parse` reads.
 pub fn Drawing.plain(self) -> Text {
+  claim result.bytes == @plain_rows(@layout.tray.rows.size)
+
   var text = ""
   for row, line in @layout.tray.rows {
+    invariant text.bytes == @plain_rows(row)
+
     for column, is_floor in line {
+      invariant text.bytes == @plain_rows(row) + @symbols(row, column)
+
       if @layout.owner(row, column) is some(i) {
         text.push_char(@labels[i])
       } else {

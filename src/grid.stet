@@ -64,7 +64,11 @@ pub fn Tray.is_floor(self, row: Int, column: Int) -> Bool {
 
 pub fn Tray.height(self) -> Size { @rows.size }
 
-pub fn Tray.width(self) -> Size { @rows.map(row => row.size).max() else 0 }
+pub fn Tray.width(self) -> Size {
+  claim every row in @rows { row.size <= result }
+
+  @rows.map(row => row.size).max() else 0
+}
 
 // Visits the floor's squares in reading order.
 pub inline fn Tray.each_floor(self, visit: fn(Square)) {

@@ -1,10 +1,19 @@
 // Pieces that lie in a tray.
-import ./grid { Square, Tray }
+import ./grid { Direction, Square, Tray }
 
 pub data Piece { squares: List<Square> }
 
 pub spec fn Piece.covers(self, row: Int, column: Int) -> Bool {
   any square in @squares { square.row == row and square.column == column }
+}
+
+// It covers a square that shares an edge with one of these.
+pub spec fn Piece.touches(self, squares: [Square]) -> Bool {
+  any square in squares {
+    any direction in Direction.all {
+      @covers(square.row + direction.down_by, square.column + direction.right_by)
+    }
+  }
 }
 
 // Every piece is on the floor, and no two share a square.

@@ -1,12 +1,22 @@
 // Draws a layout for people to look at, with a line around each piece.
 import ./layout { Layout }
 
+part picture_spec
+
 type Content = wall | empty | piece(Size)
 
 fn content_at(layout: Layout, row: Int, column: Int) -> Content {
+  claim region(layout, row, column) == match result {
+    :piece(i) => i
+    :empty => -1
+    :wall => -2
+  }
+
   if layout.owner(row, column) is some(i) { return :piece(i) }
   if layout.tray.is_floor(row, column) { :empty } else { :wall }
 }
+
+const blank = ascii_set(" \n")
 
 // The lines that meet at a corner, where 1 is up, 2 is down, 4 is left and 8 is right.
 const corners: List<Char> = " ╵╷│╴┘┐┤╶└┌├─┴┬┼".char_list()
@@ -14,12 +24,18 @@ const corners: List<Char> = " ╵╷│╴┘┐┤╶└┌├─┴┬┼".cha
 // Each square of piece i shows marks[i].
 pub fn draw(layout: Layout, marks: [Char]) -> Text {
   require marks.size == layout.pieces.size
+  claim result.bytes == picture_of(layout, marks)
 
   width = layout.tray.width()
   var lines = List<Text>()
-  for row in 0..=layout.tray.height() {
+  for row in 0..layout.tray.height() + 1 {
+    invariant lines.map(line => line.bytes) == lines_of(layout, marks, row)
+
     var edges = "", middles = ""
-    for column in 0..=width {
+    for column in 0..width + 1 {
+      invariant edges.bytes == edges_of(layout, row, column)
+      invariant middles.bytes == middles_of(layout, marks, row, column)
+
       here = content_at(layout, row, column)
       above = content_at(layout, row - 1, column)
       left = content_at(layout, row, column - 1)
@@ -38,9 +54,9 @@ pub fn draw(layout: Layout, marks: [Char]) -> Text {
       })
     }
 
-    lines.push(edges.trim_end())
-    lines.push(middles.trim_end())
+    lines.push(edges.trim_end_chars(blank))
+    lines.push(middles.trim_end_chars(blank))
   }
 
-  lines.join("\n").trim_end() + "\n"
+  lines.join("\n").trim_end_chars(blank) + "\n"
 }

@@ -1,12 +1,12 @@
 import ./drawing { Drawing }
 
-fn picture_of(text: Str) -> Text {
+fn drawn(text: Str) -> Text {
   drawing = Drawing.parse(text)
   draw(drawing.layout, drawing.labels)
 }
 
 test "pieces and the tray are outlined, and empty floor is dotted" {
-  expect picture_of("AAB\nA..\n#.") == """
+  expect drawn("AAB\nA..\n#.") == """
     ┌───────┬───┐
     │ A   A │ B │
     │   ┌───┴───┤
