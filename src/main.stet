@@ -2,11 +2,12 @@
 import cli
 import io
 import system
-import ./answer
+import ./answer { Standing }
 import ./drawing { Drawing }
 import ./gallery { Capacity }
-import ./grid { Tray }
-import ./referee
+import ./grid { Direction, Tray }
+import ./layout { Layout }
+import ./referee { Group }
 import ./report { Style }
 import ./search { Search }
 import ./shape { Turning }
@@ -86,6 +87,23 @@ fn read_stock(shapes: [Text], turning: Turning) -> Stock {
 
 // With no shapes in the stock, the layout may have any pieces.
 fn check(drawing: Drawing, stock: Stock, style: Style) -> Outcome {
+  claim if succeeds and result.status is :jammed {
+    referee.is_jammed(drawing.layout) and result.text.bytes == report.jam_report(drawing, style)
+  }
+
+  claim if succeeds and result.status is not :jammed {
+    result.status is :not_jammed and any direction: Direction {
+      any group: Group {
+        referee.can_slide(drawing.layout, group, direction)
+          and result.text.bytes == report.rejection(drawing, direction, group, style)
+      }
+    }
+  }
+
+  claim succeeds
+    == (drawing.layout.pieces.size > 0
+      and (stock.kinds.size == 0 or stock.supplies(drawing.layout.pieces)))
+
   if not stock.kinds.is_empty() and stock.shortage(drawing.layout.pieces) is some(problem) {
     fail BadInput { message: report.shortage(drawing, problem) }
   }
@@ -100,7 +118,36 @@ fn check(drawing: Drawing, stock: Stock, style: Style) -> Outcome {
   }
 }
 
+// The text draws a jam of this tray, with pieces from this stock.
+spec fn shows_answer(text: [u8], tray: Tray, stock: Stock, style: Style) -> Bool {
+  any layout: Layout {
+    layout.tray == tray
+      and referee.is_jammed(layout)
+      and stock.supplies(layout.pieces)
+      and report.shows_jam(text, layout, style)
+  }
+}
+
+// The text has nothing but some answers and a conclusion, which agrees with the status.
+spec fn shows_answers(outcome: Outcome, tray: Tray, stock: Stock, style: Style) -> Bool {
+  any answers: List<Text> {
+    any standing: Standing {
+      (every text in answers { shows_answer(text, tray, stock, style) })
+        and outcome.text == with_conclusion(answers, standing)
+        and (standing.best is none) == (answers.size == 0)
+        and (outcome.status is :jammed) == (answers.size > 0)
+        and (outcome.status is :not_jammed) == (answers.size == 0 and standing.is_complete)
+    }
+  }
+}
+
+fn with_conclusion(answers: [Text], standing: Standing) -> Text {
+  answers.map(text => text + "\n").join("") + report.conclusion(standing) + "\n"
+}
+
 fn find(tray: Tray, stock: Stock, options: FindOptions, style: Style) -> Outcome {
+  claim shows_answers(result, tray, stock, style)
+
   start = Clock.monotonic()
   var search = Search.new(tray, stock, options.show)
   while not search.is_complete() and Clock.monotonic() - start < options.time { search.run_round() }
@@ -109,14 +156,15 @@ fn find(tray: Tray, stock: Stock, options: FindOptions, style: Style) -> Outcome
   }
 
   jams = search.jams()
-  var text = ""
-  for pieces in jams {
-    text.add(report.found(answer.certify(tray, stock, pieces), proof_only(stock), style) + "\n")
+  var answers = List<Text>()
+  for i, pieces in jams {
+    invariant answers.size == i and every text in answers { shows_answer(text, tray, stock, style) }
+
+    answers.push(report.found(answer.certify(tray, stock, pieces), proof_only(stock), style))
   }
 
   rival = search.second_opinion()
   standing = answer.confirm(jams, rival, search.fewest_possible(), search.is_complete())
-  text.add(report.conclusion(standing) + "\n")
   status: Status = if not jams.is_empty() {
     :jammed
   } else if standing.is_complete {
@@ -125,7 +173,7 @@ fn find(tray: Tray, stock: Stock, options: FindOptions, style: Style) -> Outcome
     :undecided
   }
 
-  Outcome { text, status }
+  Outcome { text: with_conclusion(answers, standing), status }
 }
 
 fn run(options: Options) -> Outcome {
@@ -138,6 +186,10 @@ fn run(options: Options) -> Outcome {
 }
 
 fn main() -> u8 {
+  claim every run(_) returned outcome {
+    result == 3 or (io.printed() == outcome.text.bytes and result == outcome.status.exit_code)
+  }
+
   options = cli.read<Options>("rattle") catch e { return cli.report(e) }
   outcome = run(options) catch e {
     return io.report(2, "rattle: {system.unquoted_line(e.message)}")

@@ -1,11 +1,13 @@
 // Words the program's results.
 import ./answer { Standing }
-import ./drawing { Drawing, describe_square }
+import ./drawing { Drawing, describe_square, tell_apart }
 import ./grid { Direction }
 import ./layout { Layout }
 import ./picture
 import ./referee { Group }
 import ./stock { Shortage, Stock }
+
+part report_spec
 
 pub type Style = outlined | plain
 
@@ -18,17 +20,21 @@ table arrow(direction: Direction) -> Char {
 
 pub fn jammed(drawing: Drawing, style: Style) -> Text {
   proved require referee.is_jammed(drawing.layout)
+  claim result.bytes == jam_report(drawing, style)
 
-  layout = drawing.layout
+  heading(drawing.layout) + render(drawing, drawing.labels, style)
+}
+
+fn heading(layout: Layout) -> Text {
   pieces = layout.pieces.size.with_noun("piece", "pieces")
   floor = layout.tray.floor_size().with_noun("square", "squares")
   "Jammed by {pieces}, covering {layout.covered_count().with_commas()} of {floor}:\n"
-    + render(drawing, drawing.labels, style)
 }
 
 // Draws one of the search's jams.
 pub fn found(layout: Layout, stock: ProofOnly<Stock>, style: Style) -> Text {
   proved require referee.is_jammed(layout) and stock.supplies(layout.pieces)
+  claim shows_jam(result, layout, style)
 
   jammed(Drawing.of(layout), style)
 }
@@ -56,9 +62,15 @@ pub fn speed(test_count: Int, elapsed: Duration) -> Text {
 
 pub fn loose(drawing: Drawing, direction: Direction, group: Group, style: Style) -> Text {
   proved require referee.can_slide(drawing.layout, group, direction)
+  claim result.bytes == rejection(drawing, direction, group, style)
 
   var names = List<Text>(), marks = copy drawing.labels
   for i, name in piece_names(drawing) {
+    invariant names.map(it => it.bytes) == member_names(drawing, group[..i])
+    invariant marks.size == drawing.labels.size and every j, mark in marks {
+      mark == if j < i and group[j] { arrow(direction) } else { drawing.labels[j] }
+    }
+
     if not group[i] { continue }
     marks[i] = arrow(direction)
     names.push(name)
@@ -79,8 +91,18 @@ pub fn shortage(drawing: Drawing, problem: Shortage) -> Text {
 
 // A piece is called by its label, and by its place too if another has the same label.
 fn piece_names(drawing: Drawing) -> List<Text> {
+  claim result.size == drawing.labels.size
+  claim every i, name in result { name.bytes == name_of(drawing, i) }
+
   var counts = Map<Char, Int>()
-  for label in drawing.labels { counts.increment(label) }
+  for done, label in drawing.labels {
+    invariant every other: Char {
+      (counts.get(other) else 0) == drawing.labels[..done].count_of(other)
+    }
+
+    counts.increment(label)
+  }
+
   List.filled_by(drawing.labels.size, i => {
     label = drawing.labels[i]
     place = describe_square(drawing.layout.pieces[i].squares[0])
@@ -89,6 +111,8 @@ fn piece_names(drawing: Drawing) -> List<Text> {
 }
 
 fn render(drawing: Drawing, marks: [Char], style: Style) -> Text {
+  claim result.bytes == drawn(drawing, marks, style)
+
   match style {
     :outlined => picture.draw(drawing.layout, marks)
     :plain => drawing.plain()
@@ -96,6 +120,8 @@ fn render(drawing: Drawing, marks: [Char], style: Style) -> Text {
 }
 
 fn list_in_words(names: [Text]) -> Text {
+  claim result.bytes == listed(names.map(name => name.bytes))
+
   if names.size < 2 { return names.join("") }
   "{names[..names.size - 1].join(", ")} and {names[names.size - 1]}"
 }
