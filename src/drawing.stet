@@ -24,25 +24,44 @@ pub fn describe_square(square: Square) -> Text {
   "row {square.row + 1}, column {square.column + 1}"
 }
 
+spec fn symbol_at(symbols: [List<Char>], square: Square) -> Char? {
+  symbols.get(square.row)?.get(square.column)
+}
+
+// The piece is joined, and has each square beside it that's drawn with its label, and no other.
+spec fn is_piece_of(piece: Piece, label: Char, symbols: [List<Char>]) -> Bool {
+  label is not '#' | ' ' | '.'
+    and grid.are_joined(piece.squares)
+    and every square in piece.squares {
+      symbol_at(symbols, square) == label and every other: Square {
+        if other.is_beside(square) and symbol_at(symbols, other) == label {
+          piece.squares.has(other)
+        }
+      }
+    }
+}
+
+// It has just the floor and the pieces that these rows of symbols show.
+pub spec fn Drawing.is_read_from(self, symbols: [List<Char>]) -> Bool {
+  @layout.tray.rows == symbols.map(line => line.map(symbol => symbol is not '#' | ' '))
+    and (every i, piece in @layout.pieces { is_piece_of(piece, @labels[i], symbols) })
+    and every square: Square {
+      if symbol_at(symbols, square) is some(symbol) and symbol is not '#' | ' ' | '.' {
+        any piece in @layout.pieces { piece.squares.has(square) }
+      }
+    }
+}
+
+pub fn symbols_in(text: Str) -> List<List<Char>> { text.lines().map(line => line.char_list()) }
+
 // Lists the pieces in the reading order of their first squares.
 pub fn Drawing.parse(text: Str) -> Drawing {
-  var rows = List<List<Bool>>(), by_label = Map<Char, List<Square>>()
-  for row, line in text.trim_prefix("\u{feff}").lines() {
-    symbols = line.char_list()
-    rows.push(symbols.map(symbol => symbol is not '#' | ' '))
-    for column, symbol in symbols {
-      if symbol is '#' | ' ' | '.' { continue }
-      if not is_label(symbol) { fail DrawingError.unknown_symbol(Square { row, column }) }
-      by_label.get_or_insert(symbol, []).push(Square { row, column })
-    }
-  }
+  claim if succeeds { result.is_read_from(symbols_in(text)) }
 
+  symbols = symbols_in(text)
+  var labeled = labeled_pieces(symbols)
+  rows = symbols.map(line => line.map(symbol => symbol is not '#' | ' '))
   if not rows.any(row => row.has(true)) { fail DrawingError.no_floor }
-
-  var labeled = List<(Char, Piece)>()
-  for label, squares in by_label {
-    for group in grid.joined_groups(squares) { labeled.push((label, Piece { squares: group })) }
-  }
 
   labeled.sort_by(((_, piece)) => (piece.squares[0].row, piece.squares[0].column))
   Drawing {
@@ -50,6 +69,73 @@ pub fn Drawing.parse(text: Str) -> Drawing {
       else panic("a drawing has only one symbol in each square"),
     labels: labeled.map(((label, _)) => label),
   }
+}
+
+fn labeled_pieces(symbols: [List<Char>]) -> List<(Char, Piece)> {
+  claim if succeeds {
+    every it in result { is_piece_of(it.1, it.0, symbols) }
+  }
+
+  claim if succeeds {
+    every square: Square {
+      if symbol_at(symbols, square) is some(symbol) and symbol is not '#' | ' ' | '.' {
+        any it in result { it.1.squares.has(square) }
+      }
+    }
+  }
+
+  by_label = squares_by_label(symbols)
+  var labeled = List<(Char, Piece)>()
+  for label, squares in by_label {
+    invariant every it in labeled { is_piece_of(it.1, it.0, symbols) }
+    invariant every other, listed in by_label {
+      _rest.has(other) or every square in listed {
+        any it in labeled { it.1.squares.has(square) }
+      }
+    }
+
+    labeled.append(grid.joined_groups(squares).map(group => (label, Piece { squares: group })))
+  }
+
+  labeled
+}
+
+// It has the square of each label that comes before some row and column, and nothing else.
+spec fn lists_labels(
+  by_label: Map<Char, List<Square>>,
+  symbols: [List<Char>],
+  row: Int,
+  column: Int,
+) -> Bool {
+  (every label, squares in by_label {
+    label is not '#' | ' ' | '.' and every square in squares { symbol_at(symbols, square) == label }
+  })
+    and every square: Square {
+      if (square.row < row or (square.row == row and square.column < column))
+          and symbol_at(symbols, square) is some(symbol)
+          and symbol is not '#' | ' ' | '.' {
+        by_label.get(symbol) is some(squares) and squares.has(square)
+      }
+    }
+}
+
+fn squares_by_label(symbols: [List<Char>]) -> Map<Char, List<Square>> {
+  claim if succeeds { lists_labels(result, symbols, symbols.size, 0) }
+
+  var by_label = Map<Char, List<Square>>()
+  for row, line in symbols {
+    invariant lists_labels(by_label, symbols, row, 0)
+
+    for column, symbol in line {
+      invariant lists_labels(by_label, symbols, row, column)
+
+      if symbol is '#' | ' ' | '.' { continue }
+      if not is_label(symbol) { fail DrawingError.unknown_symbol(Square { row, column }) }
+      by_label.get_or_insert(symbol, []).push(Square { row, column })
+    }
+  }
+
+  by_label
 }
 
 fn is_label(symbol: Char) -> Bool { symbol.is_digit() or unicode.is_letter(symbol) }

@@ -14,6 +14,8 @@ test "a space, a # and the end of a short line are all wall" {
   expect tray.floor() == [Square { row: 0, column: 1 }, Square { row: 1, column: 0 }]
 }
 
+test "a byte order mark isn't a square" { expect piece_sizes("\u{feff}AA") == [2] }
+
 test "a bad drawing is refused" {
   expect Drawing.parse("") fails :no_floor
   expect Drawing.parse("##\n") fails :no_floor

@@ -95,26 +95,111 @@ pub fn corner(squares: [Square]) -> Square {
   }
 }
 
+pub spec fn Square.is_beside(self, other: Square) -> Bool {
+  (@row - other.row).abs() + (@column - other.column).abs() == 1
+}
+
+// There's at least one square, and each of the rest is beside an earlier one.
+pub spec fn are_joined(squares: [Square]) -> Bool {
+  squares.size > 0 and every i in 1..squares.size {
+    any j in 0..i { squares[i].is_beside(squares[j]) }
+  }
+}
+
+// The group is joined, is made of these squares, and has each of them that's beside one of its own.
+pub spec fn is_group_of(group: [Square], squares: [Square]) -> Bool {
+  are_joined(group) and every square in group {
+    squares.has(square) and every other in squares {
+      if other.is_beside(square) { group.has(other) }
+    }
+  }
+}
+
 // Splits squares into groups that are joined edge to edge. Each group starts with the one of its
 // squares that was listed first.
 pub fn joined_groups(squares: [Square]) -> List<List<Square>> {
-  var unseen = Set<(Int, Int)>(), groups = List<List<Square>>()
-  for square in squares { unseen.add((square.row, square.column)) }
+  claim every group in result { is_group_of(group, squares) }
+  claim every square in squares {
+    any group in result { group.has(square) }
+  }
 
-  for first in squares {
-    if not unseen.swap_remove((first.row, first.column)) { continue }
-    var group: List<Square> = [first], done = 0
-    while group.get(done) is some(square) {
-      for direction in Direction.all {
-        (row, column) = (square.row + direction.down_by, square.column + direction.right_by)
-        if unseen.swap_remove((row, column)) { group.push(Square { row, column }) }
-      }
-
-      done += 1
+  var unseen = Set.of(squares), groups = List<List<Square>>()
+  for done, first in squares {
+    invariant every group in groups { is_group_of(group, squares) }
+    invariant every square in squares {
+      unseen.has(square) or any group in groups { group.has(square) }
     }
 
-    groups.push(group)
+    invariant every square in squares[..done] { not unseen.has(square) }
+    invariant every square in unseen {
+      squares.has(square) and every other in squares {
+        if other.is_beside(square) { unseen.has(other) }
+      }
+    }
+
+    if unseen.has(first) { groups.push(take_group(edit unseen, first)) }
   }
 
   groups
+}
+
+// Moves a square out of a set, along with all that are joined to it.
+fn take_group(edit unseen: Set<Square>, first: Square) -> List<Square> {
+  claim are_joined(result) and result[0] == first
+  claim every square: Square {
+    unseen.has(square) == ((old unseen).has(square) and not result.has(square))
+  }
+
+  claim every square in result { square == first or (old unseen).has(square) }
+  claim every square in result {
+    every other in unseen { not other.is_beside(square) }
+  }
+
+  _ = unseen.swap_remove(first)
+  var group: List<Square> = [first], done = 0
+  while group.get(done) is some(square) {
+    invariant 0 <= done <= group.size and are_joined(group) and group[0] == first
+    invariant every it: Square {
+      unseen.has(it) == ((old unseen).has(it) and not group.has(it))
+    }
+
+    invariant every it in group { it == first or (old unseen).has(it) }
+    invariant every i in 0..done {
+      every other in unseen { not other.is_beside(group[i]) }
+    }
+
+    for k, direction in Direction.all {
+      invariant done < group.size
+        and group[done] == square
+        and are_joined(group)
+        and group[0] == first
+      invariant every it: Square {
+        unseen.has(it) == ((old unseen).has(it) and not group.has(it))
+      }
+
+      invariant every it in group { it == first or (old unseen).has(it) }
+      invariant every i in 0..done {
+        every other in unseen { not other.is_beside(group[i]) }
+      }
+
+      invariant every tried in Direction.all[..k] {
+        every other in unseen {
+          other.row != square.row + tried.down_by or other.column != square.column + tried.right_by
+        }
+      }
+
+      if square.next(direction) is some(next) and unseen.swap_remove(next) { group.push(next) }
+    }
+
+    done += 1
+  }
+
+  group
+}
+
+fn Square.next(self, direction: Direction) -> Square? {
+  Square {
+    row: try Size.of(@row + direction.down_by),
+    column: try Size.of(@column + direction.right_by),
+  }
 }
