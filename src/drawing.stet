@@ -149,11 +149,7 @@ pub fn Drawing.of(take layout: Layout) -> Drawing {
   claim tell_apart(result.layout.pieces, result.labels)
 
   var labels = List<Char>()
-  for i in 0..layout.pieces.size {
-    invariant labels.size == i and tell_apart(layout.pieces, labels)
-
-    labels.push(free_label(i, labels_beside(layout, labels)))
-  }
+  for i in 0..layout.pieces.size { labels.push(free_label(i, labels_beside(layout, labels))) }
 
   Drawing { layout, labels }
 }
@@ -182,10 +178,6 @@ fn labels_beside(layout: Layout, labels: [Char]) -> Set<Char> {
     }
 
     for k, direction in Direction.all {
-      invariant every j, label in labels {
-        if layout.pieces[j].touches(squares[..done]) { taken.has(label) }
-      }
-
       invariant every j, label in labels {
         every tried in Direction.all[..k] {
           if layout.pieces[j].covers(square.row + tried.down_by, square.column + tried.right_by) {

@@ -48,7 +48,6 @@ pub fn Pose.of(squares: [Square]) -> Pose {
   Square { row: top, column: left } = grid.corner(squares)
   moved = squares.map(square => moved_back(square, top, left))
   pose = Pose { squares: moved.sorted_by(square => (square.row, square.column)) }
-  prove pose.lies_at(squares, top, left)
   prove every other: Pose {
     every at: Square {
       if other.lies_at(squares, at.row, at.column) { other == pose }
@@ -65,10 +64,6 @@ proof fn touches_corner(squares: [Square], pose: Pose, at: Square) {
   require pose.lies_at(squares, at.row, at.column), squares.size > 0
   claim any square in squares { square.row == at.row }
   claim any square in squares { square.column == at.column }
-
-  moved = squares.map(square => moved_back(square, at.row, at.column))
-  permutation_has_same_items(pose.squares, moved)
-  permutation_size(pose.squares, moved)
 }
 
 proof fn has_one_pose(squares: [Square], a: Pose, a_at: Square, b: Pose, b_at: Square) {
@@ -78,10 +73,8 @@ proof fn has_one_pose(squares: [Square], a: Pose, a_at: Square, b: Pose, b_at: S
   if squares.size > 0 {
     touches_corner(squares, a, a_at)
     touches_corner(squares, b, b_at)
-    prove a_at == b_at
   }
 
-  prove is_permutation(a.squares, b.squares)
   permutation_sorted(a.squares, b.squares, (x, y) => (x.row, x.column) < (y.row, y.column))
 }
 
