@@ -128,16 +128,20 @@ spec fn shows_answer(text: [u8], tray: Tray, stock: Stock, style: Style) -> Bool
   }
 }
 
-// The text has nothing but some answers and a conclusion, which agrees with the status.
-spec fn shows_answers(outcome: Outcome, tray: Tray, stock: Stock, style: Style) -> Bool {
+// The text has nothing but some answers and this conclusion, which agrees with the status.
+spec fn shows_answers(
+  outcome: Outcome,
+  standing: Standing,
+  tray: Tray,
+  stock: Stock,
+  style: Style,
+) -> Bool {
   any answers: List<Text> {
-    any standing: Standing {
-      (every text in answers { shows_answer(text, tray, stock, style) })
-        and outcome.text == with_conclusion(answers, standing)
-        and (standing.best is none) == (answers.size == 0)
-        and (outcome.status is :jammed) == (answers.size > 0)
-        and (outcome.status is :not_jammed) == (answers.size == 0 and standing.is_complete)
-    }
+    (every text in answers { shows_answer(text, tray, stock, style) })
+      and outcome.text == with_conclusion(answers, standing)
+      and (standing.best is none) == (answers.size == 0)
+      and (outcome.status is :jammed) == (answers.size > 0)
+      and (outcome.status is :not_jammed) == (answers.size == 0 and standing.is_complete)
   }
 }
 
@@ -146,7 +150,9 @@ fn with_conclusion(answers: [Text], standing: Standing) -> Text {
 }
 
 fn find(tray: Tray, stock: Stock, options: FindOptions, style: Style) -> Outcome {
-  claim shows_answers(result, tray, stock, style)
+  claim any answer.confirm(_, _, _, _) returned standing {
+    shows_answers(result, standing, tray, stock, style)
+  }
 
   start = Clock.monotonic()
   var search = Search.new(tray, stock, options.show)
