@@ -22,6 +22,20 @@ test "the free group is as small as it can be" {
   expect free_in("CAAA..\nCABAB.\nC.BBB.", "I3 U5") == "right AB"
 }
 
+// A test's claim may be checked on only some of its calls, and this is checked on all of them.
+fn still_fits(layout: Layout, members: [Bool], direction: Direction) -> Bool {
+  var pieces = copy layout.pieces
+  for i, edit piece in pieces {
+    if not members[i] { continue }
+    for edit square in piece.squares {
+      square.row = Size.of(square.row + direction.down_by) else return false
+      square.column = Size.of(square.column + direction.right_by) else return false
+    }
+  }
+
+  members.has(true) and Layout.of(layout.tray, pieces) is not none
+}
+
 test "it agrees with the referee as pieces are added at random" (seed: u32) {
   puzzle = Puzzle.sample(seed, 7, 5)
   catalog = Catalog.new(puzzle.tray, puzzle.stock)
@@ -35,6 +49,7 @@ test "it agrees with the referee as pieces are added at random" (seed: u32) {
     if graph.free_group(catalog, placed) is some(group) {
       members = placed.map(it => group.members.has(it))
       claim referee.can_slide(layout, members, group.direction)
+      expect still_fits(layout, members, group.direction)
     } else {
       expect referee.judge(layout) == :jammed
     }

@@ -183,6 +183,11 @@ fn find(tray: Tray, stock: Stock, options: FindOptions, style: Style) -> Outcome
 }
 
 fn run(options: Options) -> Outcome {
+  claim if succeeds {
+    (any find(_, _, _, _) returned outcome { outcome == result })
+      or any check(_, _, _) returned outcome { outcome == result }
+  }
+
   style: Style = if options.plain { :plain } else { :outlined }
   match options.command {
     :find(tray, shapes, how) =>
