@@ -158,10 +158,6 @@ fn take_group(edit unseen: Set<Square>, first: Square) -> List<Square> {
   _ = unseen.swap_remove(first)
   var group: List<Square> = [first], done = 0
   while group.get(done) is some(square) {
-    invariant every it: Square {
-      unseen.has(it) == ((old unseen).has(it) and not group.has(it))
-    }
-
     invariant every it in group { it == first or (old unseen).has(it) }
 
     for k, direction in Direction.all {
@@ -173,7 +169,6 @@ fn take_group(edit unseen: Set<Square>, first: Square) -> List<Square> {
         unseen.has(it) == ((old unseen).has(it) and not group.has(it))
       }
 
-      invariant every it in group { it == first or (old unseen).has(it) }
       invariant every i in 0..done {
         every other in unseen { not other.is_beside(group[i]) }
       }
