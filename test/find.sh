@@ -44,15 +44,20 @@ expect_fewest 11x11 U5 14
 # The answer doesn't depend on the number of cores either.
 STET_CORES=1 "$PROGRAM" find 11x11 U5 --time 5m --plain | cmp - out
 
-# Arguments: the tray, the shapes, how many jams tie for the emptiest.
+# Arguments: the tray, the shapes, how many jams tie for the emptiest, and perhaps a time limit.
 expect_ties() {
-  "$PROGRAM" find "$1" $2 --time 5m --plain --show 1000000 > out 2> err
+  "$PROGRAM" find "$1" $2 --time "${4:-5m}" --plain --show 1000000 > out 2> err
   [ "$(grep -c '^Jammed' out)" = "$3" ] || fail "$1 $2 should have $3 emptiest jams"
 }
 
 expect_ties 8x8 I2 1
 expect_ties 12x12 T4 5
 expect_ties 11x11 U5 5
+
+# The ties that are already listed mustn't slow the search for more. Dominoes tile 26x2 in 196,418
+# ways, of which 610 are their own mirror images. The margin makes it too wide for an atlas.
+awk 'BEGIN { for (row = 0; row < 2; row++) print "#######.........................." }' > strip
+expect_ties strip I2 98514 20s
 
 # This is too large for an atlas, but its diagonal chain is as short as could cross it.
 expect_fewest 50x50 T4 33
