@@ -10,7 +10,8 @@ pub Score is Ordered
 pub type Capacity = Int where it >= 1
 
 // Its jams all tie for the best score, and none is a turn of another.
-pub type Gallery {
+// It may hold very many, so it's unique: no round of a search can copy it.
+pub unique type Gallery {
   pub readonly capacity: Capacity,
   pub readonly best: Score? = none,
   pub readonly jams: Set<List<Placement>> = Set(),
