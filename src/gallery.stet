@@ -15,6 +15,7 @@ pub unique type Gallery {
   pub readonly capacity: Capacity,
   pub readonly best: Score? = none,
   pub readonly jams: Set<List<Placement>> = Set(),
+  is_full: Bool = false,  // it wants no more ties
 }
 
 pub fn Gallery.new(capacity: Capacity) -> Gallery { Gallery { capacity } }
@@ -22,7 +23,7 @@ pub fn Gallery.new(capacity: Capacity) -> Gallery { Gallery { capacity } }
 // Would it keep a new jam with this score?
 pub fn Gallery.wants(self, score: Score) -> Bool {
   best = @best else return true
-  score < best or (score == best and @jams.size < @capacity)
+  score < best or (score == best and not @is_full)
 }
 
 pub fn Gallery.offer(edit self, catalog: Catalog, symmetry: Symmetry, pieces: [Placement]) {
@@ -41,18 +42,26 @@ pub fn Gallery.merge(edit self, other: Gallery) {
   }
 }
 
+// Returns a gallery to fill apart from this one and merge back. It wants the same scores, but has
+// only the first of the jams.
+pub fn Gallery.annex(self) -> Gallery {
+  var jams = Set<List<Placement>>()
+  if not @jams.is_empty() { jams.add(@jams.key_at(0)) }
+  Gallery { capacity: @capacity, best: @best, jams, is_full: @is_full }
+}
+
 // A worker's part of a round.
 data Job<W> { worker: W, gallery: Gallery, test_count: Int = 0 }
 
-// Has each worker fill a copy of the gallery, on any core, and merges those. `run` returns how many
-// tests it made, and this returns their sum.
+// Has each worker fill an annex, on any core, and merges those. `run` returns how many tests it
+// made, and this returns their sum.
 pub fn Gallery.fill_in_parallel<W: Owned>(
   edit self,
   edit workers: List<W>,
   run: pure fn(edit W, edit Gallery) -> Int,
 ) -> Int {
   var jobs = List<Job<W>>(), test_count = 0
-  for worker in take replace(edit workers, []) { jobs.push(Job { worker, gallery: self }) }
+  for worker in take replace(edit workers, []) { jobs.push(Job { worker, gallery: @annex() }) }
   jobs.parallel_each((_, edit job) => job.test_count = run(edit job.worker, edit job.gallery))
   for job in take jobs {
     @merge(job.gallery)
@@ -67,4 +76,5 @@ fn Gallery.keep(edit self, score: Score, take jam: List<Placement>) {
   if @best != score { @jams.clear() }
   @best = score
   @jams.add(jam)
+  @is_full = @jams.size == @capacity
 }

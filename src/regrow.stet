@@ -72,7 +72,7 @@ fn Regrower.step(edit self, catalog: Catalog, symmetry: Symmetry, edit gallery: 
 // starts, with ever wider beams.
 fn Regrower.start_attempt(edit self, catalog: Catalog, gallery: Gallery) {
   if gallery.best is some(best) and not (@score is some(own) and own <= best) {
-    @current = gallery.jams.keys()[0]
+    @current = gallery.jams.key_at(0)
     @score = best
     @culprit = none
   }

@@ -92,8 +92,7 @@ pub fn Search.second_opinion(self) -> Score? {
     return @gallery.best
   }
 
-  var gallery = Gallery.new(1), regrower = Regrower.new(@catalog, seed: 0)
-  gallery.merge(@gallery)
+  var gallery = @gallery.annex(), regrower = Regrower.new(@catalog, seed: 0)
   _ = regrower.run(@catalog, @symmetry, edit gallery, second_opinion_tests)
   gallery.best
 }
