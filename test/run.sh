@@ -31,6 +31,14 @@ awk 'BEGIN {
 expect_exit 1 "$PROGRAM" check large --plain
 expect_text out 'can slide right together'
 
+# An L with arms of 100,000 squares has few squares, though the box around it has ten billion.
+awk 'BEGIN {
+  for (i = 0; i < 100000; i++) printf "A"
+  for (i = 0; i < 100000; i++) print (i ? "A" : "")
+}' > ell
+expect_exit 0 timeout 20 "$PROGRAM" check ell
+expect_text out 'Jammed by 1 piece, covering 199,999 of 199,999 squares'
+
 expect_exit 2 "$PROGRAM" check missing
 expect_text err 'no such file or folder'
 
