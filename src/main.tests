@@ -1,5 +1,7 @@
 // These tests run the real main on a simulated machine.
 import clock { FakeClock }
+import random
+import tasks
 import server/scenarios { CommandResult, run_command }
 import ./plain
 import ./reference
@@ -64,6 +66,20 @@ test "check compares the pieces with a stock, if it's given one" with scenarios 
     expect run_command("check pinwheel xx:lots")
       == refusal("xx:lots: expected a count of 0 or more after the colon")
   })
+}
+
+// The box around each of these has 400 million squares.
+test "check takes time by the squares that are drawn, and not by the box around them" (seed: u32) {
+  var rng = random.new(seed)
+  symbols: List<Text> = [" ", "#", ".", "A", "B"]
+  var lines = List.filled_by(20_000, _ => symbols[rng.below(5)].repeat(rng.below(2)))
+  lines[rng.below(lines.size)] = symbols[rng.below(5)].repeat(20_000) + "C"
+  style: Style = if rng.chance(0.8) { :outlined } else { :plain }
+  outcome = tasks.isolated(limits: tasks.Limits { cpu: :total(5s) }, () => {
+    check(Drawing.parse(lines.join("\n")), stock_of(""), style)
+  })
+
+  expect outcome.text.starts_with(if outcome.status is :jammed { "Jammed" } else { "It rattles" })
 }
 
 test "find draws the emptiest jam" with scenarios {
