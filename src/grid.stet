@@ -70,6 +70,8 @@ pub fn Tray.width(self) -> Size {
   @rows.map(row => row.size).max() else 0
 }
 
+pub fn Tray.row_width(self, row: Int) -> Size { @rows.get(row)?.size else 0 }
+
 // Visits the floor's squares in reading order.
 pub inline fn Tray.each_floor(self, visit: fn(Square)) {
   for row, line in @rows {

@@ -26,11 +26,11 @@ pub fn draw(layout: Layout, marks: [Char]) -> Text {
   require marks.size == layout.pieces.size
   claim result.bytes == picture_of(layout, marks)
 
-  width = layout.tray.width()
   var lines = List<Text>()
   for row in 0..layout.tray.height() + 1 {
     invariant lines.map(line => line.bytes) == lines_of(layout, marks, row)
 
+    width = max(layout.tray.row_width(row - 1), layout.tray.row_width(row))
     var edges = "", middles = ""
     for column in 0..width + 1 {
       invariant edges.bytes == edges_of(layout, row, column)

@@ -17,3 +17,16 @@ test "pieces and the tray are outlined, and empty floor is dotted" {
 
     """
 }
+
+table Symbol | text: Str {
+  floor      | "."
+  wall       | "#"
+  a          | "A"
+  b          | "B"
+}
+
+test "a short row is drawn as if it were filled out with wall" (rows: List<List<Symbol>>) {
+  lines = rows.map(row => row.map(symbol => symbol.text).join("")) + ["."]
+  width = lines.sum(line => line.size)
+  expect drawn(lines.join("\n")) == drawn(lines.map(line => line.pad_end(width, '#')).join("\n"))
+}

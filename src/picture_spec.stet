@@ -8,11 +8,25 @@ pub spec fn picture_of(layout: Layout, marks: [Char]) -> List<u8> {
 // Each of the first rows has a line of text for its top edge, and one through its middle.
 spec fn lines_of(layout: Layout, marks: [Char], count: Int) -> List<List<u8>> {
   if count <= 0 { return [] }
-  (row, width) = (count - 1, layout.tray.width() + 1)
+  (row, width) = (count - 1, columns_in(layout, count - 1))
   lines_of(layout, marks, row) + [
     edges_of(layout, row, width).trim_end_chars(blank),
     middles_of(layout, marks, row, width).trim_end_chars(blank),
   ]
+}
+
+// A row's text goes on until both it and the row above have ended.
+spec fn columns_in(layout: Layout, row: Int) -> Int {
+  claim every column: Int {
+    if column >= result {
+      not has_line_above(layout, row, column)
+        and not has_line_left(layout, row, column)
+        and not has_line_left(layout, row - 1, column)
+        and region(layout, row, column) == -2
+    }
+  }
+
+  1 + max(layout.tray.rows.get(row - 1)?.size else 0, layout.tray.rows.get(row)?.size else 0)
 }
 
 spec fn edges_of(layout: Layout, row: Int, count: Int) -> List<u8> {
