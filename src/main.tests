@@ -134,6 +134,15 @@ test "find refuses a bad tray" with scenarios {
   })
 }
 
+test "find refuses a tray that wouldn't fit in memory" with scenarios {
+  with_tool(() => {
+    (width, height) = each((12, 120_000_000_000), (72_057_594_037_927_936, 1))
+    expect run_command("find {width}x{height} T4") == refusal(
+      "a tray of {width} by {height} squares would take more memory than this machine has"
+    )
+  })
+}
+
 // Returns the pieces and the squares of the first jam that's drawn.
 fn drawn_score(text: Str) -> (Int, Int)? {
   words = (try text.strip_prefix("Jammed by ")).words().list()
