@@ -2,6 +2,7 @@
 import clock { FakeClock }
 import random
 import tasks
+import unix { FakeMachine, Machine }
 import server/scenarios { CommandResult, run_command }
 import ./plain
 import ./reference
@@ -134,12 +135,44 @@ test "find refuses a bad tray" with scenarios {
   })
 }
 
+fn no_room(width: Int, height: Int) -> CommandResult {
+  refusal("a tray of {width} by {height} squares would take more memory than this machine has")
+}
+
 test "find refuses a tray that wouldn't fit in memory" with scenarios {
   with_tool(() => {
     (width, height) = each((12, 120_000_000_000), (72_057_594_037_927_936, 1))
-    expect run_command("find {width}x{height} T4") == refusal(
-      "a tray of {width} by {height} squares would take more memory than this machine has"
-    )
+    expect run_command("find {width}x{height} T4") == no_room(width, height)
+  })
+}
+
+const small_memory = 16 << 20
+
+fn main_in_small_memory() -> u8 {
+  tasks.isolated(limits: tasks.Limits { memory: small_memory }, main) catch _ { 102 }
+}
+
+// Only a tray of over 10,000 squares may be refused. A drawn one is as large as the box around it.
+test "find sets up any tray within the machine's memory, or else refuses it" (seed: u32)
+    with scenarios,
+      Machine = FakeMachine { memory_info: unix.Memory { total: small_memory, available: 0 } } {
+  set_time_limit(120s)
+  var rng = random.new(seed)
+  is_drawn = rng.chance(0.3)
+  most_bits = if is_drawn or rng.chance(0.7) { 15 } else { 56 }
+  width = 1 + rng.below(1 << rng.below(most_bits))
+  height = 1 + rng.below(1 << rng.below(most_bits))
+  shapes = ["O1", "I2", "T4", "tetrominoes", "pentominoes"][rng.below(5)]
+  scenarios.run(main_in_small_memory, autostart: false, () => {
+    result = if is_drawn {
+      run_command("find - {shapes} -t 0s", input: ".".repeat(width) + "\n.".repeat(height - 1))
+    } else {
+      run_command("find {width}x{height} {shapes} -t 0s")
+    }
+
+    if result.exit_code != 4 {
+      expect result == no_room(width, height) and width > 10_000 / height
+    }
   })
 }
 
