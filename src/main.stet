@@ -2,6 +2,7 @@
 import cli
 import io
 import system
+import unix { Machine }
 import ./answer { Standing }
 import ./drawing { Drawing }
 import ./gallery { Capacity }
@@ -54,9 +55,11 @@ fn read_drawing(file: cli.FileOrDash) -> Drawing {
 }
 
 // Reads WIDTHxHEIGHT, or else the drawing in the file of that name.
-fn read_tray(argument: cli.FileOrDash) -> Tray {
+fn read_tray(argument: cli.FileOrDash, stock: Stock) -> Tray {
   if argument.text().cut('x') is (across, some(down)) and is_number(across) and is_number(down) {
-    return Tray.rectangle(parse_side(across), parse_side(down))
+    (width, height) = (parse_side(across), parse_side(down))
+    require_memory(width, height, stock)
+    return Tray.rectangle(width, height)
   }
 
   layout = read_drawing(argument).layout
@@ -64,7 +67,17 @@ fn read_tray(argument: cli.FileOrDash) -> Tray {
     fail BadInput { message: "the tray already has pieces in it" }
   }
 
+  require_memory(layout.tray.width(), layout.tray.height(), stock)
   layout.tray
+}
+
+// If the machine won't say how much it has, any tray may be tried.
+fn require_memory(width: Size, height: Size, stock: Stock) {
+  :ok(memory) = Machine.memory() else return
+  if search.rough_memory(width, height, stock) <= F64(memory.total) { return }
+  fail BadInput {
+    message: "a tray of {width} by {height} squares would take more memory than this machine has",
+  }
 }
 
 fn is_number(text: Str) -> Bool {
@@ -190,8 +203,10 @@ fn run(options: Options) -> Outcome {
 
   style: Style = if options.plain { :plain } else { :outlined }
   match options.command {
-    :find(tray, shapes, how) =>
-      find(read_tray(tray), read_stock(shapes, options.turning), how, style)
+    :find(tray, shapes, how) => {
+      stock = read_stock(shapes, options.turning)
+      find(read_tray(tray, stock), stock, how, style)
+    }
     :check(file, shapes) => check(read_drawing(file), read_stock(shapes, options.turning), style)
   }
 }

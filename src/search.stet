@@ -63,6 +63,13 @@ pub fn Search.new(
   Search { catalog, symmetry, gallery: Gallery.new(capacity), exhaustive, regrower_count }
 }
 
+// Returns about how many bytes it takes to search a large tray. Each worker has a few bits for each
+// square and pose, and there's more for each row and column. The figures were measured.
+pub fn rough_memory(width: Size, height: Size, stock: Stock) -> F64 {
+  poses = stock.kinds.sum(kind => if kind.limit == 0 { 0 } else { kind.poses.size })
+  F64(width) * F64(height) * F64(16 + 12 * poses) + 128.0 * F64(width + height)
+}
+
 // Returns the pieces of each of the emptiest jams so far.
 pub fn Search.jams(self) -> List<List<Piece>> {
   @gallery.jams.keys().sorted().map(jam => jam.map(placement => @catalog.piece(placement)))

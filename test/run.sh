@@ -42,5 +42,9 @@ expect_text out 'Jammed by 1 piece, covering 199,999 of 199,999 squares'
 expect_exit 2 "$PROGRAM" check missing
 expect_text err 'no such file or folder'
 
+# This asks the real machine how much memory it has.
+expect_exit 2 "$PROGRAM" find 12x120000000000 T4
+expect_text err 'more memory than this machine has'
+
 expect_exit 0 "$PROGRAM" --help
 expect_text out usage
