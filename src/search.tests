@@ -1,3 +1,4 @@
+import tasks
 import ./drawing { Drawing }
 import ./plain { score }
 import ./position { Position }
@@ -171,4 +172,20 @@ test "a second opinion notices that a quick search has lost its jams" {
 
   search.gallery = Gallery.new(1)
   expect search.second_opinion() is not none
+}
+
+// The estimate is for open floor, and many walls inside the tray may take a few times more.
+fn check_memory(tray: Tray, stock: Stock) {
+  estimate = rough_memory(tray.width(), tray.height(), stock).to_int() else panic("it's small")
+  tasks.isolated(limits: tasks.Limits { memory: 8 * estimate }, () => {
+    var search = Search.new(tray, stock, 1, regrower_count: 0)
+    for _ in 0..40 {
+      if not search.is_complete() { search.run_round(1000) }
+    }
+  })
+}
+
+test "a tray that's full of niches takes about as much memory as any other" {
+  rows = List.filled_by(101, row => List.filled_by(101, column => row % 2 == 0 and column % 2 == 0))
+  check_memory(Tray { rows }, stock_of("O1"))
 }
