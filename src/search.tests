@@ -1,3 +1,4 @@
+import random
 import tasks
 import ./drawing { Drawing }
 import ./plain { score }
@@ -188,4 +189,16 @@ fn check_memory(tray: Tray, stock: Stock) {
 test "a tray that's full of niches takes about as much memory as any other" {
   rows = List.filled_by(101, row => List.filled_by(101, column => row % 2 == 0 and column % 2 == 0))
   check_memory(Tray { rows }, stock_of("O1"))
+}
+
+test "so does one with any pattern of walls, however often the work is split" (seed: u32) {
+  set_time_limit(120s)
+  var rng = random.new(seed)
+  (side, period) = (80 + rng.below(40), 2 + rng.below(4))
+  tile = List.filled_by(period, _ => List.filled_by(period, _ => rng.chance(0.6)))
+  rows = List.filled_by(side, row => List.filled_by(side, column => {
+    tile[min(row, side - 1 - row) % period][min(column, side - 1 - column) % period]
+  }))
+
+  check_memory(Tray { rows }, stock_of(["O1", "I2", "I3", "L3", "T4", "I2:9 L3"][rng.below(6)]))
 }
