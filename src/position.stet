@@ -116,9 +116,12 @@ pub fn Position.pop(edit self, catalog: Catalog) {
   @trail.truncate(checkpoint.trail_size)
 }
 
-// Rules out a placement for as long as the last piece stays.
+// Rules out a placement for as long as the last piece stays, or for good if there's none.
 pub fn Position.forbid(edit self, placement: Placement) {
-  @trail.push(Word { index: placement >> 6, bits: @allowed.words[placement >> 6] })
+  if not @pieces.is_empty() {
+    @trail.push(Word { index: placement >> 6, bits: @allowed.words[placement >> 6] })
+  }
+
   @allowed.remove(placement)
 }
 
