@@ -7,7 +7,7 @@ import ./answer { Standing }
 import ./drawing { Drawing }
 import ./gallery { Capacity }
 import ./grid { Direction, Tray }
-import ./layout { Layout }
+import ./layout { Layout, Piece }
 import ./referee { Group }
 import ./report { Style }
 import ./search { Search }
@@ -131,26 +131,29 @@ fn check(drawing: Drawing, stock: Stock, style: Style) -> Outcome {
   }
 }
 
-// The text draws a jam of this tray, with pieces from this stock.
-spec fn shows_answer(text: [u8], tray: Tray, stock: Stock, style: Style) -> Bool {
+// The text draws these pieces, which jam this tray and are from this stock.
+spec fn shows_answer(text: [u8], pieces: [Piece], tray: Tray, stock: Stock, style: Style) -> Bool {
   any layout: Layout {
     layout.tray == tray
+      and layout.pieces == pieces
       and referee.is_jammed(layout)
       and stock.supplies(layout.pieces)
       and report.shows_jam(text, layout, style)
   }
 }
 
-// The text has nothing but some answers and this conclusion, which agrees with the status.
+// The text has nothing but these jams and this conclusion, which agrees with the status.
 spec fn shows_answers(
   outcome: Outcome,
+  jams: [List<Piece>],
   standing: Standing,
   tray: Tray,
   stock: Stock,
   style: Style,
 ) -> Bool {
   any answers: List<Text> {
-    (every text in answers { shows_answer(text, tray, stock, style) })
+    answers.size == jams.size
+      and (every i, text in answers { shows_answer(text, jams[i], tray, stock, style) })
       and outcome.text == with_conclusion(answers, standing)
       and (standing.best is none) == (answers.size == 0)
       and (outcome.status is :jammed) == (answers.size > 0)
@@ -163,8 +166,14 @@ fn with_conclusion(answers: [Text], standing: Standing) -> Text {
 }
 
 fn find(tray: Tray, stock: Stock, options: FindOptions, style: Style) -> Outcome {
-  claim any answer.confirm(_, _, _, _) returned standing {
-    shows_answers(result, standing, tray, stock, style)
+  claim any answer.confirm(checked, _, _, _) returned standing {
+    shows_answers(result, checked, standing, tray, stock, style)
+  }
+
+  claim before answer.confirm(_, other, fewest, is_complete) {
+    (last Search.second_opinion returned score and score == other)
+      and last Search.fewest_possible returned fewest
+      and last Search.is_complete returned is_complete
   }
 
   start = Clock.monotonic()
@@ -177,7 +186,8 @@ fn find(tray: Tray, stock: Stock, options: FindOptions, style: Style) -> Outcome
   jams = search.jams()
   var answers = List<Text>()
   for i, pieces in jams {
-    invariant answers.size == i and every text in answers { shows_answer(text, tray, stock, style) }
+    invariant answers.size == i
+      and every j, text in answers { shows_answer(text, jams[j], tray, stock, style) }
 
     answers.push(report.found(answer.certify(tray, stock, pieces), proof_only(stock), style))
   }
