@@ -222,9 +222,17 @@ fn run(options: Options) -> Outcome {
 }
 
 fn main() -> u8 {
+  claim cli.read called
+  claim after cli.read<Options>(_) returned options { run(options) called }
   claim every run(_) returned outcome {
-    result == 3 or (io.printed() == outcome.text.bytes and result == outcome.status.exit_code)
+    if io.with_stdout failed _ {
+      result == 3
+    } else {
+      io.printed() == outcome.text.bytes and result == outcome.status.exit_code
+    }
   }
+
+  claim if run failed _ { result == 2 and io.printed() == [] }
 
   options = cli.read<Options>("rattle") catch e { return cli.report(e) }
   outcome = run(options) catch e {
