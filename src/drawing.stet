@@ -52,11 +52,28 @@ pub spec fn Drawing.is_read_from(self, symbols: [List<Char>]) -> Bool {
     }
 }
 
+spec fn is_known(symbol: Char) -> Bool {
+  symbol is '#' | ' ' | '.' | '0'..='9' or unicode.is_letter(symbol)
+}
+
+pub spec fn are_known(symbols: [List<Char>]) -> Bool {
+  every line in symbols {
+    every symbol in line { is_known(symbol) }
+  }
+}
+
+pub spec fn shows_floor(symbols: [List<Char>]) -> Bool {
+  any line in symbols {
+    any symbol in line { symbol is not '#' | ' ' }
+  }
+}
+
 pub fn symbols_in(text: Str) -> List<List<Char>> { text.lines().map(line => line.char_list()) }
 
 // Lists the pieces in the reading order of their first squares.
 pub fn Drawing.parse(text: Str) -> Drawing {
   claim if succeeds { result.is_read_from(symbols_in(text)) }
+  claim succeeds == (are_known(symbols_in(text)) and shows_floor(symbols_in(text)))
 
   symbols = symbols_in(text)
   var labeled = labeled_pieces(symbols)
@@ -72,6 +89,7 @@ pub fn Drawing.parse(text: Str) -> Drawing {
 }
 
 fn labeled_pieces(symbols: [List<Char>]) -> List<(Char, Piece)> {
+  claim succeeds == are_known(symbols)
   claim if succeeds {
     every it in result { is_piece_of(it.1, it.0, symbols) }
   }
@@ -120,6 +138,7 @@ spec fn lists_labels(
 }
 
 fn squares_by_label(symbols: [List<Char>]) -> Map<Char, List<Square>> {
+  claim succeeds == are_known(symbols)
   claim if succeeds { lists_labels(result, symbols, symbols.size, 0) }
 
   var by_label = Map<Char, List<Square>>()

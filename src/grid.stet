@@ -101,10 +101,11 @@ pub spec fn Square.is_beside(self, other: Square) -> Bool {
   (@row - other.row).abs() + (@column - other.column).abs() == 1
 }
 
-// There's at least one square, and each of the rest is beside an earlier one.
+// There's at least one square, and each of the rest is new and is beside an earlier one.
 pub spec fn are_joined(squares: [Square]) -> Bool {
   squares.size > 0 and every i in 1..squares.size {
-    any j in 0..i { squares[i].is_beside(squares[j]) }
+    (every j in 0..i { squares[i] != squares[j] })
+      and any j in 0..i { squares[i].is_beside(squares[j]) }
   }
 }
 
