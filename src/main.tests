@@ -69,6 +69,56 @@ test "check compares the pieces with a stock, if it's given one" with scenarios 
   })
 }
 
+// A shape as rows of x and period. It's turned here with none of the program's code.
+type Rows = List<Text>
+
+fn mirrored(rows: Rows) -> Rows {
+  rows.map(row => row.char_list().reversed().map(it => "{it}").join(""))
+}
+
+fn rotated(rows: Rows) -> Rows {
+  List.filled_by(rows[0].size, i => rows.reversed().map(row => "{Char(row[i])}").join(""))
+}
+
+fn ways_to_face(rows: Rows, turning: Turning) -> List<Rows> {
+  var ways: List<Rows> = [rows]
+  if turning == :fixed { return ways }
+  for i in 0..3 { ways.push(rotated(ways[i])) }
+  if turning == :flip { ways + ways.map(way => mirrored(way)) } else { ways }
+}
+
+// The search's tests take the stock as given, so this is what ties it to the user's words.
+test "a stock has just the pieces that the command line gives" (seed: u32) with scenarios {
+  var rng = random.new(seed)
+  bases: List<Rows> = [["xx"], ["x.", "xx"], ["x.", "x.", "xx"], [".xx", "xx."], ["xxx", ".x."]]
+  choices = List.filled_by(2, _ => bases[rng.below(5)]).flat_map(it => ways_to_face(it, :flip))
+  turning = Turning.all[rng.below(3)]
+  plenty = 5
+  given = List.filled_by(1 + rng.below(8), _ => (choices[rng.below(16)], rng.below(plenty + 1)))
+  words =
+    given.map(((rows, count)) => rows.join("/") + if count == plenty { "" } else { ":{count}" })
+  used = List.filled_by(1 + rng.below(plenty), _ => choices[rng.below(16)])
+  is_enough = used.all(piece => {
+    ways = ways_to_face(piece, turning)
+    used.count(it => ways.has(it)) <= given.filter(it => ways.has(it.0)).sum(it => it.1)
+  })
+
+  // Each piece is walled in, above one square of empty floor.
+  layout = used.map(rows => rows.join("\n").replace(".", "#") + "\n#\n.\n#\n").join("")
+  covered = layout.count("x")
+  with_tool(() => {
+    result =
+      run_command("check - --plain --turning {turning.name} {words.join(" ")}", input: layout)
+    if is_enough {
+      pieces = if used.size == 1 { "1 piece" } else { "{used.size} pieces" }
+      heading = "Jammed by {pieces}, covering {covered} of {covered + used.size} squares:"
+      expect result == CommandResult { stdout: "{heading}\n{layout}" }
+    } else {
+      expect result.exit_code == 2 and result.stdout == "" and result.stderr.contains("piece")
+    }
+  })
+}
+
 // The box around each of these has 400 million squares.
 test "check takes time by the squares that are drawn, and not by the box around them" (seed: u32) {
   var rng = random.new(seed)
@@ -88,6 +138,14 @@ test "find draws the emptiest jam" with scenarios {
     expect run_command("find 3x3 xx --plain") == CommandResult {
       stdout: "Jammed by 4 pieces, covering 8 of 9 squares:\nAAB\nC.B\nCDD\n\nNo jam is emptier.\n",
     }
+  })
+}
+
+test "a tray's width comes before its height" with scenarios {
+  with_tool(() => {
+    expect run_command("find 3x2 xxx/xxx --turning fixed --plain").stdout
+      .contains(":\nAAA\nAAA\n\n")
+    expect run_command("find 2x3 xxx/xxx --turning fixed").exit_code == 1
   })
 }
 

@@ -42,6 +42,11 @@ expect_text out 'Jammed by 1 piece, covering 199,999 of 199,999 squares'
 expect_exit 2 "$PROGRAM" check missing
 expect_text err 'no such file or folder'
 
+if [ -w /dev/full ]; then
+  expect_exit 3 sh -c '"$PROGRAM" check pinwheel > /dev/full'
+  expect_text err 'the output is incomplete'
+fi
+
 # This asks the real machine how much memory it has.
 expect_exit 2 "$PROGRAM" find 12x120000000000 T4
 expect_text err 'more memory than this machine has'
