@@ -22,6 +22,7 @@ expect_fewest() {
 for n in 4 5 7 8 10 11 13 14; do expect_fewest "${n}x$n" T4 $((2 * n / 3)); done
 
 expect_fewest 7x7 I2 22
+expect_fewest 12x12 I2 62
 expect_fewest 10x10 U5 12
 expect_fewest 10x10 pentominoes:1 5
 
