@@ -7,6 +7,10 @@
 - SPEC.md doesn't say whether a piece may be turned or flipped over. Both are allowed, unless the
   user says otherwise.
 - Nothing slides in an empty tray, but that's no puzzle. A jammed tray has at least one piece.
+- SPEC.md sets no limit on a tray or a stock, and doesn't mention time. `-t` can't interrupt the work
+  of listing placements, which takes 2 s for all 369 octominoes, 3 s for `5000x5000 T4` and over half a
+  minute for a shape of 22,000 squares. Should `-t` cut that short, with no answer, or should sizes
+  have a fixed limit? For now, `find` only refuses a tray that's too large for the machine's memory.
 
 ## Rules that must always hold
 1. In a tray that's called jammed, no set of pieces can slide along a row or a column, even if each
@@ -24,7 +28,10 @@
   can't fit or have a count of 0 make no difference.
 - A search that finishes gives the same answer on every run, on any number of cores. If more trays
   tie than were asked for, it draws the first that it finds, so another version may draw others.
-- The time limit is looked at between rounds of the search, so a huge tray can overrun it.
+- The time limit is looked at between rounds of the search. Setting up and drawing aren't cut short, so
+  a huge tray, a huge stock or very many ties can overrun it.
+- A tray that's refused for its memory is bad input. If the machine won't say how much it has, any tray
+  is tried.
 - In a drawing, squares with the same letter are one piece only if they're joined edge to edge. `find`
   uses letters again after 52 pieces, but never on pieces that touch.
 - The group that `check` names is everything that would slide if the tray were tilted, in the first of

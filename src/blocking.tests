@@ -22,7 +22,8 @@ test "the free group is as small as it can be" {
   expect free_in("CAAA..\nCABAB.\nC.BBB.", "I3 U5") == "right AB"
 }
 
-// A test's claim may be checked on only some of its calls, and this is checked on all of them.
+// Moves the members for real. stet samples any claim that one run of a test reaches over about a
+// thousand times, and so calls the test below partly tested. This is checked on every call.
 fn still_fits(layout: Layout, members: [Bool], direction: Direction) -> Bool {
   var pieces = copy layout.pieces
   for i, edit piece in pieces {
