@@ -1,16 +1,8 @@
 # Notes
 
 ## Open questions
-- SPEC.md asks both for "as few pieces as possible" and for "the emptiest" trays. With shapes of
-  different sizes these can disagree. Fewest pieces wins, and the fewest covered squares breaks a
-  tie.
-- SPEC.md doesn't say whether a piece may be turned or flipped over. Both are allowed, unless the
-  user says otherwise.
-- Nothing slides in an empty tray, but that's no puzzle. A jammed tray has at least one piece.
-- SPEC.md sets no limit on a tray or a stock, and doesn't mention time. `-t` can't interrupt the work
-  of listing placements, which takes 2 s for all 369 octominoes, 3 s for `5000x5000 T4` and over half a
-  minute for a shape of 22,000 squares. Should `-t` cut that short, with no answer, or should sizes
-  have a fixed limit? For now, `find` only refuses a tray that's too large for the machine's memory.
+- The ticket puts no limit on `--pieces`, but a count after a shape has always had to fit in 63 bits.
+  So does N, and so does the sum that `all` stands for. Anything larger is bad input. Is that enough?
 
 ## Rules that must always hold
 1. In a tray that's called jammed, no set of pieces can slide along a row or a column, even if each
@@ -20,8 +12,28 @@
 4. If my layout is rejected, the group that's named really moves in the direction that's named.
 5. If I'm told that no emptier tray exists, or that the tray can't be jammed, that's true. So is
    whatever I'm told of the fewest pieces when time runs out.
+6. A count without "At least" is exact, whatever else is in the stock. It's how many trays `find` draws
+   for just that set, with `--pieces all` and a large enough `-n`.
+7. "At least" never overstates, and "That's every jam" means that no set is missing.
+8. With `--pieces`, whatever is drawn or counted is a jam of exactly that many of my pieces, and the
+   last line is true.
+9. The memory that `count` takes doesn't grow with the number of solutions.
 
 ## Other rules
+- Fewest pieces wins, and the fewest covered squares breaks a tie. So without `--pieces`, if the shapes
+  whose count isn't 0 differ in size, a finished `find` says "No jam has fewer pieces, or as few that
+  cover fewer squares." A shape that can't fit counts for that too.
+- An empty tray is no jam.
+- With `--pieces`, a jam counts even if it would stay jammed with some pieces removed, or is in several
+  parts that don't touch.
+- `--pieces all` is the sum of the stock's counts, even of shapes that can't fit. It's bad input if
+  that's 0, or if a shape is unlimited.
+- `count` spells a shape as it was first given, even if that was with a count of 0, and a family's
+  members by their own names. Shapes are in ASCII order of those spellings. Lines go by fewest
+  solutions, then in ASCII order of the set, whose counts have no commas.
+- For `count`, a turn makes no new solution if it leaves the tray and that set as they were. So a set and
+  its mirror image each get a line, if pieces can't be flipped.
+- If time runs out without `--pieces`, `count` lists only sets of the fewest pieces found so far.
 - Pieces only slide. Twisting a piece in the tray or lifting it out doesn't count as a move.
 - Trays that are rotations or reflections of each other count once, if that turn leaves both the tray
   and the stock as they were. It may swap two shapes of which there are equally many, and shapes that
@@ -38,5 +50,6 @@
   up, down, left and right in which anything does.
 - A layout with no pieces, or one that the given stock can't supply, is bad input and not a rejection,
   since there may be no group to name.
-- The counts of a shape that's given twice are added together. A shape that can't fit is ignored.
+- The counts of a shape that's given twice are added together. A shape that can't fit is never
+  placed.
 - A tray's argument that looks like 8x6 is a size. For a file of that name, write ./8x6.
