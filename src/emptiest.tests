@@ -52,7 +52,8 @@ fn check_search(
   loop {
     (jams, rival) = (search.jams(), search.second_opinion())
     standing = answer.confirm(jams, rival, search.fewest_possible(), search.is_complete())
-    plain.expect_true(report.conclusion(standing), first_score(jams), first_score(ties))
+    conclusion = report.conclusion(standing, puzzle.stock)
+    plain.expect_true(conclusion, first_score(jams), first_score(ties))
     if search.is_complete() { break }
     search.run_round(100)
   }

@@ -154,15 +154,15 @@ spec fn shows_answers(
   any answers: List<Text> {
     answers.size == jams.size
       and (every i, text in answers { shows_answer(text, jams[i], tray, stock, style) })
-      and outcome.text == with_conclusion(answers, standing)
+      and outcome.text == with_conclusion(answers, standing, stock)
       and (standing.best is none) == (answers.size == 0)
       and (outcome.status is :jammed) == (answers.size > 0)
       and (outcome.status is :not_jammed) == (answers.size == 0 and standing.is_complete)
   }
 }
 
-fn with_conclusion(answers: [Text], standing: Standing) -> Text {
-  answers.map(text => text + "\n").join("") + report.conclusion(standing) + "\n"
+fn with_conclusion(answers: [Text], standing: Standing, stock: Stock) -> Text {
+  answers.map(text => text + "\n").join("") + report.conclusion(standing, stock) + "\n"
 }
 
 fn find(tray: Tray, stock: Stock, options: FindOptions, style: Style) -> Outcome {
@@ -202,7 +202,7 @@ fn find(tray: Tray, stock: Stock, options: FindOptions, style: Style) -> Outcome
     :undecided
   }
 
-  Outcome { text: with_conclusion(answers, standing), status }
+  Outcome { text: with_conclusion(answers, standing, stock), status }
 }
 
 fn run(options: Options) -> Outcome {

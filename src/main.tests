@@ -141,6 +141,21 @@ test "find draws the emptiest jam" with scenarios {
   })
 }
 
+test "with shapes of different sizes, find doesn't call its jam the emptiest" with scenarios {
+  with_tool(() => {
+    last_line = "\nNo jam has fewer pieces, or as few that cover fewer squares.\n"
+    expect run_command("find 6x6 I2 O4 --plain") == CommandResult {
+      stdout: "Jammed by 9 pieces, covering 36 of 36 squares:\n"
+        + "AABBCC\nAABBCC\nDDEEFF\nDDEEFF\nGGHHII\nGGHHII\n"
+        + last_line,
+    }
+
+    expect run_command("find 3x3 I2 I5").stdout.ends_with(last_line)
+    expect run_command("find 4x4 {each("I2 O4:0", "T4 O4")}").stdout
+      .ends_with("\nNo jam is emptier.\n")
+  })
+}
+
 test "a tray's width comes before its height" with scenarios {
   with_tool(() => {
     expect run_command("find 3x2 xxx/xxx --turning fixed --plain").stdout

@@ -97,7 +97,8 @@ pub fn expect_each_once(puzzle: Puzzle, found: [Jam], emptiest: [Jam]) {
 // Reads the last line that `find` prints as a user would, and expects it to be true. The scores are
 // those of the jam that's drawn above it and of the emptiest that there is.
 pub fn expect_true(conclusion: Str, drawn: (Int, Int)?, emptiest: (Int, Int)?) {
-  if conclusion == "No jam is emptier." {
+  if conclusion is "No jam is emptier."
+      | "No jam has fewer pieces, or as few that cover fewer squares." {
     expect drawn is not none and drawn == emptiest
   } else if conclusion == "These pieces can't jam this tray." {
     expect emptiest is none

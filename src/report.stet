@@ -40,12 +40,14 @@ pub fn found(layout: Layout, stock: ProofOnly<Stock>, style: Style) -> Text {
 }
 
 // Says how much the search has settled.
-pub fn conclusion(standing: Standing) -> Text {
+pub fn conclusion(standing: Standing, stock: Stock) -> Text {
   Standing { best, fewest_possible, is_complete } = standing
   at_least = "at least {fewest_possible.with_noun("piece", "pieces")}"
   match (best?.pieces, is_complete) {
     (none, true) => "These pieces can't jam this tray."
     (none, false) => "Time ran out before a jam was found. One would take {at_least}."
+    (some(_), true) if stock.has_mixed_sizes() =>
+      "No jam has fewer pieces, or as few that cover fewer squares."
     (some(_), true) => "No jam is emptier."
     (some(count), false) if count == fewest_possible =>
       "No jam has fewer pieces, but time ran out before all those with as few were tried."

@@ -1,8 +1,9 @@
 import ./gallery { Score }
+import ./samples { stock_of }
 
 fn conclusion_of(pieces: Int?, fewest_possible: Int, is_complete: Bool) -> Text {
   best = pieces.map(count => Score { pieces: count, squares: count })
-  conclusion(Standing { best, fewest_possible, is_complete })
+  conclusion(Standing { best, fewest_possible, is_complete }, stock_of("T4"))
 }
 
 test conclusion_of {

@@ -40,6 +40,12 @@ fn parse_count(digits: Str) -> Int {
 // A total that's too large for an Int can't be used up either.
 fn add_limits(a: Int?, b: Int?) -> Int? { (try a).checked_add(try b) }
 
+// Do the shapes whose count isn't 0 differ in size?
+pub fn Stock.has_mixed_sizes(self) -> Bool {
+  sizes = @kinds.filter(kind => kind.limit != 0).map(kind => kind.poses[0].squares.size)
+  sizes.min() != sizes.max()
+}
+
 pub spec fn Stock.supplies(self, pieces: [Piece]) -> Bool {
   (every piece in pieces {
     any kind in @kinds { kind.has_shape_of(piece) }
