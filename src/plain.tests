@@ -32,23 +32,43 @@ pub fn placings(tray: Tray, poses: [Pose]) -> List<Piece> {
 }
 
 // Returns all the emptiest jams, by asking the referee about every packing.
-pub fn by_every_packing(puzzle: Puzzle) -> List<Jam> {
-  var pieces = List<Piece>(), best = List<Jam>()
-  choices = puzzle.stock.kinds.flat_map(kind => placings(puzzle.tray, kind.poses))
-  pack(puzzle, choices, edit pieces, edit best)
+pub fn by_every_packing(puzzle: Puzzle) -> List<Jam> { packings(puzzle, none) }
+
+// Returns all the jams of exactly so many pieces, in the same way.
+pub fn every_jam_of(puzzle: Puzzle, piece_count: Int) -> List<Jam> { packings(puzzle, piece_count) }
+
+pub fn emptiest_of(jams: [Jam]) -> List<Jam> {
+  var best = List<Jam>()
+  for jam in jams { keep_if_emptiest(edit best, jam) }
   best
 }
 
-fn pack(puzzle: Puzzle, choices: [Piece], edit pieces: List<Piece>, edit best: List<Jam>) {
+fn packings(puzzle: Puzzle, piece_count: Int?) -> List<Jam> {
+  var pieces = List<Piece>(), best = List<Jam>()
+  choices = puzzle.stock.kinds.flat_map(kind => placings(puzzle.tray, kind.poses))
+  pack(puzzle, piece_count, choices, edit pieces, edit best)
+  best
+}
+
+fn pack(
+  puzzle: Puzzle,
+  piece_count: Int?,
+  choices: [Piece],
+  edit pieces: List<Piece>,
+  edit best: List<Jam>,
+) {
   layout = Layout.of(puzzle.tray, pieces) else panic("each choice is on empty floor")
   if puzzle.stock.shortage(pieces) is not none { return }
-  if referee.judge(layout) == :jammed { keep_if_emptiest(edit best, pieces) }
+  if referee.judge(layout) == :jammed {
+    if piece_count is none { keep_if_emptiest(edit best, pieces) }
+    if piece_count == pieces.size { best.push(pieces) }
+  }
 
   for i, piece in choices {
-    if best.first() is some(first) and pieces.size >= first.size { return }
+    if (piece_count else best.first()?.size) is some(most) and pieces.size >= most { return }
     if piece.squares.any(it => layout.owner(it.row, it.column) is not none) { continue }
     pieces.push(piece)
-    pack(puzzle, choices[i + 1..], edit pieces, edit best)
+    pack(puzzle, piece_count, choices[i + 1..], edit pieces, edit best)
     pieces.truncate(pieces.size - 1)
   }
 }

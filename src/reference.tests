@@ -22,12 +22,22 @@ data Board {
   is_tried: List<Bool>,  // for each choice, whether all the jams that have it are listed already
   remaining: List<Int>,  // of each kind
   most_pieces: Int,
+  is_exact: Bool,  // it lists every jam of just that many pieces, and not the emptiest
   work_left: Int,
   best: List<Jam> = [],
 }
 
 // Returns the emptiest jams with no more than so many pieces, or none if that takes too much work.
 pub fn emptiest(puzzle: Puzzle, most_pieces: Int, work: Int = Int.max_value()) -> List<Jam>? {
+  list_jams(puzzle, most_pieces, false, work)
+}
+
+// Returns all the jams of exactly so many pieces, or none if that takes too much work.
+pub fn every_jam_of(puzzle: Puzzle, piece_count: Int, work: Int = Int.max_value()) -> List<Jam>? {
+  list_jams(puzzle, piece_count, true, work)
+}
+
+fn list_jams(puzzle: Puzzle, most_pieces: Int, is_exact: Bool, work: Int) -> List<Jam>? {
   Puzzle { tray, stock } = puzzle
   stride = tray.width() + 2
   squares = List.filled_by(stride * (tray.height() + 2), i => {
@@ -49,6 +59,7 @@ pub fn emptiest(puzzle: Puzzle, most_pieces: Int, work: Int = Int.max_value()) -
     is_tried: all.map(_ => false),
     remaining: stock.kinds.map(kind => kind.limit else Int.max_value()),
     most_pieces,
+    is_exact,
     work_left: work,
   }
 
@@ -108,6 +119,11 @@ fn Board.explore(edit self, choices: Choices) {
 
   if fewest is some(ways) {
     @try_each(choices, ways)
+  } else if @is_exact and @placed.size < @most_pieces {
+    @try_each(choices, List.filled_by(choices.all.size, way => way))
+  } else if @is_exact {
+    @work_left -= 20 * @placed.size
+    @best.push(@placed.map(way => choices.all[way].piece))
   } else {
     plain.keep_if_emptiest(edit @best, @placed.map(way => choices.all[way].piece))
     @most_pieces = min(@most_pieces, @placed.size)
@@ -138,4 +154,13 @@ test "it finds the same jams as trying every packing" (seed: u32) {
   found = emptiest(puzzle, 99) else panic("there's no limit on its work")
   expect found.map(jam => plain.outline(puzzle.tray, jam)).sorted()
     == plain.by_every_packing(puzzle).map(jam => plain.outline(puzzle.tray, jam)).sorted()
+}
+
+test "it does for any exact number of pieces" (seed: u32) {
+  set_time_limit(120s)
+  (puzzle, piece_count) = (Puzzle.sample(seed, 4, 3), each(1..=5))
+  found = every_jam_of(puzzle, piece_count) else panic("there's no limit on its work")
+  expected = plain.every_jam_of(puzzle, piece_count)
+  expect found.map(jam => plain.outline(puzzle.tray, jam)).sorted()
+    == expected.map(jam => plain.outline(puzzle.tray, jam)).sorted()
 }
