@@ -33,6 +33,23 @@ pub data Supply {
   placements: Stencil,
 }
 
+// So many pieces of one kind, and the squares in each.
+pub data Pile { kind: Int, count: Int, size: Int }
+
+// Returns the fewest squares that so many pieces could cover, or none if there aren't that many.
+// The piles are in order of size, and `available` says how many can be taken from one.
+pub inline fn least_squares(piles: [Pile], pieces: Int, available: fn(Pile) -> Int) -> Int? {
+  var squares = 0, unchosen = pieces
+  for pile in piles {
+    if unchosen == 0 { break }
+    count = min(available(pile), unchosen)
+    squares += count * pile.size
+    unchosen -= count
+  }
+
+  if unchosen == 0 { squares } else { none }
+}
+
 type ShiftCount = Int where 0 <= it < 63
 
 pub type Catalog {
@@ -46,6 +63,7 @@ pub type Catalog {
   neighbors: List<Neighbors>,  // indexed by a placement's low bits
   pub readonly placements: Bits,
   pub readonly supplies: List<Supply>,
+  pub readonly piles: List<Pile> = [],              // from the smallest pieces
   pub readonly openings: List<Placement> = [],      // every jam has one of these
   pub readonly opening_direction: Direction = :up,  // in which they rest against a wall
   pub readonly most_pieces: Int = 0,                // of all kinds together
@@ -117,8 +135,11 @@ fn Catalog.list_placements(edit self, stock: Stock) {
       lines: kind.poses[0].width() + kind.poses[0].height() - 2,
       placements: by_kind[i],
     })
+
+    @piles.push(Pile { kind: i, count: @supplies[i].count, size: kind.poses[0].squares.size })
   }
 
+  @piles.sort_by_int(pile => pile.size)
   @most_pieces = min(@supplies.sum(supply => supply.count), floor_size / max(@smallest_size, 1))
 }
 

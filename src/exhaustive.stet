@@ -1,5 +1,6 @@
 // The exhaustive search of a tray of any size. A team of explorers tries every way to jam it with
-// one piece, then with two and so on, depth first.
+// one piece, then with two and so on, depth first. If the gallery wants an exact number, they try
+// just that, and go on adding pieces to any jam that has fewer.
 import ./catalog { Catalog, Placement }
 import ./gallery { Gallery, Score }
 import ./position { Position }
@@ -7,7 +8,13 @@ import ./span { Crossings, Quota, Span }
 import ./symmetry { Symmetry }
 
 // The ways on from one position are ways[start..], and those in next..end are still to be tried.
-data Frame { start: Size, next: Size, end: Size }
+data Frame {
+  start: Size,
+  next: Size,
+  end: Size,
+  more: Placement? = none,  // where the next batch starts, if the ways are extensions
+  is_joined: Bool = true,   // each way would touch the other pieces, as the quota assumes
+}
 
 // It keeps its own stack, so that it can stop at any point and go on later. There's a frame for the
 // empty tray, and one for each piece in the position.
@@ -21,7 +28,7 @@ type Explorer {
   reached_limit: Bool = false,  // if not, more pieces wouldn't help
 }
 
-// The tray mustn't have a jam with fewer pieces than the limit.
+// It only offers the gallery jams that have as many pieces as the limit.
 fn Explorer.new(catalog: Catalog, piece_limit: Int, take quota: Quota) -> Explorer {
   Explorer {
     piece_limit,
@@ -49,18 +56,24 @@ fn Explorer.run(
     edit frame = @frames[@frames.size - 1]
     if frame.next == frame.end {
       @ways.truncate(frame.start)
+      if frame.more is some(from) {
+        frame.more = @position.list_extensions(catalog, from, edit @ways)
+        (frame.next, frame.end) = (frame.start, @ways.size)
+        continue
+      }
+
       @frames.truncate(@frames.size - 1)
       if not @frames.is_empty() { @retreat(catalog, symmetry) }
       continue
     }
 
-    way = @ways[frame.next]
+    (way, is_joined) = (@ways[frame.next], frame.is_joined)
     frame.next += 1
     if not @position.allows(way) { continue }
 
     spare = @piece_limit - @position.pieces.size - 1
     box = catalog.extent(way)
-    if not @quota.allows(@crossings.reach_with(box), spare) {
+    if is_joined and not @quota.allows(@crossings.reach_with(box), spare) {
       @reached_limit = true
       @rule_out(catalog, symmetry, way)
       continue
@@ -68,18 +81,23 @@ fn Explorer.run(
 
     @position.push(catalog, way)
     @crossings.push(box)
-    best_case = Score {
-      pieces: @piece_limit,
-      squares: @position.covered + spare * catalog.smallest_size,
+    least = if gallery.piece_count is none {
+      some(@position.covered + spare * catalog.smallest_size)
+    } else {
+      @position.least_covered(catalog, spare)
     }
 
-    if gallery.wants(best_case) {
+    if least is some(squares) and gallery.wants(Score { pieces: @piece_limit, squares }) {
       start = @ways.size
       outlook = @position.branch(catalog, spare, edit @ways)
       if outlook is :tight | :too_far { @reached_limit = true }
       match outlook {
         :open | :tight => {
-          @frames.push(Frame { start, next: start, end: @ways.size })
+          @frames.push(Frame { start, next: start, end: @ways.size, is_joined })
+          continue
+        }
+        :jammed if spare > 0 => {
+          @frames.push(Frame { start, next: start, end: start, more: 0, is_joined: false })
           continue
         }
         :jammed => gallery.offer(catalog, symmetry, @position.pieces)
@@ -99,13 +117,15 @@ fn Explorer.split(edit self, catalog: Catalog, symmetry: Symmetry) -> Explorer? 
   depth = try @frames.find_where(frame => frame.next < frame.end)
   if depth == @frames.size - 1 and @frames[depth].end - @frames[depth].next == 1 { return none }
 
-  Frame { start, next, end } = @frames[depth]
+  Frame { start, next, end, .. } = @frames[depth]
   middle = (next + end) / 2
   var other = copy self
   @frames[depth].end = middle
+  @frames[depth].more = none
 
   while other.position.pieces.size > depth { _ = other.pop(catalog) }
   other.frames.truncate(depth + 1)
+  for edit frame in other.frames[..depth] { frame.more = none }
   other.ways.truncate(@frames.get(depth + 1)?.start else @ways.size)
   other.frames[depth].next = middle
   for way in @ways[start..middle] { other.rule_out(catalog, symmetry, way) }
@@ -140,14 +160,16 @@ const explorer_count = 12
 pub type Team {
   span: Span,
   explorers: List<Explorer> = [],
-  reached_limit: Bool = false,            // by any explorer, at this number of pieces
-  pub readonly fewest_possible: Int = 1,  // no jam has fewer pieces
+  reached_limit: Bool = false,        // by any explorer, at this number of pieces
+  pub readonly fewest_possible: Int,  // no jam that's wanted has fewer pieces
   pub readonly is_complete: Bool = false,
   pub readonly test_count: Int = 0,
   pub readonly round_count: Int = 0,
 }
 
-pub fn Team.new(catalog: Catalog) -> Team { Team { span: Span.new(catalog) } }
+pub fn Team.new(catalog: Catalog, fewest_possible: Int) -> Team {
+  Team { span: Span.new(catalog), fewest_possible }
+}
 
 // Each explorer makes about this many tests.
 pub fn Team.run_round(
@@ -157,7 +179,10 @@ pub fn Team.run_round(
   edit gallery: Gallery,
   round_size: Int,
 ) {
-  if @explorers.is_empty() { @start_level(catalog) }
+  if @explorers.is_empty() {
+    @start_level(catalog, gallery.piece_count else catalog.most_pieces)
+  }
+
   if @is_complete { return }
 
   @round_count += 1
@@ -171,8 +196,8 @@ pub fn Team.run_round(
 }
 
 // Skips any numbers of pieces that are too few to stretch across the tray.
-fn Team.start_level(edit self, catalog: Catalog) {
-  while @fewest_possible <= catalog.most_pieces {
+fn Team.start_level(edit self, catalog: Catalog, most_pieces: Int) {
+  while @fewest_possible <= most_pieces {
     if @span.quota(@fewest_possible) is some(quota) {
       @explorers.push(Explorer.new(catalog, @fewest_possible, quota))
       return

@@ -13,15 +13,19 @@ pub type Capacity = Int where it >= 1
 // It may hold very many, so it's unique: no round of a search can copy it.
 pub unique type Gallery {
   pub readonly capacity: Capacity,
+  pub readonly piece_count: Int?,  // if there is one, it only takes jams of exactly so many pieces
   pub readonly best: Score? = none,
   pub readonly jams: Set<List<Placement>> = Set(),
   is_full: Bool = false,  // it wants no more ties
 }
 
-pub fn Gallery.new(capacity: Capacity) -> Gallery { Gallery { capacity } }
+pub fn Gallery.new(capacity: Capacity, piece_count: Int? = none) -> Gallery {
+  Gallery { capacity, piece_count }
+}
 
 // Would it keep a new jam with this score?
 pub fn Gallery.wants(self, score: Score) -> Bool {
+  if @piece_count is some(count) and score.pieces != count { return false }
   best = @best else return true
   score < best or (score == best and not @is_full)
 }
@@ -47,7 +51,7 @@ pub fn Gallery.merge(edit self, other: Gallery) {
 pub fn Gallery.annex(self) -> Gallery {
   var jams = Set<List<Placement>>()
   if not @jams.is_empty() { jams.add(@jams.key_at(0)) }
-  Gallery { capacity: @capacity, best: @best, jams, is_full: @is_full }
+  Gallery { capacity: @capacity, piece_count: @piece_count, best: @best, jams, is_full: @is_full }
 }
 
 // A worker's part of a round.

@@ -5,7 +5,7 @@
 // single piece has a need, the blocking graph says whether a larger group does.
 import ./bits { Bits, Stencil, Word }
 import ./blocking { Graph }
-import ./catalog { Catalog, Placement }
+import ./catalog { Catalog, Placement, least_squares }
 import ./grid { Direction }
 
 data Need { piece: Placement, direction: Direction }
@@ -25,6 +25,9 @@ pub type Outlook =
   | tight     // there are, but placements that would take too many pieces are now forbidden
   | dead_end  // some group can never be stopped
   | too_far   // it would take more pieces than were allowed
+
+// A large tray has too many extensions to list them all at every depth.
+const extension_batch = 64
 
 pub type Position {
   pub readonly pieces: List<Placement> = [],
@@ -67,6 +70,11 @@ pub fn Position.separate_count(self) -> Int {
 }
 
 pub fn Position.allows(self, placement: Placement) -> Bool { @allowed.has(placement) }
+
+// Returns the fewest squares that would be covered with so many more pieces from the stock.
+pub fn Position.least_covered(self, catalog: Catalog, extra: Int) -> Int? {
+  @covered + try least_squares(catalog.piles, extra, pile => @remaining[pile.kind])
+}
 
 // Adds a piece, which has to be allowed.
 pub simd fn Position.push(edit self, catalog: Catalog, piece: Placement) {
@@ -157,6 +165,28 @@ pub simd fn Position.branch(
   tightest = @ranked[0].need
   catalog.each_blocker(tightest.piece, tightest.direction, @allowed, way => ways.push(way))
   :open
+}
+
+// An *extension* of a jam is a piece that would rest against it or a wall, in the opening
+// direction. Any larger jam that contains it has one, or else all the new pieces could slide
+// together. This appends a batch of them, from a placement on, and returns where the next batch
+// starts.
+pub fn Position.list_extensions(
+  edit self,
+  catalog: Catalog,
+  from: Placement,
+  edit ways: List<Placement>,
+) -> Placement? {
+  start = ways.size
+  for index in from >> 6..@allowed.words.size {
+    if ways.size - start >= extension_batch { return 64 * index }
+    @front_tests += @allowed.words[index].count_ones()
+    bits.each_bit(index, @allowed.words[index], way => {
+      if catalog.is_blocked(way, catalog.opening_direction, @board) { ways.push(way) }
+    })
+  }
+
+  none
 }
 
 // There are just enough pieces for the separate needs, so each of those gets exactly one, and no

@@ -5,7 +5,7 @@
 // In a round, each of a fixed number of workers does a fixed amount of work, on any core. They only
 // share what they've found between rounds, so the results don't depend on the number of cores.
 import ./atlas { Atlas }
-import ./catalog { Catalog }
+import ./catalog { Catalog, least_squares }
 import ./crew { Crew }
 import ./exhaustive { Team }
 import ./gallery { Capacity, Gallery, Score }
@@ -37,6 +37,8 @@ pub type Search {
   catalog: Catalog,
   symmetry: Symmetry,
   gallery: Gallery,
+  // the best that the stock allows, if it has the exact number of pieces that's wanted
+  least: Score?,
   exhaustive: Exhaustive,
   regrower_count: Size,
   regrowers: List<Regrower> = [],  // until they're first needed
@@ -44,23 +46,36 @@ pub type Search {
   regrown_rounds: Int = 0,
 }
 
-// It keeps up to `capacity` jams that tie for the emptiest.
+// It keeps up to `capacity` jams that tie for the emptiest. With a `piece_count`, only jams of
+// exactly that many pieces count, here and in all that it reports.
 pub fn Search.new(
   tray: Tray,
   stock: Stock,
   capacity: Capacity,
   regrower_count: Size = 8,
   may_dive: Bool = true,
+  piece_count: Int? = none,
 ) -> Search {
   catalog = Catalog.new(tray, stock)
   symmetry = Symmetry.of(catalog, stock)
-  exhaustive: Exhaustive = if may_dive and Atlas.of(catalog) is some(atlas) {
+  exhaustive: Exhaustive = if may_dive
+      and piece_count is none
+      and Atlas.of(catalog) is some(atlas) {
     :divers(Crew.new(catalog, symmetry, atlas))
   } else {
-    :explorers(Team.new(catalog))
+    :explorers(Team.new(catalog, piece_count else 1))
   }
 
-  Search { catalog, symmetry, gallery: Gallery.new(capacity), exhaustive, regrower_count }
+  gallery = Gallery.new(capacity, piece_count)
+  least = least_score(catalog, piece_count)
+  Search { catalog, symmetry, gallery, least, exhaustive, regrower_count }
+}
+
+// Returns none if the stock doesn't have so many pieces, or the floor has no room for them.
+fn least_score(catalog: Catalog, piece_count: Int?) -> Score? {
+  pieces = try piece_count
+  squares = try least_squares(catalog.piles, pieces, pile => pile.count)
+  if squares <= catalog.tray.floor_size() { Score { pieces, squares } } else { none }
 }
 
 // Returns about how many bytes it takes to search a large tray. Each worker has a few bits for each
@@ -85,6 +100,10 @@ pub fn Search.fewest_possible(self) -> Int {
 
 // Is it certain that no jam is emptier than those that were found?
 pub fn Search.is_complete(self) -> Bool {
+  if @gallery.piece_count is not none and not (@least is some(least) and @gallery.wants(least)) {
+    return true
+  }
+
   match @exhaustive {
     :divers(crew) => crew.is_complete
     :explorers(team) => team.is_complete

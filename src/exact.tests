@@ -1,0 +1,87 @@
+// Tests the search for jams of an exact number of pieces, against the plain search.
+import random
+import ./drawing { Drawing }
+import ./gallery { Capacity }
+import ./grid { Tray }
+import ./plain { Jam, score }
+import ./reference
+import ./samples { Puzzle, stock_of }
+import ./search { Search }
+
+const no_limit = 1_000_000
+
+// The rounds are very short, so that even a small search is split among many workers.
+fn solve(
+  puzzle: Puzzle,
+  piece_count: Int,
+  capacity: Capacity,
+  may_dive: Bool,
+  regrower_count: Size = 0,
+) -> List<Jam> {
+  var search =
+    Search.new(puzzle.tray, puzzle.stock, capacity, regrower_count, may_dive, piece_count)
+  while not search.is_complete() { search.run_round(100) }
+  search.jams()
+}
+
+fn check_searches(puzzle: Puzzle, piece_count: Int, every_jam: [Jam]) {
+  expected = plain.emptiest_of(every_jam)
+  for may_dive in [false] {
+    ties = solve(puzzle, piece_count, no_limit, may_dive)
+    plain.expect_each_once(puzzle, ties, expected)
+    for capacity in [1, 2] {
+      found = solve(puzzle, piece_count, capacity, may_dive)
+      expect found.size == min(capacity, ties.size) and found.all(jam => ties.has(jam))
+    }
+  }
+}
+
+// Raises the number of pieces until that's too much work for the plain search.
+fn check_each_count(puzzle: Puzzle, work: Int) {
+  for piece_count in 1..=12 {
+    check_searches(
+      puzzle,
+      piece_count,
+      reference.every_jam_of(puzzle, piece_count, work) else return,
+    )
+  }
+}
+
+test "it finds the emptiest jams of each number of pieces" (seed: u32) {
+  set_time_limit(300s)
+  check_each_count(Puzzle.sample(seed, 5, 4), 200_000)
+}
+
+test "it does with invented shapes and trays" (seed: u32) {
+  set_time_limit(300s)
+  var rng = random.new(seed)
+  (width, height, shape_size) = [(5, 5, 4), (7, 6, 6), (10, 9, 10), (12, 3, 5)][rng.below(4)]
+  check_each_count(Puzzle.invent(edit rng, width, height, shape_size), 300_000)
+}
+
+fn drawn_tray(text: Str) -> Tray { Drawing.parse(text).layout.tray }
+
+test "it finds jams whose parts don't touch, and jams that have pieces to spare" {
+  set_time_limit(120s)
+  (drawing, shapes) = each(
+    ("..#......#..\n.#........#.\n............\n.#........#.\n..#......#..", "L3"),
+    ("..#####..\n#########\n..#...#..", "I2 I3:1"),
+    ("...\n...\n...", "X5:1 O1"),
+    ("......\n......\n......", "xxxx/x..x:1 O1:2 I2"),
+  )
+  check_each_count(Puzzle { tray: drawn_tray(drawing), stock: stock_of(shapes) }, 1_000_000)
+}
+
+test "a jam with many extensions has each of them tried" {
+  // Only the half turn and the mirrors keep this tray, and the pairs of its 150 niches.
+  tray = drawn_tray(".#".repeat(75) + "\n#\n" + ".#".repeat(75))
+  puzzle = Puzzle { tray, stock: stock_of("O1") }
+  expect solve(puzzle, 2, no_limit, false).size == (150 * 149 / 2 + 75 + 75 + 75) / 4
+}
+
+test "it stops as soon as it knows that the stock has nothing better" {
+  puzzle = Puzzle { tray: Tray.rectangle(6, 6), stock: stock_of("I2:3 L3:9 xxxxxxx") }
+  expect Search.new(puzzle.tray, puzzle.stock, 1, piece_count: each(13, Int.max_value()))
+    .is_complete()
+  expect solve(puzzle, 12, 1, false).map(jam => score(jam)) == [(12, 33)]
+}
