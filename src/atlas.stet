@@ -2,7 +2,7 @@
 // vectors. A placement with such a number is a *spot*. The numbers rise with the distance from the
 // wall that the catalog's openings rest against.
 import ./bits
-import ./catalog { Catalog, Placement, front_offsets, offsets }
+import ./catalog { Catalog, Pile, Placement, front_offsets, offsets }
 import ./grid { Direction, Extent }
 import ./slabs { Sets, Slab, slab_bits }
 import ./span { Leeway }
@@ -44,6 +44,7 @@ pub type Atlas {
   pub readonly smallest_size: Size,
   pub readonly largest_size: Size,
   pub readonly scarce_counts: List<Int?>,  // for each kind that can run out
+  pub readonly piles: List<Pile>,
   pub readonly sets: Sets = Sets {},
   strips: List<Strip> = [],  // for each square, with a border of wall all around
   offsets: List<List<Int>>,  // in `strips`, from a corner, for each pattern's five lists
@@ -81,6 +82,7 @@ pub fn Atlas.of(catalog: Catalog) -> Atlas? {
     smallest_size: catalog.smallest_size,
     largest_size: catalog.patterns.map(pattern => pattern.pose.squares.size).max() else 0,
     scarce_counts: catalog.supplies.map(it => if it.is_scarce { some(it.count) } else { none }),
+    piles: catalog.piles,
     offsets: catalog.patterns.flat_map(pattern => {
       fronts = Direction.all.map(it => front_offsets(pattern.pose, it, stride))
       fronts + [offsets(pattern.pose, stride)]

@@ -1,5 +1,5 @@
 // The exhaustive search of a small tray. A crew of divers makes passes with ever higher limits on
-// the number of pieces, until one finds a jam.
+// the number of pieces, until one finds a jam. For an exact number, they make just one.
 import parallel
 import ./atlas { Atlas, max_tabled_width }
 import ./blocking { Graph }
@@ -26,14 +26,19 @@ pub type Crew {
   rules: Rules,
   workers: List<Worker>,
   memo: Memo = Memo.new(),
-  ladder: Ladder = Ladder.from(1),
+  ladder: Ladder,
   tests_before_pass: Int = 0,
   cutoffs_before_pass: Int = 0,
   pub readonly piece_limit: Int = 0,  // of the current pass
   pub readonly is_complete: Bool = false,
 }
 
-pub fn Crew.new(catalog: Catalog, symmetry: Symmetry, take atlas: Atlas) -> Crew {
+pub fn Crew.new(
+  catalog: Catalog,
+  symmetry: Symmetry,
+  take atlas: Atlas,
+  piece_count: Int?,
+) -> Crew {
   wall = Int(catalog.opening_direction)
   var against_walls = Map<Placement, Int>(), opening_images = List<List<Int>>()
   for i, spot in atlas.spots {
@@ -52,12 +57,13 @@ pub fn Crew.new(catalog: Catalog, symmetry: Symmetry, take atlas: Atlas) -> Crew
     atlas,
     span: Span.new(catalog),
     survey: Survey.new(catalog, symmetry),
-    rules: Rules { quota: none, opening_images },
+    rules: Rules { quota: none, opening_images, piece_count },
+    ladder: Ladder.from(piece_count else 1),
     workers: List.filled(worker_count, Worker { graph: Graph.new(catalog) }),
   }
 }
 
-// No jam has fewer pieces than this.
+// No jam that's wanted has fewer pieces than this.
 pub fn Crew.fewest_possible(self) -> Int { @ladder.fewest_possible }
 
 pub fn Crew.test_count(self) -> Int { @workers.sum(worker => worker.diver.test_count) }
@@ -147,6 +153,8 @@ fn Worker.run(
     if @graph.free_group(catalog, pieces) is some(group) {
       members = spots.filter(spot => group.members.has(atlas.spots[spot].placement))
       @diver.branch_on(atlas, members, Int(group.direction))
+    } else if rules.piece_count is some(count) and pieces.size < count {
+      @diver.extend(atlas)
     } else {
       @diver.bound = @diver.cost() - Int(gallery.capacity == 1)
       @jams.push(pieces)
@@ -156,7 +164,7 @@ fn Worker.run(
 
 // Skips any numbers of pieces that are too few to stretch across the tray.
 fn Crew.start_pass(edit self, catalog: Catalog, gallery: Gallery) {
-  most = gallery.best?.pieces else catalog.most_pieces
+  most = gallery.best?.pieces else gallery.piece_count else catalog.most_pieces
   while @fewest_possible() <= most {
     @piece_limit = min(@ladder.next_limit(), most)
     if @span.quota(@piece_limit) is some(quota) {

@@ -9,12 +9,13 @@
 // caller has to look for such a loop in the whole graph.
 import cpu/simd512
 import ./atlas { Atlas, Spot, against_wall, gap_to_edge, max_slabs, max_tabled_width, of_kind }
+import ./catalog { least_squares }
 import ./cost { Cost, piece_shift, rounded, spare_in }
 import ./memo { Digest, Fingerprint, Memo }
 import ./slabs { Sets, Slab }
 import ./span { Leeway, Lines, Quota, Reach }
 
-part diver_fingerprint, diver_needs, diver_pruning
+part diver_exact, diver_fingerprint, diver_needs, diver_pruning
 
 // A set of spots along a wall, which holds at least `count` of any jam's pieces. It has those that
 // rest against the wall, and those whose `gap_to_edge` is less than `gap`.
@@ -26,6 +27,7 @@ pub data Rules {
   opening_images: List<List<Int>> = [],        // by spot, the turns of each opening
   bands: List<List<Band>> = [[], [], [], []],  // for each direction, from the thinnest
   band_sets: Sets = Sets {},
+  piece_count: Int? = none,  // if only jams of exactly so many pieces are wanted
 }
 
 // Each depth has these sets: what's allowed, then for each direction what's safe, and the ways and
@@ -58,7 +60,8 @@ data Tally {
   covers: u64 = 0,
   spent: Lines = Lines {},
   walls: u8 = 0,
-  scarce: u64 = 0,  // a salt for each piece of a kind that can run out
+  scarce: u64 = 0,         // a salt for each piece of a kind that can run out
+  is_joined: Bool = true,  // each piece was added to stop the others, as a quota assumes
 }
 
 inline fn lines_in(mask: u64) -> Lines {
@@ -74,6 +77,7 @@ inline fn Tally.plus(self, atlas: Atlas, spot: Spot) -> Tally {
     spent: Lines { upright: @spent.upright + lines.upright, level: @spent.level + lines.level },
     walls: @walls | spot.walls,
     scarce: @scarce +% if atlas.scarce_counts[spot.kind] is none { 0 } else { salt_of(spot.kind) },
+    is_joined: @is_joined,
   }
 }
 
@@ -113,6 +117,7 @@ pub type Diver {
   ways: List<Int> = [],
   sets: Sets = Sets {},
   separate: List<Int> = [],  // scratch space, for the ways of needs that share none
+  used: List<Int> = [],      // scratch space, for the number of pieces of each kind
 }
 
 pub fn Diver.new() -> Diver { Diver {} }
@@ -272,7 +277,7 @@ inline fn Diver.try_way(
   if spare < 0 { return @cut_off() }
 
   var leeway = Leeway {}
-  if rules.quota is some(quota) {
+  if rules.quota is some(quota) and tally.is_joined {
     leeway =
       quota.leeway(tally.reach(), spare, budget - (spare << piece_shift)) else return @cut_off()
   }
@@ -310,7 +315,14 @@ inline fn Diver.try_way(
       if failed >= rounded(atlas, budget) { return @cut_off() }
       key = found
     }
+  }
 
+  if rules.piece_count is some(count)
+      and not @can_add(atlas, depth, way, tally, count - depth - 1) {
+    return @set_aside(depth, tally)
+  }
+
+  if not is_settled {
     @list_ways(atlas, @choose_need(atlas, start, allowed, width), allowed, tally.lines, width)
   }
 

@@ -45,7 +45,7 @@ inline fn Diver.fingerprint(
 
   // The salts of these single words are far from those of the slabs.
   whole.add(u64(gaps) +% salt_of(-1 << 20), tally.scarce +% salt_of(-2 << 20))
-  if rules.quota is not none {
+  if rules.quota is not none and tally.is_joined {
     spent = (((tally.cost >> piece_shift) << 40) + (tally.spent.upright << 20)) + tally.spent.level
     whole.add(tally.lines +% salt_of(-3 << 20), tally.covers +% salt_of(-4 << 20))
     whole.add(u64(spent) +% salt_of(-5 << 20), salt_of(-6 << 20))

@@ -13,7 +13,7 @@ const no_limit = 1_000_000
 // The rounds are very short, so that even a small search is split among many workers.
 fn solve(
   puzzle: Puzzle,
-  piece_count: Int,
+  piece_count: Int?,
   capacity: Capacity,
   may_dive: Bool,
   regrower_count: Size = 0,
@@ -26,7 +26,7 @@ fn solve(
 
 fn check_searches(puzzle: Puzzle, piece_count: Int, every_jam: [Jam]) {
   expected = plain.emptiest_of(every_jam)
-  for may_dive in [false] {
+  for may_dive in [true, false] {
     ties = solve(puzzle, piece_count, no_limit, may_dive)
     plain.expect_each_once(puzzle, ties, expected)
     for capacity in [1, 2] {
@@ -83,5 +83,23 @@ test "it stops as soon as it knows that the stock has nothing better" {
   puzzle = Puzzle { tray: Tray.rectangle(6, 6), stock: stock_of("I2:3 L3:9 xxxxxxx") }
   expect Search.new(puzzle.tray, puzzle.stock, 1, piece_count: each(13, Int.max_value()))
     .is_complete()
-  expect solve(puzzle, 12, 1, false).map(jam => score(jam)) == [(12, 33)]
+  expect solve(puzzle, 12, 1, each(true, false)).map(jam => score(jam)) == [(12, 33)]
+}
+
+// These are too much work for the plain search, and long enough for the memo and the bands to act.
+test "divers find the same jams as explorers, with a few more pieces than it takes" {
+  set_time_limit(300s)
+  (width, height, shapes) = each(
+    (6, 6, "I2"),
+    (7, 5, "I2 L3:1"),
+    (7, 7, "T4"),
+    (7, 7, "U5"),
+    (8, 8, "F5:2 X5:1 W5:1 I3:1 L4:1"),
+    (10, 10, "T4"),
+  )
+  puzzle = Puzzle { tray: Tray.rectangle(width, height), stock: stock_of(shapes) }
+  fewest = solve(puzzle, none, 1, may_dive: true)[0].size
+  piece_count = fewest + each(0..=2)
+  expect solve(puzzle, piece_count, no_limit, may_dive: true)
+    == solve(puzzle, piece_count, no_limit, may_dive: false)
 }

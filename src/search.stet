@@ -58,10 +58,8 @@ pub fn Search.new(
 ) -> Search {
   catalog = Catalog.new(tray, stock)
   symmetry = Symmetry.of(catalog, stock)
-  exhaustive: Exhaustive = if may_dive
-      and piece_count is none
-      and Atlas.of(catalog) is some(atlas) {
-    :divers(Crew.new(catalog, symmetry, atlas))
+  exhaustive: Exhaustive = if may_dive and Atlas.of(catalog) is some(atlas) {
+    :divers(Crew.new(catalog, symmetry, atlas, piece_count))
   } else {
     :explorers(Team.new(catalog, piece_count else 1))
   }
