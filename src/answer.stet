@@ -19,6 +19,8 @@ pub fn certify(tray: Tray, stock: Stock, pieces: [Piece]) -> Layout {
 
 // What the search says of the jams that it hasn't drawn.
 pub data Standing {
+  // if there is one, the rest is only about jams of exactly so many pieces
+  piece_count: Int? = none,
   best: Score?,          // of the jams that are drawn
   fewest_possible: Int,  // no jam has fewer pieces
   is_complete: Bool,     // no jam is emptier than the best, or there's none at all
@@ -29,13 +31,20 @@ pub fn Standing.is_refuted_by(self, jam: Score) -> Bool {
   jam.pieces < @fewest_possible or (@is_complete and not (@best is some(best) and best <= jam))
 }
 
-// Panics if the drawn jams don't tie, or if they or a rival show that the search was wrong.
+// Panics if the drawn jams don't tie or have the wrong number of pieces, or if they or a rival show
+// that the search was wrong.
 pub fn confirm(
   jams: [List<Piece>],
   rival: Score?,
   fewest_possible: Int,
   is_complete: Bool,
+  piece_count: Int?,
 ) -> Standing {
+  claim result.piece_count == piece_count
+  claim if piece_count is some(count) {
+    every jam in jams { jam.size == count }
+  }
+
   claim result.fewest_possible == fewest_possible and result.is_complete == is_complete
   claim (result.best is none) == jams.is_empty()
   claim every jam in jams {
@@ -44,9 +53,19 @@ pub fn confirm(
 
   claim if rival is some(score) { not result.is_refuted_by(score) }
 
-  standing = Standing { best: jams.first().map(jam => score_of(jam)), fewest_possible, is_complete }
+  standing = Standing {
+    piece_count,
+    best: jams.first().map(jam => score_of(jam)),
+    fewest_possible,
+    is_complete,
+  }
+
   for jam in jams {
     score = score_of(jam)
+    if piece_count is some(count) and jam.size != count {
+      panic("the search used the wrong number of pieces")
+    }
+
     if standing.best != score { panic("the search's jams don't tie") }
     if standing.is_refuted_by(score) { panic("the search ruled out its own jam") }
   }

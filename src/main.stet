@@ -30,13 +30,35 @@ type Command =
 type Shapes = List<Text> where it.size > 0
 
 data FindOptions {
-  show: Capacity = 1,    // draw up to this many trays that tie for the emptiest
-  time: Duration = 10s,  // stop searching after this long
-  stats: Bool,           // say how fast the search ran, on standard error
+  show: Capacity = 1,          // draw up to this many trays that tie for the emptiest
+  pieces: PieceCount? = none,  // use exactly this many pieces, or all of the stock
+  time: Duration = 10s,        // stop searching after this long
+  stats: Bool,                 // say how fast the search ran, on standard error
 }
 
-FindOptions is cli.Cli { show as "-n --show N", time as "-t --time" }
+FindOptions is cli.Cli {
+  show as "-n --show N", pieces as "--pieces N", time as "-t --time"
+}
+
 Options is cli.Cli { turning as "--turning", command as "COMMAND" }
+
+type PieceCount = exactly(Int) | all
+
+PieceCount is Shown {
+  fn text(self) -> Text {
+    if self is :exactly(count) { "{count}" } else { "all" }
+  }
+}
+
+PieceCount is FromText {
+  misfit = "must be a whole number from 1, or all"
+
+  fn read(text: Str) -> PieceCount? {
+    if text == "all" { return :all }
+    count = try text.to_int()
+    if count >= 1 { :exactly(count) } else { none }
+  }
+}
 
 table Status | exit_code: u8 {
   jammed     | 0
@@ -96,6 +118,19 @@ fn read_stock(shapes: [Text], turning: Turning) -> Stock {
   }
 
   stock
+}
+
+fn read_piece_count(option: PieceCount?, stock: Stock) -> Int? {
+  if (try option) is :exactly(count) { return count }
+  stock.total() catch e {
+    fail BadInput {
+      message: match e {
+        :unlimited(shape) => "--pieces all needs a count for each shape, and {shape} is unlimited"
+        :empty => "--pieces all needs at least one piece in the stock"
+        :too_large => "--pieces all can't count so many pieces"
+      },
+    }
+  }
 }
 
 // With no shapes in the stock, the layout may have any pieces.
@@ -165,19 +200,26 @@ fn with_conclusion(answers: [Text], standing: Standing, stock: Stock) -> Text {
   answers.map(text => text + "\n").join("") + report.conclusion(standing, stock) + "\n"
 }
 
-fn find(tray: Tray, stock: Stock, options: FindOptions, style: Style) -> Outcome {
-  claim any answer.confirm(checked, _, _, _) returned standing {
-    shows_answers(result, checked, standing, tray, stock, style)
+fn find(
+  tray: Tray,
+  stock: Stock,
+  piece_count: Int?,
+  options: FindOptions,
+  style: Style,
+) -> Outcome {
+  claim any answer.confirm(checked, _, _, _, _) returned standing {
+    standing.piece_count == piece_count
+      and shows_answers(result, checked, standing, tray, stock, style)
   }
 
-  claim before answer.confirm(_, other, fewest, is_complete) {
+  claim before answer.confirm(_, other, fewest, is_complete, _) {
     (last Search.second_opinion returned score and score == other)
       and last Search.fewest_possible returned fewest
       and last Search.is_complete returned is_complete
   }
 
   start = Clock.monotonic()
-  var search = Search.new(tray, stock, options.show)
+  var search = Search.new(tray, stock, options.show, piece_count: piece_count)
   while not search.is_complete() and Clock.monotonic() - start < options.time { search.run_round() }
   if options.stats {
     io.print_error(report.speed(search.test_count(), Clock.monotonic() - start))
@@ -193,7 +235,8 @@ fn find(tray: Tray, stock: Stock, options: FindOptions, style: Style) -> Outcome
   }
 
   rival = search.second_opinion()
-  standing = answer.confirm(jams, rival, search.fewest_possible(), search.is_complete())
+  standing =
+    answer.confirm(jams, rival, search.fewest_possible(), search.is_complete(), piece_count)
   status: Status = if not jams.is_empty() {
     :jammed
   } else if standing.is_complete {
@@ -207,7 +250,7 @@ fn find(tray: Tray, stock: Stock, options: FindOptions, style: Style) -> Outcome
 
 fn run(options: Options) -> Outcome {
   claim if succeeds {
-    (any find(_, _, _, _) returned outcome { outcome == result })
+    (any find(_, _, _, _, _) returned outcome { outcome == result })
       or any check(_, _, _) returned outcome { outcome == result }
   }
 
@@ -215,7 +258,8 @@ fn run(options: Options) -> Outcome {
   match options.command {
     :find(tray, shapes, how) => {
       stock = read_stock(shapes, options.turning)
-      find(read_tray(tray, stock), stock, how, style)
+      piece_count = read_piece_count(how.pieces, stock)
+      find(read_tray(tray, stock), stock, piece_count, how, style)
     }
     :check(file, shapes) => check(read_drawing(file), read_stock(shapes, options.turning), style)
   }

@@ -199,6 +199,49 @@ test "find tells a tray that can't be jammed from one that it had no time for" w
   })
 }
 
+test "find --pieces draws the emptiest jams of just that many" with scenarios {
+  with_tool(() => {
+    expect run_command("find 6x1 I2 I3 --pieces 3 --plain") == CommandResult {
+      stdout: "Jammed by 3 pieces, covering 6 of 6 squares:\nAABBCC\n\nNo jam of 3 pieces is emptier.\n",
+    }
+
+    // The X jams this tray by itself.
+    expect run_command("find 3x3 X5:1 O1:1 --pieces all -n 9 --plain").stdout
+      == "Jammed by 2 pieces, covering 6 of 9 squares:\nBA.\nAAA\n.A.\n\nNo jam of 2 pieces is emptier.\n"
+    expect run_command("find 3x3 X5 O1 --pieces 1").stdout
+      .ends_with("\nNo jam of 1 piece is emptier.\n")
+  })
+}
+
+test "find --pieces tells a number that can't jam from one that it had no time for" with scenarios {
+  with_tool(() => {
+    (arguments, pieces) = each(
+      ("4x4 O4:4 I5:1 --pieces all", "5 pieces"),
+      ("3x3 I2 --pieces 1", "1 piece"),
+      ("3x3 I2 --pieces 9223372036854775807", "9,223,372,036,854,775,807 pieces"),
+    )
+    expect run_command("find {arguments}")
+      == CommandResult { exit_code: 1, stdout: "There's no jam of {pieces}.\n" }
+    expect run_command("find 3x3 I2 --pieces 4 -t 0s") == CommandResult {
+      exit_code: 4,
+      stdout: "Time ran out before a jam of 4 pieces was found.\n",
+    }
+  })
+}
+
+test "--pieces has to be a number from 1, or all of a stock that has one" with scenarios {
+  with_tool(() => {
+    result = run_command("find 3x3 I2 --pieces={each("0", "-1", "1.5", "some", "")}")
+    expect result.exit_code == 2 and result.stdout == "" and result.stderr.contains("--pieces")
+    expect run_command("find 3x3 L4:2 {each("T4", "T4:1 tetrominoes:1 xxx/.x.")} --pieces all")
+      == refusal("--pieces all needs a count for each shape, and T4 is unlimited")
+    expect run_command("find 3x3 I2:0 --pieces all")
+      == refusal("--pieces all needs at least one piece in the stock")
+    expect run_command("find 3x3 I2:9223372036854775807 O1:1 --pieces all")
+      == refusal("--pieces all can't count so many pieces")
+  })
+}
+
 test "find refuses a bad tray" with scenarios {
   with_tool(() => {
     expect run_command("find 0x3 xx") == refusal("a tray's side can't be 0 squares long")
@@ -260,7 +303,7 @@ fn conclusions(tray: Tray, shapes: Str, emptiest: (Int, Int)) -> List<Text> {
   var time = 0ms, seen = List<Text>()
   while not seen.has("No jam is emptier.") {
     options = FindOptions { time, show: 9, stats: false }
-    Outcome { text, status } = find(tray, stock_of(shapes), options, :plain)
+    Outcome { text, status } = find(tray, stock_of(shapes), none, options, :plain)
     conclusion = text.lines().last() else panic("it printed nothing")
     plain.expect_true(conclusion, drawn_score(text), emptiest)
     expect status == if drawn_score(text) is none { Status.undecided } else { :jammed }

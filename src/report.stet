@@ -41,7 +41,11 @@ pub fn found(layout: Layout, stock: ProofOnly<Stock>, style: Style) -> Text {
 
 // Says how much the search has settled.
 pub fn conclusion(standing: Standing, stock: Stock) -> Text {
-  Standing { best, fewest_possible, is_complete } = standing
+  Standing { piece_count, best, fewest_possible, is_complete } = standing
+  if piece_count is some(count) {
+    return exact_conclusion(count, best is not none, is_complete)
+  }
+
   at_least = "at least {fewest_possible.with_noun("piece", "pieces")}"
   match (best?.pieces, is_complete) {
     (none, true) => "These pieces can't jam this tray."
@@ -52,6 +56,16 @@ pub fn conclusion(standing: Standing, stock: Stock) -> Text {
     (some(count), false) if count == fewest_possible =>
       "No jam has fewer pieces, but time ran out before all those with as few were tried."
     (some(_), false) => "Time ran out, so there may be an emptier jam. It would take {at_least}."
+  }
+}
+
+fn exact_conclusion(piece_count: Int, is_found: Bool, is_complete: Bool) -> Text {
+  jam = "jam of {piece_count.with_noun("piece", "pieces")}"
+  match (is_found, is_complete) {
+    (true, true) => "No {jam} is emptier."
+    (false, true) => "There's no {jam}."
+    (true, false) => "Time ran out, so there may be an emptier {jam}."
+    (false, false) => "Time ran out before a {jam} was found."
   }
 }
 

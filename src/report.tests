@@ -13,3 +13,10 @@ test conclusion_of {
   none, 4, true  => "These pieces can't jam this tray."
   none, 4, false => "Time ran out before a jam was found. One would take at least 4 pieces."
 }
+
+test exact_conclusion {
+  5, true, true      => "No jam of 5 pieces is emptier."
+  1, false, true     => "There's no jam of 1 piece."
+  5, true, false     => "Time ran out, so there may be an emptier jam of 5 pieces."
+  1200, false, false => "Time ran out before a jam of 1,200 pieces was found."
+}

@@ -186,11 +186,18 @@ pub table ShapeError | message: Str {
   bad_count          | "expected a count of 0 or more after the colon"
 }
 
+// A shape, and what the user could write to get just that one.
+pub data Shape { spelling: Text, pose: Pose }
+
 // Reads a shape's name, a family's name, or a shape's rows with slashes between them.
-pub fn parse_shapes(text: Str) -> List<Pose> {
+pub fn parse_shapes(text: Str) -> List<Shape> {
   word = text.lower_ascii()
   named = Named.all.filter(shape => shape.name == word or shape.family == word)
-  if named.is_empty() { [parse_rows(word)] } else { named.map(shape => parse_rows(shape.rows)) }
+  if named.is_empty() { return [Shape { spelling: text, pose: parse_rows(word) }] }
+  named.map(shape => Shape {
+    spelling: if shape.family == word { shape.name.upper_ascii() } else { copy text },
+    pose: parse_rows(shape.rows),
+  })
 }
 
 fn parse_rows(text: Str) -> Pose {

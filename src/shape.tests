@@ -1,6 +1,6 @@
 fn pose_count(text: Str, turning: Turning) -> Int {
   var poses = List<Pose>()
-  for shape in parse_shapes(text) {
+  for shape in parse_shapes(text).map(it => it.pose) {
     for pose in shape.all_turned(turning) { poses.push_unique(pose) }
   }
 
@@ -22,7 +22,7 @@ test "rotating a piece never flips it over" {
 }
 
 test "blank margins don't change a shape" {
-  expect parse_shapes("..../.XXX/..X/") == parse_shapes("T4")
+  expect parse_shapes("..../.XXX/..X/").map(it => it.pose) == parse_shapes("T4").map(it => it.pose)
 }
 
 test "a bad shape is refused" {

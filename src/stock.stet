@@ -1,9 +1,9 @@
 // The shapes that the user has, and how many of each.
 import ./layout { Piece }
-import ./shape { Pose, ShapeError, Turning }
+import ./shape { Pose, Shape, ShapeError, Turning }
 
-// A kind with no limit never runs out.
-pub data Kind { poses: List<Pose>, limit: Int? }
+// A kind with no limit never runs out. It's spelled as it was first given.
+pub data Kind { spelling: Text, poses: List<Pose>, limit: Int? }
 
 pub spec fn Kind.has_shape_of(self, piece: Piece) -> Bool {
   any pose in @poses { pose.is_shape_of(piece.squares) }
@@ -24,11 +24,11 @@ pub fn Stock.new(turning: Turning) -> Stock { Stock { turning, kinds: [] } }
 pub fn Stock.add(edit self, text: Str) {
   (name, count) = text.cut(':')
   limit = if count is some(digits) { some(parse_count(digits)) } else { none }
-  for pose in shape.parse_shapes(name) {
+  for Shape { spelling, pose } in shape.parse_shapes(name) {
     if edit @kinds.first_where(kind => kind.poses.has(pose)) is some(kind) {
       kind.limit = add_limits(kind.limit, limit)
     } else {
-      @kinds.push(Kind { poses: pose.all_turned(@turning), limit })
+      @kinds.push(Kind { spelling, poses: pose.all_turned(@turning), limit })
     }
   }
 }
@@ -39,6 +39,27 @@ fn parse_count(digits: Str) -> Int {
 
 // A total that's too large for an Int can't be used up either.
 fn add_limits(a: Int?, b: Int?) -> Int? { (try a).checked_add(try b) }
+
+// Why a stock has no number that could stand for all of its pieces.
+pub type TotalError = unlimited(Text) | empty | too_large
+
+// Returns the sum of the counts.
+pub fn Stock.total(self) -> Int {
+  claim if succeeds {
+    (every kind in @kinds { kind.limit is not none })
+      and result == @kinds.sum(kind => kind.limit else 0)
+      and result >= 1
+  }
+
+  var total = 0
+  for kind in @kinds {
+    limit = kind.limit else fail TotalError.unlimited(kind.spelling)
+    total = total.checked_add(limit) else fail TotalError.too_large
+  }
+
+  if total < 1 { fail TotalError.empty }
+  total
+}
 
 // Do the shapes whose count isn't 0 differ in size?
 pub fn Stock.has_mixed_sizes(self) -> Bool {

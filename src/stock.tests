@@ -20,3 +20,8 @@ test "a shortage names a piece" {
   expect stock_of("I2 L3:0").shortage(pieces) == :too_many(1)
   expect stock_of("I2 I3").shortage(pieces) == :unknown_shape(1)
 }
+
+test "a shape keeps its first spelling, and a family's members have their own names" {
+  expect stock_of("x/X:0 dominoes l3 trominoes Monominoes").kinds.map(kind => kind.spelling)
+    == ["x/X", "l3", "I3", "O1"]
+}
