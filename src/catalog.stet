@@ -224,6 +224,11 @@ pub inline fn Catalog.pattern(self, placement: Placement) -> read Pattern {
   @patterns[@pattern_index(placement)]
 }
 
+// Returns the kind of each piece, in order of kind.
+pub fn Catalog.kinds_of(self, pieces: [Placement]) -> List<Size> {
+  pieces.map(piece => @pattern(piece).kind).sorted()
+}
+
 pub inline fn Catalog.neighbors_of(self, placement: Placement) -> read Neighbors {
   @neighbors[placement & (@neighbors.size - 1)]
 }

@@ -4,6 +4,7 @@ import parallel
 import ./atlas { Atlas, max_tabled_width }
 import ./blocking { Graph }
 import ./catalog { Catalog, Placement }
+import ./census { Census, share_of }
 import ./cost { Cost, cost_limit, cost_of }
 import ./diver { Diver, Rules }
 import ./gallery { Gallery, Score }
@@ -16,8 +17,13 @@ import ./symmetry { Symmetry }
 const worker_count = 12
 const first_round_size = 500
 
-// A diver, with the jams that it has found in this round.
-data Worker { diver: Diver = Diver.new(), graph: Graph, jams: List<List<Placement>> = [] }
+// A diver, with the jams that it has found in this round, or else a census of them.
+data Worker {
+  diver: Diver = Diver.new(),
+  graph: Graph,
+  jams: List<List<Placement>> = [],
+  census: Census = Census.new(),
+}
 
 pub type Crew {
   atlas: Atlas,
@@ -92,14 +98,14 @@ pub fn Crew.run_round(
   bound = @bound(gallery)
   if @workers.count(worker => not worker.diver.is_done()) == 1 {
     for edit worker in @workers {
-      worker.run(catalog, @atlas, @rules, @memo, gallery, bound, tests)
+      worker.run(catalog, symmetry, @atlas, @rules, @memo, gallery, bound, tests)
     }
   } else {
     // Shapes that jam densely gain the most from deep bands.
     survey_tests = if @ladder.is_gentle() { 4 * tests } else { tests }
     _ = parallel.both_complete(
       () => @workers.parallel_each((_, edit worker) => {
-        worker.run(catalog, @atlas, @rules, @memo, gallery, bound, tests)
+        worker.run(catalog, symmetry, @atlas, @rules, @memo, gallery, bound, tests)
       }),
       () => @survey.run(catalog, @atlas, survey_tests),
     )
@@ -109,6 +115,10 @@ pub fn Crew.run_round(
   for edit worker in @workers {
     for jam in worker.jams { gallery.offer(catalog, symmetry, jam) }
     worker.jams.clear()
+    for _, entry in replace(edit worker.census, Census.new()).entries {
+      gallery.offer(catalog, symmetry, entry.example, entry.shares)
+    }
+
     @memo.drain(edit worker.diver.recent)
   }
 
@@ -132,12 +142,14 @@ fn Crew.is_idle(self) -> Bool { @workers.all(worker => worker.diver.is_done()) }
 // Returns the most that a jam may cost, to be wanted in this pass.
 fn Crew.bound(self, gallery: Gallery) -> Cost {
   best = gallery.best else return cost_limit(@piece_limit)
+  if gallery.is_counting() { return cost_limit(min(@piece_limit, best.pieces)) }
   min(cost_limit(@piece_limit), cost_of(best) - Int(not gallery.wants(best)))
 }
 
 fn Worker.run(
   edit self,
   catalog: Catalog,
+  symmetry: Symmetry,
   atlas: Atlas,
   rules: Rules,
   memo: Memo,
@@ -155,6 +167,9 @@ fn Worker.run(
       @diver.branch_on(atlas, members, Int(group.direction))
     } else if rules.piece_count is some(count) and pieces.size < count {
       @diver.extend(atlas)
+    } else if gallery.is_counting() {
+      @diver.bound = cost_limit(pieces.size)
+      @census.add(catalog, pieces, share_of(catalog, symmetry, pieces))
     } else {
       @diver.bound = @diver.cost() - Int(gallery.capacity == 1)
       @jams.push(pieces)

@@ -100,7 +100,7 @@ fn Explorer.run(
           @frames.push(Frame { start, next: start, end: start, more: 0, is_joined: false })
           continue
         }
-        :jammed => gallery.offer(catalog, symmetry, @position.pieces)
+        :jammed => gallery.reach(catalog, symmetry, @position.pieces)
         :dead_end | :too_far => {}
       }
     }

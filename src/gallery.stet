@@ -1,5 +1,7 @@
-// The emptiest jammed trays that have been found.
+// The emptiest jammed trays that have been found, and when counting, a census of all those that
+// have as few pieces.
 import ./catalog { Catalog, Placement }
+import ./census { Census, Share, share_of }
 import ./symmetry { Symmetry }
 
 // Less is better, and pieces count before squares.
@@ -16,42 +18,76 @@ pub unique type Gallery {
   pub readonly piece_count: Int?,  // if there is one, it only takes jams of exactly so many pieces
   pub readonly best: Score? = none,
   pub readonly jams: Set<List<Placement>> = Set(),
+  pub readonly census: Census?,
   is_full: Bool = false,  // it wants no more ties
 }
 
-pub fn Gallery.new(capacity: Capacity, piece_count: Int? = none) -> Gallery {
-  Gallery { capacity, piece_count }
+pub fn Gallery.new(
+  capacity: Capacity,
+  piece_count: Int? = none,
+  is_counting: Bool = false,
+) -> Gallery {
+  Gallery { capacity, piece_count, census: if is_counting { Census.new() } else { none } }
 }
 
-// Would it keep a new jam with this score?
+pub fn Gallery.is_counting(self) -> Bool { @census is not none }
+
+// Would it keep or count a new jam with this score?
 pub fn Gallery.wants(self, score: Score) -> Bool {
   if @piece_count is some(count) and score.pieces != count { return false }
+  @would_keep(score) or (@is_counting() and @best?.pieces == score.pieces)
+}
+
+fn Gallery.would_keep(self, score: Score) -> Bool {
   best = @best else return true
   score < best or (score == best and not @is_full)
 }
 
-pub fn Gallery.offer(edit self, catalog: Catalog, symmetry: Symmetry, pieces: [Placement]) {
+pub fn Gallery.offer(
+  edit self,
+  catalog: Catalog,
+  symmetry: Symmetry,
+  pieces: [Placement],
+  share: Share = 0,
+) {
   score = Score {
     pieces: pieces.size,
     squares: pieces.sum(piece => catalog.pattern(piece).pose.squares.size),
   }
 
-  if @wants(score) { @keep(score, symmetry.canonical(catalog, pieces)) }
+  if not @wants(score) { return }
+  if edit @census is some(census) { census.add(catalog, pieces, share) }
+  if @would_keep(score) { @keep(score, symmetry.canonical(catalog, pieces)) }
+}
+
+// Offers a jam that an exhaustive search has reached, with its opening first.
+pub fn Gallery.reach(edit self, catalog: Catalog, symmetry: Symmetry, pieces: [Placement]) {
+  share = if @is_counting() { share_of(catalog, symmetry, pieces) } else { 0 }
+  @offer(catalog, symmetry, pieces, share)
 }
 
 pub fn Gallery.merge(edit self, other: Gallery) {
   score = other.best else return
   for jam in other.jams {
-    if @wants(score) { @keep(score, jam) }
+    if @would_keep(score) { @keep(score, jam) }
   }
+
+  if edit @census is some(census) and other.census is some(more) { census.merge(more) }
 }
 
 // Returns a gallery to fill apart from this one and merge back. It wants the same scores, but has
-// only the first of the jams.
+// only the first of the jams, and has counted none.
 pub fn Gallery.annex(self) -> Gallery {
   var jams = Set<List<Placement>>()
   if not @jams.is_empty() { jams.add(@jams.key_at(0)) }
-  Gallery { capacity: @capacity, piece_count: @piece_count, best: @best, jams, is_full: @is_full }
+  Gallery {
+    capacity: @capacity,
+    piece_count: @piece_count,
+    best: @best,
+    jams,
+    census: @census.map(_ => Census.new()),
+    is_full: @is_full,
+  }
 }
 
 // A worker's part of a round.

@@ -4,6 +4,7 @@ import ./layout { Layout, Piece }
 import ./referee
 import ./samples { Puzzle }
 import ./shape { Pose, Turn }
+import ./stock { Kind }
 
 pub type Jam = List<Piece>
 
@@ -88,16 +89,15 @@ pub fn outline(tray: Tray, pieces: [Piece], turn: Turn = :unturned) -> Outline {
 }
 
 // Lists the turns that leave both the tray and the stock as they were.
-pub fn symmetries(puzzle: Puzzle) -> List<Turn> {
-  unturned = turned_puzzle(puzzle, :unturned)
-  Turn.all.filter(turn => turned_puzzle(puzzle, turn) == unturned)
+pub fn symmetries(tray: Tray, kinds: [Kind]) -> List<Turn> {
+  unturned = turned_puzzle(tray, kinds, :unturned)
+  Turn.all.filter(turn => turned_puzzle(tray, kinds, turn) == unturned)
 }
 
 // Returns the floor, and every way to put in one piece, with how many there are of its shape.
-fn turned_puzzle(puzzle: Puzzle, turn: Turn) -> (Outline, Set<(Outline, Int?)>) {
-  Puzzle { tray, stock } = puzzle
+fn turned_puzzle(tray: Tray, kinds: [Kind], turn: Turn) -> (Outline, Set<(Outline, Int?)>) {
   var supplies = Set<(Outline, Int?)>()
-  for kind in stock.kinds {
+  for kind in kinds {
     pieces = placings(tray, kind.poses)
     if kind.limit != 0 and not pieces.is_empty() {
       supplies.add((outline(tray, pieces, turn), kind.limit))
@@ -109,9 +109,27 @@ fn turned_puzzle(puzzle: Puzzle, turn: Turn) -> (Outline, Set<(Outline, Int?)>) 
 
 // Expects each of the emptiest jams to be a turn of exactly one of those that were found.
 pub fn expect_each_once(puzzle: Puzzle, found: [Jam], emptiest: [Jam]) {
-  turns = symmetries(puzzle)
+  turns = symmetries(puzzle.tray, puzzle.stock.kinds)
   covered = found.flat_map(jam => Set.of(turns.map(it => outline(puzzle.tray, jam, it))).keys())
   expect covered.sorted() == emptiest.map(jam => outline(puzzle.tray, jam)).sorted()
+}
+
+// Returns how many pieces a jam has of each of the stock's kinds.
+pub fn set_of(puzzle: Puzzle, jam: [Piece]) -> List<Int> {
+  puzzle.stock.kinds.map(kind => jam.count(piece => kind.matches(piece)))
+}
+
+// Sorts jams by their sets, and counts those of each that aren't turns of each other.
+pub fn solutions(puzzle: Puzzle, jams: [Jam]) -> Map<List<Int>, Int> {
+  var found = Map<List<Int>, Int>()
+  for set, members in jams.group_by(jam => set_of(puzzle, jam)) {
+    kinds = List.filled_by(set.size, i => Kind { ..puzzle.stock.kinds[i], limit: set[i] })
+    turns = symmetries(puzzle.tray, kinds)
+    found[set] =
+      Set.of(members.filter_map(jam => turns.map(it => outline(puzzle.tray, jam, it)).min())).size
+  }
+
+  found
 }
 
 // Reads the last line that `find` prints as a user would, and expects it to be true. The scores are

@@ -47,7 +47,8 @@ pub type Search {
 }
 
 // It keeps up to `capacity` jams that tie for the emptiest. With a `piece_count`, only jams of
-// exactly that many pieces count, here and in all that it reports.
+// exactly that many pieces count, here and in all that it reports. If it `is_counting`, it also
+// counts every jam that has as few pieces as the best.
 pub fn Search.new(
   tray: Tray,
   stock: Stock,
@@ -55,16 +56,17 @@ pub fn Search.new(
   regrower_count: Size = 8,
   may_dive: Bool = true,
   piece_count: Int? = none,
+  is_counting: Bool = false,
 ) -> Search {
   catalog = Catalog.new(tray, stock)
-  symmetry = Symmetry.of(catalog, stock)
+  symmetry = Symmetry.of(catalog, stock, is_counting)
   exhaustive: Exhaustive = if may_dive and Atlas.of(catalog) is some(atlas) {
     :divers(Crew.new(catalog, symmetry, atlas, piece_count))
   } else {
     :explorers(Team.new(catalog, piece_count else 1))
   }
 
-  gallery = Gallery.new(capacity, piece_count)
+  gallery = Gallery.new(capacity, piece_count, is_counting)
   least = least_score(catalog, piece_count)
   Search { catalog, symmetry, gallery, least, exhaustive, regrower_count }
 }
@@ -88,6 +90,19 @@ pub fn Search.jams(self) -> List<List<Piece>> {
   @gallery.jams.keys().sorted().map(jam => jam.map(placement => @catalog.piece(placement)))
 }
 
+// A set of pieces, shown by one jam that has them, and how many solutions it's known to have.
+pub data Count { example: List<Piece>, solutions: Int }
+
+// Returns a count for each set of pieces that it has found so far.
+pub fn Search.counts(self) -> List<Count> {
+  census = @gallery.census else panic("the search isn't counting")
+  is_complete = @is_complete()
+  census.entries.map((_, entry) => Count {
+    example: entry.example.map(placement => @catalog.piece(placement)),
+    solutions: entry.solutions(@catalog, @symmetry, is_complete),
+  })
+}
+
 // No jam has fewer pieces than this.
 pub fn Search.fewest_possible(self) -> Int {
   match @exhaustive {
@@ -96,7 +111,8 @@ pub fn Search.fewest_possible(self) -> Int {
   }
 }
 
-// Is it certain that no jam is emptier than those that were found?
+// Is it certain that no jam is emptier than those that were found, or when counting, that none
+// has been left out?
 pub fn Search.is_complete(self) -> Bool {
   if @gallery.piece_count is not none and not (@least is some(least) and @gallery.wants(least)) {
     return true
@@ -143,8 +159,11 @@ pub fn Search.run_round(edit self, round_size: Int = default_round_size) {
 }
 
 // Returns how many rounds the regrowers should have had by now. They get as many as the exhaustive
-// search, except while that's likely to finish soon.
+// search, except while that's likely to finish soon. They can't count jams, so once a count has
+// one with the right number of pieces, they get no more.
 fn Search.rounds_to_regrow(self, round_size: Int) -> Int {
+  if @gallery.is_counting() and @gallery.best?.pieces == @fewest_possible() { return 0 }
+
   match @exhaustive {
     :explorers(team) => team.round_count
     :divers(crew) => {

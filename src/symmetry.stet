@@ -8,30 +8,45 @@ import ./stock { Kind, Stock }
 // A turn, and the pattern that it turns each of the catalog's into.
 data Image { turn: Turn, patterns: List<Int> }
 
-pub type Symmetry { by_turn: List<Image>, pub readonly floor: Extent }
+const no_image = -1
 
-pub fn Symmetry.of(catalog: Catalog, stock: Stock) -> Symmetry {
+pub type Symmetry {
+  by_turn: List<Image>,
+  others: List<Image>,  // when counting, the rest of the turns that keep the tray
+  pub readonly floor: Extent,
+}
+
+// Each set of pieces is counted by itself, so a search that's counting can only use the turns that
+// keep every set, by keeping each kind.
+pub fn Symmetry.of(catalog: Catalog, stock: Stock, is_counting: Bool = false) -> Symmetry {
   var floor = Extent.nowhere()
   catalog.tray.each_floor(square => floor = floor.join(square.extent()))
 
-  var usable = List<Kind>(), images = List<Image>()
+  var usable = List<Kind>(), images = List<Image>(), others = List<Image>()
   for i, kind in stock.kinds {
     if catalog.supplies[i].count > 0 { usable.push(kind) }
   }
 
   for turn in Turn.all {
-    if not keeps_stock(usable, turn) or not keeps_tray(catalog.tray, floor, turn) { continue }
+    is_usable = if is_counting {
+      usable.all(kind => keeps_stock([kind], turn))
+    } else {
+      keeps_stock(usable, turn)
+    }
 
-    // A pattern that fits nowhere may have no image, but it has no placements either.
+    if not (is_usable or is_counting) or not keeps_tray(catalog.tray, floor, turn) { continue }
+
+    // A pattern may have no image if the turn changes the stock, or if it has no placements.
     patterns = catalog.patterns.map(pattern => {
       pose = pattern.pose.turned(turn)
-      catalog.patterns.find_where(other => other.pose == pose) else -1
+      catalog.patterns.find_where(other => other.pose == pose) else no_image
     })
 
-    images.push(Image { turn, patterns })
+    image = Image { turn, patterns }
+    if is_usable { images.push(image) } else { others.push(image) }
   }
 
-  Symmetry { by_turn: images, floor }
+  Symmetry { by_turn: images, others, floor }
 }
 
 // A turn may swap two kinds, such as a shape and its mirror image, if there are as many of each.
@@ -77,6 +92,33 @@ pub fn Symmetry.images(self, catalog: Catalog, placement: Placement) -> List<Pla
 pub fn Symmetry.canonical(self, catalog: Catalog, pieces: [Placement]) -> List<Placement> {
   layouts = @by_turn.map(image => pieces.map(piece => @turned(catalog, piece, image)).sorted())
   layouts.min() else panic("leaving a tray alone is always a symmetry")
+}
+
+// Counts the turns that keep both the tray and the set of pieces that a jam has.
+pub fn Symmetry.count_keeping_set(self, catalog: Catalog, jam: [Placement]) -> Int {
+  kinds = catalog.kinds_of(jam)
+  @by_turn.size + @others.count(image => {
+    turned = jam.filter_map(
+      piece => catalog.patterns.get(image.patterns[catalog.pattern_index(piece)])?.kind
+    )
+    turned.sorted() == kinds
+  })
+}
+
+// Counts the turns that put each of a jam's pieces where it has one already.
+pub fn Symmetry.count_keeping_jam(self, catalog: Catalog, jam: [Placement]) -> Int {
+  pieces = jam.sorted()
+  @by_turn.count(image => @keeps_jam(catalog, pieces, image))
+    + @others.count(image => @keeps_jam(catalog, pieces, image))
+}
+
+// The pieces have to be sorted.
+fn Symmetry.keeps_jam(self, catalog: Catalog, pieces: [Placement], image: Image) -> Bool {
+  pieces.all(piece => {
+    if image.patterns[catalog.pattern_index(piece)] == no_image { return false }
+    moved = @turned(catalog, piece, image)
+    pieces.get(pieces.partition_point(other => other < moved)) == moved
+  })
 }
 
 fn Symmetry.turned(self, catalog: Catalog, placement: Placement, image: Image) -> Placement {

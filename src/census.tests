@@ -1,0 +1,88 @@
+// Compares the counts with those of the plain search, which keeps every jam.
+import random
+import tasks
+import ./grid { Tray }
+import ./plain { Jam }
+import ./reference
+import ./samples { Puzzle, stock_of, with_margin }
+import ./search { Search }
+import ./shape { Turning }
+
+type Solutions = Map<List<Int>, Int>
+
+fn counter(puzzle: Puzzle, piece_count: Int?, may_dive: Bool, regrower_count: Size = 0) -> Search {
+  Search.new(puzzle.tray, puzzle.stock, 1, regrower_count, may_dive, piece_count, is_counting: true)
+}
+
+fn solutions_so_far(puzzle: Puzzle, search: Search) -> Solutions {
+  Map.of(search.counts(), count => (plain.set_of(puzzle, count.example), count.solutions))
+}
+
+// Time may run out after any round, so no count may ever be too high. Until it has found a jam of
+// the fewest pieces, it may list sets that have more.
+fn check_counts(puzzle: Puzzle, piece_count: Int?, jams: [Jam]) {
+  expected = plain.solutions(puzzle, jams)
+  for (may_dive, regrower_count) in [(true, 0), (false, 0), (true, 1), (false, 1)] {
+    var search = counter(puzzle, piece_count, may_dive, regrower_count)
+    while not search.is_complete() {
+      search.run_round(100 + search.test_count() / 100)
+      found = solutions_so_far(puzzle, search)
+      expect Set.of(found.keys().map(set => set.sum())).size <= 1
+      for set, solutions in found {
+        if piece_count is none and set.sum() > jams[0].size { continue }
+        expect expected.get(set) is some(most) and 1 <= solutions <= most
+      }
+    }
+
+    expect solutions_so_far(puzzle, search) == expected
+  }
+}
+
+// Raises the number of pieces until that's too much work for the plain search.
+fn check_each_count(puzzle: Puzzle, work: Int) {
+  var is_jammed_yet = false
+  for piece_count in 1..=12 {
+    jams = reference.every_jam_of(puzzle, piece_count, work) else return
+    check_counts(puzzle, piece_count, jams)
+    if not is_jammed_yet and not jams.is_empty() { check_counts(puzzle, none, jams) }
+    is_jammed_yet = is_jammed_yet or not jams.is_empty()
+  }
+}
+
+test "it counts each set's solutions, and never overstates on the way" (seed: u32) {
+  set_time_limit(300s)
+  check_each_count(Puzzle.sample(seed, 5, 4), 100_000)
+}
+
+test "it does with invented shapes and trays" (seed: u32) {
+  set_time_limit(300s)
+  var rng = random.new(seed)
+  (width, height, shape_size) = [(5, 5, 4), (7, 7, 6), (10, 10, 10), (12, 3, 5)][rng.below(4)]
+  check_each_count(Puzzle.invent(edit rng, width, height, shape_size), 200_000)
+}
+
+test "it does where a set has more or fewer turns than the stock" {
+  set_time_limit(300s)
+  (shapes, turning) = each(
+    ("L4:2 .x/.x/xx:2 T4:2", Turning.rotate),
+    ("L4:1 .x/.x/xx:3 O4", Turning.rotate),
+    ("S4 I4 I2:2", Turning.rotate),
+    ("xx:2 x/x:4 xxx x/x/x", Turning.fixed),
+    ("x./xx .x/xx xx/x. xx/.x O4:1", Turning.fixed),
+  )
+  check_each_count(
+    Puzzle { tray: Tray.rectangle(4, 4), stock: stock_of(shapes, turning) },
+    1_000_000,
+  )
+}
+
+// Dominoes tile 26x2 in 196,418 ways. A list of them would take over 20 MB.
+test "its memory doesn't grow with the number of solutions" {
+  set_time_limit(300s)
+  puzzle = Puzzle { tray: with_margin(Tray.rectangle(26, 2), 0, each(0, 7)), stock: stock_of("I2") }
+  tasks.isolated(limits: tasks.Limits { memory: 4 << 20 }, () => {
+    var search = counter(puzzle, 26, may_dive: true)
+    while not search.is_complete() { search.run_round() }
+    expect search.counts().map(count => count.solutions) == [98_514]
+  })
+}
