@@ -4,6 +4,7 @@ import ./gallery { Score }
 import ./grid { Tray }
 import ./layout { Layout, Piece }
 import ./referee
+import ./search { Count }
 import ./stock { Stock }
 
 // Panics if the search was wrong.
@@ -72,6 +73,34 @@ pub fn confirm(
 
   if rival is some(score) and standing.is_refuted_by(score) { panic("the search missed a jam") }
   standing
+}
+
+// How many pieces of each of the stock's kinds a set has, and how many solutions.
+pub data Listing { pieces_by_kind: List<Int>, solutions: Int }
+
+// These pieces jam the tray, are from the stock, and are just the set that's listed.
+pub spec fn Listing.is_jammed_by(self, pieces: [Piece], tray: Tray, stock: Stock) -> Bool {
+  (any layout: Layout {
+    layout.tray == tray and layout.pieces == pieces and referee.is_jammed(layout)
+  })
+    and stock.supplies(pieces)
+    and @pieces_by_kind.size == stock.kinds.size
+    and every i, kind in stock.kinds {
+      @pieces_by_kind[i] == pieces.count(piece => kind.has_shape_of(piece))
+    }
+}
+
+// Reads a set from its example. Panics unless that's a jam with as many pieces as the best.
+pub fn certify_set(tray: Tray, stock: Stock, standing: Standing, count: Count) -> Listing {
+  claim result.is_jammed_by(count.example, tray, stock) and result.solutions == count.solutions
+  claim standing.best is some(best) and best.pieces == count.example.size
+
+  if standing.best?.pieces != count.example.size { panic("the search's sets differ in size") }
+  pieces = certify(tray, stock, count.example).pieces
+  Listing {
+    pieces_by_kind: stock.kinds.map(kind => pieces.count(piece => kind.matches(piece))),
+    solutions: count.solutions,
+  }
 }
 
 fn score_of(jam: [Piece]) -> Score {

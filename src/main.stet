@@ -3,14 +3,14 @@ import cli
 import io
 import system
 import unix { Machine }
-import ./answer { Standing }
+import ./answer { Listing, Standing }
 import ./drawing { Drawing }
 import ./gallery { Capacity }
 import ./grid { Direction, Tray }
 import ./layout { Layout, Piece }
 import ./referee { Group }
 import ./report { Style }
-import ./search { Search }
+import ./search { Count, Search }
 import ./shape { Turning }
 import ./stock { Stock }
 
@@ -24,6 +24,8 @@ data Options {
 type Command =
   // jam a tray, such as 8x6 or a drawing's file, with shapes such as T4, pentominoes:1 or xxx/x.x:2
   | find(tray: cli.FileOrDash, shapes: Shapes, FindOptions)
+  // list each set of the shapes that can jam a tray, with its number of solutions
+  | count(tray: cli.FileOrDash, shapes: Shapes, CountOptions)
   // say whether a drawn layout is jammed, or else what slides
   | check(layout: cli.FileOrDash, shapes: List<Text>)
 
@@ -35,6 +37,15 @@ data FindOptions {
   time: Duration = 10s,        // stop searching after this long
   stats: Bool,                 // say how fast the search ran, on standard error
 }
+
+data CountOptions {
+  // use exactly this many pieces, or all of the stock, and not the fewest
+  pieces: PieceCount? = none,
+  time: Duration = 10s,  // stop searching after this long
+  stats: Bool,           // say how fast the search ran, on standard error
+}
+
+CountOptions is cli.Cli { pieces as "--pieces N", time as "-t --time" }
 
 FindOptions is cli.Cli {
   show as "-n --show N", pieces as "--pieces N", time as "-t --time"
@@ -121,7 +132,7 @@ fn read_stock(shapes: [Text], turning: Turning) -> Stock {
 }
 
 fn read_piece_count(option: PieceCount?, stock: Stock) -> Int? {
-  if (try option) is :exactly(count) { return count }
+  if (try option) is :exactly(number) { return number }
   stock.total() catch e {
     fail BadInput {
       message: match e {
@@ -200,6 +211,23 @@ fn with_conclusion(answers: [Text], standing: Standing, stock: Stock) -> Text {
   answers.map(text => text + "\n").join("") + report.conclusion(standing, stock) + "\n"
 }
 
+fn run_search(edit search: Search, start: MonotonicTime, time: Duration, prints_stats: Bool) {
+  while not search.is_complete() and Clock.monotonic() - start < time { search.run_round() }
+  if prints_stats {
+    io.print_error(report.speed(search.test_count(), Clock.monotonic() - start))
+  }
+}
+
+fn status_of(standing: Standing) -> Status {
+  if standing.best is not none {
+    :jammed
+  } else if standing.is_complete {
+    :not_jammed
+  } else {
+    :undecided
+  }
+}
+
 fn find(
   tray: Tray,
   stock: Stock,
@@ -220,10 +248,7 @@ fn find(
 
   start = Clock.monotonic()
   var search = Search.new(tray, stock, options.show, piece_count: piece_count)
-  while not search.is_complete() and Clock.monotonic() - start < options.time { search.run_round() }
-  if options.stats {
-    io.print_error(report.speed(search.test_count(), Clock.monotonic() - start))
-  }
+  run_search(edit search, start, options.time, options.stats)
 
   jams = search.jams()
   var answers = List<Text>()
@@ -237,20 +262,30 @@ fn find(
   rival = search.second_opinion()
   standing =
     answer.confirm(jams, rival, search.fewest_possible(), search.is_complete(), piece_count)
-  status: Status = if not jams.is_empty() {
-    :jammed
-  } else if standing.is_complete {
-    :not_jammed
-  } else {
-    :undecided
-  }
+  Outcome { text: with_conclusion(answers, standing, stock), status: status_of(standing) }
+}
 
-  Outcome { text: with_conclusion(answers, standing, stock), status }
+fn count(tray: Tray, stock: Stock, piece_count: Int?, options: CountOptions) -> Outcome {
+  start = Clock.monotonic()
+  var search = Search.new(tray, stock, 1, piece_count: piece_count, is_counting: true)
+  run_search(edit search, start, options.time, options.stats)
+
+  rival = search.second_opinion()
+  standing = answer.confirm(
+    search.jams(),
+    rival,
+    search.fewest_possible(),
+    search.is_complete(),
+    piece_count,
+  )
+  listings = search.counts().map(it => answer.certify_set(tray, stock, standing, it))
+  Outcome { text: report.counts(listings, standing, stock), status: status_of(standing) }
 }
 
 fn run(options: Options) -> Outcome {
   claim if succeeds {
     (any find(_, _, _, _, _) returned outcome { outcome == result })
+      or (any count(_, _, _, _) returned outcome { outcome == result })
       or any check(_, _, _) returned outcome { outcome == result }
   }
 
@@ -260,6 +295,11 @@ fn run(options: Options) -> Outcome {
       stock = read_stock(shapes, options.turning)
       piece_count = read_piece_count(how.pieces, stock)
       find(read_tray(tray, stock), stock, piece_count, how, style)
+    }
+    :count(tray, shapes, how) => {
+      stock = read_stock(shapes, options.turning)
+      piece_count = read_piece_count(how.pieces, stock)
+      count(read_tray(tray, stock), stock, piece_count, how)
     }
     :check(file, shapes) => check(read_drawing(file), read_stock(shapes, options.turning), style)
   }

@@ -1,5 +1,5 @@
 // Words the program's results.
-import ./answer { Standing }
+import ./answer { Listing, Standing }
 import ./drawing { Drawing, describe_square, tell_apart }
 import ./grid { Direction }
 import ./layout { Layout }
@@ -67,6 +67,32 @@ fn exact_conclusion(piece_count: Int, is_found: Bool, is_complete: Bool) -> Text
     (true, false) => "Time ran out, so there may be an emptier {jam}."
     (false, false) => "Time ran out before a {jam} was found."
   }
+}
+
+// Lists the sets from the fewest solutions, and says whether that's all.
+pub fn counts(listings: [Listing], standing: Standing, stock: Stock) -> Text {
+  best = standing.best else return conclusion(standing, stock) + "\n"
+  var text = ""
+  for (solutions, set) in listings.map(it => (it.solutions, set_in_words(it, stock))).sorted() {
+    if not standing.is_complete { text.add("At least ") }
+    text.add("{solutions.with_noun("solution", "solutions")}: {set}\n")
+  }
+
+  if not standing.is_complete {
+    return text + "Time ran out, so there may be more sets and solutions.\n"
+  }
+
+  text + "That's every jam of {best.pieces.with_noun("piece", "pieces")}.\n"
+}
+
+// This can be given to `find`, so its numbers have no commas.
+fn set_in_words(listing: Listing, stock: Stock) -> Text {
+  var shapes = List<(Text, Int)>()
+  for i, count in listing.pieces_by_kind {
+    if count > 0 { shapes.push((stock.kinds[i].spelling, count)) }
+  }
+
+  shapes.sorted().map(((spelling, count)) => "{spelling}:{count}").join(" ")
 }
 
 pub fn speed(test_count: Int, elapsed: Duration) -> Text {
