@@ -257,6 +257,30 @@ inline fn Atlas.gather(self, spot: Int, list: Int, edit sets: Sets, set: Int) {
   @each_slab(spot, list, (i, slab) => sets.slabs[set + i] = slabs.either(sets.slabs[set + i], slab))
 }
 
+// Squares are numbered from 0, and some of them are wall.
+pub inline fn Atlas.square_count(self) -> Size { @strips.size }
+
+// Counts the members of a set that cover a square.
+pub inline fn Atlas.count_covering(self, square: Int, sets: Sets, set: Int) -> Int {
+  strip = @strips[square]
+  var count = 0
+  for i in 0..strip.size {
+    common = slabs.both(@sets.slabs[strip.start + i], sets.slabs[set + strip.first_slab + i])
+    if not slabs.is_empty(common) { count += slabs.size_of(common) }
+  }
+
+  count
+}
+
+// Makes a set of the spots that cover a square.
+pub fn Atlas.list_covering(self, square: Int, edit sets: Sets, set: Int) {
+  strip = @strips[square]
+  sets.clear(set, @width)
+  for i in 0..strip.size {
+    sets.slabs[set + strip.first_slab + i] = @sets.slabs[strip.start + i]
+  }
+}
+
 // Makes a set of the spots that would block this one. It may have some that overlap it too.
 pub inline fn Atlas.list_blockers(
   self,

@@ -61,6 +61,7 @@ pub type Catalog {
   pub readonly walls: Bits,
   pub readonly patterns: List<Pattern>,
   neighbors: List<Neighbors>,  // indexed by a placement's low bits
+  coverers: List<Stencil>,  // the placements that cover a bit, for each origin that shares a word
   pub readonly placements: Bits,
   pub readonly supplies: List<Supply>,
   pub readonly piles: List<Pile> = [],              // from the smallest pieces
@@ -102,6 +103,7 @@ pub fn Catalog.new(tray: Tray, stock: Stock) -> Catalog {
     widest: patterns.map(pattern => pattern.width).max() else 0,
     smallest_size: patterns.map(pattern => pattern.pose.squares.size).min() else 0,
     neighbors: list_neighbors(patterns.map(pattern => pattern.pose), stride, pose_bits),
+    coverers: list_coverers(patterns.map(pattern => offsets(pattern.pose, stride)), pose_bits),
     patterns,
     placements: Bits.new(bit_count << pose_bits),
     supplies: [],
@@ -117,7 +119,8 @@ pub fn Catalog.new(tray: Tray, stock: Stock) -> Catalog {
 // out like any other that meets a wall.
 fn Catalog.list_placements(edit self, stock: Stock) {
   var by_kind = stock.kinds.map(_ => Stencil { words: [] })
-  for origin in @margin * @stride..(@margin + @tray.height()) * @stride {
+  (first, end) = @tray_bits()
+  for origin in first..end {
     for pose, pattern in @patterns {
       if @walls.meets(pattern.body, origin) { continue }
       placement = (origin << @pose_bits) | pose
@@ -200,6 +203,12 @@ fn list_neighbors(poses: [Pose], stride: Size, pose_bits: ShiftCount) -> List<Ne
   neighbors
 }
 
+fn list_coverers(bodies: [List<Int>], pose_bits: ShiftCount) -> List<Stencil> {
+  reach = bodies.flat_map(body => body).max() else 0
+  set = covering([0], bodies, pose_bits, reach)
+  List.filled_by(max(64 >> pose_bits, 1), origin => set.stencil((origin - reach) << pose_bits))
+}
+
 // Returns the placements that cover any of the target bits, where the targets' origin is `reach`.
 fn covering(targets: [Int], bodies: [List<Int>], pose_bits: ShiftCount, reach: Int) -> Bits {
   var found = Bits.new((2 * reach + 1) << pose_bits)
@@ -271,6 +280,17 @@ pub inline fn Catalog.each_blocker(
   for word in @neighbors_of(placement).blocking[Int(direction)].words {
     bits.each_bit(base + word.index, word.bits & among.words[base + word.index], visit)
   }
+}
+
+// Returns the first bit of the tray's rows, and the one after its last.
+pub fn Catalog.tray_bits(self) -> (Int, Int) {
+  (@margin * @stride, (@margin + @tray.height()) * @stride)
+}
+
+// Visits the words of the set of placements that cover a bit of the floor.
+pub inline fn Catalog.each_covering_word(self, bit: Int, visit: fn(Int, u64)) {
+  base = @base(bit << @pose_bits)
+  for word in @coverers[bit & (@coverers.size - 1)].words { visit(base + word.index, word.bits) }
 }
 
 // Returns the top left corner of the box around a piece.

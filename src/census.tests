@@ -86,3 +86,14 @@ test "its memory doesn't grow with the number of solutions" {
     expect search.counts().map(count => count.solutions) == [98_514]
   })
 }
+
+// These are the published numbers of tilings. The margin makes a tray too wide for divers.
+test "pieces that have to fill the tray are counted quickly" {
+  set_time_limit(120s)
+  (width, height, shapes, piece_count, expected) =
+    each((20, 3, "pentominoes:1", 12, 2), (8, 5, "tetrominoes:2", 10, 783), (10, 10, "T4", 25, 0))
+  tray = with_margin(Tray.rectangle(width, height), 0, each(0, 30))
+  var search = counter(Puzzle { tray, stock: stock_of(shapes) }, piece_count, may_dive: true)
+  while not search.is_complete() and search.test_count() < 50_000_000 { search.run_round() }
+  expect search.is_complete() and search.counts().sum(count => count.solutions) == expected
+}

@@ -10,6 +10,7 @@ import ./diver { Diver, Rules }
 import ./gallery { Gallery, Score }
 import ./ladder { Ladder }
 import ./memo { Memo }
+import ./room
 import ./span { Span }
 import ./survey { Survey }
 import ./symmetry { Symmetry }
@@ -63,7 +64,12 @@ pub fn Crew.new(
     atlas,
     span: Span.new(catalog),
     survey: Survey.new(catalog, symmetry),
-    rules: Rules { quota: none, opening_images, piece_count },
+    rules: Rules {
+      quota: none,
+      opening_images,
+      piece_count,
+      is_crowded: room.is_crowded(catalog, piece_count),
+    },
     ladder: Ladder.from(piece_count else 1),
     workers: List.filled(worker_count, Worker { graph: Graph.new(catalog) }),
   }

@@ -12,6 +12,7 @@ import ./atlas { Atlas, Spot, against_wall, gap_to_edge, max_slabs, max_tabled_w
 import ./catalog { least_squares }
 import ./cost { Cost, piece_shift, rounded, spare_in }
 import ./memo { Digest, Fingerprint, Memo }
+import ./room { Room }
 import ./slabs { Sets, Slab }
 import ./span { Leeway, Lines, Quota, Reach }
 
@@ -28,6 +29,7 @@ pub data Rules {
   bands: List<List<Band>> = [[], [], [], []],  // for each direction, from the thinnest
   band_sets: Sets = Sets {},
   piece_count: Int? = none,  // if only jams of exactly so many pieces are wanted
+  is_crowded: Bool = false,  // and they'd cover much of the tray
 }
 
 // Each depth has these sets: what's allowed, then for each direction what's safe, and the ways and
@@ -271,7 +273,7 @@ inline fn Diver.try_way(
   width: Int,
 ) -> Outcome {
   @test_count += 1
-  tally = @frames[depth].tally.plus(atlas, atlas.spots[way])
+  var tally = @frames[depth].tally.plus(atlas, atlas.spots[way])
   budget = @bound - tally.cost
   spare = spare_in(atlas, budget)
   if spare < 0 { return @cut_off() }
@@ -317,12 +319,21 @@ inline fn Diver.try_way(
     }
   }
 
-  if rules.piece_count is some(count)
-      and not @can_add(atlas, depth, way, tally, count - depth - 1) {
-    return @set_aside(depth, tally)
+  space: Room = if rules.piece_count is some(count) {
+    @room_for(atlas, rules, depth, way, tally, count - depth - 1)
+  } else {
+    :some_to_spare
   }
 
-  if not is_settled {
+  if space is :too_little { return @set_aside(depth, tally) }
+
+  // Filling a square skips any jams of fewer pieces, so the memo counts this layout as settled too.
+  is_filling = space is :just_enough(_)
+  if space is :just_enough(square) {
+    tally.is_joined = false
+    atlas.list_covering(square, edit @sets, claimed)
+    @list_ways(atlas, claimed, allowed, tally.lines, width)
+  } else if not is_settled {
     @list_ways(atlas, @choose_need(atlas, start, allowed, width), allowed, tally.lines, width)
   }
 
@@ -336,10 +347,10 @@ inline fn Diver.try_way(
     end: @ways.size,
     key,
     earlier_cutoffs: @cutoff_count,
-    cheapest: if is_settled { tally.cost } else { Int.max_value() },
+    cheapest: if is_settled or is_filling { tally.cost } else { Int.max_value() },
   })
 
-  if is_settled { :settled } else { :opened }
+  if is_settled and not is_filling { :settled } else { :opened }
 }
 
 // Twice as many ways are worth it for a need that's nearer the first wall by this part of the tray.

@@ -17,17 +17,19 @@ pub fn Diver.extend(edit self, atlas: Atlas) {
   @frames[depth].tally.is_joined = false
 }
 
-// Could the stock supply so many more pieces within the bound, once `way` is added to the layout at
-// a depth?
-simd fn Diver.can_add(
+// Says what room there is for so many more pieces, once `way` is added to the layout at a depth.
+// There's too little if the stock can't supply them within the bound.
+simd fn Diver.room_for(
   edit self,
   atlas: Atlas,
+  rules: Rules,
   depth: Int,
   way: Int,
   tally: Tally,
   extra: Int,
-) -> Bool {
-  if extra == 0 { return true }
+) -> Room {
+  simd512.enable()
+  if extra == 0 { return :some_to_spare }
 
   (allowed, width) = (allowed_at(depth + 1, atlas.width), atlas.width)
   @used.clear()
@@ -38,9 +40,18 @@ simd fn Diver.can_add(
   squares = least_squares(atlas.piles, extra, pile => {
     has_spot = @sets.meets(allowed, atlas.sets, of_kind(pile.kind, width), width)
     if has_spot { pile.count - @used[pile.kind] } else { 0 }
-  }) else return false
+  }) else return :too_little
 
-  tally.cost + (extra << piece_shift) + squares <= @bound
+  if tally.cost + (extra << piece_shift) + squares > @bound { return :too_little }
+  if not rules.is_crowded { return :some_to_spare }
+
+  @test_count += atlas.square_count()
+  room.measure(
+    squares,
+    0,
+    atlas.square_count(),
+    square => atlas.count_covering(square, @sets, allowed),
+  )
 }
 
 // Prunes a layout that might still lead to a jam of fewer pieces. The memo mustn't hear otherwise,

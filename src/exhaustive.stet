@@ -4,6 +4,7 @@
 import ./catalog { Catalog, Placement }
 import ./gallery { Gallery, Score }
 import ./position { Position }
+import ./room { Room }
 import ./span { Crossings, Quota, Span }
 import ./symmetry { Symmetry }
 
@@ -20,6 +21,7 @@ data Frame {
 // empty tray, and one for each piece in the position.
 type Explorer {
   piece_limit: Int,
+  is_crowded: Bool,  // it's after exactly that many pieces, and they'd cover much of the tray
   quota: Quota,
   position: Position,
   crossings: Crossings,
@@ -29,9 +31,15 @@ type Explorer {
 }
 
 // It only offers the gallery jams that have as many pieces as the limit.
-fn Explorer.new(catalog: Catalog, piece_limit: Int, take quota: Quota) -> Explorer {
+fn Explorer.new(
+  catalog: Catalog,
+  piece_limit: Int,
+  is_crowded: Bool,
+  take quota: Quota,
+) -> Explorer {
   Explorer {
     piece_limit,
+    is_crowded,
     quota,
     position: Position.new(catalog),
     crossings: Crossings.new(catalog.tray),
@@ -91,6 +99,20 @@ fn Explorer.run(
       start = @ways.size
       outlook = @position.branch(catalog, spare, edit @ways)
       if outlook is :tight | :too_far { @reached_limit = true }
+      is_alive = spare > 0 and outlook is :open | :tight | :jammed
+      space: Room = if @is_crowded and is_alive {
+        @position.room_for(catalog, squares - @position.covered)
+      } else {
+        :some_to_spare
+      }
+
+      if space is not :some_to_spare {
+        @ways.truncate(start)
+        if space is :just_enough(bit) { @position.list_covering(catalog, bit, edit @ways) }
+        @frames.push(Frame { start, next: start, end: @ways.size, is_joined: false })
+        continue
+      }
+
       match outlook {
         :open | :tight => {
           @frames.push(Frame { start, next: start, end: @ways.size, is_joined })
@@ -179,9 +201,7 @@ pub fn Team.run_round(
   edit gallery: Gallery,
   round_size: Int,
 ) {
-  if @explorers.is_empty() {
-    @start_level(catalog, gallery.piece_count else catalog.most_pieces)
-  }
+  if @explorers.is_empty() { @start_level(catalog, gallery.piece_count) }
 
   if @is_complete { return }
 
@@ -196,10 +216,11 @@ pub fn Team.run_round(
 }
 
 // Skips any numbers of pieces that are too few to stretch across the tray.
-fn Team.start_level(edit self, catalog: Catalog, most_pieces: Int) {
-  while @fewest_possible <= most_pieces {
+fn Team.start_level(edit self, catalog: Catalog, piece_count: Int?) {
+  while @fewest_possible <= (piece_count else catalog.most_pieces) {
     if @span.quota(@fewest_possible) is some(quota) {
-      @explorers.push(Explorer.new(catalog, @fewest_possible, quota))
+      is_crowded = room.is_crowded(catalog, piece_count)
+      @explorers.push(Explorer.new(catalog, @fewest_possible, is_crowded, quota))
       return
     }
 

@@ -7,6 +7,7 @@ import ./bits { Bits, Stencil, Word }
 import ./blocking { Graph }
 import ./catalog { Catalog, Placement, least_squares }
 import ./grid { Direction }
+import ./room { Room }
 
 data Need { piece: Placement, direction: Direction }
 
@@ -74,6 +75,28 @@ pub fn Position.allows(self, placement: Placement) -> Bool { @allowed.has(placem
 // Returns the fewest squares that would be covered with so many more pieces from the stock.
 pub fn Position.least_covered(self, catalog: Catalog, extra: Int) -> Int? {
   @covered + try least_squares(catalog.piles, extra, pile => @remaining[pile.kind])
+}
+
+// Says whether the allowed placements could cover so many more squares.
+pub simd fn Position.room_for(edit self, catalog: Catalog, squares: Int) -> Room {
+  (first, end) = catalog.tray_bits()
+  @front_tests += (end - first) / 4
+  room.measure(squares, first, end, bit => {
+    if @board.has(bit) { return 0 }
+    var count = 0
+    catalog.each_covering_word(
+      bit,
+      (index, mask) => count += (mask & @allowed.words[index]).count_ones(),
+    )
+    count
+  })
+}
+
+// Appends the allowed placements that cover a bit of the floor.
+pub fn Position.list_covering(self, catalog: Catalog, bit: Int, edit ways: List<Placement>) {
+  catalog.each_covering_word(bit, (index, mask) => {
+    bits.each_bit(index, mask & @allowed.words[index], way => ways.push(way))
+  })
 }
 
 // Adds a piece, which has to be allowed.

@@ -33,6 +33,13 @@ pub inline fn is_empty(slab: Slab) -> Bool {
   found == 0
 }
 
+// The sum wraps only so that it stays in a vector.
+pub inline fn size_of(slab: Slab) -> Int {
+  var total: u64 = 0
+  for k in 0..8 { total +%= u64(slab[k].count_ones()) }
+  Int.wrap(total)
+}
+
 // Returns a bit for each word that isn't zero.
 pub inline fn used_words(slab: Slab) -> u32 {
   var found: u32 = 0
