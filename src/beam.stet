@@ -25,7 +25,8 @@ data Shoot { parent: Size, piece: Placement, hash: u64, cost: Int }
 
 pub type Beam {
   taste: Taste,
-  worst: Score?,  // a jam that's worse than this is ignored
+  target: Int,    // the number of pieces to come near, which is 0 for as few as possible
+  worst: Score?,  // a jam that's worse than this, counted toward the target, is ignored
   start_size: Size,
   nodes: List<Node> = [Node { parent: root, piece: 0 }],
   path: List<Size> = [root],  // the nodes that lead to the position as it is now
@@ -36,8 +37,8 @@ pub type Beam {
   ways: List<Placement> = [],
 }
 
-pub fn Beam.new(position: Position, taste: Taste, worst: Score?) -> Beam {
-  Beam { taste, worst, start_size: position.pieces.size }
+pub fn Beam.new(position: Position, taste: Taste, target: Int, worst: Score?) -> Beam {
+  Beam { taste, target, worst, start_size: position.pieces.size }
 }
 
 // Lists the shoots of one sprout. Only the beam may change the position between steps. Once the
@@ -50,28 +51,35 @@ pub fn Beam.step(
 ) -> Progress {
   sprout = @sprouts[@expanded]
   @move_to(catalog, edit position, sprout.node)
-  piece_limit = @worst?.pieces else catalog.most_pieces
+  piece_limit =
+    @target + min(@worst?.pieces else catalog.most_pieces, catalog.most_pieces - @target)
   spare = piece_limit - position.pieces.size
   @ways.clear()
   if position.pieces.is_empty() {
     @ways.extend(catalog.openings)
   } else if position.branch(catalog, spare, edit @ways) is :jammed {
-    return :jammed
+    if @accepts(position) { return :jammed }
+    @list_extensions(catalog, edit position, edit rng)
   }
 
   way_count = @ways.size
   for i in 0..way_count {
     piece = @ways[i]
     position.push(catalog, piece)
-    match position.branch(catalog, spare - 1, edit @ways) {
-      :jammed => if @accepts(position) { return :jammed }
-      :open | :tight => @shoots.push(Shoot {
+    is_growing = match position.branch(catalog, spare - 1, edit @ways) {
+      :jammed if @accepts(position) => return :jammed
+      :jammed => position.pieces.size < @target
+      :open | :tight => true
+      :dead_end | :too_far => false
+    }
+
+    if is_growing {
+      @shoots.push(Shoot {
         parent: @expanded,
         piece,
         hash: sprout.hash +% scramble(piece),
         cost: @cost(position, sprout.extent.join(catalog.extent(piece))) + rng.below(@taste.noise),
       })
-      :dead_end | :too_far => {}
     }
 
     @ways.truncate(way_count)
@@ -83,9 +91,21 @@ pub fn Beam.step(
   if @sprouts.is_empty() { :stuck } else { :growing }
 }
 
+// Lists some ways to go on from a jam that has too few pieces, from a random place in the tray.
+fn Beam.list_extensions(
+  edit self,
+  catalog: Catalog,
+  edit position: Position,
+  edit rng: random.Rng,
+) {
+  if position.pieces.size >= @target { return }
+  _ = position.list_extensions(catalog, rng.below(64 * catalog.placements.words.size), edit @ways)
+  if @ways.is_empty() { _ = position.list_extensions(catalog, 0, edit @ways) }
+}
+
 fn Beam.accepts(self, position: Position) -> Bool {
   worst = @worst else return true
-  Score { pieces: position.pieces.size, squares: position.covered } <= worst
+  Score { pieces: position.pieces.size, squares: position.covered }.toward(@target) <= worst
 }
 
 fn Beam.cost(self, position: Position, extent: Extent) -> Int {

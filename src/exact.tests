@@ -29,8 +29,8 @@ fn check_searches(puzzle: Puzzle, piece_count: Int, every_jam: [Jam]) {
   for may_dive in [true, false] {
     ties = solve(puzzle, piece_count, no_limit, may_dive)
     plain.expect_each_once(puzzle, ties, expected)
-    for capacity in [1, 2] {
-      found = solve(puzzle, piece_count, capacity, may_dive)
+    for (capacity, regrower_count) in [(1, 0), (2, 0), (2, 1)] {
+      found = solve(puzzle, piece_count, capacity, may_dive, regrower_count)
       expect found.size == min(capacity, ties.size) and found.all(jam => ties.has(jam))
     }
   }

@@ -9,6 +9,11 @@ pub data Score { pieces: Int, squares: Int }
 
 pub Score is Ordered
 
+// Counts how far its pieces are from a target. With a target of 0, that's the score itself.
+pub fn Score.toward(self, target: Int) -> Score {
+  Score { ..self, pieces: (@pieces - target).abs() }
+}
+
 pub type Capacity = Int where it >= 1
 
 // Its jams all tie for the best score, and none is a turn of another.

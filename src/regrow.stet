@@ -1,7 +1,8 @@
 // Looks for good jams in trays that are too large to search in full.
 //
 // Each attempt tears some neighboring pieces out of the current layout, or starts from an empty
-// tray, and grows it back by a beam search.
+// tray, and grows it back by a beam search. If the gallery wants an exact number of pieces, a jam
+// is better the nearer it comes to that, from either side.
 import random
 import ./beam { Beam, Taste }
 import ./catalog { Catalog, Placement }
@@ -13,7 +14,7 @@ pub type Regrower {
   rng: random.Rng,
   position: Position,
   current: List<Placement> = [],  // a jam, or until there is one, where the last attempt got stuck
-  score: Score? = none,           // of the current layout, if it's a jam
+  score: Score? = none,           // of the current layout, toward the target, if it's a jam
   culprit: Placement? = none,     // where it got stuck, if it isn't
   attempt: Beam? = none,
   is_fresh: Bool = false,  // the attempt started from an empty tray
@@ -51,7 +52,8 @@ fn Regrower.step(edit self, catalog: Catalog, symmetry: Symmetry, edit gallery: 
       :growing => return
       :jammed => {
         @current = @position.pieces
-        @score = Score { pieces: @current.size, squares: @position.covered }
+        @score =
+          Score { pieces: @current.size, squares: @position.covered }.toward(target_of(gallery))
         @culprit = none
         gallery.offer(catalog, symmetry, @current)
       }
@@ -71,7 +73,8 @@ fn Regrower.step(edit self, catalog: Catalog, symmetry: Symmetry, edit gallery: 
 // No one taste suits every stock, so each attempt has its own. Half of the work goes into fresh
 // starts, with ever wider beams.
 fn Regrower.start_attempt(edit self, catalog: Catalog, gallery: Gallery) {
-  if gallery.best is some(best) and not (@score is some(own) and own <= best) {
+  target = target_of(gallery)
+  if gallery.best?.toward(target) is some(best) and not (@score is some(own) and own <= best) {
     @current = gallery.jams.key_at(0)
     @score = best
     @culprit = none
@@ -94,8 +97,16 @@ fn Regrower.start_attempt(edit self, catalog: Catalog, gallery: Gallery) {
     noise: 4 << @rng.below(4),
   }
 
-  @attempt = Beam.new(@position, taste, @score)
+  // A beam stops at the first jam that's good enough, so it has to be pushed to add pieces.
+  var worst = @score
+  if @score is some(score) and @current.size < target and @rng.chance(0.5) {
+    worst = Score { pieces: score.pieces - 1, squares: Int.max_value() }
+  }
+
+  @attempt = Beam.new(@position, taste, target, worst)
 }
+
+fn target_of(gallery: Gallery) -> Int { gallery.piece_count else 0 }
 
 // Puts the current layout in the position, without the pieces in an oval around one of them. If the
 // layout got stuck, that's the one that couldn't be stopped.
