@@ -18,12 +18,17 @@ import ./symmetry { Symmetry }
 const worker_count = 12
 const first_round_size = 500
 
+// There are dead ends around every jam, so a count's memos would grow with its solutions. They stop
+// once it has reached this many jams.
+const many_jams = 1000
+
 // A diver, with the jams that it has found in this round, or else a census of them.
 data Worker {
   diver: Diver = Diver.new(),
   graph: Graph,
   jams: List<List<Placement>> = [],
   census: Census = Census.new(),
+  counted: Int = 0,  // jams, in all rounds
 }
 
 pub type Crew {
@@ -102,6 +107,8 @@ pub fn Crew.run_round(
   // Rounds start short, so that a small search is shared out soon and stops soon after a find.
   tests = @speed() * min(round_size, first_round_size + @work() / 200)
   bound = @bound(gallery)
+  has_many_jams = @workers.sum(worker => worker.counted) >= many_jams
+  if has_many_jams { @memo.stop_growing() }
   if @workers.count(worker => not worker.diver.is_done()) == 1 {
     for edit worker in @workers {
       worker.run(catalog, symmetry, @atlas, @rules, @memo, gallery, bound, tests)
@@ -113,7 +120,7 @@ pub fn Crew.run_round(
       () => @workers.parallel_each((_, edit worker) => {
         worker.run(catalog, symmetry, @atlas, @rules, @memo, gallery, bound, tests)
       }),
-      () => @survey.run(catalog, @atlas, survey_tests),
+      () => if not has_many_jams { @survey.run(catalog, @atlas, survey_tests) },
     )
   }
 
@@ -175,6 +182,7 @@ fn Worker.run(
       @diver.extend(atlas)
     } else if gallery.is_counting() {
       @diver.bound = cost_limit(pieces.size)
+      @counted += 1
       @census.add(catalog, pieces, share_of(catalog, symmetry, pieces))
     } else {
       @diver.bound = @diver.cost() - Int(gallery.capacity == 1)

@@ -36,11 +36,16 @@ type Bucket = [Entry; 4]
 // It stops growing at 128 MB.
 const default_max_buckets = 1 << 21
 
+// It may always grow to 2 MB.
+const least_max_buckets = 1 << 15
+
 pub type Memo { buckets: List<Bucket>, count: Int = 0, max_buckets: Int }
 
 pub fn Memo.new(max_buckets: Int = default_max_buckets) -> Memo {
   Memo { buckets: [[Entry {}; 4]], max_buckets }
 }
+
+pub fn Memo.stop_growing(edit self) { @max_buckets = max(@buckets.size, least_max_buckets) }
 
 inline fn Memo.index(self, tag: u64) -> Int { Int(tag.mul_high(u64(@buckets.size))) }
 
