@@ -73,3 +73,28 @@ millions=$(sed -n 's/.* or \([0-9]*\)\.[0-9] million a second$/\1/p' err)
 find_and_check 100000x1 I2 10s
 grep -q '^Jammed by 50,000 pieces' out || fail "only a full row is jammed"
 grep -q ' in 1\{0,1\}[0-9]\.[0-9]* s' err || fail "a thin tray overran its time limit"
+
+# Arguments: the number of sets, their solutions in all, and then count's own.
+expect_count() {
+  sets=$1 solutions=$2
+  shift 2
+  "$PROGRAM" count "$@" > out 2> err || fail "count $* listed nothing"
+  grep -q "^That's every jam" out || fail "count $* didn't finish"
+  totals=$(tr -d , < out | awk '/solution/ { sets++; sum += $1 } END { print sets, sum }')
+  [ "$totals" = "$sets $solutions" ] || fail "count $* has $totals sets and solutions"
+}
+
+# This has to finish in the default time, and give the same answer on one core.
+expect_count 454 119307 7x7 pentominoes:1 --pieces 4
+STET_CORES=1 "$PROGRAM" count 7x7 pentominoes:1 --pieces 4 --time 5m | cmp - out
+
+expect_count 351 43805 8x8 pentominoes:1 --time 5m
+[ "$(grep -c '^1 solution:' out)" = 4 ] || fail "four sets of pentominoes jam 8x8 in just one way"
+expect_count 1 5 11x11 U5 --time 5m
+expect_count 1 2339 10x6 pentominoes:1 --pieces all --time 5m
+
+# Only a beam search finds these in time.
+"$PROGRAM" find 100x100 T4 --pieces 500 --time 5m --plain > out 2> err || fail "no jam of 500 Ts"
+grep -q '^Jammed by 500 pieces' out || fail "there should be just 500 Ts"
+"$PROGRAM" count 30x30 I2 --time 3s > out 2> err || fail "count should list what it has found"
+grep -q '^At least .*: I2:4[0-9][0-9]$' out || fail "count should admit that it didn't finish"
