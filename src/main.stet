@@ -236,7 +236,10 @@ fn find(
   style: Style,
 ) -> Outcome {
   claim any answer.confirm(checked, _, _, _, _) returned standing {
-    standing.piece_count == piece_count
+    (if piece_count is some(wanted) {
+      every jam in checked { jam.size == wanted }
+    })
+      and standing.piece_count == piece_count
       and shows_answers(result, checked, standing, tray, stock, style)
   }
 
@@ -265,7 +268,51 @@ fn find(
   Outcome { text: with_conclusion(answers, standing, stock), status: status_of(standing) }
 }
 
+// The text lists nothing but the sets of these examples, which are jams with as many pieces as the
+// best, and a last line that agrees with the status.
+spec fn shows_counts(
+  outcome: Outcome,
+  counts: [Count],
+  standing: Standing,
+  tray: Tray,
+  stock: Stock,
+) -> Bool {
+  any listings: List<Listing> {
+    listings.size == counts.size
+      and (every i, listing in listings { lists(listing, counts[i], standing, tray, stock) })
+      and outcome.text == report.counts(listings, standing, stock)
+      and (outcome.status is :jammed) == (standing.best is not none)
+      and (outcome.status is :not_jammed) == (standing.best is none and standing.is_complete)
+  }
+}
+
+spec fn lists(
+  listing: Listing,
+  found: Count,
+  standing: Standing,
+  tray: Tray,
+  stock: Stock,
+) -> Bool {
+  listing.is_jammed_by(found.example, tray, stock)
+    and listing.solutions == found.solutions
+    and standing.best?.pieces == found.example.size
+    and if standing.piece_count is some(wanted) { found.example.size == wanted }
+}
+
 fn count(tray: Tray, stock: Stock, piece_count: Int?, options: CountOptions) -> Outcome {
+  claim any answer.confirm(_, _, _, _, _) returned standing {
+    standing.piece_count == piece_count
+      and any Search.counts(_) returned counts {
+        shows_counts(result, counts, standing, tray, stock)
+      }
+  }
+
+  claim before answer.confirm(_, other, fewest, is_complete, _) {
+    (last Search.second_opinion returned score and score == other)
+      and last Search.fewest_possible returned fewest
+      and last Search.is_complete returned is_complete
+  }
+
   start = Clock.monotonic()
   var search = Search.new(tray, stock, 1, piece_count: piece_count, is_counting: true)
   run_search(edit search, start, options.time, options.stats)
@@ -278,7 +325,15 @@ fn count(tray: Tray, stock: Stock, piece_count: Int?, options: CountOptions) -> 
     search.is_complete(),
     piece_count,
   )
-  listings = search.counts().map(it => answer.certify_set(tray, stock, standing, it))
+  counts = search.counts()
+  var listings = List<Listing>()
+  for i, found in counts {
+    invariant listings.size == i
+      and every j, listing in listings { lists(listing, counts[j], standing, tray, stock) }
+
+    listings.push(answer.certify_set(tray, stock, standing, found))
+  }
+
   Outcome { text: report.counts(listings, standing, stock), status: status_of(standing) }
 }
 
