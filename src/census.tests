@@ -101,7 +101,7 @@ test "pieces that have to fill the tray are counted quickly" {
 test "nor does its memory of the dead ends among them" {
   set_time_limit(300s)
   puzzle = Puzzle { tray: Tray.rectangle(10, 10), stock: stock_of("tetrominoes") }
-  tasks.isolated(limits: tasks.Limits { memory: 12 << 20 }, () => {
+  tasks.isolated(limits: tasks.Limits { memory: 6 << 20 }, () => {
     var search = counter(puzzle, 10, may_dive: true)
     while search.test_count() < 150_000_000 { search.run_round() }
     expect search.counts().sum(count => count.solutions) > 10_000

@@ -84,7 +84,7 @@ test "the bound, the bands and the memo lose no jam within any limit" (seed: u32
   check_shortcuts(Puzzle.invent(edit rng, width, height, 3 + rng.below(5)), 500_000)
 }
 
-// Everything that the search from a layout depends on. The last four are only read by a quota.
+// Everything that the search from a layout depends on. The last five are only read by a quota.
 type Change =
   | allowed
   | safe
@@ -99,6 +99,7 @@ type Change =
   | covers
   | spent
   | pieces
+  | joined
 
 fn Sets.toggle(edit self, set: Int, i: Int) {
   if @has(set, i) { @remove(set, i) } else { @add(set, i) }
@@ -137,6 +138,7 @@ test "any one change to a layout changes its fingerprint" (seed: u32) {
       :covers => changed.covers ^= u64(1) << [5, 6, 37, 38][direction]
       :spent => if direction < 2 { changed.spent.level += 1 } else { changed.spent.upright += 1 }
       :pieces => changed.cost += 1 << piece_shift
+      :joined => changed.is_joined = false
     }
 
     rules = Rules { quota: if Int(change) >= Int(Change.lines) { quota } else { none } }
