@@ -1,6 +1,7 @@
 // Compares the counts with those of the plain search, which keeps every jam.
 import random
 import tasks
+import ./drawing { Drawing }
 import ./grid { Tray }
 import ./plain { Jam }
 import ./reference
@@ -74,6 +75,29 @@ test "it does where a set has more or fewer turns than the stock" {
     Puzzle { tray: Tray.rectangle(4, 4), stock: stock_of(shapes, turning) },
     1_000_000,
   )
+}
+
+// A layout that has too little room left has the same outline as one with more pieces, which
+// doesn't.
+test "it does where shapes of different sizes crowd the tray, and the memo meets both" {
+  set_time_limit(300s)
+  (width, height, shapes) = each((7, 2, "O1 I2"), (9, 2, "I2 L3"), (6, 3, "I2 I3"), (7, 3, "I2 L4"))
+  check_each_count(
+    Puzzle { tray: Tray.rectangle(width, height), stock: stock_of(shapes) },
+    5_000_000,
+  )
+}
+
+// The X has to go in the one place that has room for it, and it jams by itself. Each of the
+// niches is then an extension, so they come in several batches.
+test "no jam is counted twice when the work on a jam's extensions is split" {
+  set_time_limit(300s)
+  text = "...#" + ".#".repeat(each(70, 200)) + "\n...\n..."
+  puzzle = Puzzle { tray: Drawing.parse(text).layout.tray, stock: stock_of("X5:1 O1:2") }
+  places = puzzle.tray.floor_size() - 5
+  var search = counter(puzzle, 3, may_dive: false)
+  while not search.is_complete() { search.run_round(1) }
+  expect search.counts().map(count => count.solutions) == [places * (places - 1) / 2]
 }
 
 // Dominoes tile 26x2 in 196,418 ways. A list of them would take over 20 MB.
