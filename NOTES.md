@@ -34,6 +34,8 @@
 - For `count`, a turn makes no new solution if it leaves the tray and that set as they were. So a set and
   its mirror image each get a line, if pieces can't be flipped.
 - If time runs out without `--pieces`, `count` lists only sets of the fewest pieces found so far.
+- A count that's cut short may be well below the number of jams that were met, since it can't tell which
+  of them were turns of each other.
 - Pieces only slide. Twisting a piece in the tray or lifting it out doesn't count as a move.
 - Trays that are rotations or reflections of each other count once, if that turn leaves both the tray
   and the stock as they were. It may swap two shapes of which there are equally many, and shapes that
