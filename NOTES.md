@@ -1,8 +1,7 @@
 # Notes
 
 ## Open questions
-- The ticket puts no limit on `--pieces`, but a count after a shape has always had to fit in 63 bits.
-  So does N, and so does the sum that `all` stands for. Anything larger is bad input. Is that enough?
+None.
 
 ## Rules that must always hold
 1. In a tray that's called jammed, no set of pieces can slide along a row or a column, even if each
@@ -18,16 +17,24 @@
 8. With `--pieces`, whatever is drawn or counted is a jam of exactly that many of my pieces, and the
    last line is true.
 9. The memory that `count` takes doesn't grow with the number of solutions.
+10. No piece in an answer covers an engraved square, and every `*` is drawn where I put it.
+11. A tray or a layout with no `*` gets the answers that it got before `*` was allowed, and as fast.
 
 ## Other rules
 - Fewest pieces wins, and the fewest covered squares breaks a tie. So without `--pieces`, if the shapes
   whose count isn't 0 differ in size, a finished `find` says "No jam has fewer pieces, or as few that
   cover fewer squares." A shape that can't fit counts for that too.
 - An empty tray is no jam.
+- An engraved square is floor, so it holds nothing in place, and a group that could slide onto it
+  rattles. It's one of the tray's squares in "covering 13 of 20 squares".
+- The last lines speak only of the jams that leave every `*` showing. A tray of nothing but `*` is one
+  that can't be jammed, and isn't bad input. With `--pieces`, it gets "There's no jam of 3 pieces."
 - With `--pieces`, a jam counts even if it would stay jammed with some pieces removed, or is in several
   parts that don't touch.
 - `--pieces all` is the sum of the stock's counts, even of shapes that can't fit. It's bad input if
   that's 0, or if a shape is unlimited.
+- A shape's count has to fit in 63 bits, and so do the N of `--pieces` and the sum that `all` stands
+  for. Anything larger is bad input.
 - `count` spells a shape as it was first given, even if that was with a count of 0, and a family's
   members by their own names. Shapes are in ASCII order of those spellings. Lines go by fewest
   solutions, then in ASCII order of the set, whose counts have no commas.
@@ -40,6 +47,8 @@
 - Trays that are rotations or reflections of each other count once, if that turn leaves both the tray
   and the stock as they were. It may swap two shapes of which there are equally many, and shapes that
   can't fit or have a count of 0 make no difference.
+- For ties and counts alike, a turn only leaves the tray as it was if it takes each `*` to a `*`, and a
+  shape that fits nowhere but over a `*` is one that can't fit.
 - A search that finishes gives the same answer on every run, on any number of cores. If more trays
   tie than were asked for, it draws the first that it finds, so another version may draw others.
 - The time limit is looked at between rounds of the search. Setting up and drawing aren't cut short, so
