@@ -1,7 +1,7 @@
 // Trays and layouts as text, with one character for each square. A period is empty floor, a # or a
 // space is wall, and joined squares with the same letter or digit are one piece.
 import unicode
-import ./grid { Direction, Square, Tray }
+import ./grid { Direction, Square, Surface, Tray }
 import ./layout { Layout, Piece }
 
 // labels[i] is the character that piece i is drawn with. Pieces that don't touch may share one.
@@ -28,6 +28,10 @@ spec fn symbol_at(symbols: [List<Char>], square: Square) -> Char? {
   symbols.get(square.row)?.get(square.column)
 }
 
+spec fn surface_shown_by(symbol: Char) -> Surface {
+  if symbol is '#' | ' ' { :wall } else { :bare }
+}
+
 // The piece is joined, and has each square beside it that's drawn with its label, and no other.
 spec fn is_piece_of(piece: Piece, label: Char, symbols: [List<Char>]) -> Bool {
   label is not '#' | ' ' | '.'
@@ -43,7 +47,7 @@ spec fn is_piece_of(piece: Piece, label: Char, symbols: [List<Char>]) -> Bool {
 
 // It has just the floor and the pieces that these rows of symbols show.
 pub spec fn Drawing.is_read_from(self, symbols: [List<Char>]) -> Bool {
-  @layout.tray.rows == symbols.map(line => line.map(symbol => symbol is not '#' | ' '))
+  @layout.tray.rows == symbols.map(line => line.map(symbol => surface_shown_by(symbol)))
     and (every i, piece in @layout.pieces { is_piece_of(piece, @labels[i], symbols) })
     and every square: Square {
       if symbol_at(symbols, square) is some(symbol) and symbol is not '#' | ' ' | '.' {
@@ -77,8 +81,8 @@ pub fn Drawing.parse(text: Str) -> Drawing {
 
   symbols = symbols_in(text)
   var labeled = labeled_pieces(symbols)
-  rows = symbols.map(line => line.map(symbol => symbol is not '#' | ' '))
-  if not rows.any(row => row.has(true)) { fail DrawingError.no_floor }
+  rows = symbols.map(line => line.map(symbol => surface_of(symbol)))
+  if not rows.any(row => row.any(surface => surface is not :wall)) { fail DrawingError.no_floor }
 
   labeled.sort_by(((_, piece)) => (piece.squares[0].row, piece.squares[0].column))
   Drawing {
@@ -86,6 +90,11 @@ pub fn Drawing.parse(text: Str) -> Drawing {
       else panic("a drawing has only one symbol in each square"),
     labels: labeled.map(((label, _)) => label),
   }
+}
+
+table surface_of(symbol: Char) -> Surface {
+  '#' or ' ' => :wall
+  else       => :bare
 }
 
 fn labeled_pieces(symbols: [List<Char>]) -> List<(Char, Piece)> {
@@ -232,7 +241,7 @@ fn free_label(position: Size, taken: Set<Char>) -> Char {
 // What a square is drawn as.
 pub spec fn Drawing.symbol(self, row: Int, column: Int) -> Char {
   if @layout.pieces.find_where(piece => piece.covers(row, column)) is some(i) { return @labels[i] }
-  if @layout.tray.rows.get(row)?.get(column) == true { '.' } else { '#' }
+  if @layout.tray.rows.get(row)?.get(column) == :bare { '.' } else { '#' }
 }
 
 spec fn Drawing.symbols(self, row: Int, count: Int) -> List<u8> {
@@ -253,13 +262,16 @@ pub fn Drawing.plain(self) -> Text {
   for row, line in @layout.tray.rows {
     invariant text.bytes == @plain_rows(row)
 
-    for column, is_floor in line {
+    for column, surface in line {
       invariant text.bytes == @plain_rows(row) + @symbols(row, column)
 
       if @layout.owner(row, column) is some(i) {
         text.push_char(@labels[i])
       } else {
-        text.push(if is_floor { '.' } else { '#' })
+        text.push(match surface {
+          :wall => '#'
+          :bare => '.'
+        })
       }
     }
 

@@ -50,17 +50,21 @@ pub fn Extent.around(boxes: [Extent]) -> Extent {
 // Counts the lines between its rows, and those between its columns.
 pub inline fn Extent.inner_lines(self) -> Int { @bottom - @top + @right - @left - 2 }
 
-// A square is true if it's floor. The others are wall, and so is everything outside the rows, which
-// needn't all be the same length.
-pub data Tray { rows: List<List<Bool>> }
+// What a square of a tray is made of. All that isn't wall is floor.
+pub type Surface = wall | bare
+
+// Everything outside the rows is wall, and they needn't all be the same length.
+pub data Tray { rows: List<List<Surface>> }
 
 pub fn Tray.rectangle(width: Size, height: Size) -> Tray {
-  Tray { rows: List.filled(height, List.filled(width, true)) }
+  Tray { rows: List.filled(height, List.filled(width, Surface.bare)) }
 }
 
-pub fn Tray.is_floor(self, row: Int, column: Int) -> Bool {
-  0 <= row < @rows.size and 0 <= column < @rows[row].size and @rows[row][column]
+pub fn Tray.surface(self, row: Int, column: Int) -> Surface {
+  if 0 <= row < @rows.size and 0 <= column < @rows[row].size { @rows[row][column] } else { :wall }
 }
+
+pub fn Tray.is_floor(self, row: Int, column: Int) -> Bool { @surface(row, column) is not :wall }
 
 pub fn Tray.height(self) -> Size { @rows.size }
 
@@ -75,8 +79,8 @@ pub fn Tray.row_width(self, row: Int) -> Size { @rows.get(row)?.size else 0 }
 // Visits the floor's squares in reading order.
 pub inline fn Tray.each_floor(self, visit: fn(Square)) {
   for row, line in @rows {
-    for column, is_floor in line {
-      if is_floor { visit(Square { row, column }) }
+    for column, surface in line {
+      if surface is not :wall { visit(Square { row, column }) }
     }
   }
 }
@@ -87,7 +91,7 @@ pub fn Tray.floor(self) -> List<Square> {
   squares
 }
 
-pub fn Tray.floor_size(self) -> Int { @rows.sum(row => row.count(is_floor => is_floor)) }
+pub fn Tray.floor_size(self) -> Int { @rows.sum(row => row.count(surface => surface is not :wall)) }
 
 // Returns the top left corner of the box around some squares.
 pub fn corner(squares: [Square]) -> Square {

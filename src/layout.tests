@@ -3,7 +3,7 @@ fn piece(places: [(Size, Size)]) -> Piece {
 }
 
 test "pieces can't overlap each other or a wall" {
-  tray = Tray { rows: [[true, true, true], [true, false]] }
+  tray = Tray { rows: [[:bare, :bare, :bare], [:bare, :wall]] }
   expect Layout.of(tray, [piece([(0, 0), (1, 0)]), piece([(0, 1), (0, 2)])]) is not none
   expect Layout.of(tray, [piece([(0, 0), (0, 1)]), piece([(0, 1), (0, 2)])]) is none
   expect Layout.of(tray, [piece([(1, 1)])]) is none

@@ -42,7 +42,7 @@ spec fn region(layout: Layout, row: Int, column: Int) -> Int {
   if layout.pieces.find_where(piece => piece.covers(row, column)) is some(i) { return i }
   if 0 <= row < layout.tray.rows.size
       and 0 <= column < layout.tray.rows[row].size
-      and layout.tray.rows[row][column] {
+      and layout.tray.rows[row][column] is not :wall {
     -1
   } else {
     -2

@@ -30,7 +30,7 @@ pub spec fn can_slide(layout: Layout, group: [Bool], direction: Direction) -> Bo
 pub spec fn is_clear(layout: Layout, group: [Bool], row: Int, column: Int) -> Bool {
   0 <= row < layout.tray.rows.size
     and 0 <= column < layout.tray.rows[row].size
-    and layout.tray.rows[row][column]
+    and layout.tray.rows[row][column] is not :wall
     and group.size == layout.pieces.size
     and every i, piece in layout.pieces { group[i] or not piece.covers(row, column) }
 }

@@ -2,7 +2,7 @@
 import random
 import ./catalog { Catalog, Placement }
 import ./gallery { Gallery }
-import ./grid { Direction, Square, Tray }
+import ./grid { Direction, Square, Surface, Tray }
 import ./layout { Piece }
 import ./position { Position }
 import ./regrow { Regrower }
@@ -14,6 +14,11 @@ pub fn stock_of(shapes: Str, turning: Turning = :flip) -> Stock {
   var stock = Stock.new(turning)
   for word in shapes.words() { stock.add(word) }
   stock
+}
+
+// A square is true if it's floor.
+pub fn tray_of(rows: [List<Bool>]) -> Tray {
+  Tray { rows: rows.map(row => row.map(is_floor => if is_floor { Surface.bare } else { :wall })) }
 }
 
 const sample_shapes: List<Text> = [
@@ -34,7 +39,7 @@ pub fn Puzzle.sample(seed: u32, max_width: Size, max_height: Size) -> Puzzle {
     stock.add(if rng.chance(0.5) { "{name}" } else { "{name}:{rng.below(5)}" })
   }
 
-  Puzzle { tray: Tray { rows }, stock }
+  Puzzle { tray: tray_of(rows), stock }
 }
 
 // Makes up a puzzle whose shapes are grown at random, to between half of `shape_size` and all of
@@ -104,15 +109,16 @@ fn random_tray(edit rng: random.Rng, width: Size, height: Size) -> Tray {
   }
 
   if rng.chance(0.2) {
-    with_margin(Tray { rows }, rng.below(3), rng.below(3))
+    with_margin(tray_of(rows), rng.below(3), rng.below(3))
   } else {
-    Tray { rows }
+    tray_of(rows)
   }
 }
 
 pub fn with_margin(tray: Tray, top: Size, left: Size) -> Tray {
   Tray {
-    rows: List.filled(top, List<Bool>()) + tray.rows.map(row => List.filled(left, false) + row),
+    rows: List.filled(top, List<Surface>())
+      + tray.rows.map(row => List.filled(left, Surface.wall) + row),
   }
 }
 

@@ -3,7 +3,7 @@ import tasks
 import ./drawing { Drawing }
 import ./plain { score }
 import ./position { Position }
-import ./samples { Puzzle, stock_of }
+import ./samples { Puzzle, stock_of, tray_of }
 import ./shape { Turning }
 
 // The rounds are very short by default, so that even a small search is split among many workers.
@@ -188,7 +188,7 @@ fn check_memory(tray: Tray, stock: Stock) {
 
 test "a tray that's full of niches takes about as much memory as any other" {
   rows = List.filled_by(101, row => List.filled_by(101, column => row % 2 == 0 and column % 2 == 0))
-  check_memory(Tray { rows }, stock_of("O1"))
+  check_memory(tray_of(rows), stock_of("O1"))
 }
 
 test "so does one with any pattern of walls, however often the work is split" (seed: u32) {
@@ -200,5 +200,5 @@ test "so does one with any pattern of walls, however often the work is split" (s
     tile[min(row, side - 1 - row) % period][min(column, side - 1 - column) % period]
   }))
 
-  check_memory(Tray { rows }, stock_of(["O1", "I2", "I3", "L3", "T4", "I2:9 L3"][rng.below(6)]))
+  check_memory(tray_of(rows), stock_of(["O1", "I2", "I3", "L3", "T4", "I2:9 L3"][rng.below(6)]))
 }

@@ -1,7 +1,7 @@
 import random
 import ./drawing { Drawing }
 import ./layout { Piece }
-import ./samples { Puzzle, exact_stock, random_jam, sparse_jam, stock_of }
+import ./samples { Puzzle, exact_stock, random_jam, sparse_jam, stock_of, tray_of }
 
 fn fewest(tray: Tray, shapes: Str) -> Int? {
   catalog = Catalog.new(tray, stock_of(shapes))
@@ -90,14 +90,12 @@ test "nor is any part of a sparse jam in a large tray, in any order" (seed: u32)
 test "nor is a piece in a niche, among many places to rest against a wall" (seed: u32) {
   var rng = random.new(seed)
   (width, height) = (4 + rng.below(37), 4 + rng.below(37))
-  var tray = Tray {
-    rows: List.filled_by(height, _ => List.filled_by(width, _ => not rng.chance(0.02))),
-  }
+  var tray = tray_of(List.filled_by(height, _ => List.filled_by(width, _ => not rng.chance(0.02))))
 
   (row, column) = (1 + rng.below(height - 2), 1 + rng.below(width - 2))
-  tray.rows[row][column] = true
+  tray.rows[row][column] = :bare
   for direction in Direction.all {
-    tray.rows[row + direction.down_by][column + direction.right_by] = false
+    tray.rows[row + direction.down_by][column + direction.right_by] = :wall
   }
 
   expect fewest(tray, "O1") == 1
