@@ -12,7 +12,7 @@ pub fn certify(tray: Tray, stock: Stock, pieces: [Piece]) -> Layout {
   claim result.tray == tray and result.pieces == pieces
   claim referee.is_jammed(result) and stock.supplies(result.pieces)
 
-  layout = Layout.of(tray, pieces) else panic("the search overlapped a piece or a wall")
+  layout = Layout.of(tray, pieces) else panic("the search covered a piece, a wall or an engraving")
   if stock.shortage(pieces) is not none { panic("the search used a piece that isn't in stock") }
   if referee.judge(layout) is not :jammed { panic("the search left a group that can slide") }
   layout

@@ -116,22 +116,28 @@ pub fn Catalog.new(tray: Tray, stock: Stock) -> Catalog {
 }
 
 // A pose that would wrap around to the next row has to cross the wall between them, so it's left
-// out like any other that meets a wall.
+// out like any other that meets a wall. So is one that meets an engraved square, though that isn't
+// among the walls, since it stops nothing from sliding.
 fn Catalog.list_placements(edit self, stock: Stock) {
+  var off_limits = copy @walls
+  @tray.each_floor(square => {
+    if not @tray.is_bare(square.row, square.column) { off_limits.add(@bit_of(square)) }
+  })
+
   var by_kind = stock.kinds.map(_ => Stencil { words: [] })
   (first, end) = @tray_bits()
   for origin in first..end {
     for pose, pattern in @patterns {
-      if @walls.meets(pattern.body, origin) { continue }
+      if off_limits.meets(pattern.body, origin) { continue }
       placement = (origin << @pose_bits) | pose
       @placements.add(placement)
       by_kind[pattern.kind].push(placement)
     }
   }
 
-  floor_size = @tray.floor_size()
+  bare_size = @tray.bare_size()
   for i, kind in stock.kinds {
-    room = floor_size / kind.poses[0].squares.size
+    room = bare_size / kind.poses[0].squares.size
     @supplies.push(Supply {
       count: if by_kind[i].words.is_empty() { 0 } else { min(kind.limit else room, room) },
       is_scarce: kind.limit is some(limit) and limit < room,
@@ -143,7 +149,7 @@ fn Catalog.list_placements(edit self, stock: Stock) {
   }
 
   @piles.sort_by_int(pile => pile.size)
-  @most_pieces = min(@supplies.sum(supply => supply.count), floor_size / max(@smallest_size, 1))
+  @most_pieces = min(@supplies.sum(supply => supply.count), bare_size / max(@smallest_size, 1))
 }
 
 // In a jam, some piece rests against a wall, or they could all slide together. That goes for each

@@ -1,3 +1,4 @@
+import random
 import ./plain
 import ./samples { Puzzle, stock_of }
 
@@ -48,4 +49,9 @@ test "they do in a tray that's wider than a word, and with more poses than a wor
   check_catalog(Puzzle { tray: Tray.rectangle(70, 3), stock: stock_of("L3 {"x".repeat(66)}") })
   check_catalog(Puzzle { tray: Tray.rectangle(5, 5), stock: stock_of("pentominoes tetrominoes") })
   check_catalog(Puzzle { tray: Tray.rectangle(1, 1), stock: stock_of(each("O1", "T4")) })
+}
+
+test "an engraved square has no piece on it, and blocks none" (seed: u32) {
+  var rng = random.new(seed)
+  check_catalog(Puzzle.sample(seed, 6, 5).engraved(edit rng))
 }

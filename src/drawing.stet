@@ -240,6 +240,7 @@ fn free_label(position: Size, taken: Set<Char>) -> Char {
 
 // What a square is drawn as.
 pub spec fn Drawing.symbol(self, row: Int, column: Int) -> Char {
+  if @layout.tray.rows.get(row)?.get(column) == :engraved { return '*' }
   if @layout.pieces.find_where(piece => piece.covers(row, column)) is some(i) { return @labels[i] }
   if @layout.tray.rows.get(row)?.get(column) == :bare { '.' } else { '#' }
 }
@@ -271,6 +272,7 @@ pub fn Drawing.plain(self) -> Text {
         text.push(match surface {
           :wall => '#'
           :bare => '.'
+          :engraved => '*'
         })
       }
     }

@@ -50,8 +50,9 @@ pub fn Extent.around(boxes: [Extent]) -> Extent {
 // Counts the lines between its rows, and those between its columns.
 pub inline fn Extent.inner_lines(self) -> Int { @bottom - @top + @right - @left - 2 }
 
-// What a square of a tray is made of. All that isn't wall is floor.
-pub type Surface = wall | bare
+// What a square of a tray is made of. All that isn't wall is floor, which a piece can slide onto.
+// But a piece may only be placed where the floor is bare.
+pub type Surface = wall | bare | engraved
 
 // Everything outside the rows is wall, and they needn't all be the same length.
 pub data Tray { rows: List<List<Surface>> }
@@ -65,6 +66,8 @@ pub fn Tray.surface(self, row: Int, column: Int) -> Surface {
 }
 
 pub fn Tray.is_floor(self, row: Int, column: Int) -> Bool { @surface(row, column) is not :wall }
+
+pub fn Tray.is_bare(self, row: Int, column: Int) -> Bool { @surface(row, column) is :bare }
 
 pub fn Tray.height(self) -> Size { @rows.size }
 
@@ -92,6 +95,8 @@ pub fn Tray.floor(self) -> List<Square> {
 }
 
 pub fn Tray.floor_size(self) -> Int { @rows.sum(row => row.count(surface => surface is not :wall)) }
+
+pub fn Tray.bare_size(self) -> Int { @rows.sum(row => row.count(surface => surface is :bare)) }
 
 // Returns the top left corner of the box around some squares.
 pub fn corner(squares: [Square]) -> Square {

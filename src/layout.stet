@@ -16,11 +16,11 @@ pub spec fn Piece.touches(self, squares: [Square]) -> Bool {
   }
 }
 
-// Every piece is on the floor, and no two share a square.
+// Every piece is on bare floor, and no two share a square.
 pub spec fn fit(tray: Tray, pieces: [Piece]) -> Bool {
   every i, piece in pieces {
     every square in piece.squares {
-      tray.is_floor(square.row, square.column)
+      tray.is_bare(square.row, square.column)
         and every j, other in pieces { j == i or not other.covers(square.row, square.column) }
     }
   }
@@ -44,7 +44,7 @@ pub type Layout { pub readonly tray: Tray, pub readonly pieces: List<Piece>, own
   claim are_covered(@owners, @pieces)
   claim every i, piece in @pieces { are_listed(@owners, i, piece.squares) }
 
-// Returns none if the pieces overlap a wall or each other.
+// Returns none if the pieces overlap a wall, an engraved square or each other.
 pub fn Layout.of(tray: Tray, pieces: [Piece]) -> Layout? {
   claim (result is not none) == fit(tray, pieces)
   claim if result is some(layout) { layout.tray == tray and layout.pieces == pieces }
@@ -56,9 +56,9 @@ pub fn Layout.of(tray: Tray, pieces: [Piece]) -> Layout? {
     for done, square in piece.squares {
       invariant every j in 0..i { are_listed(owners, j, pieces[j].squares) }
       invariant are_listed(owners, i, piece.squares[..done])
-      invariant every place, _ in owners { tray.is_floor(place.0, place.1) }
+      invariant every place, _ in owners { tray.is_bare(place.0, place.1) }
 
-      if not tray.is_floor(square.row, square.column) { return none }
+      if not tray.is_bare(square.row, square.column) { return none }
       if owners.get((square.row, square.column)) is some(owner) and owner != i { return none }
       owners[(square.row, square.column)] = i
     }

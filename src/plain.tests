@@ -17,14 +17,21 @@ pub fn keep_if_emptiest(edit best: List<Jam>, jam: [Piece]) {
   if best.first_items(1).all(first => score(first) == score(jam)) { best.push(jam) }
 }
 
-// Lists the ways to put one of these poses on the floor.
+fn engraving(tray: Tray) -> List<Square> {
+  tray.floor().filter(it => tray.rows[it.row][it.column] == :engraved)
+}
+
+// Lists the ways to put one of these poses on the floor, and leave the engraving showing.
 pub fn placings(tray: Tray, poses: [Pose]) -> List<Piece> {
+  engraved = Set.of(engraving(tray))
   var pieces = List<Piece>()
   for pose in poses {
     for top in 0..tray.height() {
       for left in 0..tray.width() {
         squares = pose.squares.map(it => Square { row: top + it.row, column: left + it.column })
-        if squares.all(it => tray.is_floor(it.row, it.column)) { pieces.push(Piece { squares }) }
+        if squares.all(it => tray.is_floor(it.row, it.column) and not engraved.has(it)) {
+          pieces.push(Piece { squares })
+        }
       }
     }
   }
@@ -94,7 +101,8 @@ pub fn symmetries(tray: Tray, kinds: [Kind]) -> List<Turn> {
   Turn.all.filter(turn => turned_puzzle(tray, kinds, turn) == unturned)
 }
 
-// Returns the floor, and every way to put in one piece, with how many there are of its shape.
+// Returns the floor and its engraving, and every way to put in one piece, with how many there are
+// of its shape.
 fn turned_puzzle(tray: Tray, kinds: [Kind], turn: Turn) -> (Outline, Set<(Outline, Int?)>) {
   var supplies = Set<(Outline, Int?)>()
   for kind in kinds {
@@ -104,7 +112,10 @@ fn turned_puzzle(tray: Tray, kinds: [Kind], turn: Turn) -> (Outline, Set<(Outlin
     }
   }
 
-  (outline(tray, [Piece { squares: tray.floor() }], turn), supplies)
+  (
+    outline(tray, [Piece { squares: tray.floor() }, Piece { squares: engraving(tray) }], turn),
+    supplies,
+  )
 }
 
 // Expects each of the emptiest jams to be a turn of exactly one of those that were found.

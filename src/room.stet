@@ -5,13 +5,13 @@
 import ./catalog { Catalog, least_squares }
 
 // Measuring the room looks at every square, which in a larger tray makes each piece too slow.
-const max_floor_size = 2048
+const max_bare_size = 2048
 
 // Is it worth measuring the room, in a search for so many pieces?
 pub fn is_crowded(catalog: Catalog, piece_count: Int?) -> Bool {
   pieces = piece_count else return false
   squares = least_squares(catalog.piles, pieces, pile => pile.count) else return false
-  catalog.tray.floor_size() <= min(2 * squares, max_floor_size)
+  catalog.tray.bare_size() <= min(2 * squares, max_bare_size)
 }
 
 pub type Room =

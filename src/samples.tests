@@ -115,6 +115,22 @@ fn random_tray(edit rng: random.Rng, width: Size, height: Size) -> Tray {
   }
 }
 
+// Engraves a few squares of the floor, or now and then many. Each comes with its images under one
+// turn, so the tray may keep all of its symmetries, some or none.
+pub fn Puzzle.engraved(self, edit rng: random.Rng) -> Puzzle {
+  var tray = copy @tray
+  (floor, turn) = (@tray.floor(), Turn.all[rng.below(8)])
+  for _ in 0..=rng.below(if rng.chance(0.8) { 2 } else { 1 + floor.size / 2 }) {
+    var square = rng.choice(floor) else break
+    while tray.is_bare(square.row, square.column) {
+      tray.rows[square.row][square.column] = :engraved
+      square = turn.apply(square, tray.width(), tray.height())
+    }
+  }
+
+  Puzzle { ..self, tray }
+}
+
 pub fn with_margin(tray: Tray, top: Size, left: Size) -> Tray {
   Tray {
     rows: List.filled(top, List<Surface>())

@@ -71,11 +71,11 @@ pub fn Search.new(
   Search { catalog, symmetry, gallery, least, exhaustive, regrower_count }
 }
 
-// Returns none if the stock doesn't have so many pieces, or the floor has no room for them.
+// Returns none if the stock doesn't have so many pieces, or the bare floor has no room for them.
 fn least_score(catalog: Catalog, piece_count: Int?) -> Score? {
   pieces = try piece_count
   squares = try least_squares(catalog.piles, pieces, pile => pile.count)
-  if squares <= catalog.tray.floor_size() { Score { pieces, squares } } else { none }
+  if squares <= catalog.tray.bare_size() { Score { pieces, squares } } else { none }
 }
 
 // Returns about how many bytes it takes to search a large tray. Each worker has a few bits for each

@@ -51,6 +51,12 @@ test "it does in larger trays, with pieces that hook or enclose each other" {
   })
 }
 
+test "it does in engraved trays" (seed: u32) {
+  set_time_limit(120s)
+  var rng = random.new(seed)
+  check_against_plain_version(Puzzle.sample(seed, 4, 4).engraved(edit rng))
+}
+
 test "a jam isn't listed beside a turn that only swaps two shapes of the stock" {
   (shapes, turning) = each(
     ("L4 .x/.x/xx", Turning.rotate),

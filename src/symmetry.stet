@@ -1,5 +1,5 @@
-// The turns that change neither the tray nor the stock. They map each jam to one that's just as
-// good, so only one of those needs to be found or shown.
+// The turns that change neither the tray, with its engraving, nor the stock. They map each jam to
+// one that's just as good, so only one of those needs to be found or shown.
 import ./catalog { Catalog, Placement }
 import ./grid { Direction, Extent, Square, Tray }
 import ./shape { Turn }
@@ -63,7 +63,9 @@ fn keeps_tray(tray: Tray, floor: Extent, turn: Turn) -> Bool {
   var is_kept = true
   tray.each_floor(square => {
     moved = turned_square(floor, square, turn)
-    if not tray.is_floor(moved.row, moved.column) { is_kept = false }
+    if tray.surface(moved.row, moved.column) != tray.surface(square.row, square.column) {
+      is_kept = false
+    }
   })
 
   is_kept
