@@ -1,7 +1,11 @@
 # Notes
 
 ## Open questions
-None.
+- Which last line should `find - I4:1 I5:1 T4:1` print for the engraved 4x5 tray? The ticket's first
+  case ends with "No jam is emptier." But those shapes differ in size, for which you asked for "No jam
+  has fewer pieces, or as few that cover fewer squares.", and the ticket says that the last lines keep
+  their words. So it prints the longer line, as it does with no `*`, and differs from that case in just
+  that line. Do you want the shorter one when a jam uses the whole stock?
 
 ## Rules that must always hold
 1. In a tray that's called jammed, no set of pieces can slide along a row or a column, even if each

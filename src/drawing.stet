@@ -1,5 +1,6 @@
-// Trays and layouts as text, with one character for each square. A period is empty floor, a # or a
-// space is wall, and joined squares with the same letter or digit are one piece.
+// Trays and layouts as text, with one character for each square. A period is empty floor, a * is
+// engraved floor, a # or a space is wall, and joined squares with the same letter or digit are one
+// piece.
 import unicode
 import ./grid { Direction, Square, Surface, Tray }
 import ./layout { Layout, Piece }
@@ -14,7 +15,7 @@ pub DrawingError is Shown {
     match self {
       :no_floor => "the drawing has no floor"
       :unknown_symbol(square) =>
-        "{describe_square(square)} should be a period, a #, a space, a letter or a digit"
+        "{describe_square(square)} should be a period, a *, a #, a space, a letter or a digit"
     }
   }
 }
@@ -29,12 +30,12 @@ spec fn symbol_at(symbols: [List<Char>], square: Square) -> Char? {
 }
 
 spec fn surface_shown_by(symbol: Char) -> Surface {
-  if symbol is '#' | ' ' { :wall } else { :bare }
+  if symbol is '#' | ' ' { :wall } else if symbol == '*' { :engraved } else { :bare }
 }
 
 // The piece is joined, and has each square beside it that's drawn with its label, and no other.
 spec fn is_piece_of(piece: Piece, label: Char, symbols: [List<Char>]) -> Bool {
-  label is not '#' | ' ' | '.'
+  label is not '#' | ' ' | '.' | '*'
     and grid.are_joined(piece.squares)
     and every square in piece.squares {
       symbol_at(symbols, square) == label and every other: Square {
@@ -45,19 +46,19 @@ spec fn is_piece_of(piece: Piece, label: Char, symbols: [List<Char>]) -> Bool {
     }
 }
 
-// It has just the floor and the pieces that these rows of symbols show.
+// It has just the floor, the engraving and the pieces that these rows of symbols show.
 pub spec fn Drawing.is_read_from(self, symbols: [List<Char>]) -> Bool {
   @layout.tray.rows == symbols.map(line => line.map(symbol => surface_shown_by(symbol)))
     and (every i, piece in @layout.pieces { is_piece_of(piece, @labels[i], symbols) })
     and every square: Square {
-      if symbol_at(symbols, square) is some(symbol) and symbol is not '#' | ' ' | '.' {
+      if symbol_at(symbols, square) is some(symbol) and symbol is not '#' | ' ' | '.' | '*' {
         any piece in @layout.pieces { piece.squares.has(square) }
       }
     }
 }
 
 spec fn is_known(symbol: Char) -> Bool {
-  symbol is '#' | ' ' | '.' | '0'..='9' or unicode.is_letter(symbol)
+  symbol is '#' | ' ' | '.' | '*' | '0'..='9' or unicode.is_letter(symbol)
 }
 
 pub spec fn are_known(symbols: [List<Char>]) -> Bool {
@@ -94,6 +95,7 @@ pub fn Drawing.parse(text: Str) -> Drawing {
 
 table surface_of(symbol: Char) -> Surface {
   '#' or ' ' => :wall
+  '*'        => :engraved
   else       => :bare
 }
 
@@ -105,7 +107,7 @@ fn labeled_pieces(symbols: [List<Char>]) -> List<(Char, Piece)> {
 
   claim if succeeds {
     every square: Square {
-      if symbol_at(symbols, square) is some(symbol) and symbol is not '#' | ' ' | '.' {
+      if symbol_at(symbols, square) is some(symbol) and symbol is not '#' | ' ' | '.' | '*' {
         any it in result { it.1.squares.has(square) }
       }
     }
@@ -135,12 +137,13 @@ spec fn lists_labels(
   column: Int,
 ) -> Bool {
   (every label, squares in by_label {
-    label is not '#' | ' ' | '.' and every square in squares { symbol_at(symbols, square) == label }
+    label is not '#' | ' ' | '.' | '*'
+      and every square in squares { symbol_at(symbols, square) == label }
   })
     and every square: Square {
       if (square.row < row or (square.row == row and square.column < column))
           and symbol_at(symbols, square) is some(symbol)
-          and symbol is not '#' | ' ' | '.' {
+          and symbol is not '#' | ' ' | '.' | '*' {
         by_label.get(symbol) is some(squares) and squares.has(square)
       }
     }
@@ -157,7 +160,7 @@ fn squares_by_label(symbols: [List<Char>]) -> Map<Char, List<Square>> {
     for column, symbol in line {
       invariant lists_labels(by_label, symbols, row, column)
 
-      if symbol is '#' | ' ' | '.' { continue }
+      if symbol is '#' | ' ' | '.' | '*' { continue }
       if not is_label(symbol) { fail DrawingError.unknown_symbol(Square { row, column }) }
       by_label.get_or_insert(symbol, []).push(Square { row, column })
     }
@@ -185,7 +188,7 @@ pub fn Drawing.of(take layout: Layout) -> Drawing {
 // None of the labels could be mistaken for floor, for wall, or for that of a piece that it touches.
 pub spec fn tell_apart(pieces: [Piece], labels: [Char]) -> Bool {
   labels.size <= pieces.size and every i, label in labels {
-    label is not '.' | '#' | ' ' and every j in 0..i {
+    label is not '.' | '*' | '#' | ' ' and every j in 0..i {
       labels[j] != label or not pieces[j].touches(pieces[i].squares)
     }
   }
@@ -223,7 +226,7 @@ fn labels_beside(layout: Layout, labels: [Char]) -> Set<Char> {
 }
 
 fn free_label(position: Size, taken: Set<Char>) -> Char {
-  claim not taken.has(result) and result is not '.' | '#' | ' '
+  claim not taken.has(result) and result is not '.' | '*' | '#' | ' '
 
   for skipped in 0..alphabet.size {
     label = alphabet[(position + skipped) % alphabet.size]

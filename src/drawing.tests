@@ -14,6 +14,11 @@ test "a space, a # and the end of a short line are all wall" {
   expect tray.floor() == [Square { row: 0, column: 1 }, Square { row: 1, column: 0 }]
 }
 
+test "a * is engraved floor, and no piece" {
+  expect Drawing.parse("*A.#").layout.tray.rows == [[:engraved, :bare, :bare, :wall]]
+  expect piece_sizes("A**A") == [1, 1] and piece_sizes("**").is_empty()
+}
+
 test "a byte order mark isn't a square" { expect piece_sizes("\u{feff}AA") == [2] }
 
 test "a bad drawing is refused" {
@@ -24,6 +29,7 @@ test "a bad drawing is refused" {
 
 table Symbol | text: Str {
   floor      | "."
+  engraved   | "*"
   wall       | "#"
   a          | "A"
   b          | "B"

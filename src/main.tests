@@ -54,7 +54,7 @@ test "check refuses what isn't a layout" with scenarios {
     expect run_command("check -", input: "...") == refusal("the layout has no pieces")
     expect run_command("check -", input: "") == refusal("the drawing has no floor")
     expect run_command("check -", input: "A?")
-      == refusal("row 1, column 2 should be a period, a #, a space, a letter or a digit")
+      == refusal("row 1, column 2 should be a period, a *, a #, a space, a letter or a digit")
   })
 }
 
@@ -335,6 +335,105 @@ test "a set that's pasted into find has as many trays as it has solutions" (seed
       drawn = run_command("find {tray} {set} --pieces all -n 9999 --plain").stdout
       expect solutions == drawn.count("Jammed by").with_noun("solution")
     }
+  })
+}
+
+test "find leaves the engraving showing, and check reads what it drew" with scenarios {
+  with_tool(() => {
+    layout = "AB**\nAB..\nAB..\nABC.\nACCC\n"
+    report = "Jammed by 3 pieces, covering 13 of 20 squares:\n" + layout
+    tray = "..**\n....\n....\n....\n....\n"
+
+    // The shapes differ in size, so this isn't "No jam is emptier." See the question in NOTES.md.
+    last_line = "\nNo jam has fewer pieces, or as few that cover fewer squares.\n"
+    expect run_command("find - I4:1 I5:1 T4:1 --plain -n 5", input: tray)
+      == CommandResult { stdout: report + last_line }
+    expect run_command("check - --plain", input: layout) == CommandResult { stdout: report }
+  })
+}
+
+test "an engraved square is drawn with no lines of its own" with scenarios {
+  with_tool(() => {
+    scenarios.write_file("tray", ".......\n.......\n.......\n.......\n*....*.\n.......\n")
+    expect run_command("find tray I5:1 X5:1 Y5:1") == CommandResult {
+      stdout: """
+        Jammed by 3 pieces, covering 15 of 42 squares:
+        ┌───────────────────┬───┬───┐
+        │ A   A   A   A   A │ B │ · │
+        ├───────────────┬───┘   └───┤
+        │ ·   ·   ·   · │ B   B   B │
+        │               └───┐   ┌───┤
+        │ ·   ·   ·   ·   · │ B │ C │
+        │                   ├───┘   │
+        │ ·   ·   ·   ·   · │ C   C │
+        │                   └───┐   │
+        │ *   ·   ·   ·   ·   * │ C │
+        │                       │   │
+        │ ·   ·   ·   ·   ·   · │ C │
+        └───────────────────────┴───┘
+
+        No jam is emptier.
+
+        """,
+    }
+  })
+}
+
+test "check shows the engraving in a layout that rattles" with scenarios {
+  with_tool(() => {
+    expect run_command("check -", input: "AAA...\nABAB..\n.BBB.*\n") == CommandResult {
+      exit_code: 1,
+      stdout: """
+        It rattles: A and B can slide right together.
+        ┌───────────┬───────────┐
+        │ →   →   → │ ·   ·   · │
+        │   ┌───┐   ├───┐       │
+        │ → │ → │ → │ → │ ·   · │
+        ├───┤   └───┘   │       │
+        │ · │ →   →   → │ ·   * │
+        └───┴───────────┴───────┘
+
+        """,
+    }
+  })
+}
+
+test "count only takes a turn as the same solution if it keeps the engraving" with scenarios {
+  with_tool(() => {
+    expect run_command(
+      "count - W5:1 X5:1 Z5:1",
+      input: "*.....\n......\n......\n......\n......\n......\n",
+    ) == CommandResult { stdout: "22 solutions: W5:1 X5:1 Z5:1\nThat's every jam of 3 pieces.\n" }
+    expect run_command("count - L3:8 --pieces all", input: ".....\n.....\n..*..\n.....\n.....\n")
+      == CommandResult { stdout: "6 solutions: L3:8\nThat's every jam of 8 pieces.\n" }
+  })
+}
+
+test "a shape that only fits over a * makes no difference to the turns" with scenarios {
+  with_tool(() => {
+    // This S is unlike its mirror image, and each place for it has the middle square.
+    result = run_command("find - I2 S4 --turning rotate -n 9 --plain", input: "...\n.*.\n...")
+    expect result.exit_code == 0 and result.stdout.count("Jammed by") == 1
+  })
+}
+
+test "the last line only speaks of jams that leave the engraving showing" with scenarios {
+  with_tool(() => {
+    command = each("find", "count")
+    (shape, tray) =
+      each(("O4", "*...\n....\n....\n....\n"), ("O1", "**\n**\n"), ("O1", "*".repeat(40)))
+    expect run_command("{command} - {shape}", input: tray)
+      == CommandResult { exit_code: 1, stdout: "These pieces can't jam this tray.\n" }
+    expect run_command("{command} - {shape} --pieces 4", input: tray)
+      == CommandResult { exit_code: 1, stdout: "There's no jam of 4 pieces.\n" }
+  })
+}
+
+test "a * is no piece, and no part of a shape" with scenarios {
+  with_tool(() => {
+    expect run_command("check -", input: "**") == refusal("the layout has no pieces")
+    expect run_command("find 3x3 xx/x*")
+      == refusal("xx/x*: expected a name such as T4 or pentominoes, or rows such as xxx/.x.")
   })
 }
 

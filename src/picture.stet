@@ -3,6 +3,7 @@ import ./layout { Layout }
 
 part picture_spec
 
+// An engraved square is empty like any other, so it has no lines of its own.
 type Content = wall | empty | piece(Size)
 
 fn content_at(layout: Layout, row: Int, column: Int) -> Content {
@@ -49,7 +50,8 @@ pub fn draw(layout: Layout, marks: [Char]) -> Text {
       middles.add(if left != here { "│" } else { " " })
       middles.add(match here {
         :piece(i) => " {marks[i]} "
-        :empty => " · "
+        :empty if layout.tray.is_bare(row, column) => " · "
+        :empty => " * "
         :wall => "   "
       })
     }

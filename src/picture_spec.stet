@@ -85,6 +85,11 @@ table junction(up: Bool, down: Bool, left: Bool, right: Bool) -> Char {
 
 spec fn middle_at(layout: Layout, marks: [Char], row: Int, column: Int) -> List<u8> {
   here = region(layout, row, column)
-  mark = marks.get(here) else (if here == -1 { '·' } else { ' ' })
+  mark = if layout.tray.rows.get(row)?.get(column) == :engraved {
+    '*'
+  } else {
+    marks.get(here) else (if here == -1 { '·' } else { ' ' })
+  }
+
   (if has_line_left(layout, row, column) { "│".bytes } else { " ".bytes }) + " {mark} ".bytes
 }

@@ -18,6 +18,8 @@ test "pieces that hook each other slide together, though each is stuck alone" {
   expect verdict("AAA..\nABAB.\n.BBB.") == :loose(:right, [true, true])
 }
 
+test "an engraved square holds nothing in place" { expect verdict("A*") == :loose(:right, [true]) }
+
 test "an empty tray isn't jammed" { expect verdict("..") == :no_pieces }
 
 table Symbol | text: Str {
