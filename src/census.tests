@@ -62,6 +62,16 @@ test "it does with invented shapes and trays" (seed: u32) {
   check_each_count(Puzzle.invent(edit rng, width, height, shape_size), 200_000)
 }
 
+test "it does in engraved trays" (seed: u32) {
+  set_time_limit(300s)
+  var rng = random.new(seed)
+  check_each_count(Puzzle.sample(seed, 5, 4).engraved(edit rng), 100_000)
+
+  (width, height, shape_size) = [(5, 5, 4), (7, 7, 6), (10, 10, 10), (12, 3, 5)][rng.below(4)]
+  puzzle = Puzzle.invent(edit rng, width, height, shape_size)
+  check_each_count(puzzle.engraved(edit rng), 200_000)
+}
+
 test "it does where a set has more or fewer turns than the stock" {
   set_time_limit(300s)
   (shapes, turning) = each(
@@ -73,6 +83,23 @@ test "it does where a set has more or fewer turns than the stock" {
   )
   check_each_count(
     Puzzle { tray: Tray.rectangle(4, 4), stock: stock_of(shapes, turning) },
+    1_000_000,
+  )
+}
+
+test "it does where the engraving keeps just some of a square tray's turns" {
+  set_time_limit(300s)
+  drawing = each(
+    "*...\n....\n....\n....",
+    ".**.\n....\n....\n....",
+    ".*..\n....\n....\n..*.",
+    ".*..\n...*\n*...\n..*.",
+    "*..*\n....\n....\n*..*",
+    "*..#\n....\n....\n#..*",
+  )
+  (shapes, turning) = each(("I2 L3:2", Turning.flip), ("L4:2 .x/.x/xx:2 S4 I2:4", Turning.rotate))
+  check_each_count(
+    Puzzle { tray: Drawing.parse(drawing).layout.tray, stock: stock_of(shapes, turning) },
     1_000_000,
   )
 }
@@ -130,4 +157,18 @@ test "nor does its memory of the dead ends among them" {
     while search.test_count() < 150_000_000 { search.run_round() }
     expect search.counts().sum(count => count.solutions) > 10_000
   })
+}
+
+// The published number of ways for the pentominoes to fill 8x8 around its middle four squares is
+// 65. The engraving beside the second tray is most of its floor, and leaves it no more room.
+test "pieces that have to fill all but the engraving are counted quickly" {
+  set_time_limit(120s)
+  (drawing, expected) = each(
+    ("........\n".repeat(3) + "...**...\n".repeat(2) + "........\n".repeat(3), 65),
+    ("{".".repeat(20)}\n".repeat(3) + "#\n" + "{"*".repeat(20)}\n".repeat(4), 4),
+  )
+  tray = with_margin(Drawing.parse(drawing).layout.tray, 0, each(0, 30))
+  var search = counter(Puzzle { tray, stock: stock_of("pentominoes:1") }, 12, may_dive: true)
+  while not search.is_complete() and search.test_count() < 50_000_000 { search.run_round() }
+  expect search.is_complete() and search.counts().sum(count => count.solutions) == expected
 }

@@ -63,9 +63,10 @@ fn check_search(
 }
 
 // A puzzle that would take too long is replaced by another, so each run compares one.
-fn check_against_reference(scale: Scale, edit rng: random.Rng) {
+fn check_against_reference(scale: Scale, edit rng: random.Rng, is_engraved: Bool = false) {
   loop {
-    puzzle = scale.invent(edit rng)
+    var puzzle = scale.invent(edit rng)
+    if is_engraved { puzzle = puzzle.engraved(edit rng) }
     ties = all_ties(puzzle, 100_000) else continue
     expected = reference.emptiest(puzzle, ties.first()?.size else no_limit, 5_000_000) else continue
     plain.expect_each_once(puzzle, ties, expected)
@@ -81,6 +82,12 @@ test "both searches find the same jams as one that shares no code with them" (se
   set_time_limit(300s)
   var rng = random.new(seed)
   for scale in Scale.all { check_against_reference(scale, edit rng) }
+}
+
+test "they do in engraved trays" (seed: u32) {
+  set_time_limit(300s)
+  var rng = random.new(seed)
+  for scale in Scale.all { check_against_reference(scale, edit rng, is_engraved: true) }
 }
 
 // With dominoes the limit on pieces rises in long steps, and so it may pass the answer.

@@ -59,6 +59,16 @@ test "it does with invented shapes and trays" (seed: u32) {
   check_each_count(Puzzle.invent(edit rng, width, height, shape_size), 300_000)
 }
 
+test "it does in engraved trays" (seed: u32) {
+  set_time_limit(300s)
+  var rng = random.new(seed)
+  check_each_count(Puzzle.sample(seed, 5, 4).engraved(edit rng), 200_000)
+
+  (width, height, shape_size) = [(5, 5, 4), (7, 6, 6), (10, 9, 10), (12, 3, 5)][rng.below(4)]
+  puzzle = Puzzle.invent(edit rng, width, height, shape_size)
+  check_each_count(puzzle.engraved(edit rng), 300_000)
+}
+
 fn drawn_tray(text: Str) -> Tray { Drawing.parse(text).layout.tray }
 
 test "it finds jams whose parts don't touch, and jams that have pieces to spare" {

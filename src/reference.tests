@@ -3,6 +3,7 @@
 //
 // It relies on two facts. Some piece of a jam rests against a wall above it. And if a group can
 // slide in part of a jam, another of the jam's pieces covers a square that it would slide onto.
+import random
 import ./layout { Piece }
 import ./plain { Jam }
 import ./samples { Puzzle }
@@ -159,6 +160,16 @@ test "it finds the same jams as trying every packing" (seed: u32) {
 test "it does for any exact number of pieces" (seed: u32) {
   set_time_limit(120s)
   (puzzle, piece_count) = (Puzzle.sample(seed, 4, 3), each(1..=5))
+  found = every_jam_of(puzzle, piece_count) else panic("there's no limit on its work")
+  expected = plain.every_jam_of(puzzle, piece_count)
+  expect found.map(jam => plain.outline(puzzle.tray, jam)).sorted()
+    == expected.map(jam => plain.outline(puzzle.tray, jam)).sorted()
+}
+
+test "it does in engraved trays" (seed: u32) {
+  set_time_limit(120s)
+  var rng = random.new(seed)
+  (puzzle, piece_count) = (Puzzle.sample(seed, 4, 3).engraved(edit rng), each(1..=5))
   found = every_jam_of(puzzle, piece_count) else panic("there's no limit on its work")
   expected = plain.every_jam_of(puzzle, piece_count)
   expect found.map(jam => plain.outline(puzzle.tray, jam)).sorted()

@@ -1,3 +1,4 @@
+import random
 import ./answer
 import ./grid { Tray }
 import ./samples { Puzzle, stock_of }
@@ -21,6 +22,11 @@ fn regrown(puzzle: Puzzle, seed: Int, rounds: Int, piece_count: Int? = none) -> 
 
 test "whatever it grows is jammed and in stock" (seed: u32) {
   _ = regrown(Puzzle.sample(seed, 8, 7), seed, 20)
+}
+
+test "it leaves any engraving showing" (seed: u32) {
+  var rng = random.new(seed)
+  _ = regrown(Puzzle.sample(seed, 8, 7).engraved(edit rng), seed, 20)
 }
 
 test "it finds the diagonal chain that's best for L trominoes" {
