@@ -2,7 +2,7 @@
 // has to pass the proved checks here.
 import ./gallery { Score }
 import ./grid { Tray }
-import ./layout { Layout, Piece }
+import ./layout { Layout, Piece, shows_engraving }
 import ./referee
 import ./search { Count }
 import ./stock { Stock }
@@ -11,6 +11,7 @@ import ./stock { Stock }
 pub fn certify(tray: Tray, stock: Stock, pieces: [Piece]) -> Layout {
   claim result.tray == tray and result.pieces == pieces
   claim referee.is_jammed(result) and stock.supplies(result.pieces)
+  claim shows_engraving(tray, pieces)
 
   layout = Layout.of(tray, pieces) else panic("the search covered a piece, a wall or an engraving")
   if stock.shortage(pieces) is not none { panic("the search used a piece that isn't in stock") }

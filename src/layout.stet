@@ -26,6 +26,15 @@ pub spec fn fit(tray: Tray, pieces: [Piece]) -> Bool {
   }
 }
 
+// No piece hides an engraved square. This shares no code with the test that `Layout.of` makes.
+pub spec fn shows_engraving(tray: Tray, pieces: [Piece]) -> Bool {
+  every row, line in tray.rows {
+    every column, surface in line {
+      surface is not :engraved or every piece in pieces { not piece.covers(row, column) }
+    }
+  }
+}
+
 // The position in a list of pieces of the one that covers each row and column.
 type Owners = Map<(Int, Int), Size>
 
@@ -41,6 +50,7 @@ spec fn are_listed(owners: Owners, owner: Int, squares: [Square]) -> Bool {
 
 pub type Layout { pub readonly tray: Tray, pub readonly pieces: List<Piece>, owners: Owners }
   claim fit(@tray, @pieces)
+  claim shows_engraving(@tray, @pieces)
   claim are_covered(@owners, @pieces)
   claim every i, piece in @pieces { are_listed(@owners, i, piece.squares) }
 
