@@ -120,9 +120,7 @@ pub fn Catalog.new(tray: Tray, stock: Stock) -> Catalog {
 // among the walls, since it stops nothing from sliding.
 fn Catalog.list_placements(edit self, stock: Stock) {
   var off_limits = copy @walls
-  @tray.each_floor(square => {
-    if not @tray.is_bare(square.row, square.column) { off_limits.add(@bit_of(square)) }
-  })
+  @tray.each_engraved(square => off_limits.add(@bit_of(square)))
 
   var by_kind = stock.kinds.map(_ => Stencil { words: [] })
   (first, end) = @tray_bits()

@@ -88,6 +88,16 @@ pub inline fn Tray.each_floor(self, visit: fn(Square)) {
   }
 }
 
+// Visits the engraved squares in reading order. Most rows have none, which is quick to see.
+pub inline fn Tray.each_engraved(self, visit: fn(Square)) {
+  for row, line in @rows {
+    if not line.has(:engraved) { continue }
+    for column, surface in line {
+      if surface is :engraved { visit(Square { row, column }) }
+    }
+  }
+}
+
 pub fn Tray.floor(self) -> List<Square> {
   var squares = List<Square>()
   @each_floor(square => squares.push(square))

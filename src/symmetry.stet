@@ -63,9 +63,12 @@ fn keeps_tray(tray: Tray, floor: Extent, turn: Turn) -> Bool {
   var is_kept = true
   tray.each_floor(square => {
     moved = turned_square(floor, square, turn)
-    if tray.surface(moved.row, moved.column) != tray.surface(square.row, square.column) {
-      is_kept = false
-    }
+    if not tray.is_floor(moved.row, moved.column) { is_kept = false }
+  })
+
+  tray.each_engraved(square => {
+    moved = turned_square(floor, square, turn)
+    if tray.surface(moved.row, moved.column) is not :engraved { is_kept = false }
   })
 
   is_kept
