@@ -98,3 +98,33 @@ expect_count 1 2339 10x6 pentominoes:1 --pieces all --time 5m
 grep -q '^Jammed by 500 pieces' out || fail "there should be just 500 Ts"
 "$PROGRAM" count 30x30 I2 --time 3s > out 2> err || fail "count should list what it has found"
 grep -q '^At least .*: I2:4[0-9][0-9]$' out || fail "count should admit that it didn't finish"
+
+# Arguments: the month and the day. It draws a calendar's tray, with those two engraved.
+calendar() {
+  awk -v month="$1" -v day="$2" 'BEGIN {
+    for (i = 1; i <= 12; i++) printf "%s%s", (i == month ? "*" : "."), (i % 6 ? "" : "\n")
+    for (i = 1; i <= 31; i++) printf "%s%s", (i == day ? "*" : "."), (i % 7 ? "" : "\n")
+  }' > date
+}
+
+# Arguments: the month, the day, and how many ways these pieces can leave that date showing.
+expect_date() {
+  calendar "$1" "$2"
+  expect_count 1 "$3" date xxx/xxx:1 L5:1 N5:1 P5:1 U5:1 V5:1 Y5:1 Z5:1 --pieces all --time 5m
+}
+
+expect_date 1 1 64
+expect_date 1 25 216
+expect_date 10 6 7
+
+# A large tray, engraved in a corner and in the middle. Less its pieces, the answer is the tray.
+awk 'BEGIN {
+  for (row = 0; row < 1000; row++) {
+    for (i = 0; i < 1000; i++) {
+      printf "%s", (row < 100 && i >= 900 || row == 500 && i == 500 ? "*" : ".")
+    }
+    print ""
+  }
+}' > marked
+expect_fewest marked T4 666
+sed '$d; s/[A-Za-z]/./g' layout | cmp - marked
