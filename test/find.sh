@@ -93,11 +93,13 @@ expect_count 351 43805 8x8 pentominoes:1 --time 5m
 expect_count 1 5 11x11 U5 --time 5m
 expect_count 1 2339 10x6 pentominoes:1 --pieces all --time 5m
 
-# Only a beam search finds these in time.
+# Only a beam search finds these two in time.
 "$PROGRAM" find 100x100 T4 --pieces 500 --time 5m --plain > out 2> err || fail "no jam of 500 Ts"
 grep -q '^Jammed by 500 pieces' out || fail "there should be just 500 Ts"
+
+# A faster machine finds a jam of fewer dominoes. Ten times this work takes it from 395 to 381.
 "$PROGRAM" count 30x30 I2 --time 3s > out 2> err || fail "count should list what it has found"
-grep -q '^At least .*: I2:4[0-9][0-9]$' out || fail "count should admit that it didn't finish"
+grep -q '^At least .*: I2:[34][0-9][0-9]$' out || fail "count should admit that it didn't finish"
 
 # Arguments: the month and the day. It draws a calendar's tray, with those two engraved.
 calendar() {
