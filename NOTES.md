@@ -1,11 +1,7 @@
 # Notes
 
 ## Open questions
-- Which last line should `find - I4:1 I5:1 T4:1` print for the engraved 4x5 tray? The ticket's first
-  case ends with "No jam is emptier." But those shapes differ in size, for which you asked for "No jam
-  has fewer pieces, or as few that cover fewer squares.", and the ticket says that the last lines keep
-  their words. So it prints the longer line, as it does with no `*`, and differs from that case in just
-  that line. Do you want the shorter one when a jam uses the whole stock?
+None.
 
 ## Rules that must always hold
 1. In a tray that's called jammed, no set of pieces can slide along a row or a column, even if each
@@ -27,7 +23,8 @@
 ## Other rules
 - Fewest pieces wins, and the fewest covered squares breaks a tie. So without `--pieces`, if the shapes
   whose count isn't 0 differ in size, a finished `find` says "No jam has fewer pieces, or as few that
-  cover fewer squares." A shape that can't fit counts for that too.
+  cover fewer squares." A shape that can't fit counts for that too, and it's said even of a jam that uses
+  the whole stock.
 - An empty tray is no jam.
 - An engraved square is floor, so it holds nothing in place, and a group that could slide onto it
   rattles. It's one of the tray's squares in "covering 13 of 20 squares".

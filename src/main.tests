@@ -344,7 +344,7 @@ test "find leaves the engraving showing, and check reads what it drew" with scen
     report = "Jammed by 3 pieces, covering 13 of 20 squares:\n" + layout
     tray = "..**\n....\n....\n....\n....\n"
 
-    // The shapes differ in size, so this isn't "No jam is emptier." See the question in NOTES.md.
+    // The shapes differ in size, so this isn't "No jam is emptier.", though it uses them all.
     last_line = "\nNo jam has fewer pieces, or as few that cover fewer squares.\n"
     expect run_command("find - I4:1 I5:1 T4:1 --plain -n 5", input: tray)
       == CommandResult { stdout: report + last_line }
