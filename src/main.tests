@@ -546,3 +546,38 @@ test "count only says \"At least\" until it has finished" with Clock = FakeClock
 
   expect was_cut_short
 }
+
+fn floor_rows(side: Size, before: Str = "", after: Str = "") -> Text {
+  "{before}{".".repeat(side)}{after}\n".repeat(side)
+}
+
+test "a small tray is settled in time, whatever is drawn around it"
+    with Clock = FakeClock { step: 1 } {
+  set_time_limit(120s)
+  (tray, shape, solutions, pieces) = each(
+    ("..........".pad_end(33) + "\n..........".repeat(9), "I2", 53, 44),
+    (floor_rows(11, before: " ".repeat(22)), "U5", 5, 14),
+    ("{"#".repeat(14)}\n".repeat(11) + floor_rows(12, "#", "#") + "\n".repeat(23), "U5", 2, 15),
+  )
+  options = CountOptions { time: 1s, stats: false }
+  expect count(Drawing.parse(tray).layout.tray, stock_of(shape), none, options) == Outcome {
+    text: "{solutions} solutions: {shape}:{pieces}\nThat's every jam of {pieces} pieces.\n",
+    status: :jammed,
+  }
+}
+
+test "answers are drawn, and squares are numbered, where the tray was drawn" with scenarios {
+  with_tool(() => {
+    (blank, wall) = (" ".repeat(30), "#".repeat(30))
+    tray = "\n{blank}..#..\n{blank}.....\n{blank}....*\n{blank}...##\n"
+    expect run_command("find - T4 --plain -n 3", input: tray) == CommandResult {
+      stdout: "Jammed by 1 piece, covering 4 of 17 squares:\n"
+        + "\n{wall}..#A.\n{wall}...AA\n{wall}...A*\n{wall}...##\n\nNo jam is emptier.\n",
+    }
+
+    expect run_command("find - O4", input: "\n\n" + "{blank}....*   \n".repeat(2))
+      == CommandResult { exit_code: 1, stdout: "These pieces can't jam this tray.\n" }
+    expect run_command("count - O4", input: "\n\n{blank}  ?.\n")
+      == refusal("row 3, column 33 should be a period, a *, a #, a space, a letter or a digit")
+  })
+}
