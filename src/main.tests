@@ -581,3 +581,69 @@ test "answers are drawn, and squares are numbered, where the tray was drawn" wit
       == refusal("row 3, column 33 should be a period, a *, a #, a space, a letter or a digit")
   })
 }
+
+// Wall of up to so many squares on each side, in rows of any length.
+data Margin { above: List<Size>, left: Size, right: List<Size>, below: List<Size> }
+
+fn Margin.random(edit rng: random.Rng, height: Size, most: Size) -> Margin {
+  sides = List.filled_by(4, _ => if rng.chance(0.5) { rng.below(most) } else { 0 })
+  Margin {
+    above: List.filled_by(sides[0], _ => rng.below(most)),
+    left: sides[1],
+    right: List.filled_by(height, _ => rng.below(sides[2] + 1)),
+    below: List.filled_by(sides[3], _ => rng.below(most)),
+  }
+}
+
+fn Margin.around(self, rows: [Text], wall: Str = "#") -> Text {
+  middle = List.filled_by(rows.size, i => wall.repeat(@left) + rows[i] + wall.repeat(@right[i]))
+  lines = @above.map(size => wall.repeat(size)) + middle + @below.map(size => wall.repeat(size))
+  lines.map(line => line + "\n").join("")
+}
+
+fn plain_rows(tray: Tray) -> List<Text> {
+  layout = Layout.of(tray, []) else panic("any tray can be empty")
+  Drawing.of(layout).plain().lines().map(line => copy line)
+}
+
+// A time limit is a number of rounds here, so this compares how far the searches get too.
+test "wall around the floor changes nothing but where the answers are drawn" (seed: u32)
+    with Clock = FakeClock { step: 1 } {
+  set_time_limit(120s)
+  var rng = random.new(seed)
+  var puzzle = Puzzle.invent(edit rng, 4 + rng.below(4), 4 + rng.below(4), 2 + rng.below(4))
+  if rng.chance(0.3) { puzzle = puzzle.engraved(edit rng) }
+  Puzzle { tray, stock } = puzzle
+  margin = Margin.random(edit rng, tray.height(), 50)
+  padded = Drawing.parse(margin.around(plain_rows(tray), ["#", " "][rng.below(2)])).layout.tray
+  pieces = if rng.chance(0.3) { some(1 + rng.below(8)) } else { none }
+  time = Duration.from_ms(rng.below(12))
+
+  counting = CountOptions { time, stats: false }
+  expect count(padded, stock, pieces, counting) == count(tray, stock, pieces, counting)
+
+  finding = FindOptions { time, show: 1 + rng.below(3), stats: false }
+  Outcome { text, status } = find(tray, stock, pieces, finding, :plain)
+  var expected = "", lines = text.lines().map(line => copy line)
+  while lines.size > 1 {
+    expected.add("{lines[0]}\n{margin.around(lines[1..1 + tray.height()])}\n")
+    lines.remove_range(0, tray.height() + 2)
+  }
+
+  expect find(padded, stock, pieces, finding, :plain)
+    == Outcome { text: "{expected}{lines[0]}\n", status }
+}
+
+test "nor does it count toward the memory that a tray would take" (seed: u32)
+    with scenarios,
+      Machine = FakeMachine { memory_info: unix.Memory { total: small_memory, available: 0 } } {
+  set_time_limit(120s)
+  var rng = random.new(seed)
+  (width, height) = (1 + rng.below(1 << rng.below(11)), 1 + rng.below(1 << rng.below(11)))
+  rows = List.filled_by(height, row => if row == 0 { "*".repeat(width - 1) + "." } else { "." })
+  padded = Margin.random(edit rng, height, 300).around(rows)
+  command = "{["find", "count"][rng.below(2)]} - pentominoes -t 0s"
+  scenarios.run(main_in_small_memory, autostart: false, () => {
+    expect run_command(command, input: padded) == run_command(command, input: rows.join("\n"))
+  })
+}
