@@ -19,6 +19,8 @@ None.
 9. The memory that `count` takes doesn't grow with the number of solutions.
 10. No piece in an answer covers an engraved square, and every `*` is drawn where I put it.
 11. A tray or a layout with no `*` gets the answers that it got before `*` was allowed, and as fast.
+12. Spaces, blank lines and `#` around the floor change no finished count, verdict or last line, and
+    make next to no difference to the time.
 
 ## Other rules
 - Fewest pieces wins, and the fewest covered squares breaks a tie. So without `--pieces`, if the shapes
@@ -54,8 +56,8 @@ None.
   tie than were asked for, it draws the first that it finds, so another version may draw others.
 - The time limit is looked at between rounds of the search. Setting up and drawing aren't cut short, so
   a huge tray, a huge stock or very many ties can overrun it.
-- A tray that's refused for its memory is bad input. If the machine won't say how much it has, any tray
-  is tried.
+- A tray that's refused for its memory is bad input, and the message gives the size of the box around its
+  floor. If the machine won't say how much it has, any tray is tried.
 - In a drawing, squares with the same letter are one piece only if they're joined edge to edge. `find`
   uses letters again after 52 pieces, but never on pieces that touch.
 - The group that `check` names is everything that would slide if the tray were tilted, in the first of

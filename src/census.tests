@@ -5,7 +5,7 @@ import ./drawing { Drawing }
 import ./grid { Tray }
 import ./plain { Jam }
 import ./reference
-import ./samples { Puzzle, stock_of, with_margin }
+import ./samples { Puzzle, stock_of }
 import ./search { Search }
 import ./shape { Turning }
 
@@ -130,21 +130,21 @@ test "no jam is counted twice when the work on a jam's extensions is split" {
 // Dominoes tile 26x2 in 196,418 ways. A list of them would take over 20 MB.
 test "its memory doesn't grow with the number of solutions" {
   set_time_limit(300s)
-  puzzle = Puzzle { tray: with_margin(Tray.rectangle(26, 2), 0, each(0, 7)), stock: stock_of("I2") }
+  puzzle = Puzzle { tray: Tray.rectangle(26, 2), stock: stock_of("I2") }
   tasks.isolated(limits: tasks.Limits { memory: 4 << 20 }, () => {
-    var search = counter(puzzle, 26, may_dive: true)
+    var search = counter(puzzle, 26, may_dive: each(true, false))
     while not search.is_complete() { search.run_round() }
     expect search.counts().map(count => count.solutions) == [98_514]
   })
 }
 
-// These are the published numbers of tilings. The margin makes a tray too wide for divers.
+// These are the published numbers of tilings.
 test "pieces that have to fill the tray are counted quickly" {
   set_time_limit(120s)
   (width, height, shapes, piece_count, expected) =
     each((20, 3, "pentominoes:1", 12, 2), (8, 5, "tetrominoes:2", 10, 783), (10, 10, "T4", 25, 0))
-  tray = with_margin(Tray.rectangle(width, height), 0, each(0, 30))
-  var search = counter(Puzzle { tray, stock: stock_of(shapes) }, piece_count, may_dive: true)
+  puzzle = Puzzle { tray: Tray.rectangle(width, height), stock: stock_of(shapes) }
+  var search = counter(puzzle, piece_count, may_dive: each(true, false))
   while not search.is_complete() and search.test_count() < 50_000_000 { search.run_round() }
   expect search.is_complete() and search.counts().sum(count => count.solutions) == expected
 }
@@ -167,8 +167,8 @@ test "pieces that have to fill all but the engraving are counted quickly" {
     ("........\n".repeat(3) + "...**...\n".repeat(2) + "........\n".repeat(3), 65),
     ("{".".repeat(20)}\n".repeat(3) + "#\n" + "{"*".repeat(20)}\n".repeat(4), 4),
   )
-  tray = with_margin(Drawing.parse(drawing).layout.tray, 0, each(0, 30))
-  var search = counter(Puzzle { tray, stock: stock_of("pentominoes:1") }, 12, may_dive: true)
+  puzzle = Puzzle { tray: Drawing.parse(drawing).layout.tray, stock: stock_of("pentominoes:1") }
+  var search = counter(puzzle, 12, may_dive: each(true, false))
   while not search.is_complete() and search.test_count() < 50_000_000 { search.run_round() }
   expect search.is_complete() and search.counts().sum(count => count.solutions) == expected
 }

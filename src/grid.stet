@@ -108,6 +108,27 @@ pub fn Tray.floor_size(self) -> Int { @rows.sum(row => row.count(surface => surf
 
 pub fn Tray.bare_size(self) -> Int { @rows.sum(row => row.count(surface => surface is :bare)) }
 
+// Returns the smallest box around the floor, or `Extent.nowhere()` if there's none.
+pub fn Tray.floor_extent(self) -> Extent {
+  var extent = Extent.nowhere()
+  for row, line in @rows {
+    first = line.find_where(surface => surface is not :wall) else continue
+    last = line.find_last_where(surface => surface is not :wall) else panic("there's a first")
+    extent = extent.join(Extent { top: row, left: first, bottom: row + 1, right: last + 1 })
+  }
+
+  extent
+}
+
+// Leaves out the wall around the floor's box, whose corner becomes row 0, column 0.
+pub fn Tray.trimmed(self) -> Tray {
+  Extent { top, left, bottom, right } = @floor_extent()
+  if top >= bottom { return Tray { rows: [] } }
+  Tray {
+    rows: @rows[top..bottom].map(line => copy line[min(left, line.size)..min(right, line.size)]),
+  }
+}
+
 // Returns the top left corner of the box around some squares.
 pub fn corner(squares: [Square]) -> Square {
   Square {

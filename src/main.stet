@@ -100,7 +100,8 @@ fn read_tray(argument: cli.FileOrDash, stock: Stock) -> Tray {
     fail BadInput { message: "the tray already has pieces in it" }
   }
 
-  require_memory(layout.tray.width(), layout.tray.height(), stock)
+  floor = layout.tray.floor_extent()
+  require_memory(floor.right - floor.left, floor.bottom - floor.top, stock)
   layout.tray
 }
 
@@ -354,7 +355,9 @@ fn run(options: Options) -> Outcome {
     :count(tray, shapes, how) => {
       stock = read_stock(shapes, options.turning)
       piece_count = read_piece_count(how.pieces, stock)
-      count(read_tray(tray, stock), stock, piece_count, how)
+
+      // Nothing is drawn, and the check of each set would copy any wall around the floor.
+      count(read_tray(tray, stock).trimmed(), stock, piece_count, how)
     }
     :check(file, shapes) => check(read_drawing(file), read_stock(shapes, options.turning), style)
   }

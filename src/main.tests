@@ -6,7 +6,7 @@ import unix { FakeMachine, Machine }
 import server/scenarios { CommandResult, run_command }
 import ./plain
 import ./reference
-import ./samples { Puzzle, stock_of, with_margin }
+import ./samples { Puzzle, stock_of }
 
 fn with_tool(scene: fn()) {
   scenarios.run(main, autostart: false, files: [("pinwheel", "AAB\nD.B\nDCC\n")], scene)
@@ -463,7 +463,7 @@ fn main_in_small_memory() -> u8 {
   tasks.isolated(limits: tasks.Limits { memory: small_memory }, main) catch _ { 102 }
 }
 
-// Only a tray of over 10,000 squares may be refused. A drawn one is as large as the box around it.
+// Only a tray of over 10,000 squares may be refused. A drawn one goes by the box around its floor.
 test "find sets up any tray within the machine's memory, or else refuses it" (seed: u32)
     with scenarios,
       Machine = FakeMachine { memory_info: unix.Memory { total: small_memory, available: 0 } } {
@@ -513,8 +513,9 @@ fn conclusions(tray: Tray, shapes: Str, emptiest: (Int, Int)) -> List<Text> {
 test "what find says is true whenever time runs out" with Clock = FakeClock { step: 1 } {
   set_time_limit(120s)
 
-  // The margin makes this tray too wide for divers.
-  wide = Puzzle { tray: with_margin(Tray.rectangle(5, 5), 0, 30), stock: stock_of("I2") }
+  // The engraving, which is walled off, makes this tray too wide for divers.
+  drawing = Drawing.parse(floor_rows(5, before: "*" + "#".repeat(29)))
+  wide = Puzzle { tray: drawing.layout.tray, stock: stock_of("I2") }
   best = reference.emptiest(wide, 99)?.first() else panic("dominoes jam this tray")
 
   // The other answers are in test/find.sh.

@@ -131,7 +131,7 @@ pub fn Puzzle.engraved(self, edit rng: random.Rng) -> Puzzle {
   Puzzle { ..self, tray }
 }
 
-pub fn with_margin(tray: Tray, top: Size, left: Size) -> Tray {
+fn with_margin(tray: Tray, top: Size, left: Size) -> Tray {
   Tray {
     rows: List.filled(top, List<Surface>())
       + tray.rows.map(row => List.filled(left, Surface.wall) + row),

@@ -5,11 +5,11 @@
 // In a round, each of a fixed number of workers does a fixed amount of work, on any core. They only
 // share what they've found between rounds, so the results don't depend on the number of cores.
 import ./atlas { Atlas }
-import ./catalog { Catalog, least_squares }
+import ./catalog { Catalog, Placement, least_squares }
 import ./crew { Crew }
 import ./exhaustive { Team }
 import ./gallery { Capacity, Gallery, Score }
-import ./grid { Tray }
+import ./grid { Extent, Square, Tray }
 import ./layout { Piece }
 import ./regrow { Regrower }
 import ./stock { Stock }
@@ -34,6 +34,7 @@ const second_opinion_tests = 5000
 type Exhaustive = divers(Crew) | explorers(Team)
 
 pub type Search {
+  floor: Extent,  // in the tray as it was given. The rest of the search only sees this part.
   catalog: Catalog,
   symmetry: Symmetry,
   gallery: Gallery,
@@ -58,7 +59,7 @@ pub fn Search.new(
   piece_count: Int? = none,
   is_counting: Bool = false,
 ) -> Search {
-  catalog = Catalog.new(tray, stock)
+  catalog = Catalog.new(tray.trimmed(), stock)
   symmetry = Symmetry.of(catalog, stock, is_counting)
   exhaustive: Exhaustive = if may_dive and Atlas.of(catalog) is some(atlas) {
     :divers(Crew.new(catalog, symmetry, atlas, piece_count))
@@ -68,7 +69,15 @@ pub fn Search.new(
 
   gallery = Gallery.new(capacity, piece_count, is_counting)
   least = least_score(catalog, piece_count)
-  Search { catalog, symmetry, gallery, least, exhaustive, regrower_count }
+  Search {
+    floor: tray.floor_extent(),
+    catalog,
+    symmetry,
+    gallery,
+    least,
+    exhaustive,
+    regrower_count,
+  }
 }
 
 // Returns none if the stock doesn't have so many pieces, or the bare floor has no room for them.
@@ -78,8 +87,8 @@ fn least_score(catalog: Catalog, piece_count: Int?) -> Score? {
   if squares <= catalog.tray.bare_size() { Score { pieces, squares } } else { none }
 }
 
-// Returns about how many bytes it takes to search a large tray. Each worker has a few bits for each
-// square and pose, and there's more for each row and column. The figures were measured.
+// Returns about how many bytes it takes to search a large floor. Each worker has a few bits for
+// each square and pose, and there's more for each row and column. The figures were measured.
 pub fn rough_memory(width: Size, height: Size, stock: Stock) -> F64 {
   poses = stock.kinds.sum(kind => if kind.limit == 0 { 0 } else { kind.poses.size })
   F64(width) * F64(height) * F64(16 + 12 * poses) + 128.0 * F64(width + height)
@@ -87,7 +96,17 @@ pub fn rough_memory(width: Size, height: Size, stock: Stock) -> F64 {
 
 // Returns the pieces of each of the emptiest jams so far.
 pub fn Search.jams(self) -> List<List<Piece>> {
-  @gallery.jams.keys().sorted().map(jam => jam.map(placement => @catalog.piece(placement)))
+  @gallery.jams.keys().sorted().map(jam => jam.map(placement => @piece(placement)))
+}
+
+fn Search.piece(self, placement: Placement) -> Piece {
+  squares = @catalog.piece(placement).squares
+  Piece {
+    squares: squares.map(it => Square {
+      row: @floor.top + it.row,
+      column: @floor.left + it.column,
+    }),
+  }
 }
 
 // A set of pieces, shown by one jam that has them, and how many solutions it's known to have.
@@ -98,7 +117,7 @@ pub fn Search.counts(self) -> List<Count> {
   census = @gallery.census else panic("the search isn't counting")
   is_complete = @is_complete()
   census.entries.map((_, entry) => Count {
-    example: entry.example.map(placement => @catalog.piece(placement)),
+    example: entry.example.map(placement => @piece(placement)),
     solutions: entry.solutions(@catalog, @symmetry, is_complete),
   })
 }

@@ -19,9 +19,7 @@ pub type Symmetry {
 // Each set of pieces is counted by itself, so a search that's counting can only use the turns that
 // keep every set, by keeping each kind.
 pub fn Symmetry.of(catalog: Catalog, stock: Stock, is_counting: Bool = false) -> Symmetry {
-  var floor = Extent.nowhere()
-  catalog.tray.each_floor(square => floor = floor.join(square.extent()))
-
+  floor = catalog.tray.floor_extent()
   var usable = List<Kind>(), images = List<Image>(), others = List<Image>()
   for i, kind in stock.kinds {
     if catalog.supplies[i].count > 0 { usable.push(kind) }

@@ -56,8 +56,8 @@ expect_ties 12x12 T4 5
 expect_ties 11x11 U5 5
 
 # The ties that are already listed mustn't slow the search for more. Dominoes tile 26x2 in 196,418
-# ways, of which 610 are their own mirror images. The margin makes it too wide for an atlas.
-awk 'BEGIN { for (row = 0; row < 2; row++) print "#######.........................." }' > strip
+# ways, of which 610 are their own mirror images. The engraving makes it too wide for an atlas.
+awk 'BEGIN { for (row = 0; row < 2; row++) print "*###..........................###*" }' > strip
 expect_ties strip I2 98514 20s
 
 # This is too large for an atlas, but its diagonal chain is as short as could cross it.
