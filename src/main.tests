@@ -648,3 +648,16 @@ test "nor does it count toward the memory that a tray would take" (seed: u32)
     expect run_command(command, input: padded) == run_command(command, input: rows.join("\n"))
   })
 }
+
+// The fewest that jam this tray are 22.
+test "a count that's cut short says if fewer pieces may do" with Clock = FakeClock { step: 1 } {
+  set_time_limit(120s)
+  options = CountOptions { time: 100ms, stats: false }
+  Outcome { text, status } = count(Tray.rectangle(15, 15), stock_of("U5"), none, options)
+  numbers = text.replace(":", " ").words().filter_map(word => word.to_int())
+  expect status is :jammed and numbers[1] > 22 and numbers.last() is some(least) and least <= 22
+  expect text.ends_with(
+    "\nTime ran out, so there may be more sets and solutions, or a jam of fewer pieces. "
+      + "It would take at least {numbers[numbers.size - 1]} pieces.\n"
+  )
+}
