@@ -1,10 +1,12 @@
 // Compares the counts with those of the plain search, which keeps every jam.
 import random
 import tasks
+import ./answer
 import ./drawing { Drawing }
 import ./grid { Tray }
 import ./plain { Jam }
 import ./reference
+import ./report
 import ./samples { Puzzle, stock_of }
 import ./search { Search }
 import ./shape { Turning }
@@ -19,8 +21,14 @@ fn solutions_so_far(puzzle: Puzzle, search: Search) -> Solutions {
   Map.of(search.counts(), count => (plain.set_of(puzzle, count.example), count.solutions))
 }
 
+fn last_line(puzzle: Puzzle, piece_count: Int?, search: Search) -> Text {
+  (jams, fewest) = (search.jams(), search.fewest_possible())
+  standing = answer.confirm(jams, none, fewest, search.is_complete(), piece_count)
+  report.counts([], standing, puzzle.stock).trim_end()
+}
+
 // Time may run out after any round, so no count may ever be too high. Until it has found a jam of
-// the fewest pieces, it may list sets that have more.
+// the fewest pieces, it may list sets that have more, but then its last line has to say so.
 fn check_counts(puzzle: Puzzle, piece_count: Int?, jams: [Jam]) {
   expected = plain.solutions(puzzle, jams)
   for (may_dive, regrower_count) in [(true, 0), (false, 0), (true, 1), (false, 1)] {
@@ -29,6 +37,11 @@ fn check_counts(puzzle: Puzzle, piece_count: Int?, jams: [Jam]) {
       search.run_round(100 + search.test_count() / 100)
       found = solutions_so_far(puzzle, search)
       expect Set.of(found.keys().map(set => set.sum())).size <= 1
+      if found.keys().first() is some(set) {
+        line = last_line(puzzle, piece_count, search)
+        plain.expect_true_of_count(line, set.sum(), jams[0].size, piece_count)
+      }
+
       for set, solutions in found {
         if piece_count is none and set.sum() > jams[0].size { continue }
         expect expected.get(set) is some(most) and 1 <= solutions <= most
@@ -113,6 +126,20 @@ test "it does where shapes of different sizes crowd the tray, and the memo meets
     Puzzle { tray: Tray.rectangle(width, height), stock: stock_of(shapes) },
     5_000_000,
   )
+}
+
+// Small shapes jam densely, so the first jams that are found tend to have too many pieces.
+test "its last line is true while it only knows of jams that have too many pieces" (seed: u32) {
+  set_time_limit(300s)
+  var rng = random.new(seed)
+  puzzle = Puzzle.invent(edit rng, 5 + rng.below(2), 5, 3)
+  best = reference.emptiest(puzzle, 99, 2_000_000)?.first() else return
+  var search = counter(puzzle, none, may_dive: rng.chance(0.5), regrower_count: 2)
+  while not search.is_complete() and search.test_count() < 200_000 {
+    search.run_round(100)
+    listed = search.counts().first()?.example.size else continue
+    plain.expect_true_of_count(last_line(puzzle, none, search), listed, best.size, none)
+  }
 }
 
 // The X has to go in the one place that has room for it, and it jams by itself. Each of the

@@ -160,3 +160,18 @@ pub fn expect_true(conclusion: Str, drawn: (Int, Int)?, emptiest: (Int, Int)?) {
     expect conclusion.contains("before a jam was found") == (drawn is none)
   }
 }
+
+// The same for the last line of a count, which lists sets of so many pieces. Those in the finished
+// list have `finished` pieces.
+pub fn expect_true_of_count(conclusion: Str, listed: Int, finished: Int, piece_count: Int?) {
+  warning = "Time ran out, so there may be more sets and solutions"
+  doubt = "{warning}, or a jam of fewer pieces. It would take at least "
+  if conclusion.strip_prefix(doubt) is some(rest) {
+    least = rest.cut(' ').0.to_int() else panic("a bad count")
+    expect piece_count is none and least <= finished and least < listed
+  } else {
+    expect listed == finished
+    expect conclusion == "{warning}."
+      or conclusion == "That's every jam of {listed.with_noun("piece")}."
+  }
+}
