@@ -43,7 +43,8 @@ None.
   solutions, then in ASCII order of the set, whose counts have no commas.
 - For `count`, a turn makes no new solution if it leaves the tray and that set as they were. So a set and
   its mirror image each get a line, if pieces can't be flipped.
-- If time runs out without `--pieces`, `count` lists only sets of the fewest pieces found so far.
+- If time runs out without `--pieces`, `count` lists only sets of the fewest pieces found so far. Unless
+  fewer have been ruled out, its last line says that they may do, and gives the fewest that haven't been.
 - A count that's cut short may be well below the number of jams that were met, since it can't tell which
   of them were turns of each other.
 - Pieces only slide. Twisting a piece in the tray or lifting it out doesn't count as a move.

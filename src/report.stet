@@ -46,16 +46,16 @@ pub fn conclusion(standing: Standing, stock: Stock) -> Text {
     return exact_conclusion(count, best is not none, is_complete)
   }
 
-  at_least = "at least {fewest_possible.with_noun("piece", "pieces")}"
   match (best?.pieces, is_complete) {
     (none, true) => "These pieces can't jam this tray."
-    (none, false) => "Time ran out before a jam was found. One would take {at_least}."
+    (none, false) => "Time ran out before a jam was found. One would take {at_least(standing)}."
     (some(_), true) if stock.has_mixed_sizes() =>
       "No jam has fewer pieces, or as few that cover fewer squares."
     (some(_), true) => "No jam is emptier."
     (some(count), false) if count == fewest_possible =>
       "No jam has fewer pieces, but time ran out before all those with as few were tried."
-    (some(_), false) => "Time ran out, so there may be an emptier jam. It would take {at_least}."
+    (some(_), false) =>
+      "Time ran out, so there may be an emptier jam. It would take {at_least(standing)}."
   }
 }
 
@@ -78,11 +78,22 @@ pub fn counts(listings: [Listing], standing: Standing, stock: Stock) -> Text {
     text.add("{solutions.with_noun("solution", "solutions")}: {set}\n")
   }
 
-  if not standing.is_complete {
-    return text + "Time ran out, so there may be more sets and solutions.\n"
+  text + count_conclusion(standing, best.pieces) + "\n"
+}
+
+// Each of the sets that are listed has so many pieces.
+fn count_conclusion(standing: Standing, listed: Int) -> Text {
+  if standing.is_complete {
+    return "That's every jam of {listed.with_noun("piece", "pieces")}."
   }
 
-  text + "That's every jam of {best.pieces.with_noun("piece", "pieces")}.\n"
+  warning = "Time ran out, so there may be more sets and solutions"
+  if standing.piece_count is not none or standing.fewest_possible == listed { return "{warning}." }
+  "{warning}, or a jam of fewer pieces. It would take {at_least(standing)}."
+}
+
+fn at_least(standing: Standing) -> Text {
+  "at least {standing.fewest_possible.with_noun("piece", "pieces")}"
 }
 
 // This can be given to `find`, so its numbers have no commas.

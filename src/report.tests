@@ -20,3 +20,16 @@ test exact_conclusion {
   5, true, false     => "Time ran out, so there may be an emptier jam of 5 pieces."
   1200, false, false => "Time ran out before a jam of 1,200 pieces was found."
 }
+
+fn cut_short_count(piece_count: Int?, listed: Int, fewest_possible: Int) -> Text {
+  best = Score { pieces: listed, squares: listed }
+  counts([], Standing { piece_count, best, fewest_possible, is_complete: false }, stock_of("O1"))
+}
+
+test cut_short_count {
+  none, 22, 22     => "Time ran out, so there may be more sets and solutions.\n"
+  25, 25, 25       => "Time ran out, so there may be more sets and solutions.\n"
+  none, 25, 22     => "Time ran out, so there may be more sets and solutions, or a jam of fewer pieces. It would take at least 22 pieces.\n"
+  none, 2, 1       => "Time ran out, so there may be more sets and solutions, or a jam of fewer pieces. It would take at least 1 piece.\n"
+  none, 1300, 1200 => "Time ran out, so there may be more sets and solutions, or a jam of fewer pieces. It would take at least 1,200 pieces.\n"
+}
