@@ -661,3 +661,11 @@ test "a count that's cut short says if fewer pieces may do" with Clock = FakeClo
       + "It would take at least {numbers[numbers.size - 1]} pieces.\n"
   )
 }
+
+test "find --pieces says if only ties are missing" with Clock = FakeClock { step: 1 } {
+  options = FindOptions { time: 10ms, show: 10_000_000, stats: false }
+  Outcome { text, status } = find(Tray.rectangle(8, 8), stock_of("I2"), 32, options, :plain)
+  expect status is :jammed
+  expect text.lines().last()
+    == "No jam of 32 pieces is emptier, but time ran out before all the ties were tried."
+}
