@@ -669,3 +669,38 @@ test "find --pieces says if only ties are missing" with Clock = FakeClock { step
   expect text.lines().last()
     == "No jam of 32 pieces is emptier, but time ran out before all the ties were tried."
 }
+
+// Adds up the smallest of the pieces that fit somewhere.
+fn least_cover(puzzle: Puzzle, piece_count: Int) -> Int {
+  fitting =
+    puzzle.stock.kinds.filter(kind => not plain.placings(puzzle.tray, kind.poses).is_empty())
+  sizes = fitting.flat_map(it => List.filled(it.limit else piece_count, it.poses[0].squares.size))
+  sizes.sorted().first_items(piece_count).sum()
+}
+
+test "whenever time runs out, find --pieces only hints at a jam that the stock allows" (seed: u32)
+    with Clock = FakeClock { step: 1 } {
+  set_time_limit(120s)
+  var rng = random.new(seed)
+  var puzzle = Puzzle.invent(edit rng, 5 + rng.below(2), 5, 3 + rng.below(3))
+  if rng.chance(0.3) { puzzle.stock.add("xxxxxxx") }
+  if rng.chance(0.3) { puzzle = puzzle.engraved(edit rng) }
+  pieces = 4 + rng.below(5)
+  jams = reference.every_jam_of(puzzle, pieces, 1_000_000) else return
+  emptiest = plain.emptiest_of(jams).first().map(jam => plain.score(jam))
+  for rounds in 1..=4 {
+    options = FindOptions { time: Duration.from_ms(1 + rounds), show: 1_000_000, stats: false }
+    text = find(puzzle.tray, puzzle.stock, pieces, options, :plain).text
+    drawn = drawn_score(text) else continue
+    line = text.lines().last() else panic("it printed nothing")
+    if line == "No jam of {pieces} pieces is emptier." {
+      expect drawn == emptiest
+    } else if drawn.1 > least_cover(puzzle, pieces) {
+      expect line == "Time ran out, so there may be an emptier jam of {pieces} pieces."
+    } else {
+      expect drawn == emptiest
+        and line
+          == "No jam of {pieces} pieces is emptier, but time ran out before all the ties were tried."
+    }
+  }
+}
