@@ -10,7 +10,7 @@ None.
 3. An answer uses only my shapes, and no more of each than I have.
 4. If my layout is rejected, the group that's named really moves in the direction that's named.
 5. If I'm told that no emptier tray exists, or that the tray can't be jammed, that's true. So is
-   whatever I'm told of the fewest pieces when time runs out.
+   every last line that I get when time runs out.
 6. A count without "At least" is exact, whatever else is in the stock. It's how many trays `find` draws
    for just that set, with `--pieces all` and a large enough `-n`.
 7. "At least" never overstates, and "That's every jam" means that no set is missing.
@@ -34,6 +34,8 @@ None.
   that can't be jammed, and isn't bad input. With `--pieces`, it gets "There's no jam of 3 pieces."
 - With `--pieces`, a jam counts even if it would stay jammed with some pieces removed, or is in several
   parts that don't touch.
+- If time runs out for `find --pieces N`, and no N of the pieces that can fit cover fewer squares than the
+  drawn jams, it says that only ties may be missing. `count --pieces` has no such line.
 - `--pieces all` is the sum of the stock's counts, even of shapes that can't fit. It's bad input if
   that's 0, or if a shape is unlimited.
 - A shape's count has to fit in 63 bits, and so do the N of `--pieces` and the sum that `all` stands

@@ -23,14 +23,17 @@ pub fn certify(tray: Tray, stock: Stock, pieces: [Piece]) -> Layout {
 pub data Standing {
   // if there is one, the rest is only about jams of exactly so many pieces
   piece_count: Int? = none,
-  best: Score?,          // of the jams that are drawn
-  fewest_possible: Int,  // no jam has fewer pieces
-  is_complete: Bool,     // no jam is emptier than the best, or there's none at all
+  best: Score?,             // of the jams that are drawn
+  fewest_possible: Int,     // no jam has fewer pieces
+  fewest_squares: Int = 0,  // nor covers fewer squares
+  is_complete: Bool,        // no jam is emptier than the best, or there's none at all
 }
 
 // A jam with this score would show that the standing is false.
 pub fn Standing.is_refuted_by(self, jam: Score) -> Bool {
-  jam.pieces < @fewest_possible or (@is_complete and not (@best is some(best) and best <= jam))
+  jam.pieces < @fewest_possible
+    or jam.squares < @fewest_squares
+    or (@is_complete and not (@best is some(best) and best <= jam))
 }
 
 // Panics if the drawn jams don't tie or have the wrong number of pieces, or if they or a rival show
@@ -39,6 +42,7 @@ pub fn confirm(
   jams: [List<Piece>],
   rival: Score?,
   fewest_possible: Int,
+  fewest_squares: Int,
   is_complete: Bool,
   piece_count: Int?,
 ) -> Standing {
@@ -48,6 +52,7 @@ pub fn confirm(
   }
 
   claim result.fewest_possible == fewest_possible and result.is_complete == is_complete
+  claim result.fewest_squares == fewest_squares
   claim (result.best is none) == jams.is_empty()
   claim every jam in jams {
     result.best == score_of(jam) and not result.is_refuted_by(score_of(jam))
@@ -59,6 +64,7 @@ pub fn confirm(
     piece_count,
     best: jams.first().map(jam => score_of(jam)),
     fewest_possible,
+    fewest_squares,
     is_complete,
   }
 

@@ -19,3 +19,14 @@ test "one that was cut off is only refuted by fewer pieces than it says a jam ta
 
   expect standing.is_refuted_by(score(3, 15)) and not standing.is_refuted_by(score(4, 4))
 }
+
+test "or by fewer squares than it says a jam covers" {
+  standing = Standing {
+    best: score(4, 9),
+    fewest_possible: 4,
+    fewest_squares: 9,
+    is_complete: false,
+  }
+
+  expect standing.is_refuted_by(score(4, 8)) and not standing.is_refuted_by(score(4, 9))
+}

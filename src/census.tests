@@ -22,8 +22,8 @@ fn solutions_so_far(puzzle: Puzzle, search: Search) -> Solutions {
 }
 
 fn last_line(puzzle: Puzzle, piece_count: Int?, search: Search) -> Text {
-  (jams, fewest) = (search.jams(), search.fewest_possible())
-  standing = answer.confirm(jams, none, fewest, search.is_complete(), piece_count)
+  (fewest, squares) = (search.fewest_possible(), search.fewest_squares())
+  standing = answer.confirm(search.jams(), none, fewest, squares, search.is_complete(), piece_count)
   report.counts([], standing, puzzle.stock).trim_end()
 }
 

@@ -51,7 +51,14 @@ fn check_search(
   var search = Search.new(puzzle.tray, puzzle.stock, capacity, regrower_count, may_dive)
   loop {
     (jams, rival) = (search.jams(), search.second_opinion())
-    standing = answer.confirm(jams, rival, search.fewest_possible(), search.is_complete(), none)
+    standing = answer.confirm(
+      jams,
+      rival,
+      search.fewest_possible(),
+      search.fewest_squares(),
+      search.is_complete(),
+      none,
+    )
     conclusion = report.conclusion(standing, puzzle.stock)
     plain.expect_true(conclusion, first_score(jams), first_score(ties))
     if search.is_complete() { break }

@@ -236,7 +236,7 @@ fn find(
   options: FindOptions,
   style: Style,
 ) -> Outcome {
-  claim any answer.confirm(checked, _, _, _, _) returned standing {
+  claim any answer.confirm(checked, _, _, _, _, _) returned standing {
     (if piece_count is some(wanted) {
       every jam in checked { jam.size == wanted }
     })
@@ -244,9 +244,10 @@ fn find(
       and shows_answers(result, checked, standing, tray, stock, style)
   }
 
-  claim before answer.confirm(_, other, fewest, is_complete, _) {
+  claim before answer.confirm(_, other, fewest, squares, is_complete, _) {
     (last Search.second_opinion returned score and score == other)
       and last Search.fewest_possible returned fewest
+      and last Search.fewest_squares returned squares
       and last Search.is_complete returned is_complete
   }
 
@@ -264,8 +265,14 @@ fn find(
   }
 
   rival = search.second_opinion()
-  standing =
-    answer.confirm(jams, rival, search.fewest_possible(), search.is_complete(), piece_count)
+  standing = answer.confirm(
+    jams,
+    rival,
+    search.fewest_possible(),
+    search.fewest_squares(),
+    search.is_complete(),
+    piece_count,
+  )
   Outcome { text: with_conclusion(answers, standing, stock), status: status_of(standing) }
 }
 
@@ -301,16 +308,17 @@ spec fn lists(
 }
 
 fn count(tray: Tray, stock: Stock, piece_count: Int?, options: CountOptions) -> Outcome {
-  claim any answer.confirm(_, _, _, _, _) returned standing {
+  claim any answer.confirm(_, _, _, _, _, _) returned standing {
     standing.piece_count == piece_count
       and any Search.counts(_) returned counts {
         shows_counts(result, counts, standing, tray, stock)
       }
   }
 
-  claim before answer.confirm(_, other, fewest, is_complete, _) {
+  claim before answer.confirm(_, other, fewest, squares, is_complete, _) {
     (last Search.second_opinion returned score and score == other)
       and last Search.fewest_possible returned fewest
+      and last Search.fewest_squares returned squares
       and last Search.is_complete returned is_complete
   }
 
@@ -323,6 +331,7 @@ fn count(tray: Tray, stock: Stock, piece_count: Int?, options: CountOptions) -> 
     search.jams(),
     rival,
     search.fewest_possible(),
+    search.fewest_squares(),
     search.is_complete(),
     piece_count,
   )

@@ -41,10 +41,8 @@ pub fn found(layout: Layout, stock: ProofOnly<Stock>, style: Style) -> Text {
 
 // Says how much the search has settled.
 pub fn conclusion(standing: Standing, stock: Stock) -> Text {
-  Standing { piece_count, best, fewest_possible, is_complete } = standing
-  if piece_count is some(count) {
-    return exact_conclusion(count, best is not none, is_complete)
-  }
+  Standing { piece_count, best, fewest_possible, is_complete, .. } = standing
+  if piece_count is some(count) { return exact_conclusion(standing, count) }
 
   match (best?.pieces, is_complete) {
     (none, true) => "These pieces can't jam this tray."
@@ -59,13 +57,15 @@ pub fn conclusion(standing: Standing, stock: Stock) -> Text {
   }
 }
 
-fn exact_conclusion(piece_count: Int, is_found: Bool, is_complete: Bool) -> Text {
+fn exact_conclusion(standing: Standing, piece_count: Int) -> Text {
   jam = "jam of {piece_count.with_noun("piece", "pieces")}"
-  match (is_found, is_complete) {
-    (true, true) => "No {jam} is emptier."
-    (false, true) => "There's no {jam}."
-    (true, false) => "Time ran out, so there may be an emptier {jam}."
-    (false, false) => "Time ran out before a {jam} was found."
+  match (standing.best?.squares, standing.is_complete) {
+    (some(_), true) => "No {jam} is emptier."
+    (none, true) => "There's no {jam}."
+    (some(squares), false) if squares == standing.fewest_squares =>
+      "No {jam} is emptier, but time ran out before all the ties were tried."
+    (some(_), false) => "Time ran out, so there may be an emptier {jam}."
+    (none, false) => "Time ran out before a {jam} was found."
   }
 }
 

@@ -14,11 +14,27 @@ test conclusion_of {
   none, 4, false => "Time ran out before a jam was found. One would take at least 4 pieces."
 }
 
-test exact_conclusion {
-  5, true, true      => "No jam of 5 pieces is emptier."
-  1, false, true     => "There's no jam of 1 piece."
-  5, true, false     => "Time ran out, so there may be an emptier jam of 5 pieces."
-  1200, false, false => "Time ran out before a jam of 1,200 pieces was found."
+// The stock's smallest pieces have two squares each.
+fn exact_conclusion_of(pieces: Int, squares: Int?, is_complete: Bool) -> Text {
+  standing = Standing {
+    piece_count: pieces,
+    best: squares.map(count => Score { pieces, squares: count }),
+    fewest_possible: pieces,
+    fewest_squares: 2 * pieces,
+    is_complete,
+  }
+
+  conclusion(standing, stock_of("I2 L3"))
+}
+
+test exact_conclusion_of {
+  5, 11, true       => "No jam of 5 pieces is emptier."
+  5, 10, true       => "No jam of 5 pieces is emptier."
+  1, none, true     => "There's no jam of 1 piece."
+  5, 11, false      => "Time ran out, so there may be an emptier jam of 5 pieces."
+  1, 2, false       => "No jam of 1 piece is emptier, but time ran out before all the ties were tried."
+  1200, 2400, false => "No jam of 1,200 pieces is emptier, but time ran out before all the ties were tried."
+  1200, none, false => "Time ran out before a jam of 1,200 pieces was found."
 }
 
 fn cut_short_count(piece_count: Int?, listed: Int, fewest_possible: Int) -> Text {

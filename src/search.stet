@@ -130,6 +130,9 @@ pub fn Search.fewest_possible(self) -> Int {
   }
 }
 
+// No jam covers fewer squares than this. The stock only says so for an exact number of pieces.
+pub fn Search.fewest_squares(self) -> Int { @least?.squares else 0 }
+
 // Is it certain that no jam is emptier than those that were found, or when counting, that none
 // has been left out?
 pub fn Search.is_complete(self) -> Bool {
