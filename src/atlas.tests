@@ -20,7 +20,12 @@ fn check_atlas(puzzle: Puzzle) {
       atlas.list_blockers(i, Int(direction), edit sets, blockers, width)
       var found = List<Placement>(), expected = List<Placement>()
       sets.each_common(clear, blockers, width, it => found.push(atlas.spots[it].placement))
-      catalog.each_blocker(spot.placement, direction, catalog.placements, it => expected.push(it))
+      catalog.each_blocker(
+        spot.placement,
+        direction,
+        index => catalog.placements.words[index],
+        it => expected.push(it),
+      )
       expect found.sorted() == expected
       if width <= max_tabled_width {
         unblocked = atlas.unblocked(i >> 6, u64(1) << (i & 63), sets, every_spot, width)

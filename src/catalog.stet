@@ -25,12 +25,12 @@ pub data Pattern {
 // The placements that overlap a piece, and for each direction, those that would block it.
 pub data Neighbors { overlapping: Stencil, blocking: List<Stencil> }
 
-// A kind of piece, with every placement of it. The count is no more than the tray has room for.
+// A kind of piece. The count is no more than the tray has room for.
 pub data Supply {
   count: Size,
-  is_scarce: Bool,  // the tray has room for more
-  lines: Int,       // the grid lines that each piece crosses
-  placements: Stencil,
+  is_scarce: Bool,      // the tray has room for more
+  lines: Int,           // the grid lines that each piece crosses
+  placements: Stencil,  // in one period
 }
 
 // So many pieces of one kind, and the squares in each.
@@ -122,13 +122,19 @@ fn Catalog.list_placements(edit self, stock: Stock) {
   var off_limits = copy @walls
   @tray.each_engraved(square => off_limits.add(@bit_of(square)))
 
-  var by_kind = stock.kinds.map(_ => Stencil { words: [] })
+  var fits = stock.kinds.map(_ => false)
   (first, end) = @tray_bits()
   for origin in first..end {
     for pose, pattern in @patterns {
       if off_limits.meets(pattern.body, origin) { continue }
-      placement = (origin << @pose_bits) | pose
-      @placements.add(placement)
+      @placements.add((origin << @pose_bits) | pose)
+      fits[pattern.kind] = true
+    }
+  }
+
+  var by_kind = stock.kinds.map(_ => Stencil { words: [] })
+  for placement in 0..@period() {
+    if @patterns.get(@pattern_index(placement)) is some(pattern) {
       by_kind[pattern.kind].push(placement)
     }
   }
@@ -137,7 +143,7 @@ fn Catalog.list_placements(edit self, stock: Stock) {
   for i, kind in stock.kinds {
     room = bare_size / kind.poses[0].squares.size
     @supplies.push(Supply {
-      count: if by_kind[i].words.is_empty() { 0 } else { min(kind.limit else room, room) },
+      count: if fits[i] { min(kind.limit else room, room) } else { 0 },
       is_scarce: kind.limit is some(limit) and limit < room,
       lines: kind.poses[0].width() + kind.poses[0].height() - 2,
       placements: by_kind[i],
@@ -237,6 +243,9 @@ pub inline fn Catalog.pattern(self, placement: Placement) -> read Pattern {
   @patterns[@pattern_index(placement)]
 }
 
+// The placements' patterns repeat after this many, which is a power of two and fills whole words.
+pub fn Catalog.period(self) -> Size { @neighbors.size }
+
 // Returns the kind of each piece, in order of kind.
 pub fn Catalog.kinds_of(self, pieces: [Placement]) -> List<Size> {
   pieces.map(piece => @pattern(piece).kind).sorted()
@@ -272,17 +281,18 @@ pub inline fn Catalog.toggle(self, placement: Placement, edit board: Bits) {
   board.toggle(@pattern(placement).body, @origin(placement))
 }
 
-// Visits the members of a set that would block the piece without overlapping it.
+// Visits the members of a set that would block the piece without overlapping it. `among` returns
+// the set's word at an index.
 pub inline fn Catalog.each_blocker(
   self,
   placement: Placement,
   direction: Direction,
-  among: Bits,
+  among: fn(Int) -> u64,
   visit: fn(Placement),
 ) {
   base = @base(placement)
   for word in @neighbors_of(placement).blocking[Int(direction)].words {
-    bits.each_bit(base + word.index, word.bits & among.words[base + word.index], visit)
+    bits.each_bit(base + word.index, word.bits & among(base + word.index), visit)
   }
 }
 

@@ -30,7 +30,12 @@ fn check_catalog(puzzle: Puzzle) {
     for direction in Direction.all {
       (down_by, right_by) = (direction.down_by, direction.right_by)
       var blockers = List<Placement>()
-      catalog.each_blocker(placement, direction, catalog.placements, it => blockers.push(it))
+      catalog.each_blocker(
+        placement,
+        direction,
+        index => catalog.placements.words[index],
+        it => blockers.push(it),
+      )
       expect blockers == all.filter(other => {
         not overlapping.has(other) and touches(piece, catalog.piece(other), down_by, right_by)
       })

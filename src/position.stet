@@ -34,7 +34,8 @@ pub type Position {
   pub readonly pieces: List<Placement> = [],
   pub readonly covered: Int = 0,  // squares
   board: Bits,                    // the walls and the pieces
-  allowed: Bits,                  // the placements that may still be added
+  allowed: Bits,                  // the placements that may still be added, if they're in stock
+  sold_out: Bits,                 // those that aren't, for one of the catalog's periods
   remaining: List<Int>,           // of each kind
   trail: List<Word> = [],         // earlier values of the words of `allowed`
   needs: List<Need> = [],
@@ -54,6 +55,7 @@ pub fn Position.new(catalog: Catalog) -> Position {
   Position {
     board: catalog.walls,
     allowed: catalog.placements,
+    sold_out: Bits.new(catalog.period()),
     remaining: catalog.supplies.map(supply => supply.count),
     graph: Graph.new(catalog),
     claimed: Bits.new(64 * catalog.placements.words.size),
@@ -70,7 +72,14 @@ pub fn Position.separate_count(self) -> Int {
   if @need_count() == 0 { 1 } else { @separate.size }
 }
 
-pub fn Position.allows(self, placement: Placement) -> Bool { @allowed.has(placement) }
+pub fn Position.allows(self, placement: Placement) -> Bool {
+  (@open_word(placement >> 6) >> (placement & 63)) & 1 == 1
+}
+
+// Returns a word of the placements that are both allowed and in stock.
+inline fn Position.open_word(self, index: Int) -> u64 {
+  @allowed.words[index] & ~@sold_out.words[index & (@sold_out.words.size - 1)]
+}
 
 // Returns the fewest squares that would be covered with so many more pieces from the stock.
 pub fn Position.least_covered(self, catalog: Catalog, extra: Int) -> Int? {
@@ -86,7 +95,7 @@ pub simd fn Position.room_for(edit self, catalog: Catalog, squares: Int) -> Room
     var count = 0
     catalog.each_covering_word(
       bit,
-      (index, mask) => count += (mask & @allowed.words[index]).count_ones(),
+      (index, mask) => count += (mask & @open_word(index)).count_ones(),
     )
     count
   })
@@ -95,13 +104,13 @@ pub simd fn Position.room_for(edit self, catalog: Catalog, squares: Int) -> Room
 // Appends the allowed placements that cover a bit of the floor.
 pub fn Position.list_covering(self, catalog: Catalog, bit: Int, edit ways: List<Placement>) {
   catalog.each_covering_word(bit, (index, mask) => {
-    bits.each_bit(index, mask & @allowed.words[index], way => ways.push(way))
+    bits.each_bit(index, mask & @open_word(index), way => ways.push(way))
   })
 }
 
 // Adds a piece, which has to be allowed.
 pub simd fn Position.push(edit self, catalog: Catalog, piece: Placement) {
-  require @allowed.has(piece)
+  require @allows(piece)
 
   pattern = catalog.pattern(piece)
   @pieces.push(piece)
@@ -129,7 +138,11 @@ pub simd fn Position.push(edit self, catalog: Catalog, piece: Placement) {
 
   @forbid_all(catalog.neighbors_of(piece).overlapping, catalog.base(piece))
   @remaining[pattern.kind] -= 1
-  if @remaining[pattern.kind] == 0 { @forbid_all(catalog.supplies[pattern.kind].placements, 0) }
+  if @remaining[pattern.kind] == 0 { @toggle_sold_out(catalog, pattern.kind) }
+}
+
+fn Position.toggle_sold_out(edit self, catalog: Catalog, kind: Size) {
+  for word in catalog.supplies[kind].placements.words { @sold_out.words[word.index] ^= word.bits }
 }
 
 // Takes back the last piece, and allows all that has been forbidden since it was added.
@@ -138,6 +151,7 @@ pub fn Position.pop(edit self, catalog: Catalog) {
   checkpoint = @checkpoints.pop() else panic("each piece has a checkpoint")
   pattern = catalog.pattern(piece)
   @covered -= pattern.pose.squares.size
+  if @remaining[pattern.kind] == 0 { @toggle_sold_out(catalog, pattern.kind) }
   @remaining[pattern.kind] += 1
   catalog.toggle(piece, edit @board)
   @needs.truncate(checkpoint.needs_size)
@@ -185,9 +199,12 @@ pub simd fn Position.branch(
   @clear_claims(catalog)
   if separate > spare { return :too_far }
 
-  tightest = @ranked[0].need
-  catalog.each_blocker(tightest.piece, tightest.direction, @allowed, way => ways.push(way))
+  @list_ways(catalog, @ranked[0].need, edit ways)
   :open
+}
+
+inline fn Position.list_ways(self, catalog: Catalog, need: Need, edit ways: List<Placement>) {
+  catalog.each_blocker(need.piece, need.direction, i => @open_word(i), way => ways.push(way))
 }
 
 // An *extension* of a jam is a piece that would rest against it or a wall, in the opening
@@ -203,8 +220,8 @@ pub fn Position.list_extensions(
   start = ways.size
   for index in from >> 6..@allowed.words.size {
     if ways.size - start >= extension_batch { return 64 * index }
-    @front_tests += @allowed.words[index].count_ones()
-    bits.each_bit(index, @allowed.words[index], way => {
+    @front_tests += @open_word(index).count_ones()
+    bits.each_bit(index, @open_word(index), way => {
       if catalog.is_blocked(way, catalog.opening_direction, @board) { ways.push(way) }
     })
   }
@@ -224,7 +241,7 @@ inline fn Position.branch_with_none_to_spare(
   start = ways.size
   tightest = @separate[0]
   each_word(catalog, tightest, (index, mask) => @claimed.words[index] &= ~mask)
-  catalog.each_blocker(tightest.piece, tightest.direction, @allowed, way => ways.push(way))
+  @list_ways(catalog, tightest, edit ways)
   var end = start
   for i in start..ways.size {
     ways[end] = ways[i]
@@ -266,7 +283,7 @@ inline fn Position.rank_needs(edit self, catalog: Catalog) -> Bool {
   @ranked.clear()
   for need in @needs {
     var count = 0
-    each_word(catalog, need, (index, mask) => count += (mask & @allowed.words[index]).count_ones())
+    each_word(catalog, need, (index, mask) => count += (mask & @open_word(index)).count_ones())
     if count == 0 {
       @culprit = need.piece
       return false
@@ -289,18 +306,15 @@ inline fn Position.rank_needs(edit self, catalog: Catalog) -> Bool {
 // `claimed`, and returns how many it picked. It stops once that's over the limit.
 inline fn Position.claim_separate_needs(edit self, catalog: Catalog, limit: Int) -> Int {
   @separate.clear()
-  for ranked in @ranked {
+  for i in 0..@ranked.size {
+    need = @ranked[i].need
     var shared: u64 = 0
-    each_word(catalog, ranked.need, (index, mask) => shared |= mask & @claimed.words[index])
+    each_word(catalog, need, (index, mask) => shared |= mask & @claimed.words[index])
     if shared != 0 { continue }
     if @separate.size == limit { return limit + 1 }
 
-    each_word(
-      catalog,
-      ranked.need,
-      (index, mask) => @claimed.words[index] |= mask & @allowed.words[index],
-    )
-    @separate.push(ranked.need)
+    each_word(catalog, need, (index, mask) => @claimed.words[index] |= mask & @open_word(index))
+    @separate.push(need)
   }
 
   @separate.size
@@ -340,7 +354,7 @@ fn Position.branch_on_group(
 
   var found = List<Placement>()
   for member in group.members {
-    catalog.each_blocker(member, group.direction, @allowed, way => found.push(way))
+    @list_ways(catalog, Need { piece: member, direction: group.direction }, edit found)
   }
 
   if found.is_empty() {
