@@ -23,6 +23,16 @@ data Sprout { node: Size, hash: u64, extent: Extent }
 // A sprout with one more piece.
 data Shoot { parent: Size, piece: Placement, hash: u64, cost: Int }
 
+// How far a step has got with its sprout.
+type Stage =
+  | moving                     // the position to it
+  | scanning(Placement, Bool)  // for extensions from there on, and whether it has wrapped around
+  | trying(Size)               // the ways from that one on
+
+// A large tray has millions of openings, so the shoots are thinned out whenever there are this many
+// to spare.
+const spare_shoots = 65_536
+
 pub type Beam {
   taste: Taste,
   target: Int,    // the number of pieces to come near, which is 0 for as few as possible
@@ -35,35 +45,54 @@ pub type Beam {
   expanded: Size = 0,  // how many of them have had their shoots listed
   shoots: List<Shoot> = [],
   ways: List<Placement> = [],
+  stage: Stage = :moving,
 }
 
-pub fn Beam.new(position: Position, taste: Taste, target: Int, worst: Score?) -> Beam {
-  Beam { taste, target, worst, start_size: position.pieces.size }
+// It starts from a position that has so many pieces.
+pub fn Beam.new(start_size: Size, taste: Taste, target: Int, worst: Score?) -> Beam {
+  Beam { taste, target, worst, start_size }
 }
 
-// Lists the shoots of one sprout. Only the beam may change the position between steps. Once the
-// result is jammed, the position holds the jam.
+// Lists the shoots of one sprout. If the position's work reaches the limit first, the next step
+// goes on from there. Only the beam may change the position between steps. Once the result is
+// jammed, the position holds the jam.
 pub fn Beam.step(
   edit self,
   catalog: Catalog,
   edit position: Position,
   edit rng: random.Rng,
+  work_limit: Int,
 ) -> Progress {
   sprout = @sprouts[@expanded]
-  @move_to(catalog, edit position, sprout.node)
+  if @stage is :moving and not @move_to(catalog, edit position, sprout.node, work_limit) {
+    return :growing
+  }
+
   piece_limit =
     @target + min(@worst?.pieces else catalog.most_pieces, catalog.most_pieces - @target)
   spare = piece_limit - position.pieces.size
-  @ways.clear()
-  if position.pieces.is_empty() {
-    @ways.extend(catalog.openings)
-  } else if position.branch(catalog, spare, edit @ways) is :jammed {
-    if @accepts(position) { return :jammed }
-    @list_extensions(catalog, edit position, edit rng)
+  if @stage is :moving {
+    @stage = :trying(0)
+    @ways.clear()
+    if position.pieces.is_empty() {
+      @ways.extend(catalog.openings)
+    } else if position.branch(catalog, spare, edit @ways) is :jammed {
+      if @accepts(position) { return :jammed }
+      if position.pieces.size < @target {
+        @stage = :scanning(rng.below(64 * catalog.placements.words.size), false)
+      }
+    }
   }
 
+  @scan(catalog, edit position, work_limit)
+  :trying(first) = @stage else return :growing
   way_count = @ways.size
-  for i in 0..way_count {
+  for i in first..way_count {
+    if position.work(catalog) >= work_limit {
+      @stage = :trying(i)
+      return :growing
+    }
+
     piece = @ways[i]
     position.push(catalog, piece)
     is_growing = match position.branch(catalog, spare - 1, edit @ways) {
@@ -80,27 +109,30 @@ pub fn Beam.step(
         hash: sprout.hash +% scramble(piece),
         cost: @cost(position, sprout.extent.join(catalog.extent(piece))) + rng.below(@taste.noise),
       })
+
+      if @shoots.size >= @taste.width + spare_shoots { @keep_cheapest() }
     }
 
     @ways.truncate(way_count)
     position.pop(catalog)
   }
 
+  @stage = :moving
   @expanded += 1
   if @expanded == @sprouts.size { @advance(catalog) }
   if @sprouts.is_empty() { :stuck } else { :growing }
 }
 
-// Lists some ways to go on from a jam that has too few pieces, from a random place in the tray.
-fn Beam.list_extensions(
-  edit self,
-  catalog: Catalog,
-  edit position: Position,
-  edit rng: random.Rng,
-) {
-  if position.pieces.size >= @target { return }
-  _ = position.list_extensions(catalog, rng.below(64 * catalog.placements.words.size), edit @ways)
-  if @ways.is_empty() { _ = position.list_extensions(catalog, 0, edit @ways) }
+// Looks for some ways to go on from a jam that has too few pieces.
+fn Beam.scan(edit self, catalog: Catalog, edit position: Position, work_limit: Int) {
+  while @stage is :scanning(from, has_wrapped) and position.work(catalog) < work_limit {
+    more = position.list_extensions(catalog, from, edit @ways)
+    @stage = if not @ways.is_empty() or (more is none and has_wrapped) {
+      :trying(0)
+    } else {
+      :scanning(more else 0, has_wrapped or more is none)
+    }
+  }
 }
 
 fn Beam.accepts(self, position: Position) -> Bool {
@@ -114,8 +146,15 @@ fn Beam.cost(self, position: Position, extent: Extent) -> Int {
     - @taste.span_weight * extent.inner_lines()
 }
 
-// Neighbors in the beam tend to share most of their pieces, which stay where they are.
-fn Beam.move_to(edit self, catalog: Catalog, edit position: Position, target: Size) {
+// Neighbors in the beam tend to share most of their pieces, which stay where they are. Returns
+// whether it got there within the limit.
+fn Beam.move_to(
+  edit self,
+  catalog: Catalog,
+  edit position: Position,
+  target: Size,
+  work_limit: Int,
+) -> Bool {
   var missing = List<Size>(), node = target
   while @path.get(@depth - missing.size) != node {
     missing.push(node)
@@ -124,15 +163,18 @@ fn Beam.move_to(edit self, catalog: Catalog, edit position: Position, target: Si
 
   shared = @depth - missing.size
   @path.truncate(shared + 1)
-  while position.pieces.size > @start_size + shared { position.pop(catalog) }
+  if not position.pop_to(catalog, @start_size + shared, work_limit) { return false }
   for next in reverse missing {
+    if position.work(catalog) >= work_limit { return false }
     @path.push(next)
     position.push(catalog, @nodes[next].piece)
   }
+
+  true
 }
 
-// Replaces the sprouts with the cheapest of their shoots.
-fn Beam.advance(edit self, catalog: Catalog) {
+// Leaves as many different shoots as the beam is wide.
+fn Beam.keep_cheapest(edit self) {
   @shoots.sort_by_int(shoot => shoot.cost)
   var chosen = List<Shoot>(), seen = Set<u64>()
   for shoot in @shoots {
@@ -140,9 +182,16 @@ fn Beam.advance(edit self, catalog: Catalog) {
     if seen.add(shoot.hash) { chosen.push(shoot) }
   }
 
-  chosen.sort_by_int(shoot => shoot.parent)
+  @shoots.clear()
+  @shoots.extend(chosen)
+}
+
+// Replaces the sprouts with the cheapest of their shoots.
+fn Beam.advance(edit self, catalog: Catalog) {
+  @keep_cheapest()
+  @shoots.sort_by_int(shoot => shoot.parent)
   parents = replace(edit @sprouts, [])
-  for shoot in chosen {
+  for shoot in @shoots {
     parent = parents[shoot.parent]
     extent = parent.extent.join(catalog.extent(shoot.piece))
     @sprouts.push(Sprout { node: @nodes.size, hash: shoot.hash, extent })

@@ -68,6 +68,7 @@ pub type Catalog {
   pub readonly openings: List<Placement> = [],      // every jam has one of these
   pub readonly opening_direction: Direction = :up,  // in which they rest against a wall
   pub readonly most_pieces: Int = 0,                // of all kinds together
+  pub readonly longest_stencil: Size = 0,           // in words
   pub readonly smallest_size: Size,                 // the fewest squares in a piece
 }
 
@@ -109,6 +110,7 @@ pub fn Catalog.new(tray: Tray, stock: Stock) -> Catalog {
     supplies: [],
   }
 
+  catalog.longest_stencil = catalog.neighbors.map(it => it.overlapping.words.size).max() else 0
   tray.each_floor(square => catalog.walls.remove(catalog.bit_of(square)))
   catalog.list_placements(stock)
   catalog.choose_openings()

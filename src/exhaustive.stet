@@ -50,8 +50,8 @@ fn Explorer.new(
 
 fn Explorer.is_done(self) -> Bool { @frames.is_empty() }
 
-// Goes on until it's done, or has made about this many more shift-and-intersect tests. Returns how
-// many it made.
+// Goes on until it's done, or has made about this many more shift-and-intersect tests, or fewer if
+// they're slow. Returns how many it made.
 fn Explorer.run(
   edit self,
   catalog: Catalog,
@@ -59,8 +59,10 @@ fn Explorer.run(
   edit gallery: Gallery,
   tests: Int,
 ) -> Int {
-  before = @position.test_count()
-  while not @frames.is_empty() and @position.test_count() - before < tests {
+  (before, work_limit) = (@position.test_count(), @position.work_limit(catalog, tests))
+  while not @frames.is_empty()
+      and @position.test_count() - before < tests
+      and @position.work(catalog) < work_limit {
     edit frame = @frames[@frames.size - 1]
     if frame.next == frame.end {
       @ways.truncate(frame.start)

@@ -10,6 +10,13 @@ import ./gallery { Gallery, Score }
 import ./position { Position }
 import ./symmetry { Symmetry }
 
+// The layout that an attempt starts from. A large one takes several turns to lay out.
+data Start {
+  pieces: List<Placement> = [],
+  forbidden: Placement? = none,
+  is_cleared: Bool = false,  // the last attempt's pieces have all been taken back
+}
+
 pub type Regrower {
   rng: random.Rng,
   position: Position,
@@ -17,6 +24,7 @@ pub type Regrower {
   score: Score? = none,           // of the current layout, toward the target, if it's a jam
   culprit: Placement? = none,     // where it got stuck, if it isn't
   attempt: Beam? = none,
+  start: Start? = none,    // of the attempt, until the position holds it
   is_fresh: Bool = false,  // the attempt started from an empty tray
   fresh_count: Int = 0,
   fresh_tests: Int = 0,  // the work that has gone into such attempts
@@ -26,7 +34,8 @@ pub fn Regrower.new(catalog: Catalog, seed: Int) -> Regrower {
   Regrower { rng: random.new(seed), position: Position.new(catalog) }
 }
 
-// Makes about this many shift-and-intersect tests, and returns how many it made.
+// Makes about this many shift-and-intersect tests, or fewer if they're slow, and returns how many
+// it made.
 pub fn Regrower.run(
   edit self,
   catalog: Catalog,
@@ -34,11 +43,12 @@ pub fn Regrower.run(
   edit gallery: Gallery,
   tests: Int,
 ) -> Int {
-  before = @position.test_count()
+  (before, work_limit) = (@position.test_count(), @position.work_limit(catalog, tests))
   var steps = 0  // These count too, since a step may have nothing to test.
-  while @position.test_count() - before + steps < tests {
+  while @position.test_count() - before + steps < tests and @position.work(catalog) < work_limit {
     step_start = @position.test_count()
-    @step(catalog, symmetry, edit gallery)
+    if @start is none { @step(catalog, symmetry, edit gallery, work_limit) }
+    @lay_out_start(catalog, work_limit)
     if @is_fresh { @fresh_tests += @position.test_count() - step_start }
     steps += 1
   }
@@ -46,9 +56,15 @@ pub fn Regrower.run(
   @position.test_count() - before
 }
 
-fn Regrower.step(edit self, catalog: Catalog, symmetry: Symmetry, edit gallery: Gallery) {
+fn Regrower.step(
+  edit self,
+  catalog: Catalog,
+  symmetry: Symmetry,
+  edit gallery: Gallery,
+  work_limit: Int,
+) {
   if edit @attempt is some(beam) {
-    match beam.step(catalog, edit @position, edit @rng) {
+    match beam.step(catalog, edit @position, edit @rng, work_limit) {
       :growing => return
       :jammed => {
         @current = @position.pieces
@@ -80,9 +96,9 @@ fn Regrower.start_attempt(edit self, catalog: Catalog, gallery: Gallery) {
     @culprit = none
   }
 
-  while not @position.pieces.is_empty() { @position.pop(catalog) }
   @is_fresh = @current.size < 2 or 2 * @fresh_tests < @position.test_count()
-  if @is_fresh { @fresh_count += 1 } else { @tear_out(catalog) }
+  if @is_fresh { @fresh_count += 1 }
+  start = if @is_fresh { Start {} } else { @tear_out(catalog) }
 
   need_weight = @rng.between(4, 16)
   taste = Taste {
@@ -103,14 +119,30 @@ fn Regrower.start_attempt(edit self, catalog: Catalog, gallery: Gallery) {
     worst = Score { pieces: score.pieces - 1, squares: Int.max_value() }
   }
 
-  @attempt = Beam.new(@position, taste, target, worst)
+  @attempt = Beam.new(start.pieces.size, taste, target, worst)
+  @start = start
+}
+
+// Brings the position as near to the attempt's start as the limit on work allows.
+fn Regrower.lay_out_start(edit self, catalog: Catalog, work_limit: Int) {
+  edit start = @start else return
+  start.is_cleared = start.is_cleared or @position.pop_to(catalog, 0, work_limit)
+  if not start.is_cleared { return }
+
+  for piece in start.pieces[@position.pieces.size..] {
+    if @position.work(catalog) >= work_limit { return }
+    @position.push(catalog, piece)
+  }
+
+  if start.forbidden is some(piece) { @position.forbid(piece) }
+  @start = none
 }
 
 fn target_of(gallery: Gallery) -> Int { gallery.piece_count else 0 }
 
-// Puts the current layout in the position, without the pieces in an oval around one of them. If the
+// Returns the current layout, without the pieces in an oval around one of them. If the
 // layout got stuck, that's the one that couldn't be stopped.
-fn Regrower.tear_out(edit self, catalog: Catalog) {
+fn Regrower.tear_out(edit self, catalog: Catalog) -> Start {
   center = @culprit else @current[@rng.below(@current.size)]
   torn_count = 1 + @rng.below(min(@current.size - 1, 2 << @rng.below(6)))
   (row_weight, column_weight) = (1 << @rng.below(4), 1 << @rng.below(4))
@@ -121,6 +153,6 @@ fn Regrower.tear_out(edit self, catalog: Catalog) {
       + column_weight * (corner.column - middle.column).pow(2)
   })
 
-  for piece in by_distance[torn_count - 1..].sorted() { @position.push(catalog, piece) }
-  @position.forbid(center)  // Otherwise the same layout would usually grow back.
+  // With the center allowed, the same layout would usually grow back.
+  Start { pieces: by_distance[torn_count - 1..].sorted(), forbidden: center }
 }

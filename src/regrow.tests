@@ -47,3 +47,20 @@ test "with an exact number, it offers no jam that has any other" (seed: u32, ext
   piece_count = 1 + extra % 12
   expect (regrown(Puzzle.sample(seed, 8, 7), seed, 20, piece_count) else piece_count) == piece_count
 }
+
+test "it tears out and regrows a jam in turns that are too short to lay one out" {
+  set_time_limit(120s)
+  stock = stock_of("L3")
+  catalog = Catalog.new(Tray.rectangle(12, 12), stock)
+  symmetry = Symmetry.of(catalog, stock)
+  var regrower = Regrower.new(catalog, 1), gallery = Gallery.new(1), was_cut_short = false
+  while gallery.best?.pieces != 11 or not was_cut_short {
+    _ = regrower.run(catalog, symmetry, edit gallery, 1)
+    start = regrower.start else continue
+    if not start.is_cleared { continue }
+    expect regrower.position.pieces == start.pieces[..regrower.position.pieces.size]
+    was_cut_short = was_cut_short or not regrower.position.pieces.is_empty()
+  }
+
+  _ = answer.certify(catalog.tray, stock, gallery.jams.key_at(0).map(it => catalog.piece(it)))
+}
