@@ -13,8 +13,9 @@ data Frame {
   start: Size,
   next: Size,
   end: Size,
+  own: Size = 0,  // the ways before this are another explorer's, and only have to be ruled out
   more: Placement? = none,  // where the next batch starts, if the ways are extensions
-  is_joined: Bool = true,   // each way would touch the other pieces, as the quota assumes
+  is_joined: Bool = true,  // each way would touch the other pieces, as the quota assumes
 }
 
 // It keeps its own stack, so that it can stop at any point and go on later. There's a frame for the
@@ -68,7 +69,7 @@ fn Explorer.run(
       @ways.truncate(frame.start)
       if frame.more is some(from) {
         frame.more = @position.list_extensions(catalog, from, edit @ways)
-        (frame.next, frame.end) = (frame.start, @ways.size)
+        (frame.next, frame.own, frame.end) = (frame.start, frame.start, @ways.size)
         continue
       }
 
@@ -77,9 +78,13 @@ fn Explorer.run(
       continue
     }
 
-    (way, is_joined) = (@ways[frame.next], frame.is_joined)
+    (way, is_own, is_joined) = (@ways[frame.next], frame.next >= frame.own, frame.is_joined)
     frame.next += 1
     if not @position.allows(way) { continue }
+    if not is_own {
+      @rule_out(catalog, symmetry, way)
+      continue
+    }
 
     spare = @piece_limit - @position.pieces.size - 1
     box = catalog.extent(way)
@@ -137,12 +142,13 @@ fn Explorer.run(
 
 // Hands over half of the untried ways that are nearest the empty tray, since those are likely to be
 // the most work. Returns none if that would leave it nothing to do.
-fn Explorer.split(edit self, catalog: Catalog, symmetry: Symmetry) -> Explorer? {
+fn Explorer.split(edit self, catalog: Catalog) -> Explorer? {
   depth = try @frames.find_where(frame => frame.next < frame.end)
-  if depth == @frames.size - 1 and @frames[depth].end - @frames[depth].next == 1 { return none }
+  Frame { start, next, own, end, .. } = @frames[depth]
+  untried = max(next, own)
+  if depth == @frames.size - 1 and end - untried == 1 { return none }
 
-  Frame { start, next, end, .. } = @frames[depth]
-  middle = (next + end) / 2
+  middle = (untried + end) / 2
   var other = copy self
   @frames[depth].end = middle
   @frames[depth].more = none
@@ -151,8 +157,10 @@ fn Explorer.split(edit self, catalog: Catalog, symmetry: Symmetry) -> Explorer? 
   other.frames.truncate(depth + 1)
   for edit frame in other.frames[..depth] { frame.more = none }
   other.ways.truncate(@frames.get(depth + 1)?.start else @ways.size)
-  other.frames[depth].next = middle
-  for way in @ways[start..middle] { other.rule_out(catalog, symmetry, way) }
+
+  // The way that's being tried hasn't been ruled out yet.
+  other.frames[depth].next = max(next - 1, start)
+  other.frames[depth].own = middle
   other
 }
 
@@ -181,6 +189,9 @@ fn Explorer.rule_out(edit self, catalog: Catalog, symmetry: Symmetry, way: Place
 
 const explorer_count = 12
 
+// Splitting an explorer copies it, so a round stops doing that after about this many words.
+const max_copied = 1 << 23
+
 pub type Team {
   span: Span,
   explorers: List<Explorer> = [],
@@ -203,9 +214,8 @@ pub fn Team.run_round(
   edit gallery: Gallery,
   round_size: Int,
 ) {
-  if @explorers.is_empty() { @start_level(catalog, gallery.piece_count) }
-
-  if @is_complete { return }
+  if @explorers.is_empty() { @start_level(catalog, gallery.piece_count, round_size) }
+  if @explorers.is_empty() { return }
 
   @round_count += 1
   @test_count += gallery.fill_in_parallel(edit @explorers, (edit explorer, edit own) => {
@@ -214,12 +224,15 @@ pub fn Team.run_round(
 
   @reached_limit = @reached_limit or @explorers.any(explorer => explorer.reached_limit)
   @explorers.retain(explorer => not explorer.is_done())
-  if @explorers.is_empty() { @finish_level(gallery) } else { @share_work(catalog, symmetry) }
+  if @explorers.is_empty() { @finish_level(gallery) } else { @share_work(catalog) }
 }
 
-// Skips any numbers of pieces that are too few to stretch across the tray.
-fn Team.start_level(edit self, catalog: Catalog, piece_count: Int?) {
+// Skips any numbers of pieces that are too few to stretch across the tray. There may be millions,
+// so it only tries so many.
+fn Team.start_level(edit self, catalog: Catalog, piece_count: Int?, tries: Int) {
+  first = @fewest_possible
   while @fewest_possible <= (piece_count else catalog.most_pieces) {
+    if @fewest_possible - first == tries { return }
     if @span.quota(@fewest_possible) is some(quota) {
       is_crowded = room.is_crowded(catalog, piece_count)
       @explorers.push(Explorer.new(catalog, @fewest_possible, is_crowded, quota))
@@ -233,10 +246,14 @@ fn Team.start_level(edit self, catalog: Catalog, piece_count: Int?) {
 }
 
 // The oldest explorers tend to have the most left to do, so they're split first.
-fn Team.share_work(edit self, catalog: Catalog, symmetry: Symmetry) {
-  var i = 0
-  while i < @explorers.size < explorer_count {
-    if @explorers[i].split(catalog, symmetry) is some(other) { @explorers.push(other) }
+fn Team.share_work(edit self, catalog: Catalog) {
+  var i = 0, copied = 0
+  while i < @explorers.size < explorer_count and copied < max_copied {
+    if @explorers[i].split(catalog) is some(other) {
+      copied += @explorers[i].position.bulk() + @explorers[i].ways.size
+      @explorers.push(other)
+    }
+
     i += 1
   }
 }

@@ -87,6 +87,9 @@ pub fn Position.work_limit(self, catalog: Catalog, tests: Int) -> Int {
   @work(catalog) + work_per_test * tests
 }
 
+// Returns roughly how many words it takes to copy it.
+pub fn Position.bulk(self) -> Int { 2 * (@allowed.words.size + @trail.size) + 16 * @pieces.size }
+
 pub fn Position.need_count(self) -> Int { @needs.size }
 
 // Returns how many more pieces the last `branch` found that a jam would take, at the least.
