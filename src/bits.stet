@@ -58,6 +58,16 @@ pub inline fn Bits.meets(self, mask: Mask, origin: Int) -> Bool {
   common != 0
 }
 
+// Sets the bits under the mask.
+pub inline fn Bits.add_all(edit self, mask: Mask, origin: Int) {
+  for chunk in mask.chunks {
+    at = origin + chunk.offset
+    (low, high) = shift_across(chunk.bits, at & 63)
+    @words[at >> 6] |= low
+    @words[(at >> 6) + 1] |= high
+  }
+}
+
 // Flips the bits under the mask, which puts a piece down or picks it up again.
 pub inline fn Bits.toggle(edit self, mask: Mask, origin: Int) {
   for chunk in mask.chunks {

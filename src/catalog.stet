@@ -5,6 +5,7 @@
 // corner of the box around the pose. Its number is `origin << pose_bits | pose`, so moving a piece
 // just shifts the set of placements that overlap it or block it. That lets a few stencils for each
 // pose serve a tray of any size.
+import parallel
 import ./bits { Bits, Mask, Stencil }
 import ./grid { Direction, Extent, Square, Tray }
 import ./layout { Piece }
@@ -188,48 +189,48 @@ pub fn front_offsets(pose: Pose, direction: Direction, stride: Size) -> List<Int
 // Stencils move by whole words. If several origins share a word, each needs stencils of its own.
 fn list_neighbors(poses: [Pose], stride: Size, pose_bits: ShiftCount) -> List<Neighbors> {
   bodies = poses.map(pose => offsets(pose, stride))
-  var neighbors = List.filled(max(1 << pose_bits, 64), Neighbors {
-    overlapping: Stencil { words: [] },
-    blocking: [],
-  })
 
   // A piece's neighbors have origins within this many bits of its own.
   reach = (bodies.flat_map(body => body).max() else 0) + stride
-  middle = reach << pose_bits
-  for i, pose in poses {
-    overlapping = covering(bodies[i], bodies, pose_bits, reach)
+  coverers = coverer_mask(bodies, pose_bits)
+  parallel.filled_by(max(1 << pose_bits, 64), placement => {
+    i = placement & ((1 << pose_bits) - 1)
+    if i >= poses.size {
+      return Neighbors { overlapping: Stencil { words: [] }, blocking: [] }
+    }
+
+    shift = placement - i - (reach << pose_bits)
+    overlapping = covering(bodies[i], coverers, pose_bits, reach)
     blocking = Direction.all.map(direction => {
-      var set = covering(front_offsets(pose, direction, stride), bodies, pose_bits, reach)
+      var set = covering(front_offsets(poses[i], direction, stride), coverers, pose_bits, reach)
       for k, edit word in set.words { word &= ~overlapping.words[k] }
-      set
+      set.stencil(shift)
     })
 
-    for start in 0..neighbors.size by 1 << pose_bits {
-      neighbors[start + i] = Neighbors {
-        overlapping: overlapping.stencil(start - middle),
-        blocking: blocking.map(set => set.stencil(start - middle)),
-      }
-    }
-  }
-
-  neighbors
+    Neighbors { overlapping: overlapping.stencil(shift), blocking }
+  })
 }
 
 fn list_coverers(bodies: [List<Int>], pose_bits: ShiftCount) -> List<Stencil> {
   reach = bodies.flat_map(body => body).max() else 0
-  set = covering([0], bodies, pose_bits, reach)
+  set = covering([0], coverer_mask(bodies, pose_bits), pose_bits, reach)
   List.filled_by(max(64 >> pose_bits, 1), origin => set.stencil((origin - reach) << pose_bits))
 }
 
-// Returns the placements that cover any of the target bits, where the targets' origin is `reach`.
-fn covering(targets: [Int], bodies: [List<Int>], pose_bits: ShiftCount, reach: Int) -> Bits {
-  var found = Bits.new((2 * reach + 1) << pose_bits)
+// Returns the placements that cover bit 0.
+fn coverer_mask(bodies: [List<Int>], pose_bits: ShiftCount) -> Mask {
+  var placements = List<Placement>()
   for pose, body in bodies {
-    for offset in body {
-      for target in targets { found.add(((reach + target - offset) << pose_bits) + pose) }
-    }
+    for offset in body { placements.push(pose - (offset << pose_bits)) }
   }
 
+  Mask.of(placements)
+}
+
+// Returns the placements that cover any of the target bits, where the targets' origin is `reach`.
+fn covering(targets: [Int], coverers: Mask, pose_bits: ShiftCount, reach: Int) -> Bits {
+  var found = Bits.new(((2 * reach + 1) << pose_bits) + 64)
+  for target in targets { found.add_all(coverers, (reach + target) << pose_bits) }
   found
 }
 

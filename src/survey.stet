@@ -128,7 +128,8 @@ simd fn empty_band(atlas: Atlas, wall: Direction, gap: Int) -> Sets {
   var sets = Sets {}
   band = add_band(edit sets, atlas, wall, gap)
   sets.slabs.extend(atlas.empty_tray()[width..])
-  blockers = sets.grow(width)
+  (blockers, clear, whole) = (sets.grow(width), sets.grow(width), sets.slabs.size)
+  sets.slabs.extend(atlas.empty_tray()[..width])
 
   // Only a spot in the rows and columns next to the band's can touch one of them.
   var covers: u64 = 0
@@ -137,10 +138,10 @@ simd fn empty_band(atlas: Atlas, wall: Direction, gap: Int) -> Sets {
   for i, spot in atlas.spots {
     shared = spot.covers & near
     if sets.has(band, i) or u32.wrap(shared) == 0 or shared >> 32 == 0 { continue }
+    atlas.list_clear_of(i, edit sets, clear, whole, width)
     for direction in 0..4 {
       atlas.list_blockers(i, direction ^ 1, edit sets, blockers, width)
-      atlas.list_clear_of(i, edit sets, blockers, blockers, width)
-      sets.add_all((1 + direction) * width, blockers, width)
+      sets.add_common((1 + direction) * width, blockers, clear, width)
     }
   }
 
