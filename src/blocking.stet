@@ -40,7 +40,7 @@ pub fn Graph.free_group(edit self, catalog: Catalog, pieces: [Placement]) -> Fre
     }
 
     @test_count += @pieces.size
-    @spread_marks(direction.opposite())
+    @spread_marks(direction.opposite(), 0)
     if @marked.size < @pieces.size { return @smallest_group(direction) }
   }
 
@@ -88,20 +88,42 @@ fn Graph.add_edge(edit self, from: Int, direction: Direction, to: Int) {
   @first_edges[from][Int(direction)] = @edges.size - 1
 }
 
-// The marked pieces are the held ones. Any other piece can slide with all those that it pushes.
+// The marked pieces are the held ones. Any other piece can slide with all those that it pushes, so
+// in the smallest group, the members all push each other and nothing else. Such groups are found in
+// two passes, since following each piece's pushes would take too long in a chain of thousands.
 fn Graph.smallest_group(edit self, direction: Direction) -> FreeGroup {
+  // These have the first piece of each such group, and none pushes an earlier one.
   is_held = copy @is_marked
+  var starts = List<Int>()
+  for piece in 0..@pieces.size {
+    if @mark_from(piece, direction.opposite()) > 0 { starts.push(piece) }
+  }
+
+  // Those that push a later one aren't in such a group.
+  @is_marked = is_held
+  starts.reverse()
+  starts.retain(piece => @mark_from(piece, direction.opposite()) > 0)
+
+  @clear_marks()
   var members = List<Placement>()
-  for start in 0..@pieces.size {
-    if is_held[start] { continue }
-    @clear_marks()
-    @is_marked[start] = true
-    @marked.push(start)
-    @spread_marks(direction)
-    if members.is_empty() or @marked.size < members.size { members = @marked.map(i => @pieces[i]) }
+  for start in reverse starts {
+    size = @mark_from(start, direction)
+    if members.is_empty() or size < members.size {
+      members = @marked.last_items(size).map(i => @pieces[i])
+    }
   }
 
   FreeGroup { direction, members }
+}
+
+// Unless a piece is marked, marks it and all that it would push. Returns how many are new.
+fn Graph.mark_from(edit self, piece: Int, direction: Direction) -> Size {
+  if @is_marked[piece] { return 0 }
+  before = @marked.size
+  @is_marked[piece] = true
+  @marked.push(piece)
+  @spread_marks(direction, before)
+  @marked.size - before
 }
 
 fn Graph.clear_marks(edit self) {
@@ -110,9 +132,9 @@ fn Graph.clear_marks(edit self) {
   @is_marked.grow_to(@pieces.size, false)
 }
 
-// Marks every piece that the marked ones would push.
-fn Graph.spread_marks(edit self, direction: Direction) {
-  var done = 0
+// Marks every piece that the marked ones would push, from a position in their list on.
+fn Graph.spread_marks(edit self, direction: Direction, first: Size) {
+  var done = first
   while done < @marked.size {
     var at = @first_edges[@marked[done]][Int(direction)]
     while at != no_edge {

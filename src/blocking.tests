@@ -1,5 +1,7 @@
 import random
+import tasks
 import ./drawing { Drawing }
+import ./grid { Tray }
 import ./layout { Layout }
 import ./referee
 import ./samples { Puzzle, stock_of }
@@ -37,6 +39,26 @@ fn still_fits(layout: Layout, members: [Bool], direction: Direction) -> Bool {
   members.has(true) and Layout.of(layout.tray, pieces) is not none
 }
 
+// Returns the size of the smallest group that's all that one piece pushes, and can slide.
+fn smallest_size(layout: Layout, direction: Direction) -> Int? {
+  sizes = List.filled_by(layout.pieces.size, start => {
+    var group: List<Size> = [start], done = 0
+    while done < group.size {
+      for square in layout.pieces[group[done]].squares {
+        ahead = layout.owner(square.row + direction.down_by, square.column + direction.right_by)
+        if ahead is some(other) { group.push_unique(other) }
+      }
+
+      done += 1
+    }
+
+    members = List.filled_by(layout.pieces.size, i => group.has(i))
+    if still_fits(layout, members, direction) { some(group.size) } else { none }
+  })
+
+  sizes.filter_map(size => size).min()
+}
+
 test "it agrees with the referee as pieces are added at random" (seed: u32) {
   puzzle = Puzzle.sample(seed, 7, 5)
   catalog = Catalog.new(puzzle.tray, puzzle.stock)
@@ -51,8 +73,22 @@ test "it agrees with the referee as pieces are added at random" (seed: u32) {
       members = placed.map(it => group.members.has(it))
       claim referee.can_slide(layout, members, group.direction)
       expect still_fits(layout, members, group.direction)
+      expect group.members.size == smallest_size(layout, group.direction)
     } else {
       expect referee.judge(layout) == :jammed
     }
   }
+}
+
+test "a chain of 50,000 pieces takes no undue time" {
+  count = 50_000
+  catalog = Catalog.new(Tray.rectangle(count + 1, 1), stock_of("O1"))
+  gap = each(0, count)
+  pieces = catalog.placements.members().filter(it => catalog.corner(it).column != gap)
+  members = tasks.isolated(limits: tasks.Limits { cpu: :total(3s) }, () => {
+    var graph = Graph.new(catalog)
+    graph.free_group(catalog, pieces)?.members
+  })
+
+  expect members == [if gap == 0 { pieces[0] } else { pieces[count - 1] }]
 }
