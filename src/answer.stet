@@ -104,10 +104,7 @@ pub fn certify_set(tray: Tray, stock: Stock, standing: Standing, count: Count) -
 
   if standing.best?.pieces != count.example.size { panic("the search's sets differ in size") }
   pieces = certify(tray, stock, count.example).pieces
-  Listing {
-    pieces_by_kind: stock.kinds.map(kind => pieces.count(piece => kind.matches(piece))),
-    solutions: count.solutions,
-  }
+  Listing { pieces_by_kind: stock.count_by_kind(pieces), solutions: count.solutions }
 }
 
 fn score_of(jam: [Piece]) -> Score {

@@ -1,6 +1,7 @@
 // The command line. Only this module reads, prints or looks at the clock.
 import cli
 import io
+import parallel
 import system
 import unix { Machine }
 import ./answer { Listing, Standing }
@@ -336,13 +337,9 @@ fn count(tray: Tray, stock: Stock, piece_count: Int?, options: CountOptions) -> 
     piece_count,
   )
   counts = search.counts()
-  var listings = List<Listing>()
-  for i, found in counts {
-    invariant listings.size == i
-      and every j, listing in listings { lists(listing, counts[j], standing, tray, stock) }
-
-    listings.push(answer.certify_set(tray, stock, standing, found))
-  }
+  listings = parallel.map(counts, found => answer.certify_set(tray, stock, standing, found))
+  prove listings.size == counts.size
+    and every i, listing in listings { lists(listing, counts[i], standing, tray, stock) }
 
   Outcome { text: report.counts(listings, standing, stock), status: status_of(standing) }
 }

@@ -76,18 +76,29 @@ pub spec fn Stock.supplies(self, pieces: [Piece]) -> Bool {
     }
 }
 
+pub fn Stock.count_by_kind(self, pieces: [Piece]) -> List<Int> {
+  claim result.size == @kinds.size
+  claim every i, kind in @kinds { result[i] == pieces.count(piece => kind.has_shape_of(piece)) }
+
+  // A pose is slow to work out, and there may be hundreds of kinds.
+  poses = pieces.map(piece => Pose.of(piece.squares))
+  @kinds.map(kind => poses.count(pose => kind.poses.has(pose)))
+}
+
 // A piece, by its position, that has none of the shapes, or whose shape is used too often.
 pub type Shortage = unknown_shape(Size) | too_many(Size)
 
 pub fn Stock.shortage(self, pieces: [Piece]) -> Shortage? {
   claim (result is none) == @supplies(pieces)
 
-  if pieces.find_where(piece => not @kinds.any(kind => kind.matches(piece))) is some(i) {
+  poses = pieces.map(piece => Pose.of(piece.squares))
+  if poses.find_where(pose => not @kinds.any(kind => kind.poses.has(pose))) is some(i) {
     return :unknown_shape(i)
   }
 
-  for kind in @kinds {
-    if kind.limit is some(limit) and pieces.count(piece => kind.matches(piece)) > limit {
+  counts = @count_by_kind(pieces)
+  for i, kind in @kinds {
+    if kind.limit is some(limit) and counts[i] > limit {
       last = pieces.find_last_where(piece => kind.matches(piece)) else panic("a negative limit")
       return :too_many(last)
     }
