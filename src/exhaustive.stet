@@ -179,7 +179,7 @@ fn Explorer.pop(edit self, catalog: Catalog) -> Placement {
 
 // Later branches leave out the ways before them, so no layout is reached twice. In the empty tray,
 // every turn of a way can go too.
-fn Explorer.rule_out(edit self, catalog: Catalog, symmetry: Symmetry, way: Placement) {
+inline fn Explorer.rule_out(edit self, catalog: Catalog, symmetry: Symmetry, way: Placement) {
   if @position.pieces.is_empty() {
     for image in symmetry.images(catalog, way) { @position.forbid(image) }
   } else {

@@ -46,6 +46,7 @@ pub type Position {
   board: Bits,                    // the walls and the pieces
   allowed: Bits,                  // the placements that may still be added, if they're in stock
   sold_out: Bits,                 // those that aren't, for one of the catalog's periods
+  sold_out_kinds: Int = 0,        // which lets the hot loops skip those
   remaining: List<Int>,           // of each kind
   trail: List<Word> = [],         // earlier values of the words of `allowed`
   needs: List<Need> = [],
@@ -78,7 +79,7 @@ pub fn Position.test_count(self) -> Int { @front_tests + @graph.test_count }
 
 // Returns roughly how many words it has visited, which says more about time than the tests do. Each
 // test may come with a walk over a stencil.
-pub fn Position.work(self, catalog: Catalog) -> Int {
+pub inline fn Position.work(self, catalog: Catalog) -> Int {
   @test_count() * (small_step + catalog.longest_stencil) + @other_work
 }
 
@@ -97,12 +98,13 @@ pub fn Position.separate_count(self) -> Int {
   if @need_count() == 0 { 1 } else { @separate.size }
 }
 
-pub fn Position.allows(self, placement: Placement) -> Bool {
+pub inline fn Position.allows(self, placement: Placement) -> Bool {
   (@open_word(placement >> 6) >> (placement & 63)) & 1 == 1
 }
 
 // Returns a word of the placements that are both allowed and in stock.
 inline fn Position.open_word(self, index: Int) -> u64 {
+  if @sold_out_kinds == 0 { return @allowed.words[index] }
   @allowed.words[index] & ~@sold_out.words[index & (@sold_out.words.size - 1)]
 }
 
@@ -163,20 +165,21 @@ pub simd fn Position.push(edit self, catalog: Catalog, piece: Placement) {
 
   @forbid_all(catalog.neighbors_of(piece).overlapping, catalog.base(piece))
   @remaining[pattern.kind] -= 1
-  if @remaining[pattern.kind] == 0 { @toggle_sold_out(catalog, pattern.kind) }
+  if @remaining[pattern.kind] == 0 { @toggle_sold_out(catalog, pattern.kind, 1) }
 }
 
-fn Position.toggle_sold_out(edit self, catalog: Catalog, kind: Size) {
+fn Position.toggle_sold_out(edit self, catalog: Catalog, kind: Size, change: Int) {
+  @sold_out_kinds += change
   for word in catalog.supplies[kind].placements.words { @sold_out.words[word.index] ^= word.bits }
 }
 
 // Takes back the last piece, and allows all that has been forbidden since it was added.
-pub fn Position.pop(edit self, catalog: Catalog) {
+pub simd fn Position.pop(edit self, catalog: Catalog) {
   piece = @pieces.pop() else panic("there's no piece to take back")
   checkpoint = @checkpoints.pop() else panic("each piece has a checkpoint")
   pattern = catalog.pattern(piece)
   @covered -= pattern.pose.squares.size
-  if @remaining[pattern.kind] == 0 { @toggle_sold_out(catalog, pattern.kind) }
+  if @remaining[pattern.kind] == 0 { @toggle_sold_out(catalog, pattern.kind, -1) }
   @remaining[pattern.kind] += 1
   catalog.toggle(piece, edit @board)
   @other_work += @needs.size + @trail.size - checkpoint.trail_size
