@@ -21,6 +21,8 @@ None.
 11. A tray or a layout with no `*` gets the answers that it got before `*` was allowed, and as fast.
 12. Spaces, blank lines and `#` around the floor change no finished count, verdict or last line, and
     make next to no difference to the time.
+13. Once it's set up, a search stops within about a second of `-t`, apart from drawing. README.md names
+    the few other things that can overrun.
 
 ## Other rules
 - Fewest pieces wins, and the fewest covered squares breaks a tie. So without `--pieces`, if the shapes
@@ -57,8 +59,7 @@ None.
   shape that fits nowhere but over a `*` is one that can't fit.
 - A search that finishes gives the same answer on every run, on any number of cores. If more trays
   tie than were asked for, it draws the first that it finds, so another version may draw others.
-- The time limit is looked at between rounds of the search. Setting up and drawing aren't cut short, so
-  a huge tray, a huge stock or very many ties can overrun it.
+- The time limit runs from the start of setting up, so if that takes longer, there's no search at all.
 - A tray that's refused for its memory is bad input, and the message gives the size of the box around its
   floor. If the machine won't say how much it has, any tray is tried.
 - In a drawing, squares with the same letter are one piece only if they're joined edge to edge. `find`

@@ -15,8 +15,9 @@ import ./regrow { Regrower }
 import ./stock { Stock }
 import ./symmetry { Symmetry }
 
-// How many shift-and-intersect tests each worker makes in a round. This is about a millisecond's
-// work.
+// How many shift-and-intersect tests each worker makes in a round. This is usually about a
+// millisecond's work. The time limit is only looked at between rounds, so any loop that grows with
+// the tray, the stock or the jam has to count toward `Position.work`, and be able to stop partway.
 const default_round_size = 30_000
 
 // Divers have this many rounds' work before any regrowers start, which is enough for most small
