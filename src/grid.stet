@@ -110,6 +110,14 @@ pub fn Tray.bare_size(self) -> Int { @rows.sum(row => row.count(surface => surfa
 
 // Returns the smallest box around the floor, or `Extent.nowhere()` if there's none.
 pub fn Tray.floor_extent(self) -> Extent {
+  claim result.top >= 0 and result.left >= 0
+  claim every row, line in @rows {
+    every column, surface in line {
+      surface is :wall
+        or (result.top <= row < result.bottom and result.left <= column < result.right)
+    }
+  }
+
   var extent = Extent.nowhere()
   for row, line in @rows {
     first = line.find_where(surface => surface is not :wall) else continue
@@ -120,8 +128,24 @@ pub fn Tray.floor_extent(self) -> Extent {
   extent
 }
 
+// It has just the other tray's squares, moved up and to the left as far as the box's corner.
+spec fn Tray.is_moved_from(self, other: Tray, box: Extent) -> Bool {
+  every row: Size {
+    every column: Size {
+      other.surface(row, column)
+        == if row < box.top or column < box.left {
+          :wall
+        } else {
+          @surface(row - box.top, column - box.left)
+        }
+    }
+  }
+}
+
 // Leaves out the wall around the floor's box, whose corner becomes row 0, column 0.
 pub fn Tray.trimmed(self) -> Tray {
+  claim result.is_moved_from(self, @floor_extent())
+
   Extent { top, left, bottom, right } = @floor_extent()
   if top >= bottom { return Tray { rows: [] } }
   Tray {
