@@ -46,7 +46,7 @@ pub type Position {
   board: Bits,                    // the walls and the pieces
   allowed: Bits,                  // the placements that may still be added, if they're in stock
   sold_out: Bits,                 // those that aren't, for one of the catalog's periods
-  sold_out_kinds: Int = 0,        // which lets the hot loops skip those
+  sold_out_kinds: Int = 0,        // while it's 0, the hot loops needn't read `sold_out`
   remaining: List<Int>,           // of each kind
   trail: List<Word> = [],         // earlier values of the words of `allowed`
   needs: List<Need> = [],

@@ -140,8 +140,8 @@ fn Regrower.lay_out_start(edit self, catalog: Catalog, work_limit: Int) {
 
 fn target_of(gallery: Gallery) -> Int { gallery.piece_count else 0 }
 
-// Returns the current layout, without the pieces in an oval around one of them. If the
-// layout got stuck, that's the one that couldn't be stopped.
+// Returns the current layout, without the pieces in an oval around one of them. If the layout got
+// stuck, that's the one that couldn't be stopped.
 fn Regrower.tear_out(edit self, catalog: Catalog) -> Start {
   center = @culprit else @current[@rng.below(@current.size)]
   torn_count = 1 + @rng.below(min(@current.size - 1, 2 << @rng.below(6)))
