@@ -45,6 +45,10 @@ test "a letter that two pieces share comes with its place" with scenarios {
   with_tool(() => {
     expect run_command("check - --plain", input: "A.A").stdout
       == "It rattles: A (row 1, column 3) can slide left.\nA.A\n"
+    expect run_command("check - --plain", input: "AA#A\n.7#.\n") == CommandResult {
+      exit_code: 1,
+      stdout: "It rattles: A (row 1, column 4) can slide down.\nAA#A\n.7#.\n",
+    }
   })
 }
 
@@ -61,7 +65,8 @@ test "check refuses what isn't a layout" with scenarios {
 test "check compares the pieces with a stock, if it's given one" with scenarios {
   with_tool(() => {
     expect run_command("check pinwheel xx:4").exit_code == 0
-    expect run_command("check pinwheel xx:3") == refusal("there aren't enough pieces shaped like C")
+    expect run_command("check pinwheel {each("xx:3", "I2:3 O4")}")
+      == refusal("there aren't enough pieces shaped like C")
     expect run_command("check pinwheel xx --turning fixed")
       == refusal("piece B isn't one of the shapes")
     expect run_command("check pinwheel xx:lots")
@@ -156,6 +161,15 @@ test "with shapes of different sizes, find doesn't call its jam the emptiest" wi
   })
 }
 
+test "find uses its letters again after 52 pieces" with scenarios {
+  with_tool(() => {
+    expect run_command("find 54x1 monominoes --plain") == CommandResult {
+      stdout: "Jammed by 54 pieces, covering 54 of 54 squares:\n"
+        + "ABCDEFGHIJKLMNOPQRSTUVWXYZabcdefghijklmnopqrstuvwxyzAB\n\nNo jam is emptier.\n",
+    }
+  })
+}
+
 test "a tray's width comes before its height" with scenarios {
   with_tool(() => {
     expect run_command("find 3x2 xxx/xxx --turning fixed --plain").stdout
@@ -192,10 +206,11 @@ test "find tells a tray that can't be jammed from one that it had no time for" w
   with_tool(() => {
     expect run_command("find 3x3 {each("xx:3", "xx:0", "I4", "xx --turning fixed")}")
       == CommandResult { exit_code: 1, stdout: "These pieces can't jam this tray.\n" }
-    expect run_command("find 3x3 xx --time 0s") == CommandResult {
-      exit_code: 4,
-      stdout: "Time ran out before a jam was found. One would take at least 1 piece.\n",
-    }
+    expect run_command(each("find 3x3 xx --time 0s", "count 7x7 pentominoes:1 -t 0s"))
+      == CommandResult {
+        exit_code: 4,
+        stdout: "Time ran out before a jam was found. One would take at least 1 piece.\n",
+      }
   })
 }
 
@@ -210,6 +225,15 @@ test "find --pieces draws the emptiest jams of just that many" with scenarios {
       == "Jammed by 2 pieces, covering 6 of 9 squares:\nBA.\nAAA\n.A.\n\nNo jam of 2 pieces is emptier.\n"
     expect run_command("find 3x3 X5 O1 --pieces 1").stdout
       .ends_with("\nNo jam of 1 piece is emptier.\n")
+  })
+}
+
+test "find --pieces draws a jam whose parts don't touch" with scenarios {
+  with_tool(() => {
+    expect run_command("find - I2 I3 --pieces 2 -n 9 --plain", input: "..#...#..\n")
+      == CommandResult {
+        stdout: "Jammed by 2 pieces, covering 4 of 7 squares:\nAA#...#BB\n\nNo jam of 2 pieces is emptier.\n",
+      }
   })
 }
 
@@ -283,6 +307,24 @@ test "count --pieces lists each set of that many" with scenarios {
 
           """,
       }
+  })
+}
+
+test "count spells a shape as it was first given, and puts commas in a large count" with scenarios {
+  with_tool(() => {
+    expect run_command("count 3x2 x/x:0 dominoes:3 x./x.:3 --turning fixed") == CommandResult {
+      stdout: "1 solution: I2:2 x/x:1\n1 solution: x/x:3\nThat's every jam of 3 pieces.\n",
+    }
+
+    expect run_command("count 33x1 I5:2 I3:11 I2:4 --pieces 11") == CommandResult {
+      stdout: """
+        1 solution: I3:11
+        250 solutions: I2:2 I3:8 I5:1
+        3,480 solutions: I2:4 I3:5 I5:2
+        That's every jam of 11 pieces.
+
+        """,
+    }
   })
 }
 
