@@ -1,6 +1,6 @@
 // The gate between the search and the user. The search is fast and only tested, so each of its jams
 // has to pass the proved checks here.
-import ./gallery { Score }
+import ./goal { PieceCount, Score }
 import ./grid { Tray }
 import ./layout { Layout, Piece, shows_engraving }
 import ./referee
@@ -21,12 +21,11 @@ pub fn certify(tray: Tray, stock: Stock, pieces: [Piece]) -> Layout {
 
 // What the search says of the jams that it hasn't drawn.
 pub data Standing {
-  // if there is one, the rest is only about jams of exactly so many pieces
-  piece_count: Int? = none,
-  best: Score?,             // of the jams that are drawn
-  fewest_possible: Int,     // no jam has fewer pieces
-  fewest_squares: Int = 0,  // nor covers fewer squares
-  is_complete: Bool,        // no jam is emptier than the best, or there's none at all
+  piece_count: PieceCount = :fewest,  // the rest is only about the jams that this allows
+  best: Score?,                       // of the jams that are drawn
+  fewest_possible: Int,               // no jam has fewer pieces
+  fewest_squares: Int = 0,            // nor covers fewer squares
+  is_complete: Bool,                  // no jam is emptier than the best, or there's none at all
 }
 
 // A jam with this score would show that the standing is false.
@@ -44,10 +43,10 @@ pub fn confirm(
   fewest_possible: Int,
   fewest_squares: Int,
   is_complete: Bool,
-  piece_count: Int?,
+  piece_count: PieceCount,
 ) -> Standing {
   claim result.piece_count == piece_count
-  claim if piece_count is some(count) {
+  claim if piece_count is :exactly(count) {
     every jam in jams { jam.size == count }
   }
 
@@ -70,9 +69,7 @@ pub fn confirm(
 
   for jam in jams {
     score = score_of(jam)
-    if piece_count is some(count) and jam.size != count {
-      panic("the search used the wrong number of pieces")
-    }
+    if not piece_count.allows(jam.size) { panic("the search used the wrong number of pieces") }
 
     if standing.best != score { panic("the search's jams don't tie") }
     if standing.is_refuted_by(score) { panic("the search ruled out its own jam") }

@@ -2,7 +2,7 @@
 // each number of pieces it keeps only the few layouts that seem to have the least left to do.
 import random
 import ./catalog { Catalog, Placement }
-import ./gallery { Score }
+import ./goal { PieceCount, Score }
 import ./grid { Extent }
 import ./position { Position }
 
@@ -35,8 +35,8 @@ const spare_shoots = 65_536
 
 pub type Beam {
   taste: Taste,
-  target: Int,    // the number of pieces to come near, which is 0 for as few as possible
-  worst: Score?,  // a jam that's worse than this, counted toward the target, is ignored
+  piece_count: PieceCount,  // to come near
+  worst: Score?,            // a jam whose `PieceCount.rank` is worse than this is ignored
   start_size: Size,
   nodes: List<Node> = [Node { parent: root, piece: 0 }],
   path: List<Size> = [root],  // the nodes that lead to the position as it is now
@@ -49,8 +49,8 @@ pub type Beam {
 }
 
 // It starts from a position that has so many pieces.
-pub fn Beam.new(start_size: Size, taste: Taste, target: Int, worst: Score?) -> Beam {
-  Beam { taste, target, worst, start_size }
+pub fn Beam.new(start_size: Size, taste: Taste, piece_count: PieceCount, worst: Score?) -> Beam {
+  Beam { taste, piece_count, worst, start_size }
 }
 
 // Lists the shoots of one sprout. If the position's work reaches the limit first, the next step
@@ -68,9 +68,7 @@ pub fn Beam.step(
     return :growing
   }
 
-  piece_limit =
-    @target + min(@worst?.pieces else catalog.most_pieces, catalog.most_pieces - @target)
-  spare = piece_limit - position.pieces.size
+  spare = @piece_limit(catalog) - position.pieces.size
   if @stage is :moving {
     @stage = :trying(0)
     @ways.clear()
@@ -78,7 +76,7 @@ pub fn Beam.step(
       @ways.extend(catalog.openings)
     } else if position.branch(catalog, spare, edit @ways) is :jammed {
       if @accepts(position) { return :jammed }
-      if position.pieces.size < @target {
+      if @piece_count.wants_more_than(position.pieces.size) {
         @stage = :scanning(rng.below(64 * catalog.placements.words.size), false)
       }
     }
@@ -97,7 +95,7 @@ pub fn Beam.step(
     position.push(catalog, piece)
     is_growing = match position.branch(catalog, spare - 1, edit @ways) {
       :jammed if @accepts(position) => return :jammed
-      :jammed => position.pieces.size < @target
+      :jammed => @piece_count.wants_more_than(position.pieces.size)
       :open | :tight => true
       :dead_end | :too_far => false
     }
@@ -135,9 +133,18 @@ fn Beam.scan(edit self, catalog: Catalog, edit position: Position, work_limit: I
   }
 }
 
+// Returns the most pieces that a jam could have and be accepted.
+fn Beam.piece_limit(self, catalog: Catalog) -> Int {
+  worst = @worst else return catalog.most_pieces
+  match @piece_count {
+    :fewest => min(worst.pieces, catalog.most_pieces)
+    :exactly(count) => count + min(worst.pieces, catalog.most_pieces - count)
+  }
+}
+
 fn Beam.accepts(self, position: Position) -> Bool {
   worst = @worst else return true
-  Score { pieces: position.pieces.size, squares: position.covered }.toward(@target) <= worst
+  @piece_count.rank(Score { pieces: position.pieces.size, squares: position.covered }) <= worst
 }
 
 fn Beam.cost(self, position: Position, extent: Extent) -> Int {

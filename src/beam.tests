@@ -4,10 +4,15 @@ import ./samples { Puzzle, stock_of }
 const taste = Taste { width: 3, need_weight: 8, separate_weight: 8, span_weight: 1, noise: 16 }
 
 // Returns how a beam ends, if each step may do so much work.
-fn grown(puzzle: Puzzle, seed: Int, target: Int, work: Int) -> (Progress, List<Placement>) {
+fn grown(
+  puzzle: Puzzle,
+  seed: Int,
+  piece_count: PieceCount,
+  work: Int,
+) -> (Progress, List<Placement>) {
   catalog = Catalog.new(puzzle.tray, puzzle.stock)
   var position = Position.new(catalog), rng = random.new(seed)
-  var beam = Beam.new(0, taste, target, Score { pieces: 2, squares: Int.max_value() })
+  var beam = Beam.new(0, taste, piece_count, Score { pieces: 2, squares: Int.max_value() })
   loop {
     progress = beam.step(catalog, edit position, edit rng, position.work(catalog) + work)
     if progress is not :growing { return (progress, position.pieces) }
@@ -16,15 +21,16 @@ fn grown(puzzle: Puzzle, seed: Int, target: Int, work: Int) -> (Progress, List<P
 
 test "a beam ends the same way, wherever its steps are cut short" (seed: u32, target: u8) {
   puzzle = Puzzle.sample(seed, 8, 7)
-  expect grown(puzzle, seed, target % 16, 1 + seed % 200)
-    == grown(puzzle, seed, target % 16, 1 << 60)
+  piece_count: PieceCount = if target % 16 == 0 { :fewest } else { :exactly(target % 16) }
+  expect grown(puzzle, seed, piece_count, 1 + seed % 200)
+    == grown(puzzle, seed, piece_count, 1 << 60)
 }
 
 // In the empty tray, the extensions are the openings, which are all along the top.
 test "it wraps around to find extensions that are several batches away" {
   set_time_limit(120s)
   catalog = Catalog.new(Tray.rectangle(400, 400), stock_of("X5"))
-  var position = Position.new(catalog), beam = Beam.new(0, taste, 2, none)
+  var position = Position.new(catalog), beam = Beam.new(0, taste, :exactly(2), none)
   beam.stage = :scanning(catalog.placement_at(Square { row: 20, column: 0 }, 0), false)
   while beam.stage is :scanning(_, _) {
     beam.scan(catalog, edit position, position.work(catalog) + 1)
@@ -34,7 +40,7 @@ test "it wraps around to find extensions that are several batches away" {
 }
 
 test "thinning out the shoots early changes none of those that are kept" (seed: u32) {
-  var rng = random.new(seed), early = Beam.new(0, taste, 0, none), late = copy early
+  var rng = random.new(seed), early = Beam.new(0, taste, :fewest, none), late = copy early
   for piece in 0..40 {
     shoot = Shoot { parent: 0, piece, hash: u64(rng.below(6)), cost: rng.below(5) }
     early.shoots.push(shoot)

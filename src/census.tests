@@ -3,25 +3,34 @@ import random
 import tasks
 import ./answer
 import ./drawing { Drawing }
+import ./goal { Goal, PieceCount }
 import ./grid { Tray }
 import ./plain { Jam }
 import ./reference
 import ./report
 import ./samples { Puzzle, stock_of }
-import ./search { Search }
+import ./search { Search, Tactics }
 import ./shape { Turning }
 
 type Solutions = Map<List<Int>, Int>
 
-fn counter(puzzle: Puzzle, piece_count: Int?, may_dive: Bool, regrower_count: Size = 0) -> Search {
-  Search.new(puzzle.tray, puzzle.stock, 1, regrower_count, may_dive, piece_count, is_counting: true)
+fn counter(
+  puzzle: Puzzle,
+  piece_count: PieceCount,
+  may_dive: Bool,
+  regrower_count: Size = 0,
+) -> Search {
+  Search.new(puzzle.tray, puzzle.stock, Goal.count(piece_count), Tactics {
+    may_dive,
+    regrower_count,
+  })
 }
 
 fn solutions_so_far(puzzle: Puzzle, search: Search) -> Solutions {
   Map.of(search.counts(), count => (plain.set_of(puzzle, count.example), count.solutions))
 }
 
-fn last_line(puzzle: Puzzle, piece_count: Int?, search: Search) -> Text {
+fn last_line(puzzle: Puzzle, piece_count: PieceCount, search: Search) -> Text {
   (fewest, squares) = (search.fewest_possible(), search.fewest_squares())
   standing = answer.confirm(search.jams(), none, fewest, squares, search.is_complete(), piece_count)
   report.counts([], standing, puzzle.stock).trim_end()
@@ -29,7 +38,7 @@ fn last_line(puzzle: Puzzle, piece_count: Int?, search: Search) -> Text {
 
 // Time may run out after any round, so no count may ever be too high. Until it has found a jam of
 // the fewest pieces, it may list sets that have more, but then its last line has to say so.
-fn check_counts(puzzle: Puzzle, piece_count: Int?, jams: [Jam]) {
+fn check_counts(puzzle: Puzzle, piece_count: PieceCount, jams: [Jam]) {
   expected = plain.solutions(puzzle, jams)
   for (may_dive, regrower_count) in [(true, 0), (false, 0), (true, 1), (false, 1)] {
     var search = counter(puzzle, piece_count, may_dive, regrower_count)
@@ -43,7 +52,7 @@ fn check_counts(puzzle: Puzzle, piece_count: Int?, jams: [Jam]) {
       }
 
       for set, solutions in found {
-        if piece_count is none and set.sum() > jams[0].size { continue }
+        if piece_count is :fewest and set.sum() > jams[0].size { continue }
         expect expected.get(set) is some(most) and 1 <= solutions <= most
       }
     }
@@ -57,8 +66,8 @@ fn check_each_count(puzzle: Puzzle, work: Int) {
   var is_jammed_yet = false
   for piece_count in 1..=12 {
     jams = reference.every_jam_of(puzzle, piece_count, work) else return
-    check_counts(puzzle, piece_count, jams)
-    if not is_jammed_yet and not jams.is_empty() { check_counts(puzzle, none, jams) }
+    check_counts(puzzle, :exactly(piece_count), jams)
+    if not is_jammed_yet and not jams.is_empty() { check_counts(puzzle, :fewest, jams) }
     is_jammed_yet = is_jammed_yet or not jams.is_empty()
   }
 }
@@ -134,11 +143,11 @@ test "its last line is true while it only knows of jams that have too many piece
   var rng = random.new(seed)
   puzzle = Puzzle.invent(edit rng, 5 + rng.below(2), 5, 3)
   best = reference.emptiest(puzzle, 99, 2_000_000)?.first() else return
-  var search = counter(puzzle, none, may_dive: rng.chance(0.5), regrower_count: 2)
+  var search = counter(puzzle, :fewest, may_dive: rng.chance(0.5), regrower_count: 2)
   while not search.is_complete() and search.test_count() < 200_000 {
     search.run_round(100)
     listed = search.counts().first()?.example.size else continue
-    plain.expect_true_of_count(last_line(puzzle, none, search), listed, best.size, none)
+    plain.expect_true_of_count(last_line(puzzle, :fewest, search), listed, best.size, :fewest)
   }
 }
 
@@ -149,7 +158,7 @@ test "no jam is counted twice when the work on a jam's extensions is split" {
   text = "...#" + ".#".repeat(each(70, 200)) + "\n...\n..."
   puzzle = Puzzle { tray: Drawing.parse(text).layout.tray, stock: stock_of("X5:1 O1:2") }
   places = puzzle.tray.floor_size() - 5
-  var search = counter(puzzle, 3, may_dive: false)
+  var search = counter(puzzle, :exactly(3), may_dive: false)
   while not search.is_complete() { search.run_round(1) }
   expect search.counts().map(count => count.solutions) == [places * (places - 1) / 2]
 }
@@ -159,7 +168,7 @@ test "its memory doesn't grow with the number of solutions" {
   set_time_limit(300s)
   puzzle = Puzzle { tray: Tray.rectangle(26, 2), stock: stock_of("I2") }
   tasks.isolated(limits: tasks.Limits { memory: 4 << 20 }, () => {
-    var search = counter(puzzle, 26, may_dive: each(true, false))
+    var search = counter(puzzle, :exactly(26), may_dive: each(true, false))
     while not search.is_complete() { search.run_round() }
     expect search.counts().map(count => count.solutions) == [98_514]
   })
@@ -171,7 +180,7 @@ test "pieces that have to fill the tray are counted quickly" {
   (width, height, shapes, piece_count, expected) =
     each((20, 3, "pentominoes:1", 12, 2), (8, 5, "tetrominoes:2", 10, 783), (10, 10, "T4", 25, 0))
   puzzle = Puzzle { tray: Tray.rectangle(width, height), stock: stock_of(shapes) }
-  var search = counter(puzzle, piece_count, may_dive: each(true, false))
+  var search = counter(puzzle, :exactly(piece_count), may_dive: each(true, false))
   while not search.is_complete() and search.test_count() < 50_000_000 { search.run_round() }
   expect search.is_complete() and search.counts().sum(count => count.solutions) == expected
 }
@@ -180,7 +189,7 @@ test "nor does its memory of the dead ends among them" {
   set_time_limit(300s)
   puzzle = Puzzle { tray: Tray.rectangle(10, 10), stock: stock_of("tetrominoes") }
   tasks.isolated(limits: tasks.Limits { memory: 6 << 20 }, () => {
-    var search = counter(puzzle, 10, may_dive: true)
+    var search = counter(puzzle, :exactly(10), may_dive: true)
     while search.test_count() < 150_000_000 { search.run_round() }
     expect search.counts().sum(count => count.solutions) > 10_000
   })
@@ -195,7 +204,7 @@ test "pieces that have to fill all but the engraving are counted quickly" {
     ("{".".repeat(20)}\n".repeat(3) + "#\n" + "{"*".repeat(20)}\n".repeat(4), 4),
   )
   puzzle = Puzzle { tray: Drawing.parse(drawing).layout.tray, stock: stock_of("pentominoes:1") }
-  var search = counter(puzzle, 12, may_dive: each(true, false))
+  var search = counter(puzzle, :exactly(12), may_dive: each(true, false))
   while not search.is_complete() and search.test_count() < 50_000_000 { search.run_round() }
   expect search.is_complete() and search.counts().sum(count => count.solutions) == expected
 }

@@ -1,6 +1,6 @@
 // Scores as single numbers, which add up as pieces are placed in a small tray.
 import ./atlas { Atlas }
-import ./gallery { Score }
+import ./goal { Score }
 
 // A piece costs more than all the squares of a small tray.
 pub type Cost = Int

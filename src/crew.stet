@@ -7,7 +7,8 @@ import ./catalog { Catalog, Placement }
 import ./census { Census, share_of }
 import ./cost { Cost, cost_limit, cost_of }
 import ./diver { Diver, Rules }
-import ./gallery { Gallery, Score }
+import ./gallery { Gallery }
+import ./goal { PieceCount, Score }
 import ./ladder { Ladder }
 import ./memo { Memo }
 import ./room
@@ -49,7 +50,7 @@ pub fn Crew.new(
   catalog: Catalog,
   symmetry: Symmetry,
   take atlas: Atlas,
-  piece_count: Int?,
+  piece_count: PieceCount,
 ) -> Crew {
   wall = Int(catalog.opening_direction)
   var against_walls = Map<Placement, Int>(), opening_images = List<List<Int>>()
@@ -75,7 +76,7 @@ pub fn Crew.new(
       piece_count,
       is_crowded: room.is_crowded(catalog, piece_count),
     },
-    ladder: Ladder.from(piece_count else 1),
+    ladder: Ladder.from(piece_count.least()),
     workers: List.filled(worker_count, Worker { graph: Graph.new(catalog) }),
   }
 }
@@ -155,7 +156,7 @@ fn Crew.is_idle(self) -> Bool { @workers.all(worker => worker.diver.is_done()) }
 // Returns the most that a jam may cost, to be wanted in this pass.
 fn Crew.bound(self, gallery: Gallery) -> Cost {
   best = gallery.best else return cost_limit(@piece_limit)
-  if gallery.is_counting() { return cost_limit(min(@piece_limit, best.pieces)) }
+  if gallery.goal.is_counting() { return cost_limit(min(@piece_limit, best.pieces)) }
   min(cost_limit(@piece_limit), cost_of(best) - Int(not gallery.wants(best)))
 }
 
@@ -178,14 +179,14 @@ fn Worker.run(
     if @graph.free_group(catalog, pieces) is some(group) {
       members = spots.filter(spot => group.members.has(atlas.spots[spot].placement))
       @diver.branch_on(atlas, members, Int(group.direction))
-    } else if rules.piece_count is some(count) and pieces.size < count {
+    } else if rules.piece_count.wants_more_than(pieces.size) {
       @diver.extend(atlas)
-    } else if gallery.is_counting() {
+    } else if gallery.goal.is_counting() {
       @diver.bound = cost_limit(pieces.size)
       @counted += 1
       @census.add(catalog, pieces, share_of(catalog, symmetry, pieces))
     } else {
-      @diver.bound = @diver.cost() - Int(gallery.capacity == 1)
+      @diver.bound = @diver.cost() - Int(gallery.goal.capacity() == 1)
       @jams.push(pieces)
     }
   }
@@ -193,7 +194,7 @@ fn Worker.run(
 
 // Skips any numbers of pieces that are too few to stretch across the tray.
 fn Crew.start_pass(edit self, catalog: Catalog, gallery: Gallery) {
-  most = gallery.best?.pieces else gallery.piece_count else catalog.most_pieces
+  most = gallery.best?.pieces else @rules.piece_count.most(catalog.most_pieces)
   while @fewest_possible() <= most {
     @piece_limit = min(@ladder.next_limit(), most)
     if @span.quota(@piece_limit) is some(quota) {

@@ -11,6 +11,7 @@ import cpu/simd512
 import ./atlas { Atlas, Spot, against_wall, gap_to_edge, max_slabs, max_tabled_width, of_kind }
 import ./catalog { least_squares }
 import ./cost { Cost, piece_shift, rounded, spare_in }
+import ./goal { PieceCount }
 import ./memo { Digest, Fingerprint, Memo }
 import ./room { Room }
 import ./slabs { Sets, Slab }
@@ -28,8 +29,8 @@ pub data Rules {
   opening_images: List<List<Int>> = [],        // by spot, the turns of each opening
   bands: List<List<Band>> = [[], [], [], []],  // for each direction, from the thinnest
   band_sets: Sets = Sets {},
-  piece_count: Int? = none,  // if only jams of exactly so many pieces are wanted
-  is_crowded: Bool = false,  // and they'd cover much of the tray
+  piece_count: PieceCount = :fewest,
+  is_crowded: Bool = false,  // it's after an exact number, and they'd cover much of the tray
 }
 
 // Each depth has these sets: what's allowed, then for each direction what's safe, and the ways and
@@ -319,7 +320,7 @@ inline fn Diver.try_way(
     }
   }
 
-  space: Room = if rules.piece_count is some(count) {
+  space: Room = if rules.piece_count is :exactly(count) {
     @room_for(atlas, rules, depth, way, tally, count - depth - 1)
   } else {
     :some_to_spare

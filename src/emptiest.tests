@@ -1,13 +1,13 @@
 // Tests that no jam is emptier than the search says, on puzzles with invented shapes and trays.
 import random
 import ./answer
-import ./gallery { Capacity }
+import ./goal { Capacity, Goal }
 import ./grid { Tray }
 import ./plain { Jam, score }
 import ./reference
 import ./report
 import ./samples { Puzzle, stock_of }
-import ./search { Search }
+import ./search { Search, Tactics }
 
 // The shapes grow with the tray, so that a jam has few enough pieces for a slow search to find it.
 table Scale | width: Size | height: Size | shape_size: Size {
@@ -28,7 +28,8 @@ const no_limit = 1_000_000
 
 // Returns none if the search takes more than so many tests.
 fn all_ties(puzzle: Puzzle, test_limit: Int) -> List<Jam>? {
-  var search = Search.new(puzzle.tray, puzzle.stock, no_limit, regrower_count: 0)
+  var search =
+    Search.new(puzzle.tray, puzzle.stock, Goal.find(no_limit), Tactics { regrower_count: 0 })
   while not search.is_complete() {
     if search.test_count() > test_limit { return none }
     search.run_round(500)
@@ -48,7 +49,8 @@ fn check_search(
   may_dive: Bool,
   regrower_count: Size = 0,
 ) {
-  var search = Search.new(puzzle.tray, puzzle.stock, capacity, regrower_count, may_dive)
+  var search =
+    Search.new(puzzle.tray, puzzle.stock, Goal.find(capacity), Tactics { may_dive, regrower_count })
   loop {
     (jams, rival) = (search.jams(), search.second_opinion())
     standing = answer.confirm(
@@ -57,7 +59,7 @@ fn check_search(
       search.fewest_possible(),
       search.fewest_squares(),
       search.is_complete(),
-      none,
+      :fewest,
     )
     conclusion = report.conclusion(standing, puzzle.stock)
     plain.expect_true(conclusion, first_score(jams), first_score(ties))

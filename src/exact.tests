@@ -1,30 +1,30 @@
 // Tests the search for jams of an exact number of pieces, against the plain search.
 import random
 import ./drawing { Drawing }
-import ./gallery { Capacity }
+import ./goal { Capacity, Goal, PieceCount }
 import ./grid { Tray }
 import ./plain { Jam, score }
 import ./reference
 import ./samples { Puzzle, stock_of }
-import ./search { Search }
+import ./search { Search, Tactics }
 
 const no_limit = 1_000_000
 
 // The rounds are very short, so that even a small search is split among many workers.
 fn solve(
   puzzle: Puzzle,
-  piece_count: Int?,
+  piece_count: PieceCount,
   capacity: Capacity,
   may_dive: Bool,
   regrower_count: Size = 0,
 ) -> List<Jam> {
-  var search =
-    Search.new(puzzle.tray, puzzle.stock, capacity, regrower_count, may_dive, piece_count)
+  goal = Goal.find(capacity, piece_count)
+  var search = Search.new(puzzle.tray, puzzle.stock, goal, Tactics { may_dive, regrower_count })
   while not search.is_complete() { search.run_round(100) }
   search.jams()
 }
 
-fn check_searches(puzzle: Puzzle, piece_count: Int, every_jam: [Jam]) {
+fn check_searches(puzzle: Puzzle, piece_count: PieceCount, every_jam: [Jam]) {
   expected = plain.emptiest_of(every_jam)
   for may_dive in [true, false] {
     ties = solve(puzzle, piece_count, no_limit, may_dive)
@@ -41,7 +41,7 @@ fn check_each_count(puzzle: Puzzle, work: Int) {
   for piece_count in 1..=12 {
     check_searches(
       puzzle,
-      piece_count,
+      :exactly(piece_count),
       reference.every_jam_of(puzzle, piece_count, work) else return,
     )
   }
@@ -86,14 +86,14 @@ test "a jam with many extensions has each of them tried" {
   // Only the half turn and the mirrors keep this tray, and the pairs of its 150 niches.
   tray = drawn_tray(".#".repeat(75) + "\n#\n" + ".#".repeat(75))
   puzzle = Puzzle { tray, stock: stock_of("O1") }
-  expect solve(puzzle, 2, no_limit, false).size == (150 * 149 / 2 + 75 + 75 + 75) / 4
+  expect solve(puzzle, :exactly(2), no_limit, false).size == (150 * 149 / 2 + 75 + 75 + 75) / 4
 }
 
 test "it stops as soon as it knows that the stock has nothing better" {
   puzzle = Puzzle { tray: Tray.rectangle(6, 6), stock: stock_of("I2:3 L3:9 xxxxxxx") }
-  expect Search.new(puzzle.tray, puzzle.stock, 1, piece_count: each(13, Int.max_value()))
-    .is_complete()
-  expect solve(puzzle, 12, 1, each(true, false)).map(jam => score(jam)) == [(12, 33)]
+  too_many = Goal.find(1, :exactly(each(13, Int.max_value())))
+  expect Search.new(puzzle.tray, puzzle.stock, too_many).is_complete()
+  expect solve(puzzle, :exactly(12), 1, each(true, false)).map(jam => score(jam)) == [(12, 33)]
 }
 
 // These are too much work for the plain search, and long enough for the memo and the bands to act.
@@ -108,8 +108,8 @@ test "divers find the same jams as explorers, with a few more pieces than it tak
     (10, 10, "T4"),
   )
   puzzle = Puzzle { tray: Tray.rectangle(width, height), stock: stock_of(shapes) }
-  fewest = solve(puzzle, none, 1, may_dive: true)[0].size
-  piece_count = fewest + each(0..=2)
+  fewest = solve(puzzle, :fewest, 1, may_dive: true)[0].size
+  piece_count = PieceCount.exactly(fewest + each(0..=2))
   expect solve(puzzle, piece_count, no_limit, may_dive: true)
     == solve(puzzle, piece_count, no_limit, may_dive: false)
 }

@@ -2,7 +2,8 @@
 // one piece, then with two and so on, depth first. If the gallery wants an exact number, they try
 // just that, and go on adding pieces to any jam that has fewer.
 import ./catalog { Catalog, Placement }
-import ./gallery { Gallery, Score }
+import ./gallery { Gallery }
+import ./goal { PieceCount, Score }
 import ./position { Position }
 import ./room { Room }
 import ./span { Crossings, Quota, Span }
@@ -96,7 +97,7 @@ fn Explorer.run(
 
     @position.push(catalog, way)
     @crossings.push(box)
-    least = if gallery.piece_count is none {
+    least = if gallery.goal.piece_count is :fewest {
       some(@position.covered + spare * catalog.smallest_size)
     } else {
       @position.least_covered(catalog, spare)
@@ -202,8 +203,8 @@ pub type Team {
   pub readonly round_count: Int = 0,
 }
 
-pub fn Team.new(catalog: Catalog, fewest_possible: Int) -> Team {
-  Team { span: Span.new(catalog), fewest_possible }
+pub fn Team.new(catalog: Catalog, piece_count: PieceCount) -> Team {
+  Team { span: Span.new(catalog), fewest_possible: piece_count.least() }
 }
 
 // Each explorer makes about this many tests.
@@ -214,7 +215,7 @@ pub fn Team.run_round(
   edit gallery: Gallery,
   round_size: Int,
 ) {
-  if @explorers.is_empty() { @start_level(catalog, gallery.piece_count, round_size) }
+  if @explorers.is_empty() { @start_level(catalog, gallery.goal.piece_count, round_size) }
   if @explorers.is_empty() { return }
 
   @round_count += 1
@@ -229,9 +230,9 @@ pub fn Team.run_round(
 
 // Skips any numbers of pieces that are too few to stretch across the tray. There may be millions,
 // so it only tries so many.
-fn Team.start_level(edit self, catalog: Catalog, piece_count: Int?, tries: Int) {
+fn Team.start_level(edit self, catalog: Catalog, piece_count: PieceCount, tries: Int) {
   first = @fewest_possible
-  while @fewest_possible <= (piece_count else catalog.most_pieces) {
+  while @fewest_possible <= piece_count.most(catalog.most_pieces) {
     if @fewest_possible - first == tries { return }
     if @span.quota(@fewest_possible) is some(quota) {
       is_crowded = room.is_crowded(catalog, piece_count)

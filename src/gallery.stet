@@ -2,45 +2,27 @@
 // have as few pieces.
 import ./catalog { Catalog, Placement }
 import ./census { Census, Share, share_of }
+import ./goal { Goal, Score }
 import ./symmetry { Symmetry }
-
-// Less is better, and pieces count before squares.
-pub data Score { pieces: Int, squares: Int }
-
-pub Score is Ordered
-
-// Counts how far its pieces are from a target. With a target of 0, that's the score itself.
-pub fn Score.toward(self, target: Int) -> Score {
-  Score { ..self, pieces: (@pieces - target).abs() }
-}
-
-pub type Capacity = Int where it >= 1
 
 // Its jams all tie for the best score, and none is a turn of another.
 // It may hold very many, so it's unique: no round of a search can copy it.
 pub unique type Gallery {
-  pub readonly capacity: Capacity,
-  pub readonly piece_count: Int?,  // if there is one, it only takes jams of exactly so many pieces
+  pub readonly goal: Goal,
   pub readonly best: Score? = none,
   pub readonly jams: Set<List<Placement>> = Set(),
   pub readonly census: Census?,
   is_full: Bool = false,  // it wants no more ties
 }
 
-pub fn Gallery.new(
-  capacity: Capacity,
-  piece_count: Int? = none,
-  is_counting: Bool = false,
-) -> Gallery {
-  Gallery { capacity, piece_count, census: if is_counting { Census.new() } else { none } }
+pub fn Gallery.new(goal: Goal) -> Gallery {
+  Gallery { goal, census: if goal.is_counting() { Census.new() } else { none } }
 }
-
-pub fn Gallery.is_counting(self) -> Bool { @census is not none }
 
 // Would it keep or count a new jam with this score?
 pub fn Gallery.wants(self, score: Score) -> Bool {
-  if @piece_count is some(count) and score.pieces != count { return false }
-  @would_keep(score) or (@is_counting() and @best?.pieces == score.pieces)
+  if not @goal.piece_count.allows(score.pieces) { return false }
+  @would_keep(score) or (@goal.is_counting() and @best?.pieces == score.pieces)
 }
 
 fn Gallery.would_keep(self, score: Score) -> Bool {
@@ -67,7 +49,7 @@ pub fn Gallery.offer(
 
 // Offers a jam that an exhaustive search has reached, with its opening first.
 pub fn Gallery.reach(edit self, catalog: Catalog, symmetry: Symmetry, pieces: [Placement]) {
-  share = if @is_counting() { share_of(catalog, symmetry, pieces) } else { 0 }
+  share = if @goal.is_counting() { share_of(catalog, symmetry, pieces) } else { 0 }
   @offer(catalog, symmetry, pieces, share)
 }
 
@@ -86,8 +68,7 @@ pub fn Gallery.annex(self) -> Gallery {
   var jams = Set<List<Placement>>()
   if not @jams.is_empty() { jams.add(@jams.key_at(0)) }
   Gallery {
-    capacity: @capacity,
-    piece_count: @piece_count,
+    goal: @goal,
     best: @best,
     jams,
     census: @census.map(_ => Census.new()),
@@ -121,5 +102,5 @@ fn Gallery.keep(edit self, score: Score, take jam: List<Placement>) {
   if @best != score { @jams.clear() }
   @best = score
   @jams.add(jam)
-  @is_full = @jams.size == @capacity
+  @is_full = @jams.size == @goal.capacity()
 }

@@ -1,4 +1,5 @@
 import ./drawing { Drawing }
+import ./goal { Capacity }
 import ./samples { stock_of }
 import ./shape { Turning }
 
@@ -8,10 +9,10 @@ fn kept(capacity: Capacity, shapes: Str, turning: Turning, texts: [Str]) -> (Sco
   tray = Drawing.parse(texts[0]).layout.tray
   catalog = Catalog.new(tray, stock)
   symmetry = Symmetry.of(catalog, stock)
-  var gallery = Gallery.new(capacity)
+  var gallery = Gallery.new(Goal.find(capacity))
   for text in texts {
     pieces = Drawing.parse(text).layout.pieces
-    var single = Gallery.new(1)
+    var single = Gallery.new(Goal.find(1))
     single.offer(catalog, symmetry, pieces.filter_map(piece => catalog.placement_of(piece)))
     gallery.merge(single)
   }

@@ -6,7 +6,7 @@ import system
 import unix { Machine }
 import ./answer { Listing, Standing }
 import ./drawing { Drawing }
-import ./gallery { Capacity }
+import ./goal { Capacity, Goal, PieceCount }
 import ./grid { Direction, Tray }
 import ./layout { Layout, Piece }
 import ./referee { Group }
@@ -33,15 +33,15 @@ type Command =
 type Shapes = List<Text> where it.size > 0
 
 data FindOptions {
-  show: Capacity = 1,          // draw up to this many trays that tie for the emptiest
-  pieces: PieceCount? = none,  // use exactly this many pieces, or all of the stock
-  time: Duration = 10s,        // stop searching after this long
-  stats: Bool,                 // say how fast the search ran, on standard error
+  show: Capacity = 1,            // draw up to this many trays that tie for the emptiest
+  pieces: PiecesOption? = none,  // use exactly this many pieces, or all of the stock
+  time: Duration = 10s,          // stop searching after this long
+  stats: Bool,                   // say how fast the search ran, on standard error
 }
 
 data CountOptions {
   // use exactly this many pieces, or all of the stock, and not the fewest
-  pieces: PieceCount? = none,
+  pieces: PiecesOption? = none,
   time: Duration = 10s,  // stop searching after this long
   stats: Bool,           // say how fast the search ran, on standard error
 }
@@ -54,18 +54,18 @@ FindOptions is cli.Cli {
 
 Options is cli.Cli { turning as "--turning", command as "COMMAND" }
 
-type PieceCount = exactly(Int) | all
+type PiecesOption = exactly(Int) | all
 
-PieceCount is Shown {
+PiecesOption is Shown {
   fn text(self) -> Text {
     if self is :exactly(count) { "{count}" } else { "all" }
   }
 }
 
-PieceCount is FromText {
+PiecesOption is FromText {
   misfit = "must be a whole number from 1, or all"
 
-  fn read(text: Str) -> PieceCount? {
+  fn read(text: Str) -> PiecesOption? {
     if text == "all" { return :all }
     count = try text.to_int()
     if count >= 1 { :exactly(count) } else { none }
@@ -133,8 +133,15 @@ fn read_stock(shapes: [Text], turning: Turning) -> Stock {
   stock
 }
 
-fn read_piece_count(option: PieceCount?, stock: Stock) -> Int? {
-  if (try option) is :exactly(number) { return number }
+fn read_piece_count(option: PiecesOption?, stock: Stock) -> PieceCount {
+  match option {
+    none => :fewest
+    some(:exactly(number)) => :exactly(number)
+    some(:all) => :exactly(count_all(stock))
+  }
+}
+
+fn count_all(stock: Stock) -> Int {
   stock.total() catch e {
     fail BadInput {
       message: match e {
@@ -233,12 +240,12 @@ fn status_of(standing: Standing) -> Status {
 fn find(
   tray: Tray,
   stock: Stock,
-  piece_count: Int?,
+  piece_count: PieceCount,
   options: FindOptions,
   style: Style,
 ) -> Outcome {
   claim any answer.confirm(checked, _, _, _, _, _) returned standing {
-    (if piece_count is some(wanted) {
+    (if piece_count is :exactly(wanted) {
       every jam in checked { jam.size == wanted }
     })
       and standing.piece_count == piece_count
@@ -253,7 +260,7 @@ fn find(
   }
 
   start = Clock.monotonic()
-  var search = Search.new(tray, stock, options.show, piece_count: piece_count)
+  var search = Search.new(tray, stock, Goal.find(options.show, piece_count))
   run_search(edit search, start, options.time, options.stats)
 
   jams = search.jams()
@@ -305,10 +312,10 @@ spec fn lists(
   listing.is_jammed_by(found.example, tray, stock)
     and listing.solutions == found.solutions
     and standing.best?.pieces == found.example.size
-    and if standing.piece_count is some(wanted) { found.example.size == wanted }
+    and if standing.piece_count is :exactly(wanted) { found.example.size == wanted }
 }
 
-fn count(tray: Tray, stock: Stock, piece_count: Int?, options: CountOptions) -> Outcome {
+fn count(tray: Tray, stock: Stock, piece_count: PieceCount, options: CountOptions) -> Outcome {
   claim any answer.confirm(_, _, _, _, _, _) returned standing {
     standing.piece_count == piece_count
       and any Search.counts(_) returned counts {
@@ -324,7 +331,7 @@ fn count(tray: Tray, stock: Stock, piece_count: Int?, options: CountOptions) -> 
   }
 
   start = Clock.monotonic()
-  var search = Search.new(tray, stock, 1, piece_count: piece_count, is_counting: true)
+  var search = Search.new(tray, stock, Goal.count(piece_count))
   run_search(edit search, start, options.time, options.stats)
 
   rival = search.second_opinion()

@@ -540,7 +540,7 @@ fn conclusions(tray: Tray, shapes: Str, emptiest: (Int, Int)) -> List<Text> {
   var time = 0ms, seen = List<Text>()
   while not seen.has("No jam is emptier.") {
     options = FindOptions { time, show: 9, stats: false }
-    Outcome { text, status } = find(tray, stock_of(shapes), none, options, :plain)
+    Outcome { text, status } = find(tray, stock_of(shapes), :fewest, options, :plain)
     conclusion = text.lines().last() else panic("it printed nothing")
     plain.expect_true(conclusion, drawn_score(text), emptiest)
     expect status == if drawn_score(text) is none { Status.undecided } else { :jammed }
@@ -574,7 +574,7 @@ test "count only says \"At least\" until it has finished" with Clock = FakeClock
   var time = 0ms, was_cut_short = false
   loop {
     options = CountOptions { time, stats: false }
-    Outcome { text, status } = count(Tray.rectangle(6, 6), stock_of("I2"), 18, options)
+    Outcome { text, status } = count(Tray.rectangle(6, 6), stock_of("I2"), :exactly(18), options)
     time += 1ms + time / 4
     if text == "930 solutions: I2:18\nThat's every jam of 18 pieces.\n" { break }
     if status is :undecided { continue }
@@ -603,7 +603,7 @@ test "a small tray is settled in time, whatever is drawn around it"
     ("{"#".repeat(14)}\n".repeat(11) + floor_rows(12, "#", "#") + "\n".repeat(23), "U5", 2, 15),
   )
   options = CountOptions { time: 1s, stats: false }
-  expect count(Drawing.parse(tray).layout.tray, stock_of(shape), none, options) == Outcome {
+  expect count(Drawing.parse(tray).layout.tray, stock_of(shape), :fewest, options) == Outcome {
     text: "{solutions} solutions: {shape}:{pieces}\nThat's every jam of {pieces} pieces.\n",
     status: :jammed,
   }
@@ -659,7 +659,7 @@ test "wall around the floor changes nothing but where the answers are drawn" (se
   Puzzle { tray, stock } = puzzle
   margin = Margin.random(edit rng, tray.height(), 50)
   padded = Drawing.parse(margin.around(plain_rows(tray), ["#", " "][rng.below(2)])).layout.tray
-  pieces = if rng.chance(0.3) { some(1 + rng.below(8)) } else { none }
+  pieces: PieceCount = if rng.chance(0.3) { :exactly(1 + rng.below(8)) } else { :fewest }
   time = Duration.from_ms(rng.below(12))
 
   counting = CountOptions { time, stats: false }
@@ -695,7 +695,7 @@ test "nor does it count toward the memory that a tray would take" (seed: u32)
 test "a count that's cut short says if fewer pieces may do" with Clock = FakeClock { step: 1 } {
   set_time_limit(120s)
   options = CountOptions { time: 100ms, stats: false }
-  Outcome { text, status } = count(Tray.rectangle(15, 15), stock_of("U5"), none, options)
+  Outcome { text, status } = count(Tray.rectangle(15, 15), stock_of("U5"), :fewest, options)
   numbers = text.replace(":", " ").words().filter_map(word => word.to_int())
   expect status is :jammed and numbers[1] > 22 and numbers.last() is some(least) and least <= 22
   expect text.ends_with(
@@ -706,7 +706,8 @@ test "a count that's cut short says if fewer pieces may do" with Clock = FakeClo
 
 test "find --pieces says if only ties are missing" with Clock = FakeClock { step: 1 } {
   options = FindOptions { time: 10ms, show: 10_000_000, stats: false }
-  Outcome { text, status } = find(Tray.rectangle(8, 8), stock_of("I2"), 32, options, :plain)
+  Outcome { text, status } =
+    find(Tray.rectangle(8, 8), stock_of("I2"), :exactly(32), options, :plain)
   expect status is :jammed
   expect text.lines().last()
     == "No jam of 32 pieces is emptier, but time ran out before all the ties were tried."
@@ -732,7 +733,7 @@ test "whenever time runs out, find --pieces only hints at a jam that the stock a
   emptiest = plain.emptiest_of(jams).first().map(jam => plain.score(jam))
   for rounds in 1..=4 {
     options = FindOptions { time: Duration.from_ms(1 + rounds), show: 1_000_000, stats: false }
-    text = find(puzzle.tray, puzzle.stock, pieces, options, :plain).text
+    text = find(puzzle.tray, puzzle.stock, :exactly(pieces), options, :plain).text
     drawn = drawn_score(text) else continue
     line = text.lines().last() else panic("it printed nothing")
     if line == "No jam of {pieces} pieces is emptier." {

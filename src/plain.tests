@@ -1,4 +1,5 @@
 // Slow, obvious answers for the search's tests to compare with. They share no code with the search.
+import ./goal { PieceCount }
 import ./grid { Square, Tray }
 import ./layout { Layout, Piece }
 import ./referee
@@ -163,12 +164,12 @@ pub fn expect_true(conclusion: Str, drawn: (Int, Int)?, emptiest: (Int, Int)?) {
 
 // The same for the last line of a count, which lists sets of so many pieces. Those in the finished
 // list have `finished` pieces.
-pub fn expect_true_of_count(conclusion: Str, listed: Int, finished: Int, piece_count: Int?) {
+pub fn expect_true_of_count(conclusion: Str, listed: Int, finished: Int, piece_count: PieceCount) {
   warning = "Time ran out, so there may be more sets and solutions"
   doubt = "{warning}, or a jam of fewer pieces. It would take at least "
   if conclusion.strip_prefix(doubt) is some(rest) {
     least = rest.cut(' ').0.to_int() else panic("a bad count")
-    expect piece_count is none and least <= finished and least < listed
+    expect piece_count is :fewest and least <= finished and least < listed
   } else {
     expect listed == finished
     expect conclusion == "{warning}."

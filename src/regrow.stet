@@ -6,7 +6,8 @@
 import random
 import ./beam { Beam, Taste }
 import ./catalog { Catalog, Placement }
-import ./gallery { Gallery, Score }
+import ./gallery { Gallery }
+import ./goal { Score }
 import ./position { Position }
 import ./symmetry { Symmetry }
 
@@ -21,7 +22,7 @@ pub type Regrower {
   rng: random.Rng,
   position: Position,
   current: List<Placement> = [],  // a jam, or until there is one, where the last attempt got stuck
-  score: Score? = none,           // of the current layout, toward the target, if it's a jam
+  score: Score? = none,           // the current layout's `PieceCount.rank`, if it's a jam
   culprit: Placement? = none,     // where it got stuck, if it isn't
   attempt: Beam? = none,
   start: Start? = none,    // of the attempt, until the position holds it
@@ -69,7 +70,7 @@ fn Regrower.step(
       :jammed => {
         @current = @position.pieces
         @score =
-          Score { pieces: @current.size, squares: @position.covered }.toward(target_of(gallery))
+          gallery.goal.piece_count.rank(Score { pieces: @current.size, squares: @position.covered })
         @culprit = none
         gallery.offer(catalog, symmetry, @current)
       }
@@ -89,8 +90,9 @@ fn Regrower.step(
 // No one taste suits every stock, so each attempt has its own. Half of the work goes into fresh
 // starts, with ever wider beams.
 fn Regrower.start_attempt(edit self, catalog: Catalog, gallery: Gallery) {
-  target = target_of(gallery)
-  if gallery.best?.toward(target) is some(best) and not (@score is some(own) and own <= best) {
+  piece_count = gallery.goal.piece_count
+  shared = gallery.best.map(score => piece_count.rank(score))
+  if shared is some(best) and not (@score is some(own) and own <= best) {
     @current = gallery.jams.key_at(0)
     @score = best
     @culprit = none
@@ -115,11 +117,11 @@ fn Regrower.start_attempt(edit self, catalog: Catalog, gallery: Gallery) {
 
   // A beam stops at the first jam that's good enough, so it has to be pushed to add pieces.
   var worst = @score
-  if @score is some(score) and @current.size < target and @rng.chance(0.5) {
+  if @score is some(score) and piece_count.wants_more_than(@current.size) and @rng.chance(0.5) {
     worst = Score { pieces: score.pieces - 1, squares: Int.max_value() }
   }
 
-  @attempt = Beam.new(start.pieces.size, taste, target, worst)
+  @attempt = Beam.new(start.pieces.size, taste, piece_count, worst)
   @start = start
 }
 
@@ -137,8 +139,6 @@ fn Regrower.lay_out_start(edit self, catalog: Catalog, work_limit: Int) {
   if start.forbidden is some(piece) { @position.forbid(piece) }
   @start = none
 }
-
-fn target_of(gallery: Gallery) -> Int { gallery.piece_count else 0 }
 
 // Returns the current layout, without the pieces in an oval around one of them. If the layout got
 // stuck, that's the one that couldn't be stopped.

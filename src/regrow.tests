@@ -1,13 +1,14 @@
 import random
 import ./answer
+import ./goal { Goal, PieceCount }
 import ./grid { Tray }
 import ./samples { Puzzle, stock_of }
 
 // Returns the number of pieces in the best jam that it finds. Each one on the way has to be sound.
-fn regrown(puzzle: Puzzle, seed: Int, rounds: Int, piece_count: Int? = none) -> Int? {
+fn regrown(puzzle: Puzzle, seed: Int, rounds: Int, piece_count: PieceCount = :fewest) -> Int? {
   catalog = Catalog.new(puzzle.tray, puzzle.stock)
   symmetry = Symmetry.of(catalog, puzzle.stock)
-  var regrower = Regrower.new(catalog, seed), gallery = Gallery.new(3, piece_count)
+  var regrower = Regrower.new(catalog, seed), gallery = Gallery.new(Goal.find(3, piece_count))
   for _ in 0..rounds {
     before = gallery.best
     _ = regrower.run(catalog, symmetry, edit gallery, 1000)
@@ -40,12 +41,13 @@ test "it stops when no piece fits" {
 test "it works its way to an exact number of pieces, from above or below" {
   (puzzle, piece_count) =
     (Puzzle { tray: Tray.rectangle(12, 12), stock: stock_of("L3") }, each(11, 16, 25, 40))
-  expect regrown(puzzle, 1, 400, piece_count) == piece_count
+  expect regrown(puzzle, 1, 400, :exactly(piece_count)) == piece_count
 }
 
 test "with an exact number, it offers no jam that has any other" (seed: u32, extra: u8) {
   piece_count = 1 + extra % 12
-  expect (regrown(Puzzle.sample(seed, 8, 7), seed, 20, piece_count) else piece_count) == piece_count
+  expect (regrown(Puzzle.sample(seed, 8, 7), seed, 20, :exactly(piece_count)) else piece_count)
+    == piece_count
 }
 
 test "it tears out and regrows a jam in turns that are too short to lay one out" {
@@ -53,7 +55,9 @@ test "it tears out and regrows a jam in turns that are too short to lay one out"
   stock = stock_of("L3")
   catalog = Catalog.new(Tray.rectangle(12, 12), stock)
   symmetry = Symmetry.of(catalog, stock)
-  var regrower = Regrower.new(catalog, 1), gallery = Gallery.new(1), was_cut_short = false
+  var regrower = Regrower.new(catalog, 1)
+  var gallery = Gallery.new(Goal.find(1))
+  var was_cut_short = false
   while gallery.best?.pieces != 11 or not was_cut_short {
     _ = regrower.run(catalog, symmetry, edit gallery, 1)
     start = regrower.start else continue

@@ -42,7 +42,7 @@ pub fn found(layout: Layout, stock: ProofOnly<Stock>, style: Style) -> Text {
 // Says how much the search has settled.
 pub fn conclusion(standing: Standing, stock: Stock) -> Text {
   Standing { piece_count, best, fewest_possible, is_complete, .. } = standing
-  if piece_count is some(count) { return exact_conclusion(standing, count) }
+  if piece_count is :exactly(count) { return exact_conclusion(standing, count) }
 
   match (best?.pieces, is_complete) {
     (none, true) => "These pieces can't jam this tray."
@@ -88,7 +88,10 @@ fn count_conclusion(standing: Standing, listed: Int) -> Text {
   }
 
   warning = "Time ran out, so there may be more sets and solutions"
-  if standing.piece_count is not none or standing.fewest_possible == listed { return "{warning}." }
+  if standing.piece_count is :exactly(_) or standing.fewest_possible == listed {
+    return "{warning}."
+  }
+
   "{warning}, or a jam of fewer pieces. It would take {at_least(standing)}."
 }
 

@@ -1,4 +1,4 @@
-import ./gallery { Score }
+import ./goal { PieceCount, Score }
 import ./samples { stock_of }
 
 fn conclusion_of(pieces: Int?, fewest_possible: Int, is_complete: Bool) -> Text {
@@ -17,7 +17,7 @@ test conclusion_of {
 // The stock's smallest pieces have two squares each.
 fn exact_conclusion_of(pieces: Int, squares: Int?, is_complete: Bool) -> Text {
   standing = Standing {
-    piece_count: pieces,
+    piece_count: :exactly(pieces),
     best: squares.map(count => Score { pieces, squares: count }),
     fewest_possible: pieces,
     fewest_squares: 2 * pieces,
@@ -37,15 +37,15 @@ test exact_conclusion_of {
   1200, none, false => "Time ran out before a jam of 1,200 pieces was found."
 }
 
-fn cut_short_count(piece_count: Int?, listed: Int, fewest_possible: Int) -> Text {
+fn cut_short_count(piece_count: PieceCount, listed: Int, fewest_possible: Int) -> Text {
   best = Score { pieces: listed, squares: listed }
   counts([], Standing { piece_count, best, fewest_possible, is_complete: false }, stock_of("O1"))
 }
 
 test cut_short_count {
-  none, 22, 22     => "Time ran out, so there may be more sets and solutions.\n"
-  25, 25, 25       => "Time ran out, so there may be more sets and solutions.\n"
-  none, 25, 22     => "Time ran out, so there may be more sets and solutions, or a jam of fewer pieces. It would take at least 22 pieces.\n"
-  none, 2, 1       => "Time ran out, so there may be more sets and solutions, or a jam of fewer pieces. It would take at least 1 piece.\n"
-  none, 1300, 1200 => "Time ran out, so there may be more sets and solutions, or a jam of fewer pieces. It would take at least 1,200 pieces.\n"
+  :fewest, 22, 22      => "Time ran out, so there may be more sets and solutions.\n"
+  :exactly(25), 25, 25 => "Time ran out, so there may be more sets and solutions.\n"
+  :fewest, 25, 22      => "Time ran out, so there may be more sets and solutions, or a jam of fewer pieces. It would take at least 22 pieces.\n"
+  :fewest, 2, 1        => "Time ran out, so there may be more sets and solutions, or a jam of fewer pieces. It would take at least 1 piece.\n"
+  :fewest, 1300, 1200  => "Time ran out, so there may be more sets and solutions, or a jam of fewer pieces. It would take at least 1,200 pieces.\n"
 }

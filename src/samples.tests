@@ -2,6 +2,7 @@
 import random
 import ./catalog { Catalog, Placement }
 import ./gallery { Gallery }
+import ./goal { Goal }
 import ./grid { Direction, Square, Surface, Tray }
 import ./layout { Piece }
 import ./position { Position }
@@ -152,7 +153,7 @@ pub fn random_jam(catalog: Catalog, edit rng: random.Rng) -> List<Placement>? {
 // the bands or the memo, so this is a witness against all of them.
 pub fn sparse_jam(puzzle: Puzzle, seed: Int, tests: Int) -> List<Piece>? {
   catalog = Catalog.new(puzzle.tray, puzzle.stock)
-  var regrower = Regrower.new(catalog, seed), gallery = Gallery.new(1)
+  var regrower = Regrower.new(catalog, seed), gallery = Gallery.new(Goal.find(1))
   _ = regrower.run(catalog, Symmetry.of(catalog, puzzle.stock), edit gallery, tests)
   pieces = (try gallery.jams.keys().first()).map(placement => catalog.piece(placement))
   joined = Set.of(grid.joined_groups(pieces.flat_map(piece => piece.squares))[0])

@@ -8,7 +8,8 @@ import ./atlas { Atlas }
 import ./catalog { Catalog, Placement, least_squares }
 import ./crew { Crew }
 import ./exhaustive { Team }
-import ./gallery { Capacity, Gallery, Score }
+import ./gallery { Gallery }
+import ./goal { Goal, PieceCount, Score }
 import ./grid { Extent, Square, Tray }
 import ./layout { Piece }
 import ./regrow { Regrower }
@@ -48,42 +49,36 @@ pub type Search {
   regrown_rounds: Int = 0,
 }
 
-// It keeps up to `capacity` jams that tie for the emptiest. With a `piece_count`, only jams of
-// exactly that many pieces count, here and in all that it reports. If it `is_counting`, it also
-// counts every jam that has as few pieces as the best.
-pub fn Search.new(
-  tray: Tray,
-  stock: Stock,
-  capacity: Capacity,
-  regrower_count: Size = 8,
-  may_dive: Bool = true,
-  piece_count: Int? = none,
-  is_counting: Bool = false,
-) -> Search {
+// How a search goes about its goal. Only tests change these, to try each sort of worker alone.
+pub data Tactics {
+  may_dive: Bool = true,     // if not, explorers search even a tray that's small enough for divers
+  regrower_count: Size = 8,  // with none, every jam comes from the exhaustive search
+}
+
+pub fn Search.new(tray: Tray, stock: Stock, goal: Goal, tactics: Tactics = Tactics {}) -> Search {
   catalog = Catalog.new(tray.trimmed(), stock)
-  symmetry = Symmetry.of(catalog, stock, is_counting)
-  exhaustive: Exhaustive = if may_dive and Atlas.of(catalog) is some(atlas) {
-    :divers(Crew.new(catalog, symmetry, atlas, piece_count))
+  symmetry = Symmetry.of(catalog, stock, goal.is_counting())
+  exhaustive: Exhaustive = if tactics.may_dive and Atlas.of(catalog) is some(atlas) {
+    :divers(Crew.new(catalog, symmetry, atlas, goal.piece_count))
   } else {
-    :explorers(Team.new(catalog, piece_count else 1))
+    :explorers(Team.new(catalog, goal.piece_count))
   }
 
-  gallery = Gallery.new(capacity, piece_count, is_counting)
-  least = least_score(catalog, piece_count)
+  least = least_score(catalog, goal.piece_count)
   Search {
     floor: tray.floor_extent(),
     catalog,
     symmetry,
-    gallery,
+    gallery: Gallery.new(goal),
     least,
     exhaustive,
-    regrower_count,
+    regrower_count: tactics.regrower_count,
   }
 }
 
 // Returns none if the stock doesn't have so many pieces, or the bare floor has no room for them.
-fn least_score(catalog: Catalog, piece_count: Int?) -> Score? {
-  pieces = try piece_count
+fn least_score(catalog: Catalog, piece_count: PieceCount) -> Score? {
+  :exactly(pieces) = piece_count else return none
   squares = try least_squares(catalog.piles, pieces, pile => pile.count)
   if squares <= catalog.tray.bare_size() { Score { pieces, squares } } else { none }
 }
@@ -137,7 +132,8 @@ pub fn Search.fewest_squares(self) -> Int { @least?.squares else 0 }
 // Is it certain that no jam is emptier than those that were found, or when counting, that none
 // has been left out?
 pub fn Search.is_complete(self) -> Bool {
-  if @gallery.piece_count is not none and not (@least is some(least) and @gallery.wants(least)) {
+  if @gallery.goal.piece_count is :exactly(_)
+      and not (@least is some(least) and @gallery.wants(least)) {
     return true
   }
 
@@ -185,7 +181,7 @@ pub fn Search.run_round(edit self, round_size: Int = default_round_size) {
 // search, except while that's likely to finish soon. They can't count jams, so once a count has
 // one with the right number of pieces, they get no more.
 fn Search.rounds_to_regrow(self, round_size: Int) -> Int {
-  if @gallery.is_counting() and @gallery.best?.pieces == @fewest_possible() { return 0 }
+  if @gallery.goal.is_counting() and @gallery.best?.pieces == @fewest_possible() { return 0 }
 
   match @exhaustive {
     :explorers(team) => team.round_count

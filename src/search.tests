@@ -1,6 +1,7 @@
 import random
 import tasks
 import ./drawing { Drawing }
+import ./goal { Capacity }
 import ./plain { score }
 import ./position { Position }
 import ./samples { Puzzle, stock_of, tray_of }
@@ -16,7 +17,7 @@ fn solve(
   regrower_count: Size = 0,
   may_dive: Bool = true,
 ) -> List<List<Piece>> {
-  var search = Search.new(tray, stock, capacity, regrower_count, may_dive)
+  var search = Search.new(tray, stock, Goal.find(capacity), Tactics { may_dive, regrower_count })
   while not search.is_complete() { search.run_round(round_size) }
   search.jams()
 }
@@ -102,10 +103,11 @@ fn unpruned(
 test "pruning loses no jam" (seed: u32) {
   set_time_limit(120s)
   puzzle = Puzzle.sample(seed, 6, 5)
-  var search = Search.new(puzzle.tray, puzzle.stock, 1_000_000, 0)
+  var search =
+    Search.new(puzzle.tray, puzzle.stock, Goal.find(1_000_000), Tactics { regrower_count: 0 })
   while not search.is_complete() { search.run_round(200) }
 
-  var position = Position.new(search.catalog), expected = Gallery.new(1_000_000)
+  var position = Position.new(search.catalog), expected = Gallery.new(Goal.find(1_000_000))
   limit = search.gallery.best?.pieces else 1000
   unpruned(search, edit position, search.catalog.openings, limit, edit expected)
   expect search.gallery.jams == expected.jams
@@ -147,7 +149,8 @@ test "small cases that can be worked out by hand" {
 }
 
 test "it stops raising the limit once every branch is a dead end" {
-  var search = Search.new(Tray.rectangle(21, 21), stock_of("O4"), 1, 0, may_dive: each(true, false))
+  tactics = Tactics { may_dive: each(true, false), regrower_count: 0 }
+  var search = Search.new(Tray.rectangle(21, 21), stock_of("O4"), Goal.find(1), tactics)
   while not search.is_complete() { search.run_round() }
   expect search.jams().is_empty() and search.fewest_possible() < search.catalog.most_pieces
 }
@@ -173,11 +176,11 @@ test "splitting the work more finely loses no jam" {
 
 test "a second opinion notices that a quick search has lost its jams" {
   (side, shapes) = each((3, "I2"), (5, "T4"), (6, "L3"))
-  var search = Search.new(Tray.rectangle(side, side), stock_of(shapes), 1)
+  var search = Search.new(Tray.rectangle(side, side), stock_of(shapes), Goal.find(1))
   while not search.is_complete() { search.run_round() }
   expect search.second_opinion() == search.gallery.best
 
-  search.gallery = Gallery.new(1)
+  search.gallery = Gallery.new(Goal.find(1))
   expect search.second_opinion() is not none
 }
 
@@ -185,7 +188,7 @@ test "a second opinion notices that a quick search has lost its jams" {
 fn check_memory(tray: Tray, stock: Stock) {
   estimate = rough_memory(tray.width(), tray.height(), stock).to_int() else panic("it's small")
   tasks.isolated(limits: tasks.Limits { memory: 8 * estimate }, () => {
-    var search = Search.new(tray, stock, 1, regrower_count: 0)
+    var search = Search.new(tray, stock, Goal.find(1), Tactics { regrower_count: 0 })
     for _ in 0..40 {
       if not search.is_complete() { search.run_round(1000) }
     }
