@@ -1,10 +1,11 @@
 // The gate between the search and the user. The search is fast and only tested, so each of its jams
 // has to pass the proved checks here.
-import ./goal { PieceCount, Score }
+import ./goal { Score }
 import ./grid { Tray }
 import ./layout { Layout, Piece, shows_engraving }
 import ./referee
-import ./search { Count }
+import ./search { Count, Search }
+import ./standing { Standing }
 import ./stock { Stock }
 
 // Panics if the search was wrong.
@@ -19,64 +20,44 @@ pub fn certify(tray: Tray, stock: Stock, pieces: [Piece]) -> Layout {
   layout
 }
 
-// What the search says of the jams that it hasn't drawn.
-pub data Standing {
-  piece_count: PieceCount = :fewest,  // the rest is only about the jams that this allows
-  best: Score?,                       // of the jams that are drawn
-  fewest_possible: Int,               // no jam has fewer pieces
-  fewest_squares: Int = 0,            // nor covers fewer squares
-  is_complete: Bool,                  // no jam is emptier than the best, or there's none at all
-}
+// The emptiest jams that a search has found, and what it says of the rest.
+pub data Findings { jams: List<List<Piece>>, standing: Standing }
 
-// A jam with this score would show that the standing is false.
-pub fn Standing.is_refuted_by(self, jam: Score) -> Bool {
-  jam.pieces < @fewest_possible
-    or jam.squares < @fewest_squares
-    or (@is_complete and not (@best is some(best) and best <= jam))
-}
-
-// Panics if the drawn jams don't tie or have the wrong number of pieces, or if they or a rival show
-// that the search was wrong.
-pub fn confirm(
-  jams: [List<Piece>],
-  rival: Score?,
-  fewest_possible: Int,
-  fewest_squares: Int,
-  is_complete: Bool,
-  piece_count: PieceCount,
-) -> Standing {
-  claim result.piece_count == piece_count
-  claim if piece_count is :exactly(count) {
-    every jam in jams { jam.size == count }
+// Panics if the search's jams don't tie or have the wrong number of pieces, or if they or a second
+// opinion show that its standing is false.
+pub fn confirm(search: Search) -> Findings {
+  claim last Search.standing returned standing and standing == result.standing
+  claim result.standing.piece_count == search.goal.piece_count
+  claim if search.goal.piece_count is :exactly(count) {
+    (every jam in result.jams { jam.size == count })
+      and if result.standing.best is some(best) { best.pieces == count }
   }
 
-  claim result.fewest_possible == fewest_possible and result.is_complete == is_complete
-  claim result.fewest_squares == fewest_squares
-  claim (result.best is none) == jams.is_empty()
-  claim every jam in jams {
-    result.best == score_of(jam) and not result.is_refuted_by(score_of(jam))
+  claim (result.standing.best is none) == result.jams.is_empty()
+  claim every jam in result.jams {
+    result.standing.best == score_of(jam) and not result.standing.is_refuted_by(score_of(jam))
   }
 
-  claim if rival is some(score) { not result.is_refuted_by(score) }
+  claim last Search.second_opinion returned rival
+    and if rival is some(score) { not result.standing.is_refuted_by(score) }
 
-  standing = Standing {
-    piece_count,
-    best: jams.first().map(jam => score_of(jam)),
-    fewest_possible,
-    fewest_squares,
-    is_complete,
-  }
-
+  (jams, standing) = (search.jams(), search.standing())
+  if jams.is_empty() and standing.best is not none { panic("the search lost its best jam") }
   for jam in jams {
     score = score_of(jam)
-    if not piece_count.allows(jam.size) { panic("the search used the wrong number of pieces") }
+    if not standing.piece_count.allows(jam.size) {
+      panic("the search used the wrong number of pieces")
+    }
 
     if standing.best != score { panic("the search's jams don't tie") }
     if standing.is_refuted_by(score) { panic("the search ruled out its own jam") }
   }
 
-  if rival is some(score) and standing.is_refuted_by(score) { panic("the search missed a jam") }
-  standing
+  if search.second_opinion() is some(rival) and standing.is_refuted_by(rival) {
+    panic("the search missed a jam")
+  }
+
+  Findings { jams, standing }
 }
 
 // How many pieces of each of the stock's kinds a set has, and how many solutions.

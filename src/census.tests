@@ -30,10 +30,8 @@ fn solutions_so_far(puzzle: Puzzle, search: Search) -> Solutions {
   Map.of(search.counts(), count => (plain.set_of(puzzle, count.example), count.solutions))
 }
 
-fn last_line(puzzle: Puzzle, piece_count: PieceCount, search: Search) -> Text {
-  (fewest, squares) = (search.fewest_possible(), search.fewest_squares())
-  standing = answer.confirm(search.jams(), none, fewest, squares, search.is_complete(), piece_count)
-  report.counts([], standing, puzzle.stock).trim_end()
+fn last_line(puzzle: Puzzle, search: Search) -> Text {
+  report.counts([], answer.confirm(search).standing, puzzle.stock).trim_end()
 }
 
 // Time may run out after any round, so no count may ever be too high. Until it has found a jam of
@@ -47,7 +45,7 @@ fn check_counts(puzzle: Puzzle, piece_count: PieceCount, jams: [Jam]) {
       found = solutions_so_far(puzzle, search)
       expect Set.of(found.keys().map(set => set.sum())).size <= 1
       if found.keys().first() is some(set) {
-        line = last_line(puzzle, piece_count, search)
+        line = last_line(puzzle, search)
         plain.expect_true_of_count(line, set.sum(), jams[0].size, piece_count)
       }
 
@@ -147,7 +145,7 @@ test "its last line is true while it only knows of jams that have too many piece
   while not search.is_complete() and search.test_count() < 200_000 {
     search.run_round(100)
     listed = search.counts().first()?.example.size else continue
-    plain.expect_true_of_count(last_line(puzzle, :fewest, search), listed, best.size, :fewest)
+    plain.expect_true_of_count(last_line(puzzle, search), listed, best.size, :fewest)
   }
 }
 

@@ -86,7 +86,7 @@ fn check_against_sweep(tray: Tray) {
   fewest = fewest_by_sweep(tray)
   var search = Search.new(tray, stock_of("I2"), Goal.find(1), Tactics { regrower_count: 0 })
   while not search.is_complete() {
-    expect search.fewest_possible() <= (fewest else Int.max_value())
+    expect search.standing().fewest_possible <= (fewest else Int.max_value())
     search.run_round(2000)
   }
 

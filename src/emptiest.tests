@@ -1,6 +1,6 @@
 // Tests that no jam is emptier than the search says, on puzzles with invented shapes and trays.
 import random
-import ./answer
+import ./answer { Findings }
 import ./goal { Capacity, Goal }
 import ./grid { Tray }
 import ./plain { Jam, score }
@@ -52,15 +52,7 @@ fn check_search(
   var search =
     Search.new(puzzle.tray, puzzle.stock, Goal.find(capacity), Tactics { may_dive, regrower_count })
   loop {
-    (jams, rival) = (search.jams(), search.second_opinion())
-    standing = answer.confirm(
-      jams,
-      rival,
-      search.fewest_possible(),
-      search.fewest_squares(),
-      search.is_complete(),
-      :fewest,
-    )
+    Findings { jams, standing } = answer.confirm(search)
     conclusion = report.conclusion(standing, puzzle.stock)
     plain.expect_true(conclusion, first_score(jams), first_score(ties))
     if search.is_complete() { break }

@@ -4,7 +4,7 @@ import io
 import parallel
 import system
 import unix { Machine }
-import ./answer { Listing, Standing }
+import ./answer { Findings, Listing }
 import ./drawing { Drawing }
 import ./goal { Capacity, Goal, PieceCount }
 import ./grid { Direction, Tray }
@@ -13,6 +13,7 @@ import ./referee { Group }
 import ./report { Style }
 import ./search { Count, Search }
 import ./shape { Turning }
+import ./standing { Standing }
 import ./stock { Stock }
 
 // Finds sparse packings of pieces in which nothing can slide.
@@ -220,11 +221,18 @@ fn with_conclusion(answers: [Text], standing: Standing, stock: Stock) -> Text {
   answers.map(text => text + "\n").join("") + report.conclusion(standing, stock) + "\n"
 }
 
-fn run_search(edit search: Search, start: MonotonicTime, time: Duration, prints_stats: Bool) {
+// The time limit runs from the start of setting up, and is looked at between rounds.
+fn run_search(tray: Tray, stock: Stock, goal: Goal, time: Duration, prints_stats: Bool) -> Search {
+  claim result.goal == goal
+
+  start = Clock.monotonic()
+  var search = Search.new(tray, stock, goal)
   while not search.is_complete() and Clock.monotonic() - start < time { search.run_round() }
   if prints_stats {
     io.print_error(report.speed(search.test_count(), Clock.monotonic() - start))
   }
+
+  search
 }
 
 fn status_of(standing: Standing) -> Status {
@@ -244,26 +252,17 @@ fn find(
   options: FindOptions,
   style: Style,
 ) -> Outcome {
-  claim any answer.confirm(checked, _, _, _, _, _) returned standing {
+  claim any answer.confirm(_) returned findings {
     (if piece_count is :exactly(wanted) {
-      every jam in checked { jam.size == wanted }
+      every jam in findings.jams { jam.size == wanted }
     })
-      and standing.piece_count == piece_count
-      and shows_answers(result, checked, standing, tray, stock, style)
+      and findings.standing.piece_count == piece_count
+      and shows_answers(result, findings.jams, findings.standing, tray, stock, style)
   }
 
-  claim before answer.confirm(_, other, fewest, squares, is_complete, _) {
-    (last Search.second_opinion returned score and score == other)
-      and last Search.fewest_possible returned fewest
-      and last Search.fewest_squares returned squares
-      and last Search.is_complete returned is_complete
-  }
-
-  start = Clock.monotonic()
-  var search = Search.new(tray, stock, Goal.find(options.show, piece_count))
-  run_search(edit search, start, options.time, options.stats)
-
-  jams = search.jams()
+  goal = Goal.find(options.show, piece_count)
+  Findings { jams, standing } =
+    answer.confirm(run_search(tray, stock, goal, options.time, options.stats))
   var answers = List<Text>()
   for i, pieces in jams {
     invariant answers.size == i
@@ -272,15 +271,6 @@ fn find(
     answers.push(report.found(answer.certify(tray, stock, pieces), proof_only(stock), style))
   }
 
-  rival = search.second_opinion()
-  standing = answer.confirm(
-    jams,
-    rival,
-    search.fewest_possible(),
-    search.fewest_squares(),
-    search.is_complete(),
-    piece_count,
-  )
   Outcome { text: with_conclusion(answers, standing, stock), status: status_of(standing) }
 }
 
@@ -316,33 +306,15 @@ spec fn lists(
 }
 
 fn count(tray: Tray, stock: Stock, piece_count: PieceCount, options: CountOptions) -> Outcome {
-  claim any answer.confirm(_, _, _, _, _, _) returned standing {
-    standing.piece_count == piece_count
+  claim any answer.confirm(_) returned findings {
+    findings.standing.piece_count == piece_count
       and any Search.counts(_) returned counts {
-        shows_counts(result, counts, standing, tray, stock)
+        shows_counts(result, counts, findings.standing, tray, stock)
       }
   }
 
-  claim before answer.confirm(_, other, fewest, squares, is_complete, _) {
-    (last Search.second_opinion returned score and score == other)
-      and last Search.fewest_possible returned fewest
-      and last Search.fewest_squares returned squares
-      and last Search.is_complete returned is_complete
-  }
-
-  start = Clock.monotonic()
-  var search = Search.new(tray, stock, Goal.count(piece_count))
-  run_search(edit search, start, options.time, options.stats)
-
-  rival = search.second_opinion()
-  standing = answer.confirm(
-    search.jams(),
-    rival,
-    search.fewest_possible(),
-    search.fewest_squares(),
-    search.is_complete(),
-    piece_count,
-  )
+  search = run_search(tray, stock, Goal.count(piece_count), options.time, options.stats)
+  standing = answer.confirm(search).standing
   counts = search.counts()
   listings = parallel.map(counts, found => answer.certify_set(tray, stock, standing, found))
   prove listings.size == counts.size

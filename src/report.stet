@@ -1,10 +1,11 @@
 // Words the program's results.
-import ./answer { Listing, Standing }
+import ./answer { Listing }
 import ./drawing { Drawing, describe_square, tell_apart }
 import ./grid { Direction }
 import ./layout { Layout }
 import ./picture
 import ./referee { Group }
+import ./standing { Standing }
 import ./stock { Shortage, Stock }
 
 part report_spec

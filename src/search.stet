@@ -13,6 +13,7 @@ import ./goal { Goal, PieceCount, Score }
 import ./grid { Extent, Square, Tray }
 import ./layout { Piece }
 import ./regrow { Regrower }
+import ./standing { Standing }
 import ./stock { Stock }
 import ./symmetry { Symmetry }
 
@@ -36,6 +37,7 @@ const second_opinion_tests = 5000
 type Exhaustive = divers(Crew) | explorers(Team)
 
 pub type Search {
+  pub readonly goal: Goal,
   floor: Extent,  // in the tray as it was given. The rest of the search only sees this part.
   catalog: Catalog,
   symmetry: Symmetry,
@@ -56,6 +58,8 @@ pub data Tactics {
 }
 
 pub fn Search.new(tray: Tray, stock: Stock, goal: Goal, tactics: Tactics = Tactics {}) -> Search {
+  claim result.goal == goal
+
   catalog = Catalog.new(tray.trimmed(), stock)
   symmetry = Symmetry.of(catalog, stock, goal.is_counting())
   exhaustive: Exhaustive = if tactics.may_dive and Atlas.of(catalog) is some(atlas) {
@@ -66,6 +70,7 @@ pub fn Search.new(tray: Tray, stock: Stock, goal: Goal, tactics: Tactics = Tacti
 
   least = least_score(catalog, goal.piece_count)
   Search {
+    goal,
     floor: tray.floor_extent(),
     catalog,
     symmetry,
@@ -118,22 +123,33 @@ pub fn Search.counts(self) -> List<Count> {
   })
 }
 
-// No jam has fewer pieces than this.
-pub fn Search.fewest_possible(self) -> Int {
+pub fn Search.standing(self) -> Standing {
+  claim result.piece_count == @goal.piece_count and result.is_complete == @is_complete()
+  claim result.fewest_possible == @fewest_possible() and result.fewest_squares == @fewest_squares()
+
+  Standing {
+    piece_count: @goal.piece_count,
+    best: @gallery.best,
+    fewest_possible: @fewest_possible(),
+    fewest_squares: @fewest_squares(),
+    is_complete: @is_complete(),
+  }
+}
+
+fn Search.fewest_possible(self) -> Int {
   match @exhaustive {
     :divers(crew) => crew.fewest_possible()
     :explorers(team) => team.fewest_possible
   }
 }
 
-// No jam covers fewer squares than this. The stock only says so for an exact number of pieces.
-pub fn Search.fewest_squares(self) -> Int { @least?.squares else 0 }
+// The stock only sets a bound on the squares for an exact number of pieces.
+fn Search.fewest_squares(self) -> Int { @least?.squares else 0 }
 
 // Is it certain that no jam is emptier than those that were found, or when counting, that none
 // has been left out?
 pub fn Search.is_complete(self) -> Bool {
-  if @gallery.goal.piece_count is :exactly(_)
-      and not (@least is some(least) and @gallery.wants(least)) {
+  if @goal.piece_count is :exactly(_) and not (@least is some(least) and @gallery.wants(least)) {
     return true
   }
 
@@ -181,7 +197,7 @@ pub fn Search.run_round(edit self, round_size: Int = default_round_size) {
 // search, except while that's likely to finish soon. They can't count jams, so once a count has
 // one with the right number of pieces, they get no more.
 fn Search.rounds_to_regrow(self, round_size: Int) -> Int {
-  if @gallery.goal.is_counting() and @gallery.best?.pieces == @fewest_possible() { return 0 }
+  if @goal.is_counting() and @gallery.best?.pieces == @fewest_possible() { return 0 }
 
   match @exhaustive {
     :explorers(team) => team.round_count
