@@ -4,6 +4,7 @@ import random
 import ./catalog { Catalog, Placement }
 import ./goal { PieceCount, Score }
 import ./grid { Extent }
+import ./pace { Stint }
 import ./position { Position }
 
 // How many layouts to keep, and how to choose them. A layout's cost rises with its needs and with
@@ -53,7 +54,7 @@ pub fn Beam.new(start_size: Size, taste: Taste, piece_count: PieceCount, worst: 
   Beam { taste, piece_count, worst, start_size }
 }
 
-// Lists the shoots of one sprout. If the position's work reaches the limit first, the next step
+// Lists the shoots of one sprout. If it has to pause first, the next step
 // goes on from there. Only the beam may change the position between steps. Once the result is
 // jammed, the position holds the jam.
 pub fn Beam.step(
@@ -61,10 +62,10 @@ pub fn Beam.step(
   catalog: Catalog,
   edit position: Position,
   edit rng: random.Rng,
-  work_limit: Int,
+  stint: Stint,
 ) -> Progress {
   sprout = @sprouts[@expanded]
-  if @stage is :moving and not @move_to(catalog, edit position, sprout.node, work_limit) {
+  if @stage is :moving and not @move_to(catalog, edit position, sprout.node, stint) {
     return :growing
   }
 
@@ -82,11 +83,11 @@ pub fn Beam.step(
     }
   }
 
-  @scan(catalog, edit position, work_limit)
+  @scan(catalog, edit position, stint)
   :trying(first) = @stage else return :growing
   way_count = @ways.size
   for i in first..way_count {
-    if position.work(catalog) >= work_limit {
+    if stint.must_pause(position.effort(catalog)) {
       @stage = :trying(i)
       return :growing
     }
@@ -122,8 +123,8 @@ pub fn Beam.step(
 }
 
 // Looks for some ways to go on from a jam that has too few pieces.
-fn Beam.scan(edit self, catalog: Catalog, edit position: Position, work_limit: Int) {
-  while @stage is :scanning(from, has_wrapped) and position.work(catalog) < work_limit {
+fn Beam.scan(edit self, catalog: Catalog, edit position: Position, stint: Stint) {
+  while @stage is :scanning(from, has_wrapped) and not stint.must_pause(position.effort(catalog)) {
     more = position.list_extensions(catalog, from, edit @ways)
     @stage = if not @ways.is_empty() or (more is none and has_wrapped) {
       :trying(0)
@@ -154,13 +155,13 @@ fn Beam.cost(self, position: Position, extent: Extent) -> Int {
 }
 
 // Neighbors in the beam tend to share most of their pieces, which stay where they are. Returns
-// whether it got there within the limit.
+// whether it got there before it had to pause.
 fn Beam.move_to(
   edit self,
   catalog: Catalog,
   edit position: Position,
   target: Size,
-  work_limit: Int,
+  stint: Stint,
 ) -> Bool {
   var missing = List<Size>(), node = target
   while @path.get(@depth - missing.size) != node {
@@ -170,9 +171,9 @@ fn Beam.move_to(
 
   shared = @depth - missing.size
   @path.truncate(shared + 1)
-  if not position.pop_to(catalog, @start_size + shared, work_limit) { return false }
+  if not position.pop_to(catalog, @start_size + shared, stint) { return false }
   for next in reverse missing {
-    if position.work(catalog) >= work_limit { return false }
+    if stint.must_pause(position.effort(catalog)) { return false }
     @path.push(next)
     position.push(catalog, @nodes[next].piece)
   }

@@ -1,20 +1,27 @@
 import ./grid { Square, Tray }
+import ./pace { Effort }
 import ./samples { Puzzle, stock_of }
 
 const taste = Taste { width: 3, need_weight: 8, separate_weight: 8, span_weight: 1, noise: 16 }
 
-// Returns how a beam ends, if each step may do so much work.
+// A beam's step only looks at the words of its stint.
+fn stint_of(words: Int, catalog: Catalog, position: Position) -> Stint {
+  start = position.effort(catalog)
+  Stint { end: Effort { ..start, words: start.words + words } }
+}
+
+// Returns how a beam ends, if each step may visit so many words.
 fn grown(
   puzzle: Puzzle,
   seed: Int,
   piece_count: PieceCount,
-  work: Int,
+  words: Int,
 ) -> (Progress, List<Placement>) {
   catalog = Catalog.new(puzzle.tray, puzzle.stock)
   var position = Position.new(catalog), rng = random.new(seed)
   var beam = Beam.new(0, taste, piece_count, Score { pieces: 2, squares: Int.max_value() })
   loop {
-    progress = beam.step(catalog, edit position, edit rng, position.work(catalog) + work)
+    progress = beam.step(catalog, edit position, edit rng, stint_of(words, catalog, position))
     if progress is not :growing { return (progress, position.pieces) }
   }
 }
@@ -33,7 +40,7 @@ test "it wraps around to find extensions that are several batches away" {
   var position = Position.new(catalog), beam = Beam.new(0, taste, :exactly(2), none)
   beam.stage = :scanning(catalog.placement_at(Square { row: 20, column: 0 }, 0), false)
   while beam.stage is :scanning(_, _) {
-    beam.scan(catalog, edit position, position.work(catalog) + 1)
+    beam.scan(catalog, edit position, stint_of(1, catalog, position))
   }
 
   expect beam.ways.first() == catalog.openings.first()

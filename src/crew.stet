@@ -11,13 +11,13 @@ import ./gallery { Gallery }
 import ./goal { PieceCount, Score }
 import ./ladder { Ladder }
 import ./memo { Memo }
+import ./pace
 import ./room
 import ./span { Span }
 import ./survey { Survey }
 import ./symmetry { Symmetry }
 
 const worker_count = 12
-const first_round_size = 500
 
 // There are dead ends around every jam, so a count's memos would grow with its solutions. They stop
 // once it has reached this many jams.
@@ -92,9 +92,8 @@ fn Crew.speed(self) -> Int {
 }
 
 // Returns how many tests a regrower would have made in the time that the divers have had.
-pub fn Crew.work(self) -> Int { @test_count() / @speed() }
+pub fn Crew.scaled_test_count(self) -> Int { @test_count() / @speed() }
 
-// Each worker does up to about this much work.
 pub fn Crew.run_round(
   edit self,
   catalog: Catalog,
@@ -105,8 +104,7 @@ pub fn Crew.run_round(
   if @is_idle() { @start_pass(catalog, gallery) }
   if @is_complete { return }
 
-  // Rounds start short, so that a small search is shared out soon and stops soon after a find.
-  tests = @speed() * min(round_size, first_round_size + @work() / 200)
+  tests = pace.diver_tests(round_size, @speed(), @test_count())
   bound = @bound(gallery)
   has_many_jams = @workers.sum(worker => worker.counted) >= many_jams
   if has_many_jams { @memo.stop_growing() }
@@ -138,7 +136,7 @@ pub fn Crew.run_round(
 
   if @is_idle() {
     @ladder.raise(min(@piece_limit + 1, gallery.best?.pieces else Int.max_value()))
-    @ladder.note_work(@test_count() - @tests_before_pass)
+    @ladder.note_tests(@test_count() - @tests_before_pass)
   }
 
   // A higher limit is no use if this pass has found a jam, or was never held back by its own.

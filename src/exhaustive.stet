@@ -4,6 +4,7 @@
 import ./catalog { Catalog, Placement }
 import ./gallery { Gallery }
 import ./goal { PieceCount, Score }
+import ./pace { Allowance, Stint }
 import ./position { Position }
 import ./room { Room }
 import ./span { Crossings, Quota, Span }
@@ -52,19 +53,17 @@ fn Explorer.new(
 
 fn Explorer.is_done(self) -> Bool { @frames.is_empty() }
 
-// Goes on until it's done, or has made about this many more shift-and-intersect tests, or fewer if
-// they're slow. Returns how many it made.
+// Works for one round, or until it's done. Returns how many shift-and-intersect tests it made.
 fn Explorer.run(
   edit self,
   catalog: Catalog,
   symmetry: Symmetry,
   edit gallery: Gallery,
-  tests: Int,
+  round_size: Int,
 ) -> Int {
-  (before, work_limit) = (@position.test_count(), @position.work_limit(catalog, tests))
-  while not @frames.is_empty()
-      and @position.test_count() - before < tests
-      and @position.work(catalog) < work_limit {
+  before = @position.effort(catalog)
+  stint = Stint.new(before, round_size)
+  while not @is_done() and not stint.is_over(@position.effort(catalog)) {
     edit frame = @frames[@frames.size - 1]
     if frame.next == frame.end {
       @ways.truncate(frame.start)
@@ -138,7 +137,7 @@ fn Explorer.run(
     @retreat(catalog, symmetry)
   }
 
-  @position.test_count() - before
+  @position.test_count() - before.tests
 }
 
 // Hands over half of the untried ways that are nearest the empty tray, since those are likely to be
@@ -190,9 +189,6 @@ inline fn Explorer.rule_out(edit self, catalog: Catalog, symmetry: Symmetry, way
 
 const explorer_count = 12
 
-// Splitting an explorer copies it, so a round stops doing that after about this many words.
-const max_copied = 1 << 23
-
 pub type Team {
   span: Span,
   explorers: List<Explorer> = [],
@@ -207,7 +203,6 @@ pub fn Team.new(catalog: Catalog, piece_count: PieceCount) -> Team {
   Team { span: Span.new(catalog), fewest_possible: piece_count.least() }
 }
 
-// Each explorer makes about this many tests.
 pub fn Team.run_round(
   edit self,
   catalog: Catalog,
@@ -228,12 +223,12 @@ pub fn Team.run_round(
   if @explorers.is_empty() { @finish_level(gallery) } else { @share_work(catalog) }
 }
 
-// Skips any numbers of pieces that are too few to stretch across the tray. There may be millions,
-// so it only tries so many.
-fn Team.start_level(edit self, catalog: Catalog, piece_count: PieceCount, tries: Int) {
-  first = @fewest_possible
+// Skips any numbers of pieces that are too few to stretch across the tray. That may take more
+// than one round.
+fn Team.start_level(edit self, catalog: Catalog, piece_count: PieceCount, round_size: Int) {
+  var allowance = Allowance.new(round_size)
   while @fewest_possible <= piece_count.most(catalog.most_pieces) {
-    if @fewest_possible - first == tries { return }
+    if not allowance.buy(pace.quota_price) { return }
     if @span.quota(@fewest_possible) is some(quota) {
       is_crowded = room.is_crowded(catalog, piece_count)
       @explorers.push(Explorer.new(catalog, @fewest_possible, is_crowded, quota))
@@ -249,7 +244,7 @@ fn Team.start_level(edit self, catalog: Catalog, piece_count: PieceCount, tries:
 // The oldest explorers tend to have the most left to do, so they're split first.
 fn Team.share_work(edit self, catalog: Catalog) {
   var i = 0, copied = 0
-  while i < @explorers.size < explorer_count and copied < max_copied {
+  while i < @explorers.size < explorer_count and copied < pace.max_copied_words {
     if @explorers[i].split(catalog) is some(other) {
       copied += @explorers[i].position.bulk() + @explorers[i].ways.size
       @explorers.push(other)

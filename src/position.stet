@@ -7,6 +7,7 @@ import ./bits { Bits, Stencil, Word }
 import ./blocking { Graph }
 import ./catalog { Catalog, Placement, least_squares }
 import ./grid { Direction }
+import ./pace { Effort, Stint }
 import ./room { Room }
 
 data Need { piece: Placement, direction: Direction }
@@ -30,16 +31,6 @@ pub type Outlook =
 // A large tray has too many extensions to list them all at every depth.
 const extension_batch = 64
 
-// They may be far apart, so a batch also ends after about this many tests.
-const extension_tests = 65_536
-
-// A worker's turn ends early if its tests average more work than this. They seldom do, unless the
-// tray, the stock or the shapes are huge.
-const work_per_test = 300
-
-// The work of a step that visits no stencil.
-const small_step = 16
-
 pub type Position {
   pub readonly pieces: List<Placement> = [],
   pub readonly covered: Int = 0,  // squares
@@ -54,7 +45,7 @@ pub type Position {
   checkpoints: List<Checkpoint> = [],
   graph: Graph,
   front_tests: Int = 0,
-  other_work: Int = 0,                      // that doesn't go with a test
+  other_words: Int = 0,                     // that it has visited without making a test
   pub readonly culprit: Placement? = none,  // what couldn't be stopped at the last dead end
 
   // These are scratch space for `branch`, which leaves `claimed` empty.
@@ -77,15 +68,8 @@ pub fn Position.new(catalog: Catalog) -> Position {
 // Returns how many shift-and-intersect tests have been made.
 pub fn Position.test_count(self) -> Int { @front_tests + @graph.test_count }
 
-// Returns roughly how many words it has visited, which says more about time than the tests do. Each
-// test may come with a walk over a stencil.
-pub inline fn Position.work(self, catalog: Catalog) -> Int {
-  @test_count() * (small_step + catalog.longest_stencil) + @other_work
-}
-
-// Returns the work at which to stop, in a turn that begins now and is meant to have so many tests.
-pub fn Position.work_limit(self, catalog: Catalog, tests: Int) -> Int {
-  @work(catalog) + work_per_test * tests
+pub inline fn Position.effort(self, catalog: Catalog) -> Effort {
+  Effort.of(@test_count(), catalog.longest_stencil, @other_words)
 }
 
 // Returns roughly how many words it takes to copy it.
@@ -182,7 +166,7 @@ pub simd fn Position.pop(edit self, catalog: Catalog) {
   if @remaining[pattern.kind] == 0 { @toggle_sold_out(catalog, pattern.kind, -1) }
   @remaining[pattern.kind] += 1
   catalog.toggle(piece, edit @board)
-  @other_work += @needs.size + @trail.size - checkpoint.trail_size
+  @other_words += @needs.size + @trail.size - checkpoint.trail_size
   @needs.truncate(checkpoint.needs_size)
   for met in @met[checkpoint.met_size..] { @needs.insert(met.index, met.need) }
   @met.truncate(checkpoint.met_size)
@@ -190,10 +174,10 @@ pub simd fn Position.pop(edit self, catalog: Catalog) {
   @trail.truncate(checkpoint.trail_size)
 }
 
-// Takes back pieces until so many are left, and returns whether it did within the limit on work.
-pub fn Position.pop_to(edit self, catalog: Catalog, size: Size, work_limit: Int) -> Bool {
+// Takes back pieces until so many are left, and returns whether it did before it had to pause.
+pub fn Position.pop_to(edit self, catalog: Catalog, size: Size, stint: Stint) -> Bool {
   while @pieces.size > size {
-    if @work(catalog) >= work_limit { return false }
+    if stint.must_pause(@effort(catalog)) { return false }
     @pop(catalog)
   }
 
@@ -207,7 +191,7 @@ pub fn Position.forbid(edit self, placement: Placement) {
   }
 
   @allowed.remove(placement)
-  @other_work += small_step
+  @other_words += pace.words_per_small_step
 }
 
 inline fn Position.forbid_all(edit self, stencil: Stencil, base: Int) {
@@ -257,10 +241,10 @@ pub fn Position.list_extensions(
   from: Placement,
   edit ways: List<Placement>,
 ) -> Placement? {
-  (start, test_limit) = (ways.size, @front_tests + extension_tests)
+  (start, test_limit) = (ways.size, @front_tests + pace.max_extension_tests)
   for index in from >> 6..@allowed.words.size {
     if ways.size - start >= extension_batch or @front_tests >= test_limit { return 64 * index }
-    @other_work += 1
+    @other_words += 1
     @front_tests += @open_word(index).count_ones()
     bits.each_bit(index, @open_word(index), way => {
       if catalog.is_blocked(way, catalog.opening_direction, @board) { ways.push(way) }
@@ -368,7 +352,7 @@ inline fn Position.clear_claims(edit self, catalog: Catalog) {
 }
 
 fn Position.forbid_unclaimed(edit self) {
-  @other_work += @allowed.words.size
+  @other_words += @allowed.words.size
   for index, edit word in @allowed.words {
     if word == @claimed.words[index] { continue }
     @trail.push(Word { index, bits: word })

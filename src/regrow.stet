@@ -8,10 +8,11 @@ import ./beam { Beam, Taste }
 import ./catalog { Catalog, Placement }
 import ./gallery { Gallery }
 import ./goal { Score }
+import ./pace { Stint }
 import ./position { Position }
 import ./symmetry { Symmetry }
 
-// The layout that an attempt starts from. A large one takes several turns to lay out.
+// The layout that an attempt starts from. A large one takes several rounds to lay out.
 data Start {
   pieces: List<Placement> = [],
   forbidden: Placement? = none,
@@ -28,33 +29,32 @@ pub type Regrower {
   start: Start? = none,    // of the attempt, until the position holds it
   is_fresh: Bool = false,  // the attempt started from an empty tray
   fresh_count: Int = 0,
-  fresh_tests: Int = 0,  // the work that has gone into such attempts
+  fresh_tests: Int = 0,  // that have gone into such attempts
 }
 
 pub fn Regrower.new(catalog: Catalog, seed: Int) -> Regrower {
   Regrower { rng: random.new(seed), position: Position.new(catalog) }
 }
 
-// Makes about this many shift-and-intersect tests, or fewer if they're slow, and returns how many
-// it made.
+// Works for one round, and returns how many shift-and-intersect tests it made.
 pub fn Regrower.run(
   edit self,
   catalog: Catalog,
   symmetry: Symmetry,
   edit gallery: Gallery,
-  tests: Int,
+  round_size: Int,
 ) -> Int {
-  (before, work_limit) = (@position.test_count(), @position.work_limit(catalog, tests))
-  var steps = 0  // These count too, since a step may have nothing to test.
-  while @position.test_count() - before + steps < tests and @position.work(catalog) < work_limit {
+  start = @position.effort(catalog)
+  var stint = Stint.new(start, round_size)
+  while not stint.is_over(@position.effort(catalog)) {
     step_start = @position.test_count()
-    if @start is none { @step(catalog, symmetry, edit gallery, work_limit) }
-    @lay_out_start(catalog, work_limit)
+    if @start is none { @step(catalog, symmetry, edit gallery, stint) }
+    @lay_out_start(catalog, stint)
     if @is_fresh { @fresh_tests += @position.test_count() - step_start }
-    steps += 1
+    stint.count_step()
   }
 
-  @position.test_count() - before
+  @position.test_count() - start.tests
 }
 
 fn Regrower.step(
@@ -62,10 +62,10 @@ fn Regrower.step(
   catalog: Catalog,
   symmetry: Symmetry,
   edit gallery: Gallery,
-  work_limit: Int,
+  stint: Stint,
 ) {
   if edit @attempt is some(beam) {
-    match beam.step(catalog, edit @position, edit @rng, work_limit) {
+    match beam.step(catalog, edit @position, edit @rng, stint) {
       :growing => return
       :jammed => {
         @current = @position.pieces
@@ -87,7 +87,7 @@ fn Regrower.step(
   @start_attempt(catalog, gallery)
 }
 
-// No one taste suits every stock, so each attempt has its own. Half of the work goes into fresh
+// No one taste suits every stock, so each attempt has its own. Half of the tests go into fresh
 // starts, with ever wider beams.
 fn Regrower.start_attempt(edit self, catalog: Catalog, gallery: Gallery) {
   piece_count = gallery.goal.piece_count
@@ -125,14 +125,14 @@ fn Regrower.start_attempt(edit self, catalog: Catalog, gallery: Gallery) {
   @start = start
 }
 
-// Brings the position as near to the attempt's start as the limit on work allows.
-fn Regrower.lay_out_start(edit self, catalog: Catalog, work_limit: Int) {
+// Brings the position as near to the attempt's start as the stint allows.
+fn Regrower.lay_out_start(edit self, catalog: Catalog, stint: Stint) {
   edit start = @start else return
-  start.is_cleared = start.is_cleared or @position.pop_to(catalog, 0, work_limit)
+  start.is_cleared = start.is_cleared or @position.pop_to(catalog, 0, stint)
   if not start.is_cleared { return }
 
   for piece in start.pieces[@position.pieces.size..] {
-    if @position.work(catalog) >= work_limit { return }
+    if stint.must_pause(@position.effort(catalog)) { return }
     @position.push(catalog, piece)
   }
 

@@ -4,6 +4,7 @@
 //
 // In a round, each of a fixed number of workers does a fixed amount of work, on any core. They only
 // share what they've found between rounds, so the results don't depend on the number of cores.
+// pace.stet says how much that is.
 import ./atlas { Atlas }
 import ./catalog { Catalog, Placement, least_squares }
 import ./crew { Crew }
@@ -12,22 +13,18 @@ import ./gallery { Gallery }
 import ./goal { Goal, PieceCount, Score }
 import ./grid { Extent, Square, Tray }
 import ./layout { Piece }
+import ./pace { default_round_size }
 import ./regrow { Regrower }
 import ./standing { Standing }
 import ./stock { Stock }
 import ./symmetry { Symmetry }
 
-// How many shift-and-intersect tests each worker makes in a round. This is usually about a
-// millisecond's work. The time limit is only looked at between rounds, so any loop that grows with
-// the tray, the stock or the jam has to count toward `Position.work`, and be able to stop partway.
-const default_round_size = 30_000
-
-// Divers have this many rounds' work before any regrowers start, which is enough for most small
+// Divers have this many rounds' tests before any regrowers start, which is enough for most small
 // trays.
 const head_start = 10
 
 // While a known jam has nearly as few pieces as the divers have got to, the regrowers' share grows
-// slowly. It's half of the usual one after this many rounds' work, which takes a few seconds.
+// slowly. It's half of the usual one after this many rounds' tests, which takes a few seconds.
 const patient_rounds = 1000
 
 // This many tests are usually enough to beat a wrong answer in a small tray.
@@ -202,7 +199,7 @@ fn Search.rounds_to_regrow(self, round_size: Int) -> Int {
   match @exhaustive {
     :explorers(team) => team.round_count
     :divers(crew) => {
-      rounds = crew.work() / (round_size * @regrower_count)
+      rounds = crew.scaled_test_count() / (round_size * @regrower_count)
       is_near = @gallery.best is some(best) and best.pieces - crew.piece_limit < 5
       if is_near { rounds * rounds / (rounds + patient_rounds) } else { rounds - head_start }
     }

@@ -12,6 +12,7 @@ import ./diver { Band, Diver, Rules }
 import ./grid { Direction, Extent }
 import ./ladder { Ladder }
 import ./memo { Memo }
+import ./pace { Allowance }
 import ./slabs { Sets }
 import ./symmetry { Symmetry }
 
@@ -28,8 +29,8 @@ data Side {
   piece_limit: Int = 0,
   fewest_found: Int? = none,
   tests_before_pass: Int = 0,
-  test_limit: Int = 0,  // for its diver, from all of its turns so far
-  turn_count: Int = 0,
+  allowance: Allowance = Allowance.new(0),
+  round_count: Int = 0,
   diver: Diver = Diver.new(),
   news: List<Finding> = [],
 }
@@ -51,26 +52,18 @@ pub fn Survey.new(catalog: Catalog, symmetry: Symmetry) -> Survey {
 
 // Makes about this many tests, along each wall in turn.
 pub fn Survey.run(edit self, catalog: Catalog, atlas: Atlas, tests: Int) {
-  edit side = @sides.min_by(side => side.turn_count) else return
-  side.turn_count += 1
-  side.test_limit += tests
+  edit side = @sides.min_by(side => side.round_count) else return
+  side.round_count += 1
+  side.allowance.add(tests)
   (rules, memo) = (Rules { quota: none }, Memo.new())
-  while side.diver.test_count < side.test_limit and not side.is_finished(catalog, @floor) {
+  while side.allowance.tests > 0 and not side.is_finished(catalog, @floor) {
     if side.empty_band.slabs.is_empty() {
-      // With many spots this takes several turns' time, which it has to save up first.
-      if side.test_limit - side.diver.test_count < 2 * atlas.spots.size { return }
-      side.test_limit -= 2 * atlas.spots.size
+      if not side.allowance.buy(pace.band_price(atlas.spots.size)) { return }
       side.empty_band = empty_band(atlas, side.wall, gap_beyond(@floor, side.wall, side.depth))
     }
 
     if side.diver.is_done() { side.start_pass(atlas) }
-    if side.diver.run(atlas, rules, memo, side.test_limit) {
-      count = side.diver.spots().size
-      side.fewest_found = count
-      side.diver.bound = cost_limit(count - 1)
-      if count == side.ladder.fewest_possible { side.diver.stop() }
-    }
-
+    side.dive(atlas, rules, memo)
     if side.diver.is_done() { side.finish_pass() }
   }
 }
@@ -156,13 +149,26 @@ fn Side.start_pass(edit self, atlas: Atlas) {
   @diver.start(atlas, @empty_band.slabs, Int(@wall), other_walls_count: false)
 }
 
+// Goes on until the allowance is spent, or the diver is done or has found a layout.
+fn Side.dive(edit self, atlas: Atlas, rules: Rules, memo: Memo) {
+  before = @diver.test_count
+  is_settled = @diver.run(atlas, rules, memo, before + @allowance.tests)
+  @allowance.spend(@diver.test_count - before)
+  if not is_settled { return }
+
+  count = @diver.spots().size
+  @fewest_found = count
+  @diver.bound = cost_limit(count - 1)
+  if count == @ladder.fewest_possible { @diver.stop() }
+}
+
 // A deeper band takes no fewer pieces.
 fn Side.finish_pass(edit self) {
   count = @fewest_found else (@piece_limit + 1)
   if count > @ladder.fewest_possible { @news.push(Finding { depth: @depth, count }) }
   if @fewest_found.take() is none {
     @ladder.raise(count)
-    @ladder.note_work(@diver.test_count - @tests_before_pass)
+    @ladder.note_tests(@diver.test_count - @tests_before_pass)
   } else {
     @ladder = Ladder.from(count)
     @depth += 1
