@@ -8,7 +8,6 @@
 import ./atlas { Atlas }
 import ./catalog { Catalog, Placement, least_squares }
 import ./crew { Crew }
-import ./exhaustive { Team }
 import ./gallery { Gallery }
 import ./goal { Goal, PieceCount, Score }
 import ./grid { Extent, Square, Tray }
@@ -18,6 +17,7 @@ import ./regrow { Regrower }
 import ./standing { Standing }
 import ./stock { Stock }
 import ./symmetry { Symmetry }
+import ./team { Team }
 
 // Divers have this many rounds' tests before any regrowers start, which is enough for most small
 // trays.

@@ -1,13 +1,12 @@
-// The exhaustive search of a tray of any size. A team of explorers tries every way to jam it with
-// one piece, then with two and so on, depth first. If the gallery wants an exact number, they try
-// just that, and go on adding pieces to any jam that has fewer.
+// Tries every way to jam a tray of any size with some number of pieces, depth first. It goes on
+// adding pieces to any jam that has fewer.
 import ./catalog { Catalog, Placement }
 import ./gallery { Gallery }
-import ./goal { PieceCount, Score }
-import ./pace { Allowance, Stint }
+import ./goal { Score }
+import ./pace { Stint }
 import ./position { Position }
 import ./room { Room }
-import ./span { Crossings, Quota, Span }
+import ./span { Crossings, Quota }
 import ./symmetry { Symmetry }
 
 // The ways on from one position are ways[start..], and those in next..end are still to be tried.
@@ -22,7 +21,7 @@ data Frame {
 
 // It keeps its own stack, so that it can stop at any point and go on later. There's a frame for the
 // empty tray, and one for each piece in the position.
-type Explorer {
+pub type Explorer {
   piece_limit: Int,
   is_crowded: Bool,  // it's after exactly that many pieces, and they'd cover much of the tray
   quota: Quota,
@@ -30,11 +29,11 @@ type Explorer {
   crossings: Crossings,
   ways: List<Placement>,
   frames: List<Frame>,
-  reached_limit: Bool = false,  // if not, more pieces wouldn't help
+  pub readonly reached_limit: Bool = false,  // if not, more pieces wouldn't help
 }
 
 // It only offers the gallery jams that have as many pieces as the limit.
-fn Explorer.new(
+pub fn Explorer.new(
   catalog: Catalog,
   piece_limit: Int,
   is_crowded: Bool,
@@ -51,10 +50,10 @@ fn Explorer.new(
   }
 }
 
-fn Explorer.is_done(self) -> Bool { @frames.is_empty() }
+pub fn Explorer.is_done(self) -> Bool { @frames.is_empty() }
 
 // Works for one round, or until it's done. Returns how many shift-and-intersect tests it made.
-fn Explorer.run(
+pub fn Explorer.run(
   edit self,
   catalog: Catalog,
   symmetry: Symmetry,
@@ -140,9 +139,12 @@ fn Explorer.run(
   @position.test_count() - before.tests
 }
 
+// Returns roughly how many words it takes to copy it.
+pub fn Explorer.bulk(self) -> Int { @position.bulk() + @ways.size }
+
 // Hands over half of the untried ways that are nearest the empty tray, since those are likely to be
 // the most work. Returns none if that would leave it nothing to do.
-fn Explorer.split(edit self, catalog: Catalog) -> Explorer? {
+pub fn Explorer.split(edit self, catalog: Catalog) -> Explorer? {
   depth = try @frames.find_where(frame => frame.next < frame.end)
   Frame { start, next, own, end, .. } = @frames[depth]
   untried = max(next, own)
@@ -184,81 +186,5 @@ inline fn Explorer.rule_out(edit self, catalog: Catalog, symmetry: Symmetry, way
     for image in symmetry.images(catalog, way) { @position.forbid(image) }
   } else {
     @position.forbid(way)
-  }
-}
-
-const explorer_count = 12
-
-pub type Team {
-  span: Span,
-  explorers: List<Explorer> = [],
-  reached_limit: Bool = false,        // by any explorer, at this number of pieces
-  pub readonly fewest_possible: Int,  // no jam that's wanted has fewer pieces
-  pub readonly is_complete: Bool = false,
-  pub readonly test_count: Int = 0,
-  pub readonly round_count: Int = 0,
-}
-
-pub fn Team.new(catalog: Catalog, piece_count: PieceCount) -> Team {
-  Team { span: Span.new(catalog), fewest_possible: piece_count.least() }
-}
-
-pub fn Team.run_round(
-  edit self,
-  catalog: Catalog,
-  symmetry: Symmetry,
-  edit gallery: Gallery,
-  round_size: Int,
-) {
-  if @explorers.is_empty() { @start_level(catalog, gallery.goal.piece_count, round_size) }
-  if @explorers.is_empty() { return }
-
-  @round_count += 1
-  @test_count += gallery.fill_in_parallel(edit @explorers, (edit explorer, edit own) => {
-    explorer.run(catalog, symmetry, edit own, round_size)
-  })
-
-  @reached_limit = @reached_limit or @explorers.any(explorer => explorer.reached_limit)
-  @explorers.retain(explorer => not explorer.is_done())
-  if @explorers.is_empty() { @finish_level(gallery) } else { @share_work(catalog) }
-}
-
-// Skips any numbers of pieces that are too few to stretch across the tray. That may take more
-// than one round.
-fn Team.start_level(edit self, catalog: Catalog, piece_count: PieceCount, round_size: Int) {
-  var allowance = Allowance.new(round_size)
-  while @fewest_possible <= piece_count.most(catalog.most_pieces) {
-    if not allowance.buy(pace.quota_price) { return }
-    if @span.quota(@fewest_possible) is some(quota) {
-      is_crowded = room.is_crowded(catalog, piece_count)
-      @explorers.push(Explorer.new(catalog, @fewest_possible, is_crowded, quota))
-      return
-    }
-
-    @fewest_possible += 1
-  }
-
-  @is_complete = true
-}
-
-// The oldest explorers tend to have the most left to do, so they're split first.
-fn Team.share_work(edit self, catalog: Catalog) {
-  var i = 0, copied = 0
-  while i < @explorers.size < explorer_count and copied < pace.max_copied_words {
-    if @explorers[i].split(catalog) is some(other) {
-      copied += @explorers[i].position.bulk() + @explorers[i].ways.size
-      @explorers.push(other)
-    }
-
-    i += 1
-  }
-}
-
-fn Team.finish_level(edit self, gallery: Gallery) {
-  if gallery.best?.pieces == @fewest_possible or not @reached_limit {
-    @is_complete = true
-  } else {
-    @fewest_possible += 1
-    @reached_limit = false
   }
 }
