@@ -2,10 +2,9 @@
 // adding pieces to any jam that has fewer.
 import ./catalog { Catalog, Placement }
 import ./gallery { Gallery }
-import ./goal { Score }
+import ./goal { PieceCount, Score }
 import ./pace { Stint }
 import ./position { Position }
-import ./room { Room }
 import ./span { Crossings, Quota }
 import ./symmetry { Symmetry }
 
@@ -63,80 +62,115 @@ pub fn Explorer.run(
   before = @position.effort(catalog)
   stint = Stint.new(before, round_size)
   while not @is_done() and not stint.is_over(@position.effort(catalog)) {
-    edit frame = @frames[@frames.size - 1]
-    if frame.next == frame.end {
-      @ways.truncate(frame.start)
-      if frame.more is some(from) {
-        frame.more = @position.list_extensions(catalog, from, edit @ways)
-        (frame.next, frame.own, frame.end) = (frame.start, frame.start, @ways.size)
-        continue
-      }
-
-      @frames.truncate(@frames.size - 1)
-      if not @frames.is_empty() { @retreat(catalog, symmetry) }
-      continue
-    }
-
-    (way, is_own, is_joined) = (@ways[frame.next], frame.next >= frame.own, frame.is_joined)
-    frame.next += 1
-    if not @position.allows(way) { continue }
-    if not is_own {
-      @rule_out(catalog, symmetry, way)
-      continue
-    }
-
-    spare = @piece_limit - @position.pieces.size - 1
-    box = catalog.extent(way)
-    if is_joined and not @quota.allows(@crossings.reach_with(box), spare) {
-      @reached_limit = true
-      @rule_out(catalog, symmetry, way)
-      continue
-    }
-
-    @position.push(catalog, way)
-    @crossings.push(box)
-    least = if gallery.goal.piece_count is :fewest {
-      some(@position.covered + spare * catalog.smallest_size)
-    } else {
-      @position.least_covered(catalog, spare)
-    }
-
-    if least is some(squares) and gallery.wants(Score { pieces: @piece_limit, squares }) {
-      start = @ways.size
-      outlook = @position.branch(catalog, spare, edit @ways)
-      if outlook is :tight | :too_far { @reached_limit = true }
-      is_alive = spare > 0 and outlook is :open | :tight | :jammed
-      space: Room = if @is_crowded and is_alive {
-        @position.room_for(catalog, squares - @position.covered)
-      } else {
-        :some_to_spare
-      }
-
-      if space is not :some_to_spare {
-        @ways.truncate(start)
-        if space is :just_enough(bit) { @position.list_covering(catalog, bit, edit @ways) }
-        @frames.push(Frame { start, next: start, end: @ways.size, is_joined: false })
-        continue
-      }
-
-      match outlook {
-        :open | :tight => {
-          @frames.push(Frame { start, next: start, end: @ways.size, is_joined })
-          continue
-        }
-        :jammed if spare > 0 => {
-          @frames.push(Frame { start, next: start, end: start, more: 0, is_joined: false })
-          continue
-        }
-        :jammed => gallery.reach(catalog, symmetry, @position.pieces)
-        :dead_end | :too_far => {}
-      }
-    }
-
-    @retreat(catalog, symmetry)
+    @step(catalog, symmetry, edit gallery)
   }
 
   @position.test_count() - before.tests
+}
+
+// Tries the last frame's next way. Unless that opens a new frame, it's ruled out.
+inline fn Explorer.step(edit self, catalog: Catalog, symmetry: Symmetry, edit gallery: Gallery) {
+  edit frame = @frames[@frames.size - 1]
+  if frame.next == frame.end {
+    @refill_or_close_frame(catalog, symmetry)
+    return
+  }
+
+  (way, is_own, is_joined) = (@ways[frame.next], frame.next >= frame.own, frame.is_joined)
+  frame.next += 1
+  if not @position.allows(way) { return }
+  if not (is_own and @push_within_quota(catalog, way, is_joined)) {
+    @rule_out(catalog, symmetry, way)
+  } else if not @open_frame(catalog, symmetry, edit gallery, is_joined) {
+    @retreat(catalog, symmetry)
+  }
+}
+
+// The last frame's ways have all been tried, though it may have another batch of extensions.
+inline fn Explorer.refill_or_close_frame(edit self, catalog: Catalog, symmetry: Symmetry) {
+  edit frame = @frames[@frames.size - 1]
+  @ways.truncate(frame.start)
+  if frame.more is some(from) {
+    frame.more = @position.list_extensions(catalog, from, edit @ways)
+    (frame.next, frame.own, frame.end) = (frame.start, frame.start, @ways.size)
+    return
+  }
+
+  @frames.truncate(@frames.size - 1)
+  if not @frames.is_empty() { @retreat(catalog, symmetry) }
+}
+
+// Returns how many more pieces the limit allows.
+inline fn Explorer.spare(self) -> Int { @piece_limit - @position.pieces.size }
+
+// Adds a piece, or returns false if the rest could no longer stretch across the tray.
+inline fn Explorer.push_within_quota(
+  edit self,
+  catalog: Catalog,
+  way: Placement,
+  is_joined: Bool,
+) -> Bool {
+  box = catalog.extent(way)
+  if is_joined and not @quota.allows(@crossings.reach_with(box), @spare() - 1) {
+    @reached_limit = true
+    return false
+  }
+
+  @position.push(catalog, way)
+  @crossings.push(box)
+  true
+}
+
+// Lists the ways on from the piece that was just added. Returns false if that needs no frame,
+// because the position leads nowhere or is a whole jam, which goes to the gallery.
+inline fn Explorer.open_frame(
+  edit self,
+  catalog: Catalog,
+  symmetry: Symmetry,
+  edit gallery: Gallery,
+  is_joined: Bool,
+) -> Bool {
+  squares = @least_covered(catalog, gallery.goal.piece_count) else return false
+  if not gallery.wants(Score { pieces: @piece_limit, squares }) { return false }
+
+  (start, spare) = (@ways.size, @spare())
+  outlook = @position.branch(catalog, spare, edit @ways)
+  if outlook is :tight | :too_far { @reached_limit = true }
+  if outlook is :dead_end | :too_far { return false }
+  if outlook is :jammed and spare == 0 {
+    gallery.reach(catalog, symmetry, @position.pieces)
+    return false
+  }
+
+  if @is_crowded and @narrow_to_room(catalog, start, squares) {
+    @frames.push(Frame { start, next: start, end: @ways.size, is_joined: false })
+  } else if outlook is :jammed {
+    @frames.push(Frame { start, next: start, end: start, more: 0, is_joined: false })
+  } else {
+    @frames.push(Frame { start, next: start, end: @ways.size, is_joined })
+  }
+
+  true
+}
+
+// Returns the fewest squares that the position could cover once it has all of its pieces, or none
+// if the stock can't make up an exact number.
+inline fn Explorer.least_covered(self, catalog: Catalog, piece_count: PieceCount) -> Int? {
+  match piece_count {
+    :fewest => @position.covered + @spare() * catalog.smallest_size
+    :exactly(_) => @position.least_covered(catalog, @spare())
+  }
+}
+
+// If the tray has no room to spare for so many squares in all, this replaces ways[start..] with
+// the ways to cover its tightest square, or with none. Returns whether it did.
+inline fn Explorer.narrow_to_room(edit self, catalog: Catalog, start: Size, squares: Int) -> Bool {
+  space = @position.room_for(catalog, squares - @position.covered)
+  if space is :some_to_spare { return false }
+
+  @ways.truncate(start)
+  if space is :just_enough(bit) { @position.list_covering(catalog, bit, edit @ways) }
+  true
 }
 
 // Returns roughly how many words it takes to copy it.
