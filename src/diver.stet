@@ -249,11 +249,6 @@ inline fn Diver.close_frame(edit self, atlas: Atlas) {
   }
 }
 
-inline fn Diver.cut_off(edit self) -> Outcome {
-  @cutoff_count += 1
-  :pruned
-}
-
 // Later branches leave out the ways before them, so no layout is reached twice. In the empty tray,
 // every turn of a way can go too.
 inline fn Diver.rule_out(edit self, rules: Rules, depth: Int, way: Int, width: Int) {
@@ -263,7 +258,18 @@ inline fn Diver.rule_out(edit self, rules: Rules, depth: Int, way: Int, width: I
   }
 }
 
-// Adds a piece to the layout at a depth. Unless that's pruned, it gets a frame.
+// A layout that's being tried, and doesn't have a frame yet. Its needs are needs[start..].
+data Trial {
+  spot: Int,  // of its last piece
+  tally: Tally,
+  budget: Cost,  // what's left of the bound
+  spare: Int,    // the pieces that that allows
+  start: Int,
+  allowed: Int,  // the first of its sets
+}
+
+// Adds a piece to the layout at a depth. Unless that's pruned, it gets a frame. The cheapest
+// reasons to prune it come first.
 inline fn Diver.try_way(
   edit self,
   atlas: Atlas,
@@ -274,84 +280,111 @@ inline fn Diver.try_way(
   width: Int,
 ) -> Outcome {
   @test_count += 1
-  var tally = @frames[depth].tally.plus(atlas, atlas.spots[way])
-  budget = @bound - tally.cost
-  spare = spare_in(atlas, budget)
-  if spare < 0 { return @cut_off() }
-
-  var leeway = Leeway {}
-  if rules.quota is some(quota) and tally.is_joined {
-    leeway =
-      quota.leeway(tally.reach(), spare, budget - (spare << piece_shift)) else return @cut_off()
+  trial = @new_trial(atlas, depth, way, width)
+  leeway = trial.leeway(rules) else {
+    @cutoff_count += 1
+    return :pruned
   }
 
   @make_room(depth + 1, width)
-  allowed = allowed_at(depth + 1, width)
-  start = @frames[depth].needs_end
   unheld = @carry_needs(atlas, depth, way, width) else return :pruned
-  is_settled = @needs.size == start
-  if not is_settled {
-    if spare == 0 { return @cut_off() }
-    if leeway.is_tight() {
-      @cutoff_count += 1
-      @test_count += tally.lines.count_ones()
-      atlas.remove_wasteful(edit @sets, allowed, tally.lines, leeway, width)
-      if not @recount(start, allowed, width) { return :pruned }
-    }
-
-    if not @narrow_to_spare(rules, tally, spare, start, allowed, width) { return :pruned }
-  }
+  is_settled = @needs.size == trial.start
+  if not (is_settled or @narrow_to_budget(atlas, rules, trial, leeway, width)) { return :pruned }
 
   @carry_safe_sets(atlas, depth, way, unheld, width)
-  first_way = @ways.size
+  if not (is_settled or @narrow_to_holdable(atlas, rules, trial, width)) { return :pruned }
+
   var key: Fingerprint? = none
-  if not is_settled {
-    if width <= max_tabled_width and @drop_loose_ways(atlas, start, allowed, width) {
-      if not @recount(start, allowed, width) { return :pruned }
-      if not @narrow_to_spare(rules, tally, spare, start, allowed, width) { return :pruned }
-    }
-
-    if spare > 1 {
-      found = @fingerprint(rules, tally, start, allowed, width)
-      failed = max(@recent.failed_budget(found), memo.failed_budget(found))
-      if failed == any_budget { return :pruned }
-      if failed >= rounded(atlas, budget) { return @cut_off() }
-      key = found
-    }
+  if not is_settled and trial.spare > 1 {
+    found = @fingerprint(rules, trial.tally, trial.start, trial.allowed, width)
+    if @is_known_to_fail(atlas, memo, found, trial.budget) { return :pruned }
+    key = found
   }
 
-  space: Room = if rules.piece_count is :exactly(count) {
-    @room_for(atlas, rules, depth, way, tally, count - depth - 1)
-  } else {
-    :some_to_spare
+  if rules.piece_count is :exactly(count) {
+    if @open_if_cramped(atlas, rules, trial, key, count, width) is some(outcome) { return outcome }
   }
 
-  if space is :too_little { return @set_aside(depth, tally) }
+  @open(atlas, trial, key, is_settled, width)
+}
 
-  // Filling a square skips any jams of fewer pieces, so the memo counts this layout as settled too.
-  is_filling = space is :just_enough(_)
-  if space is :just_enough(square) {
-    tally.is_joined = false
-    atlas.list_covering(square, edit @sets, claimed)
-    @list_ways(atlas, claimed, allowed, tally.lines, width)
-  } else if not is_settled {
-    @list_ways(atlas, @choose_need(atlas, start, allowed, width), allowed, tally.lines, width)
-  }
-
-  @frames.push(Frame {
+inline fn Diver.new_trial(self, atlas: Atlas, depth: Int, way: Int, width: Int) -> Trial {
+  tally = @frames[depth].tally.plus(atlas, atlas.spots[way])
+  budget = @bound - tally.cost
+  Trial {
     spot: way,
     tally,
-    needs_start: start,
+    budget,
+    spare: spare_in(atlas, budget),
+    start: @frames[depth].needs_end,
+    allowed: allowed_at(depth + 1, width),
+  }
+}
+
+// Returns none if it's over the bound, or if its spare pieces couldn't stretch across the tray.
+inline fn Trial.leeway(self, rules: Rules) -> Leeway? {
+  if @spare < 0 { return none }
+  if rules.quota is some(quota) and @tally.is_joined {
+    quota.leeway(@tally.reach(), @spare, @budget - (@spare << piece_shift))
+  } else {
+    Leeway {}
+  }
+}
+
+// Asks both memos whether a layout with this fingerprint has failed with as large a budget.
+inline fn Diver.is_known_to_fail(
+  edit self,
+  atlas: Atlas,
+  memo: Memo,
+  key: Fingerprint,
+  budget: Cost,
+) -> Bool {
+  failed = max(@recent.failed_budget(key), memo.failed_budget(key))
+  if failed == any_budget { return true }
+  if failed < rounded(atlas, budget) { return false }
+  @cutoff_count += 1
+  true
+}
+
+// Gives a layout a frame, with the ways to meet one of its needs if it has any.
+inline fn Diver.open(
+  edit self,
+  atlas: Atlas,
+  trial: Trial,
+  key: Fingerprint?,
+  is_settled: Bool,
+  width: Int,
+) -> Outcome {
+  first_way = @ways.size
+  if not is_settled {
+    need = @choose_need(atlas, trial.start, trial.allowed, width)
+    @list_ways(atlas, need, trial.allowed, trial.tally.lines, width)
+  }
+
+  @push_frame(trial, first_way, key, is_settled)
+  if is_settled { :settled } else { :opened }
+}
+
+// The frame's ways are ways[first_way..].
+inline fn Diver.push_frame(
+  edit self,
+  trial: Trial,
+  first_way: Int,
+  key: Fingerprint?,
+  is_settled: Bool,
+) {
+  @frames.push(Frame {
+    spot: trial.spot,
+    tally: trial.tally,
+    needs_start: trial.start,
     needs_end: @needs.size,
     start: first_way,
     next: first_way,
     end: @ways.size,
     key,
     earlier_cutoffs: @cutoff_count,
-    cheapest: if is_settled or is_filling { tally.cost } else { Int.max_value() },
+    cheapest: if is_settled { trial.tally.cost } else { Int.max_value() },
   })
-
-  if is_settled and not is_filling { :settled } else { :opened }
 }
 
 // Twice as many ways are worth it for a need that's nearer the first wall by this part of the tray.

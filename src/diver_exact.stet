@@ -17,21 +17,52 @@ pub fn Diver.extend(edit self, atlas: Atlas) {
   @frames[depth].tally.is_joined = false
 }
 
-// Says what room there is for so many more pieces, once `way` is added to the layout at a depth.
-// There's too little if the stock can't supply them within the bound.
+// Prunes a layout that has too little room for the rest of so many pieces. If it has just enough,
+// it gets a frame with the ways to fill its tightest square. Returns none if there's room to spare.
+//
+// Either way, that may skip jams of fewer pieces. The memo mustn't hear that there are none, so the
+// layout counts as settled.
+inline fn Diver.open_if_cramped(
+  edit self,
+  atlas: Atlas,
+  rules: Rules,
+  trial: Trial,
+  key: Fingerprint?,
+  piece_count: Int,
+  width: Int,
+) -> Outcome? {
+  depth = @frames.size - 1
+  match @room_for(atlas, rules, trial.spot, trial.tally.cost, piece_count - depth - 1) {
+    :some_to_spare => none
+    :too_little => {
+      @frames[depth].cheapest = min(@frames[depth].cheapest, trial.tally.cost)
+      :pruned
+    }
+    :just_enough(square) => {
+      first_way = @ways.size
+      atlas.list_covering(square, edit @sets, claimed)
+      @list_ways(atlas, claimed, trial.allowed, trial.tally.lines, width)
+      @push_frame(trial, first_way, key, is_settled: true)
+      @frames[depth + 1].tally.is_joined = false
+      :opened
+    }
+  }
+}
+
+// Says what room there is for so many more pieces, once `way` is added to the last frame's layout
+// and brings it to this cost. There's too little if the stock can't supply them within the bound.
 simd fn Diver.room_for(
   edit self,
   atlas: Atlas,
   rules: Rules,
-  depth: Int,
   way: Int,
-  tally: Tally,
+  cost: Cost,
   extra: Int,
 ) -> Room {
   simd512.enable()
   if extra == 0 { return :some_to_spare }
 
-  (allowed, width) = (allowed_at(depth + 1, atlas.width), atlas.width)
+  (allowed, width) = (allowed_at(@frames.size, atlas.width), atlas.width)
   @used.clear()
   @used.grow_to(atlas.piles.size, 0)
   @used[atlas.spots[way].kind] += 1
@@ -42,7 +73,7 @@ simd fn Diver.room_for(
     if has_spot { pile.count - @used[pile.kind] } else { 0 }
   }) else return :too_little
 
-  if tally.cost + (extra << piece_shift) + squares > @bound { return :too_little }
+  if cost + (extra << piece_shift) + squares > @bound { return :too_little }
   if not rules.is_crowded { return :some_to_spare }
 
   @test_count += atlas.square_count()
@@ -52,11 +83,4 @@ simd fn Diver.room_for(
     atlas.square_count(),
     square => atlas.count_covering(square, @sets, allowed),
   )
-}
-
-// Prunes a layout that might still lead to a jam of fewer pieces. The memo mustn't hear otherwise,
-// so this counts it as settled.
-inline fn Diver.set_aside(edit self, depth: Int, tally: Tally) -> Outcome {
-  @frames[depth].cheapest = min(@frames[depth].cheapest, tally.cost)
-  :pruned
 }

@@ -1,6 +1,44 @@
 // How a diver rules out spots, and layouts that would take too many more pieces.
 part of diver
 
+// Forbids the spots that a layout with needs can't afford. Returns false if it can't meet them.
+inline fn Diver.narrow_to_budget(
+  edit self,
+  atlas: Atlas,
+  rules: Rules,
+  trial: Trial,
+  leeway: Leeway,
+  width: Int,
+) -> Bool {
+  if trial.spare == 0 {
+    @cutoff_count += 1
+    return false
+  }
+
+  if leeway.is_tight() {
+    @cutoff_count += 1
+    @test_count += trial.tally.lines.count_ones()
+    atlas.remove_wasteful(edit @sets, trial.allowed, trial.tally.lines, leeway, width)
+    if not @recount(trial.start, trial.allowed, width) { return false }
+  }
+
+  @narrow_to_spare(rules, trial, width)
+}
+
+// Drops the loose ways, if the atlas has the table that makes that quick. Returns false if the
+// layout's needs then can't be met.
+inline fn Diver.narrow_to_holdable(
+  edit self,
+  atlas: Atlas,
+  rules: Rules,
+  trial: Trial,
+  width: Int,
+) -> Bool {
+  Trial { start, allowed, .. } = trial
+  if width > max_tabled_width or not @drop_loose_ways(atlas, start, allowed, width) { return true }
+  @recount(start, allowed, width) and @narrow_to_spare(rules, trial, width)
+}
+
 // Forbids the ways that nothing could block in some direction. Returns whether there were any.
 inline fn Diver.drop_loose_ways(
   edit self,
@@ -58,15 +96,8 @@ inline fn Diver.drop_loose_ways(
 // Needs that share no way take a piece each, and so does a wall that none of their ways would
 // reach. Returns false if that's more than the spare pieces. If it's all of them, this forbids
 // every other spot.
-inline fn Diver.narrow_to_spare(
-  edit self,
-  rules: Rules,
-  tally: Tally,
-  spare: Int,
-  start: Int,
-  allowed: Int,
-  width: Int,
-) -> Bool {
+inline fn Diver.narrow_to_spare(edit self, rules: Rules, trial: Trial, width: Int) -> Bool {
+  Trial { tally, spare, start, allowed, .. } = trial
   @test_count += 2 * (@needs.size - start)
   sort_by_count(edit @needs[start..])
   @separate.clear()
