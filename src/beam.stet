@@ -24,11 +24,15 @@ data Sprout { node: Size, hash: u64, extent: Extent }
 // A sprout with one more piece.
 data Shoot { parent: Size, piece: Placement, hash: u64, cost: Int }
 
+// A jam with too few pieces goes on by its extensions. The scan for those starts at a random
+// placement, and wraps around once.
+data Scan { from: Placement, has_wrapped: Bool = false }
+
 // How far a step has got with its sprout.
 type Stage =
-  | moving                     // the position to it
-  | scanning(Placement, Bool)  // for extensions from there on, and whether it has wrapped around
-  | trying(Size)               // the ways from that one on
+  | moving                  // the position to the sprout's layout
+  | scanning(Scan)          // for its ways, if it's a jam with too few pieces
+  | trying(next_way: Size)  // each of its ways, as a shoot
 
 // A large tray has millions of openings, so the shoots are thinned out whenever there are this many
 // to spare.
@@ -64,29 +68,62 @@ pub fn Beam.step(
   edit rng: random.Rng,
   stint: Stint,
 ) -> Progress {
-  sprout = @sprouts[@expanded]
-  if @stage is :moving and not @move_to(catalog, edit position, sprout.node, stint) {
-    return :growing
-  }
-
-  spare = @piece_limit(catalog) - position.pieces.size
-  if @stage is :moving {
-    @stage = :trying(0)
-    @ways.clear()
-    if position.pieces.is_empty() {
-      @ways.extend(catalog.openings)
-    } else if position.branch(catalog, spare, edit @ways) is :jammed {
-      if @accepts(position) { return :jammed }
-      if @piece_count.wants_more_than(position.pieces.size) {
-        @stage = :scanning(rng.below(64 * catalog.placements.words.size), false)
+  loop {
+    match @stage {
+      :moving => {
+        if not @move_to(catalog, edit position, @sprouts[@expanded].node, stint) { return :growing }
+        @stage = @list_ways(catalog, edit position, edit rng) else return :jammed
       }
+      :scanning(scan) => {
+        if stint.must_pause(position.effort(catalog)) { return :growing }
+        @stage = @scan_batch(catalog, edit position, scan)
+      }
+      :trying(next_way) => return @try_ways(catalog, edit position, edit rng, next_way, stint)
+    }
+  }
+}
+
+// Lists the ways on from the sprout, which the position holds. Returns the next stage, or none if
+// the sprout is already a jam that the beam accepts.
+fn Beam.list_ways(
+  edit self,
+  catalog: Catalog,
+  edit position: Position,
+  edit rng: random.Rng,
+) -> Stage? {
+  @ways.clear()
+  if position.pieces.is_empty() {
+    @ways.extend(catalog.openings)
+  } else if position.branch(catalog, @spare(catalog, position), edit @ways) is :jammed {
+    if @accepts(position) { return none }
+    if @piece_count.wants_more_than(position.pieces.size) {
+      return :scanning(Scan { from: rng.below(64 * catalog.placements.words.size) })
     }
   }
 
-  @scan(catalog, edit position, stint)
-  :trying(first) = @stage else return :growing
-  way_count = @ways.size
-  for i in first..way_count {
+  :trying(0)
+}
+
+// Lists one batch of the position's extensions, and returns the next stage. The first batch that
+// has any is enough.
+fn Beam.scan_batch(edit self, catalog: Catalog, edit position: Position, scan: Scan) -> Stage {
+  more = position.list_extensions(catalog, scan.from, edit @ways)
+  if not @ways.is_empty() { return :trying(0) }
+  if more is some(from) { return :scanning(Scan { ..scan, from }) }
+  if scan.has_wrapped { :trying(0) } else { :scanning(Scan { from: 0, has_wrapped: true }) }
+}
+
+// Adds each of the sprout's ways in turn, and keeps those that could grow into a jam as shoots.
+fn Beam.try_ways(
+  edit self,
+  catalog: Catalog,
+  edit position: Position,
+  edit rng: random.Rng,
+  first_way: Size,
+  stint: Stint,
+) -> Progress {
+  (spare, way_count) = (@spare(catalog, position), @ways.size)
+  for i in first_way..way_count {
     if stint.must_pause(position.effort(catalog)) {
       @stage = :trying(i)
       return :growing
@@ -102,36 +139,39 @@ pub fn Beam.step(
     }
 
     if is_growing {
-      @shoots.push(Shoot {
-        parent: @expanded,
-        piece,
-        hash: sprout.hash +% scramble(piece),
-        cost: @cost(position, sprout.extent.join(catalog.extent(piece))) + rng.below(@taste.noise),
-      })
-
-      if @shoots.size >= @taste.width + spare_shoots { @keep_cheapest() }
+      @add_shoot(catalog, position, piece, rng.below(@taste.noise))
     }
 
     @ways.truncate(way_count)
     position.pop(catalog)
   }
 
+  @finish_sprout(catalog)
+}
+
+// The position holds the sprout and this piece.
+inline fn Beam.add_shoot(
+  edit self,
+  catalog: Catalog,
+  position: Position,
+  piece: Placement,
+  noise: Int,
+) {
+  Sprout { hash, extent, .. } = @sprouts[@expanded]
+  cost = @cost(position, extent.join(catalog.extent(piece))) + noise
+  @shoots.push(Shoot { parent: @expanded, piece, hash: hash +% scramble(piece), cost })
+  if @shoots.size >= @taste.width + spare_shoots { @keep_cheapest() }
+}
+
+fn Beam.finish_sprout(edit self, catalog: Catalog) -> Progress {
   @stage = :moving
   @expanded += 1
   if @expanded == @sprouts.size { @advance(catalog) }
   if @sprouts.is_empty() { :stuck } else { :growing }
 }
 
-// Looks for some ways to go on from a jam that has too few pieces.
-fn Beam.scan(edit self, catalog: Catalog, edit position: Position, stint: Stint) {
-  while @stage is :scanning(from, has_wrapped) and not stint.must_pause(position.effort(catalog)) {
-    more = position.list_extensions(catalog, from, edit @ways)
-    @stage = if not @ways.is_empty() or (more is none and has_wrapped) {
-      :trying(0)
-    } else {
-      :scanning(more else 0, has_wrapped or more is none)
-    }
-  }
+fn Beam.spare(self, catalog: Catalog, position: Position) -> Int {
+  @piece_limit(catalog) - position.pieces.size
 }
 
 // Returns the most pieces that a jam could have and be accepted.

@@ -38,10 +38,8 @@ test "it wraps around to find extensions that are several batches away" {
   set_time_limit(120s)
   catalog = Catalog.new(Tray.rectangle(400, 400), stock_of("X5"))
   var position = Position.new(catalog), beam = Beam.new(0, taste, :exactly(2), none)
-  beam.stage = :scanning(catalog.placement_at(Square { row: 20, column: 0 }, 0), false)
-  while beam.stage is :scanning(_, _) {
-    beam.scan(catalog, edit position, stint_of(1, catalog, position))
-  }
+  beam.stage = :scanning(Scan { from: catalog.placement_at(Square { row: 20, column: 0 }, 0) })
+  while beam.stage is :scanning(scan) { beam.stage = beam.scan_batch(catalog, edit position, scan) }
 
   expect beam.ways.first() == catalog.openings.first()
 }
