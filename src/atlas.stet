@@ -2,10 +2,11 @@
 // vectors. A placement with such a number is a *spot*. The numbers rise with the distance from the
 // wall that the catalog's openings rest against.
 import ./bits
-import ./catalog { Catalog, Pile, Placement, front_offsets, offsets }
+import ./catalog { Catalog, Placement, front_offsets, offsets }
 import ./grid { Direction, Extent }
 import ./slabs { Sets, Slab, slab_bits }
 import ./span { Leeway }
+import ./supply { Supplies }
 
 // Beyond these sizes, the catalog's stencils are quicker than whole sets.
 pub const max_side = 32
@@ -36,19 +37,18 @@ const body = 4
 data Strip { start: Size, first_slab: Size, size: Size }
 
 // The set of the spots that cross so many lines each.
-data Stretch { line_count: Int, set: Int }
+data LineGroup { line_count: Int, set: Int }
 
 pub type Atlas {
   pub readonly width: Size,  // of a set, in slabs
   pub readonly spots: List<Spot>,
   pub readonly smallest_size: Size,
   pub readonly largest_size: Size,
-  pub readonly scarce_counts: List<Int?>,  // for each kind that can run out
-  pub readonly piles: List<Pile>,
+  pub readonly supplies: Supplies,
   pub readonly sets: Sets = Sets {},
   strips: List<Strip> = [],  // for each square, with a border of wall all around
   offsets: List<List<Int>>,  // in `strips`, from a corner, for each pattern's five lists
-  stretches: List<Stretch> = [],
+  line_groups: List<LineGroup> = [],
   crossers: List<[Slab; 64]> = [],  // each slab of the spots that cross each line
   neighbor_table: Sets = Sets {},   // five sets for each spot, if the sets are narrow enough
 }
@@ -68,7 +68,7 @@ pub fn Atlas.of(catalog: Catalog) -> Atlas? {
   (columns, rows) = (catalog.tray.width(), catalog.tray.height())
   count = catalog.placements.words.sum(word => word.count_ones())
   if max(columns, rows) > max_side or count > max_slabs * slab_bits { return none }
-  if max(catalog.patterns.size, catalog.supplies.size) > u16.max_value() { return none }
+  if max(catalog.patterns.size, catalog.supplies.by_kind.size) > u16.max_value() { return none }
 
   stride = columns + 1
   var spots = catalog.placements.members().map(placement => spot_of(catalog, placement, stride))
@@ -81,15 +81,14 @@ pub fn Atlas.of(catalog: Catalog) -> Atlas? {
     spots,
     smallest_size: catalog.smallest_size,
     largest_size: catalog.patterns.map(pattern => pattern.pose.squares.size).max() else 0,
-    scarce_counts: catalog.supplies.map(it => if it.is_scarce { some(it.count) } else { none }),
-    piles: catalog.piles,
+    supplies: catalog.supplies,
     offsets: catalog.patterns.flat_map(pattern => {
       fronts = Direction.all.map(it => front_offsets(pattern.pose, it, stride))
       fronts + [offsets(pattern.pose, stride)]
     }),
   }
 
-  _ = atlas.sets.grow(of_kind(catalog.supplies.size, atlas.width))
+  _ = atlas.sets.grow(of_kind(catalog.supplies.by_kind.size, atlas.width))
   for i, spot in copy atlas.spots {
     atlas.sets.add(every_spot, i)
     atlas.sets.add(of_kind(spot.kind, atlas.width), i)
@@ -150,9 +149,9 @@ fn Atlas.list_crossers(edit self) {
     })
 
     line_count = spot.lines.count_ones()
-    set = @stretches.first_where(it => it.line_count == line_count)?.set else {
-      @stretches.push(Stretch { line_count, set: @sets.grow(@width) })
-      @stretches[@stretches.size - 1].set
+    set = @line_groups.first_where(it => it.line_count == line_count)?.set else {
+      @line_groups.push(LineGroup { line_count, set: @sets.grow(@width) })
+      @line_groups[@line_groups.size - 1].set
     }
 
     @sets.add(set, i)
@@ -185,9 +184,9 @@ pub inline fn Atlas.remove_wasteful(
       one = slabs.either(one, crossers)
     }
 
-    for stretch in @stretches {
-      spots = @sets.slabs[stretch.set + i]
-      match leeway.most_old_lines(stretch.line_count) {
+    for group in @line_groups {
+      spots = @sets.slabs[group.set + i]
+      match leeway.most_old_lines(group.line_count) {
         0 => kept = slabs.without(kept, slabs.both(spots, one))
         1 => kept = slabs.without(kept, slabs.both(spots, two))
         2 => kept = slabs.without(kept, slabs.both(spots, three))

@@ -11,6 +11,7 @@ import ./grid { Direction, Extent, Square, Tray }
 import ./layout { Piece }
 import ./shape { Pose }
 import ./stock { Stock }
+import ./supply { Supplies }
 
 pub type Placement = Int
 
@@ -26,31 +27,6 @@ pub data Pattern {
 // The placements that overlap a piece, and for each direction, those that would block it.
 pub data Neighbors { overlapping: Stencil, blocking: List<Stencil> }
 
-// A kind of piece. The count is no more than the tray has room for.
-pub data Supply {
-  count: Size,
-  is_scarce: Bool,      // the tray has room for more
-  lines: Int,           // the grid lines that each piece crosses
-  placements: Stencil,  // in one period
-}
-
-// So many pieces of one kind, and the squares in each.
-pub data Pile { kind: Int, count: Int, size: Int }
-
-// Returns the fewest squares that so many pieces could cover, or none if there aren't that many.
-// The piles are in order of size, and `available` says how many can be taken from one.
-pub inline fn least_squares(piles: [Pile], pieces: Int, available: fn(Pile) -> Int) -> Int? {
-  var squares = 0, unchosen = pieces
-  for pile in piles {
-    if unchosen == 0 { break }
-    count = min(available(pile), unchosen)
-    squares += count * pile.size
-    unchosen -= count
-  }
-
-  if unchosen == 0 { squares } else { none }
-}
-
 type ShiftCount = Int where 0 <= it < 63
 
 pub type Catalog {
@@ -64,8 +40,8 @@ pub type Catalog {
   neighbors: List<Neighbors>,  // indexed by a placement's low bits
   coverers: List<Stencil>,  // the placements that cover a bit, for each origin that shares a word
   pub readonly placements: Bits,
-  pub readonly supplies: List<Supply>,
-  pub readonly piles: List<Pile> = [],              // from the smallest pieces
+  pub readonly kind_stencils: List<Stencil>,  // the placements of each kind, in one period
+  pub readonly supplies: Supplies = Supplies.empty(),
   pub readonly openings: List<Placement> = [],      // every jam has one of these
   pub readonly opening_direction: Direction = :up,  // in which they rest against a wall
   pub readonly most_pieces: Int = 0,                // of all kinds together
@@ -108,12 +84,14 @@ pub fn Catalog.new(tray: Tray, stock: Stock) -> Catalog {
     coverers: list_coverers(patterns.map(pattern => offsets(pattern.pose, stride)), pose_bits),
     patterns,
     placements: Bits.new(bit_count << pose_bits),
-    supplies: [],
+    kind_stencils: stock.kinds.map(_ => Stencil { words: [] }),
   }
 
   catalog.longest_stencil = catalog.neighbors.map(it => it.overlapping.words.size).max() else 0
   tray.each_floor(square => catalog.walls.remove(catalog.bit_of(square)))
-  catalog.list_placements(stock)
+  catalog.list_placements()
+  catalog.list_kind_stencils()
+  catalog.count_supplies(stock)
   catalog.choose_openings()
   catalog
 }
@@ -121,42 +99,38 @@ pub fn Catalog.new(tray: Tray, stock: Stock) -> Catalog {
 // A pose that would wrap around to the next row has to cross the wall between them, so it's left
 // out like any other that meets a wall. So is one that meets an engraved square, though that isn't
 // among the walls, since it stops nothing from sliding.
-fn Catalog.list_placements(edit self, stock: Stock) {
+fn Catalog.list_placements(edit self) {
   var off_limits = copy @walls
   @tray.each_engraved(square => off_limits.add(@bit_of(square)))
 
-  var fits = stock.kinds.map(_ => false)
   (first, end) = @tray_bits()
   for origin in first..end {
     for pose, pattern in @patterns {
-      if off_limits.meets(pattern.body, origin) { continue }
-      @placements.add((origin << @pose_bits) | pose)
-      fits[pattern.kind] = true
+      if not off_limits.meets(pattern.body, origin) {
+        @placements.add((origin << @pose_bits) | pose)
+      }
     }
   }
+}
 
-  var by_kind = stock.kinds.map(_ => Stencil { words: [] })
+fn Catalog.list_kind_stencils(edit self) {
   for placement in 0..@period() {
     if @patterns.get(@pattern_index(placement)) is some(pattern) {
-      by_kind[pattern.kind].push(placement)
+      @kind_stencils[pattern.kind].push(placement)
     }
   }
+}
+
+// Works out how many pieces could go in, once the placements are listed.
+fn Catalog.count_supplies(edit self, stock: Stock) {
+  // Laying all the periods over each other shows which patterns have a placement anywhere.
+  var folded = Bits.new(@period())
+  for index, word in @placements.words { folded.words[index & (folded.words.size - 1)] |= word }
+  fitting = Set.of(folded.members().map(placement => @pattern(placement).kind))
 
   bare_size = @tray.bare_size()
-  for i, kind in stock.kinds {
-    room = bare_size / kind.poses[0].squares.size
-    @supplies.push(Supply {
-      count: if fits[i] { min(kind.limit else room, room) } else { 0 },
-      is_scarce: kind.limit is some(limit) and limit < room,
-      lines: kind.poses[0].width() + kind.poses[0].height() - 2,
-      placements: by_kind[i],
-    })
-
-    @piles.push(Pile { kind: i, count: @supplies[i].count, size: kind.poses[0].squares.size })
-  }
-
-  @piles.sort_by_int(pile => pile.size)
-  @most_pieces = min(@supplies.sum(supply => supply.count), bare_size / max(@smallest_size, 1))
+  @supplies = Supplies.new(stock, bare_size, fitting)
+  @most_pieces = min(@supplies.total(), bare_size / max(@smallest_size, 1))
 }
 
 // In a jam, some piece rests against a wall, or they could all slide together. That goes for each

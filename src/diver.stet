@@ -9,7 +9,6 @@
 // caller has to look for such a loop in the whole graph.
 import cpu/simd512
 import ./atlas { Atlas, Spot, against_wall, gap_to_edge, max_slabs, max_tabled_width, of_kind }
-import ./catalog { least_squares }
 import ./cost { Cost, piece_shift, rounded, spare_in }
 import ./goal { PieceCount }
 import ./memo { Digest, Fingerprint, Memo }
@@ -79,7 +78,8 @@ inline fn Tally.plus(self, atlas: Atlas, spot: Spot) -> Tally {
     covers: @covers | spot.covers,
     spent: Lines { upright: @spent.upright + lines.upright, level: @spent.level + lines.level },
     walls: @walls | spot.walls,
-    scarce: @scarce +% if atlas.scarce_counts[spot.kind] is none { 0 } else { salt_of(spot.kind) },
+    scarce: @scarce
+      +% if atlas.supplies.by_kind[spot.kind].is_scarce { salt_of(spot.kind) } else { 0 },
     is_joined: @is_joined,
   }
 }

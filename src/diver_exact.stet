@@ -64,13 +64,13 @@ simd fn Diver.room_for(
 
   (allowed, width) = (allowed_at(@frames.size, atlas.width), atlas.width)
   @used.clear()
-  @used.grow_to(atlas.piles.size, 0)
+  @used.grow_to(atlas.supplies.by_kind.size, 0)
   @used[atlas.spots[way].kind] += 1
   for frame in @frames[1..] { @used[atlas.spots[frame.spot].kind] += 1 }
 
-  squares = least_squares(atlas.piles, extra, pile => {
-    has_spot = @sets.meets(allowed, atlas.sets, of_kind(pile.kind, width), width)
-    if has_spot { pile.count - @used[pile.kind] } else { 0 }
+  squares = atlas.supplies.least_squares_left(extra, supply => {
+    has_spot = @sets.meets(allowed, atlas.sets, of_kind(supply.kind, width), width)
+    if has_spot { supply.count - @used[supply.kind] } else { 0 }
   }) else return :too_little
 
   if cost + (extra << piece_shift) + squares > @bound { return :too_little }

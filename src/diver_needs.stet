@@ -8,8 +8,9 @@ inline fn Diver.carry_needs(edit self, atlas: Atlas, depth: Int, way: Int, width
   (before, allowed) = (allowed_at(depth, width), allowed_at(depth + 1, width))
   atlas.list_clear_of(way, edit @sets, allowed, before, width)
   kind = atlas.spots[way].kind
-  if atlas.scarce_counts[kind] is some(count) {
-    if @frames[1..].count(frame => atlas.spots[frame.spot].kind == kind) + 1 == count {
+  supply = atlas.supplies.by_kind[kind]
+  if supply.is_scarce {
+    if @frames[1..].count(frame => atlas.spots[frame.spot].kind == kind) + 1 == supply.count {
       @sets.remove_all(allowed, atlas.sets, of_kind(kind, width), width)
     }
   }

@@ -5,7 +5,7 @@
 // single piece has a need, the blocking graph says whether a larger group does.
 import ./bits { Bits, Stencil, Word }
 import ./blocking { Graph }
-import ./catalog { Catalog, Placement, least_squares }
+import ./catalog { Catalog, Placement }
 import ./grid { Direction }
 import ./pace { Effort, Stint }
 import ./room { Room }
@@ -59,7 +59,7 @@ pub fn Position.new(catalog: Catalog) -> Position {
     board: catalog.walls,
     allowed: catalog.placements,
     sold_out: Bits.new(catalog.period()),
-    remaining: catalog.supplies.map(supply => supply.count),
+    remaining: catalog.supplies.by_kind.map(supply => supply.count),
     graph: Graph.new(catalog),
     claimed: Bits.new(64 * catalog.placements.words.size),
   }
@@ -94,7 +94,7 @@ inline fn Position.open_word(self, index: Int) -> u64 {
 
 // Returns the fewest squares that would be covered with so many more pieces from the stock.
 pub fn Position.least_covered(self, catalog: Catalog, extra: Int) -> Int? {
-  @covered + try least_squares(catalog.piles, extra, pile => @remaining[pile.kind])
+  @covered + try catalog.supplies.least_squares_left(extra, supply => @remaining[supply.kind])
 }
 
 // Says whether the allowed placements could cover so many more squares.
@@ -154,7 +154,7 @@ pub simd fn Position.push(edit self, catalog: Catalog, piece: Placement) {
 
 fn Position.toggle_sold_out(edit self, catalog: Catalog, kind: Size, change: Int) {
   @sold_out_kinds += change
-  for word in catalog.supplies[kind].placements.words { @sold_out.words[word.index] ^= word.bits }
+  for word in catalog.kind_stencils[kind].words { @sold_out.words[word.index] ^= word.bits }
 }
 
 // Takes back the last piece, and allows all that has been forbidden since it was added.

@@ -2,7 +2,7 @@
 //
 // A search for an exact number of pieces that nearly fill the tray would otherwise waste its time
 // on layouts that have walled off too many squares.
-import ./catalog { Catalog, least_squares }
+import ./catalog { Catalog }
 import ./goal { PieceCount }
 
 // Measuring the room looks at every square, which in a larger tray makes each piece too slow.
@@ -11,7 +11,7 @@ const max_bare_size = 2048
 // Is it worth measuring the room, in a search for so many pieces?
 pub fn is_crowded(catalog: Catalog, piece_count: PieceCount) -> Bool {
   :exactly(pieces) = piece_count else return false
-  squares = least_squares(catalog.piles, pieces, pile => pile.count) else return false
+  squares = catalog.supplies.least_squares(pieces) else return false
   catalog.tray.bare_size() <= min(2 * squares, max_bare_size)
 }
 

@@ -6,7 +6,7 @@
 // share what they've found between rounds, so the results don't depend on the number of cores.
 // pace.stet says how much that is.
 import ./atlas { Atlas }
-import ./catalog { Catalog, Placement, least_squares }
+import ./catalog { Catalog, Placement }
 import ./crew { Crew }
 import ./gallery { Gallery }
 import ./goal { Goal, PieceCount, Score }
@@ -81,7 +81,7 @@ pub fn Search.new(tray: Tray, stock: Stock, goal: Goal, tactics: Tactics = Tacti
 // Returns none if the stock doesn't have so many pieces, or the bare floor has no room for them.
 fn least_score(catalog: Catalog, piece_count: PieceCount) -> Score? {
   :exactly(pieces) = piece_count else return none
-  squares = try least_squares(catalog.piles, pieces, pile => pile.count)
+  squares = try catalog.supplies.least_squares(pieces)
   if squares <= catalog.tray.bare_size() { Score { pieces, squares } } else { none }
 }
 

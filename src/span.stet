@@ -7,19 +7,17 @@
 // hold each other up, so each has to run from a wall above it to a wall below.
 import ./catalog { Catalog }
 import ./grid { Direction, Extent, Square, Tray }
+import ./supply { Supply }
 
 // The places where a piece can rest against a wall are merged into this many boxes for each
 // direction. That can only make the goals easier.
 const max_stops = 4
 
-// So many pieces of one kind, and the lines that each of them crosses.
-data Stretch { lines: Int, count: Int }
-
 pub type Span {
   goals: List<Extent>,  // a jam reaches all four edges of one of these, which may be inside out
   least_width: Int,     // from a wall on the left to a wall on the right
   least_height: Int,
-  stretches: List<Stretch>,  // longest first
+  longest_first: List<Supply>,
 }
 
 pub fn Span.new(catalog: Catalog) -> Span {
@@ -30,12 +28,11 @@ pub fn Span.new(catalog: Catalog) -> Span {
     goals = easiest(goals.flat_map(goal => merged.map(box => reaching(goal, box))))
   }
 
-  stretches = catalog.supplies.map(supply => Stretch { lines: supply.lines, count: supply.count })
   Span {
     goals,
     least_height: 1 + least_gap(stops[0].map(box => box.top), stops[1].map(box => box.top)),
     least_width: 1 + least_gap(stops[2].map(box => box.left), stops[3].map(box => box.left)),
-    stretches: stretches.filter(it => it.count > 0).sorted_by(it => -it.lines),
+    longest_first: catalog.supplies.by_kind.filter(it => it.count > 0).sorted_by(it => -it.lines),
   }
 }
 
@@ -109,9 +106,9 @@ pub type Quota {
 // Returns none if so few pieces can't stretch across the tray.
 pub fn Span.quota(self, piece_limit: Int) -> Quota? {
   var total_lines = 0, unchosen = piece_limit
-  for stretch in @stretches {
-    count = min(stretch.count, unchosen)
-    total_lines += count * stretch.lines
+  for supply in @longest_first {
+    count = min(supply.count, unchosen)
+    total_lines += count * supply.lines
     unchosen -= count
   }
 
@@ -126,7 +123,7 @@ pub fn Span.quota(self, piece_limit: Int) -> Quota? {
   }
 
   if plans.is_empty() { return none }
-  Quota { plans, total_lines, longest: @stretches.first()?.lines else 0 }
+  Quota { plans, total_lines, longest: @longest_first.first()?.lines else 0 }
 }
 
 // The plan for this many faults also stands for any more.

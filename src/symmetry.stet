@@ -22,7 +22,7 @@ pub fn Symmetry.of(catalog: Catalog, stock: Stock, is_counting: Bool = false) ->
   floor = catalog.tray.floor_extent()
   var usable = List<Kind>(), images = List<Image>(), others = List<Image>()
   for i, kind in stock.kinds {
-    if catalog.supplies[i].count > 0 { usable.push(kind) }
+    if catalog.supplies.by_kind[i].count > 0 { usable.push(kind) }
   }
 
   for turn in Turn.all {
