@@ -65,7 +65,7 @@ pub fn Atlas.empty_tray(self) -> [Slab] { @sets.slabs[..of_kind(0, @width)] }
 
 // Returns none if the tray is too large, or has too many placements.
 pub fn Atlas.of(catalog: Catalog) -> Atlas? {
-  (columns, rows) = (catalog.tray.width(), catalog.tray.height())
+  (columns, rows) = (catalog.width, catalog.height)
   count = catalog.placements.words.sum(word => word.count_ones())
   if max(columns, rows) > max_side or count > max_slabs * slab_bits { return none }
   if max(catalog.patterns.size, catalog.supplies.by_kind.size) > u16.max_value() { return none }

@@ -31,6 +31,8 @@ type ShiftCount = Int where 0 <= it < 63
 
 pub type Catalog {
   pub readonly tray: Tray,
+  pub readonly width: Size,  // of the tray
+  pub readonly height: Size,
   stride: Size,
   margin: Size,  // rows of wall above and below the tray, which keep every stencil in range
   pose_bits: ShiftCount,
@@ -74,6 +76,8 @@ pub fn Catalog.new(tray: Tray, stock: Stock) -> Catalog {
   pose_bits = u64(max(patterns.size - 1, 0)).bit_width()
   var catalog = Catalog {
     tray,
+    width,
+    height,
     stride,
     margin,
     pose_bits,
@@ -274,9 +278,7 @@ pub inline fn Catalog.each_blocker(
 }
 
 // Returns the first bit of the tray's rows, and the one after its last.
-pub fn Catalog.tray_bits(self) -> (Int, Int) {
-  (@margin * @stride, (@margin + @tray.height()) * @stride)
-}
+pub fn Catalog.tray_bits(self) -> (Int, Int) { (@margin * @stride, (@margin + @height) * @stride) }
 
 // Visits the words of the set of placements that cover a bit of the floor.
 pub inline fn Catalog.each_covering_word(self, bit: Int, visit: fn(Int, u64)) {

@@ -57,7 +57,8 @@ fn with_bands(puzzle: Puzzle, pool: Pool) -> Rules {
 
 // Raises the limit until that's too much work. As in a real search, the memo lasts from each pass
 // to the next.
-fn check_shortcuts(puzzle: Puzzle, tests: Int) {
+fn check_shortcuts(drawn: Puzzle, tests: Int) {
+  puzzle = drawn.trimmed()
   catalog = Catalog.new(puzzle.tray, puzzle.stock)
   pool = Pool { catalog, atlas: Atlas.of(catalog) else panic("the tray is small") }
   (span, banded) = (Span.new(catalog), with_bands(puzzle, pool))

@@ -31,7 +31,7 @@ test "ties are kept up to the capacity" {
 }
 
 test "a layout isn't kept beside a turn of itself" {
-  expect kept(9, "I2", :flip, ["###\n#AA\n#..", "###\n#.A\n#.A"]).1 == 1
+  expect kept(9, "I2", :flip, ["AA\n..", ".A\n.A"]).1 == 1
   expect kept(9, "O1", :flip, ["A..\n.#.\n..#", "..A\n.#.\n..#", "...\n.#.\nA.#"]).1 == 2
 }
 

@@ -47,8 +47,12 @@ pub fn Extent.around(boxes: [Extent]) -> Extent {
   extent
 }
 
+pub inline fn Extent.width(self) -> Int { @right - @left }
+
+pub inline fn Extent.height(self) -> Int { @bottom - @top }
+
 // Counts the lines between its rows, and those between its columns.
-pub inline fn Extent.inner_lines(self) -> Int { @bottom - @top + @right - @left - 2 }
+pub inline fn Extent.inner_lines(self) -> Int { @height() + @width() - 2 }
 
 // What a square of a tray is made of. All that isn't wall is floor, which a piece can slide onto.
 // But a piece may only be placed where the floor is bare.

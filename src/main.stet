@@ -103,7 +103,7 @@ fn read_tray(argument: cli.FileOrDash, stock: Stock) -> Tray {
   }
 
   floor = layout.tray.floor_extent()
-  require_memory(floor.right - floor.left, floor.bottom - floor.top, stock)
+  require_memory(floor.width(), floor.height(), stock)
   layout.tray
 }
 

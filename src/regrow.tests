@@ -5,7 +5,8 @@ import ./grid { Tray }
 import ./samples { Puzzle, stock_of }
 
 // Returns the number of pieces in the best jam that it finds. Each one on the way has to be sound.
-fn regrown(puzzle: Puzzle, seed: Int, rounds: Int, piece_count: PieceCount = :fewest) -> Int? {
+fn regrown(drawn: Puzzle, seed: Int, rounds: Int, piece_count: PieceCount = :fewest) -> Int? {
+  puzzle = drawn.trimmed()
   catalog = Catalog.new(puzzle.tray, puzzle.stock)
   symmetry = Symmetry.of(catalog, puzzle.stock)
   var regrower = Regrower.new(catalog, seed), gallery = Gallery.new(Goal.find(3, piece_count))

@@ -132,6 +132,9 @@ pub fn Puzzle.engraved(self, edit rng: random.Rng) -> Puzzle {
   Puzzle { ..self, tray }
 }
 
+// A search trims its tray, so a test of its turns or its bands has to do the same.
+pub fn Puzzle.trimmed(self) -> Puzzle { Puzzle { ..self, tray: @tray.trimmed() } }
+
 fn with_margin(tray: Tray, top: Size, left: Size) -> Tray {
   Tray {
     rows: List.filled(top, List<Surface>())

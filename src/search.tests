@@ -77,6 +77,10 @@ test "nor beside one that only changes a shape that can't be used" {
   expect solve(Tray.rectangle(3, 3), stock, 9).size == 1
 }
 
+test "wall around the floor hides none of the tray's turns" {
+  expect solve(Drawing.parse("###\n#..\n#..").layout.tray, stock_of("I2"), 9).size == 1
+}
+
 // Branches with no bound, no symmetry and no splitting, which is quick enough for larger trays than
 // the plain version is.
 fn unpruned(

@@ -139,12 +139,12 @@ fn Span.plan(self, extent: Extent, faults: Lines, piece_limit: Int, total_lines:
       upright: if faults.upright < many_faults {
         faults.upright
       } else {
-        most_faults(length, max(extent.right - extent.left, @least_width), @least_height)
+        most_faults(length, max(extent.width(), @least_width), @least_height)
       },
       level: if faults.level < many_faults {
         faults.level
       } else {
-        most_faults(length, max(extent.bottom - extent.top, @least_height), @least_width)
+        most_faults(length, max(extent.height(), @least_height), @least_width)
       },
     },
     spent: Lines {
@@ -171,8 +171,8 @@ pub data Reach {
 // Returns the lines that are left to cross, if the plan can be finished with so many more.
 inline fn Plan.remainder(self, reach: Reach, possible: Int) -> Int? {
   whole = @extent.join(reach.extent)
-  upright = max(whole.right - whole.left - 1 - @faults.upright - reach.crossed.upright, 0)
-  level = max(whole.bottom - whole.top - 1 - @faults.level - reach.crossed.level, 0)
+  upright = max(whole.width() - 1 - @faults.upright - reach.crossed.upright, 0)
+  level = max(whole.height() - 1 - @faults.level - reach.crossed.level, 0)
   cost = max(upright, @spent.upright - reach.spent.upright)
     + max(level, @spent.level - reach.spent.level)
   if cost <= possible { upright + level } else { none }
@@ -242,8 +242,8 @@ pub inline fn Crossings.reach_with(self, box: Extent) -> Reach {
       level: before.crossed.level + @rows[box.top + 1..box.bottom].count(it => it == 0),
     },
     spent: Lines {
-      upright: before.spent.upright + box.right - box.left - 1,
-      level: before.spent.level + box.bottom - box.top - 1,
+      upright: before.spent.upright + box.width() - 1,
+      level: before.spent.level + box.height() - 1,
     },
   }
 }

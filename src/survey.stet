@@ -9,7 +9,7 @@ import ./atlas { Atlas, gap_to_edge, max_side }
 import ./catalog { Catalog }
 import ./cost { cost_limit }
 import ./diver { Band, Diver, Rules }
-import ./grid { Direction, Extent }
+import ./grid { Direction }
 import ./ladder { Ladder }
 import ./memo { Memo }
 import ./pace { Allowance }
@@ -35,7 +35,7 @@ data Side {
   news: List<Finding> = [],
 }
 
-pub type Survey { sides: List<Side>, floor: Extent }
+pub type Survey { sides: List<Side> }
 
 // The real search begins against one wall, so it needs no bands there.
 pub fn Survey.new(catalog: Catalog, symmetry: Symmetry) -> Survey {
@@ -47,7 +47,7 @@ pub fn Survey.new(catalog: Catalog, symmetry: Symmetry) -> Survey {
     sides.push(Side { wall, alike })
   }
 
-  Survey { sides: sides.filter(side => not side.alike.is_empty()), floor: symmetry.floor }
+  Survey { sides: sides.filter(side => not side.alike.is_empty()) }
 }
 
 // Makes about this many tests, along each wall in turn.
@@ -56,10 +56,10 @@ pub fn Survey.run(edit self, catalog: Catalog, atlas: Atlas, tests: Int) {
   side.round_count += 1
   side.allowance.add(tests)
   (rules, memo) = (Rules { quota: none }, Memo.new())
-  while side.allowance.tests > 0 and not side.is_finished(catalog, @floor) {
+  while side.allowance.tests > 0 and not side.is_finished(catalog) {
     if side.empty_band.slabs.is_empty() {
       if not side.allowance.buy(pace.band_price(atlas.spots.size)) { return }
-      side.empty_band = empty_band(atlas, side.wall, gap_beyond(@floor, side.wall, side.depth))
+      side.empty_band = empty_band(atlas, side.wall, gap_beyond(catalog, side.wall, side.depth))
     }
 
     if side.diver.is_done() { side.start_pass(atlas) }
@@ -73,7 +73,7 @@ pub fn Survey.report(edit self, catalog: Catalog, atlas: Atlas, edit rules: Rule
   for edit side in @sides {
     for finding in side.news {
       for wall in side.alike {
-        gap = gap_beyond(@floor, wall, finding.depth)
+        gap = gap_beyond(catalog, wall, finding.depth)
         edit bands = rules.bands[Int(wall)]
         if edit bands.last() is some(band) and band.gap == gap {
           band.count = finding.count
@@ -87,22 +87,21 @@ pub fn Survey.report(edit self, catalog: Catalog, atlas: Atlas, edit rules: Rule
     side.news.clear()
   }
 
-  @sides.retain(side => not side.is_finished(catalog, @floor))
+  @sides.retain(side => not side.is_finished(catalog))
 }
 
 // A band as deep as the tray would be the real search.
-fn Side.is_finished(self, catalog: Catalog, floor: Extent) -> Bool {
-  tray_depth = if @wall.down_by == 0 { floor.right - floor.left } else { floor.bottom - floor.top }
+fn Side.is_finished(self, catalog: Catalog) -> Bool {
+  tray_depth = if @wall.down_by == 0 { catalog.width } else { catalog.height }
   @depth >= tray_depth - 1 or @ladder.fewest_possible > catalog.most_pieces
 }
 
 // Returns the `gap_to_edge` of a spot that's just too far from the edge to be in a band.
-fn gap_beyond(floor: Extent, wall: Direction, depth: Int) -> Int {
+fn gap_beyond(catalog: Catalog, wall: Direction, depth: Int) -> Int {
   match wall {
-    :up => floor.top + depth
-    :down => max_side - floor.bottom + depth
-    :left => floor.left + depth
-    :right => max_side - floor.right + depth
+    :up | :left => depth
+    :down => max_side - catalog.height + depth
+    :right => max_side - catalog.width + depth
   }
 }
 

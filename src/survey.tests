@@ -24,7 +24,7 @@ test "deeper bands take more pieces, along each wall but the first" {
 }
 
 test "every jam has as many pieces in a band as was found" (seed: u32) {
-  Surveyed { catalog, atlas, rules } = surveyed(Puzzle.sample(seed, 7, 6), 10)
+  Surveyed { catalog, atlas, rules } = surveyed(Puzzle.sample(seed, 7, 6).trimmed(), 10)
   var rng = random.new(seed)
   for _ in 0..20 {
     jam = random_jam(catalog, edit rng) else continue
@@ -38,7 +38,7 @@ test "every jam has as many pieces in a band as was found" (seed: u32) {
 test "so does a sparse jam in a larger tray, with deeper bands" (seed: u32) {
   set_time_limit(120s)
   var rng = random.new(seed)
-  puzzle = Puzzle.invent(edit rng, 8 + rng.below(13), 8 + rng.below(7), 3 + rng.below(5))
+  puzzle = Puzzle.invent(edit rng, 8 + rng.below(13), 8 + rng.below(7), 3 + rng.below(5)).trimmed()
   Surveyed { catalog, atlas, rules } = surveyed(puzzle, 100)
   for attempt in 0..3 {
     jam = sparse_jam(puzzle, attempt, 50_000) else continue

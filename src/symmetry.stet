@@ -1,7 +1,8 @@
 // The turns that change neither the tray, with its engraving, nor the stock. They map each jam to
-// one that's just as good, so only one of those needs to be found or shown.
+// one that's just as good, so only one of those needs to be found or shown. The catalog's whole
+// tray is turned, so any wall around its floor should have been trimmed off.
 import ./catalog { Catalog, Placement }
-import ./grid { Direction, Extent, Square, Tray }
+import ./grid { Direction, Square }
 import ./shape { Turn }
 import ./stock { Kind, Stock }
 
@@ -13,13 +14,11 @@ const no_image = -1
 pub type Symmetry {
   by_turn: List<Image>,
   others: List<Image>,  // when counting, the rest of the turns that keep the tray
-  pub readonly floor: Extent,
 }
 
 // Each set of pieces is counted by itself, so a search that's counting can only use the turns that
 // keep every set, by keeping each kind.
 pub fn Symmetry.of(catalog: Catalog, stock: Stock, is_counting: Bool = false) -> Symmetry {
-  floor = catalog.tray.floor_extent()
   var usable = List<Kind>(), images = List<Image>(), others = List<Image>()
   for i, kind in stock.kinds {
     if catalog.supplies.by_kind[i].count > 0 { usable.push(kind) }
@@ -32,7 +31,7 @@ pub fn Symmetry.of(catalog: Catalog, stock: Stock, is_counting: Bool = false) ->
       keeps_stock(usable, turn)
     }
 
-    if not (is_usable or is_counting) or not keeps_tray(catalog.tray, floor, turn) { continue }
+    if not (is_usable or is_counting) or not keeps_tray(catalog, turn) { continue }
 
     // A pattern may have no image if the turn changes the stock, or if it has no placements.
     patterns = catalog.patterns.map(pattern => {
@@ -44,7 +43,7 @@ pub fn Symmetry.of(catalog: Catalog, stock: Stock, is_counting: Bool = false) ->
     if is_usable { images.push(image) } else { others.push(image) }
   }
 
-  Symmetry { by_turn: images, others, floor }
+  Symmetry { by_turn: images, others }
 }
 
 // A turn may swap two kinds, such as a shape and its mirror image, if there are as many of each.
@@ -55,27 +54,22 @@ fn keeps_stock(kinds: [Kind], turn: Turn) -> Bool {
   })
 }
 
-fn keeps_tray(tray: Tray, floor: Extent, turn: Turn) -> Bool {
-  if turn.transposes and floor.right - floor.left != floor.bottom - floor.top { return false }
+fn keeps_tray(catalog: Catalog, turn: Turn) -> Bool {
+  (tray, width, height) = (catalog.tray, catalog.width, catalog.height)
+  if turn.transposes and width != height { return false }
 
   var is_kept = true
   tray.each_floor(square => {
-    moved = turned_square(floor, square, turn)
+    moved = turn.apply(square, width, height)
     if not tray.is_floor(moved.row, moved.column) { is_kept = false }
   })
 
   tray.each_engraved(square => {
-    moved = turned_square(floor, square, turn)
+    moved = turn.apply(square, width, height)
     if tray.surface(moved.row, moved.column) is not :engraved { is_kept = false }
   })
 
   is_kept
-}
-
-inline fn turned_square(floor: Extent, square: Square, turn: Turn) -> Square {
-  inside = Square { row: square.row - floor.top, column: square.column - floor.left }
-  moved = turn.apply(inside, floor.right - floor.left, floor.bottom - floor.top)
-  Square { row: moved.row + floor.top, column: moved.column + floor.left }
 }
 
 // Does one of the turns point the first direction the way of the second?
@@ -88,12 +82,12 @@ pub fn Symmetry.can_turn(self, from: Direction, to: Direction) -> Bool {
 
 // Returns where each turn puts a piece, including the turn that leaves it alone.
 pub fn Symmetry.images(self, catalog: Catalog, placement: Placement) -> List<Placement> {
-  @by_turn.map(image => @turned(catalog, placement, image))
+  @by_turn.map(image => image_of(catalog, placement, image))
 }
 
 // Returns the same list for any two layouts that are turns of each other.
 pub fn Symmetry.canonical(self, catalog: Catalog, pieces: [Placement]) -> List<Placement> {
-  layouts = @by_turn.map(image => pieces.map(piece => @turned(catalog, piece, image)).sorted())
+  layouts = @by_turn.map(image => pieces.map(piece => image_of(catalog, piece, image)).sorted())
   layouts.min() else panic("leaving a tray alone is always a symmetry")
 }
 
@@ -111,23 +105,23 @@ pub fn Symmetry.count_keeping_set(self, catalog: Catalog, jam: [Placement]) -> I
 // Counts the turns that put each of a jam's pieces where it has one already.
 pub fn Symmetry.count_keeping_jam(self, catalog: Catalog, jam: [Placement]) -> Int {
   pieces = jam.sorted()
-  @by_turn.count(image => @keeps_jam(catalog, pieces, image))
-    + @others.count(image => @keeps_jam(catalog, pieces, image))
+  @by_turn.count(image => keeps_jam(catalog, pieces, image))
+    + @others.count(image => keeps_jam(catalog, pieces, image))
 }
 
 // The pieces have to be sorted.
-fn Symmetry.keeps_jam(self, catalog: Catalog, pieces: [Placement], image: Image) -> Bool {
+fn keeps_jam(catalog: Catalog, pieces: [Placement], image: Image) -> Bool {
   pieces.all(piece => {
     if image.patterns[catalog.pattern_index(piece)] == no_image { return false }
-    moved = @turned(catalog, piece, image)
+    moved = image_of(catalog, piece, image)
     pieces.get(pieces.partition_point(other => other < moved)) == moved
   })
 }
 
-fn Symmetry.turned(self, catalog: Catalog, placement: Placement, image: Image) -> Placement {
-  box = catalog.extent(placement)
-  a = turned_square(@floor, Square { row: box.top, column: box.left }, image.turn)
-  b = turned_square(@floor, Square { row: box.bottom - 1, column: box.right - 1 }, image.turn)
+fn image_of(catalog: Catalog, placement: Placement, image: Image) -> Placement {
+  (box, width, height) = (catalog.extent(placement), catalog.width, catalog.height)
+  a = image.turn.apply(Square { row: box.top, column: box.left }, width, height)
+  b = image.turn.apply(Square { row: box.bottom - 1, column: box.right - 1 }, width, height)
   corner = Square { row: min(a.row, b.row), column: min(a.column, b.column) }
   catalog.placement_at(corner, image.patterns[catalog.pattern_index(placement)])
 }
