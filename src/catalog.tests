@@ -1,5 +1,5 @@
 import random
-import ./plain
+import ./model
 import ./samples { Puzzle, stock_of }
 
 fn touches(piece: Piece, other: Piece, down_by: Int, right_by: Int) -> Bool {
@@ -13,7 +13,7 @@ fn check_catalog(puzzle: Puzzle) {
   all = catalog.placements.members()
   pieces = all.map(placement => catalog.piece(placement))
   poses = puzzle.stock.kinds.filter(kind => kind.limit != 0).flat_map(kind => kind.poses)
-  expected = plain.placings(puzzle.tray, poses)
+  expected = model.placings(puzzle.tray, poses)
   expect pieces.size == expected.size and expected.all(piece => pieces.has(piece))
 
   for i in 0..all.size by all.size / 7 + 1 {

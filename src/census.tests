@@ -5,8 +5,8 @@ import ./answer
 import ./drawing { Drawing }
 import ./goal { Goal, PieceCount }
 import ./grid { Tray }
-import ./plain { Jam }
-import ./reference
+import ./model { Jam }
+import ./plain_search
 import ./report
 import ./samples { Puzzle, stock_of }
 import ./search { Search, Tactics }
@@ -27,7 +27,7 @@ fn counter(
 }
 
 fn solutions_so_far(puzzle: Puzzle, search: Search) -> Solutions {
-  Map.of(search.counts(), count => (plain.set_of(puzzle, count.example), count.solutions))
+  Map.of(search.counts(), count => (model.set_of(puzzle, count.example), count.solutions))
 }
 
 fn last_line(puzzle: Puzzle, search: Search) -> Text {
@@ -37,7 +37,7 @@ fn last_line(puzzle: Puzzle, search: Search) -> Text {
 // Time may run out after any round, so no count may ever be too high. Until it has found a jam of
 // the fewest pieces, it may list sets that have more, but then its last line has to say so.
 fn check_counts(puzzle: Puzzle, piece_count: PieceCount, jams: [Jam]) {
-  expected = plain.solutions(puzzle, jams)
+  expected = model.solutions(puzzle, jams)
   for (may_dive, regrower_count) in [(true, 0), (false, 0), (true, 1), (false, 1)] {
     var search = counter(puzzle, piece_count, may_dive, regrower_count)
     while not search.is_complete() {
@@ -46,7 +46,7 @@ fn check_counts(puzzle: Puzzle, piece_count: PieceCount, jams: [Jam]) {
       expect Set.of(found.keys().map(set => set.sum())).size <= 1
       if found.keys().first() is some(set) {
         line = last_line(puzzle, search)
-        plain.expect_true_of_count(line, set.sum(), jams[0].size, piece_count)
+        model.expect_true_of_count(line, set.sum(), jams[0].size, piece_count)
       }
 
       for set, solutions in found {
@@ -63,7 +63,7 @@ fn check_counts(puzzle: Puzzle, piece_count: PieceCount, jams: [Jam]) {
 fn check_each_count(puzzle: Puzzle, work: Int) {
   var is_jammed_yet = false
   for piece_count in 1..=12 {
-    jams = reference.every_jam_of(puzzle, piece_count, work) else return
+    jams = plain_search.every_jam_of(puzzle, piece_count, work) else return
     check_counts(puzzle, :exactly(piece_count), jams)
     if not is_jammed_yet and not jams.is_empty() { check_counts(puzzle, :fewest, jams) }
     is_jammed_yet = is_jammed_yet or not jams.is_empty()
@@ -140,12 +140,12 @@ test "its last line is true while it only knows of jams that have too many piece
   set_time_limit(300s)
   var rng = random.new(seed)
   puzzle = Puzzle.invent(edit rng, 5 + rng.below(2), 5, 3)
-  best = reference.emptiest(puzzle, 99, 2_000_000)?.first() else return
+  best = plain_search.emptiest(puzzle, 99, 2_000_000)?.first() else return
   var search = counter(puzzle, :fewest, may_dive: rng.chance(0.5), regrower_count: 2)
   while not search.is_complete() and search.test_count() < 200_000 {
     search.run_round(100)
     listed = search.counts().first()?.example.size else continue
-    plain.expect_true_of_count(last_line(puzzle, search), listed, best.size, :fewest)
+    model.expect_true_of_count(last_line(puzzle, search), listed, best.size, :fewest)
   }
 }
 

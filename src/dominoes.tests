@@ -106,7 +106,7 @@ test "and a tray of any outline" (seed: u32) {
   check_against_sweep(Puzzle.invent(edit rng, width, height, 2).tray)
 }
 
-// The search takes too long for a test here, so test/find.sh expects the same number of it.
+// The search takes too long for a test here, so test/search.sh expects the same number of it.
 test "a 12x12 tray takes 62" {
   set_time_limit(120s)
   expect fewest_by_sweep(Tray.rectangle(12, 12)) == 62

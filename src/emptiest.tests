@@ -3,8 +3,8 @@ import random
 import ./answer { Findings }
 import ./goal { Capacity, Goal }
 import ./grid { Tray }
-import ./plain { Jam, score }
-import ./reference
+import ./model { Jam, score }
+import ./plain_search
 import ./report
 import ./samples { Puzzle, stock_of }
 import ./search { Search, Tactics }
@@ -54,7 +54,7 @@ fn check_search(
   loop {
     Findings { jams, standing } = answer.confirm(search)
     conclusion = report.conclusion(standing, puzzle.stock)
-    plain.expect_true(conclusion, first_score(jams), first_score(ties))
+    model.expect_true(conclusion, first_score(jams), first_score(ties))
     if search.is_complete() { break }
     search.run_round(100)
   }
@@ -64,13 +64,14 @@ fn check_search(
 }
 
 // A puzzle that would take too long is replaced by another, so each run compares one.
-fn check_against_reference(scale: Scale, edit rng: random.Rng, is_engraved: Bool = false) {
+fn check_against_plain_search(scale: Scale, edit rng: random.Rng, is_engraved: Bool = false) {
   loop {
     var puzzle = scale.invent(edit rng)
     if is_engraved { puzzle = puzzle.engraved(edit rng) }
     ties = all_ties(puzzle, 100_000) else continue
-    expected = reference.emptiest(puzzle, ties.first()?.size else no_limit, 5_000_000) else continue
-    plain.expect_each_once(puzzle, ties, expected)
+    expected =
+      plain_search.emptiest(puzzle, ties.first()?.size else no_limit, 5_000_000) else continue
+    model.expect_each_once(puzzle, ties, expected)
     check_search(puzzle, ties, no_limit, may_dive: false)
     for capacity in [1, 2] { check_search(puzzle, ties, capacity, may_dive: true) }
     check_search(puzzle, ties, 1, may_dive: false)
@@ -82,13 +83,15 @@ fn check_against_reference(scale: Scale, edit rng: random.Rng, is_engraved: Bool
 test "both searches find the same jams as one that shares no code with them" (seed: u32) {
   set_time_limit(300s)
   var rng = random.new(seed)
-  for scale in Scale.all { check_against_reference(scale, edit rng) }
+  for scale in Scale.all { check_against_plain_search(scale, edit rng) }
 }
 
 test "they do in engraved trays" (seed: u32) {
   set_time_limit(300s)
   var rng = random.new(seed)
-  for scale in Scale.all { check_against_reference(scale, edit rng, is_engraved: true) }
+  for scale in Scale.all {
+    check_against_plain_search(scale, edit rng, is_engraved: true)
+  }
 }
 
 // With dominoes the limit on pieces rises in long steps, and so it may pass the answer.

@@ -3,8 +3,8 @@ import random
 import ./drawing { Drawing }
 import ./goal { Capacity, Goal, PieceCount }
 import ./grid { Tray }
-import ./plain { Jam, score }
-import ./reference
+import ./model { Jam, score }
+import ./plain_search
 import ./samples { Puzzle, stock_of }
 import ./search { Search, Tactics }
 
@@ -25,10 +25,10 @@ fn solve(
 }
 
 fn check_searches(puzzle: Puzzle, piece_count: PieceCount, every_jam: [Jam]) {
-  expected = plain.emptiest_of(every_jam)
+  expected = model.emptiest_of(every_jam)
   for may_dive in [true, false] {
     ties = solve(puzzle, piece_count, no_limit, may_dive)
-    plain.expect_each_once(puzzle, ties, expected)
+    model.expect_each_once(puzzle, ties, expected)
     for (capacity, regrower_count) in [(1, 0), (2, 0), (2, 1)] {
       found = solve(puzzle, piece_count, capacity, may_dive, regrower_count)
       expect found.size == min(capacity, ties.size) and found.all(jam => ties.has(jam))
@@ -42,7 +42,7 @@ fn check_each_count(puzzle: Puzzle, work: Int) {
     check_searches(
       puzzle,
       :exactly(piece_count),
-      reference.every_jam_of(puzzle, piece_count, work) else return,
+      plain_search.every_jam_of(puzzle, piece_count, work) else return,
     )
   }
 }

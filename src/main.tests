@@ -4,8 +4,8 @@ import random
 import tasks
 import unix { FakeMachine, Machine }
 import server/scenarios { CommandResult, run_command }
-import ./plain
-import ./reference
+import ./model
+import ./plain_search
 import ./samples { Puzzle, stock_of }
 
 fn with_tool(scene: fn()) {
@@ -542,7 +542,7 @@ fn conclusions(tray: Tray, shapes: Str, emptiest: (Int, Int)) -> List<Text> {
     options = FindOptions { time, show: 9, stats: false }
     Outcome { text, status } = find(tray, stock_of(shapes), :fewest, options, :plain)
     conclusion = text.lines().last() else panic("it printed nothing")
-    plain.expect_true(conclusion, drawn_score(text), emptiest)
+    model.expect_true(conclusion, drawn_score(text), emptiest)
     expect status == if drawn_score(text) is none { Status.undecided } else { :jammed }
     seen.push(conclusion)
     time += 1ms + time / 4
@@ -558,10 +558,10 @@ test "what find says is true whenever time runs out" with Clock = FakeClock { st
   // The engraving, which is walled off, makes this tray too wide for divers.
   drawing = Drawing.parse(floor_rows(5, before: "*" + "#".repeat(29)))
   wide = Puzzle { tray: drawing.layout.tray, stock: stock_of("I2") }
-  best = reference.emptiest(wide, 99)?.first() else panic("dominoes jam this tray")
+  best = plain_search.emptiest(wide, 99)?.first() else panic("dominoes jam this tray")
 
-  // The other answers are in test/find.sh.
-  seen = conclusions(wide.tray, "I2", plain.score(best))
+  // The other answers are in test/search.sh.
+  seen = conclusions(wide.tray, "I2", model.score(best))
     + conclusions(Tray.rectangle(7, 7), "I2", (22, 44))
     + conclusions(Tray.rectangle(10, 10), "U5", (12, 60))
   expect seen.any(it => it.starts_with("Time ran out before"))
@@ -716,7 +716,7 @@ test "find --pieces says if only ties are missing" with Clock = FakeClock { step
 // Adds up the smallest of the pieces that fit somewhere.
 fn least_cover(puzzle: Puzzle, piece_count: Int) -> Int {
   fitting =
-    puzzle.stock.kinds.filter(kind => not plain.placings(puzzle.tray, kind.poses).is_empty())
+    puzzle.stock.kinds.filter(kind => not model.placings(puzzle.tray, kind.poses).is_empty())
   sizes = fitting.flat_map(it => List.filled(it.limit else piece_count, it.poses[0].squares.size))
   sizes.sorted().first_items(piece_count).sum()
 }
@@ -729,8 +729,8 @@ test "whenever time runs out, find --pieces only hints at a jam that the stock a
   if rng.chance(0.3) { puzzle.stock.add("xxxxxxx") }
   if rng.chance(0.3) { puzzle = puzzle.engraved(edit rng) }
   pieces = 4 + rng.below(5)
-  jams = reference.every_jam_of(puzzle, pieces, 1_000_000) else return
-  emptiest = plain.emptiest_of(jams).first().map(jam => plain.score(jam))
+  jams = plain_search.every_jam_of(puzzle, pieces, 1_000_000) else return
+  emptiest = model.emptiest_of(jams).first().map(jam => model.score(jam))
   for rounds in 1..=4 {
     options = FindOptions { time: Duration.from_ms(1 + rounds), show: 1_000_000, stats: false }
     text = find(puzzle.tray, puzzle.stock, :exactly(pieces), options, :plain).text

@@ -59,8 +59,6 @@ pub inline fn Memo.failed_budget(self, key: Fingerprint) -> Int {
   budget
 }
 
-pub inline fn Memo.prefetch(self, key: Fingerprint) { @buckets.prefetch(@index(key.tag)) }
-
 pub fn Memo.record(edit self, key: Fingerprint, budget: u32) {
   @reserve(1)
   @put(Entry { tag: key.tag, check: key.check, budget })

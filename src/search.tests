@@ -2,7 +2,7 @@ import random
 import tasks
 import ./drawing { Drawing }
 import ./goal { Capacity }
-import ./plain { score }
+import ./model { score }
 import ./position { Position }
 import ./samples { Puzzle, stock_of, tray_of }
 import ./shape { Turning }
@@ -26,13 +26,13 @@ fn fewest(width: Size, height: Size, shapes: Str) -> Int? {
   solve(Tray.rectangle(width, height), stock_of(shapes), 1).first()?.size
 }
 
-fn check_against_plain_version(puzzle: Puzzle) {
-  expected = plain.by_every_packing(puzzle)
+fn check_against_every_packing(puzzle: Puzzle) {
+  expected = model.by_every_packing(puzzle)
   Puzzle { tray, stock } = puzzle
   for may_dive in [true, false] {
     found = solve(tray, stock, 1_000_000, may_dive: may_dive)
     expect solve(tray, stock, 1_000_000, regrower_count: 2, may_dive: may_dive) == found
-    plain.expect_each_once(puzzle, found, expected)
+    model.expect_each_once(puzzle, found, expected)
     expect solve(tray, stock, 1, regrower_count: 2, may_dive: may_dive).map(jam => score(jam))
       == expected.first_items(1).map(jam => score(jam))
   }
@@ -40,13 +40,13 @@ fn check_against_plain_version(puzzle: Puzzle) {
 
 test "it finds the same emptiest jams as trying every packing" (seed: u32) {
   set_time_limit(120s)
-  check_against_plain_version(Puzzle.sample(seed, 4, 3))
+  check_against_every_packing(Puzzle.sample(seed, 4, 3))
 }
 
 test "it does in larger trays, with pieces that hook or enclose each other" {
   set_time_limit(120s)
   shapes = each("T4", "S4", "U5", "U5 O1:2", "xxx/x.x/xxx O1:1 I2:3", "X5 L3:3", "L4:2 O4")
-  check_against_plain_version(Puzzle {
+  check_against_every_packing(Puzzle {
     tray: Tray.rectangle(5, each(4, 5)),
     stock: stock_of(shapes),
   })
@@ -55,7 +55,7 @@ test "it does in larger trays, with pieces that hook or enclose each other" {
 test "it does in engraved trays" (seed: u32) {
   set_time_limit(120s)
   var rng = random.new(seed)
-  check_against_plain_version(Puzzle.sample(seed, 4, 4).engraved(edit rng))
+  check_against_every_packing(Puzzle.sample(seed, 4, 4).engraved(edit rng))
 }
 
 test "a jam isn't listed beside a turn that only swaps two shapes of the stock" {
@@ -66,7 +66,7 @@ test "a jam isn't listed beside a turn that only swaps two shapes of the stock" 
     ("xx x/x xxx x/x/x", Turning.fixed),
     ("x./xx .x/xx xx/x. xx/.x", Turning.fixed),
   )
-  check_against_plain_version(Puzzle {
+  check_against_every_packing(Puzzle {
     tray: Tray.rectangle(4, 4),
     stock: stock_of(shapes, turning),
   })
@@ -82,7 +82,7 @@ test "wall around the floor hides none of the tray's turns" {
 }
 
 // Branches with no bound, no symmetry and no splitting, which is quick enough for larger trays than
-// the plain version is.
+// trying every packing is.
 fn unpruned(
   search: Search,
   edit position: Position,

@@ -5,7 +5,7 @@
 // slide in part of a jam, another of the jam's pieces covers a square that it would slide onto.
 import random
 import ./layout { Piece }
-import ./plain { Jam }
+import ./model { Jam }
 import ./samples { Puzzle }
 
 // Squares are numbered in reading order, with a border of wall all around.
@@ -47,7 +47,7 @@ fn list_jams(puzzle: Puzzle, most_pieces: Int, is_exact: Bool, work: Int) -> Lis
 
   var all = List<Choice>(), by_square = squares.map(_ => List<Size>()), openings = List<Size>()
   for kind in 0..stock.kinds.size {
-    for piece in plain.placings(tray, stock.kinds[kind].poses) {
+    for piece in model.placings(tray, stock.kinds[kind].poses) {
       covered = piece.squares.map(it => (it.row + 1) * stride + it.column + 1)
       for square in covered { by_square[square].push(all.size) }
       if covered.any(square => squares[square - stride] == wall) { openings.push(all.size) }
@@ -126,7 +126,7 @@ fn Board.explore(edit self, choices: Choices) {
     @work_left -= 20 * @placed.size
     @best.push(@placed.map(way => choices.all[way].piece))
   } else {
-    plain.keep_if_emptiest(edit @best, @placed.map(way => choices.all[way].piece))
+    model.keep_if_emptiest(edit @best, @placed.map(way => choices.all[way].piece))
     @most_pieces = min(@most_pieces, @placed.size)
   }
 }
@@ -153,17 +153,17 @@ test "it finds the same jams as trying every packing" (seed: u32) {
   set_time_limit(120s)
   puzzle = Puzzle.sample(seed, 4, 3)
   found = emptiest(puzzle, 99) else panic("there's no limit on its work")
-  expect found.map(jam => plain.outline(puzzle.tray, jam)).sorted()
-    == plain.by_every_packing(puzzle).map(jam => plain.outline(puzzle.tray, jam)).sorted()
+  expect found.map(jam => model.outline(puzzle.tray, jam)).sorted()
+    == model.by_every_packing(puzzle).map(jam => model.outline(puzzle.tray, jam)).sorted()
 }
 
 test "it does for any exact number of pieces" (seed: u32) {
   set_time_limit(120s)
   (puzzle, piece_count) = (Puzzle.sample(seed, 4, 3), each(1..=5))
   found = every_jam_of(puzzle, piece_count) else panic("there's no limit on its work")
-  expected = plain.every_jam_of(puzzle, piece_count)
-  expect found.map(jam => plain.outline(puzzle.tray, jam)).sorted()
-    == expected.map(jam => plain.outline(puzzle.tray, jam)).sorted()
+  expected = model.every_jam_of(puzzle, piece_count)
+  expect found.map(jam => model.outline(puzzle.tray, jam)).sorted()
+    == expected.map(jam => model.outline(puzzle.tray, jam)).sorted()
 }
 
 test "it does in engraved trays" (seed: u32) {
@@ -171,7 +171,7 @@ test "it does in engraved trays" (seed: u32) {
   var rng = random.new(seed)
   (puzzle, piece_count) = (Puzzle.sample(seed, 4, 3).engraved(edit rng), each(1..=5))
   found = every_jam_of(puzzle, piece_count) else panic("there's no limit on its work")
-  expected = plain.every_jam_of(puzzle, piece_count)
-  expect found.map(jam => plain.outline(puzzle.tray, jam)).sorted()
-    == expected.map(jam => plain.outline(puzzle.tray, jam)).sorted()
+  expected = model.every_jam_of(puzzle, piece_count)
+  expect found.map(jam => model.outline(puzzle.tray, jam)).sorted()
+    == expected.map(jam => model.outline(puzzle.tray, jam)).sorted()
 }

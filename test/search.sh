@@ -1,5 +1,6 @@
 #!/bin/sh
-# Runs real searches with the built program, $PROGRAM, and gives each answer back to check.
+# Runs real searches with the built program, $PROGRAM. It gives what find draws back to check, and
+# compares what count lists with known totals.
 set -e
 
 fail() { echo "$1: $(cat out err)"; exit 1; }
