@@ -43,9 +43,9 @@ test "its sets agree with the catalog's stencils" (seed: u32) {
 }
 
 test "they do when they're too wide for a table, and in the widest tray" {
-  check_atlas(Puzzle { tray: Tray.rectangle(7, 8), stock: stock_of("pentominoes") })
-  check_atlas(Puzzle { tray: Tray.rectangle(32, 3), stock: stock_of("L3 {"x".repeat(32)}") })
-  check_atlas(Puzzle { tray: Tray.rectangle(3, 32), stock: stock_of("tetrominoes") })
+  check_atlas(Puzzle.rectangle(7, 8, "pentominoes"))
+  check_atlas(Puzzle.rectangle(32, 3, "L3 {"x".repeat(32)}"))
+  check_atlas(Puzzle.rectangle(3, 32, "tetrominoes"))
 }
 
 test "a spot is only removed as wasteful if the leeway doesn't admit it" (seed: u32) {

@@ -1,6 +1,6 @@
 import random
 import ./model
-import ./samples { Puzzle, stock_of }
+import ./samples { Puzzle }
 
 fn touches(piece: Piece, other: Piece, down_by: Int, right_by: Int) -> Bool {
   piece.squares.any(a => {
@@ -51,9 +51,9 @@ test "the masks agree with comparing squares" (seed: u32) {
 }
 
 test "they do in a tray that's wider than a word, and with more poses than a word has bits" {
-  check_catalog(Puzzle { tray: Tray.rectangle(70, 3), stock: stock_of("L3 {"x".repeat(66)}") })
-  check_catalog(Puzzle { tray: Tray.rectangle(5, 5), stock: stock_of("pentominoes tetrominoes") })
-  check_catalog(Puzzle { tray: Tray.rectangle(1, 1), stock: stock_of(each("O1", "T4")) })
+  check_catalog(Puzzle.rectangle(70, 3, "L3 {"x".repeat(66)}"))
+  check_catalog(Puzzle.rectangle(5, 5, "pentominoes tetrominoes"))
+  check_catalog(Puzzle.rectangle(1, 1, each("O1", "T4")))
 }
 
 test "an engraved square has no piece on it, and blocks none" (seed: u32) {

@@ -2,29 +2,16 @@
 import random
 import tasks
 import ./answer
-import ./drawing { Drawing }
 import ./goal { Goal, PieceCount }
-import ./grid { Tray }
 import ./model { Jam }
 import ./plain_search
 import ./report
-import ./samples { Puzzle, stock_of }
-import ./search { Search, Tactics }
+import ./samples { Puzzle }
+import ./search { Search }
+import ./searching { finish, start }
 import ./shape { Turning }
 
 type Solutions = Map<List<Int>, Int>
-
-fn counter(
-  puzzle: Puzzle,
-  piece_count: PieceCount,
-  may_dive: Bool,
-  regrower_count: Size = 0,
-) -> Search {
-  Search.new(puzzle.tray, puzzle.stock, Goal.count(piece_count), Tactics {
-    may_dive,
-    regrower_count,
-  })
-}
 
 fn solutions_so_far(puzzle: Puzzle, search: Search) -> Solutions {
   Map.of(search.counts(), count => (model.set_of(puzzle, count.example), count.solutions))
@@ -39,7 +26,7 @@ fn last_line(puzzle: Puzzle, search: Search) -> Text {
 fn check_counts(puzzle: Puzzle, piece_count: PieceCount, jams: [Jam]) {
   expected = model.solutions(puzzle, jams)
   for (may_dive, regrower_count) in [(true, 0), (false, 0), (true, 1), (false, 1)] {
-    var search = counter(puzzle, piece_count, may_dive, regrower_count)
+    var search = start(puzzle, Goal.count(piece_count), may_dive, regrower_count)
     while not search.is_complete() {
       search.run_round(100 + search.test_count() / 100)
       found = solutions_so_far(puzzle, search)
@@ -101,10 +88,7 @@ test "it does where a set has more or fewer turns than the stock" {
     ("xx:2 x/x:4 xxx x/x/x", Turning.fixed),
     ("x./xx .x/xx xx/x. xx/.x O4:1", Turning.fixed),
   )
-  check_each_count(
-    Puzzle { tray: Tray.rectangle(4, 4), stock: stock_of(shapes, turning) },
-    1_000_000,
-  )
+  check_each_count(Puzzle.rectangle(4, 4, shapes, turning), 1_000_000)
 }
 
 test "it does where the engraving keeps just some of a square tray's turns" {
@@ -118,10 +102,7 @@ test "it does where the engraving keeps just some of a square tray's turns" {
     "*..#\n....\n....\n#..*",
   )
   (shapes, turning) = each(("I2 L3:2", Turning.flip), ("L4:2 .x/.x/xx:2 S4 I2:4", Turning.rotate))
-  check_each_count(
-    Puzzle { tray: Drawing.parse(drawing).layout.tray, stock: stock_of(shapes, turning) },
-    1_000_000,
-  )
+  check_each_count(Puzzle.drawn(drawing, shapes, turning), 1_000_000)
 }
 
 // A layout that has too little room left has the same outline as one with more pieces, which
@@ -129,10 +110,7 @@ test "it does where the engraving keeps just some of a square tray's turns" {
 test "it does where shapes of different sizes crowd the tray, and the memo meets both" {
   set_time_limit(300s)
   (width, height, shapes) = each((7, 2, "O1 I2"), (9, 2, "I2 L3"), (6, 3, "I2 I3"), (7, 3, "I2 L4"))
-  check_each_count(
-    Puzzle { tray: Tray.rectangle(width, height), stock: stock_of(shapes) },
-    5_000_000,
-  )
+  check_each_count(Puzzle.rectangle(width, height, shapes), 5_000_000)
 }
 
 // Small shapes jam densely, so the first jams that are found tend to have too many pieces.
@@ -141,7 +119,7 @@ test "its last line is true while it only knows of jams that have too many piece
   var rng = random.new(seed)
   puzzle = Puzzle.invent(edit rng, 5 + rng.below(2), 5, 3)
   best = plain_search.emptiest(puzzle, 99, 2_000_000)?.first() else return
-  var search = counter(puzzle, :fewest, may_dive: rng.chance(0.5), regrower_count: 2)
+  var search = start(puzzle, Goal.count(), may_dive: rng.chance(0.5), regrower_count: 2)
   while not search.is_complete() and search.test_count() < 200_000 {
     search.run_round(100)
     listed = search.counts().first()?.example.size else continue
@@ -154,20 +132,18 @@ test "its last line is true while it only knows of jams that have too many piece
 test "no jam is counted twice when the work on a jam's extensions is split" {
   set_time_limit(300s)
   text = "...#" + ".#".repeat(each(70, 200)) + "\n...\n..."
-  puzzle = Puzzle { tray: Drawing.parse(text).layout.tray, stock: stock_of("X5:1 O1:2") }
+  puzzle = Puzzle.drawn(text, "X5:1 O1:2")
   places = puzzle.tray.floor_size() - 5
-  var search = counter(puzzle, :exactly(3), may_dive: false)
-  while not search.is_complete() { search.run_round(1) }
+  search = finish(start(puzzle, Goal.count(:exactly(3)), may_dive: false), round_size: 1)
   expect search.counts().map(count => count.solutions) == [places * (places - 1) / 2]
 }
 
 // Dominoes tile 26x2 in 196,418 ways. A list of them would take over 20 MB.
 test "its memory doesn't grow with the number of solutions" {
   set_time_limit(300s)
-  puzzle = Puzzle { tray: Tray.rectangle(26, 2), stock: stock_of("I2") }
+  puzzle = Puzzle.rectangle(26, 2, "I2")
   tasks.isolated(limits: tasks.Limits { memory: 4 << 20 }, () => {
-    var search = counter(puzzle, :exactly(26), may_dive: each(true, false))
-    while not search.is_complete() { search.run_round() }
+    search = finish(start(puzzle, Goal.count(:exactly(26)), may_dive: each(true, false)))
     expect search.counts().map(count => count.solutions) == [98_514]
   })
 }
@@ -177,18 +153,18 @@ test "pieces that have to fill the tray are counted quickly" {
   set_time_limit(120s)
   (width, height, shapes, piece_count, expected) =
     each((20, 3, "pentominoes:1", 12, 2), (8, 5, "tetrominoes:2", 10, 783), (10, 10, "T4", 25, 0))
-  puzzle = Puzzle { tray: Tray.rectangle(width, height), stock: stock_of(shapes) }
-  var search = counter(puzzle, :exactly(piece_count), may_dive: each(true, false))
-  while not search.is_complete() and search.test_count() < 50_000_000 { search.run_round() }
+  puzzle = Puzzle.rectangle(width, height, shapes)
+  goal = Goal.count(:exactly(piece_count))
+  search = finish(start(puzzle, goal, may_dive: each(true, false)), test_limit: 50_000_000)
   expect search.is_complete() and search.counts().sum(count => count.solutions) == expected
 }
 
 test "nor does its memory of the dead ends among them" {
   set_time_limit(300s)
-  puzzle = Puzzle { tray: Tray.rectangle(10, 10), stock: stock_of("tetrominoes") }
+  puzzle = Puzzle.rectangle(10, 10, "tetrominoes")
   tasks.isolated(limits: tasks.Limits { memory: 6 << 20 }, () => {
-    var search = counter(puzzle, :exactly(10), may_dive: true)
-    while search.test_count() < 150_000_000 { search.run_round() }
+    search = finish(start(puzzle, Goal.count(:exactly(10))), test_limit: 150_000_000)
+    expect not search.is_complete()
     expect search.counts().sum(count => count.solutions) > 10_000
   })
 }
@@ -201,8 +177,8 @@ test "pieces that have to fill all but the engraving are counted quickly" {
     ("........\n".repeat(3) + "...**...\n".repeat(2) + "........\n".repeat(3), 65),
     ("{".".repeat(20)}\n".repeat(3) + "#\n" + "{"*".repeat(20)}\n".repeat(4), 4),
   )
-  puzzle = Puzzle { tray: Drawing.parse(drawing).layout.tray, stock: stock_of("pentominoes:1") }
-  var search = counter(puzzle, :exactly(12), may_dive: each(true, false))
-  while not search.is_complete() and search.test_count() < 50_000_000 { search.run_round() }
+  puzzle = Puzzle.drawn(drawing, "pentominoes:1")
+  goal = Goal.count(:exactly(12))
+  search = finish(start(puzzle, goal, may_dive: each(true, false)), test_limit: 50_000_000)
   expect search.is_complete() and search.counts().sum(count => count.solutions) == expected
 }

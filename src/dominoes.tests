@@ -7,7 +7,7 @@ import random
 import ./goal { Goal }
 import ./grid { Tray }
 import ./samples { Puzzle, stock_of }
-import ./search { Search, Tactics }
+import ./searching { start }
 
 // The last square that was swept in a column.
 type Square =
@@ -84,7 +84,7 @@ fn fewest_by_sweep(tray: Tray) -> Int? {
 // What a search says of the fewest pieces has to be true after every round.
 fn check_against_sweep(tray: Tray) {
   fewest = fewest_by_sweep(tray)
-  var search = Search.new(tray, stock_of("I2"), Goal.find(1), Tactics { regrower_count: 0 })
+  var search = start(Puzzle { tray, stock: stock_of("I2") }, Goal.find(1))
   while not search.is_complete() {
     expect search.standing().fewest_possible <= (fewest else Int.max_value())
     search.run_round(2000)

@@ -2,12 +2,11 @@
 import random
 import ./answer { Findings }
 import ./goal { Capacity, Goal }
-import ./grid { Tray }
 import ./model { Jam, score }
 import ./plain_search
 import ./report
-import ./samples { Puzzle, stock_of }
-import ./search { Search, Tactics }
+import ./samples { Puzzle }
+import ./searching { finish, no_limit, start }
 
 // The shapes grow with the tray, so that a jam has few enough pieces for a slow search to find it.
 table Scale | width: Size | height: Size | shape_size: Size {
@@ -24,18 +23,10 @@ fn Scale.invent(self, edit rng: random.Rng) -> Puzzle {
   Puzzle.invent(edit rng, @width - rng.below(2), @height, @shape_size)
 }
 
-const no_limit = 1_000_000
-
 // Returns none if the search takes more than so many tests.
 fn all_ties(puzzle: Puzzle, test_limit: Int) -> List<Jam>? {
-  var search =
-    Search.new(puzzle.tray, puzzle.stock, Goal.find(no_limit), Tactics { regrower_count: 0 })
-  while not search.is_complete() {
-    if search.test_count() > test_limit { return none }
-    search.run_round(500)
-  }
-
-  search.jams()
+  search = finish(start(puzzle, Goal.find(no_limit)), 500, test_limit)
+  if search.is_complete() { search.jams() } else { none }
 }
 
 fn first_score(jams: [Jam]) -> (Int, Int)? { jams.first().map(jam => score(jam)) }
@@ -49,8 +40,7 @@ fn check_search(
   may_dive: Bool,
   regrower_count: Size = 0,
 ) {
-  var search =
-    Search.new(puzzle.tray, puzzle.stock, Goal.find(capacity), Tactics { may_dive, regrower_count })
+  var search = start(puzzle, Goal.find(capacity), may_dive, regrower_count)
   loop {
     Findings { jams, standing } = answer.confirm(search)
     conclusion = report.conclusion(standing, puzzle.stock)
@@ -59,8 +49,7 @@ fn check_search(
     search.run_round(100)
   }
 
-  found = search.jams()
-  expect found.size == min(capacity, ties.size) and found.all(jam => ties.has(jam))
+  model.expect_some_of(ties, search.jams(), capacity)
 }
 
 // A puzzle that would take too long is replaced by another, so each run compares one.
@@ -98,7 +87,7 @@ test "they do in engraved trays" (seed: u32) {
 test "the least that a jam would take is never more than the search ends up finding" {
   set_time_limit(120s)
   (width, height) = each((8, 8), (10, 6), (14, 4), (20, 3))
-  puzzle = Puzzle { tray: Tray.rectangle(width, height), stock: stock_of("I2") }
+  puzzle = Puzzle.rectangle(width, height, "I2")
   ties = all_ties(puzzle, Int.max_value()) else panic("there's no limit on its tests")
   check_search(puzzle, ties, 1, may_dive: true)
 }

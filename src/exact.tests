@@ -1,37 +1,19 @@
 // Tests the search for jams of an exact number of pieces, against the plain search.
 import random
-import ./drawing { Drawing }
-import ./goal { Capacity, Goal, PieceCount }
-import ./grid { Tray }
+import ./goal { Goal, PieceCount }
 import ./model { Jam, score }
 import ./plain_search
-import ./samples { Puzzle, stock_of }
-import ./search { Search, Tactics }
-
-const no_limit = 1_000_000
-
-// The rounds are very short, so that even a small search is split among many workers.
-fn solve(
-  puzzle: Puzzle,
-  piece_count: PieceCount,
-  capacity: Capacity,
-  may_dive: Bool,
-  regrower_count: Size = 0,
-) -> List<Jam> {
-  goal = Goal.find(capacity, piece_count)
-  var search = Search.new(puzzle.tray, puzzle.stock, goal, Tactics { may_dive, regrower_count })
-  while not search.is_complete() { search.run_round(100) }
-  search.jams()
-}
+import ./samples { Puzzle }
+import ./searching { no_limit, solve, start }
 
 fn check_searches(puzzle: Puzzle, piece_count: PieceCount, every_jam: [Jam]) {
   expected = model.emptiest_of(every_jam)
   for may_dive in [true, false] {
-    ties = solve(puzzle, piece_count, no_limit, may_dive)
+    ties = solve(puzzle, Goal.find(no_limit, piece_count), 100, may_dive)
     model.expect_each_once(puzzle, ties, expected)
     for (capacity, regrower_count) in [(1, 0), (2, 0), (2, 1)] {
-      found = solve(puzzle, piece_count, capacity, may_dive, regrower_count)
-      expect found.size == min(capacity, ties.size) and found.all(jam => ties.has(jam))
+      found = solve(puzzle, Goal.find(capacity, piece_count), 100, may_dive, regrower_count)
+      model.expect_some_of(ties, found, capacity)
     }
   }
 }
@@ -69,8 +51,6 @@ test "it does in engraved trays" (seed: u32) {
   check_each_count(puzzle.engraved(edit rng), 300_000)
 }
 
-fn drawn_tray(text: Str) -> Tray { Drawing.parse(text).layout.tray }
-
 test "it finds jams whose parts don't touch, and jams that have pieces to spare" {
   set_time_limit(120s)
   (drawing, shapes) = each(
@@ -79,21 +59,23 @@ test "it finds jams whose parts don't touch, and jams that have pieces to spare"
     ("...\n...\n...", "X5:1 O1"),
     ("......\n......\n......", "xxxx/x..x:1 O1:2 I2"),
   )
-  check_each_count(Puzzle { tray: drawn_tray(drawing), stock: stock_of(shapes) }, 1_000_000)
+  check_each_count(Puzzle.drawn(drawing, shapes), 1_000_000)
 }
 
 test "a jam with many extensions has each of them tried" {
   // Only the half turn and the mirrors keep this tray, and the pairs of its 150 niches.
-  tray = drawn_tray(".#".repeat(75) + "\n#\n" + ".#".repeat(75))
-  puzzle = Puzzle { tray, stock: stock_of("O1") }
-  expect solve(puzzle, :exactly(2), no_limit, false).size == (150 * 149 / 2 + 75 + 75 + 75) / 4
+  puzzle = Puzzle.drawn(".#".repeat(75) + "\n#\n" + ".#".repeat(75), "O1")
+  ties = solve(puzzle, Goal.find(no_limit, :exactly(2)), 100, may_dive: false)
+  expect ties.size == (150 * 149 / 2 + 75 + 75 + 75) / 4
 }
 
 test "it stops as soon as it knows that the stock has nothing better" {
-  puzzle = Puzzle { tray: Tray.rectangle(6, 6), stock: stock_of("I2:3 L3:9 xxxxxxx") }
+  puzzle = Puzzle.rectangle(6, 6, "I2:3 L3:9 xxxxxxx")
   too_many = Goal.find(1, :exactly(each(13, Int.max_value())))
-  expect Search.new(puzzle.tray, puzzle.stock, too_many).is_complete()
-  expect solve(puzzle, :exactly(12), 1, each(true, false)).map(jam => score(jam)) == [(12, 33)]
+  expect start(puzzle, too_many).is_complete()
+
+  found = solve(puzzle, Goal.find(1, :exactly(12)), 100, may_dive: each(true, false))
+  expect found.map(jam => score(jam)) == [(12, 33)]
 }
 
 // These are too much work for the plain search, and long enough for the memo and the bands to act.
@@ -107,9 +89,8 @@ test "divers find the same jams as explorers, with a few more pieces than it tak
     (8, 8, "F5:2 X5:1 W5:1 I3:1 L4:1"),
     (10, 10, "T4"),
   )
-  puzzle = Puzzle { tray: Tray.rectangle(width, height), stock: stock_of(shapes) }
-  fewest = solve(puzzle, :fewest, 1, may_dive: true)[0].size
-  piece_count = PieceCount.exactly(fewest + each(0..=2))
-  expect solve(puzzle, piece_count, no_limit, may_dive: true)
-    == solve(puzzle, piece_count, no_limit, may_dive: false)
+  puzzle = Puzzle.rectangle(width, height, shapes)
+  fewest = solve(puzzle, Goal.find(1), 100)[0].size
+  goal = Goal.find(no_limit, :exactly(fewest + each(0..=2)))
+  expect solve(puzzle, goal, 100, may_dive: true) == solve(puzzle, goal, 100, may_dive: false)
 }

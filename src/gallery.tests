@@ -1,12 +1,12 @@
 import ./drawing { Drawing }
 import ./goal { Capacity }
-import ./samples { stock_of }
+import ./samples { drawn_tray, stock_of }
 import ./shape { Turning }
 
 // Offers layouts of one tray, and returns the best score and the number that are kept.
 fn kept(capacity: Capacity, shapes: Str, turning: Turning, texts: [Str]) -> (Score?, Int) {
   stock = stock_of(shapes, turning)
-  tray = Drawing.parse(texts[0]).layout.tray
+  tray = drawn_tray(texts[0])
   catalog = Catalog.new(tray, stock)
   symmetry = Symmetry.of(catalog, stock)
   var gallery = Gallery.new(Goal.find(capacity))

@@ -6,7 +6,7 @@ import unix { FakeMachine, Machine }
 import server/scenarios { CommandResult, run_command }
 import ./model
 import ./plain_search
-import ./samples { Puzzle, stock_of }
+import ./samples { Puzzle, drawn_tray, stock_of }
 
 fn with_tool(scene: fn()) {
   scenarios.run(main, autostart: false, files: [("pinwheel", "AAB\nD.B\nDCC\n")], scene)
@@ -556,8 +556,7 @@ test "what find says is true whenever time runs out" with Clock = FakeClock { st
   set_time_limit(120s)
 
   // The engraving, which is walled off, makes this tray too wide for divers.
-  drawing = Drawing.parse(floor_rows(5, before: "*" + "#".repeat(29)))
-  wide = Puzzle { tray: drawing.layout.tray, stock: stock_of("I2") }
+  wide = Puzzle.drawn(floor_rows(5, before: "*" + "#".repeat(29)), "I2")
   best = plain_search.emptiest(wide, 99)?.first() else panic("dominoes jam this tray")
 
   // The other answers are in test/search.sh.
@@ -603,7 +602,7 @@ test "a small tray is settled in time, whatever is drawn around it"
     ("{"#".repeat(14)}\n".repeat(11) + floor_rows(12, "#", "#") + "\n".repeat(23), "U5", 2, 15),
   )
   options = CountOptions { time: 1s, stats: false }
-  expect count(Drawing.parse(tray).layout.tray, stock_of(shape), :fewest, options) == Outcome {
+  expect count(drawn_tray(tray), stock_of(shape), :fewest, options) == Outcome {
     text: "{solutions} solutions: {shape}:{pieces}\nThat's every jam of {pieces} pieces.\n",
     status: :jammed,
   }
@@ -658,7 +657,7 @@ test "wall around the floor changes nothing but where the answers are drawn" (se
   if rng.chance(0.3) { puzzle = puzzle.engraved(edit rng) }
   Puzzle { tray, stock } = puzzle
   margin = Margin.random(edit rng, tray.height(), 50)
-  padded = Drawing.parse(margin.around(plain_rows(tray), ["#", " "][rng.below(2)])).layout.tray
+  padded = drawn_tray(margin.around(plain_rows(tray), ["#", " "][rng.below(2)]))
   pieces: PieceCount = if rng.chance(0.3) { :exactly(1 + rng.below(8)) } else { :fewest }
   time = Duration.from_ms(rng.below(12))
 

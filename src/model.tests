@@ -126,6 +126,11 @@ pub fn expect_each_once(puzzle: Puzzle, found: [Jam], emptiest: [Jam]) {
   expect covered.sorted() == emptiest.map(jam => outline(puzzle.tray, jam)).sorted()
 }
 
+// Expects as many of these ties to have been found as there was room for.
+pub fn expect_some_of(ties: [Jam], found: [Jam], capacity: Int) {
+  expect found.size == min(capacity, ties.size) and found.all(jam => ties.has(jam))
+}
+
 // Returns how many pieces a jam has of each of the stock's kinds.
 pub fn set_of(puzzle: Puzzle, jam: [Piece]) -> List<Int> {
   puzzle.stock.kinds.map(kind => jam.count(piece => kind.matches(piece)))

@@ -32,16 +32,13 @@ test "it leaves any engraving showing" (seed: u32) {
 }
 
 test "it finds the diagonal chain that's best for L trominoes" {
-  expect regrown(Puzzle { tray: Tray.rectangle(12, 12), stock: stock_of("L3") }, 1, 200) == 11
+  expect regrown(Puzzle.rectangle(12, 12, "L3"), 1, 200) == 11
 }
 
-test "it stops when no piece fits" {
-  expect regrown(Puzzle { tray: Tray.rectangle(2, 2), stock: stock_of("I3") }, 1, 2) is none
-}
+test "it stops when no piece fits" { expect regrown(Puzzle.rectangle(2, 2, "I3"), 1, 2) is none }
 
 test "it works its way to an exact number of pieces, from above or below" {
-  (puzzle, piece_count) =
-    (Puzzle { tray: Tray.rectangle(12, 12), stock: stock_of("L3") }, each(11, 16, 25, 40))
+  (puzzle, piece_count) = (Puzzle.rectangle(12, 12, "L3"), each(11, 16, 25, 40))
   expect regrown(puzzle, 1, 400, :exactly(piece_count)) == piece_count
 }
 

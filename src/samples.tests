@@ -1,6 +1,7 @@
 // Trays and stocks for other modules' tests.
 import random
 import ./catalog { Catalog, Placement }
+import ./drawing { Drawing }
 import ./gallery { Gallery }
 import ./goal { Goal }
 import ./grid { Direction, Square, Surface, Tray }
@@ -22,11 +23,26 @@ pub fn tray_of(rows: [List<Bool>]) -> Tray {
   Tray { rows: rows.map(row => row.map(is_floor => if is_floor { Surface.bare } else { :wall })) }
 }
 
+pub fn drawn_tray(text: Str) -> Tray { Drawing.parse(text).layout.tray }
+
 const sample_shapes: List<Text> = [
   "O1", "I2", "I3", "L3", "L4", "O4", "S4", "T4", "U5", "X5", "P5", "xxx/x.x/xxx",
 ]
 
 pub data Puzzle { tray: Tray, stock: Stock }
+
+pub fn Puzzle.rectangle(
+  width: Size,
+  height: Size,
+  shapes: Str,
+  turning: Turning = :flip,
+) -> Puzzle {
+  Puzzle { tray: Tray.rectangle(width, height), stock: stock_of(shapes, turning) }
+}
+
+pub fn Puzzle.drawn(text: Str, shapes: Str, turning: Turning = :flip) -> Puzzle {
+  Puzzle { tray: drawn_tray(text), stock: stock_of(shapes, turning) }
+}
 
 // Makes up a puzzle with one to three shapes. Half of the trays have some walls inside.
 pub fn Puzzle.sample(seed: u32, max_width: Size, max_height: Size) -> Puzzle {

@@ -1,39 +1,24 @@
 import random
 import tasks
-import ./drawing { Drawing }
-import ./goal { Capacity }
 import ./model { score }
 import ./position { Position }
 import ./samples { Puzzle, stock_of, tray_of }
+import ./searching { finish, no_limit, solve, start }
 import ./shape { Turning }
 
-// The rounds are very short by default, so that even a small search is split among many workers.
-// There are no regrowers by default, since they could find a jam that the explorers had missed.
-fn solve(
-  tray: Tray,
-  stock: Stock,
-  capacity: Capacity,
-  round_size: Int = 20,
-  regrower_count: Size = 0,
-  may_dive: Bool = true,
-) -> List<List<Piece>> {
-  var search = Search.new(tray, stock, Goal.find(capacity), Tactics { may_dive, regrower_count })
-  while not search.is_complete() { search.run_round(round_size) }
-  search.jams()
-}
+const all_ties = Goal.find(no_limit)
 
 fn fewest(width: Size, height: Size, shapes: Str) -> Int? {
-  solve(Tray.rectangle(width, height), stock_of(shapes), 1).first()?.size
+  solve(Puzzle.rectangle(width, height, shapes), Goal.find(1), 20).first()?.size
 }
 
 fn check_against_every_packing(puzzle: Puzzle) {
   expected = model.by_every_packing(puzzle)
-  Puzzle { tray, stock } = puzzle
   for may_dive in [true, false] {
-    found = solve(tray, stock, 1_000_000, may_dive: may_dive)
-    expect solve(tray, stock, 1_000_000, regrower_count: 2, may_dive: may_dive) == found
+    found = solve(puzzle, all_ties, 20, may_dive)
+    expect solve(puzzle, all_ties, 20, may_dive, regrower_count: 2) == found
     model.expect_each_once(puzzle, found, expected)
-    expect solve(tray, stock, 1, regrower_count: 2, may_dive: may_dive).map(jam => score(jam))
+    expect solve(puzzle, Goal.find(1), 20, may_dive, regrower_count: 2).map(jam => score(jam))
       == expected.first_items(1).map(jam => score(jam))
   }
 }
@@ -46,10 +31,7 @@ test "it finds the same emptiest jams as trying every packing" (seed: u32) {
 test "it does in larger trays, with pieces that hook or enclose each other" {
   set_time_limit(120s)
   shapes = each("T4", "S4", "U5", "U5 O1:2", "xxx/x.x/xxx O1:1 I2:3", "X5 L3:3", "L4:2 O4")
-  check_against_every_packing(Puzzle {
-    tray: Tray.rectangle(5, each(4, 5)),
-    stock: stock_of(shapes),
-  })
+  check_against_every_packing(Puzzle.rectangle(5, each(4, 5), shapes))
 }
 
 test "it does in engraved trays" (seed: u32) {
@@ -66,19 +48,16 @@ test "a jam isn't listed beside a turn that only swaps two shapes of the stock" 
     ("xx x/x xxx x/x/x", Turning.fixed),
     ("x./xx .x/xx xx/x. xx/.x", Turning.fixed),
   )
-  check_against_every_packing(Puzzle {
-    tray: Tray.rectangle(4, 4),
-    stock: stock_of(shapes, turning),
-  })
+  check_against_every_packing(Puzzle.rectangle(4, 4, shapes, turning))
 }
 
 test "nor beside one that only changes a shape that can't be used" {
-  stock = stock_of(each("I2 L4:0", "I2 L5"), :rotate)
-  expect solve(Tray.rectangle(3, 3), stock, 9).size == 1
+  puzzle = Puzzle.rectangle(3, 3, each("I2 L4:0", "I2 L5"), :rotate)
+  expect solve(puzzle, Goal.find(9), 20).size == 1
 }
 
 test "wall around the floor hides none of the tray's turns" {
-  expect solve(Drawing.parse("###\n#..\n#..").layout.tray, stock_of("I2"), 9).size == 1
+  expect solve(Puzzle.drawn("###\n#..\n#..", "I2"), Goal.find(9), 20).size == 1
 }
 
 // Branches with no bound, no symmetry and no splitting, which is quick enough for larger trays than
@@ -107,24 +86,20 @@ fn unpruned(
 test "pruning loses no jam" (seed: u32) {
   set_time_limit(120s)
   puzzle = Puzzle.sample(seed, 6, 5)
-  var search =
-    Search.new(puzzle.tray, puzzle.stock, Goal.find(1_000_000), Tactics { regrower_count: 0 })
-  while not search.is_complete() { search.run_round(200) }
+  search = finish(start(puzzle, all_ties), 200)
 
-  var position = Position.new(search.catalog), expected = Gallery.new(Goal.find(1_000_000))
+  var position = Position.new(search.catalog), expected = Gallery.new(all_ties)
   limit = search.gallery.best?.pieces else 1000
   unpruned(search, edit position, search.catalog.openings, limit, edit expected)
   expect search.gallery.jams == expected.jams
-  expect solve(puzzle.tray, puzzle.stock, 1_000_000, 200, may_dive: false) == search.jams()
+  expect solve(puzzle, all_ties, 200, may_dive: false) == search.jams()
 }
 
 fn check_against_explorers(puzzle: Puzzle) {
-  Puzzle { tray, stock } = puzzle
-  expected = solve(tray, stock, 1_000_000, 5000, may_dive: false)
-  expect solve(tray, stock, 1_000_000, 500) == expected
+  expected = solve(puzzle, all_ties, 5000, may_dive: false)
+  expect solve(puzzle, all_ties, 500) == expected
   for capacity in [1, 2] {
-    found = solve(tray, stock, capacity, 500)
-    expect found.size == min(capacity, expected.size) and found.all(jam => expected.has(jam))
+    model.expect_some_of(expected, solve(puzzle, Goal.find(capacity), 500), capacity)
   }
 }
 
@@ -136,12 +111,11 @@ test "divers find the same jams as explorers" (seed: u32) {
 test "they do with sets of every width" {
   set_time_limit(120s)
   shapes = each("U5", "tetrominoes:1 L3:1", "pentominoes:1")
-  check_against_explorers(Puzzle { tray: Tray.rectangle(7, 7), stock: stock_of(shapes) })
+  check_against_explorers(Puzzle.rectangle(7, 7, shapes))
 }
 
 test "they do where three pieces lean on each other in a loop, which a diver has to be told of" {
-  stock = stock_of("xxxx/x..x:1 O1:2 I2")
-  check_against_explorers(Puzzle { tray: Tray.rectangle(each(5, 6), each(3, 4)), stock })
+  check_against_explorers(Puzzle.rectangle(each(5, 6), each(3, 4), "xxxx/x..x:1 O1:2 I2"))
 }
 
 test "small cases that can be worked out by hand" {
@@ -153,35 +127,26 @@ test "small cases that can be worked out by hand" {
 }
 
 test "it stops raising the limit once every branch is a dead end" {
-  tactics = Tactics { may_dive: each(true, false), regrower_count: 0 }
-  var search = Search.new(Tray.rectangle(21, 21), stock_of("O4"), Goal.find(1), tactics)
-  while not search.is_complete() { search.run_round() }
+  search = finish(start(Puzzle.rectangle(21, 21, "O4"), Goal.find(1), may_dive: each(true, false)))
   expect search.jams().is_empty() and search.fewest_possible() < search.catalog.most_pieces
 }
 
 test "one piece in a niche is enough, however large the tray is" {
-  tray = Drawing.parse("..#.....\n.#......\n........\n........").layout.tray
-  expect solve(tray, stock_of("L3"), 9).map(jam => jam.size) == [1]
+  puzzle = Puzzle.drawn("..#.....\n.#......\n........\n........", "L3")
+  expect solve(puzzle, Goal.find(9), 20).map(jam => jam.size) == [1]
 }
 
 test "splitting the work more finely loses no jam" {
   (width, shapes) = each((5, "I2"), (6, "L3"), (6, "T4"), (6, "L4"))
-  tray = Tray.rectangle(width, 5)
-  whole = solve(tray, stock_of(shapes), 1_000_000, round_size: 1_000_000_000)
+  puzzle = Puzzle.rectangle(width, 5, shapes)
+  whole = solve(puzzle, all_ties, 1_000_000_000)
   expect not whole.is_empty()
-  expect solve(
-    tray,
-    stock_of(shapes),
-    1_000_000,
-    round_size: each(1, 300),
-    may_dive: each(true, false),
-  ) == whole
+  expect solve(puzzle, all_ties, each(1, 300), may_dive: each(true, false)) == whole
 }
 
 test "a second opinion notices that a quick search has lost its jams" {
   (side, shapes) = each((3, "I2"), (5, "T4"), (6, "L3"))
-  var search = Search.new(Tray.rectangle(side, side), stock_of(shapes), Goal.find(1))
-  while not search.is_complete() { search.run_round() }
+  var search = finish(Search.new(Tray.rectangle(side, side), stock_of(shapes), Goal.find(1)))
   expect search.second_opinion() == search.gallery.best
 
   search.gallery = Gallery.new(Goal.find(1))
@@ -192,7 +157,7 @@ test "a second opinion notices that a quick search has lost its jams" {
 fn check_memory(tray: Tray, stock: Stock) {
   estimate = rough_memory(tray.width(), tray.height(), stock).to_int() else panic("it's small")
   tasks.isolated(limits: tasks.Limits { memory: 8 * estimate }, () => {
-    var search = Search.new(tray, stock, Goal.find(1), Tactics { regrower_count: 0 })
+    var search = start(Puzzle { tray, stock }, Goal.find(1))
     for _ in 0..40 {
       if not search.is_complete() { search.run_round(1000) }
     }

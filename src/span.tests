@@ -1,7 +1,6 @@
 import random
-import ./drawing { Drawing }
 import ./layout { Piece }
-import ./samples { Puzzle, exact_stock, random_jam, sparse_jam, stock_of, tray_of }
+import ./samples { Puzzle, drawn_tray, exact_stock, random_jam, sparse_jam, stock_of, tray_of }
 
 fn fewest(tray: Tray, shapes: Str) -> Int? {
   catalog = Catalog.new(tray, stock_of(shapes))
@@ -21,7 +20,7 @@ test "a rectangle has to be crossed from corner to corner" {
 }
 
 test "walls inside the tray make it easier" {
-  expect fewest(Drawing.parse("..#.....\n.#......\n........\n........").layout.tray, "L3") == 1
+  expect fewest(drawn_tray("..#.....\n.#......\n........\n........"), "L3") == 1
 }
 
 test "no part of a real jam is ruled out" (seed: u32) {

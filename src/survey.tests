@@ -1,6 +1,5 @@
 import random
-import ./grid { Tray }
-import ./samples { Puzzle, random_jam, sparse_jam, stock_of }
+import ./samples { Puzzle, random_jam, sparse_jam }
 
 data Surveyed { catalog: Catalog, atlas: Atlas, rules: Rules }
 
@@ -18,7 +17,7 @@ fn surveyed(puzzle: Puzzle, rounds: Int) -> Surveyed {
 }
 
 test "deeper bands take more pieces, along each wall but the first" {
-  bands = surveyed(Puzzle { tray: Tray.rectangle(11, 11), stock: stock_of("U5") }, 30).rules.bands
+  bands = surveyed(Puzzle.rectangle(11, 11, "U5"), 30).rules.bands
   expect bands[0].is_empty()
   expect bands[each(1, 2, 3)].first_items(4).map(band => band.count) == [2, 3, 4, 5]
 }
