@@ -1,12 +1,17 @@
-// Tests the search for jams of an exact number of pieces, against the plain search.
+// Compares the ties and the counts for each number of pieces with those of the plain search, which
+// keeps every jam.
 import random
+import ./answer
 import ./goal { Goal, PieceCount }
 import ./model { Jam, score }
 import ./plain_search
+import ./report
 import ./samples { Puzzle }
+import ./search { Search }
 import ./searching { no_limit, solve, start }
+import ./shape { Turning }
 
-fn check_searches(puzzle: Puzzle, piece_count: PieceCount, every_jam: [Jam]) {
+fn check_ties(puzzle: Puzzle, piece_count: PieceCount, every_jam: [Jam]) {
   expected = model.emptiest_of(every_jam)
   for may_dive in [true, false] {
     ties = solve(puzzle, Goal.find(no_limit, piece_count), 100, may_dive)
@@ -18,48 +23,138 @@ fn check_searches(puzzle: Puzzle, piece_count: PieceCount, every_jam: [Jam]) {
   }
 }
 
-// Raises the number of pieces until that's too much work for the plain search.
-fn check_each_count(puzzle: Puzzle, work: Int) {
-  for piece_count in 1..=12 {
-    check_searches(
-      puzzle,
-      :exactly(piece_count),
-      plain_search.every_jam_of(puzzle, piece_count, work) else return,
-    )
+type Solutions = Map<List<Int>, Int>
+
+fn solutions_so_far(puzzle: Puzzle, search: Search) -> Solutions {
+  Map.of(search.counts(), count => (model.set_of(puzzle, count.example), count.solutions))
+}
+
+fn last_line(puzzle: Puzzle, search: Search) -> Text {
+  report.counts([], answer.confirm(search).standing, puzzle.stock).trim_end()
+}
+
+// Time may run out after any round, so no count may ever be too high. Until it has found a jam of
+// the fewest pieces, it may list sets that have more, but then its last line has to say so.
+fn check_counts(puzzle: Puzzle, piece_count: PieceCount, jams: [Jam]) {
+  expected = model.solutions(puzzle, jams)
+  for (may_dive, regrower_count) in [(true, 0), (false, 0), (true, 1), (false, 1)] {
+    var search = start(puzzle, Goal.count(piece_count), may_dive, regrower_count)
+    while not search.is_complete() {
+      search.run_round(100 + search.test_count() / 100)
+      found = solutions_so_far(puzzle, search)
+      expect Set.of(found.keys().map(set => set.sum())).size <= 1
+      if found.keys().first() is some(set) {
+        line = last_line(puzzle, search)
+        model.expect_true_of_count(line, set.sum(), jams[0].size, piece_count)
+      }
+
+      for set, solutions in found {
+        if piece_count is :fewest and set.sum() > jams[0].size { continue }
+        expect expected.get(set) is some(most) and 1 <= solutions <= most
+      }
+    }
+
+    expect solutions_so_far(puzzle, search) == expected
   }
 }
 
-test "it finds the emptiest jams of each number of pieces" (seed: u32) {
-  set_time_limit(300s)
-  check_each_count(Puzzle.sample(seed, 5, 4), 200_000)
+// Raises the number of pieces until that's too much work for the plain search.
+fn check_each_number(puzzle: Puzzle, work: Int) {
+  var is_jammed_yet = false
+  for pieces in 1..=12 {
+    jams = plain_search.every_jam_of(puzzle, pieces, work) else return
+    check_ties(puzzle, :exactly(pieces), jams)
+    check_counts(puzzle, :exactly(pieces), jams)
+    if not is_jammed_yet and not jams.is_empty() { check_counts(puzzle, :fewest, jams) }
+    is_jammed_yet = is_jammed_yet or not jams.is_empty()
+  }
 }
 
-test "it does with invented shapes and trays" (seed: u32) {
+fn invented(edit rng: random.Rng) -> Puzzle {
+  sizes = [(5, 5, 4), (7, 6, 6), (7, 7, 6), (10, 9, 10), (10, 10, 10), (12, 3, 5)]
+  (width, height, shape_size) = sizes[rng.below(sizes.size)]
+  Puzzle.invent(edit rng, width, height, shape_size)
+}
+
+test "ties and counts match the plain search's, for each number of pieces" (seed: u32) {
+  set_time_limit(300s)
+  check_each_number(Puzzle.sample(seed, 5, 4), 200_000)
+}
+
+test "ties and counts match the plain search's with invented shapes and trays" (seed: u32) {
   set_time_limit(300s)
   var rng = random.new(seed)
-  (width, height, shape_size) = [(5, 5, 4), (7, 6, 6), (10, 9, 10), (12, 3, 5)][rng.below(4)]
-  check_each_count(Puzzle.invent(edit rng, width, height, shape_size), 300_000)
+  check_each_number(invented(edit rng), 300_000)
 }
 
-test "it does in engraved trays" (seed: u32) {
+test "ties and counts match the plain search's in engraved trays" (seed: u32) {
   set_time_limit(300s)
   var rng = random.new(seed)
-  check_each_count(Puzzle.sample(seed, 5, 4).engraved(edit rng), 200_000)
+  check_each_number(Puzzle.sample(seed, 5, 4).engraved(edit rng), 200_000)
 
-  (width, height, shape_size) = [(5, 5, 4), (7, 6, 6), (10, 9, 10), (12, 3, 5)][rng.below(4)]
-  puzzle = Puzzle.invent(edit rng, width, height, shape_size)
-  check_each_count(puzzle.engraved(edit rng), 300_000)
+  puzzle = invented(edit rng)
+  check_each_number(puzzle.engraved(edit rng), 300_000)
 }
 
-test "it finds jams whose parts don't touch, and jams that have pieces to spare" {
-  set_time_limit(120s)
+test "ties and counts are right where a set has more or fewer turns than the stock" {
+  set_time_limit(300s)
+  (shapes, turning) = each(
+    ("L4:2 .x/.x/xx:2 T4:2", Turning.rotate),
+    ("L4:1 .x/.x/xx:3 O4", Turning.rotate),
+    ("S4 I4 I2:2", Turning.rotate),
+    ("xx:2 x/x:4 xxx x/x/x", Turning.fixed),
+    ("x./xx .x/xx xx/x. xx/.x O4:1", Turning.fixed),
+  )
+  check_each_number(Puzzle.rectangle(4, 4, shapes, turning), 1_000_000)
+}
+
+test "ties and counts are right where the engraving keeps just some of a square tray's turns" {
+  set_time_limit(300s)
+  drawing = each(
+    "*...\n....\n....\n....",
+    ".**.\n....\n....\n....",
+    ".*..\n....\n....\n..*.",
+    ".*..\n...*\n*...\n..*.",
+    "*..*\n....\n....\n*..*",
+    "*..#\n....\n....\n#..*",
+  )
+  (shapes, turning) = each(("I2 L3:2", Turning.flip), ("L4:2 .x/.x/xx:2 S4 I2:4", Turning.rotate))
+  check_each_number(Puzzle.drawn(drawing, shapes, turning), 1_000_000)
+}
+
+// A layout that has too little room left has the same outline as one with more pieces, which
+// doesn't, and the memo meets both.
+test "ties and counts are right where shapes of different sizes crowd the tray" {
+  set_time_limit(300s)
+  (width, height, shapes) = each((7, 2, "O1 I2"), (9, 2, "I2 L3"), (6, 3, "I2 I3"), (7, 3, "I2 L4"))
+  check_each_number(Puzzle.rectangle(width, height, shapes), 5_000_000)
+}
+
+test "ties and counts include jams whose parts don't touch, or that have pieces to spare" {
+  set_time_limit(300s)
   (drawing, shapes) = each(
     ("..#......#..\n.#........#.\n............\n.#........#.\n..#......#..", "L3"),
     ("..#####..\n#########\n..#...#..", "I2 I3:1"),
     ("...\n...\n...", "X5:1 O1"),
     ("......\n......\n......", "xxxx/x..x:1 O1:2 I2"),
   )
-  check_each_count(Puzzle.drawn(drawing, shapes), 1_000_000)
+  check_each_number(Puzzle.drawn(drawing, shapes), 1_000_000)
+}
+
+// Small shapes jam densely, so the first jams that are found tend to have too many pieces.
+test "a count's last line is true while it only knows of jams that have too many pieces" (
+  seed: u32,
+) {
+  set_time_limit(300s)
+  var rng = random.new(seed)
+  puzzle = Puzzle.invent(edit rng, 5 + rng.below(2), 5, 3)
+  best = plain_search.emptiest(puzzle, 99, 2_000_000)?.first() else return
+  var search = start(puzzle, Goal.count(), may_dive: rng.chance(0.5), regrower_count: 2)
+  while not search.is_complete() and search.test_count() < 200_000 {
+    search.run_round(100)
+    listed = search.counts().first()?.example.size else continue
+    model.expect_true_of_count(last_line(puzzle, search), listed, best.size, :fewest)
+  }
 }
 
 test "a jam with many extensions has each of them tried" {
@@ -69,7 +164,7 @@ test "a jam with many extensions has each of them tried" {
   expect ties.size == (150 * 149 / 2 + 75 + 75 + 75) / 4
 }
 
-test "it stops as soon as it knows that the stock has nothing better" {
+test "a search for an exact number stops once the stock has nothing better" {
   puzzle = Puzzle.rectangle(6, 6, "I2:3 L3:9 xxxxxxx")
   too_many = Goal.find(1, :exactly(each(13, Int.max_value())))
   expect start(puzzle, too_many).is_complete()
