@@ -3,6 +3,7 @@ import tasks
 import ./drawing { Drawing }
 import ./grid { Tray }
 import ./layout { Layout }
+import ./model { still_fits }
 import ./referee
 import ./samples { Puzzle, stock_of }
 
@@ -22,21 +23,6 @@ test "the free group is as small as it can be" {
   expect free_in("AAB\nD.B\nDCC", "I2") is none
   expect free_in("AB.\nAB.", "I2") == "right B"
   expect free_in("CAAA..\nCABAB.\nC.BBB.", "I3 U5") == "right AB"
-}
-
-// Moves the members for real. stet samples any claim that one run of a test reaches over about a
-// thousand times, and so calls the test below partly tested. This is checked on every call.
-fn still_fits(layout: Layout, members: [Bool], direction: Direction) -> Bool {
-  var pieces = copy layout.pieces
-  for i, edit piece in pieces {
-    if not members[i] { continue }
-    for edit square in piece.squares {
-      square.row = Size.of(square.row + direction.down_by) else return false
-      square.column = Size.of(square.column + direction.right_by) else return false
-    }
-  }
-
-  members.has(true) and Layout.of(layout.tray, pieces) is not none
 }
 
 // Returns the size of the smallest group that's all that one piece pushes, and can slide.
@@ -59,6 +45,8 @@ fn smallest_size(layout: Layout, direction: Direction) -> Int? {
   sizes.filter_map(size => size).min()
 }
 
+// stet samples any claim that one run of a test reaches over about a thousand times, and so calls
+// this test partly tested. `still_fits` is checked on every call.
 test "it agrees with the referee as pieces are added at random" (seed: u32) {
   puzzle = Puzzle.sample(seed, 7, 5)
   catalog = Catalog.new(puzzle.tray, puzzle.stock)

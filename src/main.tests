@@ -6,7 +6,7 @@ import unix { FakeMachine, Machine }
 import server/scenarios { CommandResult, run_command }
 import ./model
 import ./plain_search
-import ./samples { Puzzle, drawn_tray, stock_of }
+import ./samples { Margin, Puzzle, drawn_tray, stock_of }
 
 fn with_tool(scene: fn()) {
   scenarios.run(main, autostart: false, files: [("pinwheel", "AAB\nD.B\nDCC\n")], scene)
@@ -624,23 +624,9 @@ test "answers are drawn, and squares are numbered, where the tray was drawn" wit
   })
 }
 
-// Wall of up to so many squares on each side, in rows of any length.
-data Margin { above: List<Size>, left: Size, right: List<Size>, below: List<Size> }
-
-fn Margin.random(edit rng: random.Rng, height: Size, most: Size) -> Margin {
-  sides = List.filled_by(4, _ => if rng.chance(0.5) { rng.below(most) } else { 0 })
-  Margin {
-    above: List.filled_by(sides[0], _ => rng.below(most)),
-    left: sides[1],
-    right: List.filled_by(height, _ => rng.below(sides[2] + 1)),
-    below: List.filled_by(sides[3], _ => rng.below(most)),
-  }
-}
-
-fn Margin.around(self, rows: [Text], wall: Str = "#") -> Text {
-  middle = List.filled_by(rows.size, i => wall.repeat(@left) + rows[i] + wall.repeat(@right[i]))
-  lines = @above.map(size => wall.repeat(size)) + middle + @below.map(size => wall.repeat(size))
-  lines.map(line => line + "\n").join("")
+fn Margin.around_text(self, rows: [Text], wall: Char = '#') -> Text {
+  lines = @around(rows.map(row => row.char_list()), wall)
+  lines.map(line => line.map(symbol => "{symbol}").join("") + "\n").join("")
 }
 
 fn plain_rows(tray: Tray) -> List<Text> {
@@ -657,7 +643,7 @@ test "wall around the floor changes nothing but where the answers are drawn" (se
   if rng.chance(0.3) { puzzle = puzzle.engraved(edit rng) }
   Puzzle { tray, stock } = puzzle
   margin = Margin.random(edit rng, tray.height(), 50)
-  padded = drawn_tray(margin.around(plain_rows(tray), ["#", " "][rng.below(2)]))
+  padded = drawn_tray(margin.around_text(plain_rows(tray), ['#', ' '][rng.below(2)]))
   pieces: PieceCount = if rng.chance(0.3) { :exactly(1 + rng.below(8)) } else { :fewest }
   time = Duration.from_ms(rng.below(12))
 
@@ -668,7 +654,7 @@ test "wall around the floor changes nothing but where the answers are drawn" (se
   Outcome { text, status } = find(tray, stock, pieces, finding, :plain)
   var expected = "", lines = text.lines().map(line => copy line)
   while lines.size > 1 {
-    expected.add("{lines[0]}\n{margin.around(lines[1..1 + tray.height()])}\n")
+    expected.add("{lines[0]}\n{margin.around_text(lines[1..1 + tray.height()])}\n")
     lines.remove_range(0, tray.height() + 2)
   }
 
@@ -683,7 +669,7 @@ test "nor does it count toward the memory that a tray would take" (seed: u32)
   var rng = random.new(seed)
   (width, height) = (1 + rng.below(1 << rng.below(11)), 1 + rng.below(1 << rng.below(11)))
   rows = List.filled_by(height, row => if row == 0 { "*".repeat(width - 1) + "." } else { "." })
-  padded = Margin.random(edit rng, height, 300).around(rows)
+  padded = Margin.random(edit rng, height, 300).around_text(rows)
   command = "{["find", "count"][rng.below(2)]} - pentominoes -t 0s"
   scenarios.run(main_in_small_memory, autostart: false, () => {
     expect run_command(command, input: padded) == run_command(command, input: rows.join("\n"))

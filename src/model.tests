@@ -1,6 +1,6 @@
 // Slow, obvious answers for the search's tests to compare with. They share no code with the search.
 import ./goal { PieceCount }
-import ./grid { Square, Tray }
+import ./grid { Direction, Square, Tray }
 import ./layout { Layout, Piece }
 import ./referee
 import ./samples { Puzzle }
@@ -80,6 +80,20 @@ fn pack(
     pack(puzzle, piece_count, choices[i + 1..], edit pieces, edit best)
     pieces.truncate(pieces.size - 1)
   }
+}
+
+// Moves a group one step for real, and says whether it has a piece and the layout still fits.
+pub fn still_fits(layout: Layout, members: [Bool], direction: Direction) -> Bool {
+  var pieces = copy layout.pieces
+  for i, edit piece in pieces {
+    if not members[i] { continue }
+    for edit square in piece.squares {
+      square.row = Size.of(square.row + direction.down_by) else return false
+      square.column = Size.of(square.column + direction.right_by) else return false
+    }
+  }
+
+  members.has(true) and Layout.of(layout.tray, pieces) is not none
 }
 
 // The rows and columns of each of some pieces, in an order that doesn't depend on how they're

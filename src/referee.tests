@@ -1,4 +1,5 @@
 import ./drawing { Drawing }
+import ./model { still_fits }
 
 fn verdict(text: Str) -> Verdict { judge(Drawing.parse(text).layout) }
 
@@ -30,33 +31,16 @@ table Symbol | text: Str {
   c          | "C"
 }
 
-// Moves the pieces whose bits are set, and sees whether they still fit.
-fn still_fits(layout: Layout, members: Int, direction: Direction) -> Bool {
-  var pieces = copy layout.pieces
-  for i, edit piece in pieces {
-    if (members >> i) & 1 == 0 { continue }
-    for edit square in piece.squares {
-      square.row = Size.of(square.row + direction.down_by) else return false
-      square.column = Size.of(square.column + direction.right_by) else return false
-    }
-  }
-
-  Layout.of(layout.tray, pieces) is not none
-}
-
 // This checks that `can_slide` means what it should.
 test "the verdict agrees with moving every set of pieces" (rows: [[Symbol; 3]; 3]) {
   text = rows.map(row => row.map(symbol => symbol.text).join("")).join("\n") + "\n#A"
   layout = Drawing.parse(text).layout
   match judge(layout) {
-    :jammed => for members in 1..(1 << layout.pieces.size) {
+    :jammed => for bits in 1..(1 << layout.pieces.size) {
+      members = List.filled_by(layout.pieces.size, i => (bits >> i) & 1 == 1)
       expect not Direction.all.any(direction => still_fits(layout, members, direction))
     }
-    :loose(direction, group) => {
-      var members = 0
-      for i, is_member in group { members |= Int(is_member) << i }
-      expect members != 0 and still_fits(layout, members, direction)
-    }
+    :loose(direction, group) => expect still_fits(layout, group, direction)
     :no_pieces => expect false
   }
 }

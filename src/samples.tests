@@ -125,11 +125,15 @@ fn random_tray(edit rng: random.Rng, width: Size, height: Size) -> Tray {
     for edit row in rows { row.truncate(width - rng.below(cut + 1)) }
   }
 
-  if rng.chance(0.2) {
-    with_margin(tray_of(rows), rng.below(3), rng.below(3))
-  } else {
-    tray_of(rows)
+  if not rng.chance(0.2) { return tray_of(rows) }
+  margin = Margin {
+    above: List.filled(rng.below(3), 0),
+    left: rng.below(3),
+    right: rows.map(_ => 0),
+    below: [],
   }
+
+  tray_of(margin.around(rows, false))
 }
 
 // Engraves a few squares of the floor, or now and then many. Each comes with its images under one
@@ -151,11 +155,26 @@ pub fn Puzzle.engraved(self, edit rng: random.Rng) -> Puzzle {
 // A search trims its tray, so a test of its turns or its bands has to do the same.
 pub fn Puzzle.trimmed(self) -> Puzzle { Puzzle { ..self, tray: @tray.trimmed() } }
 
-fn with_margin(tray: Tray, top: Size, left: Size) -> Tray {
-  Tray {
-    rows: List.filled(top, List<Surface>())
-      + tray.rows.map(row => List.filled(left, Surface.wall) + row),
+// Wall around a tray's rows. The lists say how many squares of it each row has.
+pub data Margin { above: List<Size>, left: Size, right: List<Size>, below: List<Size> }
+
+// Each side has up to so many squares, or none.
+pub fn Margin.random(edit rng: random.Rng, height: Size, most: Size) -> Margin {
+  sides = List.filled_by(4, _ => if rng.chance(0.5) { rng.below(most) } else { 0 })
+  Margin {
+    above: List.filled_by(sides[0], _ => rng.below(most)),
+    left: sides[1],
+    right: List.filled_by(height, _ => rng.below(sides[2] + 1)),
+    below: List.filled_by(sides[3], _ => rng.below(most)),
   }
+}
+
+pub fn Margin.around<T: Copy>(self, rows: [List<T>], wall: T) -> List<List<T>> {
+  middle = List.filled_by(rows.size, i => {
+    List.filled(@left, wall) + rows[i] + List.filled(@right[i], wall)
+  })
+
+  @above.map(size => List.filled(size, wall)) + middle + @below.map(size => List.filled(size, wall))
 }
 
 // Grows a jam whose pieces are all joined together, by meeting needs in a random way.
