@@ -16,7 +16,7 @@ import ./shape { Turning }
 import ./standing { Standing }
 import ./stock { Stock }
 
-part main_check, main_input
+part main_check, main_count, main_find, main_input, main_time
 
 // Finds sparse packings of pieces in which nothing can slide.
 data Options {
@@ -81,56 +81,6 @@ table Status | exit_code: u8 {
   undecided  | 4
 }
 
-data Outcome { text: Text, status: Status }
-
-// The text draws these pieces, which jam this tray and are from this stock.
-spec fn shows_answer(text: [u8], pieces: [Piece], tray: Tray, stock: Stock, style: Style) -> Bool {
-  any layout: Layout {
-    layout.tray == tray
-      and layout.pieces == pieces
-      and referee.is_jammed(layout)
-      and stock.supplies(layout.pieces)
-      and report.shows_jam(text, layout, style)
-  }
-}
-
-// The text has nothing but these jams and this conclusion, which agrees with the status.
-spec fn shows_answers(
-  outcome: Outcome,
-  jams: [List<Piece>],
-  standing: Standing,
-  tray: Tray,
-  stock: Stock,
-  style: Style,
-) -> Bool {
-  any answers: List<Text> {
-    answers.size == jams.size
-      and (every i, text in answers { shows_answer(text, jams[i], tray, stock, style) })
-      and outcome.text == with_conclusion(answers, standing, stock)
-      and (standing.best is none) == (answers.size == 0)
-      and (outcome.status is :jammed) == (answers.size > 0)
-      and (outcome.status is :not_jammed) == (answers.size == 0 and standing.is_complete)
-  }
-}
-
-fn with_conclusion(answers: [Text], standing: Standing, stock: Stock) -> Text {
-  answers.map(text => text + "\n").join("") + report.conclusion(standing, stock) + "\n"
-}
-
-// The time limit runs from the start of setting up, and is looked at between rounds.
-fn run_search(tray: Tray, stock: Stock, goal: Goal, time: Duration, prints_stats: Bool) -> Search {
-  claim result.goal == goal
-
-  start = Clock.monotonic()
-  var search = Search.new(tray, stock, goal)
-  while not search.is_complete() and Clock.monotonic() - start < time { search.run_round() }
-  if prints_stats {
-    io.print_error(report.speed(search.test_count(), Clock.monotonic() - start))
-  }
-
-  search
-}
-
 fn status_of(standing: Standing) -> Status {
   if standing.best is not none {
     :jammed
@@ -141,83 +91,7 @@ fn status_of(standing: Standing) -> Status {
   }
 }
 
-fn find(
-  tray: Tray,
-  stock: Stock,
-  piece_count: PieceCount,
-  options: FindOptions,
-  style: Style,
-) -> Outcome {
-  claim any answer.confirm(_) returned findings {
-    (if piece_count is :exactly(wanted) {
-      every jam in findings.jams { jam.size == wanted }
-    })
-      and findings.standing.piece_count == piece_count
-      and shows_answers(result, findings.jams, findings.standing, tray, stock, style)
-  }
-
-  goal = Goal.find(options.show, piece_count)
-  Findings { jams, standing } =
-    answer.confirm(run_search(tray, stock, goal, options.time, options.stats))
-  var answers = List<Text>()
-  for i, pieces in jams {
-    invariant answers.size == i
-      and every j, text in answers { shows_answer(text, jams[j], tray, stock, style) }
-
-    answers.push(report.found(answer.certify(tray, stock, pieces), proof_only(stock), style))
-  }
-
-  Outcome { text: with_conclusion(answers, standing, stock), status: status_of(standing) }
-}
-
-// The text lists nothing but the sets of these examples, which are jams with as many pieces as the
-// best, and a last line that agrees with the status.
-spec fn shows_counts(
-  outcome: Outcome,
-  counts: [Count],
-  standing: Standing,
-  tray: Tray,
-  stock: Stock,
-) -> Bool {
-  any listings: List<Listing> {
-    listings.size == counts.size
-      and (every i, listing in listings { lists(listing, counts[i], standing, tray, stock) })
-      and outcome.text == report.counts(listings, standing, stock)
-      and (outcome.status is :jammed) == (standing.best is not none)
-      and (outcome.status is :not_jammed) == (standing.best is none and standing.is_complete)
-  }
-}
-
-spec fn lists(
-  listing: Listing,
-  found: Count,
-  standing: Standing,
-  tray: Tray,
-  stock: Stock,
-) -> Bool {
-  listing.is_jammed_by(found.example, tray, stock)
-    and listing.solutions == found.solutions
-    and standing.best?.pieces == found.example.size
-    and if standing.piece_count is :exactly(wanted) { found.example.size == wanted }
-}
-
-fn count(tray: Tray, stock: Stock, piece_count: PieceCount, options: CountOptions) -> Outcome {
-  claim any answer.confirm(_) returned findings {
-    findings.standing.piece_count == piece_count
-      and any Search.counts(_) returned counts {
-        shows_counts(result, counts, findings.standing, tray, stock)
-      }
-  }
-
-  search = run_search(tray, stock, Goal.count(piece_count), options.time, options.stats)
-  standing = answer.confirm(search).standing
-  counts = search.counts()
-  listings = parallel.map(counts, found => answer.certify_set(tray, stock, standing, found))
-  prove listings.size == counts.size
-    and every i, listing in listings { lists(listing, counts[i], standing, tray, stock) }
-
-  Outcome { text: report.counts(listings, standing, stock), status: status_of(standing) }
-}
+data Outcome { text: Text, status: Status }
 
 fn run(options: Options) -> Outcome {
   claim if succeeds {
