@@ -38,11 +38,11 @@ fn check_atlas(puzzle: Puzzle) {
   }
 }
 
-test "its sets agree with the catalog's stencils" (seed: u32) {
+test "an atlas's sets agree with the catalog's stencils" (seed: u32) {
   check_atlas(Puzzle.sample(seed, 6, 5))
 }
 
-test "they do when they're too wide for a table, and in the widest tray" {
+test "an atlas's sets are right when they're too wide for a table, and in the widest tray" {
   check_atlas(Puzzle.rectangle(7, 8, "pentominoes"))
   check_atlas(Puzzle.rectangle(32, 3, "L3 {"x".repeat(32)}"))
   check_atlas(Puzzle.rectangle(3, 32, "tetrominoes"))

@@ -34,7 +34,7 @@ test "a beam ends the same way, wherever its steps are cut short" (seed: u32, ta
 }
 
 // In the empty tray, the extensions are the openings, which are all along the top.
-test "it wraps around to find extensions that are several batches away" {
+test "a beam's scan wraps around to find extensions that are several batches away" {
   set_time_limit(120s)
   catalog = Catalog.new(Tray.rectangle(400, 400), stock_of("X5"))
   var position = Position.new(catalog), beam = Beam.new(0, taste, :exactly(2), none)

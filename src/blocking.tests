@@ -47,7 +47,7 @@ fn smallest_size(layout: Layout, direction: Direction) -> Int? {
 
 // stet samples any claim that one run of a test reaches over about a thousand times, and so calls
 // this test partly tested. `still_fits` is checked on every call.
-test "it agrees with the referee as pieces are added at random" (seed: u32) {
+test "the blocking graph agrees with the referee as pieces are added at random" (seed: u32) {
   puzzle = Puzzle.sample(seed, 7, 5)
   catalog = Catalog.new(puzzle.tray, puzzle.stock)
   var order = catalog.placements.members(), rng = random.new(seed)
@@ -68,7 +68,7 @@ test "it agrees with the referee as pieces are added at random" (seed: u32) {
   }
 }
 
-test "a chain of 50,000 pieces takes no undue time" {
+test "the blocking graph of a chain of 50,000 pieces takes no undue time" {
   count = 50_000
   catalog = Catalog.new(Tray.rectangle(count + 1, 1), stock_of("O1"))
   gap = each(0, count)

@@ -46,11 +46,11 @@ fn check_catalog(puzzle: Puzzle) {
   }
 }
 
-test "the masks agree with comparing squares" (seed: u32) {
+test "the catalog's masks agree with comparing squares" (seed: u32) {
   check_catalog(Puzzle.sample(seed, 6, 5))
 }
 
-test "they do in a tray that's wider than a word, and with more poses than a word has bits" {
+test "the catalog's masks are right with more columns, or more poses, than a word has bits" {
   check_catalog(Puzzle.rectangle(70, 3, "L3 {"x".repeat(66)}"))
   check_catalog(Puzzle.rectangle(5, 5, "pentominoes tetrominoes"))
   check_catalog(Puzzle.rectangle(1, 1, each("O1", "T4")))

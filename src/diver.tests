@@ -85,7 +85,7 @@ test "the bound, the bands and the memo lose no jam within any limit" (seed: u32
   check_shortcuts(Puzzle.invent(edit rng, width, height, 3 + rng.below(5)), 500_000)
 }
 
-test "nor do they in an engraved tray" (seed: u32) {
+test "the bound, the bands and the memo lose no jam in an engraved tray" (seed: u32) {
   set_time_limit(300s)
   var rng = random.new(seed)
   (width, height) = (5 + rng.below(10), 3 + rng.below(7))

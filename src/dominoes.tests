@@ -99,7 +99,7 @@ test "the search jams a rectangle with as few dominoes as a sweep does" {
   check_against_sweep(Tray.rectangle(width, height))
 }
 
-test "and a tray of any outline" (seed: u32) {
+test "the search jams a tray of any outline with as few dominoes as a sweep does" (seed: u32) {
   set_time_limit(120s)
   var rng = random.new(seed)
   (width, height) = (3 + rng.below(5), 5 + rng.below(6))
@@ -107,7 +107,7 @@ test "and a tray of any outline" (seed: u32) {
 }
 
 // The search takes too long for a test here, so test/search.sh expects the same number of it.
-test "a 12x12 tray takes 62" {
+test "a sweep jams a 12x12 tray with 62 dominoes" {
   set_time_limit(120s)
   expect fewest_by_sweep(Tray.rectangle(12, 12)) == 62
 }

@@ -69,13 +69,13 @@ fn check_against_plain_search(scale: Scale, edit rng: random.Rng, is_engraved: B
   }
 }
 
-test "both searches find the same jams as one that shares no code with them" (seed: u32) {
+test "divers and explorers find the same emptiest jams as the plain search" (seed: u32) {
   set_time_limit(300s)
   var rng = random.new(seed)
   for scale in Scale.all { check_against_plain_search(scale, edit rng) }
 }
 
-test "they do in engraved trays" (seed: u32) {
+test "divers and explorers match the plain search's emptiest jams in engraved trays" (seed: u32) {
   set_time_limit(300s)
   var rng = random.new(seed)
   for scale in Scale.all {

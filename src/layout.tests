@@ -10,7 +10,7 @@ test "pieces can't overlap each other or a wall" {
   expect Layout.of(tray, [piece([(1, 2)])]) is none
 }
 
-test "nor can they cover an engraved square" {
+test "pieces can't cover an engraved square" {
   tray = Tray { rows: [[:bare, :bare, :engraved]] }
   expect Layout.of(tray, [piece([(0, 0), (0, 1)])]) is not none
   expect Layout.of(tray, [piece([(0, 1), (0, 2)])]) is none

@@ -63,7 +63,7 @@ test "count spells a shape as it was first given, and puts commas in a large cou
   })
 }
 
-test "shapes go by their spellings alone, and sets by their whole text" with scenarios {
+test "count sorts shapes by their spellings alone, and sets by their whole text" with scenarios {
   with_tool(() => {
     expect run_command("count 3x2 xx/xx:1 xx:1").stdout
       == "1 solution: xx:1 xx/xx:1\nThat's every jam of 2 pieces.\n"

@@ -1,6 +1,6 @@
 fn key_of(number: u8) -> Fingerprint { Digest { low: u64(number), high: 1 }.fingerprint() }
 
-test "it never reports more than was recorded" (records: List<(u8, u16)>, is_tiny: Bool) {
+test "a memo never reports more than was recorded" (records: List<(u8, u16)>, is_tiny: Bool) {
   var shared = Memo.new(if is_tiny { 2 } else { 1024 }), own = Memo.new(), most = Map<u8, Int>()
   for i, (number, budget) in records {
     own.record(key_of(number), u32(budget) + 1)
@@ -16,7 +16,7 @@ test "it never reports more than was recorded" (records: List<(u8, u16)>, is_tin
   }
 }
 
-test "it keeps nearly everything as it grows" {
+test "a memo keeps nearly everything as it grows" {
   var memo = Memo.new()
   for number in 0..=255 { memo.record(key_of(u8(number)), 7) }
   expect List.filled_by(256, i => memo.failed_budget(key_of(u8(i)))).count(it => it == 7) > 220

@@ -149,7 +149,7 @@ fn Board.front_of_group(edit self, choices: Choices, first: Int, step: Int) -> L
   front
 }
 
-test "it finds the same jams as trying every packing" (seed: u32) {
+test "the plain search finds the same emptiest jams as trying every packing" (seed: u32) {
   set_time_limit(120s)
   puzzle = Puzzle.sample(seed, 4, 3)
   found = emptiest(puzzle, 99) else panic("there's no limit on its work")
@@ -157,7 +157,7 @@ test "it finds the same jams as trying every packing" (seed: u32) {
     == model.by_every_packing(puzzle).map(jam => model.outline(puzzle.tray, jam)).sorted()
 }
 
-test "it does for any exact number of pieces" (seed: u32) {
+test "the plain search matches trying every packing, for any exact number of pieces" (seed: u32) {
   set_time_limit(120s)
   (puzzle, piece_count) = (Puzzle.sample(seed, 4, 3), each(1..=5))
   found = every_jam_of(puzzle, piece_count) else panic("there's no limit on its work")
@@ -166,7 +166,7 @@ test "it does for any exact number of pieces" (seed: u32) {
     == expected.map(jam => model.outline(puzzle.tray, jam)).sorted()
 }
 
-test "it does in engraved trays" (seed: u32) {
+test "the plain search matches trying every packing in engraved trays" (seed: u32) {
   set_time_limit(120s)
   var rng = random.new(seed)
   (puzzle, piece_count) = (Puzzle.sample(seed, 4, 3).engraved(edit rng), each(1..=5))

@@ -16,7 +16,7 @@ fn outlook_of(text: Str, shapes: Str, spare: Int) -> (Outlook, Int) {
   (outlook, ways.size)
 }
 
-test "it branches on the need with the fewest ways" {
+test "a position branches on the need with the fewest ways" {
   expect outlook_of("AA.\n...\n...", "I2", 9) == (:open, 1)
   expect outlook_of("AA.\n...\n...", "I2", 0) == (:too_far, 0)
   expect outlook_of("AA.", "I2", 9) == (:dead_end, 0)
@@ -39,7 +39,9 @@ test "a group that's hooked together has to be stopped too" {
   expect outlook_of("AAA..\nABAB.\n.BBB.", "U5 O1", 9) == (:open, 3)
 }
 
-test "it allows just the pieces that fit and are in stock, however it got there" (seed: u32) {
+test "a position allows just the pieces that fit and are in stock, however it got there" (
+  seed: u32,
+) {
   puzzle = Puzzle.sample(seed, 5, 4)
   catalog = Catalog.new(puzzle.tray, puzzle.stock)
   all = catalog.placements.members()

@@ -22,33 +22,35 @@ fn regrown(drawn: Puzzle, seed: Int, rounds: Int, piece_count: PieceCount = :few
   gallery.best?.pieces
 }
 
-test "whatever it grows is jammed and in stock" (seed: u32) {
+test "whatever a regrower grows is jammed and in stock" (seed: u32) {
   _ = regrown(Puzzle.sample(seed, 8, 7), seed, 20)
 }
 
-test "it leaves any engraving showing" (seed: u32) {
+test "a regrower leaves any engraving showing" (seed: u32) {
   var rng = random.new(seed)
   _ = regrown(Puzzle.sample(seed, 8, 7).engraved(edit rng), seed, 20)
 }
 
-test "it finds the diagonal chain that's best for L trominoes" {
+test "a regrower finds the diagonal chain that's best for L trominoes" {
   expect regrown(Puzzle.rectangle(12, 12, "L3"), 1, 200) == 11
 }
 
-test "it stops when no piece fits" { expect regrown(Puzzle.rectangle(2, 2, "I3"), 1, 2) is none }
+test "a regrower stops when no piece fits" {
+  expect regrown(Puzzle.rectangle(2, 2, "I3"), 1, 2) is none
+}
 
-test "it works its way to an exact number of pieces, from above or below" {
+test "a regrower works its way to an exact number of pieces, from above or below" {
   (puzzle, piece_count) = (Puzzle.rectangle(12, 12, "L3"), each(11, 16, 25, 40))
   expect regrown(puzzle, 1, 400, :exactly(piece_count)) == piece_count
 }
 
-test "with an exact number, it offers no jam that has any other" (seed: u32, extra: u8) {
+test "with an exact number, a regrower offers no jam that has any other" (seed: u32, extra: u8) {
   piece_count = 1 + extra % 12
   expect (regrown(Puzzle.sample(seed, 8, 7), seed, 20, :exactly(piece_count)) else piece_count)
     == piece_count
 }
 
-test "it tears out and regrows a jam in turns that are too short to lay one out" {
+test "a regrower tears out and regrows a jam in rounds that are too short to lay one out" {
   set_time_limit(120s)
   stock = stock_of("L3")
   catalog = Catalog.new(Tray.rectangle(12, 12), stock)

@@ -23,18 +23,18 @@ fn check_against_every_packing(puzzle: Puzzle) {
   }
 }
 
-test "it finds the same emptiest jams as trying every packing" (seed: u32) {
+test "the search finds the same emptiest jams as trying every packing" (seed: u32) {
   set_time_limit(120s)
   check_against_every_packing(Puzzle.sample(seed, 4, 3))
 }
 
-test "it does in larger trays, with pieces that hook or enclose each other" {
+test "the search matches trying every packing, with pieces that hook or enclose each other" {
   set_time_limit(120s)
   shapes = each("T4", "S4", "U5", "U5 O1:2", "xxx/x.x/xxx O1:1 I2:3", "X5 L3:3", "L4:2 O4")
   check_against_every_packing(Puzzle.rectangle(5, each(4, 5), shapes))
 }
 
-test "it does in engraved trays" (seed: u32) {
+test "the search matches trying every packing in engraved trays" (seed: u32) {
   set_time_limit(120s)
   var rng = random.new(seed)
   check_against_every_packing(Puzzle.sample(seed, 4, 4).engraved(edit rng))
@@ -51,7 +51,7 @@ test "a jam isn't listed beside a turn that only swaps two shapes of the stock" 
   check_against_every_packing(Puzzle.rectangle(4, 4, shapes, turning))
 }
 
-test "nor beside one that only changes a shape that can't be used" {
+test "a jam isn't listed beside a turn that only changes a shape that can't be used" {
   puzzle = Puzzle.rectangle(3, 3, each("I2 L4:0", "I2 L5"), :rotate)
   expect solve(puzzle, Goal.find(9), 20).size == 1
 }
@@ -108,17 +108,17 @@ test "divers find the same jams as explorers" (seed: u32) {
   check_against_explorers(Puzzle.sample(seed, 6, 6))
 }
 
-test "they do with sets of every width" {
+test "divers find the same jams as explorers, with sets of every width" {
   set_time_limit(120s)
   shapes = each("U5", "tetrominoes:1 L3:1", "pentominoes:1")
   check_against_explorers(Puzzle.rectangle(7, 7, shapes))
 }
 
-test "they do where three pieces lean on each other in a loop, which a diver has to be told of" {
+test "divers find the same jams as explorers where three pieces lean on each other in a loop" {
   check_against_explorers(Puzzle.rectangle(each(5, 6), each(3, 4), "xxxx/x..x:1 O1:2 I2"))
 }
 
-test "small cases that can be worked out by hand" {
+test "the search gets small cases right that can be worked out by hand" {
   expect fewest(1, 1, "O1") == 1 and fewest(3, 2, "O1") == 6
   expect fewest(3, 3, "I2") == 4 and fewest(3, 3, "I2:3") is none
   expect fewest(3, 3, "X5 O1") == 1
@@ -126,7 +126,7 @@ test "small cases that can be worked out by hand" {
   expect fewest(2, 2, "T4") is none
 }
 
-test "it stops raising the limit once every branch is a dead end" {
+test "the search stops raising the limit once every branch is a dead end" {
   search = finish(start(Puzzle.rectangle(21, 21, "O4"), Goal.find(1), may_dive: each(true, false)))
   expect search.jams().is_empty() and search.fewest_possible() < search.catalog.most_pieces
 }
@@ -169,7 +169,7 @@ test "a tray that's full of niches takes about as much memory as any other" {
   check_memory(tray_of(rows), stock_of("O1"))
 }
 
-test "so does one with any pattern of walls, however often the work is split" (seed: u32) {
+test "no pattern of walls takes undue memory, however often the work is split" (seed: u32) {
   set_time_limit(120s)
   var rng = random.new(seed)
   (side, period) = (80 + rng.below(40), 2 + rng.below(4))

@@ -4,7 +4,7 @@ fn members(sets: Sets, a: Int, b: Int) -> List<Int> {
   found
 }
 
-test "the operations agree with those of a Set" (firsts: List<u16>, seconds: List<u16>) {
+test "the operations on slabs agree with those of a Set" (firsts: List<u16>, seconds: List<u16>) {
   (xs, ys) = (Set.of(firsts.map(n => Int(n) % 1024)), Set.of(seconds.map(n => Int(n) % 1024)))
   var sets = Sets {}
   (a, b, c) = (sets.grow(2), sets.grow(2), sets.grow(2))

@@ -19,11 +19,11 @@ test "a rectangle has to be crossed from corner to corner" {
   expect fewest(Tray.rectangle(17, 17), "tetrominoes:2") is none
 }
 
-test "walls inside the tray make it easier" {
+test "walls inside the tray lower the wall-to-wall bound" {
   expect fewest(drawn_tray("..#.....\n.#......\n........\n........"), "L3") == 1
 }
 
-test "no part of a real jam is ruled out" (seed: u32) {
+test "a quota rules out no part of a real jam" (seed: u32) {
   puzzle = Puzzle.sample(seed, 7, 5)
   catalog = Catalog.new(puzzle.tray, puzzle.stock)
   span = Span.new(catalog)
@@ -77,7 +77,7 @@ fn check_jam(puzzle: Puzzle, take jam: List<Piece>, edit rng: random.Rng) {
   }
 }
 
-test "nor is any part of a sparse jam in a large tray, in any order" (seed: u32) {
+test "a quota rules out no part of a sparse jam in a large tray, in any order" (seed: u32) {
   set_time_limit(120s)
   var rng = random.new(seed)
   for side in [8, 12, 20, 40] {
@@ -86,7 +86,7 @@ test "nor is any part of a sparse jam in a large tray, in any order" (seed: u32)
   }
 }
 
-test "nor is a piece in a niche, among many places to rest against a wall" (seed: u32) {
+test "a quota allows one piece in a niche, among many places to rest against a wall" (seed: u32) {
   var rng = random.new(seed)
   (width, height) = (4 + rng.below(37), 4 + rng.below(37))
   var tray = tray_of(List.filled_by(height, _ => List.filled_by(width, _ => not rng.chance(0.02))))

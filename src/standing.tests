@@ -6,11 +6,11 @@ test "a finished search is refuted by any emptier jam" {
   expect not standing.is_refuted_by(each(score(4, 12), score(4, 13), score(5, 5)))
 }
 
-test "one that found nothing is refuted by any jam at all" {
+test "a finished search that found nothing is refuted by any jam at all" {
   expect Standing { best: none, fewest_possible: 3, is_complete: true }.is_refuted_by(score(9, 9))
 }
 
-test "one that was cut off is only refuted by fewer pieces than it says a jam takes" {
+test "a search that was cut off is refuted by fewer pieces than it says a jam takes" {
   standing = Standing {
     best: each(none, some(score(6, 12))),
     fewest_possible: 4,
@@ -20,7 +20,7 @@ test "one that was cut off is only refuted by fewer pieces than it says a jam ta
   expect standing.is_refuted_by(score(3, 15)) and not standing.is_refuted_by(score(4, 4))
 }
 
-test "or by fewer squares than it says a jam covers" {
+test "a search that was cut off is refuted by fewer squares than it says a jam covers" {
   standing = Standing {
     best: score(4, 9),
     fewest_possible: 4,

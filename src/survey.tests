@@ -34,7 +34,7 @@ test "every jam has as many pieces in a band as was found" (seed: u32) {
   }
 }
 
-test "so does a sparse jam in a larger tray, with deeper bands" (seed: u32) {
+test "a sparse jam in a larger tray has as many pieces in a deep band as was found" (seed: u32) {
   set_time_limit(120s)
   var rng = random.new(seed)
   puzzle = Puzzle.invent(edit rng, 8 + rng.below(13), 8 + rng.below(7), 3 + rng.below(5)).trimmed()
