@@ -32,6 +32,7 @@
 ### What `find` and `count` print
 - A search that finishes gives the same answer on every run, on any number of cores. If more trays
   tie than were asked for, it draws the first that it finds, so another version may draw others.
+- Answers are drawn where the tray was drawn, with any wall that's around its floor.
 - `find` uses letters again after 52 pieces, but never on pieces that touch.
 - `count` spells a shape as it was first given, even if that was with a count of 0, and a family's
   members by their own names. Shapes are in ASCII order of those spellings. Lines go by fewest
